@@ -1,0 +1,4 @@
+// Builders that the tests share.
+import time { Date }
+
+pub fn day(text: Str) -> Date { Date.parse(text) else panic("that isn't a date") }

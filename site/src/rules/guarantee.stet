@@ -1,0 +1,51 @@
+// What a contractor promises about a piece of work, and how long the promise lasts.
+import time { Date }
+
+// Materials and labor are guaranteed separately.
+pub table Cost | label: Str {
+  materials    | "Materials"
+  labor        | "Labor"
+}
+
+pub table Unit | singular: Str {
+  days         | "day"
+  months       | "month"
+  years        | "year"
+}
+
+pub type Count = Int where 0 <= it <= 9999, "Enter a whole number from 0 to 9999."
+
+// A count of zero means that nothing was promised.
+pub data Term { count: Count, unit: Unit }
+pub data Guarantee { materials: Term, labor: Term }
+
+const end_of_calendar = Date { year: 9999, month: 12, day: 31 }
+
+pub const no_term = days(0)
+
+pub fn days(count: Count) -> Term { Term { count, unit: :days } }
+pub fn months(count: Count) -> Term { Term { count, unit: :months } }
+pub fn years(count: Count) -> Term { Term { count, unit: :years } }
+
+// Returns the last day on which a fault can be reported, for work that was finished on `start`.
+pub fn Term.last_day(self, start: Date) -> Date? {
+  claim (result is none) == (@count == 0)
+
+  if @count == 0 { return none }
+  last = match @unit {
+    :days => start.plus_days(@count)
+    :months => start.plus_months(@count)
+    :years => start.plus_months(@count * 12)
+  }
+
+  last else end_of_calendar
+}
+
+pub fn Term.in_words(self) -> Text { @count.with_noun(@unit.singular, @unit.name) }
+
+pub fn Guarantee.term(self, cost: Cost) -> Term {
+  match cost {
+    :materials => @materials
+    :labor => @labor
+  }
+}
