@@ -1,0 +1,91 @@
+// A contractor's bill for one visit, and the separate charges that it's made of.
+import time { Date }
+import ./guarantees { Cost, Guarantee }
+import ./money { Amount, Usd }
+
+pub table Job | label: Str {
+  repaired    | "Repaired"
+  replaced    | "Replaced"
+}
+
+// The work on one part, and what the contractor promised about it.
+pub data Line { part: Text, job: Job, materials: Amount, labor: Amount, guarantee: Guarantee }
+
+pub data Bill {
+  invoice: Text,
+  contractor: Text,
+  machine_id: Int,
+  fault: Text,
+  reported: Date,
+  finished: Date,
+  lines: List<Line>,
+  call_out: Amount,
+  tax: Amount,
+} where reported <= finished and work_total(lines) + call_out > 0
+
+pub type Item = work(part: Text, cost: Cost) | call_out
+
+// One thing that can be paid or disputed. Its amount includes its share of the bill's tax.
+pub data Charge { item: Item, amount: Usd } where amount >= 0
+
+pub fn Item.label(self) -> Text {
+  match self {
+    :work(part, cost) => "{part}, {cost.name}"
+    :call_out => "Call-out"
+  }
+}
+
+pub fn work_total(lines: [Line]) -> Usd { lines.sum(line => line.materials + line.labor) }
+
+pub fn Bill.total(self) -> Usd { work_total(@lines) + @call_out + @tax }
+
+// Lists what the bill charges for. Tax is spread over the charges in proportion, so that whoever
+// bears a charge bears its tax.
+pub fn Bill.charges(self) -> List<Charge> {
+  claim result.sum(it => it.amount) == @total()
+
+  with_tax(@charges_before_tax(), @tax)
+}
+
+fn Bill.charges_before_tax(self) -> List<Charge> {
+  claim result.sum(it => it.amount) == @total() - @tax
+
+  var charges = List<Charge>()
+  for line in @lines {
+    if line.materials > 0 {
+      charges.push(Charge { item: :work(line.part, :materials), amount: line.materials })
+    }
+
+    if line.labor > 0 {
+      charges.push(Charge { item: :work(line.part, :labor), amount: line.labor })
+    }
+  }
+
+  if @call_out > 0 { charges.push(Charge { item: :call_out, amount: @call_out }) }
+  charges
+}
+
+// Each charge takes its share of the tax that's still left, so the last takes every odd cent.
+fn with_tax(charges: [Charge], tax: Amount) -> List<Charge> {
+  require charges.sum(it => it.amount) > 0
+  claim result.sum(it => it.amount) == charges.sum(it => it.amount) + tax
+
+  var taxed = List<Charge>()
+  var tax_left: Usd = tax, untaxed = charges.sum(it => it.amount)
+  for at, charge in charges {
+    invariant untaxed == charges[at..].sum(it => it.amount) and (untaxed > 0 or tax_left == 0)
+    invariant taxed.sum(it => it.amount) + untaxed + tax_left == charges.sum(it => it.amount) + tax
+
+    share = if charge.amount == untaxed {
+      tax_left
+    } else {
+      tax_left.mul_div_decimal(charge.amount, untaxed, :half_up) else panic("a share always fits")
+    }
+
+    taxed.push(Charge { item: charge.item, amount: charge.amount + share })
+    tax_left -= share
+    untaxed -= charge.amount
+  }
+
+  taxed
+}

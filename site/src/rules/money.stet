@@ -1,0 +1,10 @@
+// Money is kept in exact cents.
+
+pub type Usd = Decimal(2)
+
+// What someone can enter. The upper limit keeps every total far from overflowing.
+pub type Amount = Usd where 0 <= it < 1_000_000_000, "Enter an amount from 0 to 999,999,999.99."
+
+pub fn dollars(amount: Usd) -> Text { "${amount.text().with_commas()}" }
+
+expect dollars(1234.5) == "$1,234.50" and dollars(0) == "$0.00"
