@@ -1,0 +1,73 @@
+// Finds the guarantee, if any, that covered a part on the day that its fault was reported.
+import time { Date }
+import ./guarantees { Cost }
+import ./history { History, Work, installation, work_in }
+
+// The guarantee that came with `work` ran through `last_day`.
+pub data Cover { work: Work, cost: Cost, last_day: Date }
+
+// A guarantee lasts for its term, or until the part that it's on is replaced.
+spec fn is_in_force(work: Work, works: [Work], cost: Cost, day: Date) -> Bool {
+  work.last_day(cost) is some(last_day)
+    and work.finished <= day <= last_day
+    and every other in works { not work.is_undone_by(other) }
+}
+
+// `day` is when the fault was reported. If several guarantees were in force, this picks that of the
+// contractor who is billing, and otherwise the newest.
+pub fn find_cover(history: History, part: Str, cost: Cost, day: Date, biller: Str) -> Cover? {
+  // No guarantee that was in force is missed.
+  spec works = history.as_of(day).work_on(part)
+  claim (result is none) == every work in works { not is_in_force(work, works, cost, day) }
+
+  // Nobody is held to a guarantee that hadn't begun, had run out, or was for the other cost.
+  claim if result is some(cover) {
+    cover.work.finished <= day <= cover.last_day
+      and cover.work.guarantee.term(cost).last_day(cover.work.finished) == cover.last_day
+  }
+
+  // Work on one part renews nothing else. A part is covered by the machine's own guarantee, counted
+  // from its installation, or else by earlier work on that very part.
+  claim if result is some(cover) {
+    cover.work == installation(history.machine) or any bill in history.bills {
+      bill.reported < day
+        and any line in bill.lines { line.part == part and cover.work == work_in(bill, line) }
+    }
+  }
+
+  // Nobody answers for a part that had been taken out and replaced since their work.
+  claim if result is some(cover) {
+    every bill in history.bills {
+      if cover.work.finished < bill.finished < day {
+        every line in bill.lines { line.part != part or line.job != :replaced }
+      }
+    }
+  }
+
+  best_cover(history.as_of(day).work_on(part), cost, day, biller)
+}
+
+fn best_cover(works: [Work], cost: Cost, day: Date, biller: Str) -> Cover? {
+  claim (result is none) == every work in works { not is_in_force(work, works, cost, day) }
+  claim if result is some(cover) {
+    works.has(cover.work)
+      and is_in_force(cover.work, works, cost, day)
+      and cover.work.last_day(cost) == cover.last_day
+  }
+
+  var best: Cover? = none
+  for work in works {
+    last_day = work.last_day(cost) else continue
+    if day < work.finished or day > last_day { continue }
+    if works.any(other => work.is_undone_by(other)) { continue }
+    if best is some(chosen) and not is_preferred(work, chosen.work, biller) { continue }
+    best = Cover { work, cost, last_day }
+  }
+
+  best
+}
+
+fn is_preferred(work: Work, other: Work, biller: Str) -> Bool {
+  is_own = work.contractor == biller
+  if is_own == (other.contractor == biller) { other.is_before(work) } else { is_own }
+}

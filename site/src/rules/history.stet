@@ -1,0 +1,95 @@
+// Traces a part back through the work that has been done on it.
+import time { Date }
+import ./bills { Bill, Line }
+import ./guarantees { Cost, Guarantee }
+import ./machines { Machine }
+
+pub table WorkKind | label: Str {
+  installed        | "Installed"
+  repaired         | "Repaired"
+  replaced         | "Replaced"
+}
+
+// One piece of work on one part. The machine's installation counts as work on each of its parts,
+// and has no invoice.
+pub data Work {
+  kind: WorkKind,
+  contractor: Text,
+  invoice: Text?,
+  reported: Date,
+  finished: Date,
+  guarantee: Guarantee,
+}
+
+// A machine and all the bills for it, in any order.
+pub data History { machine: Machine, bills: List<Bill> }
+
+pub fn installation(machine: Machine) -> Work {
+  Work {
+    kind: :installed,
+    contractor: machine.installer,
+    invoice: none,
+    reported: machine.installed,
+    finished: machine.installed,
+    guarantee: machine.guarantee,
+  }
+}
+
+pub fn work_in(bill: Bill, line: Line) -> Work {
+  Work {
+    kind: if line.job == :replaced { :replaced } else { :repaired },
+    contractor: bill.contractor,
+    invoice: bill.invoice,
+    reported: bill.reported,
+    finished: bill.finished,
+    guarantee: line.guarantee,
+  }
+}
+
+// Whether the visit was over when a fault was reported on `day`. A visit for a fault of that same
+// day doesn't count, or a bill could be held to the guarantee that it gives itself.
+pub fn is_earlier(bill: Bill, day: Date) -> Bool { bill.reported < day and bill.finished <= day }
+
+// The history as it stood when a fault was reported on `day`.
+pub fn History.as_of(self, day: Date) -> History {
+  History { machine: @machine, bills: @bills.filter(bill => is_earlier(bill, day)) }
+}
+
+// Lists the installation and all the work on this part, and no work on any other part.
+pub fn History.work_on(self, part: Str) -> List<Work> {
+  claim result.has(installation(@machine))
+  claim every bill in @bills {
+    every line in bill.lines {
+      if line.part == part { result.has(work_in(bill, line)) }
+    }
+  }
+
+  claim every work in result {
+    work == installation(@machine) or any bill in @bills {
+      any line in bill.lines { line.part == part and work == work_in(bill, line) }
+    }
+  }
+
+  var works: List<Work> = [installation(@machine)]
+  for bill in @bills {
+    for line in bill.lines {
+      if line.part == part { works.push(work_in(bill, line)) }
+    }
+  }
+
+  works
+}
+
+pub fn Work.last_day(self, cost: Cost) -> Date? { @guarantee.term(cost).last_day(@finished) }
+
+// Of two jobs that were finished on one day, the one for the older fault came first.
+pub fn Work.is_before(self, other: Work) -> Bool {
+  if @finished != other.finished { return @finished < other.finished }
+  if @kind == :installed { return other.kind != :installed }
+  @reported < other.reported
+}
+
+// Whether `other` took out the part that this work was done on.
+pub fn Work.is_undone_by(self, other: Work) -> Bool {
+  other.kind == :replaced and @is_before(other)
+}
