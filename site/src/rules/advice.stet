@@ -1,0 +1,60 @@
+// Works out who should bear each charge on a bill.
+import ./bills { Bill, Charge, Item }
+import ./coverage { Cover, find_cover }
+import ./history { History }
+import ./money { Usd }
+
+pub type Verdict = pay | split | repeat
+
+// How one charge is divided. What's disputed is put to the contractor whose guarantee covers it, or
+// to the one who is billing if there's no cover. The bank pays the rest.
+pub data Share { charge: Charge, cover: Cover?, disputed: Usd } where 0 <= disputed <= charge.amount
+
+pub fn Share.paid(self) -> Usd { @charge.amount - @disputed }
+
+pub fn Share.answerable(self, bill: Bill) -> Text {
+  if @cover is some(cover) { cover.work.contractor } else { bill.contractor }
+}
+
+// Disputes each charge that a guarantee covers, and pays each of the others.
+pub fn advised_shares(bill: Bill, history: History) -> List<Share> {
+  claim result.sum(it => it.charge.amount) == bill.total()
+  claim every share in result {
+    share.disputed == if share.cover is none { 0 } else { share.charge.amount }
+  }
+
+  // Cover is judged on the day that the fault was reported, whenever it was mended or reviewed.
+  claim every share in result {
+    if share.charge.item is :work(part, cost) {
+      share.cover == find_cover(history, part, cost, bill.reported, bill.contractor)
+    }
+  }
+
+  bill.charges().map(charge => {
+    cover = cover_for(charge.item, bill, history)
+    Share { charge, cover, disputed: if cover is none { 0 } else { charge.amount } }
+  })
+}
+
+fn cover_for(item: Item, bill: Bill, history: History) -> Cover? {
+  match item {
+    :work(part, cost) => find_cover(history, part, cost, bill.reported, bill.contractor)
+    :call_out => call_out_cover(bill, history)
+  }
+}
+
+// The call-out follows the labor. It's covered only if one contractor had guaranteed the labor on
+// every part, since otherwise the trip would have been needed anyway.
+fn call_out_cover(bill: Bill, history: History) -> Cover? {
+  covers =
+    bill.lines.map(line => find_cover(history, line.part, :labor, bill.reported, bill.contractor))
+  first = try (try covers.first())
+  if covers.all(cover => cover?.work.contractor == first.work.contractor) { first } else { none }
+}
+
+// A repeat visit is one that the biller's own guarantees cover in full.
+pub fn advised_verdict(bill: Bill, shares: [Share]) -> Verdict {
+  if shares.all(share => share.cover is none) { return :pay }
+  is_repeat = shares.all(share => share.cover?.work.contractor == bill.contractor)
+  if is_repeat { :repeat } else { :split }
+}
