@@ -1,0 +1,81 @@
+// What the reviewer decides about a bill, which needn't be what was advised.
+import time { Date }
+import ./advice { Share, Verdict, advised_shares }
+import ./bills { Bill }
+import ./history { History }
+import ./money { Usd }
+
+// A split gives the amount to dispute from each charge, in order.
+pub type Choice = pay | split(List<Usd>) | repeat
+
+// The shares keep the cover that was found at the time, so a letter doesn't change if the machine's
+// history is corrected later.
+pub data Decision { verdict: Verdict, day: Date, reason: Text, shares: List<Share> }
+
+pub table Objection | message: Str {
+  out_of_range      | "Each disputed amount has to be between nothing and its charge."
+  nothing_disputed  | "Dispute something, or choose to pay the bill."
+  needs_reason      | "Give a reason, since you're disputing a charge without a guarantee to cite."
+}
+
+pub fn Decision.paid(self) -> Usd { @shares.sum(it => it.charge.amount - it.disputed) }
+pub fn Decision.disputed(self) -> Usd { @shares.sum(it => it.disputed) }
+
+pub fn decide(bill: Bill, history: History, choice: Choice, reason: Str, day: Date) -> Decision {
+  claim if succeeds { result.shares.sum(it => it.charge.amount) == bill.total() }
+  claim if succeeds and choice is :pay { result.paid() == bill.total() }
+  claim if succeeds and choice is :repeat { result.disputed() == bill.total() }
+
+  // A bill can always be paid, and nothing is disputed without a guarantee or a reason.
+  claim if choice is :pay { never fails }
+  claim if succeeds and reason.is_blank() {
+    every share in result.shares { share.disputed == 0 or share.cover is not none }
+  }
+
+  shares = divide(bill, history, choice) else fail Objection.out_of_range
+  verdict: Verdict = match choice {
+    :pay => :pay
+    :split(_) if shares.all(share => share.disputed == 0) => fail Objection.nothing_disputed
+    :split(_) => :split
+    :repeat => :repeat
+  }
+
+  if reason.is_blank() and needs_reason(shares) { fail Objection.needs_reason }
+  Decision { verdict, day, reason: reason.trim(), shares }
+}
+
+pub fn needs_reason(shares: [Share]) -> Bool {
+  shares.any(share => share.disputed > 0 and share.cover is none)
+}
+
+// Returns none if a split's amounts don't fit the charges.
+pub fn divide(bill: Bill, history: History, choice: Choice) -> List<Share>? {
+  advised = advised_shares(bill, history)
+  match choice {
+    :pay => advised.map(share => Share { ..share, disputed: 0 })
+    :split(amounts) => split(advised, amounts)
+    :repeat => advised.map(share => returned_to(bill.contractor, share))
+  }
+}
+
+fn split(shares: [Share], amounts: [Usd]) -> List<Share>? {
+  claim if result is some(divided) {
+    divided.sum(it => it.charge.amount) == shares.sum(it => it.charge.amount)
+      and divided.map(it => it.disputed) == amounts
+  }
+
+  if amounts.size != shares.size { return none }
+  var divided = List<Share>()
+  for at, share in shares {
+    if not (0 <= amounts[at] <= share.charge.amount) { return none }
+    divided.push(Share { ..share, disputed: amounts[at] })
+  }
+
+  divided
+}
+
+// A returned bill goes back whole to whoever sent it, so nobody else's guarantee is cited.
+fn returned_to(biller: Str, share: Share) -> Share {
+  cover = if share.cover?.work.contractor == biller { share.cover } else { none }
+  Share { charge: share.charge, cover, disputed: share.charge.amount }
+}
