@@ -18,7 +18,7 @@ pub fn Share.answerable(self, bill: Bill) -> Text {
 
 // Disputes each charge that a guarantee covers, and pays each of the others.
 pub fn advised_shares(bill: Bill, history: History) -> List<Share> {
-  claim result.sum(it => it.charge.amount) == bill.total()
+  claim result.sum(it => it.charge.amount) == bills.billed(bill)
   claim every share in result {
     share.disputed == if share.cover is none { 0 } else { share.charge.amount }
   }

@@ -39,16 +39,21 @@ pub fn work_total(lines: [Line]) -> Usd { lines.sum(line => line.materials + lin
 
 pub fn Bill.total(self) -> Usd { work_total(@lines) + @call_out + @tax }
 
+// The total as claims state it, where no sum can overflow.
+pub spec fn billed(bill: Bill) -> Usd {
+  bill.lines.sum(line => line.materials + line.labor) + bill.call_out + bill.tax
+}
+
 // Lists what the bill charges for. Tax is spread over the charges in proportion, so that whoever
 // bears a charge bears its tax.
 pub fn Bill.charges(self) -> List<Charge> {
-  claim result.sum(it => it.amount) == @total()
+  claim result.sum(it => it.amount) == billed(self)
 
   with_tax(@charges_before_tax(), @tax)
 }
 
 fn Bill.charges_before_tax(self) -> List<Charge> {
-  claim result.sum(it => it.amount) == @total() - @tax
+  claim result.sum(it => it.amount) == billed(self) - @tax
 
   var charges = List<Charge>()
   for line in @lines {

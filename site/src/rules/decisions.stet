@@ -22,7 +22,10 @@ pub fn Decision.paid(self) -> Usd { @shares.sum(it => it.charge.amount - it.disp
 pub fn Decision.disputed(self) -> Usd { @shares.sum(it => it.disputed) }
 
 pub fn decide(bill: Bill, history: History, choice: Choice, reason: Str, day: Date) -> Decision {
-  claim if succeeds { result.shares.sum(it => it.charge.amount) == bill.total() }
+  claim if succeeds {
+    result.shares.sum(it => it.charge.amount) == bills.billed(bill)
+  }
+
   claim if succeeds and choice is :pay { result.paid() == bill.total() }
   claim if succeeds and choice is :repeat { result.disputed() == bill.total() }
 

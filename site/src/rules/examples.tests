@@ -2,6 +2,7 @@
 import time { Date }
 import ./bills { Bill, Job, Line }
 import ./guarantees { Guarantee, days, years }
+import ./ledgers { Ledger }
 import ./machines { Machine }
 
 pub fn day(text: Str) -> Date { Date.parse(text) else panic("that isn't a date") }
@@ -38,4 +39,12 @@ pub fn visit(contractor: Str, reported: Str, part: Str = "Motor", job: Job = :re
     call_out: 50,
     tax: 0,
   }
+}
+
+// The front door has the id 1, and the bills have 2, 3 and so on.
+pub fn ledger_of(bills: [Bill]) -> Ledger {
+  var ledger = Ledger()
+  _ = ledger.add_machine(front_door())
+  for bill in bills { _ = ledger.add_bill(bill) }
+  ledger
 }

@@ -1,0 +1,162 @@
+// Everything that the upkeep team has on record, and the only ways to change it.
+import json { Json }
+import time { Date }
+import unicode
+import ./bills { Bill }
+import ./decisions { Choice, Decision }
+import ./history { History }
+import ./machines { Machine }
+
+// A bill is waiting until it has a decision.
+pub type Entry { pub readonly bill: Bill, pub readonly decision: Decision? = none }
+  // The paid and disputed amounts add up to the bill exactly.
+  claim if @decision is some(decision) {
+    decision.shares.sum(it => it.charge.amount)
+      == @bill.lines.sum(line => line.materials + line.labor) + @bill.call_out + @bill.tax
+  }
+
+pub Entry is Json
+
+pub proof fn paid_and_disputed_add_up(entry: Entry) {
+  claim if entry.decision is some(decision) {
+    decision.paid() + decision.disputed() == entry.bill.total()
+      and decision.paid() >= 0
+      and decision.disputed() >= 0
+  }
+}
+
+pub type Ledger {
+  pub readonly machines: Map<Int, Machine> = Map(),
+  pub readonly entries: Map<Int, Entry> = Map(),
+  next_id: Int = 1,
+}
+  claim every _, entry in @entries { @machines.has(entry.bill.machine_id) }
+  claim every id, _ in @machines { id < @next_id }
+  claim every id, _ in @entries { id < @next_id }
+
+pub Ledger is Json
+
+pub table Refusal     | message: Str {
+  changed             | "That has been changed or deleted in another tab."
+  decided             | "This bill has already been decided."
+  no_machine          | "That machine is no longer on record."
+  duplicate_bill      | "This contractor already has a bill with that invoice number."
+  duplicate_machine   | "This branch already has a machine with that name."
+  before_installation | "A fault can't be reported before its machine was installed."
+  has_bills           | "A machine that has bills can't be deleted."
+}
+
+pub fn Ledger.new() -> Ledger { Ledger {} }
+
+pub fn Ledger.history(self, machine_id: Int) -> History {
+  require @machines.has(machine_id)
+  claim result.machine == @machines.get(machine_id)
+  claim every _, entry in @entries {
+    result.bills.has(entry.bill) == (entry.bill.machine_id == machine_id)
+  }
+
+  var bills = List<Bill>()
+  for _, entry in @entries {
+    if entry.bill.machine_id == machine_id { bills.push(entry.bill) }
+  }
+
+  History { machine: @machines[machine_id], bills }
+}
+
+// The ids of the bills that are waiting, with the oldest fault first.
+pub fn Ledger.queue(self) -> List<Int> {
+  waiting = @entries.keys().filter(id => @entries[id].decision is none)
+  waiting.sorted_by(id => @entries[id].bill.reported)
+}
+
+pub fn Ledger.add_machine(edit self, machine: Machine) -> Int {
+  id = @next_id
+  @check_machine(id, machine)
+  @next_id += 1
+  @machines[id] = machine
+  id
+}
+
+// Here and below, `seen` is the record as the reviewer saw it, which another tab may have changed.
+pub fn Ledger.revise_machine(edit self, id: Int, seen: Machine, revised: Machine) {
+  if @machines.get(id) != seen { fail Refusal.changed }
+  @check_machine(id, revised)
+  @machines[id] = revised
+}
+
+pub fn Ledger.remove_machine(edit self, id: Int) {
+  if @entries.any((_, entry) => entry.bill.machine_id == id) { fail Refusal.has_bills }
+  @machines.retain((other, _) => other != id)
+}
+
+pub fn Ledger.add_bill(edit self, bill: Bill) -> Int {
+  claim keeps_decisions(old self, self)
+
+  id = @next_id
+  @check_bill(id, bill)
+  @next_id += 1
+  @entries[id] = Entry { bill }
+  id
+}
+
+pub fn Ledger.revise_bill(edit self, id: Int, seen: Bill, revised: Bill) {
+  claim keeps_decisions(old self, self)
+
+  @check_waiting(id, seen)
+  @check_bill(id, revised)
+  @entries[id] = Entry { bill: revised }
+}
+
+pub fn Ledger.remove_bill(edit self, id: Int, seen: Bill) {
+  claim keeps_decisions(old self, self)
+
+  @check_waiting(id, seen)
+  @entries.retain((other, _) => other != id)
+}
+
+pub fn Ledger.decide(edit self, id: Int, seen: Bill, choice: Choice, reason: Str, day: Date) {
+  claim keeps_decisions(old self, self)
+
+  @check_waiting(id, seen)
+  decision = decisions.decide(seen, @history(seen.machine_id), choice, reason, day)
+  @entries[id] = Entry { bill: seen, decision }
+}
+
+pub fn Ledger.reopen(edit self, id: Int, seen: Entry) {
+  if @entries.get(id) != seen { fail Refusal.changed }
+  @entries[id] = Entry { bill: seen.bill }
+}
+
+// A decided bill can't be changed, deleted or decided again until it's reopened.
+spec fn keeps_decisions(before: Ledger, after: Ledger) -> Bool {
+  every id, entry in before.entries { entry.decision is none or after.entries.get(id) == entry }
+}
+
+fn Ledger.check_waiting(self, id: Int, seen: Bill) {
+  entry = @entries.get(id) else fail Refusal.changed
+  if entry.decision is not none { fail Refusal.decided }
+  if entry.bill != seen { fail Refusal.changed }
+}
+
+fn Ledger.check_bill(self, id: Int, bill: Bill) {
+  machine = @machines.get(bill.machine_id) else fail Refusal.no_machine
+  if bill.reported < machine.installed { fail Refusal.before_installation }
+  for other_id, other in @entries {
+    if other_id == id or other.bill.contractor != bill.contractor { continue }
+    if is_same_name(other.bill.invoice, bill.invoice) { fail Refusal.duplicate_bill }
+  }
+}
+
+fn Ledger.check_machine(self, id: Int, machine: Machine) {
+  for other_id, other in @machines {
+    if other_id == id or other.branch != machine.branch { continue }
+    if is_same_name(other.name, machine.name) { fail Refusal.duplicate_machine }
+  }
+
+  for _, entry in @entries {
+    if entry.bill.machine_id != id { continue }
+    if entry.bill.reported < machine.installed { fail Refusal.before_installation }
+  }
+}
+
+fn is_same_name(a: Str, b: Str) -> Bool { unicode.name_key(a) == unicode.name_key(b) }

@@ -1,0 +1,82 @@
+import ./examples { day, front_door, ledger_of, visit }
+
+const today = Date { year: 2026, month: 1, day: 1 }
+
+test "the queue has the waiting bills, with the oldest fault first" {
+  paid = visit("Bolt", "2024-01-01")
+  var ledger = ledger_of([visit("Bolt", "2025-03-01"), paid, visit("Bolt", "2025-01-01")])
+  ledger.decide(3, paid, :pay, "", today)
+  expect ledger.queue() == [4, 2]
+}
+
+test "work on one machine isn't in another's history" {
+  var ledger = ledger_of([visit("Bolt", "2025-01-01")])
+  other = ledger.add_machine(Machine { ..front_door(), branch: "Oak Street" })
+  expect ledger.history(1).bills.size == 1 and ledger.history(other).bills.is_empty()
+}
+
+test "one contractor's invoice can't be entered twice" {
+  bill = Bill { ..visit("Bolt", "2025-01-01"), invoice: "A-1" }
+  var ledger = ledger_of([bill])
+  expect ledger.add_bill(Bill { ..bill, invoice: "a-1 " }) fails Refusal.duplicate_bill
+  _ = ledger.add_bill(Bill { ..bill, contractor: "Cole" })
+  ledger.revise_bill(2, bill, Bill { ..bill, tax: 5 })
+}
+
+test "a branch's machines have different names" {
+  var ledger = ledger_of([])
+  expect ledger.add_machine(Machine {
+    ..front_door(),
+    name: "FRONT DOOR",
+  }) fails Refusal.duplicate_machine
+}
+
+test "no fault comes before its machine" {
+  var ledger = ledger_of([visit("Bolt", "2020-01-01")])
+  expect ledger.add_bill(visit("Bolt", "2019-12-31")) fails Refusal.before_installation
+  later = Machine { ..front_door(), installed: day("2020-01-02") }
+  expect ledger.revise_machine(1, front_door(), later) fails Refusal.before_installation
+}
+
+test "a decided bill stays as it is until it's reopened" {
+  bill = visit("Bolt", "2025-01-01")
+  var ledger = ledger_of([bill])
+  ledger.decide(2, bill, :pay, "", today)
+  expect ledger.decide(2, bill, :pay, "", today) fails Refusal.decided
+  expect ledger.revise_bill(2, bill, Bill { ..bill, tax: 5 }) fails Refusal.decided
+  expect ledger.remove_bill(2, bill) fails Refusal.decided
+  ledger.reopen(2, copy ledger.entries[2])
+  expect ledger.queue() == [2]
+}
+
+test "a bill that has changed since it was seen isn't decided" {
+  bill = visit("Bolt", "2025-01-01")
+  var ledger = ledger_of([bill])
+  ledger.revise_bill(2, bill, Bill { ..bill, tax: 5 })
+  expect ledger.decide(2, bill, :pay, "", today) fails Refusal.changed
+}
+
+test "a machine can be deleted once its bills have been" {
+  bill = visit("Bolt", "2025-01-01")
+  var ledger = ledger_of([bill])
+  expect ledger.remove_machine(1) fails Refusal.has_bills
+  ledger.remove_bill(2, bill)
+  ledger.remove_machine(1)
+  expect ledger.add_bill(bill) fails Refusal.no_machine
+}
+
+test "a saved ledger reads back, unless it no longer adds up" {
+  bill = visit("Bolt", "2021-06-01")
+  var ledger = ledger_of([bill])
+  ledger.decide(2, bill, :split([120, 0, 0]), "", today)
+  saved = json.encode(ledger)
+  expect json.try_decode<Ledger>(saved) == ledger
+  for (right, wrong) in [
+    (`"call_out":50.00`, `"call_out":50.01`),
+    (`"disputed":120.00`, `"disputed":300.01`),
+    (`"machine_id":1`, `"machine_id":7`),
+    (`"next_id":3`, `"next_id":2`),
+  ] {
+    expect json.try_decode<Ledger>(saved.replace(right, wrong)) is none
+  }
+}
