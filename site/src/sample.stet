@@ -30,27 +30,16 @@ table Asset | title: Str | branch: Str | kind: Kind | age: Int | firm: Firm | te
   canopy  | "Drive-up canopy lights"  | "Harbor Street" | :lighting | 320  | :bright   | 5 | 3100
 }
 
-// `ago` is the days since the fault was reported, and `took` is the days until it was mended.
-data Visit {
-  asset: Asset,
-  firm: Firm,
-  ago: Int,
-  took: Int,
-  fault: Text,
-  lines: List<Line>,
-  tax: Amount,
+// Keystone mends every door, whoever put it in. The other machines go back to their installers.
+fn Asset.mender(self) -> Firm {
+  if @kind == :door { :keystone } else { @firm }
 }
 
-fn visit(
-  asset: Asset,
-  firm: Firm,
-  ago: Int,
-  fault: Str,
-  lines: List<Line>,
-  took: Int = 2,
-  tax: Amount = 0,
-) -> Visit {
-  Visit { asset, firm, ago, took, fault, lines, tax }
+// `ago` is the days since the fault was reported, and `took` is the days until it was mended.
+data Visit { asset: Asset, ago: Int, fault: Text, lines: List<Line>, took: Int, tax: Amount }
+
+fn visit(asset: Asset, ago: Int, fault: Str, line: Line, took: Int = 2, tax: Amount = 0) -> Visit {
+  Visit { asset, ago, fault, lines: [line], took, tax }
 }
 
 fn replaced(part: Str, materials: Amount, labor: Amount) -> Line {
@@ -65,71 +54,33 @@ fn repaired(part: Str, materials: Amount, labor: Amount) -> Line {
 
 fn decided_visits() -> List<(Verdict, Visit)> {
   [
-    (:pay, visit(:server, :county, 820, "No cooling at all", [replaced("Compressor", 1240, 620)])),
-    (:pay, visit(:parking, :bright, 700, "Two poles are dark", [replaced("Ballast", 420, 380)])),
-    (:pay, visit(:staff, :keystone, 610, "Door slams shut", [replaced("Closer", 310, 180)])),
-    (
-      :split,
-      visit(:rooftop, :polar, 480, "Fan hums but won't turn", [replaced("Capacitor", 96, 180)]),
-    ),
-    (:pay, visit(:server, :county, 470, "Water on the floor", [replaced("Drain pump", 185, 240)])),
-    (
-      :pay,
-      visit(:sliding, :keystone, 95, "Vandals cracked the track", [
-        replaced("Floor track", 240, 190),
-      ]),
-    ),
-    (
-      :pay,
-      visit(:staff, :keystone, 260, "Lock won't release", [replaced("Electric lock", 560, 340)]),
-    ),
-    (:pay, visit(:parking, :bright, 330, "Breaker trips in rain", [repaired("Wiring", 140, 610)])),
-    (
-      :pay,
-      visit(:parking, :bright, 190, "Lights stay on all day", [replaced("Photocell", 64, 150)]),
-    ),
-    (:repeat, visit(:parking, :bright, 165, "On all day again", [repaired("Photocell", 0, 150)])),
-    (:pay, visit(:lobby, :bright, 106, "Teller line flickers", [replaced("LED driver", 210, 190)])),
-    (:pay, visit(:sliding, :keystone, 82, "Door won't open", [replaced("Drive motor", 780, 320)])),
-    (:pay, visit(:server, :county, 60, "Shuts itself off", [replaced("Control board", 540, 260)])),
-    (
-      :pay,
-      visit(:sliding, :keystone, 55, "Door grinds and stalls", [repaired("Drive motor", 0, 210)]),
-    ),
+    (:pay, visit(:server, 820, "No cooling at all", replaced("Compressor", 1240, 620))),
+    (:pay, visit(:parking, 700, "Two poles are dark", replaced("Ballast", 420, 380))),
+    (:pay, visit(:staff, 610, "Door slams shut", replaced("Closer", 310, 180))),
+    (:split, visit(:rooftop, 480, "Fan hums but won't turn", replaced("Capacitor", 96, 180))),
+    (:pay, visit(:server, 470, "Water on the floor", replaced("Drain pump", 185, 240))),
+    (:pay, visit(:parking, 330, "Breaker trips in rain", repaired("Wiring", 140, 610))),
+    (:pay, visit(:staff, 260, "Lock won't release", replaced("Electric lock", 560, 340))),
+    (:pay, visit(:parking, 190, "Lights stay on all day", replaced("Photocell", 64, 150))),
+    (:repeat, visit(:parking, 165, "On all day again", repaired("Photocell", 0, 150))),
+    (:pay, visit(:lobby, 106, "Teller line flickers", replaced("LED driver", 210, 190))),
+    (:pay, visit(:sliding, 99, "Door jumps its track", replaced("Floor track", 240, 190))),
+    (:pay, visit(:sliding, 82, "Door won't open", replaced("Drive motor", 780, 320))),
+    (:pay, visit(:server, 60, "Shuts itself off", replaced("Control board", 540, 260))),
+    (:pay, visit(:sliding, 55, "Door grinds and stalls", repaired("Drive motor", 0, 210))),
   ]
 }
 
 fn waiting_visits() -> List<Visit> {
+  var two_parts = visit(:parking, 6, "North row is dark", replaced("Photocell", 64, 150))
+  two_parts.lines.push(replaced("Ballast", 210, 190))
   [
-    visit(:sliding, :keystone, 19, "Door sticks half open", [replaced("Drive motor", 780, 340)]),
-    visit(
-      :rooftop,
-      :polar,
-      16,
-      "Blowing warm air",
-      [replaced("Compressor", 2150, 960)],
-      tax: 234.18,
-    ),
-    visit(
-      :lobby,
-      :bright,
-      14,
-      "Teller line flickers again",
-      [repaired("LED driver", 38.50, 190)],
-      took: 9,
-    ),
-    visit(:server, :county, 11, "Icing up overnight", [replaced("Evaporator coil", 690, 480)]),
-    visit(
-      :atm,
-      :keystone,
-      8,
-      "Cards won't unlock the door",
-      [replaced("Card reader", 415, 170)],
-      took: 0,
-    ),
-    visit(:parking, :bright, 6, "North row is dark", [
-      replaced("Photocell", 64, 150), replaced("Ballast", 210, 190),
-    ]),
+    visit(:sliding, 19, "Door sticks half open", replaced("Drive motor", 780, 340)),
+    visit(:rooftop, 16, "Blowing warm air", replaced("Compressor", 2150, 960), tax: 234.18),
+    visit(:lobby, 14, "Teller line flickers again", repaired("LED driver", 38.50, 190), took: 9),
+    visit(:server, 11, "Icing up overnight", replaced("Evaporator coil", 690, 480)),
+    visit(:atm, 8, "Cards won't unlock the door", replaced("Card reader", 415, 170), took: 0),
+    two_parts,
   ]
 }
 
@@ -174,15 +125,16 @@ fn Asset.machine(self, today: Date) -> Machine {
 }
 
 fn Visit.bill(self, today: Date) -> Bill {
+  firm = @asset.mender()
   Bill {
-    invoice: "{@firm.prefix}-{4900 - @ago * 3}",
-    contractor: @firm.title,
+    invoice: "{firm.prefix}-{4900 - @ago * 3}",
+    contractor: firm.title,
     machine_id: Int(@asset) + 1,  // The machines are added first, in the table's order.
     fault: @fault,
     reported: days_before(today, @ago),
     finished: days_before(today, @ago - @took),
     lines: @lines,
-    call_out: @firm.call_out,
+    call_out: firm.call_out,
     tax: @tax,
   }
 }
