@@ -2,6 +2,7 @@
 import json { Json }
 import time { Date }
 import unicode
+import ./advice { Share, advised_shares }
 import ./bills { Bill }
 import ./decisions { Choice, Decision }
 import ./history { History }
@@ -61,6 +62,10 @@ pub fn Ledger.history(self, machine_id: Int) -> History {
   }
 
   History { machine: @machines[machine_id], bills }
+}
+
+pub fn Ledger.advice(self, bill: Bill) -> List<Share> {
+  advised_shares(bill, @history(bill.machine_id))
 }
 
 // The ids of the bills that are waiting, with the oldest fault first.

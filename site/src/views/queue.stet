@@ -1,0 +1,66 @@
+// The main screen: the waiting bills down one side, and the open one beside them.
+import icons { Icon }
+import ../books
+import ../places
+import ../rules/advice { advised_verdict }
+import ../rules/money { dollars }
+import ./review { Review }
+import ./words
+
+pub live open_id = if places.current is :bill(id) { some(id) } else { books.queue.first() }
+
+pub view QueueScreen() {
+  <title>"Queue · Already Under Warranty"</title>
+  <main class="desk">
+    <Waiting/>
+    if @open_id is some(id) {
+      if books.ledger.entries.get(id) is some(entry) {
+        <Review key={id} entry={entry}/>
+      } else {
+        <div class="empty">
+          <h1>"That bill isn't on record"</h1><p>"It may have been deleted."</p>
+        </div>
+      }
+    } else {
+      <div class="empty">
+        <Icon name={icons.inbox}/>
+        <h1>"No bills are waiting"</h1>
+        <p>"Enter the next one when it comes, and it will be checked against earlier work."</p>
+      </div>
+    }
+  </main>
+}
+
+view Waiting() {
+  live billed = books.queue.sum(id => books.ledger.entries[id].bill.total())
+  live covered = books.queue.sum(id => {
+    books.ledger.advice(books.ledger.entries[id].bill).sum(share => share.disputed)
+  })
+
+  <aside class="waiting" aria-label="Waiting bills">
+    <header>
+      <h2>"{books.queue.size.with_noun("bill", "bills")} waiting"</h2>
+    </header>
+    if not books.queue.is_empty() {
+      <p class="at-stake">
+        <strong>{dollars(@covered)}</strong>
+        " of {dollars(@billed)} is already under warranty"
+      </p>
+    }
+    <ol>
+      for id in books.queue { <li><Ticket id={id}/></li> }
+    </ol>
+  </aside>
+}
+
+view Ticket(id: Int) {
+  bill = books.ledger.entries.get(id)?.bill else return
+  verdict = advised_verdict(bill, books.ledger.advice(bill))
+
+  <a class="ticket" href={places.bill_link(id)} aria-current={if @open_id == id { "true" }}>
+    <strong>{bill.fault}</strong>
+    <small>{books.ledger.machines[bill.machine_id].title()}</small>
+    <span class="tag verdict-{verdict.name}">{words.finding(verdict)}</span>
+    <span class="number">{dollars(bill.total())}</span>
+  </a>
+}

@@ -1,0 +1,38 @@
+// The page's phrases for what the rules have found.
+import locale
+import ../rules/advice { Share, Verdict, advised_verdict }
+import ../rules/bills { Bill }
+import ../rules/money { dollars }
+
+pub table finding(verdict: Verdict) -> Str {
+  :pay    => "Not covered"
+  :split  => "Has cover"
+  :repeat => "Repeat visit"
+}
+
+pub table recommendation(verdict: Verdict) -> Str {
+  :pay    => "Pay it"
+  :split  => "Split it"
+  :repeat => "Return it as a repeat visit"
+}
+
+// Says who should pay, and how much.
+pub fn who_should_pay(bill: Bill, advised: [Share]) -> Text {
+  when = "when the fault was reported on {locale.date(bill.reported)}"
+  match advised_verdict(bill, advised) {
+    :pay => "Nothing on this bill was under guarantee {when}."
+    :repeat => "All of it was under guarantee from {bill.contractor} {when}."
+    :split => {
+      guarantors = Set.of(advised.filter_map(share => share.cover?.work.contractor))
+      covered = dollars(advised.sum(share => share.disputed))
+      rest = advised.sum(share => share.paid())
+      owed = if rest == 0 { "nothing" } else { "the other {dollars(rest)}" }
+      "{covered} was under guarantee from {locale.list(guarantors.keys())} {when}. The bank owes {owed}."
+    }
+  }
+}
+
+pub fn cover_note(share: Share) -> Text {
+  cover = share.cover else return "No guarantee"
+  "Guaranteed by {cover.work.contractor} through {locale.date(cover.last_day)}"
+}
