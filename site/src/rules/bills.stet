@@ -39,6 +39,8 @@ pub fn work_total(lines: [Line]) -> Usd { lines.sum(line => line.materials + lin
 
 pub fn Bill.total(self) -> Usd { work_total(@lines) + @call_out + @tax }
 
+pub fn Bill.parts(self) -> List<Text> { @lines.map(line => line.part) }
+
 // The total as claims state it, where no sum can overflow.
 pub spec fn billed(bill: Bill) -> Usd {
   bill.lines.sum(line => line.materials + line.labor) + bill.call_out + bill.tax

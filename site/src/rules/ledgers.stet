@@ -74,6 +74,12 @@ pub fn Ledger.queue(self) -> List<Int> {
   waiting.sorted_by(id => @entries[id].bill.reported)
 }
 
+// The ids of a machine's bills, with the newest fault first.
+pub fn Ledger.bills_for(self, machine_id: Int) -> List<Int> {
+  ids = @entries.keys().filter(id => @entries[id].bill.machine_id == machine_id)
+  ids.sorted_by(id => @entries[id].bill.reported).reversed()
+}
+
 pub fn Ledger.add_machine(edit self, machine: Machine) -> Int {
   id = @next_id
   @check_machine(id, machine)

@@ -15,7 +15,7 @@ pub view QueueScreen() {
     <Waiting/>
     if @open_id is some(id) {
       if books.ledger.entries.get(id) is some(entry) {
-        <Review key={id} entry={entry}/>
+        <Review key={id} id={id} entry={entry}/>
       } else {
         <div class="empty">
           <h1>"That bill isn't on record"</h1><p>"It may have been deleted."</p>

@@ -15,3 +15,5 @@
 .banner > div { flex: 1 1 14rem }
 .banner > :global(svg) { width: 1.6rem; height: 1.6rem; color: var(--tone) }
 .banner h2 { font-size: 1.2rem; color: var(--tone) }
+
+.trace h2 { margin-bottom: 0.6rem }

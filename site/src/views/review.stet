@@ -5,10 +5,13 @@ import ../rules/advice { advised_shares, advised_verdict }
 import ../rules/bills { Bill }
 import ../rules/history { History }
 import ../rules/ledgers { Entry }
+import ../rules/timelines { Timeline }
+import ./chart { Chart }
 import ./invoice { Charges, Invoice }
+import ./visits { Visits }
 import ./words
 
-pub view Review(entry: Entry) {
+pub view Review(id: Int, entry: Entry) {
   live history = books.ledger.history(entry.bill.machine_id)
 
   <article class="review">
@@ -23,6 +26,10 @@ pub view Review(entry: Entry) {
       <Invoice bill={entry.bill}>
         <Charges shares={advised_shares(entry.bill, @history)}/>
       </Invoice>
+      <div class="stack">
+        <Trace bill={entry.bill} history={@history}/>
+        <Visits machine_id={entry.bill.machine_id} open_id={id}/>
+      </div>
     </div>
   </article>
 }
@@ -42,4 +49,13 @@ view Advice(bill: Bill, history: History) {
       <p>{words.who_should_pay(bill, @advised)}</p>
     </div>
   </div>
+}
+
+view Trace(bill: Bill, history: History) {
+  live timeline = Timeline(history.as_of(bill.reported), bill.parts(), bill.reported)
+
+  <section class="trace paper">
+    <h2>"Guarantees when the fault was reported"</h2>
+    <Chart timeline={@timeline} day_label="Reported"/>
+  </section>
 }

@@ -16,6 +16,17 @@ pub table recommendation(verdict: Verdict) -> Str {
   :repeat => "Return it as a repeat visit"
 }
 
+pub table outcome(verdict: Verdict) -> Str {
+  :pay    => "Paid"
+  :split  => "Split"
+  :repeat => "Returned"
+}
+
+pub fn work_done(bill: Bill) -> Text {
+  if bill.lines.is_empty() { return "Call-out only" }
+  bill.lines.map(line => "{line.part} {line.job.name}").join(", ")
+}
+
 // Says who should pay, and how much.
 pub fn who_should_pay(bill: Bill, advised: [Share]) -> Text {
   when = "when the fault was reported on {locale.date(bill.reported)}"

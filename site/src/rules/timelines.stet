@@ -1,0 +1,65 @@
+// Lays a machine's guarantees out along a line of time, part by part.
+import time { Date, days_between }
+import ./guarantees { Cost }
+import ./history { History, Work, installation }
+
+const least_days_shown = 120
+
+pub type Standing = in_force | ran_out | part_replaced
+
+// One guarantee. `last` is its last day, or the day that its part was taken out if that was sooner.
+pub data Bar { last: Date, standing: Standing }
+
+// A cost that wasn't guaranteed has no bar.
+pub data Row { work: Work, bars: List<(Cost, Bar?)> }
+
+// The lane with no part is for all those that the machine came with and still has.
+pub data Lane { part: Text?, is_billed: Bool, rows: List<Row> }
+
+pub data Timeline { day: Date, days_back: Int, lanes: List<Lane> }
+
+// The parts in `billed` come first, and are traced all the way back to the installation.
+pub fn Timeline.new(history: History, billed: [Text], day: Date) -> Timeline {
+  var lanes = List<Lane>()
+  for part in Set.of(billed + history.bills.flat_map(bill => bill.parts())) {
+    works = history.work_on(part).sorted_by(work => (work.finished, work.reported))
+    is_billed = billed.has(part)
+    shown = works.filter(work => is_billed or work.kind != :installed)
+    lanes.push(Lane { part, is_billed, rows: shown.map(work => row_for(work, works, day)) })
+  }
+
+  original = row_for(installation(history.machine), [], day)
+  lanes.push(Lane { part: none, is_billed: false, rows: [original] })
+  Timeline { day, days_back: days_to_show(lanes, day), lanes }
+}
+
+// Where a date falls, from 0 to 100. The timeline's own day is always at 80.
+pub fn Timeline.percent(self, date: Date) -> F64 {
+  (80.0 + 76.0 * F64(days_between(@day, date)) / F64(@days_back)).clamp(0.0, 100.0)
+}
+
+fn row_for(work: Work, works: [Work], day: Date) -> Row {
+  taken_out = works.filter(other => work.is_undone_by(other)).map(other => other.finished).min()
+  Row { work, bars: Cost.all.map(cost => (cost, bar_for(work.last_day(cost), taken_out, day))) }
+}
+
+fn bar_for(last_day: Date?, taken_out: Date?, day: Date) -> Bar? {
+  last = try last_day
+  if taken_out is some(out) and out <= last { return Bar { last: out, standing: :part_replaced } }
+  Bar { last, standing: if day <= last { :in_force } else { :ran_out } }
+}
+
+// An old installation would squeeze the repairs into a corner, so it's left off the edge unless its
+// guarantee still runs or there's nothing else to show.
+fn days_to_show(lanes: [Lane], day: Date) -> Int {
+  rows = lanes.flat_map(lane => lane.rows)
+  has_repairs = rows.any(row => row.work.kind != :installed)
+  var days_back = least_days_shown
+  for row in rows {
+    is_running = row.bars.any(((_, bar)) => bar?.standing == Standing.in_force)
+    if row.work.kind == :installed and has_repairs and not is_running { continue }
+    days_back = max(days_back, days_between(row.work.finished, day))
+  }
+
+  days_back
+}

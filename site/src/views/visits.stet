@@ -1,0 +1,38 @@
+// Every bill for one machine, with the newest first.
+import locale
+import ../books
+import ../places
+import ../rules/decisions { Decision }
+import ../rules/money { dollars }
+import ./words
+
+pub view Visits(machine_id: Int, open_id: Int? = none) {
+  live ids = books.ledger.bills_for(machine_id)
+
+  <section class="paper" aria-label="Bills for this machine">
+    <h2>"{@ids.size.with_noun("bill", "bills")} for this machine"</h2>
+    <ol class="visits">
+      for id in @ids {
+        entry = books.ledger.entries[id]
+        <li>
+          <a href={places.bill_link(id)} aria-current={if open_id == id { "true" }}>
+            {entry.bill.fault}
+          </a>
+          <small>
+            "{locale.date(entry.bill.reported)} · {words.work_done(entry.bill)} · {entry.bill.contractor}"
+          </small>
+          <Outcome decision={entry.decision}/>
+          <span class="number">{dollars(entry.bill.total())}</span>
+        </li>
+      }
+    </ol>
+  </section>
+}
+
+view Outcome(decision: Decision?) {
+  if decision is some(made) {
+    <span class="tag verdict-{made.verdict.name}">{words.outcome(made.verdict)}</span>
+  } else {
+    <span class="tag">"Waiting"</span>
+  }
+}
