@@ -1,6 +1,7 @@
 // Already Under Warranty: a queue of repair bills, each set beside its machine's history.
 import icons { Icon }
 import site
+import widgets/toasts
 import ./places
 import ./views/queue { QueueScreen }
 
@@ -21,5 +22,6 @@ view Page() {
     match places.current {
       :queue | :bill(_) => <QueueScreen/>
     }
+    <toasts.ToastList/>
   </div>
 }

@@ -3,7 +3,9 @@ import json { Json }
 import locale
 import storage
 import time { Date }
-import ./rules/ledgers { Ledger }
+import ./rules/bills { Bill }
+import ./rules/decisions { Choice }
+import ./rules/ledgers { Entry, Ledger }
 import ./sample { sample_ledger }
 
 data Books { ledger: Ledger, is_sample: Bool = false }
@@ -18,3 +20,10 @@ pub live queue = @ledger.queue()
 pub fn today() -> Date { locale.local_date(Clock.now()) else time.date(Clock.now()) }
 
 fn sample_books() -> Books { Books { ledger: sample_ledger(today()), is_sample: true } }
+
+pub fn decide(id: Int, seen: Bill, choice: Choice, reason: Str) {
+  day = today()
+  @store.change(it => it.ledger.decide(id, seen, choice, reason, day))
+}
+
+pub fn reopen(id: Int, seen: Entry) { @store.change(it => it.ledger.reopen(id, seen)) }

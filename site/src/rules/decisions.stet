@@ -18,6 +18,10 @@ pub table Objection | message: Str {
   needs_reason      | "Give a reason, since you're disputing a charge without a guarantee to cite."
 }
 
+pub Objection is Shown {
+  fn text(self) -> Text { @message }
+}
+
 pub fn Decision.paid(self) -> Usd { @shares.sum(it => it.charge.amount - it.disputed) }
 pub fn Decision.disputed(self) -> Usd { @shares.sum(it => it.disputed) }
 
@@ -45,6 +49,16 @@ pub fn decide(bill: Bill, history: History, choice: Choice, reason: Str, day: Da
 
   if reason.is_blank() and needs_reason(shares) { fail Objection.needs_reason }
   Decision { verdict, day, reason: reason.trim(), shares }
+}
+
+// Whether the history has since been changed in a way that gives this bill different cover.
+pub fn Decision.is_outdated(self, bill: Bill, history: History) -> Bool {
+  var current = advised_shares(bill, history)
+  if @verdict == :repeat {
+    current = current.map(share => returned_to(bill.contractor, share))
+  }
+
+  current.map(share => share.cover) != @shares.map(share => share.cover)
 }
 
 pub fn needs_reason(shares: [Share]) -> Bool {

@@ -47,6 +47,10 @@ pub table Refusal     | message: Str {
   has_bills           | "A machine that has bills can't be deleted."
 }
 
+pub Refusal is Shown {
+  fn text(self) -> Text { @message }
+}
+
 pub fn Ledger.new() -> Ledger { Ledger {} }
 
 pub fn Ledger.history(self, machine_id: Int) -> History {

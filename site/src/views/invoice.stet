@@ -3,7 +3,8 @@ import icons { Icon }
 import locale
 import ../rules/advice { Share }
 import ../rules/bills { Bill }
-import ../rules/money { dollars }
+import ../rules/decisions { Decision }
+import ../rules/money { dollars, percent_of }
 import ./words
 
 pub view Invoice(bill: Bill, children: view()) {
@@ -26,7 +27,8 @@ pub view Invoice(bill: Bill, children: view()) {
   </section>
 }
 
-pub view Charges(shares: [Share]) {
+// `dispute` draws what's disputed from each charge.
+pub view Charges(shares: [Share], dispute: view(Int, Share)) {
   <ul class="charges">
     for at, share in shares key at {
       <li class.covered={share.cover is not none}>
@@ -40,7 +42,41 @@ pub view Charges(shares: [Share]) {
           }
           {words.cover_note(share)}
         </small>
+        dispute(at, share)
       </li>
     }
   </ul>
+}
+
+pub view Balance(shares: [Share]) {
+  live paid = shares.sum(share => share.paid())
+  live disputed = shares.sum(share => share.disputed)
+
+  <div class="balance">
+    <div class="divide" aria-hidden="true">
+      <span style.width="{percent_of(@paid, @paid + @disputed)}%"></span>
+    </div>
+    <dl>
+      <div class="paid"><dt>"Bank pays"</dt><dd>{dollars(@paid)}</dd></div>
+      <div class="disputed"><dt>"Disputed"</dt><dd>{dollars(@disputed)}</dd></div>
+      <div class="sum"><dt>"Bill"</dt><dd>{dollars(@paid + @disputed)}</dd></div>
+    </dl>
+  </div>
+}
+
+// What was decided, with a rubber stamp on it.
+pub view Settled(decision: Decision) {
+  <Charges shares={decision.shares}>
+    view dispute(_, share) {
+      if share.disputed > 0 {
+        <small class="disputed">"{dollars(share.disputed)} disputed"</small>
+      }
+    }
+  </Charges>
+  <Balance shares={decision.shares}/>
+  if not decision.reason.is_empty() { <p class="reason">{decision.reason}</p> }
+  <p class="stamp verdict-{decision.verdict.name}">
+    {words.outcome(decision.verdict)}
+    <small>{locale.date(decision.day)}</small>
+  </p>
 }

@@ -1,13 +1,19 @@
 // One bill under review.
 import icons { Icon }
+import locale
+import widgets/toasts
 import ../books
+import ../places
 import ../rules/advice { advised_shares, advised_verdict }
 import ../rules/bills { Bill }
+import ../rules/decisions { Decision }
 import ../rules/history { History }
 import ../rules/ledgers { Entry }
+import ../rules/money { dollars }
 import ../rules/timelines { Timeline }
 import ./chart { Chart }
-import ./invoice { Charges, Invoice }
+import ./deciding { DecisionForm }
+import ./invoice { Invoice, Settled }
 import ./visits { Visits }
 import ./words
 
@@ -20,11 +26,29 @@ pub view Review(id: Int, entry: Entry) {
         <h1>{entry.bill.fault}</h1>
         <p>{@history.machine.title()}</p>
       </hgroup>
+      if entry.decision is not none {
+        <button class="ghost" on.click={reopen(id, entry)}>
+          <Icon name={icons.rotate_ccw}/>"Reopen"
+        </button>
+      }
     </header>
-    <Advice bill={entry.bill} history={@history}/>
+    if entry.decision is some(decision) {
+      <Decided bill={entry.bill} decision={decision} history={@history}/>
+    } else {
+      <Advice bill={entry.bill} history={@history}/>
+    }
     <div class="side-by-side">
       <Invoice bill={entry.bill}>
-        <Charges shares={advised_shares(entry.bill, @history)}/>
+        if entry.decision is some(decision) {
+          <Settled decision={decision}/>
+        } else {
+          <DecisionForm
+            key={advised_shares(entry.bill, @history)}
+            id={id}
+            bill={entry.bill}
+            history={@history}
+          />
+        }
       </Invoice>
       <div class="stack">
         <Trace bill={entry.bill} history={@history}/>
@@ -51,6 +75,25 @@ view Advice(bill: Bill, history: History) {
   </div>
 }
 
+view Decided(bill: Bill, decision: Decision, history: History) {
+  <div class="banner verdict-{decision.verdict.name}" role="status">
+    <Icon name={icons.stamp}/>
+    <div>
+      <h2>"{words.outcome(decision.verdict)} on {locale.date(decision.day)}"</h2>
+      <p>"{dollars(decision.paid())} paid and {dollars(decision.disputed())} disputed."</p>
+    </div>
+    if books.queue.first() is some(next) {
+      <a id="next-bill" class="button primary" href={places.bill_link(next)}>"Next bill"</a>
+    }
+  </div>
+  if decision.is_outdated(bill, history) {
+    <p class="alert warning">
+      "This machine's history has changed since the decision, and so has this bill's cover. "
+      "Reopen it to judge it again."
+    </p>
+  }
+}
+
 view Trace(bill: Bill, history: History) {
   live timeline = Timeline(history.as_of(bill.reported), bill.parts(), bill.reported)
 
@@ -58,4 +101,8 @@ view Trace(bill: Bill, history: History) {
     <h2>"Guarantees when the fault was reported"</h2>
     <Chart timeline={@timeline} day_label="Reported"/>
   </section>
+}
+
+fn reopen(id: Int, entry: Entry) {
+  books.reopen(id, entry) catch refusal { toasts.show(refusal.message, kind: :error) }
 }

@@ -1,0 +1,109 @@
+// The form in which a waiting bill is paid, split or returned.
+import router
+import ../books
+import ../places
+import ../rules/advice { Share, Verdict, advised_shares, advised_verdict }
+import ../rules/bills { Bill }
+import ../rules/decisions { Choice, Objection, divide, needs_reason }
+import ../rules/history { History }
+import ../rules/money { Usd, dollars }
+import ./invoice { Balance, Charges }
+
+table action_name(verdict: Verdict) -> Str {
+  :pay    => "Pay"
+  :split  => "Split"
+  :repeat => "Return"
+}
+
+// It starts from the advice, so give it a key that changes whenever that does.
+pub view DecisionForm(id: Int, bill: Bill, history: History) {
+  live advised = advised_shares(bill, history)
+  var verdict = advised_verdict(bill, @advised)
+  var amounts: List<Usd?> = @advised.map(share => some(share.disputed))
+  var reason = ""
+  var problem: Text? = none
+  live choice = choice_for(@verdict, @amounts)
+  live shares = divide(bill, history, @choice)
+
+  fn submit() {
+    books.decide(id, bill, @choice, @reason) catch refusal {
+      @problem = "{refusal}"
+      return
+    }
+
+    // This keeps the bill on the screen, so that a second click can't decide the next one.
+    router.replace(places.bill_link(id))
+    if not books.queue.is_empty() { Window.focus("next-bill") }
+  }
+
+  <form class="decision" on.submit={submit()} on.input={@problem = none}>
+    <div class="verdicts" role="radiogroup" aria-label="Decision">
+      for option in Verdict.all {
+        <label class="verdict-{option.name}">
+          <input
+            type="radio"
+            name="verdict"
+            checked={@verdict == option}
+            on.change={@verdict = option}
+          />
+          {action_name(option)}
+        </label>
+      }
+    </div>
+    <Charges shares={@advised}>
+      view dispute(at, share) {
+        if @verdict == :split {
+          <label class="dispute">
+            "Dispute $"
+            <input
+              inputmode="decimal"
+              aria-label="Dispute from {share.charge.item.label()}"
+              aria-invalid={not (0 <= (@amounts[at] else 0) <= share.charge.amount)}
+              placeholder="0.00"
+              value={edit @amounts[at]}
+            />
+          </label>
+        }
+      }
+    </Charges>
+    if @shares is some(divided) {
+      <Balance shares={divided}/>
+      <Reason text={edit @reason} verdict={@verdict} is_needed={needs_reason(divided)}/>
+      if @problem is some(message) { <p class="alert danger" role="alert">{message}</p> }
+      <button class="primary">{button_text(@verdict, divided)}</button>
+    } else {
+      <p class="alert danger" role="alert">{Objection.out_of_range.message}</p>
+    }
+  </form>
+}
+
+view Reason(edit text: Text, verdict: Verdict, is_needed: Bool) {
+  live hint = if verdict == :pay {
+    "Optional, and only for your own records"
+  } else if is_needed {
+    "Needed for the letter, since no guarantee backs all of this"
+  } else {
+    "Optional, and added to the letter"
+  }
+
+  <label>"Reason" <textarea rows="1" placeholder={@hint} value={edit @text}></textarea></label>
+}
+
+// An amount that's left blank disputes nothing.
+fn choice_for(verdict: Verdict, amounts: [Usd?]) -> Choice {
+  match verdict {
+    :pay => :pay
+    :split => :split(amounts.map(amount => amount else 0))
+    :repeat => :repeat
+  }
+}
+
+fn button_text(verdict: Verdict, shares: [Share]) -> Text {
+  paid = dollars(shares.sum(share => share.paid()))
+  disputed = dollars(shares.sum(share => share.disputed))
+  match verdict {
+    :pay => "Pay {paid}"
+    :split => "Pay {paid} and dispute {disputed}"
+    :repeat => "Return all {disputed}"
+  }
+}
