@@ -62,3 +62,48 @@ h1, h2, h3, p, li { margin-block: 0; overflow-wrap: anywhere }
   align-items: start;
   gap: 1rem;
 }
+
+/* A desk has a tray of tickets down one side, and the open one beside it. */
+.desk {
+  display: grid;
+  grid-template-columns: 18rem minmax(0, 1fr);
+  align-items: start;
+  align-content: start;
+  gap: 1.5rem;
+  width: 100%;
+  max-width: 96rem;
+  margin-inline: auto;
+  padding: 1.25rem 1.5rem 2rem;
+}
+
+.tray { display: grid; gap: 0.75rem }
+.tray header { display: flex; align-items: center; justify-content: space-between }
+.tray h2 { font-size: 1.2rem }
+.tray ol { display: grid; gap: 0.4rem; margin: 0; padding: 0; list-style: none }
+
+.ticket {
+  display: grid;
+  grid-template-columns: 1fr auto;
+  align-items: center;
+  justify-items: start;
+  padding: 0.6rem 0.85rem;
+  border: 1px solid var(--rule);
+  border-radius: var(--radius);
+  color: inherit;
+  text-decoration: none;
+}
+
+.ticket strong, .ticket small { grid-column: 1 / -1 }
+.ticket small { margin-bottom: 0.35rem; color: var(--muted-foreground) }
+.ticket:hover, .ticket[aria-current] { background: var(--paper) }
+.ticket[aria-current] { border-color: var(--pay); box-shadow: inset 0 0 0 1px var(--pay) }
+
+@media screen and (width < 56rem) {
+  .desk { grid-template-columns: minmax(0, 1fr); gap: 1rem; padding: 1rem }
+  .tray ol { grid-auto-flow: column; grid-auto-columns: 16rem; overflow-x: auto }
+}
+
+@media print {
+  .desk { display: block }
+  .tray { display: none }
+}

@@ -1,8 +1,11 @@
 // Already Under Warranty: a queue of repair bills, each set beside its machine's history.
 import icons { Icon }
 import site
+import widgets/dialog
 import widgets/toasts
-import ./places
+import ./books
+import ./places { Section }
+import ./views/outbox { LettersScreen }
 import ./views/queue { QueueScreen }
 
 const config = site.Config { base: "./" }
@@ -10,18 +13,31 @@ const config = site.Config { base: "./" }
 view Page() {
   <div class="shell">
     <header>
-      <a class="brand" href="?show=queue">
+      <a class="brand" href={Section.queue.link()}>
         <Icon name={icons.shield_check}/>"Already Under Warranty"
       </a>
       <nav>
-        <a href="?show=queue" aria-current={if places.current is :queue | :bill(_) { "page" }}>
-          <Icon name={icons.inbox}/>"Queue"
-        </a>
+        <NavLink section={:queue} count={books.queue.size}><Icon name={icons.inbox}/></NavLink>
+        <NavLink section={:letters} count={outbox.unsent_count}><Icon name={icons.mail}/></NavLink>
       </nav>
     </header>
     match places.current {
-      :queue | :bill(_) => <QueueScreen/>
+      :top(:queue) | :bill(_) => <QueueScreen/>
+      :top(:letters) | :letter(_, _) => <LettersScreen/>
     }
+    <dialog.ConfirmDialog/>
     <toasts.ToastList/>
   </div>
+}
+
+view NavLink(section: Section, count: Int = 0, children: view()) {
+  <a
+    href={section.link()}
+    aria-label={section.label}
+    aria-current={if places.section == section { "page" }}
+  >
+    children()
+    {section.label}
+    if count > 0 { <span class="badge">"{count}"</span> }
+  </a>
 }

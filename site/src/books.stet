@@ -4,22 +4,31 @@ import locale
 import storage
 import time { Date }
 import ./rules/bills { Bill }
-import ./rules/decisions { Choice }
+import ./rules/decisions { Choice, Decision }
 import ./rules/ledgers { Entry, Ledger }
 import ./sample { sample_ledger }
 
-data Books { ledger: Ledger, is_sample: Bool = false }
+// Who the letters are from.
+pub data Sender { bank: Text = "", name: Text = "" }
+
+pub fn Sender.signature(self) -> List<Text> { [@name, @bank].filter(line => not line.is_blank()) }
+
+data Books { ledger: Ledger, sender: Sender = Sender {}, is_sample: Bool = false }
 Books is Json
 
 var first_books = sample_books()
 live store = storage.slot("books", @first_books, area: :unsent)
 
 pub live ledger = @store.value.ledger
+pub live sender = @store.value.sender
 pub live queue = @ledger.queue()
 
 pub fn today() -> Date { locale.local_date(Clock.now()) else time.date(Clock.now()) }
 
-fn sample_books() -> Books { Books { ledger: sample_ledger(today()), is_sample: true } }
+fn sample_books() -> Books {
+  from = Sender { bank: "Marlow Savings Bank", name: "Dana Okafor" }
+  Books { ledger: sample_ledger(today()), sender: from, is_sample: true }
+}
 
 pub fn decide(id: Int, seen: Bill, choice: Choice, reason: Str) {
   day = today()
@@ -27,3 +36,10 @@ pub fn decide(id: Int, seen: Bill, choice: Choice, reason: Str) {
 }
 
 pub fn reopen(id: Int, seen: Entry) { @store.change(it => it.ledger.reopen(id, seen)) }
+
+pub fn mark_sent(id: Int, seen: Decision, to: Str, is_sent: Bool) {
+  @store.change(it => it.ledger.mark_sent(id, seen, to, is_sent))
+}
+
+pub fn set_bank(name: Str) { @store.change(it => it.sender.bank = name) }
+pub fn set_signer(name: Str) { @store.change(it => it.sender.name = name) }

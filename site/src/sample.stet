@@ -110,6 +110,8 @@ fn settle(edit ledger: Ledger, id: Int, verdict: Verdict, day: Date) {
   }
 
   ledger.decide(id, bill, choice, "", day)
+  decision = ledger.entries[id].decision else panic("it has just been decided")
+  ledger.mark_sent(id, decision, bill.contractor, verdict != :pay)
 }
 
 fn Asset.machine(self, today: Date) -> Machine {

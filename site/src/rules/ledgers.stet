@@ -8,8 +8,12 @@ import ./decisions { Choice, Decision }
 import ./history { History }
 import ./machines { Machine }
 
-// A bill is waiting until it has a decision.
-pub type Entry { pub readonly bill: Bill, pub readonly decision: Decision? = none }
+// A bill is waiting until it has a decision. `sent_to` names those whose letters have gone out.
+pub type Entry {
+  pub readonly bill: Bill,
+  pub readonly decision: Decision? = none,
+  pub readonly sent_to: List<Text> = [],
+}
   // The paid and disputed amounts add up to the bill exactly.
   claim if @decision is some(decision) {
     decision.shares.sum(it => it.charge.amount)
@@ -140,6 +144,13 @@ pub fn Ledger.decide(edit self, id: Int, seen: Bill, choice: Choice, reason: Str
 pub fn Ledger.reopen(edit self, id: Int, seen: Entry) {
   if @entries.get(id) != seen { fail Refusal.changed }
   @entries[id] = Entry { bill: seen.bill }
+}
+
+pub fn Ledger.mark_sent(edit self, id: Int, seen: Decision, to: Str, is_sent: Bool) {
+  edit entry = @entries.get(id) else fail Refusal.changed
+  if entry.decision != seen { fail Refusal.changed }
+  entry.sent_to.retain(name => name != to)
+  if is_sent { entry.sent_to.push(to) }
 }
 
 // A decided bill can't be changed, deleted or decided again until it's reopened.

@@ -20,6 +20,7 @@
 }
 
 .item, .amount { font-weight: 600 }
+.amount { justify-self: end }
 .cover { display: flex; align-items: center; gap: 0.3rem; color: var(--muted-foreground) }
 .covered .cover { color: var(--materials) }
 

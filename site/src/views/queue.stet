@@ -37,7 +37,7 @@ view Waiting() {
     books.ledger.advice(books.ledger.entries[id].bill).sum(share => share.disputed)
   })
 
-  <aside class="waiting" aria-label="Waiting bills">
+  <aside class="tray" aria-label="Waiting bills">
     <header>
       <h2>"{books.queue.size.with_noun("bill", "bills")} waiting"</h2>
     </header>

@@ -1,6 +1,7 @@
 // One bill under review.
 import icons { Icon }
 import locale
+import widgets/dialog
 import widgets/toasts
 import ../books
 import ../places
@@ -9,6 +10,7 @@ import ../rules/bills { Bill }
 import ../rules/decisions { Decision }
 import ../rules/history { History }
 import ../rules/ledgers { Entry }
+import ../rules/letters { letters_for }
 import ../rules/money { dollars }
 import ../rules/timelines { Timeline }
 import ./chart { Chart }
@@ -33,7 +35,7 @@ pub view Review(id: Int, entry: Entry) {
       }
     </header>
     if entry.decision is some(decision) {
-      <Decided bill={entry.bill} decision={decision} history={@history}/>
+      <Decided id={id} bill={entry.bill} decision={decision} history={@history}/>
     } else {
       <Advice bill={entry.bill} history={@history}/>
     }
@@ -75,13 +77,18 @@ view Advice(bill: Bill, history: History) {
   </div>
 }
 
-view Decided(bill: Bill, decision: Decision, history: History) {
+view Decided(id: Int, bill: Bill, decision: Decision, history: History) {
   <div class="banner verdict-{decision.verdict.name}" role="status">
     <Icon name={icons.stamp}/>
     <div>
       <h2>"{words.outcome(decision.verdict)} on {locale.date(decision.day)}"</h2>
       <p>"{dollars(decision.paid())} paid and {dollars(decision.disputed())} disputed."</p>
     </div>
+    for number, letter in letters_for(bill, decision) key number {
+      <a class="button" href={places.letter_link(id, number)}>
+        <Icon name={icons.mail}/>"Letter to {letter.to}"
+      </a>
+    }
     if books.queue.first() is some(next) {
       <a id="next-bill" class="button primary" href={places.bill_link(next)}>"Next bill"</a>
     }
@@ -103,6 +110,14 @@ view Trace(bill: Bill, history: History) {
   </section>
 }
 
-fn reopen(id: Int, entry: Entry) {
+action reopen(id: Int, entry: Entry) {
+  skip if running
+
+  if not entry.sent_to.is_empty() {
+    detail =
+      "You've already written to {locale.list(entry.sent_to)}. Reopening discards that letter here."
+    if not await dialog.confirm("Reopen this bill?", detail: detail, accept: "Reopen it") { return }
+  }
+
   books.reopen(id, entry) catch refusal { toasts.show(refusal.message, kind: :error) }
 }

@@ -1,0 +1,164 @@
+// The dispute letters, to read, print and tick off as sent.
+import browser
+import icons { Icon }
+import router
+import widgets/toasts
+import ../books
+import ../places
+import ../rules/bills { Bill }
+import ../rules/decisions { Decision }
+import ../rules/ledgers { Ledger }
+import ../rules/letters { Letter, letters_for }
+import ../rules/money { dollars }
+import ./wording { Wording }
+
+// `number` is the letter's place among those for its bill.
+data Envelope {
+  id: Int,
+  number: Int,
+  bill: Bill,
+  decision: Decision,
+  letter: Letter,
+  is_sent: Bool,
+}
+
+live envelopes = all_envelopes(books.ledger)
+pub live unsent_count = @envelopes.count(envelope => not envelope.is_sent)
+
+live opened = match places.current {
+  :letter(id, number) => @envelopes.first_where(it => it.id == id and it.number == number)
+  else => @envelopes.first()
+}
+
+// Those that haven't been sent come first, and then the newest.
+fn all_envelopes(ledger: Ledger) -> List<Envelope> {
+  var found = List<Envelope>()
+  for id, entry in ledger.entries {
+    decision = entry.decision else continue
+    for number, letter in letters_for(entry.bill, decision) {
+      is_sent = entry.sent_to.has(letter.to)
+      found.push(Envelope { id, number, bill: entry.bill, decision, letter, is_sent })
+    }
+  }
+
+  found.sorted_by(it => (it.is_sent, -Int(it.decision.day.day_number())))
+}
+
+pub view LettersScreen() {
+  <title>"Letters · Already Under Warranty"</title>
+  <main class="desk">
+    <aside class="tray" aria-label="Letters">
+      <h2>"{@unsent_count.with_noun("letter", "letters")} to send"</h2>
+      <ol>
+        for envelope in @envelopes key (envelope.id, envelope.number) {
+          <li><Ticket envelope={envelope}/></li>
+        }
+      </ol>
+    </aside>
+    if @opened is some(envelope) {
+      <OpenLetter key={(envelope.id, envelope.number)} envelope={envelope}/>
+    } else {
+      <div class="empty">
+        <Icon name={icons.mail}/>
+        <h1>"No letter to show"</h1>
+        <p>"Split or return a bill, and its letters are written here."</p>
+      </div>
+    }
+  </main>
+}
+
+view Ticket(envelope: Envelope) {
+  <a
+    class="ticket"
+    href={places.letter_link(envelope.id, envelope.number)}
+    aria-current={if @opened == envelope { "true" }}
+  >
+    <strong>{envelope.letter.to}</strong>
+    <small>"{envelope.bill.invoice} · {envelope.bill.fault}"</small>
+    if envelope.is_sent {
+      <span class="tag">"Sent"</span>
+    } else {
+      <span class="tag verdict-split">"To send"</span>
+    }
+    <span class="number">
+      if envelope.letter.shares.is_empty() {
+        "Notice only"
+      } else {
+        {dollars(envelope.letter.asked())}
+      }
+    </span>
+  </a>
+}
+
+view OpenLetter(envelope: Envelope) {
+  live machine = books.ledger.machines[envelope.bill.machine_id]
+  live words = Wording(envelope.letter, envelope.bill, envelope.decision, @machine)
+  live text = @words.plain_text(books.sender.signature())
+
+  <div class="open-letter">
+    <Sheet words={@words}/>
+    <div class="tools">
+      <button class="primary" on.click={Window.print()}><Icon name={icons.printer}/>"Print"</button>
+      <button on.click={await copy_letter(@text)}>
+        <Icon name={icons.clipboard}/>"Copy the text"
+      </button>
+      <button
+        on.click={Files.download(
+          File([@text], "{envelope.bill.invoice} to {envelope.letter.to}.txt")
+        )}
+      >
+        <Icon name={icons.download}/>"Download"
+      </button>
+      <label>
+        <input type="checkbox" checked={envelope.is_sent} on.change={mark_sent(envelope, checked)}/>
+        "I've sent this letter"
+      </label>
+      <hr/>
+      <label>"Your bank" <input value={books.sender.bank} on.input={books.set_bank(value)}/></label>
+      <label>
+        "Signed by" <input value={books.sender.name} on.input={books.set_signer(value)}/>
+      </label>
+    </div>
+  </div>
+}
+
+view Sheet(words: Wording) {
+  <article class="letter paper">
+    <header>
+      <b>{books.sender.bank}</b>
+      <span class="eyebrow">"Branch upkeep"</span>
+    </header>
+    <p>{words.date}</p>
+    <h1>{words.subject}</h1>
+    <p>"Dear {words.to},"</p>
+    for at, paragraph in words.opening key at { <p>{paragraph}</p> }
+    if not words.points.is_empty() {
+      <ul>
+        for at, point in words.points key at {
+          <li>
+            <b>{point.item}</b><b class="amount">{point.amount}</b><span>{point.grounds}</span>
+          </li>
+        }
+      </ul>
+    }
+    for at, paragraph in words.closing key at { <p>{paragraph}</p> }
+    <p>"Sincerely,"</p>
+    <p class="signature">{books.sender.signature().join("\n")}</p>
+  </article>
+}
+
+fn copy_letter(text: Text) {
+  if await Clipboard.write(text) {
+    toasts.show("Copied the letter.", kind: :success)
+  } else {
+    toasts.show("This browser wouldn't copy it. Download it instead.", kind: :error)
+  }
+}
+
+fn mark_sent(envelope: Envelope, is_sent: Bool) {
+  // The letter is about to move in the list, so its own address keeps it open.
+  router.replace(places.letter_link(envelope.id, envelope.number))
+  books.mark_sent(envelope.id, envelope.decision, envelope.letter.to, is_sent) catch refusal {
+    toasts.show(refusal.message, kind: :error)
+  }
+}
