@@ -107,3 +107,21 @@ h1, h2, h3, p, li { margin-block: 0; overflow-wrap: anywhere }
   .desk { display: block }
   .tray { display: none }
 }
+
+/* A report is a screen that's read from top to bottom. */
+.report {
+  display: grid;
+  grid-template-columns: minmax(0, 1fr);
+  align-content: start;
+  gap: 1rem;
+  width: 100%;
+  max-width: 80rem;
+  margin-inline: auto;
+  padding: 1.5rem clamp(1rem, 3vw, 1.5rem) 2rem;
+}
+
+.report > header { display: flex; flex-wrap: wrap; align-items: start; justify-content: space-between; gap: 0.75rem }
+
+@media print {
+  .tools { display: none }
+}

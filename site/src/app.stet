@@ -7,6 +7,7 @@ import ./books
 import ./places { Section }
 import ./views/outbox { LettersScreen }
 import ./views/queue { QueueScreen }
+import ./views/replacing { ReplaceScreen }
 
 const config = site.Config { base: "./" }
 
@@ -19,11 +20,15 @@ view Page() {
       <nav>
         <NavLink section={:queue} count={books.queue.size}><Icon name={icons.inbox}/></NavLink>
         <NavLink section={:letters} count={outbox.unsent_count}><Icon name={icons.mail}/></NavLink>
+        <NavLink section={:replace} count={replacing.worn_out.size}>
+          <Icon name={icons.scale}/>
+        </NavLink>
       </nav>
     </header>
     match places.current {
       :top(:queue) | :bill(_) => <QueueScreen/>
       :top(:letters) | :letter(_, _) => <LettersScreen/>
+      :top(:replace) => <ReplaceScreen/>
     }
     <dialog.ConfirmDialog/>
     <toasts.ToastList/>

@@ -5,6 +5,7 @@ import router
 pub table Section | label: Str {
   queue           | "Queue"
   letters         | "Letters"
+  replace         | "Replace"
 }
 
 pub type Place = top(Section) | bill(Int) | letter(bill_id: Int, number: Int)

@@ -16,6 +16,7 @@ import ../rules/timelines { Timeline }
 import ./chart { Chart }
 import ./deciding { DecisionForm }
 import ./invoice { Invoice, Settled }
+import ./replacing
 import ./visits { Visits }
 import ./words
 
@@ -26,7 +27,15 @@ pub view Review(id: Int, entry: Entry) {
     <header>
       <hgroup>
         <h1>{entry.bill.fault}</h1>
-        <p>{@history.machine.title()}</p>
+        <p>
+          {@history.machine.title()}
+          if replacing.worn_out.any(upkeep => upkeep.machine_id == entry.bill.machine_id) {
+            " "
+            <a class="tag verdict-repeat" href={places.Section.replace.link()}>
+              "Cheaper to replace"
+            </a>
+          }
+        </p>
       </hgroup>
       if entry.decision is not none {
         <button class="ghost" on.click={reopen(id, entry)}>
