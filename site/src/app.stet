@@ -5,6 +5,7 @@ import widgets/dialog
 import widgets/toasts
 import ./books
 import ./places { Section }
+import ./views/equipment { MachineScreen, MachinesScreen }
 import ./views/outbox { LettersScreen }
 import ./views/queue { QueueScreen }
 import ./views/replacing { ReplaceScreen }
@@ -20,6 +21,7 @@ view Page() {
       <nav>
         <NavLink section={:queue} count={books.queue.size}><Icon name={icons.inbox}/></NavLink>
         <NavLink section={:letters} count={outbox.unsent_count}><Icon name={icons.mail}/></NavLink>
+        <NavLink section={:machines}><Icon name={icons.air_vent}/></NavLink>
         <NavLink section={:replace} count={replacing.worn_out.size}>
           <Icon name={icons.scale}/>
         </NavLink>
@@ -28,6 +30,8 @@ view Page() {
     match places.current {
       :top(:queue) | :bill(_) => <QueueScreen/>
       :top(:letters) | :letter(_, _) => <LettersScreen/>
+      :top(:machines) => <MachinesScreen/>
+      :machine(id) => <MachineScreen id={id}/>
       :top(:replace) => <ReplaceScreen/>
     }
     <dialog.ConfirmDialog/>

@@ -16,6 +16,7 @@ pub fn Sender.signature(self) -> List<Text> { [@name, @bank].filter(line => not 
 data Books { ledger: Ledger, sender: Sender = Sender {}, is_sample: Bool = false }
 Books is Json
 
+pub var today = local_date()
 var first_books = sample_books()
 live store = storage.slot("books", @first_books, area: :unsent)
 
@@ -23,15 +24,22 @@ pub live ledger = @store.value.ledger
 pub live sender = @store.value.sender
 pub live queue = @ledger.queue()
 
-pub fn today() -> Date { locale.local_date(Clock.now()) else time.date(Clock.now()) }
+task follow_the_calendar {
+  loop {
+    await sleep(1m)
+    @today = local_date()
+  }
+}
+
+fn local_date() -> Date { locale.local_date(Clock.now()) else time.date(Clock.now()) }
 
 fn sample_books() -> Books {
   from = Sender { bank: "Marlow Savings Bank", name: "Dana Okafor" }
-  Books { ledger: sample_ledger(today()), sender: from, is_sample: true }
+  Books { ledger: sample_ledger(@today), sender: from, is_sample: true }
 }
 
 pub fn decide(id: Int, seen: Bill, choice: Choice, reason: Str) {
-  day = today()
+  day = @today
   @store.change(it => it.ledger.decide(id, seen, choice, reason, day))
 }
 

@@ -1,6 +1,7 @@
 // The machines that have cost more to mend than they would to replace.
 import icons { Icon }
 import ../books
+import ../places
 import ../rules/money { dollars, percent_of }
 import ../rules/upkeep { Upkeep, machines_to }
 import ../spreadsheets { download_csv }
@@ -48,7 +49,7 @@ view Cards(upkeeps: [Upkeep]) {
       bill_count = books.ledger.bills_for(upkeep.machine_id).size
       <li class="paper">
         <p class="eyebrow">"{machine.branch} · {bill_count.with_noun("bill", "bills")}"</p>
-        <h2>{machine.name}</h2>
+        <h2><a href={places.machine_link(upkeep.machine_id)}>{machine.name}</a></h2>
         <Comparison upkeep={upkeep}/>
       </li>
     }

@@ -28,7 +28,7 @@ pub view Review(id: Int, entry: Entry) {
       <hgroup>
         <h1>{entry.bill.fault}</h1>
         <p>
-          {@history.machine.title()}
+          <a href={places.machine_link(entry.bill.machine_id)}>{@history.machine.title()}</a>
           if replacing.worn_out.any(upkeep => upkeep.machine_id == entry.bill.machine_id) {
             " "
             <a class="tag verdict-repeat" href={places.Section.replace.link()}>

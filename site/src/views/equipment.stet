@@ -1,0 +1,109 @@
+// The list of machines, and each one's own screen.
+import fields
+import locale
+import time { Date }
+import extra/data_table { DataTable, column }
+import ../books
+import ../places
+import ../rules/machines { Machine }
+import ../rules/money { Usd, dollars }
+import ../rules/timelines { Timeline }
+import ../rules/upkeep { upkeep_of }
+import ./chart { Chart }
+import ./replacing { Comparison }
+import ./visits { Visits }
+
+pub data Row {
+  id: Int,
+  name: Text,
+  branch: Text,
+  kind: Text,
+  installed: Date,
+  mending: Usd,
+  price: Usd,
+}
+
+pub Row is fields.Fields
+
+fn row_for(id: Int, machine: Machine) -> Row {
+  Row {
+    id,
+    name: machine.name,
+    branch: machine.branch,
+    kind: machine.kind.label,
+    installed: machine.installed,
+    mending: upkeep_of(books.ledger, id).cost(),
+    price: machine.replacement_price,
+  }
+}
+
+pub view MachinesScreen() {
+  live rows = books.ledger.machines.map((id, machine) => row_for(id, machine))
+  live columns = [
+    column("name", "Machine"),
+    column("branch", "Branch", filter: true),
+    column("kind", "Kind", filter: true),
+    column("installed", "Installed"),
+    column("mending", "Mending"),
+    column("price", "A new one"),
+  ]
+  live table = data_table.table(@rows, row => "{row.id}", @columns, default_sort: "branch")
+
+  <title>"Machines · Already Under Warranty"</title>
+  <main class="report">
+    <header>
+      <hgroup>
+        <h1>"Machines"</h1>
+        <p>"Open one before you call a contractor, to see whose guarantee it's under."</p>
+      </hgroup>
+    </header>
+    <div class="paper">
+      <DataTable table={@table} label="Machines" empty="No machines are on record yet.">
+        view cell(row, field) {
+          match field {
+            "name" => <a class="row-link" href={places.machine_link(row.id)}>{row.name}</a>
+            "installed" => "{locale.date(row.installed)}"
+            "mending" => "{dollars(row.mending)}"
+            "price" => "{dollars(row.price)}"
+            else => "{@table.cell_text(row, field)}"
+          }
+        }
+      </DataTable>
+    </div>
+  </main>
+}
+
+pub view MachineScreen(id: Int) {
+  <title>"Machine · Already Under Warranty"</title>
+  <main class="report">
+    if books.ledger.machines.get(id) is some(machine) {
+      <Details id={id} machine={machine}/>
+    } else {
+      <div class="empty">
+        <h1>"That machine isn't on record"</h1><p>"It may have been deleted."</p>
+      </div>
+    }
+  </main>
+}
+
+view Details(id: Int, machine: Machine) {
+  <header>
+    <hgroup>
+      <h1>{machine.name}</h1>
+      <p>"{machine.branch} · Installed {locale.date(machine.installed)} by {machine.installer}"</p>
+    </hgroup>
+  </header>
+  <div class="side-by-side">
+    <section class="paper stack">
+      <h2>"Guarantees today"</h2>
+      <Chart timeline={Timeline(books.ledger.history(id), [], books.today)} day_label="Today,"/>
+    </section>
+    <div class="stack">
+      <section class="paper">
+        <h2>"Mend or replace"</h2>
+        <Comparison upkeep={upkeep_of(books.ledger, id)}/>
+      </section>
+      <Visits machine_id={id}/>
+    </div>
+  </div>
+}
