@@ -8,6 +8,7 @@ import ./places { Section }
 import ./views/equipment { MachineScreen, MachinesScreen }
 import ./views/outbox { LettersScreen }
 import ./views/queue { QueueScreen }
+import ./views/register { BillsScreen }
 import ./views/replacing { ReplaceScreen }
 
 const config = site.Config { base: "./" }
@@ -21,6 +22,7 @@ view Page() {
       <nav>
         <NavLink section={:queue} count={books.queue.size}><Icon name={icons.inbox}/></NavLink>
         <NavLink section={:letters} count={outbox.unsent_count}><Icon name={icons.mail}/></NavLink>
+        <NavLink section={:bills}><Icon name={icons.receipt_text}/></NavLink>
         <NavLink section={:machines}><Icon name={icons.air_vent}/></NavLink>
         <NavLink section={:replace} count={replacing.worn_out.size}>
           <Icon name={icons.scale}/>
@@ -30,6 +32,7 @@ view Page() {
     match places.current {
       :top(:queue) | :bill(_) => <QueueScreen/>
       :top(:letters) | :letter(_, _) => <LettersScreen/>
+      :top(:bills) => <BillsScreen/>
       :top(:machines) => <MachinesScreen/>
       :machine(id) => <MachineScreen id={id}/>
       :top(:replace) => <ReplaceScreen/>

@@ -5,6 +5,7 @@ import router
 pub table Section | label: Str {
   queue           | "Queue"
   letters         | "Letters"
+  bills           | "Bills"
   machines        | "Machines"
   replace         | "Replace"
 }

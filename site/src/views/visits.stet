@@ -29,7 +29,7 @@ pub view Visits(machine_id: Int, open_id: Int? = none) {
   </section>
 }
 
-view Outcome(decision: Decision?) {
+pub view Outcome(decision: Decision?) {
   if decision is some(made) {
     <span class="tag verdict-{made.verdict.name}">{words.outcome(made.verdict)}</span>
   } else {

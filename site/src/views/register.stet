@@ -1,0 +1,112 @@
+// Every bill on record, with what became of it.
+import fields
+import icons { Icon }
+import locale
+import time { Date }
+import extra/data_table { DataTable, column }
+import ../books
+import ../places
+import ../rules/ledgers { Entry }
+import ../rules/money { Usd, dollars }
+import ../spreadsheets { download_csv }
+import ./visits { Outcome }
+import ./words
+
+pub data Row {
+  id: Int,
+  invoice: Text,
+  contractor: Text,
+  machine: Text,
+  reported: Date,
+  outcome: Text,
+  billed: Usd,
+  paid: Usd,
+  disputed: Usd,
+}
+
+pub Row is fields.Fields
+
+fn row_for(id: Int, entry: Entry) -> Row {
+  Row {
+    id,
+    invoice: entry.bill.invoice,
+    contractor: entry.bill.contractor,
+    machine: books.ledger.machines[entry.bill.machine_id].title(),
+    reported: entry.bill.reported,
+    outcome: if entry.decision is some(made) { words.outcome(made.verdict) } else { "Waiting" },
+    billed: entry.bill.total(),
+    paid: entry.decision?.paid() else 0,
+    disputed: entry.decision?.disputed() else 0,
+  }
+}
+
+live columns = [
+  column("invoice", "Invoice"),
+  column("contractor", "Contractor", filter: true),
+  column("machine", "Machine", cell_class: "wrap"),
+  column("reported", "Reported"),
+  column("outcome", "Outcome", filter: true),
+  column("billed", "Billed"),
+  column("paid", "Paid"),
+  column("disputed", "Disputed"),
+]
+
+pub view BillsScreen() {
+  live rows = books.ledger.entries.map((id, entry) => row_for(id, entry))
+  live table = data_table.table(@rows, row => "{row.id}", @columns, default_sort: "-reported")
+
+  <title>"Bills · Already Under Warranty"</title>
+  <main class="report">
+    <header>
+      <hgroup>
+        <h1>"All bills"</h1>
+        <p>"The totals and the download follow your search and filters."</p>
+      </hgroup>
+      <button class="tools" on.click={download(@table.matching_rows())}>
+        <Icon name={icons.download}/>"Download CSV"
+      </button>
+    </header>
+    <Totals rows={@table.matching_rows()}/>
+    <div class="paper">
+      <DataTable table={@table} label="Bills" empty="No bills are on record yet.">
+        view cell(row, field) {
+          match field {
+            "invoice" => <a class="row-link" href={places.bill_link(row.id)}>{row.invoice}</a>
+            "reported" => "{locale.date(row.reported)}"
+            "outcome" => <Outcome decision={books.ledger.entries.get(row.id)?.decision}/>
+            "billed" => "{dollars(row.billed)}"
+            "paid" => "{dollars_or_dash(row.paid)}"
+            "disputed" => "{dollars_or_dash(row.disputed)}"
+            else => "{@table.cell_text(row, field)}"
+          }
+        }
+      </DataTable>
+    </div>
+  </main>
+}
+
+view Totals(rows: [Row]) {
+  live billed = rows.sum(row => row.billed)
+  live paid = rows.sum(row => row.paid)
+  live disputed = rows.sum(row => row.disputed)
+
+  <dl class="stats paper">
+    <div><dt>"Billed"</dt><dd>{dollars(@billed)}</dd></div>
+    <div><dt>"Paid"</dt><dd>{dollars(@paid)}</dd></div>
+    <div><dt>"Disputed"</dt><dd>{dollars(@disputed)}</dd></div>
+    <div><dt>"Waiting"</dt><dd>{dollars(@billed - @paid - @disputed)}</dd></div>
+  </dl>
+}
+
+fn dollars_or_dash(amount: Usd) -> Text {
+  if amount == 0 { "–" } else { dollars(amount) }
+}
+
+fn download(rows: [Row]) {
+  download_csv("bills.csv", @columns.map(it => it.label), rows.map(cells))
+}
+
+fn cells(row: Row) -> List<Text> {
+  about: List<Text> = [row.invoice, row.contractor, row.machine, "{row.reported}", row.outcome]
+  about + [row.billed, row.paid, row.disputed].map(amount => amount.text())
+}

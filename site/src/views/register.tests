@@ -1,0 +1,25 @@
+import test_tabs { css, open_tab, wait }
+import ../rules/ledgers { Ledger }
+import ./fixture { open_with }
+
+with test_tabs
+
+test "the totals and the download cover just the bills that match" {
+  tab = open_tab("/?show=bills")
+  expect tab.count(css("tbody .tag")) == 20
+  tab.type("Search", "polar")
+  wait(1s)
+  expect tab.texts(css(".stats dd")) == ["$3,860.18", "$300.00", "$96.00", "$3,464.18"]
+  expect tab.texts(css("tbody td"))[12..] == ["Split", "$396.00", "$300.00", "$96.00"]
+  tab.click("Download CSV")
+  expect tab.downloads()[0].text().lines()[1..] == [
+    `PA-4852,Polar Air,"Rooftop air conditioner, Old Mill",2027-02-13,Waiting,3464.18,0.00,0.00`,
+    `PA-3460,Polar Air,"Rooftop air conditioner, Old Mill",2025-11-06,Split,396.00,300.00,96.00`,
+  ]
+}
+
+test "with no bills, the totals are nothing" {
+  tab = open_with(Ledger(), address: "/?show=bills")
+  expect tab.is_visible("No bills are on record yet.")
+  expect tab.texts(css(".stats dd")) == ["$0.00", "$0.00", "$0.00", "$0.00"]
+}
