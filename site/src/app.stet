@@ -4,6 +4,7 @@ import site
 import widgets/dialog
 import widgets/toasts
 import ./books
+import ./forms/machine_form { MachineForm }
 import ./places { Section }
 import ./views/equipment { MachineScreen, MachinesScreen }
 import ./views/outbox { LettersScreen }
@@ -37,6 +38,7 @@ view Page() {
       :machine(id) => <MachineScreen id={id}/>
       :top(:replace) => <ReplaceScreen/>
     }
+    <MachineForm/>
     <dialog.ConfirmDialog/>
     <toasts.ToastList/>
   </div>

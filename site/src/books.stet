@@ -6,6 +6,7 @@ import time { Date }
 import ./rules/bills { Bill }
 import ./rules/decisions { Choice, Decision }
 import ./rules/ledgers { Entry, Ledger }
+import ./rules/machines { Machine }
 import ./sample { sample_ledger }
 
 // Who the letters are from.
@@ -37,6 +38,14 @@ fn sample_books() -> Books {
   from = Sender { bank: "Marlow Savings Bank", name: "Dana Okafor" }
   Books { ledger: sample_ledger(@today), sender: from, is_sample: true }
 }
+
+pub fn add_machine(machine: Machine) -> Int { @store.change(it => it.ledger.add_machine(machine)) }
+
+pub fn revise_machine(id: Int, seen: Machine, revised: Machine) {
+  @store.change(it => it.ledger.revise_machine(id, seen, revised))
+}
+
+pub fn remove_machine(id: Int) { @store.change(it => it.ledger.remove_machine(id)) }
 
 pub fn decide(id: Int, seen: Bill, choice: Choice, reason: Str) {
   day = @today

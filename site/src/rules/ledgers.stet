@@ -1,12 +1,12 @@
 // Everything that the upkeep team has on record, and the only ways to change it.
 import json { Json }
 import time { Date }
-import unicode
 import ./advice { Share, advised_shares }
 import ./bills { Bill }
 import ./decisions { Choice, Decision }
 import ./history { History }
 import ./machines { Machine }
+import ./names { is_same_name }
 
 // A bill is waiting until it has a decision. `sent_to` names those whose letters have gone out.
 pub type Entry {
@@ -175,8 +175,8 @@ fn Ledger.check_bill(self, id: Int, bill: Bill) {
 
 fn Ledger.check_machine(self, id: Int, machine: Machine) {
   for other_id, other in @machines {
-    if other_id == id or other.branch != machine.branch { continue }
-    if is_same_name(other.name, machine.name) { fail Refusal.duplicate_machine }
+    if other_id == id { continue }
+    if is_same_name(other.title(), machine.title()) { fail Refusal.duplicate_machine }
   }
 
   for _, entry in @entries {
@@ -184,5 +184,3 @@ fn Ledger.check_machine(self, id: Int, machine: Machine) {
     if entry.bill.reported < machine.installed { fail Refusal.before_installation }
   }
 }
-
-fn is_same_name(a: Str, b: Str) -> Bool { unicode.name_key(a) == unicode.name_key(b) }

@@ -1,9 +1,14 @@
 // The list of machines, and each one's own screen.
 import fields
+import icons { Icon }
 import locale
+import router
 import time { Date }
 import extra/data_table { DataTable, column }
+import widgets/dialog
+import widgets/toasts
 import ../books
+import ../forms/machine_form
 import ../places
 import ../rules/machines { Machine }
 import ../rules/money { Usd, dollars }
@@ -56,6 +61,9 @@ pub view MachinesScreen() {
         <h1>"Machines"</h1>
         <p>"Open one before you call a contractor, to see whose guarantee it's under."</p>
       </hgroup>
+      <button class="primary" on.click={machine_form.open()}>
+        <Icon name={icons.plus}/>"Add a machine"
+      </button>
     </header>
     <div class="paper">
       <DataTable table={@table} label="Machines" empty="No machines are on record yet.">
@@ -92,6 +100,14 @@ view Details(id: Int, machine: Machine) {
       <h1>{machine.name}</h1>
       <p>"{machine.branch} · Installed {locale.date(machine.installed)} by {machine.installer}"</p>
     </hgroup>
+    <div class="row tools">
+      <button class="ghost" on.click={machine_form.open(existing: (id, machine))}>
+        <Icon name={icons.pencil}/>"Edit"
+      </button>
+      if books.ledger.bills_for(id).is_empty() {
+        <button class="ghost" on.click={remove(id)}><Icon name={icons.trash}/>"Delete"</button>
+      }
+    </div>
   </header>
   <div class="side-by-side">
     <section class="paper stack">
@@ -106,4 +122,15 @@ view Details(id: Int, machine: Machine) {
       <Visits machine_id={id}/>
     </div>
   </div>
+}
+
+action remove(id: Int) {
+  skip if running
+
+  if not await dialog.confirm("Delete this machine?", accept: "Delete it", is_destructive: true) {
+    return
+  }
+
+  books.remove_machine(id) catch refusal { return toasts.show(refusal.message, kind: :error) }
+  router.replace(places.Section.machines.link())
 }

@@ -1,0 +1,12 @@
+.editor { width: min(50rem, 100vw - 2rem); max-width: none }
+.editor form { max-width: none }
+
+.editor :global(.fields) {
+  display: grid;
+  grid-template-columns: repeat(auto-fit, minmax(10rem, 1fr));
+  align-items: end;
+  gap: 0.75rem;
+}
+
+.term { display: grid; grid-template-columns: 4rem 1fr; align-items: end; gap: 0.3rem }
+.term label { grid-template-columns: 4rem; white-space: nowrap }

@@ -1,0 +1,43 @@
+// Parts, contractors and branches are known by name. A second spelling would break a part's trace,
+// so what's typed is matched to the names that are already on record.
+import unicode
+import ./ledgers { Ledger }
+
+// Returns the known name that differs only in capitals or spacing, or else what was typed, tidied.
+pub fn respell(typed: Str, known: [Text]) -> Text {
+  known.first_where(name => is_same_name(name, typed)) else tidy(typed)
+}
+
+pub fn is_same_name(a: Str, b: Str) -> Bool {
+  unicode.name_key(tidy(a)) == unicode.name_key(tidy(b))
+}
+
+pub fn tidy(typed: Str) -> Text {
+  unicode.trim(typed).split(' ').list().filter(word => word != "").join(" ")
+}
+
+// Here and below, `except` is the record that's being edited, so that its spelling can be mended.
+pub fn contractors(ledger: Ledger, except: Int?) -> List<Text> {
+  var found = Set<Text>()
+  for id, machine in ledger.machines {
+    if id != except { found.add(machine.installer) }
+  }
+
+  for id, entry in ledger.entries {
+    if id != except { found.add(entry.bill.contractor) }
+  }
+
+  found.keys()
+}
+
+pub fn branches(ledger: Ledger, except: Int?) -> List<Text> {
+  var found = Set<Text>()
+  for id, machine in ledger.machines {
+    if id != except { found.add(machine.branch) }
+  }
+
+  found.keys()
+}
+
+expect respell(" drive   MOTOR ", ["Belt", "Drive motor"]) == "Drive motor"
+expect respell(" Fan  belt", ["Belt"]) == "Fan belt"
