@@ -4,6 +4,7 @@ import site
 import widgets/dialog
 import widgets/toasts
 import ./books
+import ./forms/bill_form { BillForm }
 import ./forms/machine_form { MachineForm }
 import ./places { Section }
 import ./views/equipment { MachineScreen, MachinesScreen }
@@ -38,6 +39,7 @@ view Page() {
       :machine(id) => <MachineScreen id={id}/>
       :top(:replace) => <ReplaceScreen/>
     }
+    <BillForm/>
     <MachineForm/>
     <dialog.ConfirmDialog/>
     <toasts.ToastList/>

@@ -47,6 +47,14 @@ pub fn revise_machine(id: Int, seen: Machine, revised: Machine) {
 
 pub fn remove_machine(id: Int) { @store.change(it => it.ledger.remove_machine(id)) }
 
+pub fn add_bill(bill: Bill) -> Int { @store.change(it => it.ledger.add_bill(bill)) }
+
+pub fn revise_bill(id: Int, seen: Bill, revised: Bill) {
+  @store.change(it => it.ledger.revise_bill(id, seen, revised))
+}
+
+pub fn remove_bill(id: Int, seen: Bill) { @store.change(it => it.ledger.remove_bill(id, seen)) }
+
 pub fn decide(id: Int, seen: Bill, choice: Choice, reason: Str) {
   day = @today
   @store.change(it => it.ledger.decide(id, seen, choice, reason, day))

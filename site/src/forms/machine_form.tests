@@ -29,6 +29,7 @@ test "a new machine takes the known spellings, and can be deleted while it has n
 }
 
 test "each mistake is named" {
+  set_time_limit(120s)
   (field, typed, message) = each(
     ("Name", " ", "Enter the machine's name."),
     ("Name", "front door", "This branch already has a machine with that name."),

@@ -39,5 +39,10 @@ pub fn branches(ledger: Ledger, except: Int?) -> List<Text> {
   found.keys()
 }
 
+pub fn parts(ledger: Ledger, machine_id: Int, except: Int?) -> List<Text> {
+  others = ledger.bills_for(machine_id).filter(id => id != except)
+  Set.of(others.flat_map(id => ledger.entries[id].bill.parts())).keys()
+}
+
 expect respell(" drive   MOTOR ", ["Belt", "Drive motor"]) == "Drive motor"
 expect respell(" Fan  belt", ["Belt"]) == "Fan belt"

@@ -8,6 +8,7 @@ import extra/data_table { DataTable, column }
 import widgets/dialog
 import widgets/toasts
 import ../books
+import ../forms/bill_form
 import ../forms/machine_form
 import ../places
 import ../rules/machines { Machine }
@@ -107,6 +108,9 @@ view Details(id: Int, machine: Machine) {
       if books.ledger.bills_for(id).is_empty() {
         <button class="ghost" on.click={remove(id)}><Icon name={icons.trash}/>"Delete"</button>
       }
+      <button class="primary" on.click={bill_form.open_new(machine_title: machine.title())}>
+        <Icon name={icons.plus}/>"New bill"
+      </button>
     </div>
   </header>
   <div class="side-by-side">

@@ -1,6 +1,8 @@
 // The main screen: the waiting bills down one side, and the open one beside them.
 import icons { Icon }
 import ../books
+import ../forms/bill_form
+import ../forms/machine_form
 import ../places
 import ../rules/advice { advised_verdict }
 import ../rules/money { dollars }
@@ -21,6 +23,13 @@ pub view QueueScreen() {
           <h1>"That bill isn't on record"</h1><p>"It may have been deleted."</p>
         </div>
       }
+    } else if books.ledger.machines.is_empty() {
+      <div class="empty">
+        <Icon name={icons.air_vent}/>
+        <h1>"Start with a machine"</h1>
+        <p>"Add a door, a light or an air conditioner. Then enter its bills, old and new."</p>
+        <button class="primary" on.click={machine_form.open()}>"Add a machine"</button>
+      </div>
     } else {
       <div class="empty">
         <Icon name={icons.inbox}/>
@@ -40,6 +49,11 @@ view Waiting() {
   <aside class="tray" aria-label="Waiting bills">
     <header>
       <h2>"{books.queue.size.with_noun("bill", "bills")} waiting"</h2>
+      if not books.ledger.machines.is_empty() {
+        <button class="small" on.click={bill_form.open_new()}>
+          <Icon name={icons.plus}/>"New bill"
+        </button>
+      }
     </header>
     if not books.queue.is_empty() {
       <p class="at-stake">

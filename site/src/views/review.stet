@@ -1,8 +1,6 @@
 // One bill under review.
 import icons { Icon }
 import locale
-import widgets/dialog
-import widgets/toasts
 import ../books
 import ../places
 import ../rules/advice { advised_shares, advised_verdict }
@@ -13,6 +11,7 @@ import ../rules/ledgers { Entry }
 import ../rules/letters { letters_for }
 import ../rules/money { dollars }
 import ../rules/timelines { Timeline }
+import ./bill_actions { BillActions }
 import ./chart { Chart }
 import ./deciding { DecisionForm }
 import ./invoice { Invoice, Settled }
@@ -37,11 +36,7 @@ pub view Review(id: Int, entry: Entry) {
           }
         </p>
       </hgroup>
-      if entry.decision is not none {
-        <button class="ghost" on.click={reopen(id, entry)}>
-          <Icon name={icons.rotate_ccw}/>"Reopen"
-        </button>
-      }
+      <BillActions id={id} entry={entry}/>
     </header>
     if entry.decision is some(decision) {
       <Decided id={id} bill={entry.bill} decision={decision} history={@history}/>
@@ -117,16 +112,4 @@ view Trace(bill: Bill, history: History) {
     <h2>"Guarantees when the fault was reported"</h2>
     <Chart timeline={@timeline} day_label="Reported"/>
   </section>
-}
-
-action reopen(id: Int, entry: Entry) {
-  skip if running
-
-  if not entry.sent_to.is_empty() {
-    detail =
-      "You've already written to {locale.list(entry.sent_to)}. Reopening discards that letter here."
-    if not await dialog.confirm("Reopen this bill?", detail: detail, accept: "Reopen it") { return }
-  }
-
-  books.reopen(id, entry) catch refusal { toasts.show(refusal.message, kind: :error) }
 }

@@ -1,0 +1,101 @@
+// A bill as it stands in its form. An amount that's left blank is nothing.
+import time { Date }
+import ../rules/bills { Bill, Job, Line, work_total }
+import ../rules/ledgers { Ledger }
+import ../rules/money { Amount, Usd }
+import ../rules/names { is_same_name }
+import ./drafts { GuaranteeDraft, Problem, past_date, required_name }
+
+pub data LineDraft {
+  key id: Int,
+  part: Text = "",
+  job: Job = :replaced,
+  materials: Amount? = none,
+  labor: Amount? = none,
+  guarantee: GuaranteeDraft = GuaranteeDraft {},
+}
+
+// A new bill has no id yet. `machine` is the machine's title.
+pub data BillDraft {
+  id: Int? = none,
+  machine: Text = "",
+  fault: Text = "",
+  contractor: Text = "",
+  invoice: Text = "",
+  reported: Date? = none,
+  finished: Date? = none,
+  lines: List<LineDraft> = [LineDraft { id: 0 }],
+  call_out: Amount? = none,
+  tax: Amount? = none,
+}
+
+pub fn BillDraft.of(id: Int, bill: Bill, ledger: Ledger) -> BillDraft {
+  BillDraft {
+    id,
+    machine: ledger.machines[bill.machine_id].title(),
+    fault: bill.fault,
+    contractor: bill.contractor,
+    invoice: bill.invoice,
+    reported: bill.reported,
+    finished: bill.finished,
+    lines: List.filled_by(bill.lines.size, at => LineDraft.of(at, bill.lines[at])),
+    call_out: bill.call_out,
+    tax: bill.tax,
+  }
+}
+
+fn LineDraft.of(id: Int, line: Line) -> LineDraft {
+  Line { part, job, materials, labor, guarantee } = line
+  LineDraft { id, part, job, materials, labor, guarantee: GuaranteeDraft.of(guarantee) }
+}
+
+pub fn BillDraft.add_line(edit self) {
+  @lines.push(LineDraft { id: (@lines.last()?.id else 0) + 1 })
+}
+
+pub fn BillDraft.total(self) -> Usd {
+  work = @lines.sum(line => (line.materials else 0) + (line.labor else 0))
+  work + (@call_out else 0) + (@tax else 0)
+}
+
+fn BillDraft.machine_id(self, ledger: Ledger) -> Int? {
+  ledger.machines.keys().first_where(id => is_same_name(ledger.machines[id].title(), @machine))
+}
+
+// The parts that the chosen machine's other bills name.
+pub fn BillDraft.known_parts(self, ledger: Ledger) -> List<Text> {
+  names.parts(ledger, @machine_id(ledger) else return [], @id)
+}
+
+pub fn BillDraft.finish(self, ledger: Ledger, today: Date) -> Bill {
+  machine_id = @machine_id(ledger)
+    else fail Problem { message: "Choose a machine from the list, or add it under Machines first." }
+  fault = required_name(@fault, "the fault that was reported")
+  contractor = required_name(@contractor, "the contractor", known: names.contractors(ledger, @id))
+  invoice = required_name(@invoice, "the invoice number")
+
+  reported = past_date(@reported, "the fault was reported", today)
+  finished = past_date(@finished, "the work was finished", today)
+  if finished < reported {
+    fail Problem { message: "The work can't be finished before the fault was reported." }
+  }
+
+  lines = finish_lines(@lines, @known_parts(ledger))
+  (call_out, tax) = (@call_out else 0, @tax else 0)
+  if work_total(lines) + call_out == 0 { fail Problem { message: "Enter at least one charge." } }
+  Bill { invoice, contractor, machine_id, fault, reported, finished, lines, call_out, tax }
+}
+
+// A line that hasn't been touched is left out, which suits a bill that's only for a call-out.
+fn finish_lines(drafted: [LineDraft], take known_parts: List<Text>) -> List<Line> {
+  var lines = List<Line>()
+  for line in drafted {
+    if line == (LineDraft { id: line.id }) { continue }
+    part = required_name(line.part, "the name of each part", known: known_parts)
+    known_parts.push(part)
+    (materials, labor) = (line.materials else 0, line.labor else 0)
+    lines.push(Line { part, job: line.job, materials, labor, guarantee: line.guarantee.finish() })
+  }
+
+  lines
+}

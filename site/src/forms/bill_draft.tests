@@ -1,0 +1,33 @@
+import ../rules/examples { day, ledger_of, visit }
+
+fn problem_with(change: fn(edit BillDraft)) -> Text {
+  bill = visit("Bolt", "2025-01-01")
+  ledger = ledger_of([bill])
+  var draft = BillDraft.of(2, bill, ledger)
+  change(edit draft)
+  _ = draft.finish(ledger, day("2026-01-01")) catch problem { return problem.message }
+  "none"
+}
+
+test "a bill comes back from its form unchanged" {
+  bill = Bill { ..visit("Bolt", "2025-01-01"), tax: 12.34 }
+  ledger = ledger_of([bill])
+  draft = BillDraft.of(2, bill, ledger)
+  expect draft.finish(ledger, day("2026-01-01")) == bill and draft.total() == 462.34
+}
+
+test "each mistake is named" {
+  expect problem_with(it => it.machine = "Front door").starts_with("Choose a machine")
+  expect problem_with(it => it.invoice = " ") == "Enter the invoice number."
+  expect problem_with(it => it.reported = none) == "Enter the day that the fault was reported."
+  expect problem_with(it => it.finished = day("2026-01-01")) == "none"
+  expect problem_with(it => it.finished = day("2026-01-02")).ends_with("can't be in the future.")
+  expect problem_with(it => it.finished = day("2024-12-31")).starts_with("The work can't be")
+  expect problem_with(it => it.lines[0].part = "") == "Enter the name of each part."
+}
+
+test "a call-out alone is a bill, but tax alone isn't" {
+  expect problem_with(it => it.lines = [LineDraft { id: 0 }]) == "none"
+  expect problem_with(it => it = BillDraft { ..it, lines: [], call_out: none, tax: 5 })
+    == "Enter at least one charge."
+}

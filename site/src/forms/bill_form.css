@@ -1,0 +1,5 @@
+.line { display: grid; gap: 0.6rem; padding: 0.8rem; border-radius: var(--radius); background: var(--desk) }
+.part { display: grid; grid-template-columns: 1fr auto auto; align-items: end; gap: 0.5rem }
+
+.running-total { text-align: end }
+.running-total output { display: block; font: 700 1.5rem/1.4 var(--font-heading) }

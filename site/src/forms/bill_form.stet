@@ -1,0 +1,119 @@
+// The form that enters a bill, or corrects one that's still waiting.
+import icons { Icon }
+import locale
+import router
+import ../books
+import ../places
+import ../rules/bills { Bill, Job }
+import ../rules/money { dollars }
+import ../rules/names { is_same_name }
+import ./bill_draft { BillDraft, LineDraft }
+import ./controls { FormDialog, GuaranteeFields, MoneyField, NameField }
+
+var is_open = false
+var draft = BillDraft {}
+var untouched = BillDraft {}
+var original: (Int, Bill)? = none
+var problem: Text? = none
+
+pub fn open_new(machine_title: Str = "") { begin(BillDraft { machine: machine_title }, none) }
+
+pub fn open_existing(id: Int, bill: Bill) {
+  begin(BillDraft.of(id, bill, books.ledger), (id, bill))
+}
+
+fn begin(start: BillDraft, existing: (Int, Bill)?) {
+  (@is_open, @draft, @untouched, @original, @problem) = (true, start, start, existing, none)
+}
+
+fn save() {
+  bill = @draft.finish(books.ledger, books.today)
+  id = match @original {
+    some((existing, seen)) => {
+      books.revise_bill(existing, seen, bill)
+      existing
+    }
+    none => books.add_bill(bill)
+  }
+
+  @is_open = false
+  router.push(places.bill_link(id))
+}
+
+pub view BillForm() {
+  if not @is_open { return }
+  <FormDialog
+    title={if @original is none { "New bill" } else { "Edit bill" }}
+    is_changed={@draft != @untouched}
+    problem={@problem}
+    on.save={save() catch refusal { @problem = "{refusal}" }}
+    on.close={@is_open = false}
+  >
+    <Particulars/>
+    known_parts = @draft.known_parts(books.ledger)
+    for at, line in @draft.lines {
+      <LineFields
+        number={at + 1}
+        line={edit @draft.lines[at]}
+        known_parts={known_parts}
+        on.remove={@draft.lines.retain(other => other.id != line.id)}
+      />
+    }
+    <div class="fields">
+      <button type="button" on.click={@draft.add_line()}>
+        <Icon name={icons.plus}/>"Add a part"
+      </button>
+      <MoneyField label="Call-out" amount={edit @draft.call_out}/>
+      <MoneyField label="Tax" amount={edit @draft.tax}/>
+      <p class="running-total">"Total" <output>{dollars(@draft.total())}</output></p>
+    </div>
+  </FormDialog>
+}
+
+view Particulars() {
+  live titles = books.ledger.machines.map((_, machine) => machine.title())
+  live contractors = names.contractors(books.ledger, none)
+
+  <div class="fields">
+    <NameField label="Machine" text={edit @draft.machine} known={@titles}/>
+    <label>"Fault" <input placeholder="What the branch reported" value={edit @draft.fault}/></label>
+  </div>
+  <div class="fields">
+    <NameField label="Contractor" text={edit @draft.contractor} known={@contractors}/>
+    <label>"Invoice number" <input value={edit @draft.invoice}/></label>
+    <label>"Reported on" <input type="date" value={edit @draft.reported}/></label>
+    <label>"Finished on" <input type="date" value={edit @draft.finished}/></label>
+  </div>
+}
+
+view LineFields(number: Int, edit line: LineDraft, known_parts: [Text], on.remove) {
+  live is_unknown =
+    not @line.part.is_blank() and not known_parts.any(part => is_same_name(part, @line.part))
+
+  <div class="line" role="group" aria-label="Work on part {number}">
+    <div class="part">
+      <NameField label="Part {number}" text={edit @line.part} known={known_parts}/>
+      <select aria-label="What was done" value={edit @line.job}>
+        for job in Job.all { <option value={job.name}>{job.label}</option> }
+      </select>
+      <button
+        type="button"
+        class="ghost icon"
+        aria-label="Remove part {number}"
+        on.click={on.remove()}
+      >
+        <Icon name={icons.x}/>
+      </button>
+    </div>
+    <div class="fields">
+      <MoneyField label="Materials" amount={edit @line.materials}/>
+      <MoneyField label="Labor" amount={edit @line.labor}/>
+      <GuaranteeFields guarantee={edit @line.guarantee}/>
+    </div>
+    if @is_unknown and not known_parts.is_empty() {
+      <small class="muted">
+        "No other bill names this part. They name {locale.list(known_parts)}."
+      </small>
+    }
+  </div>
+}

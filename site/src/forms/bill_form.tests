@@ -1,0 +1,77 @@
+import test_tabs { BrowserTab, css, open_tab, role }
+import ../rules/examples { ledger_of, visit }
+import ../views/fixture { open_with }
+
+with test_tabs
+
+// Bolt fitted a motor in January, and this is its second bill for that motor, loosely spelled.
+fn filled_form() -> BrowserTab {
+  tab = open_with(ledger_of([visit("Bolt", "2027-01-01")]))
+  tab.click("New bill")
+  tab.type("Machine", "elm")
+  tab.click(role(:option, "Front door, Elm Street"))
+  tab.type("Fault", "Stuck again")
+  tab.type("Contractor", "bolt ")
+  tab.type("Invoice number", "B-2")
+  tab.type("Reported on", "2027-02-10")
+  tab.type("Finished on", "2027-02-12")
+  tab.type("Part 1", "MOTOR")
+  tab.type("Labor ($)", "120.50")
+  tab.type("Call-out ($)", "40")
+  tab
+}
+
+test "a new bill is traced to earlier work, however its names are spelled" {
+  tab = filled_form()
+  expect tab.texts(css("output")) == ["$160.50"]
+  tab.click("Save")
+  expect tab.texts(css("h1")) == ["Stuck again"] and tab.is_visible("Return all $160.50")
+}
+
+test "a part with no history is pointed out" {
+  tab = filled_form()
+  hint = "No other bill names this part. They name Motor."
+  expect not tab.is_visible(hint)
+  tab.type("Part 1", "Moter")
+  expect tab.is_visible(hint)
+}
+
+test "an invoice that's entered twice, or has an unreadable amount, stays in the form" {
+  tab = filled_form()
+  tab.type("Tax ($)", "1.234")
+  tab.click("Save")
+  expect tab.value("Fault") == "Stuck again"
+  tab.type("Tax ($)", "")
+  tab.type("Invoice number", "bolt-2027-01-01")
+  tab.click("Save")
+  expect tab.has_text(role(:alert), "already has a bill with that invoice number")
+}
+
+test "removing a part keeps what was typed for the others" {
+  tab = filled_form()
+  tab.click("Add a part")
+  tab.type("Part 2", "Hinge")
+  tab.click("Remove part 1")
+  expect tab.value("Part 1") == "Hinge" and tab.value("Labor ($)") == ""
+}
+
+test "correcting the day of the report changes the advice, and a bill can be deleted" {
+  tab = open_with(ledger_of([visit("Apex", "2021-01-02")]))
+  expect tab.is_visible("Pay $150.00 and dispute $300.00")
+  tab.click("Edit")
+  tab.type("Reported on", "2021-01-01")
+  tab.click("Save")
+  expect tab.is_visible("Return all $450.00")
+  tab.click("Delete")
+  tab.click("Delete it")
+  expect tab.is_visible("No bills are waiting")
+}
+
+test "an edit can't change a bill that another tab has paid meanwhile" {
+  editor = open_with(ledger_of([visit("Bolt", "2025-01-01")]))
+  editor.click("Edit")
+  editor.type("Tax ($)", "30")
+  open_tab("/").click("Pay $450.00")
+  editor.click("Save")
+  expect editor.has_text(role(:alert), "This bill has already been decided.")
+}

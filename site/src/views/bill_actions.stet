@@ -1,0 +1,53 @@
+// The buttons that correct or delete a waiting bill, or reopen a decided one.
+import icons { Icon }
+import locale
+import router
+import widgets/dialog
+import widgets/toasts
+import ../books
+import ../forms/bill_form
+import ../places { Section }
+import ../rules/bills { Bill }
+import ../rules/ledgers { Entry }
+
+pub view BillActions(id: Int, entry: Entry) {
+  <div class="row tools">
+    if entry.decision is none {
+      <button class="ghost" on.click={bill_form.open_existing(id, entry.bill)}>
+        <Icon name={icons.pencil}/>"Edit"
+      </button>
+      <button class="ghost" on.click={remove(id, entry.bill)}>
+        <Icon name={icons.trash}/>"Delete"
+      </button>
+    } else {
+      <button class="ghost" on.click={reopen(id, entry)}>
+        <Icon name={icons.rotate_ccw}/>"Reopen"
+      </button>
+    }
+  </div>
+}
+
+action remove(id: Int, bill: Bill) {
+  skip if running
+
+  question = "Delete invoice {bill.invoice}?"
+  detail = "Its work and its guarantees will go from the machine's history too."
+  if not await dialog.confirm(question, detail: detail, accept: "Delete it", is_destructive: true) {
+    return
+  }
+
+  books.remove_bill(id, bill) catch refusal { return toasts.show(refusal.message, kind: :error) }
+  router.replace(Section.queue.link())
+}
+
+action reopen(id: Int, entry: Entry) {
+  skip if running
+
+  if not entry.sent_to.is_empty() {
+    detail =
+      "You've already written to {locale.list(entry.sent_to)}. Reopening discards that letter here."
+    if not await dialog.confirm("Reopen this bill?", detail: detail, accept: "Reopen it") { return }
+  }
+
+  books.reopen(id, entry) catch refusal { toasts.show(refusal.message, kind: :error) }
+}
