@@ -10,6 +10,7 @@ import ./places { Section }
 import ./views/equipment { MachineScreen, MachinesScreen }
 import ./views/outbox { LettersScreen }
 import ./views/queue { QueueScreen }
+import ./views/records { RecordsButton, RecordsDialog, RecordsNotice }
 import ./views/register { BillsScreen }
 import ./views/replacing { ReplaceScreen }
 
@@ -30,7 +31,9 @@ view Page() {
           <Icon name={icons.scale}/>
         </NavLink>
       </nav>
+      <RecordsButton/>
     </header>
+    <RecordsNotice/>
     match places.current {
       :top(:queue) | :bill(_) => <QueueScreen/>
       :top(:letters) | :letter(_, _) => <LettersScreen/>
@@ -41,6 +44,7 @@ view Page() {
     }
     <BillForm/>
     <MachineForm/>
+    <RecordsDialog/>
     <dialog.ConfirmDialog/>
     <toasts.ToastList/>
   </div>

@@ -14,7 +14,7 @@ pub data Sender { bank: Text = "", name: Text = "" }
 
 pub fn Sender.signature(self) -> List<Text> { [@name, @bank].filter(line => not line.is_blank()) }
 
-data Books { ledger: Ledger, sender: Sender = Sender {}, is_sample: Bool = false }
+pub data Books { ledger: Ledger = Ledger(), sender: Sender = Sender {}, is_sample: Bool = false }
 Books is Json
 
 pub var today = local_date()
@@ -23,6 +23,8 @@ live store = storage.slot("books", @first_books, area: :unsent)
 
 pub live ledger = @store.value.ledger
 pub live sender = @store.value.sender
+pub live is_sample = @store.value.is_sample
+pub live is_unreadable = @store.is_unreadable
 pub live queue = @ledger.queue()
 
 task follow_the_calendar {
@@ -34,7 +36,7 @@ task follow_the_calendar {
 
 fn local_date() -> Date { locale.local_date(Clock.now()) else time.date(Clock.now()) }
 
-fn sample_books() -> Books {
+pub fn sample_books() -> Books {
   from = Sender { bank: "Marlow Savings Bank", name: "Dana Okafor" }
   Books { ledger: sample_ledger(@today), sender: from, is_sample: true }
 }
@@ -68,3 +70,10 @@ pub fn mark_sent(id: Int, seen: Decision, to: Str, is_sent: Bool) {
 
 pub fn set_bank(name: Str) { @store.change(it => it.sender.bank = name) }
 pub fn set_signer(name: Str) { @store.change(it => it.sender.name = name) }
+
+pub fn backup() -> Text { json.encode(@store.value) }
+
+// Returns none if the text breaks any of the ledger's claims.
+pub fn read_backup(text: Str) -> Books? { json.try_decode<Books>(text) }
+
+pub fn replace_all(next: Books) { @store.set(next) }

@@ -1,0 +1,50 @@
+import test_tabs { BrowserTab, css, open_tab, role }
+
+with test_tabs
+
+fn choose_file(tab: BrowserTab, text: Str) {
+  tab.add_file("backup.json", "application/json", text.bytes)
+  tab.type(css("input[type=file]"), "backup.json")
+}
+
+test "a backup brings back what was erased" {
+  tab = open_tab("/")
+  tab.click("Return all $1,205.00")
+  tab.click("Records")
+  tab.click("Download a backup")
+  tab.click("Erase everything")
+  tab.click("Replace them")
+  expect tab.is_visible("Start with a machine")
+
+  tab.click("Records")
+  choose_file(tab, tab.downloads()[0].text())
+  expect tab.is_visible("Replace your records with a backup of 20 bills?")
+  tab.click("Replace them")
+  expect tab.is_visible("5 bills waiting")
+}
+
+test "a backup whose amounts don't add up is refused" {
+  tab = open_tab("/")
+  tab.click("Records")
+  tab.click("Download a backup")
+  choose_file(tab, tab.downloads()[0].text().replace(`"call_out":85.00`, `"call_out":86.00`))
+  expect tab.is_visible("That isn't a backup, or it's damaged. Nothing has changed.")
+}
+
+test "the sample is left only once that's confirmed, and stays gone" {
+  tab = open_tab("/")
+  tab.click("Start your own records")
+  tab.click("Cancel")
+  expect tab.is_visible("6 bills waiting")
+  tab.click("Start your own records")
+  tab.click("Replace them")
+  tab.reload()
+  expect tab.is_visible("Start with a machine") and not tab.is_visible("Start your own records")
+}
+
+test "the page says so when its records can't be read" {
+  tab = open_tab("/")
+  tab.store(:unsent, "books", "nonsense")
+  tab.reload()
+  expect tab.has_text(role(:alert), "couldn't be read")
+}
