@@ -45,3 +45,10 @@ test "an empty queue and a missing bill each say so" {
   tab.visit("/?bill=99")
   expect tab.is_visible("That bill isn't on record")
 }
+
+test "a part that keeps failing is pointed out, and work on other parts isn't counted" {
+  tab = open_tab("/")
+  expect tab.texts(css(".recurrences li")) == ["Drive motor: 3 visits in 63 days"]
+  tab.click(css(".ticket", showing: "Icing up overnight"))
+  expect tab.count(css(".recurrences li")) == 0
+}

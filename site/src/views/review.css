@@ -16,4 +16,8 @@
 .banner > :global(svg) { width: 1.6rem; height: 1.6rem; color: var(--tone) }
 .banner h2 { font-size: 1.2rem; color: var(--tone) }
 
+.recurrences { display: grid; gap: 0.25rem; margin: 0; padding: 0; list-style: none }
+.recurrences:not(:has(li)) { display: none }
+.recurrences li { white-space: normal }
+
 .trace h2 { margin-bottom: 0.6rem }

@@ -78,6 +78,9 @@ view Advice(bill: Bill, history: History) {
       <h2>{words.recommendation(@verdict)}</h2>
       <p>{words.who_should_pay(bill, @advised)}</p>
     </div>
+    <ul class="recurrences">
+      for note in words.recurrences(bill, history) { <li class="tag">{note}</li> }
+    </ul>
   </div>
 }
 

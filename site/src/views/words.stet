@@ -1,7 +1,9 @@
 // The page's phrases for what the rules have found.
 import locale
+import time { days_between }
 import ../rules/advice { Share, Verdict, advised_verdict }
 import ../rules/bills { Bill }
+import ../rules/history { History }
 import ../rules/money { dollars }
 
 pub table finding(verdict: Verdict) -> Str {
@@ -46,4 +48,18 @@ pub fn who_should_pay(bill: Bill, advised: [Share]) -> Text {
 pub fn cover_note(share: Share) -> Text {
   cover = share.cover else return "No guarantee"
   "Guaranteed by {cover.work.contractor} through {locale.date(cover.last_day)}"
+}
+
+// Points out each part that has been mended before, whether or not that left any cover.
+pub fn recurrences(bill: Bill, history: History) -> List<Text> {
+  earlier = history.as_of(bill.reported).bills
+  var notes = List<Text>()
+  for part in Set.of(bill.parts()) {
+    reports = earlier.filter(other => other.parts().has(part)).map(other => other.reported)
+    first = reports.min() else continue
+    span = days_between(first, bill.reported).with_noun("day", "days")
+    notes.push("{part}: {reports.size + 1} visits in {span}")
+  }
+
+  notes
 }
