@@ -7,6 +7,7 @@
   --font-heading: "Iowan Old Style", "Palatino Linotype", Charter, Georgia, "Liberation Serif", serif;
   --desk: light-dark(#f4f0e6, #171815);
   --paper: light-dark(#fffefa, #22231f);
+  --background: var(--paper);
   --rule: light-dark(#e0dacb, #3a3b35);
   --pay: light-dark(#17664f, #72d0ae);
   --split: light-dark(#8a5300, #edb65c);
@@ -22,9 +23,25 @@
 .shell > header { padding-inline: max(1.5rem, 50vw - 46.5rem); background: var(--paper); border-color: var(--rule) }
 .brand { font-family: var(--font-heading); font-size: 1.2rem; color: var(--pay) }
 
+@media (width < 64rem) {
+  .shell > header { padding-inline: 1rem }
+}
+
 h1 { font-size: 1.9rem; line-height: 1.15 }
 h2 { font-family: var(--font-heading); font-size: 1.25rem; line-height: 1.3 }
 h1, h2, h3, p, li { margin-block: 0; overflow-wrap: anywhere }
+
+/* The look's plain buttons are nearly the color of the desk, so they get an edge. */
+main :is(button, .button):not(.primary, .ghost, .paper *) {
+  border: 1px solid var(--rule);
+  background: var(--paper);
+}
+
+main :is(button, .button):not(.primary, .ghost, .paper *):hover { border-color: var(--pay) }
+
+.stats { margin: 0 }
+.stats > div { padding-top: 0; border: 0 }
+.row-link { font-weight: 600; color: var(--pay) }
 
 /* Each verdict has one color, wherever it shows. */
 .verdict-pay { --tone: var(--pay) }
@@ -91,12 +108,17 @@ h1, h2, h3, p, li { margin-block: 0; overflow-wrap: anywhere }
   border-radius: var(--radius);
   color: inherit;
   text-decoration: none;
+  outline-offset: -2px;
 }
 
 .ticket strong, .ticket small { grid-column: 1 / -1 }
 .ticket small { margin-bottom: 0.35rem; color: var(--muted-foreground) }
 .ticket:hover, .ticket[aria-current] { background: var(--paper) }
 .ticket[aria-current] { border-color: var(--pay); box-shadow: inset 0 0 0 1px var(--pay) }
+
+@media screen and (width >= 56rem) {
+  .tray ol { max-height: max(36rem, 100dvh - 14rem); overflow-y: auto }
+}
 
 @media screen and (width < 56rem) {
   .desk { grid-template-columns: minmax(0, 1fr); gap: 1rem; padding: 1rem }

@@ -27,9 +27,7 @@ view Page() {
         <NavLink section={:letters} count={outbox.unsent_count}><Icon name={icons.mail}/></NavLink>
         <NavLink section={:bills}><Icon name={icons.receipt_text}/></NavLink>
         <NavLink section={:machines}><Icon name={icons.air_vent}/></NavLink>
-        <NavLink section={:replace} count={replacing.worn_out.size}>
-          <Icon name={icons.scale}/>
-        </NavLink>
+        <NavLink section={:replace}><Icon name={icons.scale}/></NavLink>
       </nav>
       <RecordsButton/>
     </header>

@@ -22,9 +22,11 @@ pub fn open_existing(id: Int, bill: Bill) {
   begin(BillDraft.of(id, bill, books.ledger), (id, bill))
 }
 
-fn begin(start: BillDraft, existing: (Int, Bill)?) {
+fn begin(start: BillDraft, take existing: (Int, Bill)?) {
   (@is_open, @draft, @untouched, @original, @problem) = (true, start, start, existing, none)
 }
+
+fn remove_line(id: Int) { @draft.lines.retain(line => line.id != id) }
 
 fn save() {
   bill = @draft.finish(books.ledger, books.today)
@@ -52,12 +54,7 @@ pub view BillForm() {
     <Particulars/>
     known_parts = @draft.known_parts(books.ledger)
     for at, line in @draft.lines {
-      <LineFields
-        number={at + 1}
-        line={edit @draft.lines[at]}
-        known_parts={known_parts}
-        on.remove={@draft.lines.retain(other => other.id != line.id)}
-      />
+      <LineFields number={at + 1} line={edit @draft.lines[at]} known_parts={known_parts}/>
     }
     <div class="fields">
       <button type="button" on.click={@draft.add_line()}>
@@ -86,7 +83,7 @@ view Particulars() {
   </div>
 }
 
-view LineFields(number: Int, edit line: LineDraft, known_parts: [Text], on.remove) {
+view LineFields(number: Int, edit line: LineDraft, known_parts: [Text]) {
   live is_unknown =
     not @line.part.is_blank() and not known_parts.any(part => is_same_name(part, @line.part))
 
@@ -100,7 +97,7 @@ view LineFields(number: Int, edit line: LineDraft, known_parts: [Text], on.remov
         type="button"
         class="ghost icon"
         aria-label="Remove part {number}"
-        on.click={on.remove()}
+        on.click={remove_line(@line.id)}
       >
         <Icon name={icons.x}/>
       </button>

@@ -45,7 +45,7 @@ pub view FormDialog(
 pub view NameField(label: Str, edit text: Text, known: [Text]) {
   live matches = known.filter(name => text_search.contains(name, @text)).sorted()
 
-  <label>
+  <label class="name">
     {label}
     <Combobox
       aria-label={label}

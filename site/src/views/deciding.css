@@ -17,7 +17,8 @@
   cursor: pointer;
 }
 
-.verdicts input { --primary: var(--tone); margin: 0; accent-color: var(--tone) }
+.verdicts input { margin: 0 }
+.verdicts input:checked { border-color: var(--tone); background-color: var(--tone) }
 
 .verdicts label:has(:checked) {
   border-color: var(--tone);

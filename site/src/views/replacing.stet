@@ -76,7 +76,7 @@ pub view Comparison(upkeep: Upkeep) {
     </p>
     if upkeep.owed > 0 {
       <small class="muted">
-        "Mending includes {dollars(upkeep.owed)} that the bank owes on waiting bills."
+        "The stripes are {dollars(upkeep.owed)} that the bank owes on waiting bills."
       </small>
     }
   </div>
