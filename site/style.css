@@ -21,7 +21,7 @@
 }
 
 .shell > header { padding-inline: max(1.5rem, 50vw - 46.5rem); background: var(--paper); border-color: var(--rule) }
-.brand { font-family: var(--font-heading); font-size: 1.2rem; color: var(--pay) }
+.brand { font-family: var(--font-heading); font-size: 1.2rem; line-height: 1; color: var(--pay) }
 
 @media (width < 64rem) {
   .shell > header { padding-inline: 1rem }
