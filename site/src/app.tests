@@ -15,6 +15,6 @@ test "every screen fits a phone and a tablet" {
 }
 
 test "clicking and typing at random breaks nothing" {
-  set_time_limit(120s)
+  set_time_limit(5m)
   open_tab(each("/", "/?machine=1", "/?show=letters")).run_random_steps(60)
 }

@@ -31,6 +31,10 @@ pub fn decide(bill: Bill, history: History, choice: Choice, reason: Str, day: Da
   }
 
   claim if succeeds and choice is :pay { result.paid() == bill.total() }
+  claim if succeeds and choice is :split(amounts) {
+    result.shares.map(it => it.disputed) == amounts
+  }
+
   claim if succeeds and choice is :repeat { result.disputed() == bill.total() }
 
   // A bill can always be paid, and nothing is disputed without a guarantee or a reason.

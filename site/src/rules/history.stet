@@ -52,6 +52,12 @@ pub fn is_earlier(bill: Bill, day: Date) -> Bool { bill.reported < day and bill.
 
 // The history as it stood when a fault was reported on `day`.
 pub fn History.as_of(self, day: Date) -> History {
+  claim every bill in @bills {
+    if bill.finished < day { result.bills.has(bill) }
+  }
+
+  claim every bill in result.bills { @bills.has(bill) and bill.finished <= day }
+
   History { machine: @machine, bills: @bills.filter(bill => is_earlier(bill, day)) }
 }
 
