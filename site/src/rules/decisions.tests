@@ -34,3 +34,11 @@ test "a returned bill cites nobody else's guarantee" {
   decision = decided(:repeat, reason: "They came last week too.")
   expect decision.disputed() == 450 and decision.shares.all(share => share.cover is none)
 }
+
+test "a decision is outdated only by a change to its cover" {
+  (bill, decision) =
+    (visit("Bolt", "2021-06-01"), decided(each(Choice.pay, Choice.repeat), reason: "Agreed."))
+  later = History { machine: front_door(), bills: [visit("Cole", "2021-07-01")] }
+  earlier = History { machine: front_door(), bills: [visit("Bolt", "2021-05-01")] }
+  expect not decision.is_outdated(bill, later) and decision.is_outdated(bill, earlier)
+}

@@ -16,6 +16,7 @@ test "the form starts from the advice, and each choice adds up to the bill" {
   expect tab.is_checked("Split") and balance(tab) == "$150.00 $300.00 $450.00"
   tab.click("Pay")
   expect balance(tab) == "$450.00 $0.00 $450.00" and tab.is_visible("Pay $450.00")
+  expect (tab.attribute(css(".divide span"), "style") else "").contains("100%")
   tab.click("Return")
   expect balance(tab) == "$0.00 $450.00 $450.00" and tab.is_visible("Return all $450.00")
 }

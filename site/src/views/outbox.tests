@@ -15,6 +15,7 @@ fn open_letter() -> BrowserTab {
 test "a split writes to the biller and to the guarantor" {
   tab = open_letter()
   expect tab.texts(css(".ticket strong")) == ["Bolt", "Apex"]
+  expect tab.texts(css("nav .badge")) == ["2"]
   expect tab.texts(css(".ticket .number")) == ["Notice only", "$300.00"]
   expect tab.texts(css(".letter li b")) == ["Motor, materials", "$300.00"]
   expect tab.is_visible("Dear Apex,")

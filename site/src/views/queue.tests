@@ -52,3 +52,10 @@ test "a part that keeps failing is pointed out, and work on other parts isn't co
   tab.click(css(".ticket", showing: "Icing up overnight"))
   expect tab.count(css(".recurrences li")) == 0
 }
+
+test "the advice names the guarantor, who needn't be the one billing" {
+  tab = open_with(ledger_of([visit("Bolt", "2020-06-01")]))
+  expect tab.texts(css(".banner p")) == [
+    "$450.00 was under guarantee from Apex when the fault was reported on Jun 1, 2020. The bank owes nothing.",
+  ]
+}

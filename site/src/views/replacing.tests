@@ -23,6 +23,7 @@ test "paying a covered bill anyway can put a machine on the list" {
   tab = open_with(ledger_of(bills), address: "/?show=replace")
   expect tab.is_visible("No machine has cost more to mend than to replace.")
   expect (tab.attribute(css(".owed"), "style") else "").contains("90%")
+  expect (tab.attribute(css(".price"), "style") else "").contains("100%")
   tab.visit("/")
   tab.click("Pay")
   tab.click("Pay $450.00")
