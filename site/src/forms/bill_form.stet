@@ -54,6 +54,7 @@ pub view BillForm() {
     <Particulars/>
     known_parts = @draft.known_parts(books.ledger)
     for at, line in @draft.lines {
+      // allow(old-index): A line moves only at a click on Remove, and its fields write at once.
       <LineFields number={at + 1} line={edit @draft.lines[at]} known_parts={known_parts}/>
     }
     <div class="fields">
