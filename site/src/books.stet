@@ -14,7 +14,8 @@ pub data Sender { bank: Text = "", name: Text = "" }
 
 pub fn Sender.signature(self) -> List<Text> { [@name, @bank].filter(line => not line.is_blank()) }
 
-pub data Books { ledger: Ledger = Ledger(), sender: Sender = Sender {}, is_sample: Bool = false }
+// The ledger has no default, or any JSON object would pass for an empty backup.
+pub data Books { ledger: Ledger, sender: Sender = Sender {}, is_sample: Bool = false }
 Books is Json
 
 pub var today = local_date()
@@ -35,6 +36,8 @@ task follow_the_calendar {
 }
 
 fn local_date() -> Date { locale.local_date(Clock.now()) else time.date(Clock.now()) }
+
+pub fn empty_books() -> Books { Books { ledger: Ledger() } }
 
 pub fn sample_books() -> Books {
   from = Sender { bank: "Marlow Savings Bank", name: "Dana Okafor" }

@@ -31,7 +31,7 @@ pub view RecordsDialog() {
         >
           "Restore a backup"
         </uploads.FileButton>
-        <button on.click={await replace_with(Books {}, "an empty ledger")}>
+        <button on.click={await replace_with(books.empty_books(), "an empty ledger")}>
           "Erase everything"
         </button>
         <button on.click={await replace_with(books.sample_books(), "the sample")}>
@@ -52,7 +52,7 @@ pub view RecordsNotice() {
   } else if books.is_sample {
     <p class="strip tools">
       "Each repair bill is checked against earlier work on the same part. This bank is made up, so try anything. "
-      <button class="link" on.click={await replace_with(Books {}, "an empty ledger")}>
+      <button class="link" on.click={await replace_with(books.empty_books(), "an empty ledger")}>
         "Start your own records"
       </button>
     </p>

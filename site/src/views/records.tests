@@ -31,6 +31,13 @@ test "a backup whose amounts don't add up is refused" {
   expect tab.is_visible("That isn't a backup, or it's damaged. Nothing has changed.")
 }
 
+test "some other program's file isn't taken for an empty backup" {
+  tab = open_tab("/")
+  tab.click("Records")
+  choose_file(tab, `{"name":"something else"}`)
+  expect tab.is_visible("That isn't a backup, or it's damaged. Nothing has changed.")
+}
+
 test "the sample is left only once that's confirmed, and stays gone" {
   tab = open_tab("/")
   tab.click("Start your own records")
