@@ -37,7 +37,11 @@ pub fn Item.label(self) -> Text {
 
 pub fn work_total(lines: [Line]) -> Usd { lines.sum(line => line.materials + line.labor) }
 
-pub fn Bill.total(self) -> Usd { work_total(@lines) + @call_out + @tax }
+pub fn Bill.total(self) -> Usd {
+  claim result == billed(self)
+
+  work_total(@lines) + @call_out + @tax
+}
 
 pub fn Bill.parts(self) -> List<Text> { @lines.map(line => line.part) }
 
@@ -46,16 +50,37 @@ pub spec fn billed(bill: Bill) -> Usd {
   bill.lines.sum(line => line.materials + line.labor) + bill.call_out + bill.tax
 }
 
+// What's written on the bill, in order and before tax. What costs nothing isn't a charge.
+pub spec fn itemized(bill: Bill) -> [Charge] {
+  bill.lines.flat_map(line => {
+    priced(:work(line.part, :materials), line.materials)
+      + priced(:work(line.part, :labor), line.labor)
+  }) + priced(:call_out, bill.call_out)
+}
+
+spec fn priced(item: Item, amount: Amount) -> [Charge] {
+  if amount == 0 { [] } else { [Charge { item, amount }] }
+}
+
+// The same things are charged for, and none has passed any of its own price to another.
+spec fn only_adds_tax(taxed: [Charge], plain: [Charge]) -> Bool {
+  taxed.size == plain.size and every at in 0..plain.size {
+    taxed[at].item == plain[at].item and taxed[at].amount >= plain[at].amount
+  }
+}
+
 // Lists what the bill charges for. Tax is spread over the charges in proportion, so that whoever
 // bears a charge bears its tax.
 pub fn Bill.charges(self) -> List<Charge> {
   claim result.sum(it => it.amount) == billed(self)
+  claim only_adds_tax(result, itemized(self))
 
   with_tax(@charges_before_tax(), @tax)
 }
 
 fn Bill.charges_before_tax(self) -> List<Charge> {
   claim result.sum(it => it.amount) == billed(self) - @tax
+  claim result == itemized(self)
 
   var charges = List<Charge>()
   for line in @lines {
@@ -76,6 +101,7 @@ fn Bill.charges_before_tax(self) -> List<Charge> {
 fn with_tax(charges: [Charge], tax: Amount) -> List<Charge> {
   require charges.sum(it => it.amount) > 0
   claim result.sum(it => it.amount) == charges.sum(it => it.amount) + tax
+  claim only_adds_tax(result, charges)
 
   var taxed = List<Charge>()
   var tax_left: Usd = tax, untaxed = charges.sum(it => it.amount)

@@ -27,3 +27,20 @@ test "any amounts can be taxed" (materials: Amount, labor: Amount, tax: Amount) 
   bill = Bill { ..visit("Bolt", "2025-01-01"), lines, tax }
   expect bill.charges().sum(charge => charge.amount) == materials + labor + tax + 50
 }
+
+// Each rounding is off by half a cent at most, and is passed on to the charges that follow.
+test "each charge's tax is in proportion, to within half a cent for each charge on the bill" (
+  prices: [(Amount, Amount)],
+  tax: Amount,
+) {
+  lines =
+    prices.map(((materials, labor)) => Line { ..line_for("Motor", :repaired), materials, labor })
+  bill = Bill { ..visit("Bolt", "2025-01-01"), lines, tax }
+  untaxed = Bill { ..bill, tax: 0 }.charges()
+  whole = i128((bill.total() - tax).units)
+  for at, charge in bill.charges() {
+    borne = i128((charge.amount - untaxed[at].amount).units)
+    error = borne * whole - i128(tax.units) * i128(untaxed[at].amount.units)
+    expect 2 * max(error, -error) <= whole * i128(untaxed.size)
+  }
+}
