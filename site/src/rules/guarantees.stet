@@ -1,5 +1,5 @@
 // What a contractor promises about a piece of work, and how long the promise lasts.
-import time { Date }
+import time { Date, days_between }
 
 // Materials and labor are guaranteed separately.
 pub table Cost | label: Str {
@@ -27,9 +27,21 @@ pub fn days(count: Count) -> Term { Term { count, unit: :days } }
 pub fn months(count: Count) -> Term { Term { count, unit: :months } }
 pub fn years(count: Count) -> Term { Term { count, unit: :years } }
 
+// Whether the term has run out by `day`, for work that was finished on `start`. A term of months or
+// years runs through the same day of the month, or through the month if that's too short.
+pub spec fn has_run_out(term: Term, start: Date, day: Date) -> Bool {
+  if term.unit == :days { return days_between(start, day) > term.count }
+  months_promised = if term.unit == :years { 12 * term.count } else { term.count }
+  months_gone = 12 * (day.year - start.year) + day.month - start.month
+  months_gone > months_promised or (months_gone == months_promised and day.day > start.day)
+}
+
 // Returns the last day on which a fault can be reported, for work that was finished on `start`.
 pub fn Term.last_day(self, start: Date) -> Date? {
   claim (result is none) == (@count == 0)
+  claim if result is some(last) {
+    every day: Date { (day > last) == has_run_out(self, start, day) }
+  }
 
   if @count == 0 { return none }
   last = match @unit {
@@ -44,6 +56,8 @@ pub fn Term.last_day(self, start: Date) -> Date? {
 pub fn Term.in_words(self) -> Text { @count.with_noun(@unit.singular, @unit.name) }
 
 pub fn Guarantee.term(self, cost: Cost) -> Term {
+  claim result == if cost == :labor { @labor } else { @materials }
+
   match cost {
     :materials => @materials
     :labor => @labor

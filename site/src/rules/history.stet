@@ -25,6 +25,10 @@ pub data Work {
 pub data History { machine: Machine, bills: List<Bill> }
 
 pub fn installation(machine: Machine) -> Work {
+  claim result.kind == :installed and result.invoice is none
+  claim result.contractor == machine.installer and result.guarantee == machine.guarantee
+  claim result.reported == machine.installed and result.finished == machine.installed
+
   Work {
     kind: :installed,
     contractor: machine.installer,
@@ -36,6 +40,11 @@ pub fn installation(machine: Machine) -> Work {
 }
 
 pub fn work_in(bill: Bill, line: Line) -> Work {
+  claim result.kind != :installed and (result.kind == :repaired) == (line.job == :repaired)
+  claim result.contractor == bill.contractor and result.invoice == bill.invoice
+  claim result.reported == bill.reported and result.finished == bill.finished
+  claim result.guarantee == line.guarantee
+
   Work {
     kind: if line.job == :replaced { :replaced } else { :repaired },
     contractor: bill.contractor,
@@ -52,11 +61,16 @@ pub fn is_earlier(bill: Bill, day: Date) -> Bool { bill.reported < day and bill.
 
 // The history as it stood when a fault was reported on `day`.
 pub fn History.as_of(self, day: Date) -> History {
+  claim result.machine == @machine
+
+  // Work that was finished on that very day counts, unless its own fault was reported on it too.
   claim every bill in @bills {
-    if bill.finished < day { result.bills.has(bill) }
+    if bill.finished <= day and bill.reported != day { result.bills.has(bill) }
   }
 
-  claim every bill in result.bills { @bills.has(bill) and bill.finished <= day }
+  claim every bill in result.bills {
+    @bills.has(bill) and bill.finished <= day and bill.reported != day
+  }
 
   History { machine: @machine, bills: @bills.filter(bill => is_earlier(bill, day)) }
 }
@@ -88,14 +102,29 @@ pub fn History.work_on(self, part: Str) -> List<Work> {
 
 pub fn Work.last_day(self, cost: Cost) -> Date? { @guarantee.term(cost).last_day(@finished) }
 
-// Of two jobs that were finished on one day, the one for the older fault came first.
+// Work is in the order that it was finished. Within one day, the installation came first, and then
+// the job for the older fault.
+pub spec fn came_before(work: Work, other: Work) -> Bool {
+  work.finished < other.finished
+    or (work.finished == other.finished
+      and other.kind != :installed
+      and (work.kind == :installed or work.reported < other.reported))
+}
+
 pub fn Work.is_before(self, other: Work) -> Bool {
+  claim result == came_before(self, other)
+
   if @finished != other.finished { return @finished < other.finished }
-  if @kind == :installed { return other.kind != :installed }
+  if other.kind == :installed { return false }
+  if @kind == :installed { return true }
   @reported < other.reported
 }
 
 // Whether `other` took out the part that this work was done on.
 pub fn Work.is_undone_by(self, other: Work) -> Bool {
+  // A repair ends no guarantee, and no replacement ends its own.
+  claim result == (other.kind == :replaced and came_before(self, other))
+  claim if other == self { not result }
+
   other.kind == :replaced and @is_before(other)
 }
