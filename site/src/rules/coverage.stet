@@ -1,16 +1,24 @@
 // Finds the guarantee, if any, that covered a part on the day that its fault was reported.
 import time { Date }
-import ./guarantees { Cost }
-import ./history { History, Work, installation, work_in }
+import ./guarantees { Cost, has_run_out }
+import ./history { History, Work, came_before, installation, work_in }
 
 // The guarantee that came with `work` ran through `last_day`.
 pub data Cover { work: Work, cost: Cost, last_day: Date }
 
 // A guarantee lasts for its term, or until the part that it's on is replaced.
 spec fn is_in_force(work: Work, works: [Work], cost: Cost, day: Date) -> Bool {
-  work.last_day(cost) is some(last_day)
-    and work.finished <= day <= last_day
-    and every other in works { not work.is_undone_by(other) }
+  term = if cost == :materials { work.guarantee.materials } else { work.guarantee.labor }
+  term.count > 0
+    and work.finished <= day
+    and not has_run_out(term, work.finished, day)
+    and every other in works { other.kind != :replaced or not came_before(work, other) }
+}
+
+// The biller's own guarantee comes before anyone else's, and otherwise a newer before an older.
+spec fn outranks(work: Work, other: Work, biller: Str) -> Bool {
+  (work.contractor == biller and other.contractor != biller)
+    or ((work.contractor == biller or other.contractor != biller) and came_before(other, work))
 }
 
 // `day` is when the fault was reported. If several guarantees were in force, this picks that of the
@@ -20,9 +28,17 @@ pub fn find_cover(history: History, part: Str, cost: Cost, day: Date, biller: St
   spec works = history.as_of(day).work_on(part)
   claim (result is none) == every work in works { not is_in_force(work, works, cost, day) }
 
+  // Of those that were in force, none that outranks the chosen one is passed over.
+  claim if result is some(cover) {
+    is_in_force(cover.work, works, cost, day) and every work in works {
+      not (is_in_force(work, works, cost, day) and outranks(work, cover.work, biller))
+    }
+  }
+
   // Nobody is held to a guarantee that hadn't begun, had run out, or was for the other cost.
   claim if result is some(cover) {
-    cover.work.finished <= day <= cover.last_day
+    cover.cost == cost
+      and cover.work.finished <= day <= cover.last_day
       and cover.work.guarantee.term(cost).last_day(cover.work.finished) == cover.last_day
   }
 
@@ -38,13 +54,22 @@ pub fn find_cover(history: History, part: Str, cost: Cost, day: Date, biller: St
   // Nobody answers for a part that had been taken out and replaced since their work.
   claim if result is some(cover) {
     every bill in history.bills {
-      if cover.work.finished < bill.finished < day {
+      if cover.work.finished < bill.finished <= day and bill.reported != day {
         every line in bill.lines { line.part != part or line.job != :replaced }
       }
     }
   }
 
-  best_cover(history.as_of(day).work_on(part), cost, day, biller)
+  traced = history.as_of(day).work_on(part)
+
+  // Each earlier job on the part is among those that are searched.
+  prove every bill in history.bills {
+    if bill.finished <= day and bill.reported != day {
+      every line in bill.lines { line.part != part or traced.has(work_in(bill, line)) }
+    }
+  }
+
+  best_cover(traced, cost, day, biller)
 }
 
 fn best_cover(works: [Work], cost: Cost, day: Date, biller: Str) -> Cover? {
@@ -52,11 +77,24 @@ fn best_cover(works: [Work], cost: Cost, day: Date, biller: Str) -> Cover? {
   claim if result is some(cover) {
     works.has(cover.work)
       and is_in_force(cover.work, works, cost, day)
+      and cover.cost == cost
       and cover.work.last_day(cost) == cover.last_day
   }
 
+  claim if result is some(cover) {
+    every work in works {
+      not (is_in_force(work, works, cost, day) and outranks(work, cover.work, biller))
+    }
+  }
+
   var best: Cover? = none
-  for work in works {
+  for at, work in works {
+    invariant every seen in works[..at] {
+      if is_in_force(seen, works, cost, day) {
+        best is some(leader) and not outranks(seen, leader.work, biller)
+      }
+    }
+
     last_day = work.last_day(cost) else continue
     if day < work.finished or day > last_day { continue }
     if works.any(other => work.is_undone_by(other)) { continue }
