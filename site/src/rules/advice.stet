@@ -1,6 +1,7 @@
 // Works out who should bear each charge on a bill.
-import ./bills { Bill, Charge, Item }
+import ./bills { Bill, Charge, Item, Line }
 import ./coverage { Cover, find_cover }
+import ./guarantees { Cost }
 import ./history { History }
 import ./money { Usd }
 
@@ -10,15 +11,32 @@ pub type Verdict = pay | split | repeat
 // to the one who is billing if there's no cover. The bank pays the rest.
 pub data Share { charge: Charge, cover: Cover?, disputed: Usd } where 0 <= disputed <= charge.amount
 
-pub fn Share.paid(self) -> Usd { @charge.amount - @disputed }
+pub fn Share.paid(self) -> Usd {
+  claim result + @disputed == @charge.amount
+
+  @charge.amount - @disputed
+}
 
 pub fn Share.answerable(self, bill: Bill) -> Text {
+  claim result == (@cover?.work.contractor else bill.contractor)
+
   if @cover is some(cover) { cover.work.contractor } else { bill.contractor }
+}
+
+// The guarantee that a share cites, if any, is for that charge's cost, came from earlier work, and
+// hadn't run out when the fault was reported. This needs no history, so it outlasts a correction.
+pub spec fn cites_fairly(share: Share, bill: Bill) -> Bool {
+  cover = share.cover else return true
+  cover.cost == (if share.charge.item is :work(_, cost) { cost } else { Cost.labor })
+    and cover.work.finished <= bill.reported <= cover.last_day
+    and cover.work.guarantee.term(cover.cost).last_day(cover.work.finished) == cover.last_day
 }
 
 // Disputes each charge that a guarantee covers, and pays each of the others.
 pub fn advised_shares(bill: Bill, history: History) -> List<Share> {
   claim result.sum(it => it.charge.amount) == bills.billed(bill)
+  claim result.map(it => it.charge) == bill.charges()
+  claim every share in result { cites_fairly(share, bill) }
   claim every share in result {
     share.disputed == if share.cover is none { 0 } else { share.charge.amount }
   }
@@ -28,6 +46,10 @@ pub fn advised_shares(bill: Bill, history: History) -> List<Share> {
     if share.charge.item is :work(part, cost) {
       share.cover == find_cover(history, part, cost, bill.reported, bill.contractor)
     }
+  }
+
+  claim every share in result {
+    if share.charge.item == :call_out { share.cover == call_out_cover(bill, history) }
   }
 
   bill.charges().map(charge => {
@@ -46,14 +68,39 @@ fn cover_for(item: Item, bill: Bill, history: History) -> Cover? {
 // The call-out follows the labor. It's covered only if one contractor had guaranteed the labor on
 // every part, since otherwise the trip would have been needed anyway.
 fn call_out_cover(bill: Bill, history: History) -> Cover? {
+  claim if result is some(cover) {
+    bill.lines.size > 0
+      and labor_cover(bill.lines[0], bill, history) == cover
+      and every line in bill.lines {
+        labor_cover(line, bill, history)?.work.contractor == cover.work.contractor
+      }
+  }
+
+  claim if result is none and bill.lines.size > 0 {
+    guarantor = labor_cover(bill.lines[0], bill, history)?.work.contractor
+    guarantor is none or any line in bill.lines {
+      labor_cover(line, bill, history)?.work.contractor != guarantor
+    }
+  }
+
   covers =
     bill.lines.map(line => find_cover(history, line.part, :labor, bill.reported, bill.contractor))
   first = try (try covers.first())
   if covers.all(cover => cover?.work.contractor == first.work.contractor) { first } else { none }
 }
 
+spec fn labor_cover(line: Line, bill: Bill, history: History) -> Cover? {
+  find_cover(history, line.part, :labor, bill.reported, bill.contractor)
+}
+
 // A repeat visit is one that the biller's own guarantees cover in full.
 pub fn advised_verdict(bill: Bill, shares: [Share]) -> Verdict {
+  claim (result == :pay) == every share in shares { share.cover is none }
+  claim (result == :repeat)
+    == (shares.size > 0 and every share in shares {
+      share.cover is some(cover) and cover.work.contractor == bill.contractor
+    })
+
   if shares.all(share => share.cover is none) { return :pay }
   is_repeat = shares.all(share => share.cover?.work.contractor == bill.contractor)
   if is_repeat { :repeat } else { :split }
