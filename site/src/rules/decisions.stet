@@ -1,6 +1,6 @@
 // What the reviewer decides about a bill, which needn't be what was advised.
 import time { Date }
-import ./advice { Share, Verdict, advised_shares }
+import ./advice { Share, Verdict, advised_shares, cites_fairly }
 import ./bills { Bill }
 import ./history { History }
 import ./money { Usd }
@@ -25,7 +25,54 @@ pub Objection is Shown {
 pub fn Decision.paid(self) -> Usd { @shares.sum(it => it.charge.amount - it.disputed) }
 pub fn Decision.disputed(self) -> Usd { @shares.sum(it => it.disputed) }
 
+// What's true of any decision on this bill, whatever has happened to the history since.
+pub spec fn is_justified(decision: Decision, bill: Bill) -> Bool {
+  decision.shares.map(it => it.charge) == bill.charges()
+    and means_its_verdict(decision, bill)
+    and every share in decision.shares {
+      cites_fairly(share, bill)
+        and (share.disputed == 0 or share.cover is not none or not decision.reason.is_blank())
+    }
+}
+
+pub spec fn means_its_verdict(decision: Decision, bill: Bill) -> Bool {
+  match decision.verdict {
+    :pay => every share in decision.shares { share.disputed == 0 }
+    :split => any share in decision.shares { share.disputed > 0 }
+    :repeat => every share in decision.shares {
+      share.disputed == share.charge.amount and share.answerable(bill) == bill.contractor
+    }
+  }
+}
+
+// The shares have the advised cover, except that a returned bill cites only the biller's own.
+spec fn keeps_cover(shares: [Share], advised: [Share], biller: Str, is_returned: Bool) -> Bool {
+  shares.size == advised.size and every at in 0..advised.size {
+    is_dropped = is_returned and advised[at].cover?.work.contractor != biller
+    shares[at].cover == if is_dropped { none } else { advised[at].cover }
+  }
+}
+
+// A split has an amount for each charge, from nothing to all of it.
+spec fn fits(amounts: [Usd], shares: [Share]) -> Bool {
+  amounts.size == shares.size
+    and every at in 0..shares.size { 0 <= amounts[at] <= shares[at].charge.amount }
+}
+
 pub fn decide(bill: Bill, history: History, choice: Choice, reason: Str, day: Date) -> Decision {
+  spec advised = advised_shares(bill, history)
+  claim if succeeds { is_justified(result, bill) }
+  claim if succeeds {
+    keeps_cover(result.shares, advised, bill.contractor, choice is :repeat)
+  }
+
+  claim if succeeds {
+    (result.verdict == :pay) == (choice is :pay)
+      and (result.verdict == :repeat) == (choice is :repeat)
+      and result.day == day
+      and result.reason == reason.trim()
+  }
+
   claim if succeeds {
     result.shares.sum(it => it.charge.amount) == bills.billed(bill)
   }
@@ -43,6 +90,23 @@ pub fn decide(bill: Bill, history: History, choice: Choice, reason: Str, day: Da
     every share in result.shares { share.disputed == 0 or share.cover is not none }
   }
 
+  // Nothing else is refused, but for a split that doesn't fit the charges or disputes nothing.
+  claim if choice is :split(amounts) {
+    succeeds
+      == (fits(amounts, advised)
+        and (any amount in amounts { amount > 0 })
+        and every at in 0..amounts.size {
+          amounts[at] == 0 or advised[at].cover is not none or not reason.is_blank()
+        })
+  }
+
+  claim if choice is :repeat {
+    succeeds
+      == (not reason.is_blank() or every share in advised {
+        share.charge.amount == 0 or share.cover?.work.contractor == bill.contractor
+      })
+  }
+
   shares = divide(bill, history, choice) else fail Objection.out_of_range
   verdict: Verdict = match choice {
     :pay => :pay
@@ -57,6 +121,9 @@ pub fn decide(bill: Bill, history: History, choice: Choice, reason: Str, day: Da
 
 // Whether the history has since been changed in a way that gives this bill different cover.
 pub fn Decision.is_outdated(self, bill: Bill, history: History) -> Bool {
+  spec advised = advised_shares(bill, history)
+  claim result == not keeps_cover(@shares, advised, bill.contractor, @verdict == :repeat)
+
   var current = advised_shares(bill, history)
   if @verdict == :repeat {
     current = current.map(share => returned_to(bill.contractor, share))
@@ -80,6 +147,13 @@ pub fn divide(bill: Bill, history: History, choice: Choice) -> List<Share>? {
 }
 
 fn split(shares: [Share], amounts: [Usd]) -> List<Share>? {
+  claim (result is not none) == fits(amounts, shares)
+  claim if result is some(divided) {
+    divided.size == shares.size and every at in 0..shares.size {
+      divided[at].charge == shares[at].charge and divided[at].cover == shares[at].cover
+    }
+  }
+
   claim if result is some(divided) {
     divided.sum(it => it.charge.amount) == shares.sum(it => it.charge.amount)
       and divided.map(it => it.disputed) == amounts
