@@ -38,6 +38,7 @@ pub type Ledger {
   claim every _, entry in @entries { @machines.has(entry.bill.machine_id) }
   claim every id, _ in @machines { id < @next_id }
   claim every id, _ in @entries { id < @next_id }
+  claim every method except [reopen, mark_sent] { keeps_decisions(old self, self) }
 
 pub Ledger is Json
 
@@ -64,6 +65,10 @@ pub fn Ledger.history(self, machine_id: Int) -> History {
     result.bills.has(entry.bill) == (entry.bill.machine_id == machine_id)
   }
 
+  claim every bill in result.bills {
+    any _, entry in @entries { entry.bill == bill }
+  }
+
   var bills = List<Bill>()
   for _, entry in @entries {
     if entry.bill.machine_id == machine_id { bills.push(entry.bill) }
@@ -78,6 +83,11 @@ pub fn Ledger.advice(self, bill: Bill) -> List<Share> {
 
 // The ids of the bills that are waiting, with the oldest fault first.
 pub fn Ledger.queue(self) -> List<Int> {
+  claim is_permutation(result, @entries.keys().filter(id => @entries[id].decision is none))
+  claim every at in 1..result.size {
+    @entries[result[at - 1]].bill.reported <= @entries[result[at]].bill.reported
+  }
+
   waiting = @entries.keys().filter(id => @entries[id].decision is none)
   waiting.sorted_by(id => @entries[id].bill.reported)
 }
@@ -89,6 +99,12 @@ pub fn Ledger.bills_for(self, machine_id: Int) -> List<Int> {
 }
 
 pub fn Ledger.add_machine(edit self, machine: Machine) -> Int {
+  claim if fails {
+    identical(self, old self)
+  } else {
+    not (old @machines).has(result) and changes_one_machine(old self, self, result, machine)
+  }
+
   id = @next_id
   @check_machine(id, machine)
   @next_id += 1
@@ -98,18 +114,36 @@ pub fn Ledger.add_machine(edit self, machine: Machine) -> Int {
 
 // Here and below, `seen` is the record as the reviewer saw it, which another tab may have changed.
 pub fn Ledger.revise_machine(edit self, id: Int, seen: Machine, revised: Machine) {
+  claim if fails {
+    identical(self, old self)
+  } else {
+    (old @machines).get(id) == seen and changes_one_machine(old self, self, id, revised)
+  }
+
   if @machines.get(id) != seen { fail Refusal.changed }
   @check_machine(id, revised)
   @machines[id] = revised
 }
 
 pub fn Ledger.remove_machine(edit self, id: Int) {
+  claim if fails {
+    identical(self, old self)
+  } else {
+    changes_one_machine(old self, self, id, none)
+  }
+
   if @entries.any((_, entry) => entry.bill.machine_id == id) { fail Refusal.has_bills }
   @machines.retain((other, _) => other != id)
 }
 
 pub fn Ledger.add_bill(edit self, bill: Bill) -> Int {
-  claim keeps_decisions(old self, self)
+  claim if fails {
+    identical(self, old self)
+  } else {
+    not (old @entries).has(result)
+      and changes_one_bill(old self, self, result)
+      and starts_afresh(self, result, bill)
+  }
 
   id = @next_id
   @check_bill(id, bill)
@@ -119,7 +153,13 @@ pub fn Ledger.add_bill(edit self, bill: Bill) -> Int {
 }
 
 pub fn Ledger.revise_bill(edit self, id: Int, seen: Bill, revised: Bill) {
-  claim keeps_decisions(old self, self)
+  claim if fails {
+    identical(self, old self)
+  } else {
+    awaits(old self, id, seen)
+      and changes_one_bill(old self, self, id)
+      and starts_afresh(self, id, revised)
+  }
 
   @check_waiting(id, seen)
   @check_bill(id, revised)
@@ -127,14 +167,40 @@ pub fn Ledger.revise_bill(edit self, id: Int, seen: Bill, revised: Bill) {
 }
 
 pub fn Ledger.remove_bill(edit self, id: Int, seen: Bill) {
-  claim keeps_decisions(old self, self)
+  claim succeeds == awaits(old self, id, seen)
+  claim if fails {
+    identical(self, old self)
+  } else {
+    changes_one_bill(old self, self, id) and not @entries.has(id)
+  }
 
   @check_waiting(id, seen)
   @entries.retain((other, _) => other != id)
 }
 
 pub fn Ledger.decide(edit self, id: Int, seen: Bill, choice: Choice, reason: Str, day: Date) {
-  claim keeps_decisions(old self, self)
+  claim if fails {
+    identical(self, old self)
+  } else {
+    awaits(old self, id, seen) and changes_one_bill(old self, self, id)
+  }
+
+  // What's saved is the decision that was chosen, made on that machine's history, with no letter
+  // sent.
+  claim if succeeds {
+    @entries.get(id) is some(entry)
+      and entry.bill == seen
+      and entry.decision
+        == decisions.decide(seen, (old self).history(seen.machine_id), choice, reason, day)
+      and entry.sent_to.is_empty()
+  }
+
+  // A waiting bill is refused only if the choice itself is.
+  claim if awaits(old self, id, seen) {
+    if decisions.decide(seen, (old self).history(seen.machine_id), choice, reason, day) returns _ {
+      succeeds
+    }
+  }
 
   @check_waiting(id, seen)
   decision = decisions.decide(seen, @history(seen.machine_id), choice, reason, day)
@@ -142,11 +208,27 @@ pub fn Ledger.decide(edit self, id: Int, seen: Bill, choice: Choice, reason: Str
 }
 
 pub fn Ledger.reopen(edit self, id: Int, seen: Entry) {
+  claim succeeds == ((old @entries).get(id) == seen)
+  claim if fails {
+    identical(self, old self)
+  } else {
+    changes_one_bill(old self, self, id) and starts_afresh(self, id, seen.bill)
+  }
+
   if @entries.get(id) != seen { fail Refusal.changed }
   @entries[id] = Entry { bill: seen.bill }
 }
 
 pub fn Ledger.mark_sent(edit self, id: Int, seen: Decision, to: Str, is_sent: Bool) {
+  claim succeeds == ((old @entries).get(id)?.decision == seen)
+  claim if fails { identical(self, old self) } else { changes_one_bill(old self, self, id) }
+  claim if succeeds {
+    (before, after) = ((old @entries)[id], @entries[id])
+    after.bill == before.bill and after.decision == before.decision and every name: Text {
+      after.sent_to.has(name) == if name == to { is_sent } else { before.sent_to.has(name) }
+    }
+  }
+
   edit entry = @entries.get(id) else fail Refusal.changed
   if entry.decision != seen { fail Refusal.changed }
   entry.sent_to.retain(name => name != to)
@@ -156,6 +238,29 @@ pub fn Ledger.mark_sent(edit self, id: Int, seen: Decision, to: Str, is_sent: Bo
 // A decided bill can't be changed, deleted or decided again until it's reopened.
 spec fn keeps_decisions(before: Ledger, after: Ledger) -> Bool {
   every id, entry in before.entries { entry.decision is none or after.entries.get(id) == entry }
+}
+
+spec fn awaits(ledger: Ledger, id: Int, bill: Bill) -> Bool {
+  ledger.entries.get(id) is some(entry) and entry.bill == bill and entry.decision is none
+}
+
+// The bill has no decision and no letter sent.
+spec fn starts_afresh(ledger: Ledger, id: Int, bill: Bill) -> Bool {
+  awaits(ledger, id, bill) and ledger.entries[id].sent_to.is_empty()
+}
+
+// Every machine is as it was, and so is every bill but this one.
+spec fn changes_one_bill(before: Ledger, after: Ledger, id: Int) -> Bool {
+  identical(after.machines, before.machines) and every other: Int {
+    other == id or after.entries.get(other) == before.entries.get(other)
+  }
+}
+
+// Every bill is as it was, and so is every machine but this one, which is `now`.
+spec fn changes_one_machine(before: Ledger, after: Ledger, id: Int, now: Machine?) -> Bool {
+  identical(after.entries, before.entries) and every other: Int {
+    after.machines.get(other) == if other == id { now } else { before.machines.get(other) }
+  }
 }
 
 fn Ledger.check_waiting(self, id: Int, seen: Bill) {

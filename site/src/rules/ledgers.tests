@@ -80,3 +80,15 @@ test "a saved ledger reads back, unless it no longer adds up" {
     expect json.try_decode<Ledger>(saved.replace(right, wrong)) is none
   }
 }
+
+test "a letter that was sent before a bill was reopened doesn't count for the next decision" {
+  bill = visit("Apex", "2020-06-01")
+  var ledger = ledger_of([bill])
+  ledger.decide(2, bill, :repeat, "", today)
+  ledger.mark_sent(2, copy ledger.entries[2].decision else panic("it's decided"), "Apex", true)
+  expect ledger.entries[2].sent_to == ["Apex"]
+  ledger.reopen(2, copy ledger.entries[2])
+  expect ledger.entries[2].sent_to.is_empty()
+  ledger.decide(2, bill, :split([300, 0, 0]), "", today)
+  expect ledger.entries[2].sent_to.is_empty()
+}

@@ -64,4 +64,9 @@ test "reopening a bill withdraws its letters, and asks first if one was sent" {
   tab.click("Reopen it")
   tab.visit("/?show=letters")
   expect tab.is_visible("No letter to show")
+
+  tab.visit("/?bill=2")
+  tab.click("Pay $150.00 and dispute $300.00")
+  tab.click("Letter to Apex")
+  expect tab.is_visible("2 letters to send") and not tab.is_checked("I've sent this letter")
 }
