@@ -3,10 +3,10 @@ import json { Json }
 import time { Date }
 import ./advice { Share, advised_shares }
 import ./bills { Bill }
-import ./decisions { Choice, Decision }
+import ./decisions { Choice, Decision, is_justified }
 import ./history { History }
 import ./machines { Machine }
-import ./names { is_same_name }
+import ./names { is_same_name, key_of }
 
 // A bill is waiting until it has a decision. `sent_to` names those whose letters have gone out.
 pub type Entry {
@@ -39,6 +39,9 @@ pub type Ledger {
   claim every id, _ in @machines { id < @next_id }
   claim every id, _ in @entries { id < @next_id }
   claim every method except [reopen, mark_sent] { keeps_decisions(old self, self) }
+  claim every method {
+    if is_sound(old self) { is_sound(self) }
+  }
 
 pub Ledger is Json
 
@@ -56,7 +59,48 @@ pub Refusal is Shown {
   fn text(self) -> Text { @message }
 }
 
-pub fn Ledger.new() -> Ledger { Ledger {} }
+// The rules that every change keeps, and that a backup has to meet. They aren't claims of the type,
+// which would be tested whenever the records are read, and lock someone out over one old mistake.
+pub spec fn is_sound(ledger: Ledger) -> Bool {
+  (every id, machine in ledger.machines { has_own_name(ledger, id, machine) })
+    and every id, entry in ledger.entries {
+      has_own_invoice(ledger, id, entry.bill)
+        and follows_installation(ledger, entry.bill)
+        and is_in_order(entry)
+    }
+}
+
+pub spec fn has_own_name(ledger: Ledger, id: Int, machine: Machine) -> Bool {
+  every other_id, other in ledger.machines {
+    other_id == id or key_of(other.title()) != key_of(machine.title())
+  }
+}
+
+pub spec fn has_own_invoice(ledger: Ledger, id: Int, bill: Bill) -> Bool {
+  every other_id, other in ledger.entries {
+    other_id == id
+      or key_of(other.bill.contractor) != key_of(bill.contractor)
+      or key_of(other.bill.invoice) != key_of(bill.invoice)
+  }
+}
+
+pub spec fn follows_installation(ledger: Ledger, bill: Bill) -> Bool {
+  ledger.machines.get(bill.machine_id) is some(machine) and machine.installed <= bill.reported
+}
+
+pub spec fn is_in_order(entry: Entry) -> Bool {
+  if entry.decision is some(decision) {
+    is_justified(decision, entry.bill)
+  } else {
+    entry.sent_to.is_empty()
+  }
+}
+
+pub fn Ledger.new() -> Ledger {
+  claim is_sound(result)
+
+  Ledger {}
+}
 
 pub fn Ledger.history(self, machine_id: Int) -> History {
   require @machines.has(machine_id)
@@ -137,6 +181,8 @@ pub fn Ledger.remove_machine(edit self, id: Int) {
 }
 
 pub fn Ledger.add_bill(edit self, bill: Bill) -> Int {
+  claim succeeds
+    == (follows_installation(old self, bill) and has_own_invoice(old self, old @next_id, bill))
   claim if fails {
     identical(self, old self)
   } else {
@@ -153,6 +199,10 @@ pub fn Ledger.add_bill(edit self, bill: Bill) -> Int {
 }
 
 pub fn Ledger.revise_bill(edit self, id: Int, seen: Bill, revised: Bill) {
+  claim succeeds
+    == (awaits(old self, id, seen)
+      and follows_installation(old self, revised)
+      and has_own_invoice(old self, id, revised))
   claim if fails {
     identical(self, old self)
   } else {
@@ -270,15 +320,23 @@ fn Ledger.check_waiting(self, id: Int, seen: Bill) {
 }
 
 fn Ledger.check_bill(self, id: Int, bill: Bill) {
+  claim succeeds == (follows_installation(self, bill) and has_own_invoice(self, id, bill))
+
   machine = @machines.get(bill.machine_id) else fail Refusal.no_machine
   if bill.reported < machine.installed { fail Refusal.before_installation }
+  invoice = key_of(bill.invoice)
   for other_id, other in @entries {
-    if other_id == id or other.bill.contractor != bill.contractor { continue }
-    if is_same_name(other.bill.invoice, bill.invoice) { fail Refusal.duplicate_bill }
+    if other_id == id or key_of(other.bill.invoice) != invoice { continue }
+    if is_same_name(other.bill.contractor, bill.contractor) { fail Refusal.duplicate_bill }
   }
 }
 
 fn Ledger.check_machine(self, id: Int, machine: Machine) {
+  claim succeeds
+    == (has_own_name(self, id, machine) and every _, entry in @entries {
+      entry.bill.machine_id != id or machine.installed <= entry.bill.reported
+    })
+
   for other_id, other in @machines {
     if other_id == id { continue }
     if is_same_name(other.title(), machine.title()) { fail Refusal.duplicate_machine }

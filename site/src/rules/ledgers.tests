@@ -19,6 +19,7 @@ test "one contractor's invoice can't be entered twice" {
   bill = Bill { ..visit("Bolt", "2025-01-01"), invoice: "A-1" }
   var ledger = ledger_of([bill])
   expect ledger.add_bill(Bill { ..bill, invoice: "a-1 " }) fails Refusal.duplicate_bill
+  expect ledger.add_bill(Bill { ..bill, contractor: " BOLT" }) fails Refusal.duplicate_bill
   _ = ledger.add_bill(Bill { ..bill, contractor: "Cole" })
   ledger.revise_bill(2, bill, Bill { ..bill, tax: 5 })
 }

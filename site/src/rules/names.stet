@@ -8,9 +8,10 @@ pub fn respell(typed: Str, known: [Text]) -> Text {
   known.first_where(name => is_same_name(name, typed)) else tidy(typed)
 }
 
-pub fn is_same_name(a: Str, b: Str) -> Bool {
-  unicode.name_key(tidy(a)) == unicode.name_key(tidy(b))
-}
+pub fn is_same_name(a: Str, b: Str) -> Bool { key_of(a) == key_of(b) }
+
+// What's left of a name without its capitals and extra spaces.
+pub fn key_of(name: Str) -> Text { unicode.name_key(tidy(name)) }
 
 pub fn tidy(typed: Str) -> Text {
   unicode.trim(typed).split(' ').list().filter(word => word != "").join(" ")
