@@ -3,9 +3,10 @@ import json { Json }
 import locale
 import storage
 import time { Date }
+import ./rules/audits { audit, has_no_future }
 import ./rules/bills { Bill }
 import ./rules/decisions { Choice, Decision }
-import ./rules/ledgers { Entry, Ledger }
+import ./rules/ledgers { Entry, Ledger, is_sound }
 import ./rules/machines { Machine }
 import ./sample { sample_ledger }
 
@@ -76,7 +77,16 @@ pub fn set_signer(name: Str) { @store.change(it => it.sender.name = name) }
 
 pub fn backup() -> Text { json.encode(@store.value) }
 
-// Returns none if the text breaks any of the ledger's claims.
-pub fn read_backup(text: Str) -> Books? { json.try_decode<Books>(text) }
+// Returns none if the text isn't a backup, or breaks a claim of the ledger's types. Fails with a
+// Flaw if it holds something else that the page would have refused.
+pub fn read_backup(text: Str, day: Date) -> Books? {
+  claim if succeeds and result is some(found) {
+    is_sound(found.ledger) and has_no_future(found.ledger, day)
+  }
+
+  backed_up = try json.try_decode<Books>(text)
+  audit(backed_up.ledger, day)
+  backed_up
+}
 
 pub fn replace_all(next: Books) { @store.set(next) }

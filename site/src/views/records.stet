@@ -67,7 +67,11 @@ action restore(file: File) {
   skip if running
 
   text = await Files.read_text(file)
-  restored = books.read_backup(text else "") else return toasts.show(
+  found = books.read_backup(text else "", books.today) catch flaw {
+    return toasts.show("That backup can't be restored. {flaw} Nothing has changed.", kind: :error)
+  }
+
+  restored = found else return toasts.show(
     "That isn't a backup, or it's damaged. Nothing has changed.",
     kind: :error,
   )

@@ -1,4 +1,6 @@
 import test_tabs { BrowserTab, css, open_tab, role }
+import ../rules/examples { ledger_of, visit }
+import ./fixture { open_with }
 
 with test_tabs
 
@@ -29,6 +31,29 @@ test "a backup whose amounts don't add up is refused" {
   tab.click("Download a backup")
   choose_file(tab, tab.downloads()[0].text().replace(`"call_out":85.00`, `"call_out":86.00`))
   expect tab.is_visible("That isn't a backup, or it's damaged. Nothing has changed.")
+}
+
+test "a backup that breaks a rule is refused, with the bill at fault" {
+  set_time_limit(120s)
+  (right, wrong, flaw) = each(
+    ("Bolt-2026-06-01", "Bolt-2025-01-01", "is on record twice"),
+    (`"2025-01-03"`, `"2027-03-02"`, "has a date in the future"),
+    ("2020-01-01", "2025-01-02", "is for a fault from before its machine was installed"),
+    (`"verdict":"repeat"`, `"verdict":"pay"`, "has an outcome that doesn't match what's disputed"),
+    ("They came last week.", " ", "is disputed with no guarantee and no reason"),
+  )
+  tab = open_with(ledger_of([visit("Bolt", "2025-01-01"), visit("Bolt", "2026-06-01")]))
+  tab.click("Return")
+  tab.type("Reason", "They came last week.")
+  tab.click("Return all $450.00")
+  before = tab.stored(:unsent, "books")
+  tab.click("Records")
+  tab.click("Download a backup")
+  choose_file(tab, tab.downloads()[0].text().replace(right, wrong))
+  expect tab.is_visible(
+    "That backup can't be restored. Invoice Bolt-2025-01-01 from Bolt {flaw}. Nothing has changed."
+  )
+  expect not tab.is_visible("Replace them") and tab.stored(:unsent, "books") == before
 }
 
 test "some other program's file isn't taken for an empty backup" {

@@ -1,0 +1,162 @@
+// Holds a ledger that comes from outside, such as a backup, to the rules that the page's own keep.
+import time { Date }
+import ./advice { Share, cites_fairly }
+import ./bills { Bill }
+import ./decisions { Decision, is_justified, means_its_verdict, needs_reason }
+import ./guarantees { Cost }
+import ./ledgers {
+  Entry, Ledger, follows_installation, has_own_invoice, has_own_name, is_in_order, is_sound,
+}
+import ./names { key_of }
+
+pub table Defect      | phrase: Str {
+  repeated            | "is on record twice"
+  in_future           | "has a date in the future"
+  before_installation | "is for a fault from before its machine was installed"
+  wrong_charges       | "was decided on charges that it doesn't have"
+  wrong_verdict       | "has an outcome that doesn't match what's disputed"
+  wrong_cover         | "cites a guarantee that didn't cover it"
+  no_grounds          | "is disputed with no guarantee and no reason"
+  sent_too_soon       | "has a letter marked as sent, but no decision"
+  second_spelling     | "is spelled in two ways"
+}
+
+// `subject` names the machine, bill, contractor or part that's at fault.
+pub data Flaw { subject: Text, defect: Defect }
+
+pub Flaw is Shown {
+  fn text(self) -> Text { "{@subject} {@defect.phrase}." }
+}
+
+pub spec fn has_no_future(ledger: Ledger, today: Date) -> Bool {
+  (every _, machine in ledger.machines { machine.installed <= today })
+    and every _, entry in ledger.entries {
+      entry.bill.reported <= today
+        and entry.bill.finished <= today
+        and if entry.decision is some(decision) { decision.day <= today }
+    }
+}
+
+// Fails with the first flaw that it finds.
+pub fn audit(ledger: Ledger, today: Date) {
+  claim if succeeds { is_sound(ledger) and has_no_future(ledger, today) }
+
+  check_records(ledger, today)
+  check_spellings(ledger)
+}
+
+fn check_records(ledger: Ledger, today: Date) {
+  claim succeeds == (is_sound(ledger) and has_no_future(ledger, today))
+
+  check_names(ledger)
+  check_invoices(ledger)
+  for _, machine in ledger.machines {
+    if machine.installed > today { fail Flaw { subject: machine.title(), defect: :in_future } }
+  }
+
+  for _, entry in ledger.entries {
+    if defect_in(entry, ledger, today) is some(defect) { fail flaw_in(entry.bill, defect) }
+  }
+}
+
+fn check_names(ledger: Ledger) {
+  claim succeeds == every id, machine in ledger.machines { has_own_name(ledger, id, machine) }
+
+  var owners = Map<Text, Int>()
+  for id, machine in ledger.machines {
+    invariant every done, it in ledger.machines {
+      _rest.has(done) or owners.get(key_of(it.title())) == done
+    }
+
+    invariant every taken, owner in owners {
+      not _rest.has(owner)
+        and ledger.machines.get(owner) is some(it)
+        and key_of(it.title()) == taken
+    }
+
+    name = key_of(machine.title())
+    if owners.has(name) { fail Flaw { subject: machine.title(), defect: :repeated } }
+    owners[name] = id
+  }
+}
+
+fn check_invoices(ledger: Ledger) {
+  claim succeeds == every id, entry in ledger.entries { has_own_invoice(ledger, id, entry.bill) }
+
+  var owners = Map<(Text, Text), Int>()
+  for id, entry in ledger.entries {
+    invariant every done, it in ledger.entries {
+      _rest.has(done) or owners.get((key_of(it.bill.contractor), key_of(it.bill.invoice))) == done
+    }
+
+    invariant every taken, owner in owners {
+      not _rest.has(owner)
+        and ledger.entries.get(owner) is some(it)
+        and (key_of(it.bill.contractor), key_of(it.bill.invoice)) == taken
+    }
+
+    invoice = (key_of(entry.bill.contractor), key_of(entry.bill.invoice))
+    if owners.has(invoice) { fail flaw_in(entry.bill, :repeated) }
+    owners[invoice] = id
+  }
+}
+
+fn flaw_in(bill: Bill, defect: Defect) -> Flaw {
+  Flaw { subject: "Invoice {bill.invoice} from {bill.contractor}", defect }
+}
+
+fn defect_in(entry: Entry, ledger: Ledger, today: Date) -> Defect? {
+  require ledger.machines.has(entry.bill.machine_id)
+
+  bill = entry.bill
+  if bill.finished > today { return :in_future }
+  if bill.reported < ledger.machines[bill.machine_id].installed { return :before_installation }
+  decision = entry.decision else return if entry.sent_to.is_empty() { none } else { :sent_too_soon }
+  if decision.day > today { return :in_future }
+  defect_in_decision(decision, bill)
+}
+
+fn defect_in_decision(decision: Decision, bill: Bill) -> Defect? {
+  claim (result is none) == is_justified(decision, bill)
+
+  shares = decision.shares
+  if shares.map(share => share.charge) != bill.charges() { return :wrong_charges }
+  matches_verdict = match decision.verdict {
+    :pay => shares.all(share => share.disputed == 0)
+    :split => shares.any(share => share.disputed > 0)
+    :repeat => shares.all(share => share.paid() == 0 and share.answerable(bill) == bill.contractor)
+  }
+
+  if not matches_verdict { return :wrong_verdict }
+  if shares.any(share => is_miscited(share, bill)) { return :wrong_cover }
+  if decision.reason.is_blank() and needs_reason(shares) { return :no_grounds }
+  none
+}
+
+// The cited work isn't looked up, since a correction may fairly have changed or deleted it.
+fn is_miscited(share: Share, bill: Bill) -> Bool {
+  claim result == not cites_fairly(share, bill)
+
+  cover = share.cover else return false
+  cost: Cost = match share.charge.item {
+    :work(_, charged) => charged
+    :call_out => :labor
+  }
+
+  cover.cost != cost
+    or cover.work.last_day(cost) != cover.last_day
+    or not (cover.work.finished <= bill.reported <= cover.last_day)
+}
+
+// The forms give each name one spelling, and the rules rely on that to trace a part or a firm.
+fn check_spellings(ledger: Ledger) {
+  check_spelled_once(names.contractors(ledger, none))
+  for id, _ in ledger.machines { check_spelled_once(names.parts(ledger, id, none)) }
+}
+
+fn check_spelled_once(spellings: [Text]) {
+  var seen = Set<Text>()
+  for name in spellings {
+    if not seen.add(key_of(name)) { fail Flaw { subject: "“{name}”", defect: :second_spelling } }
+  }
+}

@@ -1,0 +1,80 @@
+import json
+import ./examples { day, front_door, ledger_of, visit }
+import ./machines { Machine }
+
+// Bolt's first bill is split, with $120 put to Apex. Its second is returned, and Cole's is waiting.
+fn saved_ledger() -> Text {
+  (first, second) = (visit("Bolt", "2021-06-01"), visit("Bolt", "2021-07-01"))
+  var ledger = ledger_of([first, second, visit("Cole", "2025-01-01")])
+  _ = ledger.add_machine(Machine {
+    ..front_door(),
+    name: "Back door",
+    installed: day("2024-05-05"),
+  })
+
+  ledger.decide(2, first, :split([120, 0, 0]), "", day("2021-08-01"))
+  ledger.decide(3, second, :repeat, "", day("2021-08-02"))
+  json.encode(ledger)
+}
+
+// What the audit says on January 3, 2025, once the saved text has been tampered with.
+fn finding(right: Str, wrong: Str) -> Text {
+  saved = saved_ledger()
+  if not saved.contains(right) { return "there's nothing to replace" }
+  ledger = json.try_decode<Ledger>(saved.replace(right, wrong)) else return "unreadable"
+  audit(ledger, day("2025-01-03")) catch flaw { return "{flaw}" }
+  "accepted"
+}
+
+test "a ledger is accepted on the day that its last work was finished" {
+  expect finding("Bolt", "Bolt") == "accepted"
+}
+
+test "nothing is on record twice, however it's spelled" {
+  expect finding(`"Bolt-2021-07-01"`, `"bolt-2021-06-01 "`)
+    == "Invoice bolt-2021-06-01  from Bolt is on record twice."
+  expect finding(`"Cole-2025-01-01","contractor":"Cole"`, `"Bolt-2021-06-01","contractor":"BOLT"`)
+    == "Invoice Bolt-2021-06-01 from BOLT is on record twice."
+  expect finding(`"Cole-2025-01-01"`, `"Bolt-2021-06-01"`) == "accepted"
+  expect finding("Back door", "FRONT door") == "FRONT door, Elm Street is on record twice."
+}
+
+test "no date is in the future, or before its machine" {
+  expect finding(`"2025-01-03"`, `"2025-01-04"`)
+    == "Invoice Cole-2025-01-01 from Cole has a date in the future."
+  expect finding("2024-05-05", "2025-01-04") == "Back door, Elm Street has a date in the future."
+  expect finding("2021-08-02", "2025-01-04")
+    == "Invoice Bolt-2021-07-01 from Bolt has a date in the future."
+  expect finding(`"reported":"2025-01-01"`, `"reported":"2020-01-01"`) == "accepted"
+  expect finding(`"reported":"2025-01-01"`, `"reported":"2019-12-31"`)
+    == "Invoice Cole-2025-01-01 from Cole is for a fault from before its machine was installed."
+}
+
+test "a decision has to be one that could have been made" {
+  (right, wrong, phrase) = each(
+    (`"verdict":"split"`, `"verdict":"pay"`, "an outcome that doesn't match what's disputed."),
+    (`"verdict":"split"`, `"verdict":"repeat"`, "an outcome that doesn't match what's disputed."),
+    (`"disputed":120.00`, `"disputed":0`, "an outcome that doesn't match what's disputed."),
+    (`"disputed":0.00`, `"disputed":0.01`, "is disputed with no guarantee and no reason."),
+    (`"last_day":"2022-01-01"`, `"last_day":"2022-01-02"`, "a guarantee that didn't cover it."),
+    (`"cost":"materials","last_day"`, `"cost":"labor","last_day"`, "that didn't cover it."),
+    (`"part":"Motor","job"`, `"part":"Belt","job"`, "decided on charges that it doesn't have."),
+  )
+  found = finding(right, wrong)
+  expect found.starts_with("Invoice Bolt-2021-06-01 from Bolt") and found.ends_with(phrase)
+}
+
+test "a waiting bill has no sent letters" {
+  expect finding(`"sent_to":[]`, `"sent_to":["Bolt"]`)
+    == "Invoice Cole-2025-01-01 from Cole has a letter marked as sent, but no decision."
+}
+
+test "a second spelling, which would break a trace, is refused" {
+  expect finding(`"contractor":"Cole"`, `"contractor":"APEX"`) == "“APEX” is spelled in two ways."
+  expect finding(`"2025-01-03","lines":[{"part":"Motor"`, `"2025-01-03","lines":[{"part":"motor"`)
+    == "“Motor” is spelled in two ways."
+}
+
+test "a decision whose cover has since been corrected away is still accepted" {
+  expect finding(`"installer":"Apex"`, `"installer":"Acme"`) == "accepted"
+}
