@@ -1,6 +1,7 @@
 // What each machine has cost to mend, against the price of a new one.
 import ./advice { advised_shares }
-import ./ledgers { Ledger }
+import ./history { History }
+import ./ledgers { Entry, Ledger }
 import ./money { Usd }
 
 // `owed` is the bank's share of the waiting bills, if they're decided as advised.
@@ -13,11 +14,25 @@ pub fn Upkeep.cost(self) -> Usd { @paid + @owed }
 
 // A machine is watched once its repairs reach three quarters of its price.
 pub fn Upkeep.outlook(self) -> Outlook {
+  claim (result == :replace) == (@paid + @owed > @price)
+  claim (result == :watch) == (@price * 3 <= (@paid + @owed) * 4 <= @price * 4)
+
   if @cost() > @price { return :replace }
   if @cost() * 4 >= @price * 3 { :watch } else { :keep }
 }
 
 pub fn upkeep_of(ledger: Ledger, machine_id: Int) -> Upkeep {
+  spec own = ledger.entries.values().filter(entry => entry.bill.machine_id == machine_id)
+  claim result.machine_id == machine_id
+    and result.price == ledger.machines[machine_id].replacement_price
+  claim result.paid == own.sum(entry => paid_on(entry))
+  claim result.disputed == own.sum(entry => disputed_on(entry))
+  claim if ledger.history(machine_id) returns past {
+    if every entry in own { advised_shares(entry.bill, past) returns _ } {
+      result.owed == own.sum(entry => owed_on(entry, past))
+    }
+  }
+
   price = ledger.machines[machine_id].replacement_price
   history = ledger.history(machine_id)
   var upkeep = Upkeep { machine_id, price, paid: 0, owed: 0, disputed: 0 }
@@ -34,8 +49,33 @@ pub fn upkeep_of(ledger: Ledger, machine_id: Int) -> Upkeep {
   upkeep
 }
 
+spec fn paid_on(entry: Entry) -> Usd {
+  if entry.decision is some(made) {
+    made.shares.sum(it => it.charge.amount - it.disputed)
+  } else {
+    0
+  }
+}
+
+spec fn disputed_on(entry: Entry) -> Usd {
+  if entry.decision is some(made) { made.shares.sum(it => it.disputed) } else { 0 }
+}
+
+spec fn owed_on(entry: Entry, history: History) -> Usd {
+  if entry.decision is not none { return 0 }
+  advised_shares(entry.bill, history).sum(it => it.charge.amount - it.disputed)
+}
+
 // Lists the machines with this outlook, starting with the one that's furthest over its price.
 pub fn machines_to(outlook: Outlook, ledger: Ledger) -> List<Upkeep> {
+  claim every id, _ in ledger.machines {
+    if upkeep_of(ledger, id) returns upkeep { result.has(upkeep) == (upkeep.outlook() == outlook) }
+  }
+
+  claim every listed in result {
+    ledger.machines.has(listed.machine_id) and listed == upkeep_of(ledger, listed.machine_id)
+  }
+
   all = ledger.machines.keys().map(id => upkeep_of(ledger, id))
   all.filter(upkeep => upkeep.outlook() == outlook).sorted_by(it => it.price - it.cost())
 }
