@@ -14,6 +14,18 @@ import ./views/records { RecordsButton, RecordsDialog, RecordsNotice }
 import ./views/register { BillsScreen }
 import ./views/replacing { ReplaceScreen }
 
+// Nothing is erased unless the reviewer has said yes.
+claim before books.replace_all(_) { dialog.confirm returned true }
+claim before books.remove_bill(_, _) { dialog.confirm returned true }
+claim before books.remove_machine(_) { dialog.confirm returned true }
+
+// The records are replaced only by a backup that passed its audit, the sample or an empty ledger.
+claim before books.replace_all(next) {
+  books.read_backup(_, _) returned some(next)
+    or books.sample_books() returned next
+    or books.empty_books() returned next
+}
+
 const config = site.Config { base: "./" }
 
 view Page() {

@@ -68,6 +68,10 @@ pub fn BillDraft.known_parts(self, ledger: Ledger) -> List<Text> {
 }
 
 pub fn BillDraft.finish(self, ledger: Ledger, today: Date) -> Bill {
+  claim if succeeds {
+    result.reported == @reported and result.finished == @finished and result.finished <= today
+  }
+
   machine_id = @machine_id(ledger)
     else fail Problem { message: "Choose a machine from the list, or add it under Machines first." }
   fault = required_name(@fault, "the fault that was reported")

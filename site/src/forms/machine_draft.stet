@@ -32,6 +32,8 @@ pub fn MachineDraft.of(id: Int, machine: Machine) -> MachineDraft {
 }
 
 pub fn MachineDraft.finish(self, ledger: Ledger, today: Date) -> Machine {
+  claim if succeeds { result.installed == @installed and result.installed <= today }
+
   machine = Machine {
     name: required_name(@name, "the machine's name"),
     branch: required_name(@branch, "its branch", known: names.branches(ledger, @id)),
