@@ -1,0 +1,228 @@
+// Runs the forms, the ledger and the letters against a plain model, in a world that's small enough
+// for reports, repairs and last days to keep falling on the same day. The model counts days as
+// plain numbers, and calls none of the rules.
+import json
+import time { Date }
+import ./forms/bill_draft { BillDraft, LineDraft }
+import ./forms/drafts { GuaranteeDraft, TermDraft }
+import ./rules/audits { audit }
+import ./rules/decisions { Choice }
+import ./rules/examples { day, front_door }
+import ./rules/guarantees { Guarantee, days }
+import ./rules/ledgers { Ledger }
+import ./rules/letters { letters_for }
+import ./rules/machines { Machine }
+import ./rules/upkeep { upkeep_of }
+import ./rules/money
+
+type Few = Int where 0 <= it <= 5
+type Firm = apex | bolt | cole
+type Part = motor | belt
+
+// `materials` and `labor` are the days that they're guaranteed for.
+data Task { part: Part, is_replaced: Bool, materials: Few, labor: Few }
+
+data Call {
+  firm: Firm,
+  is_back_door: Bool,
+  reported: Few,
+  took: Few,
+  first: Task,
+  second: Task?,
+  is_shouted: Bool,
+}
+
+type Step =
+  | enter(Call)
+  | correct(Few, Call)
+  | delete(Few)
+  | pay(Few)
+  | dispute(Few)
+  | send_back(Few)
+  | reopen(Few)
+
+type Calls = List<Call> where it.size <= 8
+type Steps = List<Step> where it.size <= 12
+
+// `debts` has the dollars that each firm was asked for, once the bill is decided.
+data Row { id: Int, call: Call, debts: List<Int>? = none }
+data Promise { firm: Firm, last_day: Int }
+
+fn Call.finished(self) -> Int { @reported + @took / 2 }
+fn Call.tasks(self) -> List<Task> { [some(@first), @second].filter_map(task => task) }
+
+// Each task has $300 of materials and $100 of labor, and the call-out is $50.
+fn Call.prices(self) -> List<Int> { @tasks().flat_map(_ => [300, 100]) + [50] }
+
+// Replays the machine's life up to the report, and keeps the promises on the part that's in it.
+fn guarantor(call: Call, part: Part, is_labor: Bool, rows: [Row]) -> Firm? {
+  var standing: List<Promise> = [Promise { firm: :apex, last_day: if is_labor { 2 } else { 4 } }]
+  for finished in 0..=call.reported {
+    for reported in 0..call.reported {
+      var given = List<Promise>()
+      for row in rows {
+        if row.call.is_back_door != call.is_back_door { continue }
+        if (row.call.reported, row.call.finished()) != (reported, finished) { continue }
+        for task in row.call.tasks().filter(it => it.part == part) {
+          if task.is_replaced { standing.clear() }
+          term = if is_labor { task.labor } else { task.materials }
+          if term > 0 {
+            given.push(Promise { firm: row.call.firm, last_day: finished + term })
+          }
+        }
+      }
+
+      standing = given + standing
+    }
+  }
+
+  firms = standing.filter(promise => call.reported <= promise.last_day).map(it => it.firm)
+  if firms.has(call.firm) { call.firm } else { firms.first() }
+}
+
+// Who guaranteed each of the bill's charges, in order.
+fn guarantors(call: Call, rows: [Row]) -> List<Firm?> {
+  var found = List<Firm?>()
+  for task in call.tasks() {
+    for is_labor in [false, true] { found.push(guarantor(call, task.part, is_labor, rows)) }
+  }
+
+  found.push(if found[1] == found[found.size - 1] { found[1] } else { none })
+  found
+}
+
+// Adds up the charges for each firm, given who bears each one.
+fn debts_of(call: Call, bearers: [Firm?]) -> List<Int> {
+  var debts = List.filled(3, 0)
+  for at, price in call.prices() {
+    if bearers[at] is some(firm) { debts[Int(firm)] += price }
+  }
+
+  debts
+}
+
+fn date_of(number: Int) -> Date { day("2024-02-26").plus_days(number) else panic("too late") }
+
+fn two_doors() -> Ledger {
+  guarantee = Guarantee { materials: days(4), labor: days(2) }
+  var ledger = Ledger()
+  for name in ["Front door", "Back door"] {
+    _ = ledger.add_machine(Machine { ..front_door(), name, installed: date_of(0), guarantee })
+  }
+
+  ledger
+}
+
+fn Call.typed(self, name: Str) -> Text {
+  if @is_shouted { " {name.upper_ascii()} " } else { name }
+}
+
+fn Call.draft(self, invoice: Int) -> BillDraft {
+  tasks = @tasks()
+  lines = List.filled_by(tasks.size, id => LineDraft {
+    id,
+    part: @typed(tasks[id].part.name),
+    job: if tasks[id].is_replaced { :replaced } else { :repaired },
+    materials: 300,
+    labor: 100,
+    guarantee: GuaranteeDraft {
+      materials: TermDraft { count: tasks[id].materials, unit: :days },
+      labor: TermDraft { count: tasks[id].labor, unit: :days },
+    },
+  })
+
+  BillDraft {
+    machine: @typed(if @is_back_door { "back door, elm street" } else { "front door, elm street" }),
+    fault: "Stuck",
+    contractor: @typed(@firm.name),
+    invoice: "{invoice}",
+    reported: date_of(@reported),
+    finished: date_of(@finished()),
+    lines,
+    call_out: 50,
+  }
+}
+
+fn take_step(step: Step, number: Int, edit ledger: Ledger, edit rows: List<Row>) {
+  today = date_of(7)
+  at = match step {
+    :enter(call) => {
+      id = ledger.add_bill(call.draft(number).finish(ledger, today))
+      return rows.push(Row { id, call })
+    }
+    :correct(n, _) | :delete(n) | :pay(n) | :dispute(n) | :send_back(n) | :reopen(n) => n
+  }
+
+  Row { id, call, debts } = copy rows.get(at) else return
+  entry = copy ledger.entries[id]
+  if debts is not none and step is not :reopen(_) { return }
+  match step {
+    :enter(_) => panic("that's been done")
+    :correct(_, revised) => {
+      bill = BillDraft { ..revised.draft(number), id }.finish(ledger, today)
+      ledger.revise_bill(id, entry.bill, bill)
+      rows[at].call = revised
+    }
+    :delete(_) => {
+      ledger.remove_bill(id, entry.bill)
+      rows.remove(at)
+    }
+    :pay(_) => {
+      ledger.decide(id, entry.bill, :pay, "", today)
+      rows[at].debts = [0, 0, 0]
+    }
+    :dispute(_) => {
+      choice: Choice = :split(call.prices().map(price => money.Usd.units(price * 100)))
+      ledger.decide(id, entry.bill, choice, "Poor work.", today)
+      rows[at].debts = debts_of(call, guarantors(call, rows).map(firm => some(firm else call.firm)))
+    }
+    :send_back(_) => {
+      ledger.decide(id, entry.bill, :repeat, "Poor work.", today)
+      rows[at].debts = debts_of(call, call.prices().map(_ => some(call.firm)))
+    }
+    :reopen(_) => {
+      ledger.reopen(id, entry)
+      rows[at].debts = none
+    }
+  }
+}
+
+fn firm_named(name: Str) -> Firm {
+  Firm.from_name(name.lower_ascii()) else panic("there's no such firm")
+}
+
+test "the advice, the letters and the costs agree with a plain model" (calls: Calls, steps: Steps) {
+  set_time_limit(120s)
+  var ledger = two_doors(), rows = List<Row>()
+  for number, step in calls.map(call => Step.enter(call)) + steps {
+    take_step(step, number, edit ledger, edit rows)
+  }
+
+  var costs = [0, 0]
+  for row in rows {
+    entry = ledger.entries[row.id]
+    expected = guarantors(row.call, rows)
+    advised = ledger.advice(entry.bill)
+    expect advised.map(share => share.cover.map(it => firm_named(it.work.contractor))) == expected
+
+    var asked: List<Int>? = none
+    if entry.decision is some(decision) {
+      letters = letters_for(entry.bill, decision)
+      asked = Firm.all.map(firm => {
+        letters.filter(it => firm_named(it.to) == firm).sum(it => it.asked().units / 100)
+      })
+    }
+
+    expect asked == row.debts
+    held_back = (row.debts else debts_of(row.call, expected)).sum()
+    costs[if row.call.is_back_door { 1 } else { 0 }] += row.call.prices().sum() - held_back
+  }
+
+  expect upkeep_of(ledger, 1).cost().units == costs[0] * 100
+  expect upkeep_of(ledger, 2).cost().units == costs[1] * 100
+  expect ledger.entries.size == rows.size
+
+  // Whatever the page can build, it can also restore.
+  expect json.try_decode<Ledger>(json.encode(ledger)) == ledger
+  expect audit(ledger, date_of(7)) succeeds
+}
