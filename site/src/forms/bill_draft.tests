@@ -31,3 +31,11 @@ test "a call-out alone is a bill, but tax alone isn't" {
   expect problem_with(it => it = BillDraft { ..it, lines: [], call_out: none, tax: 5 })
     == "Enter at least one charge."
 }
+
+test "a new part that's on two lines gets one spelling" {
+  bill = visit("Bolt", "2025-01-01")
+  ledger = ledger_of([bill])
+  var draft = BillDraft.of(2, bill, ledger)
+  draft.lines = [LineDraft { id: 0, part: "Fan belt" }, LineDraft { id: 1, part: "FAN  belt" }]
+  expect draft.finish(ledger, day("2026-01-01")).parts() == ["Fan belt", "Fan belt"]
+}

@@ -1,5 +1,9 @@
+import json
 import test_tabs { BrowserTab, css, open_tab, role }
-import ../rules/examples { ledger_of, visit }
+import ../books { Books }
+import ../rules/bills { Line }
+import ../rules/examples { day, ledger_of, visit }
+import ../rules/guarantees { Guarantee, days, months }
 import ../views/fixture { open_with }
 
 with test_tabs
@@ -26,6 +30,31 @@ test "a new bill is traced to earlier work, however its names are spelled" {
   expect tab.texts(css("output")) == ["$160.50"]
   tab.click("Save")
   expect tab.texts(css("h1")) == ["Stuck again"] and tab.is_visible("Return all $160.50")
+}
+
+test "each field is saved as what its label says" {
+  tab = filled_form()
+  tab.type("What was done", "Repaired")
+  tab.type("Materials ($)", "75.25")
+  tab.type("Materials guarantee", "6")
+  tab.type("Materials guarantee unit", "months")
+  tab.type("Labor guarantee", "30")
+  tab.type("Tax ($)", "9.10")
+  tab.click("Save")
+
+  guarantee = Guarantee { materials: months(6), labor: days(30) }
+  saved = json.try_decode<Books>(tab.stored(:unsent, "books") else "")
+  expect saved?.ledger.entries[3].bill == Bill {
+    invoice: "B-2",
+    contractor: "Bolt",
+    machine_id: 1,
+    fault: "Stuck again",
+    reported: day("2027-02-10"),
+    finished: day("2027-02-12"),
+    lines: [Line { part: "Motor", job: :repaired, materials: 75.25, labor: 120.50, guarantee }],
+    call_out: 40,
+    tax: 9.10,
+  }
 }
 
 test "a part with no history is pointed out" {

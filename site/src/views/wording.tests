@@ -1,6 +1,6 @@
 import messages
 import ../rules/decisions { Choice, decide }
-import ../rules/examples { day, front_door, visit }
+import ../rules/examples { day, front_door, line_for, visit }
 import ../rules/history { History }
 
 with Intl = messages.English {}
@@ -53,4 +53,21 @@ test "a repeat visit's letter asks for the whole bill back" {
   expect letters[0].opening[1].contains("unpaid as a repeat visit")
   expect letters[0].points[2].grounds.ends_with("labor for 90 days, through April 3, 2025.")
   expect letters[0].closing == ["Please send us a credit note for $450.00."]
+}
+
+test "when three firms share a dispute, each is asked for its own part alone" {
+  lines = [line_for("Motor", :replaced), line_for("Sensor", :replaced)]
+  bill = Bill { ..visit("Bolt", "2020-06-01"), lines }
+  sensor = visit("Cole", "2020-05-01", part: "Sensor")
+  letters = written(bill, [sensor], :split([300, 100, 250, 0, 20]), reason: "As agreed.")
+  expect letters.map(letter => letter.to) == ["Bolt", "Apex", "Cole"]
+  expect letters[0].opening[1].starts_with("We are paying $180.00 and disputing $670.00.")
+  expect letters[0].closing == [
+    "As agreed.",
+    "Please send us a credit note for $20.00.",
+    "We are asking Apex to pay you $400.00 under their guarantee.",
+    "We are asking Cole to pay you $250.00 under their guarantee.",
+  ]
+  expect letters[1].closing.last() == "Please pay Bolt $400.00, and tell us when you have."
+  expect letters[2].closing.last() == "Please pay Bolt $250.00, and tell us when you have."
 }
