@@ -78,3 +78,8 @@ test "a second spelling, which would break a trace, is refused" {
 test "a decision whose cover has since been corrected away is still accepted" {
   expect finding(`"installer":"Apex"`, `"installer":"Acme"`) == "accepted"
 }
+
+test "two bills under one id, or a charge too large to add up, can't even be read" {
+  expect finding(`[3,{"bill"`, `[2,{"bill"`) == "unreadable"
+  expect finding(`"amount":300.00`, `"amount":92233720368547758.07`) == "unreadable"
+}

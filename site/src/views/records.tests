@@ -4,6 +4,9 @@ import ./fixture { open_with }
 
 with test_tabs
 
+// People keep their backups, so this file stays as it is. It has a taxed bill that was split.
+const first_backup: [u8] = embed "../golden/first_backup.json"
+
 fn choose_file(tab: BrowserTab, text: Str) {
   tab.add_file("backup.json", "application/json", text.bytes)
   tab.type(css("input[type=file]"), "backup.json")
@@ -23,6 +26,18 @@ test "a backup brings back what was erased" {
   expect tab.is_visible("Replace your records with a backup of 20 bills?")
   tab.click("Replace them")
   expect tab.is_visible("5 bills waiting")
+}
+
+test "a backup from the first version is restored, and nothing in it is lost" {
+  tab = open_tab("/")
+  tab.click("Records")
+  choose_file(tab, first_backup.utf8_lossy())
+  tab.click("Replace them")
+  tab.reload()
+  expect tab.is_visible("1 bill waiting")
+  tab.click("Records")
+  tab.click("Download a backup")
+  expect tab.downloads()[0].text() == first_backup.utf8_lossy().trim()
 }
 
 test "a backup whose amounts don't add up is refused" {
