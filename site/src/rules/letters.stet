@@ -68,19 +68,6 @@ proof fn each_is_asked_once(letters: [Letter], shares: [Share], bill: Bill) {
   if letters.last() is some(last) {
     others = letters[..letters.size - 1]
     each_is_asked_once(others, shares, bill)
-    prove not is_written_to(others, last.to)
-    prove every it in shares {
-      is_written_to(letters, it.answerable(bill))
-        == (is_written_to(others, it.answerable(bill)) or it.answerable(bill) == last.to)
-    }
-
-    prove shares.sum(it => if is_written_to(letters, it.answerable(bill)) {
-      it.disputed
-    } else {
-      0
-    })
-      == shares.sum(it => if is_written_to(others, it.answerable(bill)) { it.disputed } else { 0 })
-        + shares.filter(it => it.answerable(bill) == last.to).sum(it => it.disputed)
   }
 }
 
