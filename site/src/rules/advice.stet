@@ -28,6 +28,7 @@ pub fn Share.answerable(self, bill: Bill) -> Text {
 pub spec fn cites_fairly(share: Share, bill: Bill) -> Bool {
   cover = share.cover else return true
   cover.cost == (if share.charge.item is :work(_, cost) { cost } else { Cost.labor })
+    and (cover.work.kind == :installed or cover.work.reported < bill.reported)
     and cover.work.finished <= bill.reported <= cover.last_day
     and cover.work.guarantee.term(cover.cost).last_day(cover.work.finished) == cover.last_day
 }

@@ -145,6 +145,7 @@ fn is_miscited(share: Share, bill: Bill) -> Bool {
 
   cover.cost != cost
     or cover.work.last_day(cost) != cover.last_day
+    or (cover.work.kind != :installed and cover.work.reported >= bill.reported)
     or not (cover.work.finished <= bill.reported <= cover.last_day)
 }
 

@@ -64,6 +64,13 @@ test "a decision has to be one that could have been made" {
   expect found.starts_with("Invoice Bolt-2021-06-01 from Bolt") and found.ends_with(phrase)
 }
 
+test "a decision can't cite a visit for a fault of its own day" {
+  expect finding(
+    `"Bolt-2021-06-01","reported":"2021-06-01"`,
+    `"Bolt-2021-06-01","reported":"2021-07-01"`,
+  ) == "Invoice Bolt-2021-07-01 from Bolt cites a guarantee that didn't cover it."
+}
+
 test "a waiting bill has no sent letters" {
   expect finding(`"sent_to":[]`, `"sent_to":["Bolt"]`)
     == "Invoice Cole-2025-01-01 from Cole has a letter marked as sent, but no decision."
