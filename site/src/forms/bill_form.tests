@@ -9,8 +9,8 @@ import ../views/fixture { open_with }
 with test_tabs
 
 // Bolt fitted a motor in January, and this is its second bill for that motor, loosely spelled.
-fn filled_form() -> BrowserTab {
-  tab = open_with(ledger_of([visit("Bolt", "2027-01-01")]))
+fn filled_form(part: Str = "Motor") -> BrowserTab {
+  tab = open_with(ledger_of([visit("Bolt", "2027-01-01", part: part)]))
   tab.click("New bill")
   tab.type("Machine", "elm")
   tab.click(role(:option, "Front door, Elm Street"))
@@ -103,4 +103,18 @@ test "an edit can't change a bill that another tab has paid meanwhile" {
   open_tab("/").click("Pay $450.00")
   editor.click("Save")
   expect editor.has_text(role(:alert), "This bill has already been decided.")
+}
+
+test "a name that's pasted with a no-break space is traced to earlier work" {
+  tab = filled_form(part: "Drive motor")
+  tab.type("Part 1", "Drive\u{a0}motor")
+  tab.click("Save")
+  expect tab.is_visible("Return all $160.50")
+}
+
+test "an invoice number that's pasted with an invisible character isn't entered twice" {
+  tab = filled_form()
+  tab.type("Invoice number", "Bolt-2027-01-01\u{200b}")
+  tab.click("Save")
+  expect tab.has_text(role(:alert), "already has a bill with that invoice number")
 }
