@@ -19,6 +19,7 @@ test "a bill comes back from its form unchanged" {
 test "each mistake is named" {
   expect problem_with(it => it.machine = "Front door").starts_with("Choose a machine")
   expect problem_with(it => it.invoice = " ") == "Enter the invoice number."
+  expect problem_with(it => it.invoice = "\u{200b}") == "Enter the invoice number."
   expect problem_with(it => it.reported = none) == "Enter the day that the fault was reported."
   expect problem_with(it => it.finished = day("2026-01-01")) == "none"
   expect problem_with(it => it.finished = day("2026-01-02")).ends_with("can't be in the future.")

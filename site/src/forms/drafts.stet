@@ -1,7 +1,7 @@
 // The checks that the forms share, for what has been typed so far.
 import time { Date }
 import ../rules/guarantees { Count, Guarantee, Term, Unit }
-import ../rules/names { respell }
+import ../rules/names { key_of, respell }
 
 pub data Problem { message: Text }
 
@@ -31,7 +31,7 @@ fn TermDraft.finish(self) -> Term { Term { count: @count else 0, unit: @unit } }
 
 pub fn required_name(typed: Str, what: Str, known: [Text] = []) -> Text {
   name = respell(typed, known)
-  if name.is_empty() { fail Problem { message: "Enter {what}." } }
+  if key_of(name).is_empty() { fail Problem { message: "Enter {what}." } }
   name
 }
 

@@ -10,12 +10,18 @@ pub fn respell(typed: Str, known: [Text]) -> Text {
 
 pub fn is_same_name(a: Str, b: Str) -> Bool { key_of(a) == key_of(b) }
 
-// What's left of a name without its capitals and extra spaces.
-pub fn key_of(name: Str) -> Text { unicode.name_key(tidy(name)) }
+// What's left of a name without its capitals, its extra spaces and whatever can't be seen.
+pub fn key_of(name: Str) -> Text {
+  var visible = ""
+  for letter in name.chars {
+    if not unicode.is_default_ignorable(letter) { visible.push_char(letter) }
+  }
 
-pub fn tidy(typed: Str) -> Text {
-  unicode.trim(typed).split(' ').list().filter(word => word != "").join(" ")
+  unicode.name_key(tidy(visible))
 }
+
+// Pasted text may have tabs or no-break spaces between its words.
+pub fn tidy(typed: Str) -> Text { unicode.words(typed).join(" ") }
 
 // Here and below, `except` is the record that's being edited, so that its spelling can be mended.
 pub fn contractors(ledger: Ledger, except: Int?) -> List<Text> {
