@@ -4,7 +4,7 @@ import ../books { Books }
 import ../rules/bills { Line }
 import ../rules/examples { day, ledger_of, visit }
 import ../rules/guarantees { Guarantee, days, months }
-import ../views/fixture { open_with }
+import ../views/fixture { open_with, save_elsewhere }
 
 with test_tabs
 
@@ -117,4 +117,15 @@ test "an invoice number that's pasted with an invisible character isn't entered 
   tab.type("Invoice number", "Bolt-2027-01-01\u{200b}")
   tab.click("Save")
   expect tab.has_text(role(:alert), "already has a bill with that invoice number")
+}
+
+test "a part that another tab has just named doesn't get a second spelling" {
+  tab = filled_form(part: "Sensor")
+  save_elsewhere(tab, ledger_of([visit("Bolt", "2027-01-01", part: "Motor")]))
+  tab.click("Save")
+  expect tab.is_visible(
+    "Another tab has just spelled one of these names differently. Save again to match it."
+  )
+  tab.click("Save")
+  expect tab.is_visible("Return all $160.50")
 }

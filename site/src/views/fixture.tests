@@ -6,7 +6,14 @@ import ../rules/ledgers { Ledger }
 // Opens the page with this ledger saved, in place of the sample.
 pub fn open_with(ledger: Ledger, address: Str = "/") -> BrowserTab {
   tab = open_tab("/")
-  tab.store(:unsent, "books", `{"ledger":` + json.encode(ledger) + "}")
+  tab.store(:unsent, "books", saved_form(ledger))
   tab.visit(address)
   tab
 }
+
+// Another tab saves this ledger, and this one hasn't heard yet.
+pub fn save_elsewhere(tab: BrowserTab, ledger: Ledger) {
+  tab.store(:unsent, "books", saved_form(ledger), is_heard: false)
+}
+
+fn saved_form(ledger: Ledger) -> Text { `{"ledger":` + json.encode(ledger) + "}" }
