@@ -42,6 +42,9 @@ pub type Ledger {
   claim every method {
     if is_sound(old self) { is_sound(self) }
   }
+  claim every method {
+    if spells_names_once(old self) { spells_names_once(self) }
+  }
 
 pub Ledger is Json
 
@@ -96,8 +99,32 @@ pub spec fn is_in_order(entry: Entry) -> Bool {
   }
 }
 
+// A trace compares names letter for letter, so a contractor has one spelling, and so has each part
+// of a machine.
+spec fn spells_names_once(ledger: Ledger) -> Bool {
+  (every _, machine in ledger.machines { is_only_spelling(ledger, machine.installer) })
+    and every _, entry in ledger.entries {
+      is_only_spelling(ledger, entry.bill.contractor) and every _, other in ledger.entries {
+        other.bill.machine_id != entry.bill.machine_id or spell_parts_alike(entry.bill, other.bill)
+      }
+    }
+}
+
+spec fn is_only_spelling(ledger: Ledger, contractor: Str) -> Bool {
+  (every _, machine in ledger.machines { agree(machine.installer, contractor) })
+    and every _, entry in ledger.entries { agree(entry.bill.contractor, contractor) }
+}
+
+spec fn spell_parts_alike(bill: Bill, other: Bill) -> Bool {
+  every line in bill.lines {
+    every other_line in other.lines { agree(line.part, other_line.part) }
+  }
+}
+
+spec fn agree(name: Str, other: Str) -> Bool { name == other or key_of(name) != key_of(other) }
+
 pub fn Ledger.new() -> Ledger {
-  claim is_sound(result)
+  claim is_sound(result) and spells_names_once(result)
 
   Ledger {}
 }
