@@ -75,7 +75,8 @@ pub fn BillDraft.finish(self, ledger: Ledger, today: Date) -> Bill {
   machine_id = @machine_id(ledger)
     else fail Problem { message: "Choose a machine from the list, or add it under Machines first." }
   fault = required_name(@fault, "the fault that was reported")
-  contractor = required_name(@contractor, "the contractor", known: names.contractors(ledger, @id))
+  contractor =
+    required_name(@contractor, "the contractor", known: names.contractors(ledger, except_bill: @id))
   invoice = required_name(@invoice, "the invoice number")
 
   reported = past_date(@reported, "the fault was reported", today)

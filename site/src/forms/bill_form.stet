@@ -70,7 +70,7 @@ pub view BillForm() {
 
 view Particulars() {
   live titles = books.ledger.machines.map((_, machine) => machine.title())
-  live contractors = names.contractors(books.ledger, none)
+  live contractors = names.contractors(books.ledger)
 
   <div class="fields">
     <NameField label="Machine" text={edit @draft.machine} known={@titles}/>

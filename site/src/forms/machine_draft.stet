@@ -38,7 +38,11 @@ pub fn MachineDraft.finish(self, ledger: Ledger, today: Date) -> Machine {
     name: required_name(@name, "the machine's name"),
     branch: required_name(@branch, "its branch", known: names.branches(ledger, @id)),
     kind: @kind,
-    installer: required_name(@installer, "who installed it", known: names.contractors(ledger, @id)),
+    installer: required_name(
+      @installer,
+      "who installed it",
+      known: names.contractors(ledger, except_machine: @id),
+    ),
     installed: past_date(@installed, "it was installed", today),
     guarantee: @guarantee.finish(),
     replacement_price: @price else 0,

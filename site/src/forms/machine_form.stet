@@ -60,7 +60,7 @@ pub view MachineForm() {
       <NameField
         label="Installed by"
         text={edit @draft.installer}
-        known={names.contractors(books.ledger, none)}
+        known={names.contractors(books.ledger)}
       />
       <label>"Installed on" <input type="date" value={edit @draft.installed}/></label>
     </div>

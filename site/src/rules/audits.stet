@@ -151,7 +151,7 @@ fn is_miscited(share: Share, bill: Bill) -> Bool {
 
 // The forms give each name one spelling, and the rules rely on that to trace a part or a firm.
 fn check_spellings(ledger: Ledger) {
-  check_spelled_once(names.contractors(ledger, none))
+  check_spelled_once(names.contractors(ledger))
   for id, _ in ledger.machines { check_spelled_once(names.parts(ledger, id, none)) }
 }
 

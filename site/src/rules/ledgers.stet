@@ -6,7 +6,7 @@ import ./bills { Bill }
 import ./decisions { Choice, Decision, is_justified }
 import ./history { History }
 import ./machines { Machine }
-import ./names { is_same_name, key_of }
+import ./names { contractors, is_same_name, is_second_spelling, key_of, parts }
 
 // A bill is waiting until it has a decision. `sent_to` names those whose letters have gone out.
 pub type Entry {
@@ -54,6 +54,7 @@ pub table Refusal     | message: Str {
   no_machine          | "That machine is no longer on record."
   duplicate_bill      | "This contractor already has a bill with that invoice number."
   duplicate_machine   | "This branch already has a machine with that name."
+  second_spelling     | "Another tab has just spelled one of these names differently. Save again to match it."
   before_installation | "A fault can't be reported before its machine was installed."
   has_bills           | "A machine that has bills can't be deleted."
 }
@@ -165,6 +166,10 @@ pub fn Ledger.queue(self) -> List<Int> {
 
 // The ids of a machine's bills, with the newest fault first.
 pub fn Ledger.bills_for(self, machine_id: Int) -> List<Int> {
+  claim every id: Int {
+    result.has(id) == (@entries.get(id)?.bill.machine_id == machine_id)
+  }
+
   ids = @entries.keys().filter(id => @entries[id].bill.machine_id == machine_id)
   ids.sorted_by(id => @entries[id].bill.reported).reversed()
 }
@@ -208,8 +213,7 @@ pub fn Ledger.remove_machine(edit self, id: Int) {
 }
 
 pub fn Ledger.add_bill(edit self, bill: Bill) -> Int {
-  claim succeeds
-    == (follows_installation(old self, bill) and has_own_invoice(old self, old @next_id, bill))
+  claim succeeds == admits_bill(old self, old @next_id, bill)
   claim if fails {
     identical(self, old self)
   } else {
@@ -226,10 +230,7 @@ pub fn Ledger.add_bill(edit self, bill: Bill) -> Int {
 }
 
 pub fn Ledger.revise_bill(edit self, id: Int, seen: Bill, revised: Bill) {
-  claim succeeds
-    == (awaits(old self, id, seen)
-      and follows_installation(old self, revised)
-      and has_own_invoice(old self, id, revised))
+  claim succeeds == (awaits(old self, id, seen) and admits_bill(old self, id, revised))
   claim if fails {
     identical(self, old self)
   } else {
@@ -317,6 +318,20 @@ spec fn keeps_decisions(before: Ledger, after: Ledger) -> Bool {
   every id, entry in before.entries { entry.decision is none or after.entries.get(id) == entry }
 }
 
+spec fn admits_bill(ledger: Ledger, id: Int, bill: Bill) -> Bool {
+  follows_installation(ledger, bill)
+    and has_own_invoice(ledger, id, bill)
+    and not ledger.is_misspelled(id, bill)
+}
+
+spec fn admits_machine(ledger: Ledger, id: Int, machine: Machine) -> Bool {
+  has_own_name(ledger, id, machine)
+    and not is_second_spelling(machine.installer, contractors(ledger, except_machine: id))
+    and every _, entry in ledger.entries {
+      entry.bill.machine_id != id or machine.installed <= entry.bill.reported
+    }
+}
+
 spec fn awaits(ledger: Ledger, id: Int, bill: Bill) -> Bool {
   ledger.entries.get(id) is some(entry) and entry.bill == bill and entry.decision is none
 }
@@ -347,7 +362,21 @@ fn Ledger.check_waiting(self, id: Int, seen: Bill) {
 }
 
 fn Ledger.check_bill(self, id: Int, bill: Bill) {
-  claim succeeds == (follows_installation(self, bill) and has_own_invoice(self, id, bill))
+  claim succeeds == admits_bill(self, id, bill)
+  claim if succeeds and spells_names_once(self) {
+    (every _, machine in @machines { agree(machine.installer, bill.contractor) })
+      and every other_id, other in @entries {
+        other_id == id or agree(other.bill.contractor, bill.contractor)
+      }
+  }
+
+  claim if succeeds and spells_names_once(self) {
+    spell_parts_alike(bill, bill) and every other_id, other in @entries {
+      other_id == id
+        or other.bill.machine_id != bill.machine_id
+        or spell_parts_alike(bill, other.bill)
+    }
+  }
 
   machine = @machines.get(bill.machine_id) else fail Refusal.no_machine
   if bill.reported < machine.installed { fail Refusal.before_installation }
@@ -356,13 +385,26 @@ fn Ledger.check_bill(self, id: Int, bill: Bill) {
     if other_id == id or key_of(other.bill.invoice) != invoice { continue }
     if is_same_name(other.bill.contractor, bill.contractor) { fail Refusal.duplicate_bill }
   }
+
+  if @is_misspelled(id, bill) { fail Refusal.second_spelling }
+}
+
+fn Ledger.is_misspelled(self, id: Int, bill: Bill) -> Bool {
+  known_parts = parts(self, bill.machine_id, id)
+  is_second_spelling(bill.contractor, contractors(self, except_bill: id))
+    or bill.lines.any(line => {
+      is_second_spelling(line.part, known_parts)
+        or bill.lines.any(other => other.part != line.part and is_same_name(other.part, line.part))
+    })
 }
 
 fn Ledger.check_machine(self, id: Int, machine: Machine) {
-  claim succeeds
-    == (has_own_name(self, id, machine) and every _, entry in @entries {
-      entry.bill.machine_id != id or machine.installed <= entry.bill.reported
-    })
+  claim succeeds == admits_machine(self, id, machine)
+  claim if succeeds and spells_names_once(self) {
+    (every other_id, other in @machines {
+      other_id == id or agree(other.installer, machine.installer)
+    }) and every _, entry in @entries { agree(entry.bill.contractor, machine.installer) }
+  }
 
   for other_id, other in @machines {
     if other_id == id { continue }
@@ -372,5 +414,9 @@ fn Ledger.check_machine(self, id: Int, machine: Machine) {
   for _, entry in @entries {
     if entry.bill.machine_id != id { continue }
     if entry.bill.reported < machine.installed { fail Refusal.before_installation }
+  }
+
+  if is_second_spelling(machine.installer, contractors(self, except_machine: id)) {
+    fail Refusal.second_spelling
   }
 }

@@ -93,3 +93,24 @@ test "a letter that was sent before a bill was reopened doesn't count for the ne
   ledger.decide(2, bill, :split([300, 0, 0]), "", today)
   expect ledger.entries[2].sent_to.is_empty()
 }
+
+test "a name gets no second spelling, but its only one can be corrected" {
+  bill = visit("Bolt", "2025-01-01")
+  var ledger = ledger_of([bill])
+  expect ledger.add_bill(visit("APEX", "2025-02-01")) fails Refusal.second_spelling
+  expect ledger.add_bill(visit("Bolt", "2025-02-01", part: "motor")) fails Refusal.second_spelling
+  back_door = Machine { ..front_door(), name: "Back door", installer: "bolt" }
+  expect ledger.add_machine(back_door) fails Refusal.second_spelling
+  expect ledger.revise_bill(2, bill, visit("BOLT", "2025-01-01", part: "motor")) succeeds
+  expect ledger.revise_machine(1, front_door(), Machine {
+    ..front_door(),
+    installer: "APEX",
+  }) succeeds
+}
+
+test "old records that spell a name in two ways still take bills, and can be corrected" {
+  saved = json.encode(ledger_of([visit("Bolt", "2025-01-01"), visit("Cole", "2025-02-01")]))
+  var ledger = json.decode<Ledger>(saved.replace("Cole", "BOLT"))
+  expect ledger.add_bill(visit("Bolt", "2025-03-01")) succeeds
+  expect ledger.revise_bill(3, copy ledger.entries[3].bill, visit("Bolt", "2025-02-01")) succeeds
+}
