@@ -175,6 +175,7 @@ pub fn Ledger.bills_for(self, machine_id: Int) -> List<Int> {
 }
 
 pub fn Ledger.add_machine(edit self, machine: Machine) -> Int {
+  claim succeeds == admits_machine(old self, old @next_id, machine)
   claim if fails {
     identical(self, old self)
   } else {
@@ -190,6 +191,7 @@ pub fn Ledger.add_machine(edit self, machine: Machine) -> Int {
 
 // Here and below, `seen` is the record as the reviewer saw it, which another tab may have changed.
 pub fn Ledger.revise_machine(edit self, id: Int, seen: Machine, revised: Machine) {
+  claim succeeds == ((old @machines).get(id) == seen and admits_machine(old self, id, revised))
   claim if fails {
     identical(self, old self)
   } else {
@@ -202,6 +204,7 @@ pub fn Ledger.revise_machine(edit self, id: Int, seen: Machine, revised: Machine
 }
 
 pub fn Ledger.remove_machine(edit self, id: Int) {
+  claim succeeds == every _, entry in old @entries { entry.bill.machine_id != id }
   claim if fails {
     identical(self, old self)
   } else {
