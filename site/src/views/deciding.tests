@@ -1,6 +1,6 @@
 import test_tabs { BrowserTab, css, open_tab, role }
 import ../rules/examples { ledger_of, visit }
-import ./fixture { open_with }
+import ./fixture { open_with, save_elsewhere }
 
 with test_tabs
 
@@ -89,4 +89,14 @@ test "a tab that hasn't heard of a decision can't overwrite it" {
   tab.click("Pay $450.00")
   tab.reload()
   expect tab.is_visible("Split on Mar 1, 2027")
+}
+
+test "a bill isn't decided on cover that the reviewer hasn't seen" {
+  bill = visit("Bolt", "2021-06-01")
+  tab = open_with(ledger_of([bill]))
+  save_elsewhere(tab, ledger_of([bill, visit("Cole", "2021-01-01")]))
+  tab.click("Pay $150.00 and dispute $300.00")
+  expect tab.is_visible("That has been changed or deleted in another tab.")
+  expect tab.is_visible("2 bills waiting")
+  expect tab.is_visible("Guaranteed by Cole through Jan 3, 2022")
 }

@@ -1,6 +1,8 @@
 import test_tabs { css, open_blank_tab, open_tab, wait }
-import ../rules/examples { ledger_of, visit }
-import ./fixture { open_with }
+import ../rules/examples { front_door, ledger_of, visit }
+import ../rules/ledgers { Ledger }
+import ../rules/machines { Machine }
+import ./fixture { open_with, save_elsewhere }
 
 with test_tabs
 
@@ -29,4 +31,15 @@ test "a guarantee runs out on a page that's left open overnight" {
 
 test "a missing machine says so" {
   expect open_tab("/?machine=99").is_visible("That machine isn't on record")
+}
+
+test "a yes doesn't delete a machine that the reviewer hasn't seen" {
+  tab = open_with(ledger_of([]), address: "/?machine=1")
+  tab.click("Delete")
+  var restored = Ledger()
+  _ = restored.add_machine(Machine { ..front_door(), name: "Vault door" })
+  save_elsewhere(tab, restored)
+  tab.click("Delete it")
+  expect tab.is_visible("That has been changed or deleted in another tab.")
+  expect tab.texts(css("h1")) == ["Vault door"]
 }
