@@ -17,7 +17,7 @@ import ./views/replacing { ReplaceScreen }
 // Nothing is erased unless the reviewer has said yes.
 claim before books.replace_all(_) { dialog.confirm returned true }
 claim before books.remove_bill(_, _) { dialog.confirm returned true }
-claim before books.remove_machine(_) { dialog.confirm returned true }
+claim before books.remove_machine(_, _) { dialog.confirm returned true }
 
 // The records are replaced only by a backup that passed its audit, the sample or an empty ledger.
 claim before books.replace_all(next) {

@@ -3,6 +3,7 @@ import json { Json }
 import locale
 import storage
 import time { Date }
+import ./rules/advice { Share }
 import ./rules/audits { audit, has_no_future }
 import ./rules/bills { Bill }
 import ./rules/decisions { Choice, Decision }
@@ -51,7 +52,9 @@ pub fn revise_machine(id: Int, seen: Machine, revised: Machine) {
   @store.change(it => it.ledger.revise_machine(id, seen, revised))
 }
 
-pub fn remove_machine(id: Int) { @store.change(it => it.ledger.remove_machine(id)) }
+pub fn remove_machine(id: Int, seen: Machine) {
+  @store.change(it => it.ledger.remove_machine(id, seen))
+}
 
 pub fn add_bill(bill: Bill) -> Int { @store.change(it => it.ledger.add_bill(bill)) }
 
@@ -61,9 +64,9 @@ pub fn revise_bill(id: Int, seen: Bill, revised: Bill) {
 
 pub fn remove_bill(id: Int, seen: Bill) { @store.change(it => it.ledger.remove_bill(id, seen)) }
 
-pub fn decide(id: Int, seen: Bill, choice: Choice, reason: Str) {
+pub fn decide(id: Int, seen: Bill, shown: [Share], choice: Choice, reason: Str) {
   day = @today
-  @store.change(it => it.ledger.decide(id, seen, choice, reason, day))
+  @store.change(it => it.ledger.decide(id, seen, shown, choice, reason, day))
 }
 
 pub fn reopen(id: Int, seen: Entry) { @store.change(it => it.ledger.reopen(id, seen)) }

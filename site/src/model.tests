@@ -168,16 +168,16 @@ fn take_step(step: Step, number: Int, edit ledger: Ledger, edit rows: List<Row>)
       rows.remove(at)
     }
     :pay(_) => {
-      ledger.decide(id, entry.bill, :pay, "", today)
+      ledger.decide(id, entry.bill, ledger.advice(entry.bill), :pay, "", today)
       rows[at].debts = [0, 0, 0]
     }
     :dispute(_) => {
       choice: Choice = :split(call.prices().map(price => money.Usd.units(price * 100)))
-      ledger.decide(id, entry.bill, choice, "Poor work.", today)
+      ledger.decide(id, entry.bill, ledger.advice(entry.bill), choice, "Poor work.", today)
       rows[at].debts = debts_of(call, guarantors(call, rows).map(firm => some(firm else call.firm)))
     }
     :send_back(_) => {
-      ledger.decide(id, entry.bill, :repeat, "Poor work.", today)
+      ledger.decide(id, entry.bill, ledger.advice(entry.bill), :repeat, "Poor work.", today)
       rows[at].debts = debts_of(call, call.prices().map(_ => some(call.firm)))
     }
     :reopen(_) => {

@@ -109,7 +109,7 @@ fn settle(edit ledger: Ledger, id: Int, verdict: Verdict, day: Date) {
     :repeat => :repeat
   }
 
-  ledger.decide(id, bill, choice, "", day)
+  ledger.decide(id, bill, advised, choice, "", day)
   decision = ledger.entries[id].decision else panic("it has just been decided")
   ledger.mark_sent(id, decision, bill.contractor, verdict != :pay)
 }

@@ -12,8 +12,8 @@ fn saved_ledger() -> Text {
     installed: day("2024-05-05"),
   })
 
-  ledger.decide(2, first, :split([120, 0, 0]), "", day("2021-08-01"))
-  ledger.decide(3, second, :repeat, "", day("2021-08-02"))
+  ledger.decide(2, first, ledger.advice(first), :split([120, 0, 0]), "", day("2021-08-01"))
+  ledger.decide(3, second, ledger.advice(second), :repeat, "", day("2021-08-02"))
   json.encode(ledger)
 }
 

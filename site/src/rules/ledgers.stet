@@ -203,8 +203,10 @@ pub fn Ledger.revise_machine(edit self, id: Int, seen: Machine, revised: Machine
   @machines[id] = revised
 }
 
-pub fn Ledger.remove_machine(edit self, id: Int) {
-  claim succeeds == every _, entry in old @entries { entry.bill.machine_id != id }
+pub fn Ledger.remove_machine(edit self, id: Int, seen: Machine) {
+  claim succeeds
+    == ((old @machines).get(id) == seen
+      and every _, entry in old @entries { entry.bill.machine_id != id })
   claim if fails {
     identical(self, old self)
   } else {
@@ -259,7 +261,16 @@ pub fn Ledger.remove_bill(edit self, id: Int, seen: Bill) {
   @entries.retain((other, _) => other != id)
 }
 
-pub fn Ledger.decide(edit self, id: Int, seen: Bill, choice: Choice, reason: Str, day: Date) {
+// `shown` is the advice that the reviewer had before them.
+pub fn Ledger.decide(
+  edit self,
+  id: Int,
+  seen: Bill,
+  shown: [Share],
+  choice: Choice,
+  reason: Str,
+  day: Date,
+) {
   claim if fails {
     identical(self, old self)
   } else {
@@ -276,8 +287,14 @@ pub fn Ledger.decide(edit self, id: Int, seen: Bill, choice: Choice, reason: Str
       and entry.sent_to.is_empty()
   }
 
-  // A waiting bill is refused only if the choice itself is.
-  claim if awaits(old self, id, seen) {
+  // Nobody is paid or written to on cover that the reviewer hasn't seen.
+  claim if succeeds {
+    shown == advised_shares(seen, (old self).history(seen.machine_id))
+  }
+
+  // Otherwise a waiting bill is refused only if the choice itself is.
+  claim if awaits(old self, id, seen)
+      and shown == advised_shares(seen, (old self).history(seen.machine_id)) {
     if decisions.decide(seen, (old self).history(seen.machine_id), choice, reason, day) returns _ {
       succeeds
     }

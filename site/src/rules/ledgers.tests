@@ -5,7 +5,7 @@ const today = Date { year: 2026, month: 1, day: 1 }
 test "the queue has the waiting bills, with the oldest fault first" {
   paid = visit("Bolt", "2024-01-01")
   var ledger = ledger_of([visit("Bolt", "2025-03-01"), paid, visit("Bolt", "2025-01-01")])
-  ledger.decide(3, paid, :pay, "", today)
+  ledger.decide(3, paid, ledger.advice(paid), :pay, "", today)
   expect ledger.queue() == [4, 2]
 }
 
@@ -42,8 +42,8 @@ test "no fault comes before its machine" {
 test "a decided bill stays as it is until it's reopened" {
   bill = visit("Bolt", "2025-01-01")
   var ledger = ledger_of([bill])
-  ledger.decide(2, bill, :pay, "", today)
-  expect ledger.decide(2, bill, :pay, "", today) fails Refusal.decided
+  ledger.decide(2, bill, ledger.advice(bill), :pay, "", today)
+  expect ledger.decide(2, bill, ledger.advice(bill), :pay, "", today) fails Refusal.decided
   expect ledger.revise_bill(2, bill, Bill { ..bill, tax: 5 }) fails Refusal.decided
   expect ledger.remove_bill(2, bill) fails Refusal.decided
   ledger.reopen(2, copy ledger.entries[2])
@@ -54,22 +54,22 @@ test "a bill that has changed since it was seen isn't decided" {
   bill = visit("Bolt", "2025-01-01")
   var ledger = ledger_of([bill])
   ledger.revise_bill(2, bill, Bill { ..bill, tax: 5 })
-  expect ledger.decide(2, bill, :pay, "", today) fails Refusal.changed
+  expect ledger.decide(2, bill, ledger.advice(bill), :pay, "", today) fails Refusal.changed
 }
 
 test "a machine can be deleted once its bills have been" {
   bill = visit("Bolt", "2025-01-01")
   var ledger = ledger_of([bill])
-  expect ledger.remove_machine(1) fails Refusal.has_bills
+  expect ledger.remove_machine(1, front_door()) fails Refusal.has_bills
   ledger.remove_bill(2, bill)
-  ledger.remove_machine(1)
+  ledger.remove_machine(1, front_door())
   expect ledger.add_bill(bill) fails Refusal.no_machine
 }
 
 test "a saved ledger reads back, unless it no longer adds up" {
   bill = visit("Bolt", "2021-06-01")
   var ledger = ledger_of([bill])
-  ledger.decide(2, bill, :split([120, 0, 0]), "", today)
+  ledger.decide(2, bill, ledger.advice(bill), :split([120, 0, 0]), "", today)
   saved = json.encode(ledger)
   expect json.try_decode<Ledger>(saved) == ledger
   for (right, wrong) in [
@@ -85,12 +85,12 @@ test "a saved ledger reads back, unless it no longer adds up" {
 test "a letter that was sent before a bill was reopened doesn't count for the next decision" {
   bill = visit("Apex", "2020-06-01")
   var ledger = ledger_of([bill])
-  ledger.decide(2, bill, :repeat, "", today)
+  ledger.decide(2, bill, ledger.advice(bill), :repeat, "", today)
   ledger.mark_sent(2, copy ledger.entries[2].decision else panic("it's decided"), "Apex", true)
   expect ledger.entries[2].sent_to == ["Apex"]
   ledger.reopen(2, copy ledger.entries[2])
   expect ledger.entries[2].sent_to.is_empty()
-  ledger.decide(2, bill, :split([300, 0, 0]), "", today)
+  ledger.decide(2, bill, ledger.advice(bill), :split([300, 0, 0]), "", today)
   expect ledger.entries[2].sent_to.is_empty()
 }
 

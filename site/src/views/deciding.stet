@@ -26,7 +26,7 @@ pub view DecisionForm(id: Int, bill: Bill, history: History) {
   live shares = divide(bill, history, @choice)
 
   fn submit() {
-    books.decide(id, bill, @choice, @reason) catch refusal {
+    books.decide(id, bill, @advised, @choice, @reason) catch refusal {
       @problem = "{refusal}"
       return
     }

@@ -106,7 +106,9 @@ view Details(id: Int, machine: Machine) {
         <Icon name={icons.pencil}/>"Edit"
       </button>
       if books.ledger.bills_for(id).is_empty() {
-        <button class="ghost" on.click={remove(id)}><Icon name={icons.trash}/>"Delete"</button>
+        <button class="ghost" on.click={remove(id, machine)}>
+          <Icon name={icons.trash}/>"Delete"
+        </button>
       }
       <button class="primary" on.click={bill_form.open_new(machine_title: machine.title())}>
         <Icon name={icons.plus}/>"New bill"
@@ -128,13 +130,16 @@ view Details(id: Int, machine: Machine) {
   </div>
 }
 
-action remove(id: Int) {
+action remove(id: Int, machine: Machine) {
   skip if running
 
   if not await dialog.confirm("Delete this machine?", accept: "Delete it", is_destructive: true) {
     return
   }
 
-  books.remove_machine(id) catch refusal { return toasts.show(refusal.message, kind: :error) }
+  books.remove_machine(id, machine) catch refusal {
+    return toasts.show(refusal.message, kind: :error)
+  }
+
   router.replace(places.Section.machines.link())
 }
