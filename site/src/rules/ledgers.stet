@@ -213,6 +213,7 @@ pub fn Ledger.remove_machine(edit self, id: Int, seen: Machine) {
     changes_one_machine(old self, self, id, none)
   }
 
+  if @machines.get(id) != seen { fail Refusal.changed }
   if @entries.any((_, entry) => entry.bill.machine_id == id) { fail Refusal.has_bills }
   @machines.retain((other, _) => other != id)
 }
@@ -301,6 +302,7 @@ pub fn Ledger.decide(
   }
 
   @check_waiting(id, seen)
+  if @advice(seen) != shown { fail Refusal.changed }
   decision = decisions.decide(seen, @history(seen.machine_id), choice, reason, day)
   @entries[id] = Entry { bill: seen, decision }
 }

@@ -1,11 +1,13 @@
 // The form in which a waiting bill is paid, split or returned.
 import router
+import widgets/toasts
 import ../books
 import ../places
 import ../rules/advice { Share, Verdict, advised_shares, advised_verdict }
 import ../rules/bills { Bill }
 import ../rules/decisions { Choice, Objection, divide, needs_reason }
 import ../rules/history { History }
+import ../rules/ledgers { Refusal }
 import ../rules/money { Usd, dollars }
 import ./invoice { Balance, Charges }
 
@@ -26,13 +28,18 @@ pub view DecisionForm(id: Int, bill: Bill, history: History) {
   live shares = divide(bill, history, @choice)
 
   fn submit() {
+    // This keeps the bill on the screen, so that a second click can't decide the next one.
+    router.replace(places.bill_link(id))
     books.decide(id, bill, @advised, @choice, @reason) catch refusal {
-      @problem = "{refusal}"
+      // Another tab's change redraws this form, so that's told in a toast.
+      match refusal {
+        Objection(objection) => @problem = objection.message
+        Refusal(change) => toasts.show(change.message, kind: :error)
+      }
+
       return
     }
 
-    // This keeps the bill on the screen, so that a second click can't decide the next one.
-    router.replace(places.bill_link(id))
     if not books.queue.is_empty() { Window.focus("next-bill") }
   }
 
