@@ -129,3 +129,11 @@ test "a part that another tab has just named doesn't get a second spelling" {
   tab.click("Save")
   expect tab.is_visible("Return all $160.50")
 }
+
+test "correcting the contractor to the guarantor makes the decision a return" {
+  tab = open_with(ledger_of([visit("Bolt", "2020-06-01")]))
+  tab.click("Edit")
+  tab.type("Contractor", "Apex")
+  tab.click("Save")
+  expect tab.is_visible("Return it as a repeat visit") and tab.is_checked("Return")
+}
