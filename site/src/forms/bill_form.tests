@@ -137,3 +137,25 @@ test "correcting the contractor to the guarantor makes the decision a return" {
   tab.click("Save")
   expect tab.is_visible("Return it as a repeat visit") and tab.is_checked("Return")
 }
+
+test "after any correction, the decision is set out as it is on a page that's just been opened" {
+  set_time_limit(120s)
+  (field, typed) = each(
+    ("Contractor", "Apex"),
+    ("Contractor", "Cole"),
+    ("Invoice number", "B-9"),
+    ("Reported on", "2020-05-01"),
+    ("Part 1", "Sensor"),
+    ("Materials ($)", ""),
+    ("Labor ($)", "20"),
+    ("Call-out ($)", ""),
+    ("Tax ($)", "9"),
+  )
+  bills = [visit(each("Apex", "Bolt"), "2020-06-01"), visit("Cole", "2020-05-10", part: "Sensor")]
+  tab = open_with(ledger_of(bills), address: "/?bill=2")
+  tab.click("Edit")
+  tab.type(field, typed)
+  tab.press("enter")
+  expect not tab.is_visible("Edit bill")
+  expect tab.texts(css(".decision")) == open_tab("/?bill=2").texts(css(".decision"))
+}
