@@ -49,7 +49,7 @@ pub view Review(id: Int, entry: Entry) {
           <Settled decision={decision}/>
         } else {
           <DecisionForm
-            key={advised_shares(entry.bill, @history)}
+            key={(entry.bill.contractor, advised_shares(entry.bill, @history))}
             id={id}
             bill={entry.bill}
             history={@history}
