@@ -159,3 +159,9 @@ test "after any correction, the decision is set out as it is on a page that's ju
   expect not tab.is_visible("Edit bill")
   expect tab.texts(css(".decision")) == open_tab("/?bill=2").texts(css(".decision"))
 }
+
+test "the browser asks before a reload discards a half-entered bill" {
+  tab = filled_form()
+  tab.reload()
+  expect tab.browser_messages() == ["Leave site?"]
+}

@@ -62,6 +62,25 @@ test "what's typed for one bill doesn't follow the reviewer to the next" {
   expect tab.value("Reason") == "" and tab.is_checked("Pay")
 }
 
+test "a half-made decision is still there after a look at an earlier bill" {
+  tab = open_queue()
+  tab.type("Dispute from Call-out", "20")
+  tab.type("Reason", "You were on site already.")
+  tab.click(css(".visits a", text: "Sensor stopped"))
+  tab.back()
+  expect tab.value("Reason") == "You were on site already."
+  expect tab.is_visible("Pay $130.00 and dispute $320.00")
+}
+
+test "reopening asks before it discards a written reason" {
+  tab = open_queue()
+  tab.type("Reason", "You were on site already.")
+  tab.click("Pay $150.00 and dispute $300.00")
+  tab.click("Reopen")
+  tab.click("Cancel")
+  expect tab.is_visible("You were on site already.")
+}
+
 test "a double click decides one bill, and reopening takes it back" {
   tab = open_queue()
   tab.double_click("Pay $150.00 and dispute $300.00")

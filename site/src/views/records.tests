@@ -95,3 +95,15 @@ test "the page says so when its records can't be read" {
   tab.reload()
   expect tab.has_text(role(:alert), "couldn't be read")
 }
+
+test "when the storage is full, the page keeps saying so, and asks before a reload discards work" {
+  tab = open_with(ledger_of([visit("Bolt", "2025-01-01")]))
+  tab.set_storage_full(true)
+  tab.click("Pay $450.00")
+  expect tab.has_text(css(".strip"), "couldn't be saved")
+  tab.click("Records")
+  tab.click("Download a backup")
+  expect tab.downloads()[0].text().contains(`"verdict":"pay"`)
+  tab.reload()
+  expect tab.browser_messages() == ["Leave site?"]
+}
