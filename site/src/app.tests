@@ -1,4 +1,6 @@
-import test_tabs { css, open_tab }
+import test_tabs { BrowserTab, css, open_tab }
+import ./rules/examples { ledger_of, visit }
+import ./views/fixture { open_with }
 
 with test_tabs
 
@@ -17,4 +19,73 @@ test "every screen fits a phone and a tablet" {
 test "clicking and typing at random breaks nothing" {
   set_time_limit(5m)
   open_tab(each("/", "/?machine=1", "/?show=letters")).run_random_steps(60)
+}
+
+type Detour = other_bill | machine | other_screen | correction | new_bill
+
+// Leaves bill 2, or changes its cover, and ends up on it again.
+fn take_detour(tab: BrowserTab, detour: Detour, number: Int) {
+  match detour {
+    :other_bill => tab.click(css(".visits a", text: "Sensor stopped"))
+    :machine => tab.click(css("hgroup a", text: "Front door, Elm Street"))
+    :other_screen => tab.click("Replace")
+    :correction => {
+      tab.click("Edit")
+      tab.type("Tax ($)", "{number + 1}")
+      return tab.press("enter")
+    }
+    :new_bill => {
+      tab.click("New bill")
+      for (field, typed) in [
+        ("Machine", "Front door, Elm Street"),
+        ("Contractor", "Cole"),
+        ("Fault", "Squeaks"),
+        ("Invoice number", "C-{number}"),
+        ("Reported on", "2021-01-01"),
+        ("Finished on", "2021-01-01"),
+        ("Call-out ($)", "50"),
+      ] {
+        tab.type(field, typed)
+      }
+
+      tab.press("enter")
+    }
+  }
+
+  tab.click(css("nav a", showing: "Queue"))
+  tab.click(css(".ticket", showing: "Motor stopped"))
+}
+
+test "a reason outlasts any detour through the page, with nothing asked" {
+  set_time_limit(120s)
+  tab = open_with(ledger_of([
+    visit("Apex", "2021-06-01"),
+    visit("Bolt", "2025-01-01", part: "Sensor"),
+  ]))
+  tab.type("Reason", "You were on site.")
+  for number, detour in [each(Detour.all), each(Detour.all)] { take_detour(tab, detour, number) }
+  expect tab.value("Reason") == "You were on site." and tab.browser_messages().is_empty()
+}
+
+test "a reload asks first just when it would lose something" {
+  set_time_limit(120s)
+  (opener, field, saver) = each(
+    ("Split", "Reason", "Pay $150.00 and dispute $300.00"),
+    ("Edit", "Fault", "Save"),
+    ("Machines", "Name", "Save"),
+  )
+  (is_typed, is_saved, is_full) = (each(false, true), each(false, true), each(false, true))
+  tab = open_with(ledger_of([visit("Apex", "2021-06-01")]))
+  tab.set_storage_full(is_full)
+  tab.click(opener)
+  if opener == "Machines" {
+    tab.click("Front door")
+    tab.click("Edit")
+  }
+
+  if is_typed { tab.type(field, "Some words") }
+  if is_typed and is_saved { tab.click(saver) }
+  tab.reload()
+  would_lose = is_typed and (is_full or not is_saved)
+  expect tab.browser_messages() == if would_lose { ["Leave site?"] } else { [] }
 }
