@@ -1,5 +1,6 @@
 // Already Under Warranty: a queue of repair bills, each set beside its machine's history.
 import icons { Icon }
+import router
 import site
 import widgets/dialog
 import widgets/toasts
@@ -7,6 +8,7 @@ import ./books
 import ./forms/bill_form { BillForm }
 import ./forms/machine_form { MachineForm }
 import ./places { Section }
+import ./views/deciding
 import ./views/equipment { MachineScreen, MachinesScreen }
 import ./views/outbox { LettersScreen }
 import ./views/queue { QueueScreen }
@@ -28,7 +30,20 @@ claim before books.replace_all(next) {
 
 const config = site.Config { base: "./" }
 
+live has_unsaved_work =
+  books.is_unsaved or bill_form.is_changed or machine_form.is_changed or deciding.has_drafts
+
 view Page() {
+  // The browser asks before a reload or a close. A move within the page loses nothing, so it goes
+  // on.
+  live leaving = router.hold_before_leaving(@has_unsaved_work, "Leave without saving?")
+
+  task allow_moves {
+    run while @leaving.is_held
+
+    @leaving.go_on()
+  }
+
   <div class="shell">
     <header>
       <a class="brand" href={Section.queue.link()}>

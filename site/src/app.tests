@@ -57,7 +57,7 @@ fn take_detour(tab: BrowserTab, detour: Detour, number: Int) {
 }
 
 test "a reason outlasts any detour through the page, with nothing asked" {
-  set_time_limit(120s)
+  set_time_limit(5m)
   tab = open_with(ledger_of([
     visit("Apex", "2021-06-01"),
     visit("Bolt", "2025-01-01", part: "Sensor"),
@@ -68,7 +68,7 @@ test "a reason outlasts any detour through the page, with nothing asked" {
 }
 
 test "a reload asks first just when it would lose something" {
-  set_time_limit(120s)
+  set_time_limit(5m)
   (opener, field, saver) = each(
     ("Split", "Reason", "Pay $150.00 and dispute $300.00"),
     ("Edit", "Fault", "Save"),

@@ -22,12 +22,13 @@ Books is Json
 
 pub var today = local_date()
 var first_books = sample_books()
-live store = storage.slot("books", @first_books, area: :unsent)
+live store = storage.slot("books", @first_books, area: :unsent, shows_notice: false)
 
 pub live ledger = @store.value.ledger
 pub live sender = @store.value.sender
 pub live is_sample = @store.value.is_sample
 pub live is_unreadable = @store.is_unreadable
+pub live is_unsaved = @store.has_failed
 pub live queue = @ledger.queue()
 
 task follow_the_calendar {

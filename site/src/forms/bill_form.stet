@@ -16,6 +16,8 @@ var untouched = BillDraft {}
 var original: (Int, Bill)? = none
 var problem: Text? = none
 
+pub live is_changed = @is_open and @draft != @untouched
+
 pub fn open_new(machine_title: Str = "") { begin(BillDraft { machine: machine_title }, none) }
 
 pub fn open_existing(id: Int, bill: Bill) {
@@ -46,7 +48,7 @@ pub view BillForm() {
   if not @is_open { return }
   <FormDialog
     title={if @original is none { "New bill" } else { "Edit bill" }}
-    is_changed={@draft != @untouched}
+    is_changed={@is_changed}
     problem={@problem}
     on.save={save() catch refusal { @problem = "{refusal}" }}
     on.close={@is_open = false}

@@ -18,6 +18,8 @@ live untouched = if @original is some((id, seen)) {
   MachineDraft {}
 }
 
+pub live is_changed = @is_open and @draft != @untouched
+
 pub fn open(existing: (Int, Machine)? = none) {
   @original = existing
   (@is_open, @draft, @problem) = (true, @untouched, none)
@@ -37,7 +39,7 @@ pub view MachineForm() {
   if not @is_open { return }
   <FormDialog
     title={if @original is none { "New machine" } else { "Edit machine" }}
-    is_changed={@draft != @untouched}
+    is_changed={@is_changed}
     problem={@problem}
     on.save={save() catch refusal { @problem = "{refusal}" }}
     on.close={@is_open = false}

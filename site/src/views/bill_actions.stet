@@ -43,11 +43,18 @@ action remove(id: Int, bill: Bill) {
 action reopen(id: Int, entry: Entry) {
   skip if running
 
-  if not entry.sent_to.is_empty() {
-    detail =
-      "You've already written to {locale.list(entry.sent_to)}. Reopening discards that letter here."
+  if lost_by_reopening(entry) is some(detail) {
     if not await dialog.confirm("Reopen this bill?", detail: detail, accept: "Reopen it") { return }
   }
 
   books.reopen(id, entry) catch refusal { toasts.show(refusal.message, kind: :error) }
+}
+
+fn lost_by_reopening(entry: Entry) -> Text? {
+  if not entry.sent_to.is_empty() {
+    return "You've already written to {locale.list(entry.sent_to)}. Reopening discards that letter here."
+  }
+
+  reason = (try entry.decision).reason
+  if reason.is_empty() { none } else { "Reopening discards your reason: “{reason}”" }
 }

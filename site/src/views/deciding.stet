@@ -17,20 +17,54 @@ table action_name(verdict: Verdict) -> Str {
   :repeat => "Return"
 }
 
+// A decision as it stands in its form. `advised` is the advice that it was made from.
+data Draft { advised: (Verdict, List<Share>), verdict: Verdict, amounts: List<Usd?>, reason: Text }
+
+// Each draft that has been touched, by its bill's id, so that it outlasts a look at another screen.
+var drafts = Map<Int, Draft>()
+
+pub live has_drafts = @drafts.any((id, _) => books.queue.has(id))
+
+pub fn discard_drafts() { @drafts.clear() }
+
+fn fresh_draft(bill: Bill, advised: List<Share>) -> Draft {
+  verdict = advised_verdict(bill, advised)
+  amounts = advised.map(share => some(share.disputed))
+  Draft { advised: (verdict, advised), verdict, amounts, reason: "" }
+}
+
+// If the advice has changed since, only the reason is kept.
+fn resume(kept: Draft?, fresh: Draft) -> Draft {
+  draft = kept else return fresh
+  if draft.advised == fresh.advised { draft } else { Draft { ..fresh, reason: draft.reason } }
+}
+
 // It starts from the advice, so give it a key that changes whenever that does.
 pub view DecisionForm(id: Int, bill: Bill, history: History) {
   live advised = advised_shares(bill, history)
-  var verdict = advised_verdict(bill, @advised)
-  var amounts: List<Usd?> = @advised.map(share => some(share.disputed))
-  var reason = ""
+  live fresh = fresh_draft(bill, @advised)
+  var draft = resume(@drafts.get(id), @fresh)
   var problem: Text? = none
-  live choice = choice_for(@verdict, @amounts)
+  live choice = choice_for(@draft.verdict, @draft.amounts)
   live shares = divide(bill, history, @choice)
+
+  task keep_draft {
+    restart on @draft
+
+    if @draft == @fresh { _ = @drafts.swap_remove(id) } else { @drafts[id] = @draft }
+  }
+
+  // The form can stay on the screen while the records are replaced.
+  task follow_discard {
+    run while not @drafts.has(id)
+
+    @draft = @fresh
+  }
 
   fn submit() {
     // This keeps the bill on the screen, so that a second click can't decide the next one.
     router.replace(places.bill_link(id))
-    books.decide(id, bill, @advised, @choice, @reason) catch refusal {
+    books.decide(id, bill, @advised, @choice, @draft.reason) catch refusal {
       // Another tab's change redraws this form, so that's told in a toast.
       match refusal {
         Objection(objection) => @problem = objection.message
@@ -40,6 +74,7 @@ pub view DecisionForm(id: Int, bill: Bill, history: History) {
       return
     }
 
+    _ = @drafts.swap_remove(id)
     if not books.queue.is_empty() { Window.focus("next-bill") }
   }
 
@@ -50,8 +85,8 @@ pub view DecisionForm(id: Int, bill: Bill, history: History) {
           <input
             type="radio"
             name="verdict"
-            checked={@verdict == option}
-            on.change={@verdict = option}
+            checked={@draft.verdict == option}
+            on.change={@draft.verdict = option}
           />
           {action_name(option)}
         </label>
@@ -59,15 +94,15 @@ pub view DecisionForm(id: Int, bill: Bill, history: History) {
     </div>
     <Charges shares={@advised}>
       view dispute(at, share) {
-        if @verdict == :split {
+        if @draft.verdict == :split {
           <label class="dispute">
             "Dispute $"
             <input
               inputmode="decimal"
               aria-label="Dispute from {share.charge.item.label()}"
-              aria-invalid={not (0 <= (@amounts[at] else 0) <= share.charge.amount)}
+              aria-invalid={not (0 <= (@draft.amounts[at] else 0) <= share.charge.amount)}
               placeholder="0.00"
-              value={edit @amounts[at]}
+              value={edit @draft.amounts[at]}
             />
           </label>
         }
@@ -75,9 +110,9 @@ pub view DecisionForm(id: Int, bill: Bill, history: History) {
     </Charges>
     if @shares is some(divided) {
       <Balance shares={divided}/>
-      <Reason text={edit @reason} verdict={@verdict} is_needed={needs_reason(divided)}/>
+      <Reason text={edit @draft.reason} verdict={@draft.verdict} is_needed={needs_reason(divided)}/>
       if @problem is some(message) { <p class="alert danger" role="alert">{message}</p> }
-      <button class="primary">{button_text(@verdict, divided)}</button>
+      <button class="primary">{button_text(@draft.verdict, divided)}</button>
     } else {
       <p class="alert danger" role="alert">{Objection.out_of_range.message}</p>
     }

@@ -7,6 +7,7 @@ import widgets/dialog
 import widgets/toasts
 import ../books { Books }
 import ../places { Section }
+import ./deciding
 
 var is_open = false
 
@@ -44,7 +45,12 @@ pub view RecordsDialog() {
 }
 
 pub view RecordsNotice() {
-  if books.is_unreadable {
+  if books.is_unsaved {
+    <p class="strip tools" role="alert">
+      "Your latest changes couldn't be saved in this browser, whose storage may be full. "
+      "Download a backup from Records before you close this tab."
+    </p>
+  } else if books.is_unreadable {
     <p class="strip tools" role="alert">
       "The records in this browser couldn't be read, so this is the sample. "
       "Restore a backup from Records."
@@ -87,6 +93,7 @@ fn replace_with(next: Books, what: Text) {
   detail = "Every machine, bill and letter that's here now will be erased."
   if await dialog.confirm(question, detail: detail, accept: "Replace them", is_destructive: true) {
     books.replace_all(next)
+    deciding.discard_drafts()
     @is_open = false
     router.replace(Section.queue.link())
   }

@@ -71,6 +71,15 @@ test "a backup that breaks a rule is refused, with the bill at fault" {
   expect not tab.is_visible("Replace them") and tab.stored(:unsent, "books") == before
 }
 
+test "a half-made decision doesn't pass to another bill when the records are replaced" {
+  tab = open_tab("/")
+  tab.type("Reason", "Half a thought")
+  tab.click("Records")
+  tab.click("Load the sample")
+  tab.click("Replace them")
+  expect tab.value("Reason") == ""
+}
+
 test "some other program's file isn't taken for an empty backup" {
   tab = open_tab("/")
   tab.click("Records")
