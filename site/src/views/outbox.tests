@@ -70,3 +70,14 @@ test "reopening a bill withdraws its letters, and asks first if one was sent" {
   tab.click("Letter to Apex")
   expect tab.is_visible("2 letters to send") and not tab.is_checked("I've sent this letter")
 }
+
+test "a letter warns when the guarantee that it cites is no longer on record" {
+  ledger = ledger_of([visit("Bolt", "2025-01-01"), visit("Bolt", "2025-02-01")])
+  tab = open_with(ledger, address: "/?bill=3")
+  tab.click("Return all $450.00")
+  tab.visit("/?bill=2")
+  tab.click("Delete")
+  tab.click("Delete it")
+  tab.click(css("nav a", showing: "Letters"))
+  expect tab.count(css(".alert.warning"), showing: "history has changed") == 1
+}
