@@ -1,5 +1,5 @@
 import test_tabs { BrowserTab, css, open_tab }
-import ./rules/examples { ledger_of, visit }
+import ./rules/examples { day, ledger_of, visit }
 import ./views/fixture { open_with }
 
 with test_tabs
@@ -88,4 +88,22 @@ test "a reload asks first just when it would lose something" {
   tab.reload()
   would_lose = is_typed and (is_full or not is_saved)
   expect tab.browser_messages() == if would_lose { ["Leave site?"] } else { [] }
+}
+
+test "every screen that shows a decision says just when it's outdated" {
+  set_time_limit(120s)
+  bill = visit("Apex", "2021-06-01")
+  var ledger = ledger_of([bill])
+  ledger.decide(2, bill, ledger.advice(bill), :split([300, 0, 0]), "", day("2021-08-01"))
+
+  // Only an earlier job on the same part changes the cover.
+  (reported, part) = (each("2021-01-01", "2021-07-01"), each("Motor", "Sensor"))
+  _ = ledger.add_bill(visit("Cole", reported, part: part))
+  is_outdated = reported == "2021-01-01" and part == "Motor"
+
+  tab = open_with(ledger)
+  for address in ["/?bill=2", "/?bill=3", "/?machine=1", "/?show=letters", "/?show=bills"] {
+    tab.visit(address)
+    expect (address, tab.is_visible(css(".outdated"))) == (address, is_outdated)
+  }
 }
