@@ -153,6 +153,11 @@ pub fn Ledger.advice(self, bill: Bill) -> List<Share> {
   advised_shares(bill, @history(bill.machine_id))
 }
 
+// Whether a decision on this bill would now be made on other cover.
+pub fn Ledger.is_outdated(self, bill: Bill, decision: Decision) -> Bool {
+  decision.is_outdated(bill, @history(bill.machine_id))
+}
+
 // The ids of the bills that are waiting, with the oldest fault first.
 pub fn Ledger.queue(self) -> List<Int> {
   claim is_permutation(result, @entries.keys().filter(id => @entries[id].decision is none))

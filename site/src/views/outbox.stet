@@ -96,6 +96,15 @@ view OpenLetter(envelope: Envelope) {
   live text = @words.plain_text(books.sender.signature())
 
   <div class="open-letter">
+    if books.ledger.is_outdated(envelope.bill, envelope.decision) {
+      <p class="alert warning outdated">
+        <span>
+          "This machine's history has changed since the decision, so this letter may be wrong. "
+          <a href={places.bill_link(envelope.id)}>"Reopen the bill"</a>
+          " to judge it again."
+        </span>
+      </p>
+    }
     <Sheet words={@words}/>
     <div class="tools">
       <button class="primary" on.click={Window.print()}><Icon name={icons.printer}/>"Print"</button>

@@ -73,7 +73,7 @@ pub view BillsScreen() {
           match field {
             "invoice" => <a class="row-link" href={places.bill_link(row.id)}>{row.invoice}</a>
             "reported" => "{locale.date(row.reported)}"
-            "outcome" => <Outcome decision={books.ledger.entries.get(row.id)?.decision}/>
+            "outcome" => <Outcome id={row.id}/>
             "billed" => "{dollars(row.billed)}"
             "paid" => "{dollars_or_dash(row.paid)}"
             "disputed" => "{dollars_or_dash(row.disputed)}"

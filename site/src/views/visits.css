@@ -13,3 +13,5 @@
 .visits a[aria-current] { color: inherit; text-decoration: none }
 .visits small { grid-area: 2 / 1 / 3 / -1; color: var(--muted-foreground) }
 .visits .number { text-align: end }
+
+.outcome { display: inline-flex; gap: 0.25rem }

@@ -2,7 +2,6 @@
 import locale
 import ../books
 import ../places
-import ../rules/decisions { Decision }
 import ../rules/money { dollars }
 import ./words
 
@@ -21,7 +20,7 @@ pub view Visits(machine_id: Int, open_id: Int? = none) {
           <small>
             "{locale.date(entry.bill.reported)} · {words.work_done(entry.bill)} · {entry.bill.contractor}"
           </small>
-          <Outcome decision={entry.decision}/>
+          <Outcome id={id}/>
           <span class="number">{dollars(entry.bill.total())}</span>
         </li>
       }
@@ -29,10 +28,17 @@ pub view Visits(machine_id: Int, open_id: Int? = none) {
   </section>
 }
 
-pub view Outcome(decision: Decision?) {
-  if decision is some(made) {
-    <span class="tag verdict-{made.verdict.name}">{words.outcome(made.verdict)}</span>
-  } else {
-    <span class="tag">"Waiting"</span>
-  }
+pub view Outcome(id: Int) {
+  entry = books.ledger.entries.get(id) else return
+
+  <span class="outcome">
+    if entry.decision is some(made) {
+      <span class="tag verdict-{made.verdict.name}">{words.outcome(made.verdict)}</span>
+      if books.ledger.is_outdated(entry.bill, made) {
+        <span class="tag verdict-repeat outdated">"Outdated"</span>
+      }
+    } else {
+      <span class="tag">"Waiting"</span>
+    }
+  </span>
 }
