@@ -116,3 +116,35 @@ test "when the storage is full, the page keeps saying so, and asks before a relo
   tab.reload()
   expect tab.browser_messages() == ["Leave site?"]
 }
+
+fn open_unreadable() -> BrowserTab {
+  tab = open_tab("/")
+  tab.store(:unsent, "books", "nonsense")
+  tab.reload()
+  tab
+}
+
+test "unreadable records are replaced only after a yes" {
+  tab = open_unreadable()
+  tab.click("Return all $1,205.00")
+  expect tab.stored(:unsent, "books") == "nonsense"
+  tab.click("Records")
+  tab.click("Erase everything")
+  tab.click("Replace them")
+  expect tab.is_visible("Start with a machine")
+}
+
+test "a backup of unreadable records has those records, and not the sample" {
+  tab = open_unreadable()
+  tab.click("Records")
+  tab.click("Download a backup")
+  expect tab.downloads()[0].text() == "nonsense"
+}
+
+test "a backup that couldn't be restored says so as it's downloaded" {
+  tab = open_with(ledger_of([visit("Bolt", "2027-06-01")]))
+  tab.click("Records")
+  tab.click("Download a backup")
+  expect tab.downloads().size == 1
+  expect tab.screen().contains("Invoice Bolt-2027-06-01 from Bolt has a date in the future.")
+}
