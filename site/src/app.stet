@@ -28,6 +28,11 @@ claim before books.replace_all(next) {
     or books.empty_books() returned next
 }
 
+// Without a yes, nothing is saved over records that can't be read.
+claim before Storage.set(_, _, _) {
+  books.check_readable returned _ or dialog.confirm returned true
+}
+
 const config = site.Config { base: "./" }
 
 live has_unsaved_work =

@@ -7,7 +7,7 @@ import ./rules/advice { Share }
 import ./rules/audits { audit, has_no_future }
 import ./rules/bills { Bill }
 import ./rules/decisions { Choice, Decision }
-import ./rules/ledgers { Entry, Ledger, is_sound }
+import ./rules/ledgers { Entry, Ledger, Refusal, is_sound }
 import ./rules/machines { Machine }
 import ./sample { sample_ledger }
 
@@ -45,6 +45,12 @@ pub fn empty_books() -> Books { Books { ledger: Ledger() } }
 pub fn sample_books() -> Books {
   from = Sender { bank: "Marlow Savings Bank", name: "Dana Okafor" }
   Books { ledger: sample_ledger(@today), sender: from, is_sample: true }
+}
+
+// While the saved records can't be read, a change would save the sample in their place.
+pub fn check_readable() {
+  @store.read_again()
+  if @store.is_unreadable { fail Refusal.unreadable }
 }
 
 pub fn add_machine(machine: Machine) -> Int { @store.change(it => it.ledger.add_machine(machine)) }

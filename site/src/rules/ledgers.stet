@@ -56,6 +56,7 @@ pub table Refusal     | message: Str {
   duplicate_machine   | "This branch already has a machine with that name."
   second_spelling     | "Another tab has just spelled one of these names differently. Save again to match it."
   before_installation | "A fault can't be reported before its machine was installed."
+  unreadable          | "Nothing can be changed while the saved records can't be read."
   has_bills           | "A machine that has bills can't be deleted."
 }
 

@@ -66,6 +66,9 @@ pub view RecordsNotice() {
 }
 
 fn download_backup() {
+  // A backup is tried as it's made, while the records are still there to be corrected.
+  claim any books.backup() returned text { books.read_backup(text, _) called }
+
   Files.download(File([books.backup()], "warranty-backup-{books.today}.json"))
 }
 
