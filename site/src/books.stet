@@ -11,6 +11,8 @@ import ./rules/ledgers { Entry, Ledger, Refusal, is_sound }
 import ./rules/machines { Machine }
 import ./sample { sample_ledger }
 
+const storage_key = "books"
+
 // Who the letters are from.
 pub data Sender { bank: Text = "", name: Text = "" }
 
@@ -22,7 +24,7 @@ Books is Json
 
 pub var today = local_date()
 var first_books = sample_books()
-live store = storage.slot("books", @first_books, area: :unsent, shows_notice: false)
+live store = storage.slot(storage_key, @first_books, area: :unsent, shows_notice: false)
 
 pub live ledger = @store.value.ledger
 pub live sender = @store.value.sender
@@ -53,42 +55,49 @@ pub fn check_readable() {
   if @store.is_unreadable { fail Refusal.unreadable }
 }
 
-pub fn add_machine(machine: Machine) -> Int { @store.change(it => it.ledger.add_machine(machine)) }
+fn change<R: Owned, E>(make_change: pure fn(edit Books) -> R fails E) -> R {
+  check_readable()
+  @store.change(make_change)
+}
+
+pub fn add_machine(machine: Machine) -> Int { change(it => it.ledger.add_machine(machine)) }
 
 pub fn revise_machine(id: Int, seen: Machine, revised: Machine) {
-  @store.change(it => it.ledger.revise_machine(id, seen, revised))
+  change(it => it.ledger.revise_machine(id, seen, revised))
 }
 
-pub fn remove_machine(id: Int, seen: Machine) {
-  @store.change(it => it.ledger.remove_machine(id, seen))
-}
+pub fn remove_machine(id: Int, seen: Machine) { change(it => it.ledger.remove_machine(id, seen)) }
 
-pub fn add_bill(bill: Bill) -> Int { @store.change(it => it.ledger.add_bill(bill)) }
+pub fn add_bill(bill: Bill) -> Int { change(it => it.ledger.add_bill(bill)) }
 
 pub fn revise_bill(id: Int, seen: Bill, revised: Bill) {
-  @store.change(it => it.ledger.revise_bill(id, seen, revised))
+  change(it => it.ledger.revise_bill(id, seen, revised))
 }
 
-pub fn remove_bill(id: Int, seen: Bill) { @store.change(it => it.ledger.remove_bill(id, seen)) }
+pub fn remove_bill(id: Int, seen: Bill) { change(it => it.ledger.remove_bill(id, seen)) }
 
 pub fn decide(id: Int, seen: Bill, shown: [Share], choice: Choice, reason: Str) {
   day = @today
-  @store.change(it => it.ledger.decide(id, seen, shown, choice, reason, day))
+  change(it => it.ledger.decide(id, seen, shown, choice, reason, day))
 }
 
-pub fn reopen(id: Int, seen: Entry) { @store.change(it => it.ledger.reopen(id, seen)) }
+pub fn reopen(id: Int, seen: Entry) { change(it => it.ledger.reopen(id, seen)) }
 
 pub fn mark_sent(id: Int, seen: Decision, to: Str, is_sent: Bool) {
-  @store.change(it => it.ledger.mark_sent(id, seen, to, is_sent))
+  change(it => it.ledger.mark_sent(id, seen, to, is_sent))
 }
 
-pub fn set_bank(name: Str) { @store.change(it => it.sender.bank = name) }
-pub fn set_signer(name: Str) { @store.change(it => it.sender.name = name) }
+pub fn set_bank(name: Str) { change(it => it.sender.bank = name) }
+pub fn set_signer(name: Str) { change(it => it.sender.name = name) }
 
-pub fn backup() -> Text { json.encode(@store.value) }
+// Records that can't be read are given as they are, so that someone can mend them.
+pub fn backup() -> Text {
+  if @is_unreadable and Storage.get(:unsent, storage_key) is some(text) { return text }
+  json.encode(@store.value)
+}
 
 // Returns none if the text isn't a backup, or breaks a claim of the ledger's types. Fails with a
-// Flaw if it holds something else that the page would have refused.
+// Flaw if it fails the audit.
 pub fn read_backup(text: Str, day: Date) -> Books? {
   claim if succeeds and result is some(found) {
     is_sound(found.ledger) and has_no_future(found.ledger, day)

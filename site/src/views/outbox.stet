@@ -7,7 +7,7 @@ import ../books
 import ../places
 import ../rules/bills { Bill }
 import ../rules/decisions { Decision }
-import ../rules/ledgers { Ledger }
+import ../rules/ledgers { Ledger, Refusal }
 import ../rules/letters { Letter, letters_for }
 import ../rules/money { dollars }
 import ./wording { Wording }
@@ -123,9 +123,19 @@ view OpenLetter(envelope: Envelope) {
         "I've sent this letter"
       </label>
       <hr/>
-      <label>"Your bank" <input value={books.sender.bank} on.input={books.set_bank(value)}/></label>
       <label>
-        "Signed by" <input value={books.sender.name} on.input={books.set_signer(value)}/>
+        "Your bank"
+        <input
+          value={books.sender.bank}
+          on.input={books.set_bank(value) catch refusal { tell(refusal) }}
+        />
+      </label>
+      <label>
+        "Signed by"
+        <input
+          value={books.sender.name}
+          on.input={books.set_signer(value) catch refusal { tell(refusal) }}
+        />
       </label>
     </div>
   </div>
@@ -168,6 +178,8 @@ fn mark_sent(envelope: Envelope, is_sent: Bool) {
   // The letter is about to move in the list, so its own address keeps it open.
   router.replace(places.letter_link(envelope.id, envelope.number))
   books.mark_sent(envelope.id, envelope.decision, envelope.letter.to, is_sent) catch refusal {
-    toasts.show(refusal.message, kind: :error)
+    tell(refusal)
   }
 }
+
+fn tell(refusal: Refusal) { toasts.show(refusal.message, kind: :error) }

@@ -52,8 +52,8 @@ pub view RecordsNotice() {
     </p>
   } else if books.is_unreadable {
     <p class="strip tools" role="alert">
-      "The records in this browser couldn't be read, so this is the sample. "
-      "Restore a backup from Records."
+      "The records in this browser couldn't be read, so this is the sample, and it can't be changed. "
+      "In Records, you can download them as they are, restore a backup or start afresh."
     </p>
   } else if books.is_sample {
     <p class="strip tools">
@@ -69,8 +69,20 @@ fn download_backup() {
   // A backup is tried as it's made, while the records are still there to be corrected.
   claim any books.backup() returned text { books.read_backup(text, _) called }
 
-  Files.download(File([books.backup()], "warranty-backup-{books.today}.json"))
+  text = books.backup()
+  Files.download(File([text], "warranty-backup-{books.today}.json"))
+  found = books.read_backup(text, books.today) catch flaw {
+    return warn("That backup can't be restored. {flaw} Correct that, and download another.")
+  }
+
+  if found is none {
+    warn(
+      "That file has the records that couldn't be read, so it needs mending before it's restored."
+    )
+  }
 }
+
+fn warn(message: Text) { toasts.show(message, kind: :warning, duration: 0s) }
 
 action restore(file: File) {
   skip if running

@@ -148,3 +148,18 @@ test "a backup that couldn't be restored says so as it's downloaded" {
   expect tab.downloads().size == 1
   expect tab.screen().contains("Invoice Bolt-2027-06-01 from Bolt has a date in the future.")
 }
+
+test "changes that a full storage refused are all saved once there's room" {
+  tab = open_with(
+    ledger_of(["Motor", "Belt", "Lock"].map(part => visit(part, "2025-01-01", part: part)))
+  )
+  for is_full in [true, true, false] {
+    tab.set_storage_full(is_full)
+    tab.click(css("nav a", showing: "Queue"))
+    tab.click("Pay $450.00")
+    expect tab.is_visible(css(".strip")) == is_full
+  }
+
+  tab.reload()
+  expect tab.is_visible("0 bills waiting") and tab.browser_messages().is_empty()
+}
