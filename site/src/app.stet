@@ -28,6 +28,13 @@ claim before books.replace_all(next) {
     or books.empty_books() returned next
 }
 
+// These are the only ways to save, so no new one can go round the claims above unnoticed.
+claim never uses Storage.set except [
+  books.add_machine, books.revise_machine, books.remove_machine, books.add_bill, books.revise_bill,
+  books.remove_bill, books.decide, books.reopen, books.mark_sent, books.set_bank, books.set_signer,
+  books.replace_all,
+]
+
 // Without a yes, nothing is saved over records that can't be read.
 claim before Storage.set(_, _, _) {
   books.check_readable returned _ or dialog.confirm returned true
