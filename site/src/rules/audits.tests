@@ -90,3 +90,8 @@ test "two bills under one id, or a charge too large to add up, can't even be rea
   expect finding(`[3,{"bill"`, `[2,{"bill"`) == "unreadable"
   expect finding(`"amount":300.00`, `"amount":92233720368547758.07`) == "unreadable"
 }
+
+test "records that could take no new bill are refused" {
+  expect finding(`"next_id":6`, `"next_id":9223372036854775807`)
+    == "Its count of records is impossibly high."
+}
