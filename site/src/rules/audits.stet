@@ -41,6 +41,9 @@ pub spec fn has_no_future(ledger: Ledger, today: Date) -> Bool {
 pub fn audit(ledger: Ledger, today: Date) {
   claim if succeeds { is_sound(ledger) and has_no_future(ledger, today) }
 
+  // There's room for more records than anyone could enter.
+  claim if succeeds { ledger.next_id + 1_000_000_000_000 <= Int.max_value() }
+
   check_records(ledger, today)
   check_spellings(ledger)
 }

@@ -33,7 +33,7 @@ pub proof fn paid_and_disputed_add_up(entry: Entry) {
 pub type Ledger {
   pub readonly machines: Map<Int, Machine> = Map(),
   pub readonly entries: Map<Int, Entry> = Map(),
-  next_id: Int = 1,
+  pub readonly next_id: Int = 1,
 }
   claim every _, entry in @entries { @machines.has(entry.bill.machine_id) }
   claim every id, _ in @machines { id < @next_id }
