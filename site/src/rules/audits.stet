@@ -9,6 +9,9 @@ import ./ledgers {
 }
 import ./names { key_of }
 
+// Ids are counted up from 1, so only a file that was edited by hand could get past this.
+const highest_id = Int.max_value() / 2
+
 pub table Defect      | phrase: Str {
   repeated            | "is on record twice"
   in_future           | "has a date in the future"
@@ -19,6 +22,7 @@ pub table Defect      | phrase: Str {
   no_grounds          | "is disputed with no guarantee and no reason"
   sent_too_soon       | "has a letter marked as sent, but no decision"
   second_spelling     | "is spelled in two ways"
+  too_high            | "is impossibly high"
 }
 
 // `subject` names the machine, bill, contractor or part that's at fault.
@@ -46,6 +50,9 @@ pub fn audit(ledger: Ledger, today: Date) {
 
   check_records(ledger, today)
   check_spellings(ledger)
+  if ledger.next_id > highest_id {
+    fail Flaw { subject: "Its count of records", defect: :too_high }
+  }
 }
 
 fn check_records(ledger: Ledger, today: Date) {
