@@ -1,4 +1,6 @@
 import test_tabs { css, open_tab, wait }
+import ../rules/bills { Bill }
+import ../rules/examples { ledger_of, visit }
 import ../rules/ledgers { Ledger }
 import ./fixture { open_with }
 
@@ -22,4 +24,13 @@ test "with no bills, the totals are nothing" {
   tab = open_with(Ledger(), address: "/?show=bills")
   expect tab.is_visible("No bills are on record yet.")
   expect tab.texts(css(".stats dd")) == ["$0.00", "$0.00", "$0.00", "$0.00"]
+}
+
+test "an invoice number that a spreadsheet would change is marked as text" {
+  invoice = each("000417", "3-4", "12E5", "4006381333931234")
+  bill = Bill { ..visit("Bolt", "2025-01-01"), invoice }
+  tab = open_with(ledger_of([bill]), address: "/?show=bills")
+  tab.click("Download CSV")
+  expect tab.downloads()[0].text().lines()[1]
+    == `'` + invoice + `,Bolt,"Front door, Elm Street",2025-01-01,Waiting,450.00,0.00,0.00`
 }
