@@ -2,8 +2,9 @@
 import browser
 import csv
 
-pub fn download_csv(name: Str, header: [Text], rows: [List<Text>]) {
-  var writer = csv.Writer.for_people(',')
+// The first `text_columns` are marked wherever a spreadsheet would change them, as it would 007.
+pub fn download_csv(name: Str, header: [Text], rows: [List<Text>], text_columns: Size) {
+  var writer = csv.Writer.for_people(',', columns: List.filled(text_columns, csv.ColumnFormat.words))
   writer.write_row(header)
   for row in rows { writer.write_row(row) }
 

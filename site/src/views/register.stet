@@ -103,7 +103,7 @@ fn dollars_or_dash(amount: Usd) -> Text {
 }
 
 fn download(rows: [Row]) {
-  download_csv("bills.csv", @columns.map(it => it.label), rows.map(cells))
+  download_csv("bills.csv", @columns.map(it => it.label), rows.map(cells), text_columns: 3)
 }
 
 fn cells(row: Row) -> List<Text> {

@@ -32,5 +32,7 @@ test "an invoice number that a spreadsheet would change is marked as text" {
   tab = open_with(ledger_of([bill]), address: "/?show=bills")
   tab.click("Download CSV")
   expect tab.downloads()[0].text().lines()[1]
-    == `'` + invoice + `,Bolt,"Front door, Elm Street",2025-01-01,Waiting,450.00,0.00,0.00`
+    == `"'`
+      + invoice
+      + `","Bolt","Front door, Elm Street","2025-01-01","Waiting","450.00","0.00","0.00"`
 }

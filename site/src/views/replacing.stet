@@ -89,5 +89,6 @@ fn download() {
     rows.push([machine.name, machine.branch, "{upkeep.paid}", "{upkeep.owed}", "{upkeep.price}"])
   }
 
-  download_csv("cheaper-to-replace.csv", ["Machine", "Branch", "Paid", "Owed", "Price new"], rows)
+  header: List<Text> = ["Machine", "Branch", "Paid", "Owed", "Price new"]
+  download_csv("cheaper-to-replace.csv", header, rows, text_columns: 2)
 }
