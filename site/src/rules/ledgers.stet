@@ -415,6 +415,20 @@ fn Ledger.check_bill(self, id: Int, bill: Bill) {
   }
 
   if @is_misspelled(id, bill) { fail Refusal.second_spelling }
+
+  // A part either has the spelling that's on record, which is its only one, or is new.
+  spec known = parts(self, bill.machine_id, id)
+  prove if spells_names_once(self) {
+    every name in known {
+      every other in known { agree(name, other) }
+    }
+  }
+
+  prove if spells_names_once(self) {
+    every line in bill.lines {
+      every name in known { agree(line.part, name) }
+    }
+  }
 }
 
 fn Ledger.is_misspelled(self, id: Int, bill: Bill) -> Bool {
