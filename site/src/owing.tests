@@ -1,0 +1,111 @@
+// What the page says that the bank owes on one door, in cases that were worked out by hand.
+import test_tabs { BrowserTab, css }
+import ./rules/bills { Bill, Line }
+import ./rules/examples { day, front_door }
+import ./rules/guarantees { Guarantee, Term, days, no_term }
+import ./rules/ledgers { Ledger }
+import ./rules/machines { Machine }
+import ./rules/money { Amount }
+import ./views/fixture { open_with }
+
+with test_tabs
+
+// Apex installed the door, and guaranteed materials and labor for `term`. The bills' ids start
+// at 2.
+fn door_with(bills: [Bill], term: Term = no_term) -> Ledger {
+  guarantee = Guarantee { materials: term, labor: term }
+  var ledger = Ledger()
+  _ = ledger.add_machine(Machine { ..front_door(), installed: day("2025-06-01"), guarantee })
+  for bill in bills { _ = ledger.add_bill(bill) }
+  ledger
+}
+
+fn repair(part: Str, labor: Amount, term: Term = no_term) -> Line {
+  guarantee = Guarantee { materials: no_term, labor: term }
+  Line { part, job: :repaired, materials: 0, labor, guarantee }
+}
+
+// The work was finished on the day of the report, and the call-out is $40.
+fn bill_of(invoice: Str, contractor: Str, reported: Str, lines: List<Line>) -> Bill {
+  Bill {
+    invoice,
+    contractor,
+    machine_id: 1,
+    fault: "Fault {invoice}",
+    reported: day(reported),
+    finished: day(reported),
+    lines,
+    call_out: 40,
+    tax: 0,
+  }
+}
+
+fn b1() -> Bill {
+  bill_of("B-1", "Bolt", "2026-01-05", [repair("Motor", 100, term: days(90))])
+}
+
+fn b2() -> Bill {
+  bill_of("B-2", "Bolt", "2026-01-05", [repair("Motor", 80, term: days(90))])
+}
+
+fn b3() -> Bill { bill_of("B-3", "Bolt", "2026-02-01", [repair("Motor", 80)]) }
+
+fn c1() -> Bill {
+  lines: List<Line> = [Line { ..repair("Motor", 0), job: :replaced, materials: 300 }]
+  Bill { ..bill_of("C-1", "Cole", "2026-01-05", lines), call_out: 0 }
+}
+
+// Opens a waiting bill, and returns the words on the button that follows the advice.
+fn advice_on(tab: BrowserTab, invoice: Str) -> Text {
+  tab.click(css(".ticket", showing: "Fault {invoice}"))
+  tab.texts(css(".decision button")).join(", ")
+}
+
+fn correct(tab: BrowserTab, invoice: Str, field: Str, typed: Str) {
+  tab.click(css(".ticket", showing: "Fault {invoice}"))
+  tab.click("Edit")
+  tab.type(field, typed)
+  tab.press("enter")
+}
+
+test "a second fault on the same day is a repeat visit, whichever bill is entered first" {
+  tab = open_with(door_with(if each(false, true) { [b1(), b2()] } else { [b2(), b1()] }))
+  expect advice_on(tab, "B-1") == "Pay $140.00" and advice_on(tab, "B-2") == "Pay $120.00"
+  correct(tab, "B-2", "Visit number", "2")
+  expect advice_on(tab, "B-1") == "Pay $140.00" and advice_on(tab, "B-2") == "Return all $120.00"
+  expect tab.texts(css(".charges .cover"))
+    == ["Guaranteed by Bolt through Apr 5, 2026", "Guaranteed by Bolt through Apr 5, 2026"]
+}
+
+test "a visit number is a whole number from 1, and is 1 if it's blank" {
+  tab = open_with(door_with([b1(), b2()]))
+  correct(tab, "B-2", "Visit number", "2")
+  correct(tab, "B-2", "Visit number", each("0", "-1", "1.5"))
+  expect tab.is_visible("Edit bill")
+  tab.type("Visit number", "")
+  tab.press("enter")
+  expect advice_on(tab, "B-2") == "Pay $120.00"
+}
+
+test "a second visit is paid if the first wasn't finished on the day of the report" {
+  tab = open_with(door_with([
+    Bill { ..b1(), finished: day("2026-01-06") },
+    Bill { ..b2(), finished: day("2026-01-09") },
+  ]))
+  correct(tab, "B-2", "Visit number", "2")
+  expect advice_on(tab, "B-2") == "Pay $120.00"
+}
+
+test "a replacement ends the guarantee on that day's repair, unless the repair was a later visit" {
+  tab = open_with(
+    door_with(if each(false, true) { [b1(), c1(), b3()] } else { [c1(), b1(), b3()] })
+  )
+  expect advice_on(tab, "B-3") == "Pay $120.00"
+  correct(tab, "B-1", "Visit number", "2")
+  expect advice_on(tab, "B-3") == "Return all $120.00"
+}
+
+test "a repair came before a replacement on the same bill" {
+  lines = if each(false, true) { b1().lines + c1().lines } else { c1().lines + b1().lines }
+  expect advice_on(open_with(door_with([Bill { ..b1(), lines }, b3()])), "B-3") == "Pay $120.00"
+}
