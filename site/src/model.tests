@@ -16,6 +16,7 @@ import ./rules/upkeep { upkeep_of }
 import ./rules/money
 
 type Few = Int where 0 <= it <= 5
+type Number = Int where 1 <= it <= 3
 type Firm = apex | bolt | cole
 type Part = motor | belt
 
@@ -26,6 +27,7 @@ data Call {
   firm: Firm,
   is_back_door: Bool,
   reported: Few,
+  visit: Number,
   took: Few,
   first: Task,
   second: Task?,
@@ -54,25 +56,46 @@ fn Call.tasks(self) -> List<Task> { [some(@first), @second].filter_map(task => t
 // Each task has $300 of materials and $100 of labor, and the call-out is $50.
 fn Call.prices(self) -> List<Int> { @tasks().flat_map(_ => [300, 100]) + [50] }
 
+// The calls share their days and their number. Their repairs come first, and then their
+// replacements. The newest promises are at the front.
+fn after_visit(
+  calls: [Call],
+  part: Part,
+  is_labor: Bool,
+  take standing: List<Promise>,
+) -> List<Promise> {
+  for is_replaced in [false, true] {
+    var given = List<Promise>()
+    for call in calls {
+      for task in call.tasks().filter(it => it.part == part and it.is_replaced == is_replaced) {
+        if is_replaced { standing.clear() }
+        term = if is_labor { task.labor } else { task.materials }
+        if term > 0 {
+          given.push(Promise { firm: call.firm, last_day: call.finished() + term })
+        }
+      }
+    }
+
+    standing = given + standing
+  }
+
+  standing
+}
+
 // Replays the machine's life up to the report, and keeps the promises on the part that's in it.
 fn guarantor(call: Call, part: Part, is_labor: Bool, rows: [Row]) -> Firm? {
   var standing: List<Promise> = [Promise { firm: :apex, last_day: if is_labor { 2 } else { 4 } }]
   for finished in 0..=call.reported {
-    for reported in 0..call.reported {
-      var given = List<Promise>()
-      for row in rows {
-        if row.call.is_back_door != call.is_back_door { continue }
-        if (row.call.reported, row.call.finished()) != (reported, finished) { continue }
-        for task in row.call.tasks().filter(it => it.part == part) {
-          if task.is_replaced { standing.clear() }
-          term = if is_labor { task.labor } else { task.materials }
-          if term > 0 {
-            given.push(Promise { firm: row.call.firm, last_day: finished + term })
-          }
-        }
-      }
+    for reported in 0..=finished {
+      for visit in 1..=3 {
+        if reported == call.reported and visit >= call.visit { continue }
+        calls = rows.map(row => row.call).filter(it => {
+          (it.is_back_door, it.reported, it.visit, it.finished())
+            == (call.is_back_door, reported, visit, finished)
+        })
 
-      standing = given + standing
+        standing = after_visit(calls, part, is_labor, standing)
+      }
     }
   }
 
@@ -137,6 +160,7 @@ fn Call.draft(self, invoice: Int) -> BillDraft {
     contractor: @typed(@firm.name),
     invoice: "{invoice}",
     reported: date_of(@reported),
+    visit: @visit,
     finished: date_of(@finished()),
     lines,
     call_out: 50,

@@ -1,6 +1,6 @@
 // A bill as it stands in its form. An amount that's left blank is nothing.
 import time { Date }
-import ../rules/bills { Bill, Job, Line, work_total }
+import ../rules/bills { Bill, Job, Line, VisitNumber, work_total }
 import ../rules/ledgers { Ledger }
 import ../rules/money { Amount, Usd }
 import ../rules/names { is_same_name }
@@ -23,6 +23,7 @@ pub data BillDraft {
   contractor: Text = "",
   invoice: Text = "",
   reported: Date? = none,
+  visit: VisitNumber? = none,
   finished: Date? = none,
   lines: List<LineDraft> = [LineDraft { id: 0 }],
   call_out: Amount? = none,
@@ -71,6 +72,8 @@ pub fn BillDraft.finish(self, ledger: Ledger, today: Date) -> Bill {
   claim if succeeds {
     result.reported == @reported and result.finished == @finished and result.finished <= today
   }
+
+  claim if succeeds { result.visit == (@visit else 1) }
 
   machine_id = @machine_id(ledger)
     else fail Problem { message: "Choose a machine from the list, or add it under Machines first." }

@@ -2,7 +2,7 @@
 import ./bills { Bill, Charge, Item, Line }
 import ./coverage { Cover, find_cover }
 import ./guarantees { Cost }
-import ./history { History }
+import ./history { History, work_in }
 import ./money { Usd }
 
 pub type Verdict = pay | split | repeat
@@ -28,7 +28,8 @@ pub fn Share.answerable(self, bill: Bill) -> Text {
 pub spec fn cites_fairly(share: Share, bill: Bill) -> Bool {
   cover = share.cover else return true
   cover.cost == (if share.charge.item is :work(_, cost) { cost } else { Cost.labor })
-    and (cover.work.kind == :installed or cover.work.reported < bill.reported)
+    and (cover.work.kind == :installed
+      or (cover.work.reported, cover.work.visit) < (bill.reported, bill.visit))
     and cover.work.finished <= bill.reported <= cover.last_day
     and cover.work.guarantee.term(cover.cost).last_day(cover.work.finished) == cover.last_day
 }
@@ -45,7 +46,7 @@ pub fn advised_shares(bill: Bill, history: History) -> List<Share> {
   // Cover is judged on the day that the fault was reported, whenever it was mended or reviewed.
   claim every share in result {
     if share.charge.item is :work(part, cost) {
-      share.cover == find_cover(history, part, cost, bill.reported, bill.contractor)
+      share.cover == find_cover(history, part, cost, bill.reported, bill.visit, bill.contractor)
     }
   }
 
@@ -59,9 +60,20 @@ pub fn advised_shares(bill: Bill, history: History) -> List<Share> {
   })
 }
 
+// No two bills cover each other. They may be the same bill, so none is covered by its own work.
+pub proof fn cover_goes_one_way(bill: Bill, other: Bill, history: History) {
+  claim not (is_covered_by(bill, other, history) and is_covered_by(other, bill, history))
+}
+
+spec fn is_covered_by(bill: Bill, other: Bill, history: History) -> Bool {
+  any share in advised_shares(bill, history) {
+    any line in other.lines { share.cover?.work == work_in(other, line) }
+  }
+}
+
 fn cover_for(item: Item, bill: Bill, history: History) -> Cover? {
   match item {
-    :work(part, cost) => find_cover(history, part, cost, bill.reported, bill.contractor)
+    :work(part, cost) => find_cover(history, part, cost, bill.reported, bill.visit, bill.contractor)
     :call_out => call_out_cover(bill, history)
   }
 }
@@ -84,14 +96,15 @@ fn call_out_cover(bill: Bill, history: History) -> Cover? {
     }
   }
 
-  covers =
-    bill.lines.map(line => find_cover(history, line.part, :labor, bill.reported, bill.contractor))
+  covers = bill.lines.map(
+    line => find_cover(history, line.part, :labor, bill.reported, bill.visit, bill.contractor)
+  )
   first = try (try covers.first())
   if covers.all(cover => cover?.work.contractor == first.work.contractor) { first } else { none }
 }
 
 spec fn labor_cover(line: Line, bill: Bill, history: History) -> Cover? {
-  find_cover(history, line.part, :labor, bill.reported, bill.contractor)
+  find_cover(history, line.part, :labor, bill.reported, bill.visit, bill.contractor)
 }
 
 // A repeat visit is one that the biller's own guarantees cover in full.

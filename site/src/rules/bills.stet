@@ -1,4 +1,5 @@
 // A contractor's bill for one visit, and the separate charges that it's made of.
+import json { Json }
 import time { Date }
 import ./guarantees { Cost, Guarantee }
 import ./money { Amount, Usd }
@@ -11,17 +12,23 @@ pub table Job | label: Str {
 // The work on one part, and what the contractor promised about it.
 pub data Line { part: Text, job: Job, materials: Amount, labor: Amount, guarantee: Guarantee }
 
+// A bill's place among those for its machine that were reported on the same day.
+pub type VisitNumber = Int where it >= 1, "Enter a whole number from 1."
+
 pub data Bill {
   invoice: Text,
   contractor: Text,
   machine_id: Int,
   fault: Text,
   reported: Date,
+  visit: VisitNumber = 1,
   finished: Date,
   lines: List<Line>,
   call_out: Amount,
   tax: Amount,
 } where reported <= finished and work_total(lines) + call_out > 0
+
+pub Bill is Json { omits_defaults = true }
 
 pub type Item = work(part: Text, cost: Cost) | call_out
 

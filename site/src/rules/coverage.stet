@@ -1,5 +1,6 @@
 // Finds the guarantee, if any, that covered a part on the day that its fault was reported.
 import time { Date }
+import ./bills { VisitNumber }
 import ./guarantees { Cost, has_run_out }
 import ./history { History, Work, came_before, installation, work_in }
 
@@ -21,11 +22,19 @@ spec fn outranks(work: Work, other: Work, biller: Str) -> Bool {
     or ((work.contractor == biller or other.contractor != biller) and came_before(other, work))
 }
 
-// `day` is when the fault was reported. If several guarantees were in force, this picks that of the
-// contractor who is billing, and otherwise the newest.
-pub fn find_cover(history: History, part: Str, cost: Cost, day: Date, biller: Str) -> Cover? {
+// `day` is when the fault was reported, and `visit` is the bill's number on that day. If several
+// guarantees were in force, this picks that of the contractor who is billing, and otherwise the
+// newest.
+pub fn find_cover(
+  history: History,
+  part: Str,
+  cost: Cost,
+  day: Date,
+  visit: VisitNumber,
+  biller: Str,
+) -> Cover? {
   // No guarantee that was in force is missed.
-  spec works = history.as_of(day).work_on(part)
+  spec works = history.as_of(day, visit).work_on(part)
   claim (result is none) == every work in works { not is_in_force(work, works, cost, day) }
 
   // Of those that were in force, none that outranks the chosen one is passed over.
@@ -46,7 +55,7 @@ pub fn find_cover(history: History, part: Str, cost: Cost, day: Date, biller: St
   // from its installation, or else by earlier work on that very part.
   claim if result is some(cover) {
     cover.work == installation(history.machine) or any bill in history.bills {
-      bill.reported < day
+      (bill.reported, bill.visit) < (day, visit)
         and any line in bill.lines { line.part == part and cover.work == work_in(bill, line) }
     }
   }
@@ -54,17 +63,21 @@ pub fn find_cover(history: History, part: Str, cost: Cost, day: Date, biller: St
   // Nobody answers for a part that had been taken out and replaced since their work.
   claim if result is some(cover) {
     every bill in history.bills {
-      if cover.work.finished < bill.finished <= day and bill.reported != day {
-        every line in bill.lines { line.part != part or line.job != :replaced }
+      if bill.finished <= day and (bill.reported != day or bill.visit < visit) {
+        every line in bill.lines {
+          line.part != part
+            or line.job != :replaced
+            or not came_before(cover.work, work_in(bill, line))
+        }
       }
     }
   }
 
-  traced = history.as_of(day).work_on(part)
+  traced = history.as_of(day, visit).work_on(part)
 
   // Each earlier job on the part is among those that are searched.
   prove every bill in history.bills {
-    if bill.finished <= day and bill.reported != day {
+    if bill.finished <= day and (bill.reported != day or bill.visit < visit) {
       every line in bill.lines { line.part != part or traced.has(work_in(bill, line)) }
     }
   }

@@ -5,7 +5,7 @@ import ./guarantees { Guarantee, no_term }
 // Says who answers for the motor's materials and for its labor, when Bolt is billing.
 fn motor_cover(bills: List<Bill>, reported: Str) -> Text {
   history = History { machine: front_door(), bills }
-  covers = Cost.all.map(cost => find_cover(history, "Motor", cost, day(reported), "Bolt"))
+  covers = Cost.all.map(cost => find_cover(history, "Motor", cost, day(reported), 1, "Bolt"))
   covers.map(cover => cover?.work.contractor else "nobody").join(", ")
 }
 

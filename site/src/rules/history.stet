@@ -1,6 +1,7 @@
 // Traces a part back through the work that has been done on it.
+import json { Json }
 import time { Date }
-import ./bills { Bill, Line }
+import ./bills { Bill, Line, VisitNumber }
 import ./guarantees { Cost, Guarantee }
 import ./machines { Machine }
 
@@ -17,9 +18,12 @@ pub data Work {
   contractor: Text,
   invoice: Text?,
   reported: Date,
+  visit: VisitNumber = 1,
   finished: Date,
   guarantee: Guarantee,
 }
+
+pub Work is Json { omits_defaults = true }
 
 // A machine and all the bills for it, in any order.
 pub data History { machine: Machine, bills: List<Bill> }
@@ -43,7 +47,7 @@ pub fn work_in(bill: Bill, line: Line) -> Work {
   claim result.kind != :installed and (result.kind == :repaired) == (line.job == :repaired)
   claim result.contractor == bill.contractor and result.invoice == bill.invoice
   claim result.reported == bill.reported and result.finished == bill.finished
-  claim result.guarantee == line.guarantee
+  claim result.visit == bill.visit and result.guarantee == line.guarantee
 
   Work {
     kind: if line.job == :replaced { :replaced } else { :repaired },
@@ -59,17 +63,20 @@ pub fn work_in(bill: Bill, line: Line) -> Work {
 // day doesn't count, or a bill could be held to the guarantee that it gives itself.
 pub fn is_earlier(bill: Bill, day: Date) -> Bool { bill.reported < day and bill.finished <= day }
 
-// The history as it stood when a fault was reported on `day`.
-pub fn History.as_of(self, day: Date) -> History {
+// The history as it stood when a fault was reported on `day`, for the visit with this number.
+pub fn History.as_of(self, day: Date, visit: VisitNumber) -> History {
   claim result.machine == @machine
 
-  // Work that was finished on that very day counts, unless its own fault was reported on it too.
+  // Work that was finished on that very day counts, unless its own fault was reported on it too
+  // and its visit's number isn't lower.
   claim every bill in @bills {
-    if bill.finished <= day and bill.reported != day { result.bills.has(bill) }
+    if bill.finished <= day and (bill.reported != day or bill.visit < visit) {
+      result.bills.has(bill)
+    }
   }
 
   claim every bill in result.bills {
-    @bills.has(bill) and bill.finished <= day and bill.reported != day
+    @bills.has(bill) and bill.finished <= day and (bill.reported != day or bill.visit < visit)
   }
 
   History { machine: @machine, bills: @bills.filter(bill => is_earlier(bill, day)) }
@@ -102,13 +109,17 @@ pub fn History.work_on(self, part: Str) -> List<Work> {
 
 pub fn Work.last_day(self, cost: Cost) -> Date? { @guarantee.term(cost).last_day(@finished) }
 
-// Work is in the order that it was finished. Within one day, the installation came first, and then
-// the job for the older fault.
+// Work is in the order that it was finished. Within one day, the installation came first, then the
+// job for the older fault, then the visit with the lower number, and then a repair.
 pub spec fn came_before(work: Work, other: Work) -> Bool {
+  is_same_visit = work.reported == other.reported and work.visit == other.visit
   work.finished < other.finished
     or (work.finished == other.finished
       and other.kind != :installed
-      and (work.kind == :installed or work.reported < other.reported))
+      and (work.kind == :installed
+        or work.reported < other.reported
+        or (work.reported == other.reported and work.visit < other.visit)
+        or (is_same_visit and work.kind == :repaired and other.kind == :replaced)))
 }
 
 pub fn Work.is_before(self, other: Work) -> Bool {

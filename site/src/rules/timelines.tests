@@ -18,9 +18,9 @@ test "a bar is in force just when there's cover" (
   })
 
   history = History { machine: front_door(), bills }
-  rows = Timeline(history.as_of(after(now)), ["Motor"], after(now)).lanes[0].rows
+  rows = Timeline(history.as_of(after(now), 1), ["Motor"], after(now)).lanes[0].rows
   in_force = rows.filter(row => row.bars[Int(cost)].1?.standing == Standing.in_force)
-  match find_cover(history, "Motor", cost, after(now), "Bolt") {
+  match find_cover(history, "Motor", cost, after(now), 1, "Bolt") {
     some(cover) => expect in_force.any(row => row.work == cover.work)
     none => expect in_force.is_empty()
   }

@@ -109,7 +109,7 @@ view Decided(id: Int, bill: Bill, decision: Decision, history: History) {
 }
 
 view Trace(bill: Bill, history: History) {
-  live timeline = Timeline(history.as_of(bill.reported), bill.parts(), bill.reported)
+  live timeline = Timeline(history.as_of(bill.reported, bill.visit), bill.parts(), bill.reported)
 
   <section class="trace paper">
     <h2>"Guarantees when the fault was reported"</h2>

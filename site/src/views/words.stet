@@ -52,7 +52,7 @@ pub fn cover_note(share: Share) -> Text {
 
 // Points out each part that has been mended before, whether or not that left any cover.
 pub fn recurrences(bill: Bill, history: History) -> List<Text> {
-  earlier = history.as_of(bill.reported).bills
+  earlier = history.as_of(bill.reported, bill.visit).bills
   var notes = List<Text>()
   for part in Set.of(bill.parts()) {
     reports = earlier.filter(other => other.parts().has(part)).map(other => other.reported)
