@@ -38,6 +38,7 @@ pub fn BillDraft.of(id: Int, bill: Bill, ledger: Ledger) -> BillDraft {
     contractor: bill.contractor,
     invoice: bill.invoice,
     reported: bill.reported,
+    visit: bill.visit,
     finished: bill.finished,
     lines: List.filled_by(bill.lines.size, at => LineDraft.of(at, bill.lines[at])),
     call_out: bill.call_out,
@@ -91,7 +92,8 @@ pub fn BillDraft.finish(self, ledger: Ledger, today: Date) -> Bill {
   lines = finish_lines(@lines, @known_parts(ledger))
   (call_out, tax) = (@call_out else 0, @tax else 0)
   if work_total(lines) + call_out == 0 { fail Problem { message: "Enter at least one charge." } }
-  Bill { invoice, contractor, machine_id, fault, reported, finished, lines, call_out, tax }
+  visit = @visit else 1
+  Bill { invoice, contractor, machine_id, fault, reported, visit, finished, lines, call_out, tax }
 }
 
 // A line that hasn't been touched is left out, which suits a bill that's only for a call-out.

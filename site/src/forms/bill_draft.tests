@@ -10,7 +10,7 @@ fn problem_with(change: fn(edit BillDraft)) -> Text {
 }
 
 test "a bill comes back from its form unchanged" {
-  bill = Bill { ..visit("Bolt", "2025-01-01"), tax: 12.34 }
+  bill = Bill { ..visit("Bolt", "2025-01-01"), visit: 2, tax: 12.34 }
   ledger = ledger_of([bill])
   draft = BillDraft.of(2, bill, ledger)
   expect draft.finish(ledger, day("2026-01-01")) == bill and draft.total() == 462.34

@@ -84,6 +84,14 @@ view Particulars() {
     <label>"Reported on" <input type="date" value={edit @draft.reported}/></label>
     <label>"Finished on" <input type="date" value={edit @draft.finished}/></label>
   </div>
+  <div class="visit">
+    <label>
+      "Visit number" <input inputmode="numeric" placeholder="1" value={edit @draft.visit}/>
+    </label>
+    <small class="muted">
+      "If this machine has several bills that were reported on that day, number them in order."
+    </small>
+  </div>
 }
 
 view LineFields(number: Int, edit line: LineDraft, known_parts: [Text]) {

@@ -155,7 +155,8 @@ fn is_miscited(share: Share, bill: Bill) -> Bool {
 
   cover.cost != cost
     or cover.work.last_day(cost) != cover.last_day
-    or (cover.work.kind != :installed and cover.work.reported >= bill.reported)
+    or (cover.work.kind != :installed
+      and (cover.work.reported, cover.work.visit) >= (bill.reported, bill.visit))
     or not (cover.work.finished <= bill.reported <= cover.last_day)
 }
 

@@ -71,6 +71,19 @@ test "a decision can't cite a visit for a fault of its own day" {
   ) == "Invoice Bolt-2021-07-01 from Bolt cites a guarantee that didn't cover it."
 }
 
+test "a decision can cite a visit of its own day only if that has a lower number" {
+  first = Bill { ..visit("Bolt", "2021-06-01"), finished: day("2021-06-01"), visit: 2 }
+  second = Bill { ..first, invoice: "B-2", visit: 3 }
+  var ledger = ledger_of([first, second])
+  ledger.decide(3, second, ledger.advice(second), :repeat, "", day("2021-08-01"))
+  expect audit(ledger, day("2021-08-01")) succeeds
+
+  saved = json.encode(ledger)
+  tied = json.decode<Ledger>(saved.replace(`"visit":3`, `"visit":2`))
+  expect audit(tied, day("2021-08-01")) fails Flaw { defect: :wrong_cover, .. }
+  expect json.try_decode<Ledger>(saved.replace(`"visit":2`, `"visit":0`)) is none
+}
+
 test "a waiting bill has no sent letters" {
   expect finding(`"sent_to":[]`, `"sent_to":["Bolt"]`)
     == "Invoice Cole-2025-01-01 from Cole has a letter marked as sent, but no decision."

@@ -74,3 +74,10 @@ test "of two replacements on one day, the one for the newer fault is in the mach
   second = Bill { ..visit("Cole", "2025-01-02"), finished: day("2025-01-03") }
   expect motor_cover([second, visit("Bolt", "2025-01-01")], "2025-02-01") == "Cole, Cole"
 }
+
+test "two replacements with the same days and number both stand, and the first entered is used" {
+  (cole, dell) = (visit("Cole", "2025-01-01"), visit("Dell", "2025-01-01"))
+  expect motor_cover([cole, dell], "2025-02-01") == "Cole, Cole"
+  expect motor_cover([dell, cole], "2025-02-01") == "Dell, Dell"
+  expect motor_cover([dell, Bill { ..cole, visit: 2 }], "2025-02-01") == "Cole, Cole"
+}

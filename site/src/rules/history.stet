@@ -54,14 +54,17 @@ pub fn work_in(bill: Bill, line: Line) -> Work {
     contractor: bill.contractor,
     invoice: bill.invoice,
     reported: bill.reported,
+    visit: bill.visit,
     finished: bill.finished,
     guarantee: line.guarantee,
   }
 }
 
-// Whether the visit was over when a fault was reported on `day`. A visit for a fault of that same
-// day doesn't count, or a bill could be held to the guarantee that it gives itself.
-pub fn is_earlier(bill: Bill, day: Date) -> Bool { bill.reported < day and bill.finished <= day }
+// Whether the bill's work was over when a fault was reported on `day`. Of that day's own visits,
+// only a lower number counts, or a bill could be held to the guarantee that it gives itself.
+pub fn is_earlier(bill: Bill, day: Date, visit: VisitNumber) -> Bool {
+  bill.finished <= day and (bill.reported, bill.visit) < (day, visit)
+}
 
 // The history as it stood when a fault was reported on `day`, for the visit with this number.
 pub fn History.as_of(self, day: Date, visit: VisitNumber) -> History {
@@ -79,7 +82,7 @@ pub fn History.as_of(self, day: Date, visit: VisitNumber) -> History {
     @bills.has(bill) and bill.finished <= day and (bill.reported != day or bill.visit < visit)
   }
 
-  History { machine: @machine, bills: @bills.filter(bill => is_earlier(bill, day)) }
+  History { machine: @machine, bills: @bills.filter(bill => is_earlier(bill, day, visit)) }
 }
 
 // Lists the installation and all the work on this part, and no work on any other part.
@@ -128,7 +131,9 @@ pub fn Work.is_before(self, other: Work) -> Bool {
   if @finished != other.finished { return @finished < other.finished }
   if other.kind == :installed { return false }
   if @kind == :installed { return true }
-  @reported < other.reported
+  if @reported != other.reported { return @reported < other.reported }
+  if @visit != other.visit { return @visit < other.visit }
+  @kind == :repaired and other.kind == :replaced
 }
 
 // Whether `other` took out the part that this work was done on.

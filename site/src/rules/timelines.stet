@@ -22,7 +22,8 @@ pub data Timeline { day: Date, days_back: Int, lanes: List<Lane> }
 pub fn Timeline.new(history: History, billed: [Text], day: Date) -> Timeline {
   var lanes = List<Lane>()
   for part in Set.of(billed + history.bills.flat_map(bill => bill.parts())) {
-    works = history.work_on(part).sorted_by(work => (work.finished, work.reported))
+    var works = history.work_on(part)
+    works.sort_with((work, other) => work.is_before(other))
     is_billed = billed.has(part)
     shown = works.filter(work => is_billed or work.kind != :installed)
     lanes.push(Lane { part, is_billed, rows: shown.map(work => row_for(work, works, day)) })
