@@ -109,3 +109,24 @@ test "a repair came before a replacement on the same bill" {
   lines = if each(false, true) { b1().lines + c1().lines } else { c1().lines + b1().lines }
   expect advice_on(open_with(door_with([Bill { ..b1(), lines }, b3()])), "B-3") == "Pay $120.00"
 }
+
+test "a visit number above 1 is shown with its bill, and a day's visits are listed in order" {
+  tab = open_with(door_with([Bill { ..b2(), visit: 2 }, b1()]), address: "/?bill=2")
+  expect tab.texts(css(".ticket small"))
+    == ["Front door, Elm Street", "Front door, Elm Street (visit 2)"]
+  expect tab.texts(css(".facts dd")) == ["Jan 5, 2026 (visit 2)", "Jan 5, 2026"]
+  expect tab.texts(css(".visits small"))
+    == ["Jan 5, 2026 (visit 2) · Motor repaired · Bolt", "Jan 5, 2026 · Motor repaired · Bolt"]
+  expect tab.texts(css(".recurrences li")) == ["Motor: 2 visits in one day"]
+  expect tab.texts(css(".billed .work"))
+    == ["Installed Jun 1, 2025 by Apex", "Repaired Jan 5, 2026 by Bolt"]
+
+  tab.click("Return all $120.00")
+  tab.click("Letter to Bolt")
+  expect tab.has_text(css(".letter"), "You billed us $120.00 for visit 2 of that day")
+  tab.visit("/?machine=1")
+  expect tab.texts(css(".work"))[..2]
+    == ["Repaired Jan 5, 2026 by Bolt", "Repaired Jan 5, 2026 by Bolt (visit 2)"]
+  tab.visit("/?show=bills")
+  expect tab.is_visible("Jan 5, 2026 (visit 2)") and tab.is_visible("Jan 5, 2026")
+}

@@ -159,15 +159,17 @@ pub fn Ledger.is_outdated(self, bill: Bill, decision: Decision) -> Bool {
   decision.is_outdated(bill, @history(bill.machine_id))
 }
 
-// The ids of the bills that are waiting, with the oldest fault first.
+// The ids of the bills that are waiting, with the oldest fault first, and a day's visits in order.
 pub fn Ledger.queue(self) -> List<Int> {
   claim is_permutation(result, @entries.keys().filter(id => @entries[id].decision is none))
   claim every at in 1..result.size {
-    @entries[result[at - 1]].bill.reported <= @entries[result[at]].bill.reported
+    (before, after) = (@entries[result[at - 1]].bill, @entries[result[at]].bill)
+    before.reported < after.reported
+      or (before.reported == after.reported and before.visit <= after.visit)
   }
 
   waiting = @entries.keys().filter(id => @entries[id].decision is none)
-  waiting.sorted_by(id => @entries[id].bill.reported)
+  waiting.sorted_by(id => (@entries[id].bill.reported, @entries[id].bill.visit))
 }
 
 // The ids of a machine's bills, with the newest fault first.
@@ -177,7 +179,7 @@ pub fn Ledger.bills_for(self, machine_id: Int) -> List<Int> {
   }
 
   ids = @entries.keys().filter(id => @entries[id].bill.machine_id == machine_id)
-  ids.sorted_by(id => @entries[id].bill.reported).reversed()
+  ids.sorted_by(id => (@entries[id].bill.reported, @entries[id].bill.visit)).reversed()
 }
 
 pub fn Ledger.add_machine(edit self, machine: Machine) -> Int {

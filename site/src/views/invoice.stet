@@ -17,7 +17,7 @@ pub view Invoice(bill: Bill, children: view()) {
       <p class="total">{dollars(bill.total())}</p>
     </header>
     <dl class="facts">
-      <div><dt>"Fault reported"</dt><dd>{locale.date(bill.reported)}</dd></div>
+      <div><dt>"Fault reported"</dt><dd>{words.report_day(bill)}</dd></div>
       <div><dt>"Work finished"</dt><dd>{locale.date(bill.finished)}</dd></div>
       if bill.tax > 0 {
         <div><dt>"Tax, spread below"</dt><dd>{dollars(bill.tax)}</dd></div>

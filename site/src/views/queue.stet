@@ -73,7 +73,7 @@ view Ticket(id: Int) {
 
   <a class="ticket" href={places.bill_link(id)} aria-current={if @open_id == id { "true" }}>
     <strong>{bill.fault}</strong>
-    <small>{books.ledger.machines[bill.machine_id].title()}</small>
+    <small>"{books.ledger.machines[bill.machine_id].title()}{words.visit_note(bill.visit)}"</small>
     <span class="tag verdict-{verdict.name}">{words.finding(verdict)}</span>
     <span class="number">{dollars(bill.total())}</span>
   </a>

@@ -6,6 +6,7 @@ import time { Date }
 import extra/data_table { DataTable, column }
 import ../books
 import ../places
+import ../rules/bills { VisitNumber }
 import ../rules/ledgers { Entry }
 import ../rules/money { Usd, dollars }
 import ../spreadsheets { download_csv }
@@ -18,6 +19,7 @@ pub data Row {
   contractor: Text,
   machine: Text,
   reported: Date,
+  visit: VisitNumber,
   outcome: Text,
   billed: Usd,
   paid: Usd,
@@ -33,6 +35,7 @@ fn row_for(id: Int, entry: Entry) -> Row {
     contractor: entry.bill.contractor,
     machine: books.ledger.machines[entry.bill.machine_id].title(),
     reported: entry.bill.reported,
+    visit: entry.bill.visit,
     outcome: if entry.decision is some(made) { words.outcome(made.verdict) } else { "Waiting" },
     billed: entry.bill.total(),
     paid: entry.decision?.paid() else 0,
@@ -72,7 +75,7 @@ pub view BillsScreen() {
         view cell(row, field) {
           match field {
             "invoice" => <a class="row-link" href={places.bill_link(row.id)}>{row.invoice}</a>
-            "reported" => "{locale.date(row.reported)}"
+            "reported" => "{locale.date(row.reported)}{words.visit_note(row.visit)}"
             "outcome" => <Outcome id={row.id}/>
             "billed" => "{dollars(row.billed)}"
             "paid" => "{dollars_or_dash(row.paid)}"

@@ -1,5 +1,4 @@
 // Every bill for one machine, with the newest first.
-import locale
 import ../books
 import ../places
 import ../rules/money { dollars }
@@ -18,7 +17,7 @@ pub view Visits(machine_id: Int, open_id: Int? = none) {
             {entry.bill.fault}
           </a>
           <small>
-            "{locale.date(entry.bill.reported)} · {words.work_done(entry.bill)} · {entry.bill.contractor}"
+            "{words.report_day(entry.bill)} · {words.work_done(entry.bill)} · {entry.bill.contractor}"
           </small>
           <Outcome id={id}/>
           <span class="number">{dollars(entry.bill.total())}</span>

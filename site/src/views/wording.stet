@@ -43,8 +43,9 @@ pub fn Wording.plain_text(self, signature: [Text]) -> Text {
 
 fn background(bill: Bill, is_to_biller: Bool) -> Text {
   biller = if is_to_biller { "You" } else { bill.contractor }
+  visit = if bill.visit > 1 { "visit {bill.visit} of that day" } else { "the visit" }
   "On {long_date(bill.reported)}, our branch reported this fault: “{bill.fault}”. "
-    + "{biller} billed us {dollars(bill.total())} for the visit, on invoice {bill.invoice}."
+    + "{biller} billed us {dollars(bill.total())} for {visit}, on invoice {bill.invoice}."
 }
 
 fn position(letter: Letter, bill: Bill, decision: Decision) -> Text {

@@ -2,7 +2,7 @@
 import locale
 import time { days_between }
 import ../rules/advice { Share, Verdict, advised_verdict }
-import ../rules/bills { Bill }
+import ../rules/bills { Bill, VisitNumber }
 import ../rules/history { History }
 import ../rules/money { dollars }
 
@@ -23,6 +23,13 @@ pub table outcome(verdict: Verdict) -> Str {
   :split  => "Split"
   :repeat => "Returned"
 }
+
+// This goes after a day or a name. Most days have one visit, so the first isn't numbered.
+pub fn visit_note(visit: VisitNumber) -> Text {
+  if visit > 1 { " (visit {visit})" } else { "" }
+}
+
+pub fn report_day(bill: Bill) -> Text { "{locale.date(bill.reported)}{visit_note(bill.visit)}" }
 
 pub fn work_done(bill: Bill) -> Text {
   if bill.lines.is_empty() { return "Call-out only" }
@@ -57,7 +64,8 @@ pub fn recurrences(bill: Bill, history: History) -> List<Text> {
   for part in Set.of(bill.parts()) {
     reports = earlier.filter(other => other.parts().has(part)).map(other => other.reported)
     first = reports.min() else continue
-    span = days_between(first, bill.reported).with_noun("day", "days")
+    days = days_between(first, bill.reported)
+    span = if days == 0 { "one day" } else { days.with_noun("day", "days") }
     notes.push("{part}: {reports.size + 1} visits in {span}")
   }
 
