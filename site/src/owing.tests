@@ -1,8 +1,8 @@
 // What the page says that the bank owes on one door, in cases that were worked out by hand.
-import test_tabs { BrowserTab, css }
+import test_tabs { BrowserTab, css, role }
 import ./rules/bills { Bill, Line }
 import ./rules/examples { day, front_door }
-import ./rules/guarantees { Guarantee, Term, days, no_term }
+import ./rules/guarantees { Guarantee, Term, days, no_term, years }
 import ./rules/ledgers { Ledger }
 import ./rules/machines { Machine }
 import ./rules/money { Amount }
@@ -129,4 +129,80 @@ test "a visit number above 1 is shown with its bill, and a day's visits are list
     == ["Repaired Jan 5, 2026 by Bolt", "Repaired Jan 5, 2026 by Bolt (visit 2)"]
   tab.visit("/?show=bills")
   expect tab.is_visible("Jan 5, 2026 (visit 2)") and tab.is_visible("Jan 5, 2026")
+}
+
+// The door is guaranteed for 2 years, and the form has Apex's free replacement of its motor.
+fn free_visit_form(bills: [Bill] = []) -> BrowserTab {
+  tab = open_with(door_with(bills, term: years(2)))
+  tab.click("New bill")
+  for (field, typed) in [
+    ("Machine", "Front door, Elm Street"),
+    ("Contractor", "Apex"),
+    ("Part 1", "Motor"),
+    ("Materials guarantee", "3"),
+    ("Materials guarantee unit", "months"),
+    ("Labor guarantee", "30"),
+    ("Fault", "Fault J-1"),
+    ("Invoice number", "J-1"),
+    ("Reported on", "2026-03-01"),
+    ("Finished on", "2026-03-01"),
+  ] {
+    tab.type(field, typed)
+  }
+
+  tab
+}
+
+test "a free visit is listed as no charge, and takes no decision" {
+  tab = free_visit_form()
+  tab.click("Save")
+  tab.reload()
+  expect tab.texts(css(".banner h2")) == ["No charge"] and tab.count(css(".decision")) == 0
+  expect tab.is_visible("0 bills waiting") and tab.texts(css(".visits .tag")) == ["No charge"]
+  tab.click("Letters")
+  expect tab.is_visible("No letter to show")
+  tab.click("Bills")
+  expect tab.texts(css("tbody .tag")) == ["No charge"]
+  tab.click("Download CSV")
+  expect tab.downloads()[0].text().lines()[1]
+    == `J-1,Apex,"Front door, Elm Street",2026-03-01,No charge,0.00,0.00,0.00`
+}
+
+test "later bills are judged on the part that a free visit put in" {
+  motor = bill_of("A-1", "Apex", "2026-05-01", [Line { ..repair("Motor", 80), materials: 300 }])
+  tab = free_visit_form(bills: [motor, bill_of("A-2", "Apex", "2026-05-02", [repair("Belt", 60)])])
+  tab.click("Save")
+  expect advice_on(tab, "A-1") == "Pay $120.00 and dispute $300.00"
+  expect tab.texts(css(".charges .cover"))
+    == ["Guaranteed by Apex through Jun 1, 2026", "No guarantee", "No guarantee"]
+  expect tab.texts(css(".billed .work"))
+    == ["Installed Jun 1, 2025 by Apex", "Replaced Mar 1, 2026 by Apex"]
+  expect tab.texts(css(".recurrences li")) == ["Motor: 2 visits in 61 days"]
+  expect advice_on(tab, "A-2") == "Return all $100.00"
+  expect tab.texts(css(".charges .cover"))[0] == "Guaranteed by Apex through Jun 1, 2027"
+}
+
+test "a free visit needs a number, and can't have tax" {
+  tab = free_visit_form()
+  (field, typed, problem) =
+    each(("Invoice number", "", "invoice number"), ("Tax ($)", "5", "Tax alone"))
+  tab.type(field, typed)
+  tab.click("Save")
+  expect tab.has_text(role(:alert), problem) and tab.value("Fault") == "Fault J-1"
+}
+
+test "a free visit waits once it has a charge, and can be deleted while it has none" {
+  tab = free_visit_form()
+  tab.click("Save")
+  for (labor, waiting) in [("25", "1 bill waiting"), ("", "0 bills waiting")] {
+    tab.click("Edit")
+    tab.type("Labor ($)", labor)
+    tab.press("enter")
+    expect tab.is_visible(waiting) and tab.is_visible("Return all $25.00") == (labor == "25")
+  }
+
+  tab.click("Delete")
+  tab.click("Delete it")
+  tab.click("Bills")
+  expect tab.is_visible("No bills are on record yet.")
 }
