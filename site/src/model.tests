@@ -13,7 +13,7 @@ import ./rules/ledgers { Ledger }
 import ./rules/letters { letters_for }
 import ./rules/machines { Machine }
 import ./rules/upkeep { upkeep_of }
-import ./rules/money
+import ./rules/money { Usd }
 
 type Few = Int where 0 <= it <= 5
 type Number = Int where 1 <= it <= 3
@@ -31,6 +31,7 @@ data Call {
   took: Few,
   first: Task,
   second: Task?,
+  rate: Few,
   is_shouted: Bool,
 }
 
@@ -53,8 +54,14 @@ data Promise { firm: Firm, last_day: Int }
 fn Call.finished(self) -> Int { @reported + @took / 2 }
 fn Call.tasks(self) -> List<Task> { [some(@first), @second].filter_map(task => task) }
 
-// Each task has $300 of materials and $100 of labor, and the call-out is $50.
-fn Call.prices(self) -> List<Int> { @tasks().flat_map(_ => [300, 100]) + [50] }
+// Each task has $300 of materials and $100 of labor, and the call-out is $50, all times the rate.
+// So a rate of 0 is a free visit, which has no charges.
+fn Call.prices(self) -> List<Int> {
+  prices = @tasks().flat_map(_ => [300, 100]) + [50]
+  prices.map(price => price * @rate).filter(price => price > 0)
+}
+
+fn in_dollars(price: Int) -> Usd { Usd.units(price * 100) }
 
 // The calls share their days and their number. Their repairs come first, and then their
 // replacements. The newest promises are at the front.
@@ -105,6 +112,7 @@ fn guarantor(call: Call, part: Part, is_labor: Bool, rows: [Row]) -> Firm? {
 
 // Who guaranteed each of the bill's charges, in order.
 fn guarantors(call: Call, rows: [Row]) -> List<Firm?> {
+  if call.rate == 0 { return [] }
   var found = List<Firm?>()
   for task in call.tasks() {
     for is_labor in [false, true] { found.push(guarantor(call, task.part, is_labor, rows)) }
@@ -146,8 +154,8 @@ fn Call.draft(self, invoice: Int) -> BillDraft {
     id,
     part: @typed(tasks[id].part.name),
     job: if tasks[id].is_replaced { :replaced } else { :repaired },
-    materials: 300,
-    labor: 100,
+    materials: in_dollars(300 * @rate),
+    labor: in_dollars(100 * @rate),
     guarantee: GuaranteeDraft {
       materials: TermDraft { count: tasks[id].materials, unit: :days },
       labor: TermDraft { count: tasks[id].labor, unit: :days },
@@ -163,7 +171,7 @@ fn Call.draft(self, invoice: Int) -> BillDraft {
     visit: @visit,
     finished: date_of(@finished()),
     lines,
-    call_out: 50,
+    call_out: in_dollars(50 * @rate),
   }
 }
 
@@ -180,6 +188,19 @@ fn take_step(step: Step, number: Int, edit ledger: Ledger, edit rows: List<Row>)
   Row { id, call, debts } = copy rows.get(at) else return
   entry = copy ledger.entries[id]
   if debts is not none and step is not :reopen(_) { return }
+  if call.rate == 0 and step is :pay(_) | :dispute(_) | :send_back(_) {
+    choice: Choice = if step is :pay(_) {
+      :pay
+    } else if step is :dispute(_) {
+      :split([])
+    } else {
+      :repeat
+    }
+
+    expect ledger.decide(id, entry.bill, [], choice, "Poor work.", today) fails _
+    return
+  }
+
   match step {
     :enter(_) => panic("that's been done")
     :correct(_, revised) => {
@@ -196,7 +217,7 @@ fn take_step(step: Step, number: Int, edit ledger: Ledger, edit rows: List<Row>)
       rows[at].debts = [0, 0, 0]
     }
     :dispute(_) => {
-      choice: Choice = :split(call.prices().map(price => money.Usd.units(price * 100)))
+      choice: Choice = :split(call.prices().map(in_dollars))
       ledger.decide(id, entry.bill, ledger.advice(entry.bill), choice, "Poor work.", today)
       rows[at].debts = debts_of(call, guarantors(call, rows).map(firm => some(firm else call.firm)))
     }
@@ -245,6 +266,9 @@ test "the advice, the letters and the costs agree with a plain model" (calls: Ca
   expect upkeep_of(ledger, 1).cost().units == costs[0] * 100
   expect upkeep_of(ledger, 2).cost().units == costs[1] * 100
   expect ledger.entries.size == rows.size
+  waiting = rows.filter(row => row.debts is none and row.call.rate > 0)
+  expect ledger.queue()
+    == waiting.sorted_by(row => (row.call.reported, row.call.visit)).map(row => row.id)
 
   // Whatever the page can build, it can also restore.
   expect json.try_decode<Ledger>(json.encode(ledger)) == ledger

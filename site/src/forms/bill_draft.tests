@@ -33,6 +33,22 @@ test "a call-out alone is a bill, but tax alone isn't" {
     == "Enter at least one charge."
 }
 
+test "a bill is taken just when it has a charge, or names a part and has no tax" {
+  amounts: List<Amount?> = [none, 0, 0.01]
+  (materials, labor, call_out, tax) = (each(amounts), each(amounts), each(amounts), each(amounts))
+  has_part = each(false, true)
+  lines: List<LineDraft> = if has_part {
+    [LineDraft { id: 0, part: "Motor", materials, labor }]
+  } else {
+    []
+  }
+
+  problem = problem_with(it => it = BillDraft { ..it, lines, call_out, tax })
+
+  has_charge = call_out == 0.01 or (has_part and (materials == 0.01 or labor == 0.01))
+  expect (problem == "none") == (has_charge or (has_part and tax != 0.01))
+}
+
 test "a new part that's on two lines gets one spelling" {
   bill = visit("Bolt", "2025-01-01")
   ledger = ledger_of([bill])
