@@ -9,7 +9,7 @@ import ./rules/audits { audit }
 import ./rules/decisions { Choice }
 import ./rules/examples { day, front_door }
 import ./rules/guarantees { Guarantee, days }
-import ./rules/ledgers { Ledger }
+import ./rules/ledgers { Ledger, Refusal }
 import ./rules/letters { letters_for }
 import ./rules/machines { Machine }
 import ./rules/upkeep { upkeep_of }
@@ -197,7 +197,7 @@ fn take_step(step: Step, number: Int, edit ledger: Ledger, edit rows: List<Row>)
       :repeat
     }
 
-    expect ledger.decide(id, entry.bill, [], choice, "Poor work.", today) fails _
+    expect ledger.decide(id, entry.bill, [], choice, "Poor work.", today) fails Refusal.no_charge
     return
   }
 

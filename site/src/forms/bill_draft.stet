@@ -91,7 +91,15 @@ pub fn BillDraft.finish(self, ledger: Ledger, today: Date) -> Bill {
 
   lines = finish_lines(@lines, @known_parts(ledger))
   (call_out, tax) = (@call_out else 0, @tax else 0)
-  if work_total(lines) + call_out == 0 { fail Problem { message: "Enter at least one charge." } }
+  if work_total(lines) + call_out == 0 {
+    if lines.is_empty() { fail Problem { message: "Enter at least one charge." } }
+    if tax > 0 {
+      fail Problem {
+        message: "Tax alone isn't a bill. Enter a charge, or clear the tax for a free visit.",
+      }
+    }
+  }
+
   visit = @visit else 1
   Bill { invoice, contractor, machine_id, fault, reported, visit, finished, lines, call_out, tax }
 }

@@ -1,4 +1,4 @@
-// The form that enters a bill, or corrects one that's still waiting.
+// The form that enters a bill, or corrects one that has no decision.
 import icons { Icon }
 import locale
 import router
@@ -80,7 +80,9 @@ view Particulars() {
   </div>
   <div class="fields">
     <NameField label="Contractor" text={edit @draft.contractor} known={@contractors}/>
-    <label>"Invoice number" <input value={edit @draft.invoice}/></label>
+    <label>
+      "Invoice number" <input placeholder="Or the job number" value={edit @draft.invoice}/>
+    </label>
     <label>"Reported on" <input type="date" value={edit @draft.reported}/></label>
     <label>"Finished on" <input type="date" value={edit @draft.finished}/></label>
   </div>

@@ -15,6 +15,7 @@ pub data Line { part: Text, job: Job, materials: Amount, labor: Amount, guarante
 // A bill's place among those for its machine that were reported on the same day.
 pub type VisitNumber = Int where it >= 1, "Enter a whole number from 1."
 
+// A bill with no charge is for a free visit, which names a part and has no tax.
 pub data Bill {
   invoice: Text,
   contractor: Text,
@@ -26,7 +27,7 @@ pub data Bill {
   lines: List<Line>,
   call_out: Amount,
   tax: Amount,
-} where reported <= finished and work_total(lines) + call_out > 0
+} where reported <= finished and (work_total(lines) + call_out > 0 or (lines.size > 0 and tax == 0))
 
 pub Bill is Json { omits_defaults = true }
 
@@ -49,6 +50,8 @@ pub fn Bill.total(self) -> Usd {
 
   work_total(@lines) + @call_out + @tax
 }
+
+pub fn Bill.is_free(self) -> Bool { @total() == 0 }
 
 pub fn Bill.parts(self) -> List<Text> { @lines.map(line => line.part) }
 
@@ -106,7 +109,7 @@ fn Bill.charges_before_tax(self) -> List<Charge> {
 
 // Each charge takes its share of the tax that's still left, so the last takes every odd cent.
 fn with_tax(charges: [Charge], tax: Amount) -> List<Charge> {
-  require charges.sum(it => it.amount) > 0
+  require charges.sum(it => it.amount) > 0 or tax == 0
   claim result.sum(it => it.amount) == charges.sum(it => it.amount) + tax
   claim only_adds_tax(result, charges)
 

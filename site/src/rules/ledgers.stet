@@ -2,13 +2,13 @@
 import json { Json }
 import time { Date }
 import ./advice { Share, advised_shares }
-import ./bills { Bill }
+import ./bills { Bill, billed }
 import ./decisions { Choice, Decision, is_justified }
 import ./history { History }
 import ./machines { Machine }
 import ./names { contractors, is_same_name, is_second_spelling, key_of, parts }
 
-// A bill is waiting until it has a decision. `sent_to` names those whose letters have gone out.
+// `sent_to` names those whose letters have gone out.
 pub type Entry {
   pub readonly bill: Bill,
   pub readonly decision: Decision? = none,
@@ -19,8 +19,17 @@ pub type Entry {
     decision.shares.sum(it => it.charge.amount)
       == @bill.lines.sum(line => line.materials + line.labor) + @bill.call_out + @bill.tax
   }
+  // A free visit takes no decision, and so makes no letter.
+  claim @decision is none
+    or @bill.lines.sum(line => line.materials + line.labor) + @bill.call_out > 0
 
 pub Entry is Json
+
+pub fn Entry.is_waiting(self) -> Bool {
+  claim result == (@decision is none and billed(@bill) > 0)
+
+  @decision is none and not @bill.is_free()
+}
 
 pub proof fn paid_and_disputed_add_up(entry: Entry) {
   claim if entry.decision is some(decision) {
@@ -51,6 +60,7 @@ pub Ledger is Json
 pub table Refusal     | message: Str {
   changed             | "That has been changed or deleted in another tab."
   decided             | "This bill has already been decided."
+  no_charge           | "A visit with no charge takes no decision."
   no_machine          | "That machine is no longer on record."
   duplicate_bill      | "This contractor already has a bill with that invoice number."
   duplicate_machine   | "This branch already has a machine with that name."
@@ -161,14 +171,14 @@ pub fn Ledger.is_outdated(self, bill: Bill, decision: Decision) -> Bool {
 
 // The ids of the bills that are waiting, with the oldest fault first, and a day's visits in order.
 pub fn Ledger.queue(self) -> List<Int> {
-  claim is_permutation(result, @entries.keys().filter(id => @entries[id].decision is none))
+  claim is_permutation(result, @entries.keys().filter(id => @entries[id].is_waiting()))
   claim every at in 1..result.size {
     (before, after) = (@entries[result[at - 1]].bill, @entries[result[at]].bill)
     before.reported < after.reported
       or (before.reported == after.reported and before.visit <= after.visit)
   }
 
-  waiting = @entries.keys().filter(id => @entries[id].decision is none)
+  waiting = @entries.keys().filter(id => @entries[id].is_waiting())
   waiting.sorted_by(id => (@entries[id].bill.reported, @entries[id].bill.visit))
 }
 
@@ -244,29 +254,29 @@ pub fn Ledger.add_bill(edit self, bill: Bill) -> Int {
 }
 
 pub fn Ledger.revise_bill(edit self, id: Int, seen: Bill, revised: Bill) {
-  claim succeeds == (awaits(old self, id, seen) and admits_bill(old self, id, revised))
+  claim succeeds == (is_undecided(old self, id, seen) and admits_bill(old self, id, revised))
   claim if fails {
     identical(self, old self)
   } else {
-    awaits(old self, id, seen)
+    is_undecided(old self, id, seen)
       and changes_one_bill(old self, self, id)
       and starts_afresh(self, id, revised)
   }
 
-  @check_waiting(id, seen)
+  @check_undecided(id, seen)
   @check_bill(id, revised)
   @entries[id] = Entry { bill: revised }
 }
 
 pub fn Ledger.remove_bill(edit self, id: Int, seen: Bill) {
-  claim succeeds == awaits(old self, id, seen)
+  claim succeeds == is_undecided(old self, id, seen)
   claim if fails {
     identical(self, old self)
   } else {
     changes_one_bill(old self, self, id) and not @entries.has(id)
   }
 
-  @check_waiting(id, seen)
+  @check_undecided(id, seen)
   @entries.retain((other, _) => other != id)
 }
 
@@ -283,7 +293,7 @@ pub fn Ledger.decide(
   claim if fails {
     identical(self, old self)
   } else {
-    awaits(old self, id, seen) and changes_one_bill(old self, self, id)
+    is_undecided(old self, id, seen) and changes_one_bill(old self, self, id)
   }
 
   // What's saved is the decision that was chosen, made on that machine's history, with no letter
@@ -302,14 +312,16 @@ pub fn Ledger.decide(
   }
 
   // Otherwise a waiting bill is refused only if the choice itself is.
-  claim if awaits(old self, id, seen)
+  claim if is_undecided(old self, id, seen)
+      and billed(seen) > 0
       and shown == advised_shares(seen, (old self).history(seen.machine_id)) {
     if decisions.decide(seen, (old self).history(seen.machine_id), choice, reason, day) returns _ {
       succeeds
     }
   }
 
-  @check_waiting(id, seen)
+  @check_undecided(id, seen)
+  if seen.is_free() { fail Refusal.no_charge }
   if @advice(seen) != shown { fail Refusal.changed }
   decision = decisions.decide(seen, @history(seen.machine_id), choice, reason, day)
   @entries[id] = Entry { bill: seen, decision }
@@ -362,13 +374,13 @@ spec fn admits_machine(ledger: Ledger, id: Int, machine: Machine) -> Bool {
     }
 }
 
-spec fn awaits(ledger: Ledger, id: Int, bill: Bill) -> Bool {
+spec fn is_undecided(ledger: Ledger, id: Int, bill: Bill) -> Bool {
   ledger.entries.get(id) is some(entry) and entry.bill == bill and entry.decision is none
 }
 
 // The bill has no decision and no letter sent.
 spec fn starts_afresh(ledger: Ledger, id: Int, bill: Bill) -> Bool {
-  awaits(ledger, id, bill) and ledger.entries[id].sent_to.is_empty()
+  is_undecided(ledger, id, bill) and ledger.entries[id].sent_to.is_empty()
 }
 
 // Every machine is as it was, and so is every bill but this one.
@@ -385,7 +397,7 @@ spec fn changes_one_machine(before: Ledger, after: Ledger, id: Int, now: Machine
   }
 }
 
-fn Ledger.check_waiting(self, id: Int, seen: Bill) {
+fn Ledger.check_undecided(self, id: Int, seen: Bill) {
   entry = @entries.get(id) else fail Refusal.changed
   if entry.decision is not none { fail Refusal.decided }
   if entry.bill != seen { fail Refusal.changed }

@@ -1,4 +1,5 @@
-import ./examples { day, front_door, ledger_of, visit }
+import ./bills { Line }
+import ./examples { day, front_door, ledger_of, line_for, visit }
 
 const today = Date { year: 2026, month: 1, day: 1 }
 
@@ -77,6 +78,23 @@ test "a saved ledger reads back, unless it no longer adds up" {
     (`"disputed":120.00`, `"disputed":300.01`),
     (`"machine_id":1`, `"machine_id":7`),
     (`"next_id":3`, `"next_id":2`),
+  ] {
+    expect json.try_decode<Ledger>(saved.replace(right, wrong)) is none
+  }
+}
+
+test "a saved free visit reads back, unless it has tax, a decision or no part" {
+  lines: List<Line> = [Line { ..line_for("Motor", :replaced), materials: 0, labor: 0 }]
+  ledger = ledger_of([Bill { ..visit("Bolt", "2025-01-01"), lines, call_out: 0 }])
+  saved = json.encode(ledger)
+  expect json.try_decode<Ledger>(saved) == ledger
+  for (right, wrong) in [
+    (`"tax":0.00`, `"tax":5.00`),
+    (
+      `"sent_to"`,
+      `"decision":{"verdict":"pay","day":"2026-01-01","reason":"","shares":[]},"sent_to"`,
+    ),
+    (`"lines"`, `"lines":[],"ignored"`),
   ] {
     expect json.try_decode<Ledger>(saved.replace(right, wrong)) is none
   }

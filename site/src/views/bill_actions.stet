@@ -1,4 +1,4 @@
-// The buttons that correct or delete a waiting bill, or reopen a decided one.
+// The buttons that correct or delete a bill that has no decision, or reopen one that has.
 import icons { Icon }
 import locale
 import router

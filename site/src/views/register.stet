@@ -36,7 +36,7 @@ fn row_for(id: Int, entry: Entry) -> Row {
     machine: books.ledger.machines[entry.bill.machine_id].title(),
     reported: entry.bill.reported,
     visit: entry.bill.visit,
-    outcome: if entry.decision is some(made) { words.outcome(made.verdict) } else { "Waiting" },
+    outcome: words.outcome_of(entry),
     billed: entry.bill.total(),
     paid: entry.decision?.paid() else 0,
     disputed: entry.decision?.disputed() else 0,

@@ -40,20 +40,24 @@ pub view Review(id: Int, entry: Entry) {
     </header>
     if entry.decision is some(decision) {
       <Decided id={id} bill={entry.bill} decision={decision} history={@history}/>
-    } else {
+    } else if entry.is_waiting() {
       <Advice bill={entry.bill} history={@history}/>
+    } else {
+      <NoCharge bill={entry.bill} history={@history}/>
     }
     <div class="side-by-side">
       <Invoice bill={entry.bill}>
         if entry.decision is some(decision) {
           <Settled decision={decision}/>
-        } else {
+        } else if entry.is_waiting() {
           <DecisionForm
             key={(entry.bill.contractor, advised_shares(entry.bill, @history))}
             id={id}
             bill={entry.bill}
             history={@history}
           />
+        } else {
+          <p>{words.work_done(entry.bill)}</p>
         }
       </Invoice>
       <div class="stack">
@@ -78,10 +82,25 @@ view Advice(bill: Bill, history: History) {
       <h2>{words.recommendation(@verdict)}</h2>
       <p>{words.who_should_pay(bill, @advised)}</p>
     </div>
-    <ul class="recurrences">
-      for note in words.recurrences(bill, history) { <li class="tag">{note}</li> }
-    </ul>
+    <Recurrences bill={bill} history={history}/>
   </div>
+}
+
+view NoCharge(bill: Bill, history: History) {
+  <div class="banner verdict-pay">
+    <Icon name={icons.wrench}/>
+    <div>
+      <h2>"No charge"</h2>
+      <p>"There's nothing to decide. The work counts in this machine's history like any other."</p>
+    </div>
+    <Recurrences bill={bill} history={history}/>
+  </div>
+}
+
+view Recurrences(bill: Bill, history: History) {
+  <ul class="recurrences">
+    for note in words.recurrences(bill, history) { <li class="tag">{note}</li> }
+  </ul>
 }
 
 view Decided(id: Int, bill: Bill, decision: Decision, history: History) {

@@ -37,7 +37,7 @@ pub view Outcome(id: Int) {
         <span class="tag verdict-repeat outdated">"Outdated"</span>
       }
     } else {
-      <span class="tag">"Waiting"</span>
+      <span class="tag">{words.outcome_of(entry)}</span>
     }
   </span>
 }

@@ -4,6 +4,7 @@ import time { days_between }
 import ../rules/advice { Share, Verdict, advised_verdict }
 import ../rules/bills { Bill, VisitNumber }
 import ../rules/history { History }
+import ../rules/ledgers { Entry }
 import ../rules/money { dollars }
 
 pub table finding(verdict: Verdict) -> Str {
@@ -22,6 +23,11 @@ pub table outcome(verdict: Verdict) -> Str {
   :pay    => "Paid"
   :split  => "Split"
   :repeat => "Returned"
+}
+
+pub fn outcome_of(entry: Entry) -> Str {
+  if entry.decision is some(made) { return outcome(made.verdict) }
+  if entry.is_waiting() { "Waiting" } else { "No charge" }
 }
 
 // This goes after a day or a name. Most days have one visit, so the first isn't numbered.
