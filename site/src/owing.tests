@@ -206,3 +206,14 @@ test "a free visit waits once it has a charge, and can be deleted while it has n
   tab.click("Bills")
   expect tab.is_visible("No bills are on record yet.")
 }
+
+test "the form says when a replacement with no guarantee ends one, and still saves it" {
+  tab = free_visit_form(bills: [bill_of("A-1", "Apex", "2026-05-01", [repair("Motor", 80)])])
+  tab.type("Labor ($)", each("", "25"))
+  expect tab.count(css("form .warning")) == 0
+  tab.type("Materials guarantee", "")
+  tab.type("Labor guarantee", "")
+  expect tab.has_text(css("form .warning"), "Apex's guarantee on the Motor will end")
+  tab.click("Save")
+  expect advice_on(tab, "A-1") == "Pay $120.00"
+}

@@ -1,6 +1,7 @@
 // A bill as it stands in its form. An amount that's left blank is nothing.
 import time { Date }
 import ../rules/bills { Bill, Job, Line, VisitNumber, work_total }
+import ../rules/coverage { given_up }
 import ../rules/ledgers { Ledger }
 import ../rules/money { Amount, Usd }
 import ../rules/names { is_same_name }
@@ -102,6 +103,21 @@ pub fn BillDraft.finish(self, ledger: Ledger, today: Date) -> Bill {
 
   visit = @visit else 1
   Bill { invoice, contractor, machine_id, fault, reported, visit, finished, lines, call_out, tax }
+}
+
+// Each guarantor and part whose guarantee would be given up by saving this. A draft that can't be
+// saved yet gives up nothing.
+pub fn BillDraft.lost_guarantees(self, ledger: Ledger, today: Date) -> List<(Text, Text)> {
+  bill = @finish(ledger, today) catch _ { return [] }
+  var others = ledger.history(bill.machine_id)
+  if @id is some(id) {
+    others.bills.retain(other => other != ledger.entries.get(id)?.bill)
+  }
+
+  lost = bill.lines.flat_map(
+    line => given_up(line, bill, others).map(work => (work.contractor, line.part))
+  )
+  Set.of(lost).keys()
 }
 
 // A line that hasn't been touched is left out, which suits a bill that's only for a call-out.

@@ -1,4 +1,4 @@
-import ../rules/examples { day, ledger_of, visit }
+import ../rules/examples { day, ledger_of, line_for, visit }
 
 fn problem_with(change: fn(edit BillDraft)) -> Text {
   bill = visit("Bolt", "2025-01-01")
@@ -55,4 +55,44 @@ test "a new part that's on two lines gets one spelling" {
   var draft = BillDraft.of(2, bill, ledger)
   draft.lines = [LineDraft { id: 0, part: "Fan belt" }, LineDraft { id: 1, part: "FAN  belt" }]
   expect draft.finish(ledger, day("2026-01-01")).parts() == ["Fan belt", "Fan belt"]
+}
+
+// Dell replaces the motor with no guarantee, finishing two days after the report.
+fn guarantors_lost(reported: Str, others: [Bill], change: fn(edit BillDraft)) -> List<Text> {
+  bill = visit("Dell", reported)
+  ledger = ledger_of([bill] + others)
+  var draft = BillDraft.of(2, bill, ledger)
+  draft.lines[0].guarantee = GuaranteeDraft {}
+  change(edit draft)
+  draft.lost_guarantees(ledger, day("2026-01-01")).map(((guarantor, _)) => guarantor)
+}
+
+test "a guarantee is given up only if it's running on the day that its part is taken out" {
+  expect guarantors_lost("2021-12-30", [], _ => {}) == ["Apex"]
+  expect guarantors_lost("2021-12-31", [], _ => {}).is_empty()
+  for (other, lost) in [
+    (visit("Bolt", "2021-01-01"), "Bolt"),
+    (visit("Bolt", "2021-01-01", job: :repaired), "Apex Bolt"),
+    (visit("Bolt", "2021-01-01", part: "Belt"), "Apex"),
+    (visit("Bolt", "2021-06-01"), ""),
+    (visit("Bolt", "2021-07-01"), "Apex"),
+  ] {
+    expect guarantors_lost("2021-06-01", [other], _ => {}).join(" ") == lost
+  }
+}
+
+test "nothing is given up by a repair, or by a replacement with either guarantee" {
+  expect guarantors_lost("2021-06-01", [], it => it.lines[0].job = :repaired).is_empty()
+  expect guarantors_lost("2021-06-01", [], it => it.lines[0].guarantee.labor.count = 1).is_empty()
+  expect guarantors_lost("2021-06-01", [], it => it.lines[0].guarantee.materials.count = 1)
+    .is_empty()
+  expect guarantors_lost("2021-06-01", [], it => it.lines[0].guarantee.labor.count = 0) == ["Apex"]
+}
+
+test "a bill that's being corrected is judged by its own lines, and not by what it said before" {
+  expect guarantors_lost("2021-06-01", [], it => it.finished = day("2021-07-01")) == ["Apex"]
+  expect guarantors_lost("2021-06-01", [], it => it.lines.push(LineDraft { id: 1, part: "Motor" }))
+    == ["Apex"]
+  repair = LineDraft.of(1, line_for("Motor", :repaired))
+  expect guarantors_lost("2021-06-01", [], it => it.lines.push(repair)) == ["Apex", "Dell"]
 }

@@ -67,6 +67,13 @@ pub view BillForm() {
       <MoneyField label="Tax" amount={edit @draft.tax}/>
       <p class="running-total">"Total" <output>{dollars(@draft.total())}</output></p>
     </div>
+    for (guarantor, part) in @draft.lost_guarantees(books.ledger, books.today)
+        key (guarantor, part) {
+      <p class="alert warning" role="status">
+        "{guarantor}'s guarantee on the {part} will end, since this replaces it with no guarantee. "
+        "If the new part has one, enter it above."
+      </p>
+    }
   </FormDialog>
 }
 

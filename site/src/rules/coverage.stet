@@ -1,6 +1,6 @@
 // Finds the guarantee, if any, that covered a part on the day that its fault was reported.
 import time { Date }
-import ./bills { VisitNumber }
+import ./bills { Bill, Line, VisitNumber }
 import ./guarantees { Cost, has_run_out }
 import ./history { History, Work, came_before, installation, work_in }
 
@@ -121,4 +121,32 @@ fn best_cover(works: [Work], cost: Cost, day: Date, biller: Str) -> Cover? {
 fn is_preferred(work: Work, other: Work, biller: Str) -> Bool {
   is_own = work.contractor == biller
   if is_own == (other.contractor == biller) { other.is_before(work) } else { is_own }
+}
+
+// The work whose guarantee this line gives up, by replacing its part and guaranteeing nothing.
+// `others` is the machine's history without this bill.
+pub fn given_up(line: Line, bill: Bill, others: History) -> List<Work> {
+  if line.job != :replaced or line.guarantee.materials.count > 0 or line.guarantee.labor.count > 0 {
+    return []
+  }
+
+  repairs = bill.lines.filter(it => it.part == line.part and it.job == :repaired)
+  ended_by(work_in(bill, line), others.work_on(line.part) + repairs.map(it => work_in(bill, it)))
+}
+
+// The work whose guarantee was still running when `replacement` took its part out.
+fn ended_by(replacement: Work, works: [Work]) -> List<Work> {
+  spec so_far = works.filter(work => not came_before(replacement, work))
+  claim every work: Work {
+    result.has(work)
+      == (works.has(work)
+        and came_before(work, replacement)
+        and any cost: Cost { is_in_force(work, so_far, cost, replacement.finished) })
+  }
+
+  works.filter(work => {
+    work.is_before(replacement)
+      and Cost.all.any(cost => work.last_day(cost) is some(last) and replacement.finished <= last)
+      and not works.any(other => work.is_undone_by(other) and not replacement.is_before(other))
+  })
 }
