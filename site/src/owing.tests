@@ -6,9 +6,12 @@ import ./rules/guarantees { Guarantee, Term, days, no_term, years }
 import ./rules/ledgers { Ledger }
 import ./rules/machines { Machine }
 import ./rules/money { Amount }
-import ./views/fixture { open_with }
+import ./views/fixture { choose_file, open_with }
 
 with test_tabs
+
+// An earlier version wrote this, when it had the bank pay C-2's call-out. It stays as it is.
+const call_out_backup: [u8] = embed "golden/call_out_backup.json"
 
 // Apex installed the door, and guaranteed materials and labor for `term`. The bills' ids start
 // at 2.
@@ -216,4 +219,42 @@ test "the form says when a replacement with no guarantee ends one, and still sav
   expect tab.has_text(css("form .warning"), "Apex's guarantee on the Motor will end")
   tab.click("Save")
   expect advice_on(tab, "A-1") == "Pay $120.00"
+}
+
+fn c2() -> Bill {
+  bill_of("C-2", "Cole", "2026-02-01", [repair("Motor", 80), repair("Belt", 60)])
+}
+
+// Each letter's addressee, and what it asks for.
+fn letters(tab: BrowserTab) -> List<Text> {
+  tab.click("Letters")
+  amounts = tab.texts(css(".ticket .number"))
+  names = tab.texts(css(".ticket strong"))
+  List.filled_by(names.size, at => "{names[at]}: {amounts[at]}")
+}
+
+test "the call-out goes to the firm that guaranteed all the labor, whoever else guaranteed some" {
+  tab = open_with(door_with([b1(), c2()], term: years(2)), address: "/?bill=3")
+  tab.click("Pay $0.00 and dispute $180.00")
+  expect letters(tab) == ["Cole: Notice only", "Bolt: $80.00", "Apex: $100.00"]
+}
+
+test "the bank pays the call-out if no firm guaranteed all the labor" {
+  tab = open_with(door_with([b1(), c2()]), address: "/?bill=3")
+  tab.click("Pay $100.00 and dispute $80.00")
+  expect letters(tab) == ["Cole: Notice only", "Bolt: $80.00"]
+}
+
+test "an old decision that paid such a call-out is restored as it was made, and marked outdated" {
+  tab = open_with(Ledger())
+  tab.click("Records")
+  choose_file(tab, call_out_backup.utf8_lossy())
+  tab.click("Replace them")
+  tab.visit("/?bill=3")
+  expect tab.texts(css(".banner p")) == ["$40.00 paid and $140.00 disputed."]
+  expect tab.texts(css(".visits .tag")) == ["Split", "Outdated", "Waiting"]
+  expect letters(tab) == ["Cole: Notice only", "Bolt: $80.00", "Apex: $60.00"]
+  tab.click("Records")
+  tab.click("Download a backup")
+  expect tab.downloads()[0].text() == call_out_backup.utf8_lossy().trim()
 }

@@ -1,16 +1,11 @@
 import test_tabs { BrowserTab, css, open_tab, role }
 import ../rules/examples { ledger_of, visit }
-import ./fixture { open_with }
+import ./fixture { choose_file, open_with }
 
 with test_tabs
 
 // People keep their backups, so this file stays as it is. It has a taxed bill that was split.
 const first_backup: [u8] = embed "../golden/first_backup.json"
-
-fn choose_file(tab: BrowserTab, text: Str) {
-  tab.add_file("backup.json", "application/json", text.bytes)
-  tab.type(css("input[type=file]"), "backup.json")
-}
 
 test "a backup brings back what was erased" {
   tab = open_tab("/")
