@@ -89,8 +89,9 @@ fn after_visit(
   standing
 }
 
-// Replays the machine's life up to the report, and keeps the promises on the part that's in it.
-fn guarantor(call: Call, part: Part, is_labor: Bool, rows: [Row]) -> Firm? {
+// Replays the machine's life up to the report, and lists whose promises still stand on the part
+// that's in it, with the newest first.
+fn promisers(call: Call, part: Part, is_labor: Bool, rows: [Row]) -> List<Firm> {
   var standing: List<Promise> = [Promise { firm: :apex, last_day: if is_labor { 2 } else { 4 } }]
   for finished in 0..=call.reported {
     for reported in 0..=finished {
@@ -106,8 +107,11 @@ fn guarantor(call: Call, part: Part, is_labor: Bool, rows: [Row]) -> Firm? {
     }
   }
 
-  firms = standing.filter(promise => call.reported <= promise.last_day).map(it => it.firm)
-  if firms.has(call.firm) { call.firm } else { firms.first() }
+  standing.filter(promise => call.reported <= promise.last_day).map(it => it.firm)
+}
+
+fn Call.choose(self, firms: [Firm]) -> Firm? {
+  if firms.has(@firm) { @firm } else { firms.first() }
 }
 
 // Who guaranteed each of the bill's charges, in order.
@@ -115,10 +119,13 @@ fn guarantors(call: Call, rows: [Row]) -> List<Firm?> {
   if call.rate == 0 { return [] }
   var found = List<Firm?>()
   for task in call.tasks() {
-    for is_labor in [false, true] { found.push(guarantor(call, task.part, is_labor, rows)) }
+    for is_labor in [false, true] {
+      found.push(call.choose(promisers(call, task.part, is_labor, rows)))
+    }
   }
 
-  found.push(if found[1] == found[found.size - 1] { found[1] } else { none })
+  labor = call.tasks().map(task => promisers(call, task.part, true, rows))
+  found.push(call.choose(labor[0].filter(firm => labor.all(firms => firms.has(firm)))))
   found
 }
 

@@ -1,8 +1,8 @@
 // Works out who should bear each charge on a bill.
-import ./bills { Bill, Charge, Item, Line }
-import ./coverage { Cover, find_cover }
+import ./bills { Bill, Charge, Item }
+import ./coverage { Cover, call_out_cover, find_cover }
 import ./guarantees { Cost }
-import ./history { History, work_in }
+import ./history { History, only_lengthens, work_in }
 import ./money { Usd }
 
 pub type Verdict = pay | split | repeat
@@ -71,40 +71,18 @@ spec fn is_covered_by(bill: Bill, other: Bill, history: History) -> Bool {
   }
 }
 
+// A longer guarantee, or one where there was none, never raises the bank's advised share.
+pub proof fn longer_never_costs_more(bill: Bill, shorter: History, longer: History) {
+  require only_lengthens(shorter, longer)
+  claim advised_shares(bill, longer).sum(it => it.charge.amount - it.disputed)
+    <= advised_shares(bill, shorter).sum(it => it.charge.amount - it.disputed)
+}
+
 fn cover_for(item: Item, bill: Bill, history: History) -> Cover? {
   match item {
     :work(part, cost) => find_cover(history, part, cost, bill.reported, bill.visit, bill.contractor)
     :call_out => call_out_cover(bill, history)
   }
-}
-
-// The call-out follows the labor. It's covered only if one contractor had guaranteed the labor on
-// every part, since otherwise the trip would have been needed anyway.
-fn call_out_cover(bill: Bill, history: History) -> Cover? {
-  claim if result is some(cover) {
-    bill.lines.size > 0
-      and labor_cover(bill.lines[0], bill, history) == cover
-      and every line in bill.lines {
-        labor_cover(line, bill, history)?.work.contractor == cover.work.contractor
-      }
-  }
-
-  claim if result is none and bill.lines.size > 0 {
-    guarantor = labor_cover(bill.lines[0], bill, history)?.work.contractor
-    guarantor is none or any line in bill.lines {
-      labor_cover(line, bill, history)?.work.contractor != guarantor
-    }
-  }
-
-  covers = bill.lines.map(
-    line => find_cover(history, line.part, :labor, bill.reported, bill.visit, bill.contractor)
-  )
-  first = try (try covers.first())
-  if covers.all(cover => cover?.work.contractor == first.work.contractor) { first } else { none }
-}
-
-spec fn labor_cover(line: Line, bill: Bill, history: History) -> Cover? {
-  find_cover(history, line.part, :labor, bill.reported, bill.visit, bill.contractor)
 }
 
 // A repeat visit is one that the biller's own guarantees cover in full.

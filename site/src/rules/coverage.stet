@@ -85,6 +85,46 @@ pub fn find_cover(
   best_cover(traced, cost, day, biller)
 }
 
+// The call-out follows the labor. It's covered only if one contractor had guaranteed the labor on
+// every part, since otherwise the trip would have been needed anyway.
+pub fn call_out_cover(bill: Bill, history: History) -> Cover? {
+  claim (result is not none)
+    == (bill.lines.size > 0 and any firm: Text { guaranteed_all_labor(firm, bill, history) })
+
+  // Of such firms it goes to the biller, or else by the newest guarantee on the first part.
+  claim if result is some(cover) {
+    works = earlier_work(bill.lines[0], bill, history)
+    works.has(cover.work)
+      and is_in_force(cover.work, works, :labor, bill.reported)
+      and guaranteed_all_labor(cover.work.contractor, bill, history)
+      and every work in works {
+        not (is_in_force(work, works, :labor, bill.reported)
+          and guaranteed_all_labor(work.contractor, bill, history)
+          and outranks(work, cover.work, bill.contractor))
+      }
+  }
+
+  covers = bill.lines.map(line => {
+    find_cover(history, line.part, :labor, bill.reported, bill.visit, bill.contractor)
+  })
+
+  first = try (try covers.first())
+  if covers.all(cover => cover?.work.contractor == first.work.contractor) { first } else { none }
+}
+
+spec fn guaranteed_all_labor(firm: Text, bill: Bill, history: History) -> Bool {
+  every line in bill.lines {
+    works = earlier_work(line, bill, history)
+    any work in works {
+      work.contractor == firm and is_in_force(work, works, :labor, bill.reported)
+    }
+  }
+}
+
+spec fn earlier_work(line: Line, bill: Bill, history: History) -> [Work] {
+  history.as_of(bill.reported, bill.visit).work_on(line.part)
+}
+
 fn best_cover(works: [Work], cost: Cost, day: Date, biller: Str) -> Cover? {
   claim (result is none) == every work in works { not is_in_force(work, works, cost, day) }
   claim if result is some(cover) {

@@ -144,3 +144,24 @@ pub fn Work.is_undone_by(self, other: Work) -> Bool {
 
   other.kind == :replaced and @is_before(other)
 }
+
+// The histories have the same work, and no guarantee in `longer` ends sooner than in `shorter`.
+pub spec fn only_lengthens(shorter: History, longer: History) -> Bool {
+  outlasts(installation(longer.machine), installation(shorter.machine))
+    and longer.bills.size == shorter.bills.size
+    and every at in 0..shorter.bills.size { bill_outlasts(longer.bills[at], shorter.bills[at]) }
+}
+
+spec fn bill_outlasts(long: Bill, short: Bill) -> Bool {
+  long.lines.size == short.lines.size and every at in 0..short.lines.size {
+    long.lines[at].part == short.lines[at].part
+      and outlasts(work_in(long, long.lines[at]), work_in(short, short.lines[at]))
+  }
+}
+
+// It's the same work, with guarantees that last at least as long.
+pub spec fn outlasts(long: Work, short: Work) -> Bool {
+  long == Work { ..short, guarantee: long.guarantee } and every cost: Cost {
+    if short.last_day(cost) is some(last) { long.last_day(cost) is some(later) and last <= later }
+  }
+}
