@@ -1,6 +1,6 @@
 // Works out who should bear each charge on a bill.
 import ./bills { Bill, Charge, Item }
-import ./coverage { Cover, call_out_cover, find_cover }
+import ./coverage { Cover, call_out_cover, call_out_stays_covered, find_cover, stays_in_force }
 import ./guarantees { Cost }
 import ./history { History, only_lengthens, work_in }
 import ./money { Usd }
@@ -76,6 +76,21 @@ pub proof fn longer_never_costs_more(bill: Bill, shorter: History, longer: Histo
   require only_lengthens(shorter, longer)
   claim advised_shares(bill, longer).sum(it => it.charge.amount - it.disputed)
     <= advised_shares(bill, shorter).sum(it => it.charge.amount - it.disputed)
+
+  prove every charge in bill.charges() {
+    cover_for(charge.item, bill, shorter) is none
+      or cover_for(charge.item, bill, longer) is not none
+  } by {
+    match charge.item {
+      :work(part, cost) => stays_in_force(part, cost, bill, shorter, longer)
+      :call_out => call_out_stays_covered(bill, shorter, longer)
+    }
+  }
+
+  (short, long) = (advised_shares(bill, shorter), advised_shares(bill, longer))
+  prove long.size == short.size and every at in 0..short.size {
+    long[at].charge == short[at].charge and long[at].disputed >= short[at].disputed
+  }
 }
 
 fn cover_for(item: Item, bill: Bill, history: History) -> Cover? {

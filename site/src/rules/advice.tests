@@ -43,3 +43,26 @@ test "the bank pays the call-out unless one contractor guaranteed all the labor"
 test "a call-out with no work on any part is paid" {
   expect advise(Bill { ..visit("Apex", "2020-02-01"), lines: [] }, []) == (:pay, "bank")
 }
+
+// A firm, the day of the report and a part.
+type Repair = (Text, Text, Text)
+
+// Dell bills for labor on the motor and then the belt. Returns who should bear the call-out.
+fn call_out_bearer(earlier: [Repair]) -> Text {
+  lines: List<Line> = [line_for("Motor", :repaired), line_for("Belt", :repaired)]
+  repairs =
+    earlier.map(((firm, reported, part)) => visit(firm, reported, part: part, job: :repaired))
+  advise(Bill { ..visit("Dell", "2020-03-01"), lines }, repairs).1.cut_last(' ').1 else ""
+}
+
+test "of the firms that guaranteed all the labor, the biller bears the call-out, or else the newest on the first part" {
+  bolt: List<Repair> = [("Bolt", "2020-02-01", "Motor"), ("Bolt", "2020-02-20", "Belt")]
+  cole: List<Repair> = [("Cole", "2020-02-10", "Motor"), ("Cole", "2020-01-10", "Belt")]
+  dell: List<Repair> = [("Dell", "2020-01-05", "Motor"), ("Dell", "2020-01-06", "Belt")]
+  expect call_out_bearer(bolt) == "Bolt" and call_out_bearer(bolt + cole) == "Cole"
+  expect call_out_bearer(bolt + cole + dell) == "Dell"
+  expect call_out_bearer(bolt + cole[..1] + dell[..1]) == "Bolt"
+
+  tied: List<Repair> = [("Cole", "2020-02-01", "Motor"), ("Cole", "2020-02-21", "Belt")]
+  expect call_out_bearer(bolt + tied) == "Bolt" and call_out_bearer(tied + bolt) == "Cole"
+}

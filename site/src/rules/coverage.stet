@@ -2,7 +2,9 @@
 import time { Date }
 import ./bills { Bill, Line, VisitNumber }
 import ./guarantees { Cost, has_run_out }
-import ./history { History, Work, came_before, installation, work_in }
+import ./history {
+  History, Work, came_before, installation, only_lengthens, work_in, work_pairs_off,
+}
 
 // The guarantee that came with `work` ran through `last_day`.
 pub data Cover { work: Work, cost: Cost, last_day: Date }
@@ -82,7 +84,7 @@ pub fn find_cover(
     }
   }
 
-  best_cover(traced, cost, day, biller)
+  best_cover(covers_in_force(traced, cost, day), biller)
 }
 
 // The call-out follows the labor. It's covered only if one contractor had guaranteed the labor on
@@ -96,6 +98,8 @@ pub fn call_out_cover(bill: Bill, history: History) -> Cover? {
     works = earlier_work(bill.lines[0], bill, history)
     works.has(cover.work)
       and is_in_force(cover.work, works, :labor, bill.reported)
+      and cover.cost == :labor
+      and cover.work.last_day(:labor) == cover.last_day
       and guaranteed_all_labor(cover.work.contractor, bill, history)
       and every work in works {
         not (is_in_force(work, works, :labor, bill.reported)
@@ -104,20 +108,41 @@ pub fn call_out_cover(bill: Bill, history: History) -> Cover? {
       }
   }
 
-  covers = bill.lines.map(line => {
-    find_cover(history, line.part, :labor, bill.reported, bill.visit, bill.contractor)
-  })
+  // Every part has been traced, which a proof that compares two histories has to know.
+  claim every line in bill.lines {
+    history.as_of(bill.reported, bill.visit).work_on(line.part) returns _
+  }
 
-  first = try (try covers.first())
-  if covers.all(cover => cover?.work.contractor == first.work.contractor) { first } else { none }
+  past = history.as_of(bill.reported, bill.visit)
+  by_part = bill.lines.map(line => covers_in_force(past.work_on(line.part), :labor, bill.reported))
+  on_first = try by_part.first()
+  prove every at in 0..bill.lines.size {
+    every firm: Text {
+      has_firm(by_part[at], firm) == guaranteed_labor(firm, bill.lines[at], bill, history)
+    }
+  }
+
+  prove every firm: Text {
+    by_part.all(covers => has_firm(covers, firm)) == guaranteed_all_labor(firm, bill, history)
+  }
+
+  candidates =
+    on_first.filter(cover => by_part.all(covers => has_firm(covers, cover.work.contractor)))
+  best_cover(candidates, bill.contractor)
+}
+
+fn has_firm(covers: [Cover], firm: Text) -> Bool {
+  covers.any(cover => cover.work.contractor == firm)
 }
 
 spec fn guaranteed_all_labor(firm: Text, bill: Bill, history: History) -> Bool {
-  every line in bill.lines {
-    works = earlier_work(line, bill, history)
-    any work in works {
-      work.contractor == firm and is_in_force(work, works, :labor, bill.reported)
-    }
+  every line in bill.lines { guaranteed_labor(firm, line, bill, history) }
+}
+
+spec fn guaranteed_labor(firm: Text, line: Line, bill: Bill, history: History) -> Bool {
+  works = earlier_work(line, bill, history)
+  any work in works {
+    work.contractor == firm and is_in_force(work, works, :labor, bill.reported)
   }
 }
 
@@ -125,34 +150,44 @@ spec fn earlier_work(line: Line, bill: Bill, history: History) -> [Work] {
   history.as_of(bill.reported, bill.visit).work_on(line.part)
 }
 
-fn best_cover(works: [Work], cost: Cost, day: Date, biller: Str) -> Cover? {
-  claim (result is none) == every work in works { not is_in_force(work, works, cost, day) }
-  claim if result is some(cover) {
+fn covers_in_force(works: [Work], cost: Cost, day: Date) -> List<Cover> {
+  claim every work in works {
+    not is_in_force(work, works, cost, day) or any cover in result { cover.work == work }
+  }
+
+  claim every cover in result {
     works.has(cover.work)
       and is_in_force(cover.work, works, cost, day)
       and cover.cost == cost
       and cover.work.last_day(cost) == cover.last_day
   }
 
-  claim if result is some(cover) {
-    every work in works {
-      not (is_in_force(work, works, cost, day) and outranks(work, cover.work, biller))
-    }
-  }
-
-  var best: Cover? = none
-  for at, work in works {
-    invariant every seen in works[..at] {
-      if is_in_force(seen, works, cost, day) {
-        best is some(leader) and not outranks(seen, leader.work, biller)
-      }
-    }
-
+  var covers = List<Cover>()
+  for work in works {
     last_day = work.last_day(cost) else continue
     if day < work.finished or day > last_day { continue }
     if works.any(other => work.is_undone_by(other)) { continue }
-    if best is some(chosen) and not is_preferred(work, chosen.work, biller) { continue }
-    best = Cover { work, cost, last_day }
+    covers.push(Cover { work, cost, last_day })
+  }
+
+  covers
+}
+
+// Of covers that tie, this picks the first.
+fn best_cover(covers: [Cover], biller: Str) -> Cover? {
+  claim (result is none) == covers.is_empty()
+  claim if result is some(best) {
+    covers.has(best) and every cover in covers { not outranks(cover.work, best.work, biller) }
+  }
+
+  var best: Cover? = none
+  for at, cover in covers {
+    invariant every seen in covers[..at] {
+      best is some(leader) and not outranks(seen.work, leader.work, biller)
+    }
+
+    if best is some(chosen) and not is_preferred(cover.work, chosen.work, biller) { continue }
+    best = cover
   }
 
   best
@@ -189,4 +224,40 @@ fn ended_by(replacement: Work, works: [Work]) -> List<Work> {
       and Cost.all.any(cost => work.last_day(cost) is some(last) and replacement.finished <= last)
       and not works.any(other => work.is_undone_by(other) and not replacement.is_before(other))
   })
+}
+
+// A call-out that was covered is still covered once guarantees are longer.
+pub proof fn call_out_stays_covered(bill: Bill, shorter: History, longer: History) {
+  require only_lengthens(shorter, longer)
+  claim call_out_cover(bill, shorter) is none or call_out_cover(bill, longer) is not none
+
+  cover = call_out_cover(bill, shorter) else return
+  if call_out_cover(bill, longer) is not none { return }
+  prove every line in bill.lines {
+    guaranteed_labor(cover.work.contractor, line, bill, longer)
+  } by {
+    prove guaranteed_labor(cover.work.contractor, line, bill, shorter)
+    stays_in_force(line.part, :labor, bill, shorter, longer)
+  }
+
+  prove guaranteed_all_labor(cover.work.contractor, bill, longer)
+}
+
+// A firm that had a guarantee in force on a part still has one once guarantees are longer.
+pub proof fn stays_in_force(part: Text, cost: Cost, bill: Bill, shorter: History, longer: History) {
+  require only_lengthens(shorter, longer)
+
+  spec short = shorter.as_of(bill.reported, bill.visit).work_on(part)
+  spec long = longer.as_of(bill.reported, bill.visit).work_on(part)
+  claim every work in short {
+    not is_in_force(work, short, cost, bill.reported) or any kept in long {
+      kept.contractor == work.contractor and is_in_force(kept, long, cost, bill.reported)
+    }
+  }
+
+  work_pairs_off(
+    part,
+    shorter.as_of(bill.reported, bill.visit),
+    longer.as_of(bill.reported, bill.visit),
+  )
 }

@@ -119,7 +119,7 @@ pub fn decide(bill: Bill, history: History, choice: Choice, reason: Str, day: Da
   Decision { verdict, day, reason: reason.trim(), shares }
 }
 
-// Whether the history has since been changed in a way that gives this bill different cover.
+// Whether this bill would now get different cover, since the history or a rule has changed.
 pub fn Decision.is_outdated(self, bill: Bill, history: History) -> Bool {
   spec advised = advised_shares(bill, history)
   claim result == not keeps_cover(@shares, advised, bill.contractor, @verdict == :repeat)

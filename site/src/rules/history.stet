@@ -148,20 +148,52 @@ pub fn Work.is_undone_by(self, other: Work) -> Bool {
 // The histories have the same work, and no guarantee in `longer` ends sooner than in `shorter`.
 pub spec fn only_lengthens(shorter: History, longer: History) -> Bool {
   outlasts(installation(longer.machine), installation(shorter.machine))
-    and longer.bills.size == shorter.bills.size
-    and every at in 0..shorter.bills.size { bill_outlasts(longer.bills[at], shorter.bills[at]) }
+    and (every short in shorter.bills {
+      any long in longer.bills { bill_outlasts(long, short) }
+    })
+    and every long in longer.bills {
+      any short in shorter.bills { bill_outlasts(long, short) }
+    }
 }
 
 spec fn bill_outlasts(long: Bill, short: Bill) -> Bool {
-  long.lines.size == short.lines.size and every at in 0..short.lines.size {
-    long.lines[at].part == short.lines[at].part
-      and outlasts(work_in(long, long.lines[at]), work_in(short, short.lines[at]))
-  }
+  (long.reported, long.visit, long.finished) == (short.reported, short.visit, short.finished)
+    and long.lines.size == short.lines.size
+    and every at in 0..short.lines.size {
+      long.lines[at].part == short.lines[at].part
+        and outlasts(work_in(long, long.lines[at]), work_in(short, short.lines[at]))
+    }
 }
 
 // It's the same work, with guarantees that last at least as long.
 pub spec fn outlasts(long: Work, short: Work) -> Bool {
   long == Work { ..short, guarantee: long.guarantee } and every cost: Cost {
     if short.last_day(cost) is some(last) { long.last_day(cost) is some(later) and last <= later }
+  }
+}
+
+// Each job on a part in one such history has its counterpart in the other.
+pub proof fn work_pairs_off(part: Text, shorter: History, longer: History) {
+  require only_lengthens(shorter, longer)
+  claim every short in shorter.work_on(part) {
+    any long in longer.work_on(part) { outlasts(long, short) }
+  }
+
+  claim every long in longer.work_on(part) {
+    any short in shorter.work_on(part) { outlasts(long, short) }
+  }
+
+  prove every bill in shorter.bills {
+    every at in 0..bill.lines.size {
+      bill.lines[at].part != part
+        or any long in longer.work_on(part) { outlasts(long, work_in(bill, bill.lines[at])) }
+    }
+  }
+
+  prove every bill in longer.bills {
+    every at in 0..bill.lines.size {
+      bill.lines[at].part != part
+        or any short in shorter.work_on(part) { outlasts(work_in(bill, bill.lines[at]), short) }
+    }
   }
 }

@@ -99,7 +99,7 @@ view OpenLetter(envelope: Envelope) {
     if books.ledger.is_outdated(envelope.bill, envelope.decision) {
       <p class="alert warning outdated">
         <span>
-          "This machine's history has changed since the decision, so this letter may be wrong. "
+          "A rule or this machine's history has changed since the decision, so this letter may be wrong. "
           <a href={places.bill_link(envelope.id)}>"Reopen the bill"</a>
           " to judge it again."
         </span>

@@ -121,7 +121,7 @@ view Decided(id: Int, bill: Bill, decision: Decision, history: History) {
   </div>
   if decision.is_outdated(bill, history) {
     <p class="alert warning outdated">
-      "This machine's history has changed since the decision, and so has this bill's cover. "
+      "A rule or this machine's history has changed since the decision, and so has this bill's cover. "
       "Reopen it to judge it again."
     </p>
   }
