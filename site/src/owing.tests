@@ -258,3 +258,57 @@ test "an old decision that paid such a call-out is restored as it was made, and 
   tab.click("Download a backup")
   expect tab.downloads()[0].text() == call_out_backup.utf8_lossy().trim()
 }
+
+// The bills that the open one is said to resemble, each with its outcome.
+fn lookalikes(tab: BrowserTab) -> List<Text> {
+  outcomes = tab.texts(css(".lookalikes .outcome"))
+  names = tab.texts(css(".lookalikes a"))
+  List.filled_by(names.size, at => "{names[at]}: {outcomes[at]}")
+}
+
+test "a paid bill that comes again under other names is saved, with a warning" {
+  tab = open_with(door_with([b1()]))
+  tab.click("Pay $140.00")
+  tab.click("New bill")
+  for (field, typed) in [
+    ("Machine", "Front door, Elm Street"),
+    ("Contractor", "Bolt Ltd"),
+    ("Part 1", "Door motor"),
+    ("What was done", "Repaired"),
+    ("Fault", "Fault B 1"),
+    ("Invoice number", "B 1"),
+    ("Reported on", "2026-01-05"),
+    ("Finished on", "2026-01-05"),
+    ("Labor ($)", "100"),
+    ("Call-out ($)", "40"),
+  ] {
+    tab.type(field, typed)
+  }
+
+  tab.click("Save")
+  expect tab.has_text(css(".ticket"), "Possible duplicate")
+  expect lookalikes(tab) == ["Invoice B-1 from Bolt: Paid"]
+  expect tab.has_text(
+    css(".lookalikes"),
+    "may be the same bill, or a second visit that needs its own report day or visit number",
+  )
+  tab.click("Invoice B-1 from Bolt")
+  expect tab.texts(css("h1")) == ["Fault B-1"] and lookalikes(tab).is_empty()
+
+  expect advice_on(tab, "B 1") == "Pay $140.00"
+  tab.click("Pay $140.00")
+  expect tab.is_visible("0 bills waiting")
+}
+
+test "two bills for one part on one day warn of each other, whatever their numbers and finish days" {
+  (visit, first_done, second_done) =
+    each((1, "2026-01-05", "2026-01-05"), (2, "2026-01-06", "2026-01-09"))
+  tab = open_with(door_with([
+    Bill { ..b1(), finished: day(first_done) },
+    Bill { ..b2(), visit, finished: day(second_done) },
+  ]))
+  expect advice_on(tab, "B-1") == "Pay $140.00"
+    and lookalikes(tab) == ["Invoice B-2 from Bolt: Waiting"]
+  expect advice_on(tab, "B-2") == "Pay $120.00"
+    and lookalikes(tab) == ["Invoice B-1 from Bolt: Waiting"]
+}
