@@ -312,3 +312,21 @@ test "two bills for one part on one day warn of each other, whatever their numbe
   expect advice_on(tab, "B-2") == "Pay $120.00"
     and lookalikes(tab) == ["Invoice B-1 from Bolt: Waiting"]
 }
+
+test "a bill warns of another just when they share a machine, a report day, and a total or a part" {
+  set_time_limit(120s)
+  (machine_id, reported) = (each(1, 3), each("2026-01-05", "2026-01-04"))
+  part = each("Motor", "Door motor")
+  labor: Amount = each(100, 99.99, 0)
+  lines: List<Line> = [repair("Belt", 0), repair(part, labor)]
+  call_out: Amount = if labor == 0 { 0 } else { 40 }
+  var ledger = door_with([b1()])
+  _ = ledger.add_machine(Machine { ..front_door(), name: "Back door" })
+  _ = ledger.add_bill(Bill { ..bill_of("C-1", "Cole", reported, lines), machine_id, call_out })
+
+  is_alike = machine_id == 1 and reported == "2026-01-05" and (part == "Motor" or labor == 100)
+  outcome = if labor == 0 { "No charge" } else { "Waiting" }
+  tab = open_with(ledger, address: "/?bill=2")
+  expect lookalikes(tab).join("") == if is_alike { "Invoice C-1 from Cole: {outcome}" } else { "" }
+  expect tab.has_text(css(".ticket[aria-current]"), "Possible duplicate") == is_alike
+}
