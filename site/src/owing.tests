@@ -307,8 +307,8 @@ test "two bills for one part on one day warn of each other, whatever their numbe
     Bill { ..b1(), finished: day(first_done) },
     Bill { ..b2(), visit, finished: day(second_done) },
   ]))
-  expect advice_on(tab, "B-1") == "Pay $140.00"
-    and lookalikes(tab) == ["Invoice B-2 from Bolt: Waiting"]
+  second = if visit == 1 { "B-2 from Bolt" } else { "B-2 from Bolt (visit 2)" }
+  expect advice_on(tab, "B-1") == "Pay $140.00" and lookalikes(tab) == ["Invoice {second}: Waiting"]
   expect advice_on(tab, "B-2") == "Pay $120.00"
     and lookalikes(tab) == ["Invoice B-1 from Bolt: Waiting"]
 }

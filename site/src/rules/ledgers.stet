@@ -192,6 +192,39 @@ pub fn Ledger.bills_for(self, machine_id: Int) -> List<Int> {
   ids.sorted_by(id => (@entries[id].bill.reported, @entries[id].bill.visit)).reversed()
 }
 
+// The ids of the other bills that this one may repeat, however their contractors and invoice
+// numbers were typed.
+pub fn Ledger.lookalikes(self, id: Int) -> List<Int> {
+  require @entries.has(id)
+  claim every other_id: Int {
+    result.has(other_id)
+      == (other_id != id
+        and @entries.get(other_id) is some(other)
+        and look_alike(@entries[id].bill, other.bill))
+  }
+
+  bill = @entries[id].bill
+  var found = List<Int>()
+  for other_id, entry in @entries {
+    other = entry.bill
+    if other.machine_id != bill.machine_id or other.reported != bill.reported or other_id == id {
+      continue
+    }
+
+    shares_part = bill.lines.any(line => other.lines.any(it => is_same_name(it.part, line.part)))
+    if shares_part or other.total() == bill.total() { found.push(other_id) }
+  }
+
+  found
+}
+
+spec fn look_alike(bill: Bill, other: Bill) -> Bool {
+  (bill.machine_id, bill.reported) == (other.machine_id, other.reported)
+    and (billed(bill) == billed(other) or any line in bill.lines {
+      any other_line in other.lines { key_of(line.part) == key_of(other_line.part) }
+    })
+}
+
 pub fn Ledger.add_machine(edit self, machine: Machine) -> Int {
   claim succeeds == admits_machine(old self, old @next_id, machine)
   claim if fails {

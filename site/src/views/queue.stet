@@ -76,5 +76,8 @@ view Ticket(id: Int) {
     <small>"{books.ledger.machines[bill.machine_id].title()}{words.visit_note(bill.visit)}"</small>
     <span class="tag verdict-{verdict.name}">{words.finding(verdict)}</span>
     <span class="number">{dollars(bill.total())}</span>
+    if not books.ledger.lookalikes(id).is_empty() {
+      <span class="duplicate"><Icon name={icons.triangle_alert}/>"Possible duplicate"</span>
+    }
   </a>
 }

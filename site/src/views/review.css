@@ -20,4 +20,7 @@
 .recurrences:not(:has(li)) { display: none }
 .recurrences li { white-space: normal }
 
+.lookalikes { display: grid; gap: 0.4rem }
+.lookalikes ul { display: grid; gap: 0.25rem; margin: 0; padding: 0; list-style: none }
+
 .trace h2 { margin-bottom: 0.6rem }

@@ -16,7 +16,7 @@ import ./chart { Chart }
 import ./deciding { DecisionForm }
 import ./invoice { Invoice, Settled }
 import ./replacing
-import ./visits { Visits }
+import ./visits { Outcome, Visits }
 import ./words
 
 pub view Review(id: Int, entry: Entry) {
@@ -42,6 +42,7 @@ pub view Review(id: Int, entry: Entry) {
       <Decided id={id} bill={entry.bill} decision={decision} history={@history}/>
     } else if entry.is_waiting() {
       <Advice bill={entry.bill} history={@history}/>
+      <Lookalikes id={id}/>
     } else {
       <NoCharge bill={entry.bill} history={@history}/>
     }
@@ -83,6 +84,33 @@ view Advice(bill: Bill, history: History) {
       <p>{words.who_should_pay(bill, @advised)}</p>
     </div>
     <Recurrences bill={bill} history={history}/>
+  </div>
+}
+
+view Lookalikes(id: Int) {
+  if not books.ledger.entries.has(id) { return }
+
+  others = books.ledger.lookalikes(id)
+
+  if others.is_empty() { return }
+
+  <div class="alert warning lookalikes">
+    <p>
+      "This may be the same bill, or a second visit that needs its own report day or visit number. "
+      "It has the same machine and report day, and the same total or a part in common, as:"
+    </p>
+    <ul>
+      for other in others {
+        bill = books.ledger.entries[other].bill
+        <li>
+          <a href={places.bill_link(other)}>
+            "Invoice {bill.invoice} from {bill.contractor}{words.visit_note(bill.visit)}"
+          </a>
+          " "
+          <Outcome id={other}/>
+        </li>
+      }
+    </ul>
   </div>
 }
 
