@@ -330,3 +330,23 @@ test "a bill warns of another just when they share a machine, a report day, and 
   expect lookalikes(tab).join("") == if is_alike { "Invoice C-1 from Cole: {outcome}" } else { "" }
   expect tab.has_text(css(".ticket[aria-current]"), "Possible duplicate") == is_alike
 }
+
+test "erasing asks a question that says what will be lost, and a no changes nothing" {
+  tab = open_with(door_with([b1()]))
+  before = tab.stored(:unsent, "books")
+  tab.click("Records")
+  tab.click(each("Erase everything", "Load the sample"))
+  expect tab.is_visible("Every machine, bill and letter that's here now will be erased.")
+  tab.click("Cancel")
+  expect tab.stored(:unsent, "books") == before
+}
+
+test "deleting a bill asks a question that says what will be lost, and a no changes nothing" {
+  tab = open_with(door_with([b1()]))
+  before = tab.stored(:unsent, "books")
+  tab.click("Delete")
+  expect tab.is_visible("Delete invoice B-1?")
+  expect tab.is_visible("Its work and its guarantees will go from the machine's history too.")
+  tab.click("Cancel")
+  expect tab.stored(:unsent, "books") == before and tab.is_visible("1 bill waiting")
+}
