@@ -16,10 +16,26 @@ import ./views/records { RecordsButton, RecordsDialog, RecordsNotice }
 import ./views/register { BillsScreen }
 import ./views/replacing { ReplaceScreen }
 
-// Nothing is erased unless the reviewer has said yes.
-claim before books.replace_all(_) { dialog.confirm returned true }
-claim before books.remove_bill(_, _) { dialog.confirm returned true }
-claim before books.remove_machine(_, _) { dialog.confirm returned true }
+// Nothing is erased unless the reviewer has said yes to a question that says what will be lost. The
+// words are written out here, and not shared with the views, so that a slip there breaks a claim.
+claim before books.replace_all(_) {
+  dialog.confirm(
+    detail: "Every machine, bill and letter that's here now will be erased.",
+    accept: "Replace them",
+  ) returned true
+}
+
+claim before books.remove_bill(_, bill) {
+  dialog.confirm(
+    title: "Delete invoice {bill.invoice}?",
+    detail: "Its work and its guarantees will go from the machine's history too.",
+    accept: "Delete it",
+  ) returned true
+}
+
+claim before books.remove_machine(_, _) {
+  dialog.confirm(title: "Delete this machine?", accept: "Delete it") returned true
+}
 
 // The records are replaced only by a backup that passed its audit, the sample or an empty ledger.
 claim before books.replace_all(next) {
@@ -35,9 +51,12 @@ claim never uses Storage.set except [
   books.replace_all,
 ]
 
-// Without a yes, nothing is saved over records that can't be read.
+// Without a yes to erasing them, nothing is saved over records that can't be read.
 claim before Storage.set(_, _, _) {
-  books.check_readable returned _ or dialog.confirm returned true
+  books.check_readable returned _
+    or dialog.confirm(
+      detail: "Every machine, bill and letter that's here now will be erased."
+    ) returned true
 }
 
 const config = site.Config { base: "./" }
