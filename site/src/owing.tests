@@ -216,7 +216,9 @@ test "the form says when a replacement with no guarantee ends one, and still sav
   expect tab.count(css("form .warning")) == 0
   tab.type("Materials guarantee", "")
   tab.type("Labor guarantee", "")
-  expect tab.has_text(css("form .warning"), "Apex's guarantee on the Motor will end")
+  tab.click("Add a part")
+  expect tab.count(css("form .warning")) == 1
+  expect tab.has_text(css(".line .warning"), "Apex's guarantee on the Motor will end")
   tab.click("Save")
   expect advice_on(tab, "A-1") == "Pay $120.00"
 }

@@ -55,9 +55,15 @@ pub view BillForm() {
   >
     <Particulars/>
     known_parts = @draft.known_parts(books.ledger)
+    lost = @draft.lost_guarantees(books.ledger, books.today)
     for at, line in @draft.lines {
       // allow(old-index): A line moves only at a click on Remove, and its fields write at once.
-      <LineFields number={at + 1} line={edit @draft.lines[at]} known_parts={known_parts}/>
+      <LineFields
+        number={at + 1}
+        line={edit @draft.lines[at]}
+        known_parts={known_parts}
+        lost={lost}
+      />
     }
     <div class="fields">
       <button type="button" on.click={@draft.add_line()}>
@@ -67,13 +73,6 @@ pub view BillForm() {
       <MoneyField label="Tax" amount={edit @draft.tax}/>
       <p class="running-total">"Total" <output>{dollars(@draft.total())}</output></p>
     </div>
-    for (guarantor, part) in @draft.lost_guarantees(books.ledger, books.today)
-        key (guarantor, part) {
-      <p class="alert warning" role="status">
-        "{guarantor}'s guarantee on the {part} will end, since this replaces it with no guarantee. "
-        "If the new part has one, enter it above."
-      </p>
-    }
   </FormDialog>
 }
 
@@ -103,7 +102,8 @@ view Particulars() {
   </div>
 }
 
-view LineFields(number: Int, edit line: LineDraft, known_parts: [Text]) {
+// `lost` has each guarantor and part whose guarantee the whole bill gives up.
+view LineFields(number: Int, edit line: LineDraft, known_parts: [Text], lost: [(Text, Text)]) {
   live is_unknown =
     not @line.part.is_blank() and not known_parts.any(part => is_same_name(part, @line.part))
 
@@ -127,6 +127,13 @@ view LineFields(number: Int, edit line: LineDraft, known_parts: [Text]) {
       <MoneyField label="Labor" amount={edit @line.labor}/>
       <GuaranteeFields guarantee={edit @line.guarantee}/>
     </div>
+    for (guarantor, part) in lost key (guarantor, part) {
+      if @line.job != :replaced or not is_same_name(part, @line.part) { continue }
+      <p class="alert warning" role="status">
+        "{guarantor}'s guarantee on the {part} will end, since this replaces it with no guarantee. "
+        "If the new part has one, enter it above."
+      </p>
+    }
     if @is_unknown and not known_parts.is_empty() {
       <small class="muted">
         "No other bill names this part. They name {locale.list(known_parts)}."
