@@ -239,8 +239,6 @@ pub proof fn call_out_stays_covered(bill: Bill, shorter: History, longer: Histor
     prove guaranteed_labor(cover.work.contractor, line, bill, shorter)
     stays_in_force(line.part, :labor, bill, shorter, longer)
   }
-
-  prove guaranteed_all_labor(cover.work.contractor, bill, longer)
 }
 
 // A firm that had a guarantee in force on a part still has one once guarantees are longer.
