@@ -217,10 +217,27 @@ test "the form says when a replacement with no guarantee ends one, and still sav
   tab.type("Materials guarantee", "")
   tab.type("Labor guarantee", "")
   tab.click("Add a part")
-  expect tab.count(css("form .warning")) == 1
-  expect tab.has_text(css(".line .warning"), "Apex's guarantee on the Motor will end")
+  expect tab.count(css("form .warning")) == 2
+  expect tab.texts(css(".line .warning")).map(warning => Text(warning.cut(',').0)) == [
+    "Apex's materials guarantee on the Motor will end",
+    "Apex's labor guarantee on the Motor will end",
+  ]
   tab.click("Save")
   expect advice_on(tab, "A-1") == "Pay $120.00"
+}
+
+test "the form names the one cost whose guarantee a replacement ends, and still saves it" {
+  tab = free_visit_form()
+  tab.type("Part 1", "Belt")
+  tab.type("Reported on", "2026-05-01")
+  tab.type("Finished on", "2026-05-01")
+  expect tab.count(css("form .warning")) == 0
+  tab.type("Labor guarantee", "")
+  expect tab.texts(css("form .warning")) == [
+    "Apex's labor guarantee on the Belt will end, since this replaces it with no labor guarantee. If the new part has one, enter it above.",
+  ]
+  tab.click("Save")
+  expect tab.texts(css(".visits small")) == ["May 1, 2026 · Belt replaced · Apex"]
 }
 
 fn c2() -> Bill {

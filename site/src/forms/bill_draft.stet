@@ -2,6 +2,7 @@
 import time { Date }
 import ../rules/bills { Bill, Job, Line, VisitNumber, work_total }
 import ../rules/coverage { given_up }
+import ../rules/guarantees { Cost }
 import ../rules/ledgers { Ledger }
 import ../rules/money { Amount, Usd }
 import ../rules/names { is_same_name }
@@ -105,19 +106,27 @@ pub fn BillDraft.finish(self, ledger: Ledger, today: Date) -> Bill {
   Bill { invoice, contractor, machine_id, fault, reported, visit, finished, lines, call_out, tax }
 }
 
-// Each guarantor and part whose guarantee would be given up by saving this. A draft that can't be
-// saved yet gives up nothing.
-pub fn BillDraft.lost_guarantees(self, ledger: Ledger, today: Date) -> List<(Text, Text)> {
+pub data LostGuarantee { guarantor: Text, part: Text, cost: Cost }
+
+// Each guarantee that would be given up by saving this. A draft that can't be saved yet gives up
+// nothing.
+pub fn BillDraft.lost_guarantees(self, ledger: Ledger, today: Date) -> List<LostGuarantee> {
   bill = @finish(ledger, today) catch _ { return [] }
   var others = ledger.history(bill.machine_id)
   if @id is some(id) {
     others.bills.retain(other => other != ledger.entries.get(id)?.bill)
   }
 
-  lost = bill.lines.flat_map(
-    line => given_up(line, bill, others).map(work => (work.contractor, line.part))
-  )
-  Set.of(lost).keys()
+  var lost = Set<LostGuarantee>()
+  for line in bill.lines {
+    for cost in Cost.all {
+      for work in given_up(line, cost, bill, others) {
+        lost.add(LostGuarantee { guarantor: work.contractor, part: line.part, cost })
+      }
+    }
+  }
+
+  lost.keys()
 }
 
 // A line that hasn't been touched is left out, which suits a bill that's only for a call-out.

@@ -58,13 +58,17 @@ test "a new part that's on two lines gets one spelling" {
 }
 
 // Dell replaces the motor with no guarantee, finishing two days after the report.
-fn guarantors_lost(reported: Str, others: [Bill], change: fn(edit BillDraft)) -> List<Text> {
+fn lost_by(reported: Str, others: [Bill], change: fn(edit BillDraft)) -> List<LostGuarantee> {
   bill = visit("Dell", reported)
   ledger = ledger_of([bill] + others)
   var draft = BillDraft.of(2, bill, ledger)
   draft.lines[0].guarantee = GuaranteeDraft {}
   change(edit draft)
-  draft.lost_guarantees(ledger, day("2026-01-01")).map(((guarantor, _)) => guarantor)
+  draft.lost_guarantees(ledger, day("2026-01-01"))
+}
+
+fn guarantors_lost(reported: Str, others: [Bill], change: fn(edit BillDraft)) -> List<Text> {
+  Set.of(lost_by(reported, others, change).map(it => it.guarantor)).keys()
 }
 
 test "a guarantee is given up only if it's running on the day that its part is taken out" {
@@ -81,12 +85,25 @@ test "a guarantee is given up only if it's running on the day that its part is t
   }
 }
 
-test "nothing is given up by a repair, or by a replacement with either guarantee" {
+test "nothing is given up by a repair" {
   expect guarantors_lost("2021-06-01", [], it => it.lines[0].job = :repaired).is_empty()
-  expect guarantors_lost("2021-06-01", [], it => it.lines[0].guarantee.labor.count = 1).is_empty()
-  expect guarantors_lost("2021-06-01", [], it => it.lines[0].guarantee.materials.count = 1)
-    .is_empty()
-  expect guarantors_lost("2021-06-01", [], it => it.lines[0].guarantee.labor.count = 0) == ["Apex"]
+}
+
+test "a replacement gives up just the running guarantees for the costs that it doesn't guarantee" {
+  counts: List<guarantees.Count?> = [none, 0, 1]
+  (materials, labor) = (each(counts), each(counts))
+
+  // Apex's labor guarantee ran through 2021-01-01, and that on materials a year longer.
+  (reported, has_labor) = each(("2020-12-30", true), ("2020-12-31", false))
+  lost = lost_by(reported, [], it => {
+    it.lines[0].guarantee.materials.count = materials
+    it.lines[0].guarantee.labor.count = labor
+  })
+
+  var expected = List<Cost>()
+  if materials != 1 { expected.push(:materials) }
+  if labor != 1 and has_labor { expected.push(:labor) }
+  expect lost == expected.map(cost => LostGuarantee { guarantor: "Apex", part: "Motor", cost })
 }
 
 test "a bill that's being corrected is judged by its own lines, and not by what it said before" {

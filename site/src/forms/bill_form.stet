@@ -7,7 +7,7 @@ import ../places
 import ../rules/bills { Bill, Job }
 import ../rules/money { dollars }
 import ../rules/names { is_same_name }
-import ./bill_draft { BillDraft, LineDraft }
+import ./bill_draft { BillDraft, LineDraft, LostGuarantee }
 import ./controls { FormDialog, GuaranteeFields, MoneyField, NameField }
 
 var is_open = false
@@ -102,8 +102,8 @@ view Particulars() {
   </div>
 }
 
-// `lost` has each guarantor and part whose guarantee the whole bill gives up.
-view LineFields(number: Int, edit line: LineDraft, known_parts: [Text], lost: [(Text, Text)]) {
+// `lost` has each guarantee that the whole bill gives up.
+view LineFields(number: Int, edit line: LineDraft, known_parts: [Text], lost: [LostGuarantee]) {
   live is_unknown =
     not @line.part.is_blank() and not known_parts.any(part => is_same_name(part, @line.part))
 
@@ -127,10 +127,12 @@ view LineFields(number: Int, edit line: LineDraft, known_parts: [Text], lost: [(
       <MoneyField label="Labor" amount={edit @line.labor}/>
       <GuaranteeFields guarantee={edit @line.guarantee}/>
     </div>
-    for (guarantor, part) in lost key (guarantor, part) {
-      if @line.job != :replaced or not is_same_name(part, @line.part) { continue }
+    for ended in lost key (ended.guarantor, ended.part, ended.cost) {
+      if @line.job != :replaced or not is_same_name(ended.part, @line.part) { continue }
+      if @line.guarantee.finish().term(ended.cost).count > 0 { continue }
       <p class="alert warning" role="status">
-        "{guarantor}'s guarantee on the {part} will end, since this replaces it with no guarantee. "
+        "{ended.guarantor}'s {ended.cost.name} guarantee on the {ended.part} will end, "
+        "since this replaces it with no {ended.cost.name} guarantee. "
         "If the new part has one, enter it above."
       </p>
     }

@@ -198,30 +198,30 @@ fn is_preferred(work: Work, other: Work, biller: Str) -> Bool {
   if is_own == (other.contractor == biller) { other.is_before(work) } else { is_own }
 }
 
-// The work whose guarantee this line gives up, by replacing its part and guaranteeing nothing.
-// `others` is the machine's history without this bill.
-pub fn given_up(line: Line, bill: Bill, others: History) -> List<Work> {
-  if line.job != :replaced or line.guarantee.materials.count > 0 or line.guarantee.labor.count > 0 {
-    return []
-  }
+// The work whose guarantee for `cost` this line gives up, by replacing its part with no guarantee
+// for that cost. `others` is the machine's history without this bill.
+pub fn given_up(line: Line, cost: Cost, bill: Bill, others: History) -> List<Work> {
+  if line.job != :replaced or line.guarantee.term(cost).count > 0 { return [] }
 
   repairs = bill.lines.filter(it => it.part == line.part and it.job == :repaired)
-  ended_by(work_in(bill, line), others.work_on(line.part) + repairs.map(it => work_in(bill, it)))
+  works = others.work_on(line.part) + repairs.map(it => work_in(bill, it))
+  ended_by(work_in(bill, line), works, cost)
 }
 
-// The work whose guarantee was still running when `replacement` took its part out.
-fn ended_by(replacement: Work, works: [Work]) -> List<Work> {
+// The work whose guarantee for `cost` was still running when `replacement` took its part out.
+fn ended_by(replacement: Work, works: [Work], cost: Cost) -> List<Work> {
   spec so_far = works.filter(work => not came_before(replacement, work))
   claim every work: Work {
     result.has(work)
       == (works.has(work)
         and came_before(work, replacement)
-        and any cost: Cost { is_in_force(work, so_far, cost, replacement.finished) })
+        and is_in_force(work, so_far, cost, replacement.finished))
   }
 
   works.filter(work => {
     work.is_before(replacement)
-      and Cost.all.any(cost => work.last_day(cost) is some(last) and replacement.finished <= last)
+      and work.last_day(cost) is some(last)
+      and replacement.finished <= last
       and not works.any(other => work.is_undone_by(other) and not replacement.is_before(other))
   })
 }
