@@ -6,7 +6,7 @@ import ./rules/guarantees { Guarantee, Term, days, no_term, years }
 import ./rules/ledgers { Ledger }
 import ./rules/machines { Machine }
 import ./rules/money { Amount }
-import ./views/fixture { choose_file, open_with }
+import ./views/fixture { choose_file, open_with, rewritten }
 
 with test_tabs
 
@@ -275,7 +275,7 @@ test "an old decision that paid such a call-out is restored as it was made, and 
   expect letters(tab) == ["Cole: Notice only", "Bolt: $80.00", "Apex: $60.00"]
   tab.click("Records")
   tab.click("Download a backup")
-  expect tab.downloads()[0].text() == call_out_backup.utf8_lossy().trim()
+  expect tab.downloads()[0].text() == rewritten(call_out_backup)
 }
 
 // The bills that the open one is said to resemble, each with its outcome.

@@ -6,7 +6,9 @@ import ./decisions { Decision, is_justified, means_its_verdict, needs_reason }
 import ./guarantees { Cost }
 import ./ledgers {
   Entry, Ledger, follows_installation, has_own_invoice, has_own_name, is_in_order, is_sound,
+  settlements_fit,
 }
+import ./letters { asked_of }
 import ./names { key_of }
 
 // Ids are counted up from 1, so only a file that was edited by hand could get past this.
@@ -21,6 +23,10 @@ pub table Defect      | phrase: Str {
   wrong_cover         | "cites a guarantee that didn't cover it"
   no_grounds          | "is disputed with no guarantee and no reason"
   sent_too_soon       | "has a letter marked as sent, but no decision"
+  undisputed          | "has a settlement with a firm that wasn't asked for money"
+  no_amount           | "has a settlement that isn't above $0"
+  oversettled         | "has settlements for more than its letter asked"
+  before_decision     | "has a settlement from before its decision"
   second_spelling     | "is spelled in two ways"
   too_high            | "is impossibly high"
 }
@@ -38,6 +44,7 @@ pub spec fn has_no_future(ledger: Ledger, today: Date) -> Bool {
       entry.bill.reported <= today
         and entry.bill.finished <= today
         and if entry.decision is some(decision) { decision.day <= today }
+        and every settlement in entry.settlements { settlement.day <= today }
     }
 }
 
@@ -66,6 +73,7 @@ fn check_records(ledger: Ledger, today: Date) {
 
   for _, entry in ledger.entries {
     if defect_in(entry, ledger, today) is some(defect) { fail flaw_in(entry.bill, defect) }
+    if defect_in_settlements(entry, today) is some(defect) { fail flaw_in(entry.bill, defect) }
   }
 }
 
@@ -141,6 +149,25 @@ fn defect_in_decision(decision: Decision, bill: Bill) -> Defect? {
   if shares.any(share => is_miscited(share, bill)) { return :wrong_cover }
   if decision.reason.is_blank() and needs_reason(shares) { return :no_grounds }
   none
+}
+
+fn defect_in_settlements(entry: Entry, today: Date) -> Defect? {
+  claim (result is none)
+    == (settlements_fit(entry)
+      and every settlement in entry.settlements { settlement.day <= today })
+
+  // Each amount is checked before any are added up, since a file can have ones that would overflow.
+  for settlement in entry.settlements {
+    decision = entry.decision else return :undisputed
+    asked = asked_of(settlement.firm, entry.bill, decision)
+    if asked == 0 { return :undisputed }
+    if settlement.amount <= 0 { return :no_amount }
+    if settlement.amount > asked { return :oversettled }
+    if settlement.day < decision.day { return :before_decision }
+    if settlement.day > today { return :in_future }
+  }
+
+  if entry.settlements.any(it => entry.tally(it.firm).open < 0) { :oversettled } else { none }
 }
 
 // The cited work isn't looked up, since a correction may fairly have changed or deleted it.

@@ -1,5 +1,5 @@
 import json
-import ./examples { day, front_door, ledger_of, visit }
+import ./examples { day, disputed_door, front_door, ledger_of, march_1, settle, visit }
 import ./machines { Machine }
 
 // Bolt's first bill is split, with $120 put to Apex. Its second is returned, and Cole's is waiting.
@@ -19,10 +19,13 @@ fn saved_ledger() -> Text {
 
 // What the audit says on January 3, 2025, once the saved text has been tampered with.
 fn finding(right: Str, wrong: Str) -> Text {
-  saved = saved_ledger()
+  finding_in(saved_ledger(), right, wrong, day("2025-01-03"))
+}
+
+fn finding_in(saved: Str, right: Str, wrong: Str, today: Date) -> Text {
   if not saved.contains(right) { return "there's nothing to replace" }
   ledger = json.try_decode<Ledger>(saved.replace(right, wrong)) else return "unreadable"
-  audit(ledger, day("2025-01-03")) catch flaw { return "{flaw}" }
+  audit(ledger, today) catch flaw { return "{flaw}" }
   "accepted"
 }
 
@@ -85,7 +88,7 @@ test "a decision can cite a visit of its own day only if that has a lower number
 }
 
 test "a waiting bill has no sent letters" {
-  expect finding(`"sent_to":[]`, `"sent_to":["Bolt"]`)
+  expect finding(`"tax":0.00}}`, `"tax":0.00},"sent_to":["Bolt"]}`)
     == "Invoice Cole-2025-01-01 from Cole has a letter marked as sent, but no decision."
 }
 
@@ -107,4 +110,32 @@ test "two bills under one id, or a charge too large to add up, can't even be rea
 test "records that could take no new bill are refused" {
   expect finding(`"next_id":6`, `"next_id":9223372036854775807`)
     == "Its count of records is impossibly high."
+}
+
+test "a settlement has to be one that could have been recorded" {
+  var ledger = disputed_door()
+  settle(edit ledger, "Apex", :recovered, 30)
+  settle(edit ledger, "Apex", :conceded, 70, on: "2027-03-01")
+  too_much = "has settlements for more than its letter asked"
+  for (right, wrong, phrase) in [
+    (`"amount":70.00`, `"amount":70.01`, too_much),
+    (`"amount":70.00`, `"amount":92233720368547758.07`, too_much),
+    (`"firm":"Apex"`, `"firm":"Bolt"`, too_much),
+    (`"firm":"Apex"`, `"firm":"Cole"`, "has a settlement with a firm that wasn't asked for money"),
+    (`"amount":70.00`, `"amount":0`, "has a settlement that isn't above $0"),
+    (`"amount":70.00`, `"amount":-5`, "has a settlement that isn't above $0"),
+    ("2027-01-10", "2026-11-30", "has a settlement from before its decision"),
+    ("2027-03-01", "2027-03-02", "has a date in the future"),
+  ] {
+    expect finding_in(json.encode(ledger), right, wrong, march_1)
+      == "Invoice C-2 from Cole {phrase}."
+  }
+
+  expect finding_in(json.encode(ledger), "2027-01-10", "2026-12-01", march_1) == "accepted"
+}
+
+test "a waiting bill has no settlement" {
+  settlement = `{"firm":"Apex","kind":"conceded","day":"2025-01-03","amount":1}`
+  expect finding(`"tax":0.00}}`, `"tax":0.00},"settlements":[` + settlement + "]}")
+    == "Invoice Cole-2025-01-01 from Cole has a settlement with a firm that wasn't asked for money."
 }

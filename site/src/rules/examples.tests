@@ -1,9 +1,12 @@
 // Builders that the tests share.
 import time { Date }
 import ./bills { Bill, Job, Line }
-import ./guarantees { Guarantee, days, years }
+import ./decisions { Choice, Decision }
+import ./guarantees { Guarantee, Term, days, no_term, years }
 import ./ledgers { Ledger }
 import ./machines { Machine }
+import ./money { Amount, Usd }
+import ./settlements { Kind, Settlement }
 
 pub fn day(text: Str) -> Date { Date.parse(text) else panic("that isn't a date") }
 
@@ -47,4 +50,68 @@ pub fn ledger_of(bills: [Bill]) -> Ledger {
   _ = ledger.add_machine(front_door())
   for bill in bills { _ = ledger.add_bill(bill) }
   ledger
+}
+
+// The page tests' clock starts on this day.
+pub const march_1 = Date { year: 2027, month: 3, day: 1 }
+
+// A $200 door that Apex guaranteed. Bolt's B-1, with the id 2, was paid. Cole's C-2, with the id 3,
+// was decided on December 1, 2026: Bolt is asked for $80, Apex for $100, and Cole gets a notice.
+pub fn disputed_door() -> Ledger {
+  var ledger = Ledger()
+  _ = ledger.add_machine(Machine {
+    ..front_door(),
+    installed: day("2025-06-01"),
+    guarantee: Guarantee { materials: years(2), labor: years(2) },
+    replacement_price: 200,
+  })
+
+  add_decided(edit ledger, "B-1", "Bolt", "2026-01-05", [repair("Motor", 100, days(90))], :pay)
+  lines = [repair("Motor", 80, no_term), repair("Belt", 60, no_term)]
+  add_decided(edit ledger, "C-2", "Cole", "2026-02-01", lines, :split([80, 60, 40]))
+  ledger
+}
+
+fn repair(part: Str, labor: Amount, term: Term) -> Line {
+  guarantee = Guarantee { materials: no_term, labor: term }
+  Line { part, job: :repaired, materials: 0, labor, guarantee }
+}
+
+fn add_decided(
+  edit ledger: Ledger,
+  invoice: Str,
+  contractor: Str,
+  reported: Str,
+  lines: [Line],
+  choice: Choice,
+) {
+  bill = Bill {
+    ..visit(contractor, reported),
+    invoice,
+    finished: day(reported),
+    lines,
+    call_out: 40,
+  }
+
+  ledger.decide(ledger.add_bill(bill), bill, ledger.advice(bill), choice, "", day("2026-12-01"))
+}
+
+pub fn decision_on(ledger: Ledger, id: Int) -> Decision {
+  ledger.entries[id].decision else panic("that bill isn't decided")
+}
+
+pub fn settle(
+  edit ledger: Ledger,
+  firm: Str,
+  kind: Kind,
+  amount: Usd,
+  on: Str = "2027-01-10",
+  id: Int = 3,
+) {
+  ledger.settle(
+    id,
+    decision_on(ledger, id),
+    Settlement { firm, kind, day: day(on), amount },
+    march_1,
+  )
 }

@@ -5,14 +5,18 @@ import ./advice { Share, advised_shares }
 import ./bills { Bill, billed }
 import ./decisions { Choice, Decision, is_justified }
 import ./history { History }
+import ./letters { asked_of, put_to }
 import ./machines { Machine }
+import ./money { Usd }
 import ./names { contractors, is_same_name, is_second_spelling, key_of, parts }
+import ./settlements { Settlement, Tally, settled_with, tally_for }
 
 // `sent_to` names those whose letters have gone out.
 pub type Entry {
   pub readonly bill: Bill,
   pub readonly decision: Decision? = none,
   pub readonly sent_to: List<Text> = [],
+  pub readonly settlements: List<Settlement> = [],
 }
   // The paid and disputed amounts add up to the bill exactly.
   claim if @decision is some(decision) {
@@ -23,12 +27,33 @@ pub type Entry {
   claim @decision is none
     or @bill.lines.sum(line => line.materials + line.labor) + @bill.call_out > 0
 
-pub Entry is Json
+pub Entry is Json { omits_defaults = true }
 
 pub fn Entry.is_waiting(self) -> Bool {
   claim result == (@decision is none and billed(@bill) > 0)
 
   @decision is none and not @bill.is_free()
+}
+
+// Where the money that this firm was asked for stands.
+pub fn Entry.tally(self, firm: Text) -> Tally {
+  claim result.asked == asked_in(self, firm)
+  claim result.open == open_in(self, firm)
+  claim result.recovered + result.conceded + result.open == result.asked
+  claim if settlements_fit(self) {
+    result.recovered >= 0 and result.conceded >= 0 and result.open >= 0
+  }
+
+  asked = if @decision is some(decision) { asked_of(firm, @bill, decision) } else { 0 }
+  tally_for(firm, asked, @settlements)
+}
+
+pub spec fn asked_in(entry: Entry, firm: Text) -> Usd {
+  if entry.decision is some(decision) { put_to(firm, entry.bill, decision.shares) } else { 0 }
+}
+
+pub spec fn open_in(entry: Entry, firm: Text) -> Usd {
+  asked_in(entry, firm) - settled_with(firm, entry.settlements)
 }
 
 pub proof fn paid_and_disputed_add_up(entry: Entry) {
@@ -47,7 +72,11 @@ pub type Ledger {
   claim every _, entry in @entries { @machines.has(entry.bill.machine_id) }
   claim every id, _ in @machines { id < @next_id }
   claim every id, _ in @entries { id < @next_id }
-  claim every method except [reopen, mark_sent] { keeps_decisions(old self, self) }
+  claim every method except [reopen, mark_sent, settle, remove_settlement] {
+    keeps_decided_entries(old self, self)
+  }
+  claim every method except [reopen] { keeps_decisions(old self, self) }
+  claim every method except [settle, remove_settlement] { keeps_settlements(old self, self) }
   claim every method {
     if is_sound(old self) { is_sound(self) }
   }
@@ -68,6 +97,12 @@ pub table Refusal     | message: Str {
   before_installation | "A fault can't be reported before its machine was installed."
   unreadable          | "Nothing can be changed while the saved records can't be read."
   has_bills           | "A machine that has bills can't be deleted."
+  has_settlements     | "A bill that has settlements can't be reopened. Remove them first."
+  no_amount           | "Enter an amount above $0."
+  nothing_open        | "Nothing is open on this letter."
+  over_open           | "That's more than what's open."
+  before_decision     | "The day can't be before the bill was decided."
+  in_future           | "The day can't be in the future."
 }
 
 pub Refusal is Shown {
@@ -82,6 +117,7 @@ pub spec fn is_sound(ledger: Ledger) -> Bool {
       has_own_invoice(ledger, id, entry.bill)
         and follows_installation(ledger, entry.bill)
         and is_in_order(entry)
+        and settlements_fit(entry)
     }
 }
 
@@ -108,6 +144,16 @@ pub spec fn is_in_order(entry: Entry) -> Bool {
     is_justified(decision, entry.bill)
   } else {
     entry.sent_to.is_empty()
+  }
+}
+
+// No firm has settled more than it was asked for, so a notice has no settlement.
+pub spec fn settlements_fit(entry: Entry) -> Bool {
+  every settlement in entry.settlements {
+    entry.decision is some(decision)
+      and decision.day <= settlement.day
+      and settlement.amount > 0
+      and open_in(entry, settlement.firm) >= 0
   }
 }
 
@@ -361,7 +407,7 @@ pub fn Ledger.decide(
 }
 
 pub fn Ledger.reopen(edit self, id: Int, seen: Entry) {
-  claim succeeds == ((old @entries).get(id) == seen)
+  claim succeeds == ((old @entries).get(id) == seen and seen.settlements.is_empty())
   claim if fails {
     identical(self, old self)
   } else {
@@ -369,6 +415,7 @@ pub fn Ledger.reopen(edit self, id: Int, seen: Entry) {
   }
 
   if @entries.get(id) != seen { fail Refusal.changed }
+  if not seen.settlements.is_empty() { fail Refusal.has_settlements }
   @entries[id] = Entry { bill: seen.bill }
 }
 
@@ -388,9 +435,78 @@ pub fn Ledger.mark_sent(edit self, id: Int, seen: Decision, to: Str, is_sent: Bo
   if is_sent { entry.sent_to.push(to) }
 }
 
+// It's judged by what's open now, which another tab may have changed.
+pub fn Ledger.settle(edit self, id: Int, seen: Decision, settlement: Settlement, today: Date) {
+  claim succeeds
+    == ((old @entries).get(id) is some(entry)
+      and entry.decision == seen
+      and 0 < settlement.amount <= open_in(entry, settlement.firm)
+      and seen.day <= settlement.day <= today)
+  claim if fails {
+    identical(self, old self)
+  } else {
+    changes_settlements(old self, self, id, (old @entries)[id].settlements + [settlement])
+  }
+
+  edit entry = @entries.get(id) else fail Refusal.changed
+  if entry.decision != seen { fail Refusal.changed }
+  open = entry.tally(settlement.firm).open
+  if open <= 0 { fail Refusal.nothing_open }
+  if settlement.amount <= 0 { fail Refusal.no_amount }
+  if settlement.amount > open { fail Refusal.over_open }
+  check_day(settlement.day, seen, today)
+  entry.settlements.push(settlement)
+}
+
+// `at` is the settlement's place among all those on its bill.
+pub fn Ledger.remove_settlement(edit self, id: Int, seen: Entry, at: Int) {
+  require 0 <= at < seen.settlements.size
+  claim succeeds == ((old @entries).get(id) == seen)
+  claim if fails {
+    identical(self, old self)
+  } else {
+    changes_settlements(old self, self, id, seen.settlements.without(at))
+  }
+
+  edit entry = @entries.get(id) else fail Refusal.changed
+  if entry != seen { fail Refusal.changed }
+  _ = entry.settlements.remove(at)
+}
+
+fn check_day(day: Date, decision: Decision, today: Date) {
+  if day < decision.day { fail Refusal.before_decision }
+  if day > today { fail Refusal.in_future }
+}
+
+spec fn keeps_decided_entries(before: Ledger, after: Ledger) -> Bool {
+  every id, entry in before.entries { entry.decision is none or after.entries.get(id) == entry }
+}
+
 // A decided bill can't be changed, deleted or decided again until it's reopened.
 spec fn keeps_decisions(before: Ledger, after: Ledger) -> Bool {
-  every id, entry in before.entries { entry.decision is none or after.entries.get(id) == entry }
+  every id, entry in before.entries {
+    entry.decision is none
+      or (after.entries.get(id) is some(now)
+        and now.bill == entry.bill
+        and now.decision == entry.decision)
+  }
+}
+
+spec fn keeps_settlements(before: Ledger, after: Ledger) -> Bool {
+  every id, entry in before.entries {
+    entry.decision is none or after.entries.get(id)?.settlements == entry.settlements
+  }
+}
+
+// This bill's settlements are `now`, and all else is as it was.
+spec fn changes_settlements(before: Ledger, after: Ledger, id: Int, now: [Settlement]) -> Bool {
+  changes_one_bill(before, after, id)
+    and before.entries.get(id) is some(was)
+    and after.entries.get(id) is some(entry)
+    and entry.settlements == now
+    and entry.bill == was.bill
+    and entry.decision == was.decision
+    and entry.sent_to == was.sent_to
 }
 
 spec fn admits_bill(ledger: Ledger, id: Int, bill: Bill) -> Bool {
@@ -411,9 +527,11 @@ spec fn is_undecided(ledger: Ledger, id: Int, bill: Bill) -> Bool {
   ledger.entries.get(id) is some(entry) and entry.bill == bill and entry.decision is none
 }
 
-// The bill has no decision and no letter sent.
+// The bill has no decision, no letter sent and no settlement.
 spec fn starts_afresh(ledger: Ledger, id: Int, bill: Bill) -> Bool {
-  is_undecided(ledger, id, bill) and ledger.entries[id].sent_to.is_empty()
+  is_undecided(ledger, id, bill)
+    and ledger.entries[id].sent_to.is_empty()
+    and ledger.entries[id].settlements.is_empty()
 }
 
 // Every machine is as it was, and so is every bill but this one.

@@ -90,10 +90,7 @@ test "a saved free visit reads back, unless it has tax, a decision or no part" {
   expect json.try_decode<Ledger>(saved) == ledger
   for (right, wrong) in [
     (`"tax":0.00`, `"tax":5.00`),
-    (
-      `"sent_to"`,
-      `"decision":{"verdict":"pay","day":"2026-01-01","reason":"","shares":[]},"sent_to"`,
-    ),
+    (`"bill"`, `"decision":{"verdict":"pay","day":"2026-01-01","reason":"","shares":[]},"bill"`),
     (`"lines"`, `"lines":[],"ignored"`),
   ] {
     expect json.try_decode<Ledger>(saved.replace(right, wrong)) is none

@@ -12,6 +12,17 @@ pub fn Letter.asked(self) -> Usd {
   @shares.sum(share => share.disputed)
 }
 
+pub spec fn put_to(firm: Text, bill: Bill, shares: [Share]) -> Usd {
+  shares.sum(it => if it.answerable(bill) == firm { it.disputed } else { 0 })
+}
+
+// What this firm's letter asks for, which is nothing if it has a notice or no letter.
+pub fn asked_of(firm: Text, bill: Bill, decision: Decision) -> Usd {
+  claim result == put_to(firm, bill, decision.shares)
+
+  decision.shares.sum(it => if it.answerable(bill) == firm { it.disputed } else { 0 })
+}
+
 // The biller is always told of a dispute, even if it's all put to someone else.
 pub fn letters_for(bill: Bill, decision: Decision) -> List<Letter> {
   // Every disputed charge is put to the contractor who answers for it, once, and to nobody else.

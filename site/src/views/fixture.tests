@@ -22,4 +22,7 @@ pub fn choose_file(tab: BrowserTab, text: Str) {
   tab.type(css("input[type=file]"), "backup.json")
 }
 
+// An earlier version's backup as this one writes it, which leaves out the empty lists of letters.
+pub fn rewritten(backup: [u8]) -> Text { backup.utf8_lossy().trim().replace(`,"sent_to":[]`, "") }
+
 fn saved_form(ledger: Ledger) -> Text { `{"ledger":` + json.encode(ledger) + "}" }

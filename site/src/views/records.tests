@@ -1,6 +1,6 @@
 import test_tabs { BrowserTab, css, open_tab, role }
 import ../rules/examples { ledger_of, visit }
-import ./fixture { choose_file, open_with }
+import ./fixture { choose_file, open_with, rewritten }
 
 with test_tabs
 
@@ -32,7 +32,7 @@ test "a backup from the first version is restored, and nothing in it is lost" {
   expect tab.is_visible("1 bill waiting")
   tab.click("Records")
   tab.click("Download a backup")
-  expect tab.downloads()[0].text() == first_backup.utf8_lossy().trim()
+  expect tab.downloads()[0].text() == rewritten(first_backup)
 }
 
 test "a backup whose amounts don't add up is refused" {
