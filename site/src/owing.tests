@@ -168,7 +168,7 @@ test "a free visit is listed as no charge, and takes no decision" {
   expect tab.texts(css("tbody .tag")) == ["No charge"]
   tab.click("Download CSV")
   expect tab.downloads()[0].text().lines()[1]
-    == `J-1,Apex,"Front door, Elm Street",2026-03-01,No charge,0.00,0.00,0.00`
+    == `J-1,Apex,"Front door, Elm Street",2026-03-01,No charge,0.00,0.00,0.00,0.00,0.00`
 }
 
 test "later bills are judged on the part that a free visit put in" {

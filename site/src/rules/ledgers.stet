@@ -9,7 +9,7 @@ import ./letters { asked_of, put_to }
 import ./machines { Machine }
 import ./money { Usd }
 import ./names { contractors, is_same_name, is_second_spelling, key_of, parts }
-import ./settlements { Settlement, Tally, settled_with, tally_for }
+import ./settlements { Settlement, Tally, settled_as, settled_with, tally_for, total_of }
 
 // `sent_to` names those whose letters have gone out.
 pub type Entry {
@@ -33,6 +33,43 @@ pub fn Entry.is_waiting(self) -> Bool {
   claim result == (@decision is none and billed(@bill) > 0)
 
   @decision is none and not @bill.is_free()
+}
+
+// What's conceded moves from disputed to paid, and what's recovered stays disputed.
+pub fn Entry.paid(self) -> Usd {
+  claim result == paid_on(self)
+
+  (@decision?.paid() else 0) + total_of(:conceded, @settlements)
+}
+
+pub fn Entry.disputed(self) -> Usd {
+  claim result == disputed_on(self)
+
+  (@decision?.disputed() else 0) - total_of(:conceded, @settlements)
+}
+
+pub fn Entry.recovered(self) -> Usd {
+  claim result == settled_as(:recovered, @settlements)
+
+  total_of(:recovered, @settlements)
+}
+
+pub fn Entry.open(self) -> Usd {
+  claim result == disputed_on(self) - settled_as(:recovered, @settlements)
+
+  @disputed() - @recovered()
+}
+
+pub spec fn paid_on(entry: Entry) -> Usd {
+  conceded = settled_as(:conceded, entry.settlements)
+  made = entry.decision else return conceded
+  made.shares.sum(it => it.charge.amount - it.disputed) + conceded
+}
+
+pub spec fn disputed_on(entry: Entry) -> Usd {
+  conceded = settled_as(:conceded, entry.settlements)
+  made = entry.decision else return -conceded
+  made.shares.sum(it => it.disputed) - conceded
 }
 
 // Where the money that this firm was asked for stands.
@@ -61,6 +98,15 @@ pub proof fn paid_and_disputed_add_up(entry: Entry) {
     decision.paid() + decision.disputed() == entry.bill.total()
       and decision.paid() >= 0
       and decision.disputed() >= 0
+  }
+}
+
+// They still do after any settlements, and the bank never gives up or gets back more than it held.
+pub proof fn settled_amounts_add_up(entry: Entry) {
+  require entry.decision is not none
+  claim paid_on(entry) + disputed_on(entry) == billed(entry.bill)
+  claim if settlements_fit(entry) {
+    paid_on(entry) >= 0 and 0 <= settled_as(:recovered, entry.settlements) <= disputed_on(entry)
   }
 }
 

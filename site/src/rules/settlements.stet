@@ -39,6 +39,12 @@ pub fn tally_for(firm: Text, asked: Usd, settlements: [Settlement]) -> Tally {
 }
 
 pub fn total_of(kind: Kind, settlements: [Settlement]) -> Usd {
+  claim result == settled_as(kind, settlements)
+
+  settlements.sum(it => if it.kind == kind { it.amount } else { 0 })
+}
+
+pub spec fn settled_as(kind: Kind, settlements: [Settlement]) -> Usd {
   settlements.sum(it => if it.kind == kind { it.amount } else { 0 })
 }
 

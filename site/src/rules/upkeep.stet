@@ -1,7 +1,7 @@
 // What each machine has cost to mend, against the price of a new one.
 import ./advice { advised_shares }
 import ./history { History }
-import ./ledgers { Entry, Ledger }
+import ./ledgers { Entry, Ledger, disputed_on, paid_on }
 import ./money { Usd }
 
 // `owed` is the bank's share of the waiting bills, if they're decided as advised.
@@ -38,27 +38,14 @@ pub fn upkeep_of(ledger: Ledger, machine_id: Int) -> Upkeep {
   var upkeep = Upkeep { machine_id, price, paid: 0, owed: 0, disputed: 0 }
   for _, entry in ledger.entries {
     if entry.bill.machine_id != machine_id { continue }
-    if entry.decision is some(decision) {
-      upkeep.paid += decision.paid()
-      upkeep.disputed += decision.disputed()
-    } else {
+    upkeep.paid += entry.paid()
+    upkeep.disputed += entry.disputed()
+    if entry.decision is none {
       upkeep.owed += advised_shares(entry.bill, history).sum(share => share.paid())
     }
   }
 
   upkeep
-}
-
-spec fn paid_on(entry: Entry) -> Usd {
-  if entry.decision is some(made) {
-    made.shares.sum(it => it.charge.amount - it.disputed)
-  } else {
-    0
-  }
-}
-
-spec fn disputed_on(entry: Entry) -> Usd {
-  if entry.decision is some(made) { made.shares.sum(it => it.disputed) } else { 0 }
 }
 
 spec fn owed_on(entry: Entry, history: History) -> Usd {

@@ -109,7 +109,7 @@ pub view DecisionForm(id: Int, bill: Bill, history: History) {
       }
     </Charges>
     if @shares is some(divided) {
-      <Balance shares={divided}/>
+      <Balance paid={divided.sum(it => it.paid())} disputed={divided.sum(it => it.disputed)}/>
       <Reason text={edit @draft.reason} verdict={@draft.verdict} is_needed={needs_reason(divided)}/>
       if @problem is some(message) { <p class="alert danger" role="alert">{message}</p> }
       <button class="primary">{button_text(@draft.verdict, divided)}</button>

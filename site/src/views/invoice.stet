@@ -4,7 +4,7 @@ import locale
 import ../rules/advice { Share }
 import ../rules/bills { Bill }
 import ../rules/decisions { Decision }
-import ../rules/money { dollars, percent_of }
+import ../rules/money { Usd, dollars, percent_of }
 import ./words
 
 pub view Invoice(bill: Bill, children: view()) {
@@ -48,24 +48,21 @@ pub view Charges(shares: [Share], dispute: view(Int, Share)) {
   </ul>
 }
 
-pub view Balance(shares: [Share]) {
-  live paid = shares.sum(share => share.paid())
-  live disputed = shares.sum(share => share.disputed)
-
+pub view Balance(paid: Usd, disputed: Usd) {
   <div class="balance">
     <div class="divide" aria-hidden="true">
-      <span style.width="{percent_of(@paid, @paid + @disputed)}%"></span>
+      <span style.width="{percent_of(paid, paid + disputed)}%"></span>
     </div>
     <dl>
-      <div class="paid"><dt>"Bank pays"</dt><dd>{dollars(@paid)}</dd></div>
-      <div class="disputed"><dt>"Disputed"</dt><dd>{dollars(@disputed)}</dd></div>
-      <div class="sum"><dt>"Bill"</dt><dd>{dollars(@paid + @disputed)}</dd></div>
+      <div class="paid"><dt>"Bank pays"</dt><dd>{dollars(paid)}</dd></div>
+      <div class="disputed"><dt>"Disputed"</dt><dd>{dollars(disputed)}</dd></div>
+      <div class="sum"><dt>"Bill"</dt><dd>{dollars(paid + disputed)}</dd></div>
     </dl>
   </div>
 }
 
-// What was decided, with a rubber stamp on it.
-pub view Settled(decision: Decision) {
+// What was decided, with a rubber stamp on it. Only the balance follows its settlements.
+pub view Stamped(decision: Decision, paid: Usd, disputed: Usd) {
   <Charges shares={decision.shares}>
     view dispute(_, share) {
       if share.disputed > 0 {
@@ -73,7 +70,7 @@ pub view Settled(decision: Decision) {
       }
     }
   </Charges>
-  <Balance shares={decision.shares}/>
+  <Balance paid={paid} disputed={disputed}/>
   if not decision.reason.is_empty() { <p class="reason">{decision.reason}</p> }
   <p class="stamp verdict-{decision.verdict.name}">
     {words.outcome(decision.verdict)}

@@ -24,6 +24,8 @@ pub data Row {
   billed: Usd,
   paid: Usd,
   disputed: Usd,
+  recovered: Usd,
+  open: Usd,
 }
 
 pub Row is fields.Fields
@@ -38,8 +40,10 @@ fn row_for(id: Int, entry: Entry) -> Row {
     visit: entry.bill.visit,
     outcome: words.outcome_of(entry),
     billed: entry.bill.total(),
-    paid: entry.decision?.paid() else 0,
-    disputed: entry.decision?.disputed() else 0,
+    paid: entry.paid(),
+    disputed: entry.disputed(),
+    recovered: entry.recovered(),
+    open: entry.open(),
   }
 }
 
@@ -52,6 +56,8 @@ live columns = [
   column("billed", "Billed"),
   column("paid", "Paid"),
   column("disputed", "Disputed"),
+  column("recovered", "Recovered"),
+  column("open", "Open"),
 ]
 
 pub view BillsScreen() {
@@ -80,6 +86,8 @@ pub view BillsScreen() {
             "billed" => "{dollars(row.billed)}"
             "paid" => "{dollars_or_dash(row.paid)}"
             "disputed" => "{dollars_or_dash(row.disputed)}"
+            "recovered" => "{dollars_or_dash(row.recovered)}"
+            "open" => "{dollars_or_dash(row.open)}"
             else => "{@table.cell_text(row, field)}"
           }
         }
@@ -97,6 +105,8 @@ view Totals(rows: [Row]) {
     <div><dt>"Billed"</dt><dd>{dollars(@billed)}</dd></div>
     <div><dt>"Paid"</dt><dd>{dollars(@paid)}</dd></div>
     <div><dt>"Disputed"</dt><dd>{dollars(@disputed)}</dd></div>
+    <div><dt>"Recovered"</dt><dd>{dollars(rows.sum(row => row.recovered))}</dd></div>
+    <div><dt>"Open"</dt><dd>{dollars(rows.sum(row => row.open))}</dd></div>
     <div><dt>"Waiting"</dt><dd>{dollars(@billed - @paid - @disputed)}</dd></div>
   </dl>
 }
@@ -111,5 +121,5 @@ fn download(rows: [Row]) {
 
 fn cells(row: Row) -> List<Text> {
   about: List<Text> = [row.invoice, row.contractor, row.machine, "{row.reported}", row.outcome]
-  about + [row.billed, row.paid, row.disputed].map(amount => amount.text())
+  about + [row.billed, row.paid, row.disputed, row.recovered, row.open].map(amount => amount.text())
 }

@@ -14,7 +14,7 @@ import ../rules/timelines { Timeline }
 import ./bill_actions { BillActions }
 import ./chart { Chart }
 import ./deciding { DecisionForm }
-import ./invoice { Invoice, Settled }
+import ./invoice { Invoice, Stamped }
 import ./replacing
 import ./visits { Outcome, Visits }
 import ./words
@@ -39,7 +39,7 @@ pub view Review(id: Int, entry: Entry) {
       <BillActions id={id} entry={entry}/>
     </header>
     if entry.decision is some(decision) {
-      <Decided id={id} bill={entry.bill} decision={decision} history={@history}/>
+      <Decided id={id} entry={entry} decision={decision} history={@history}/>
     } else if entry.is_waiting() {
       <Advice bill={entry.bill} history={@history}/>
       <Lookalikes id={id}/>
@@ -49,7 +49,7 @@ pub view Review(id: Int, entry: Entry) {
     <div class="side-by-side">
       <Invoice bill={entry.bill}>
         if entry.decision is some(decision) {
-          <Settled decision={decision}/>
+          <Stamped decision={decision} paid={entry.paid()} disputed={entry.disputed()}/>
         } else if entry.is_waiting() {
           <DecisionForm
             key={(entry.bill.contractor, advised_shares(entry.bill, @history))}
@@ -131,14 +131,14 @@ view Recurrences(bill: Bill, history: History) {
   </ul>
 }
 
-view Decided(id: Int, bill: Bill, decision: Decision, history: History) {
+view Decided(id: Int, entry: Entry, decision: Decision, history: History) {
   <div class="banner verdict-{decision.verdict.name}" role="status">
     <Icon name={icons.stamp}/>
     <div>
       <h2>"{words.outcome(decision.verdict)} on {locale.date(decision.day)}"</h2>
-      <p>"{dollars(decision.paid())} paid and {dollars(decision.disputed())} disputed."</p>
+      <p>"{dollars(entry.paid())} paid and {dollars(entry.disputed())} disputed."</p>
     </div>
-    for number, letter in letters_for(bill, decision) key number {
+    for number, letter in letters_for(entry.bill, decision) key number {
       <a class="button" href={places.letter_link(id, number)}>
         <Icon name={icons.mail}/>"Letter to {letter.to}"
       </a>
@@ -147,7 +147,7 @@ view Decided(id: Int, bill: Bill, decision: Decision, history: History) {
       <a id="next-bill" class="button primary" href={places.bill_link(next)}>"Next bill"</a>
     }
   </div>
-  if decision.is_outdated(bill, history) {
+  if decision.is_outdated(entry.bill, history) {
     <p class="alert warning outdated">
       "A rule or this machine's history has changed since the decision, and so has this bill's cover. "
       "Reopen it to judge it again."
