@@ -7,7 +7,9 @@ import widgets/toasts
 import ./books
 import ./forms/bill_form { BillForm }
 import ./forms/machine_form { MachineForm }
+import ./forms/settlement_form { SettlementForm }
 import ./places { Section }
+import ./rules/money { dollars }
 import ./views/deciding
 import ./views/equipment { MachineScreen, MachinesScreen }
 import ./views/outbox { LettersScreen }
@@ -37,6 +39,13 @@ claim before books.remove_machine(_, _) {
   dialog.confirm(title: "Delete this machine?", accept: "Delete it") returned true
 }
 
+claim before books.remove_settlement(_, entry, at) {
+  dialog.confirm(
+    title: "Remove this settlement of {dollars(entry.settlements[at].amount)}?",
+    accept: "Remove it",
+  ) returned true
+}
+
 // The records are replaced only by a backup that passed its audit, the sample or an empty ledger.
 claim before books.replace_all(next) {
   books.read_backup(_, _) returned some(next)
@@ -47,7 +56,7 @@ claim before books.replace_all(next) {
 // These are the only ways to save, so no new one can go round the claims above unnoticed.
 claim never uses Storage.set except [
   books.add_machine, books.revise_machine, books.remove_machine, books.add_bill, books.revise_bill,
-  books.remove_bill, books.decide, books.reopen, books.mark_sent, books.set_bank, books.set_signer,
+  books.remove_bill, books.decide, books.reopen, books.mark_sent, books.settle, books.remove_settlement, books.set_bank, books.set_signer,
   books.replace_all,
 ]
 
@@ -62,7 +71,7 @@ claim before Storage.set(_, _, _) {
 const config = site.Config { base: "./" }
 
 live has_unsaved_work =
-  books.is_unsaved or bill_form.is_changed or machine_form.is_changed or deciding.has_drafts
+  books.is_unsaved or bill_form.is_changed or machine_form.is_changed or settlement_form.is_changed or deciding.has_drafts
 
 view Page() {
   // The browser asks before a reload or a close. A move within the page loses nothing, so it goes
@@ -100,6 +109,7 @@ view Page() {
     }
     <BillForm/>
     <MachineForm/>
+    <SettlementForm/>
     <RecordsDialog/>
     <dialog.ConfirmDialog/>
     <toasts.ToastList/>

@@ -9,6 +9,7 @@ import ./rules/bills { Bill }
 import ./rules/decisions { Choice, Decision }
 import ./rules/ledgers { Entry, Ledger, Refusal, is_sound }
 import ./rules/machines { Machine }
+import ./rules/settlements { Settlement }
 import ./sample { sample_ledger }
 
 const storage_key = "books"
@@ -85,6 +86,15 @@ pub fn reopen(id: Int, seen: Entry) { change(it => it.ledger.reopen(id, seen)) }
 
 pub fn mark_sent(id: Int, seen: Decision, to: Str, is_sent: Bool) {
   change(it => it.ledger.mark_sent(id, seen, to, is_sent))
+}
+
+pub fn settle(id: Int, seen: Decision, settlement: Settlement) {
+  day = @today
+  change(it => it.ledger.settle(id, seen, settlement, day))
+}
+
+pub fn remove_settlement(id: Int, seen: Entry, at: Int) {
+  change(it => it.ledger.remove_settlement(id, seen, at))
 }
 
 pub fn set_bank(name: Str) { change(it => it.sender.bank = name) }

@@ -1,9 +1,30 @@
 // How the disputes on one door end, in cases that were worked out by hand.
-import test_tabs { BrowserTab, css }
+import test_tabs { BrowserTab, css, open_tab }
 import ./rules/examples { disputed_door, settle }
-import ./views/fixture { open_with }
+import ./rules/ledgers { Ledger, Refusal }
+import ./views/fixture { open_with, save_elsewhere }
 
 with test_tabs
+
+const to_cole = "/?bill=3&letter=0"
+const to_bolt = "/?bill=3&letter=1"
+const to_apex = "/?bill=3&letter=2"
+
+fn with_30_recovered() -> Ledger {
+  var ledger = disputed_door()
+  settle(edit ledger, "Apex", :recovered, 30)
+  ledger
+}
+
+// Each field that isn't given keeps its default.
+fn record(tab: BrowserTab, fields: [(Str, Str)]) {
+  tab.click("Record a settlement")
+  for (field, typed) in fields { tab.type(field, typed) }
+  tab.click("Save")
+}
+
+// What's asked, recovered, conceded and open, for each dispute on the screen.
+fn tally(tab: BrowserTab) -> Text { tab.texts(css(".tally dd")).join(" ") }
 
 // C-2's outcome, and what's billed, paid, disputed, recovered and open.
 fn row_for_c2(tab: BrowserTab) -> Text {
@@ -40,4 +61,119 @@ test "what's conceded moves from disputed to paid, and what's recovered stays di
   expect cost_of_door(tab) == "$210.00"
   tab.click("Replace")
   expect tab.texts(css(".gap")) == ["$10.00 over"]
+}
+
+test "a dispute that's part recovered and part conceded reads Settled, and says whom to pay" {
+  tab = open_with(disputed_door(), address: to_apex)
+  letter = tab.texts(css(".letter"))
+  record(tab, [("Amount ($)", "30"), ("Day", "2027-01-10"), ("Note", " Check 114 ")])
+  expect tab.is_visible("3 letters to send") and tab.count(css(".ending")) == 0
+  record(tab, [("Kind", "Conceded"), ("Day", "2027-02-01")])
+  tab.reload()
+  expect tab.texts(css(".disputes .ending")) == ["Settled"]
+  expect tally(tab) == "$100.00 $30.00 $70.00 $0.00" and not tab.is_visible("Record a settlement")
+  expect tab.texts(css(".letter")) == letter and tab.is_visible("2 letters to send")
+  expect tab.texts(css(".ticket .tag")) == ["To send", "To send", "Settled"]
+
+  for address in [to_apex, "/?bill=3"] {
+    tab.visit(address)
+    expect tab.texts(css(".settlements b"))
+      == ["$30.00 recovered from Apex", "$70.00 conceded to Apex"]
+    expect tab.texts(css(".settlements small"))
+      == ["Jan 10, 2027", "Check 114", "Feb 1, 2027", "The bank must pay Cole $70.00."]
+  }
+
+  tab.click("Remove $70.00 conceded to Apex")
+  tab.click("Remove it")
+  expect tally(tab) == "$80.00 $0.00 $0.00 $80.00 $100.00 $30.00 $0.00 $70.00"
+  expect cost_of_door(tab) == "$140.00"
+}
+
+test "a notice takes no settlement, and a letter lists only its own" {
+  tab = open_with(with_30_recovered(), address: to_cole)
+  expect tally(tab) == "" and not tab.is_visible("Record a settlement")
+  tab.visit(to_bolt)
+  expect tab.count(css(".settlements li")) == 0 and tab.is_visible("Record a settlement")
+}
+
+test "a settlement starts as all that's open, today" {
+  tab = open_with(with_30_recovered(), address: to_apex)
+  tab.click("Record a settlement")
+  expect tab.value("Amount ($)") == "70.00" and tab.value("Day") == "2027-03-01"
+  tab.type("Note", "Half a thought")
+  tab.reload()
+  expect tab.browser_messages() == ["Leave site?"]
+}
+
+test "a settlement that's out of range is refused, and changes nothing" {
+  tab = open_with(with_30_recovered(), address: to_apex)
+  before = tab.stored(:unsent, "books")
+  tab.click("Record a settlement")
+  for (amount, day, problem) in [
+    ("70.01", "2027-03-01", "That's more than what's open."),
+    ("0", "2027-03-01", "Enter an amount above $0."),
+    ("", "2027-03-01", "Enter the amount."),
+    ("-5", "2027-03-01", "Enter an amount above $0."),
+    ("10", "2026-11-30", "The day can't be before the bill was decided."),
+    ("10", "2027-03-02", "The day can't be in the future."),
+    ("10", "", "Enter the day."),
+  ] {
+    tab.type("Amount ($)", amount)
+    tab.type("Day", day)
+    tab.click("Save")
+    expect tab.texts(css("form .danger")) == [problem] and tab.stored(:unsent, "books") == before
+  }
+}
+
+test "of two tabs that record the same $70, the second is refused" {
+  first = open_with(with_30_recovered(), address: to_apex)
+  second = open_tab(to_apex)
+  for tab in [first, second] { tab.click("Record a settlement") }
+  for tab in [first, second] { tab.click("Save") }
+  expect first.texts(css(".disputes .ending")) == ["Won"]
+  expect second.texts(css("form .danger")) == ["Nothing is open on this letter."]
+
+  first.visit(to_bolt)
+  record(first, [("Kind", "Conceded")])
+  expect first.texts(css(".disputes .ending")) == ["Lost"]
+  expect first.is_visible("The bank must pay Cole $80.00.")
+  expect row_for_c2(first) == "Split $180.00 $80.00 $100.00 $100.00 –"
+}
+
+test "a tab that hasn't heard of a settlement can't overdraw its dispute, or reopen its bill" {
+  tab = open_with(disputed_door(), address: each(to_apex, "/?bill=3"))
+  is_on_letter = tab.is_visible("Record a settlement")
+  save_elsewhere(tab, with_30_recovered())
+  before = tab.stored(:unsent, "books")
+  if is_on_letter { record(tab, []) } else { tab.click("Reopen") }
+  expect tab.is_visible((if is_on_letter { Refusal.over_open } else { Refusal.changed }).message)
+  expect tab.stored(:unsent, "books") == before
+}
+
+test "a letter that's settled from the top of the list stays open" {
+  var ledger = disputed_door()
+  ledger.mark_sent(3, examples.decision_on(ledger, 3), "Cole", true)
+  tab = open_with(ledger, address: "/?show=letters")
+  record(tab, [])
+  expect tab.is_visible("Dear Bolt,") and tab.texts(css(".ticket strong"))[0] == "Apex"
+}
+
+test "a settlement outlasts a corrected guarantee, and holds its bill shut until a yes removes it" {
+  tab = open_with(with_30_recovered(), address: "/?machine=1")
+  tab.click("Edit")
+  for field in ["Materials guarantee", "Labor guarantee"] { tab.type(field, "") }
+  tab.click("Save")
+  tab.visit("/?bill=3")
+  expect tab.is_visible("Outdated") and tally(tab).ends_with("$100.00 $30.00 $0.00 $70.00")
+  expect tab.is_disabled("Reopen")
+  expect tab.is_visible("A bill that has settlements can't be reopened. Remove them first.")
+
+  tab.click("Remove $30.00 recovered from Apex")
+  expect tab.is_visible("Remove this settlement of $30.00?")
+  tab.click("Cancel")
+  expect tab.is_visible("$30.00 recovered from Apex")
+  tab.click("Remove $30.00 recovered from Apex")
+  tab.click("Remove it")
+  tab.click("Reopen")
+  expect tab.is_visible("1 bill waiting")
 }

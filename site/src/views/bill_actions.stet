@@ -8,7 +8,7 @@ import ../books
 import ../forms/bill_form
 import ../places { Section }
 import ../rules/bills { Bill }
-import ../rules/ledgers { Entry }
+import ../rules/ledgers { Entry, Refusal }
 
 pub view BillActions(id: Int, entry: Entry) {
   <div class="row tools">
@@ -20,7 +20,10 @@ pub view BillActions(id: Int, entry: Entry) {
         <Icon name={icons.trash}/>"Delete"
       </button>
     } else {
-      <button class="ghost" on.click={reopen(id, entry)}>
+      if not entry.settlements.is_empty() {
+        <small class="muted">{Refusal.has_settlements.message}</small>
+      }
+      <button class="ghost" disabled={not entry.settlements.is_empty()} on.click={reopen(id, entry)}>
         <Icon name={icons.rotate_ccw}/>"Reopen"
       </button>
     }

@@ -1,4 +1,4 @@
-.open-letter { display: grid; grid-template-columns: minmax(0, 48rem) 13rem; align-items: start; gap: 1.5rem }
+.open-letter { display: grid; grid-template-columns: minmax(0, 48rem) 16rem; align-items: start; gap: 1.5rem }
 .outdated { grid-column: 1 / -1 }
 .tools { display: grid; gap: 0.6rem }
 .tools button { width: 100% }

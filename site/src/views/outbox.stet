@@ -4,12 +4,15 @@ import icons { Icon }
 import router
 import widgets/toasts
 import ../books
+import ../forms/settlement_form { Subject }
 import ../places
 import ../rules/bills { Bill }
 import ../rules/decisions { Decision }
 import ../rules/ledgers { Ledger, Refusal }
 import ../rules/letters { Letter, letters_for }
 import ../rules/money { dollars }
+import ../rules/settlements { Tally }
+import ./settling { EndingTag, LetterDispute }
 import ./wording { Wording }
 
 // `number` is the letter's place among those for its bill.
@@ -20,28 +23,32 @@ data Envelope {
   decision: Decision,
   letter: Letter,
   is_sent: Bool,
+  tally: Tally,
 }
 
+fn Envelope.is_to_send(self) -> Bool { not @is_sent and @tally.ending() is none }
+
 live envelopes = all_envelopes(books.ledger)
-pub live unsent_count = @envelopes.count(envelope => not envelope.is_sent)
+pub live unsent_count = @envelopes.count(envelope => envelope.is_to_send())
 
 live opened = match places.current {
   :letter(id, number) => @envelopes.first_where(it => it.id == id and it.number == number)
   else => @envelopes.first()
 }
 
-// Those that haven't been sent come first, and then the newest.
+// Those that are still to send come first, and then the newest.
 fn all_envelopes(ledger: Ledger) -> List<Envelope> {
   var found = List<Envelope>()
   for id, entry in ledger.entries {
     decision = entry.decision else continue
     for number, letter in letters_for(entry.bill, decision) {
       is_sent = entry.sent_to.has(letter.to)
-      found.push(Envelope { id, number, bill: entry.bill, decision, letter, is_sent })
+      tally = entry.tally(letter.to)
+      found.push(Envelope { id, number, bill: entry.bill, decision, letter, is_sent, tally })
     }
   }
 
-  found.sorted_by(it => (it.is_sent, -Int(it.decision.day.day_number())))
+  found.sorted_by(it => (not it.is_to_send(), -Int(it.decision.day.day_number())))
 }
 
 pub view LettersScreen() {
@@ -75,7 +82,9 @@ view Ticket(envelope: Envelope) {
   >
     <strong>{envelope.letter.to}</strong>
     <small>"{envelope.bill.invoice} · {envelope.bill.fault}"</small>
-    if envelope.is_sent {
+    if envelope.tally.ending() is some(ending) {
+      <EndingTag ending={ending}/>
+    } else if envelope.is_sent {
       <span class="tag">"Sent"</span>
     } else {
       <span class="tag verdict-split">"To send"</span>
@@ -122,6 +131,14 @@ view OpenLetter(envelope: Envelope) {
         <input type="checkbox" checked={envelope.is_sent} on.change={mark_sent(envelope, checked)}/>
         "I've sent this letter"
       </label>
+      if envelope.tally.asked > 0 and books.ledger.entries.get(envelope.id) is some(entry) {
+        <LetterDispute
+          id={envelope.id}
+          entry={entry}
+          firm={envelope.letter.to}
+          on.record={record_settlement(envelope)}
+        />
+      }
       <hr/>
       <label>
         "Your bank"
@@ -174,9 +191,19 @@ fn copy_letter(text: Text) {
   }
 }
 
-fn mark_sent(envelope: Envelope, is_sent: Bool) {
-  // The letter is about to move in the list, so its own address keeps it open.
+// For a letter that may be about to move in the list, whose own address keeps it open.
+fn keep_open(envelope: Envelope) {
   router.replace(places.letter_link(envelope.id, envelope.number))
+}
+
+fn record_settlement(envelope: Envelope) {
+  keep_open(envelope)
+  Envelope { id, bill, decision, letter, tally, .. } = envelope
+  settlement_form.open(Subject { id, bill, decision, firm: letter.to, open: tally.open })
+}
+
+fn mark_sent(envelope: Envelope, is_sent: Bool) {
+  keep_open(envelope)
   books.mark_sent(envelope.id, envelope.decision, envelope.letter.to, is_sent) catch refusal {
     tell(refusal)
   }

@@ -16,6 +16,7 @@ import ./chart { Chart }
 import ./deciding { DecisionForm }
 import ./invoice { Invoice, Stamped }
 import ./replacing
+import ./settling { BillDisputes }
 import ./visits { Outcome, Visits }
 import ./words
 
@@ -62,6 +63,9 @@ pub view Review(id: Int, entry: Entry) {
         }
       </Invoice>
       <div class="stack">
+        if entry.decision is some(decision) {
+          <BillDisputes id={id} entry={entry} decision={decision}/>
+        }
         <Trace bill={entry.bill} history={@history}/>
         <Visits machine_id={entry.bill.machine_id} open_id={id}/>
       </div>

@@ -1,0 +1,69 @@
+// The form that records what was recovered or conceded on one letter.
+import time { Date }
+import ../books
+import ../rules/bills { Bill }
+import ../rules/decisions { Decision }
+import ../rules/money { Usd, dollars }
+import ../rules/settlements { Kind, Settlement }
+import ./controls { FormDialog }
+import ./drafts { Problem }
+
+// The dispute as it stood when the form was opened.
+pub data Subject { id: Int, bill: Bill, decision: Decision, firm: Text, open: Usd }
+
+data Draft { kind: Kind = :recovered, amount: Usd? = none, day: Date? = none, note: Text = "" }
+
+var subject: Subject? = none
+var draft = Draft {}
+var untouched = Draft {}
+var problem: Text? = none
+
+pub live is_changed = @subject is not none and @draft != @untouched
+
+pub fn open(dispute: Subject) {
+  start = Draft { amount: dispute.open, day: books.today }
+  (@subject, @draft, @untouched, @problem) = (dispute, start, start, none)
+}
+
+fn save(dispute: Subject) {
+  amount = @draft.amount else fail Problem { message: "Enter the amount." }
+  day = @draft.day else fail Problem { message: "Enter the day." }
+  settlement =
+    Settlement { firm: dispute.firm, kind: @draft.kind, day, amount, note: @draft.note.trim() }
+  books.settle(dispute.id, dispute.decision, settlement)
+  @subject = none
+}
+
+pub view SettlementForm() {
+  dispute = @subject else return
+
+  <FormDialog
+    title="Settlement with {dispute.firm}"
+    is_changed={@is_changed}
+    problem={@problem}
+    on.save={save(dispute) catch refusal { @problem = "{refusal}" }}
+    on.close={@subject = none}
+  >
+    <p>"{dollars(dispute.open)} is open on invoice {dispute.bill.invoice}."</p>
+    <div class="fields">
+      <label>
+        "Kind"
+        <select value={edit @draft.kind}>
+          for kind in Kind.all { <option value={kind.name}>{kind.label}</option> }
+        </select>
+      </label>
+      <label>"Amount ($)" <input inputmode="decimal" value={edit @draft.amount}/></label>
+      <label>"Day" <input type="date" value={edit @draft.day}/></label>
+    </div>
+    <p class="muted">
+      if @draft.kind == :conceded {
+        "The bank gives this up, and must pay it to {dispute.bill.contractor}."
+      } else if dispute.firm == dispute.bill.contractor {
+        "{dispute.firm} has credited this."
+      } else {
+        "{dispute.firm} has credited this, or paid it to {dispute.bill.contractor}."
+      }
+    </p>
+    <label>"Note" <input placeholder="Optional" value={edit @draft.note}/></label>
+  </FormDialog>
+}
