@@ -55,8 +55,19 @@ claim before books.replace_all(next) {
 
 // These are the only ways to save, so no new one can go round the claims above unnoticed.
 claim never uses Storage.set except [
-  books.add_machine, books.revise_machine, books.remove_machine, books.add_bill, books.revise_bill,
-  books.remove_bill, books.decide, books.reopen, books.mark_sent, books.settle, books.remove_settlement, books.set_bank, books.set_signer,
+  books.add_machine,
+  books.revise_machine,
+  books.remove_machine,
+  books.add_bill,
+  books.revise_bill,
+  books.remove_bill,
+  books.decide,
+  books.reopen,
+  books.mark_sent,
+  books.settle,
+  books.remove_settlement,
+  books.set_bank,
+  books.set_signer,
   books.replace_all,
 ]
 
@@ -70,8 +81,11 @@ claim before Storage.set(_, _, _) {
 
 const config = site.Config { base: "./" }
 
-live has_unsaved_work =
-  books.is_unsaved or bill_form.is_changed or machine_form.is_changed or settlement_form.is_changed or deciding.has_drafts
+live has_unsaved_work = books.is_unsaved
+  or bill_form.is_changed
+  or machine_form.is_changed
+  or settlement_form.is_changed
+  or deciding.has_drafts
 
 view Page() {
   // The browser asks before a reload or a close. A move within the page loses nothing, so it goes

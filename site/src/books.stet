@@ -85,7 +85,8 @@ pub fn decide(id: Int, seen: Bill, shown: [Share], choice: Choice, reason: Str) 
 pub fn reopen(id: Int, seen: Entry) { change(it => it.ledger.reopen(id, seen)) }
 
 pub fn mark_sent(id: Int, seen: Decision, to: Str, is_sent: Bool) {
-  change(it => it.ledger.mark_sent(id, seen, to, is_sent))
+  day = @today
+  change(it => it.ledger.mark_sent(id, seen, to, is_sent, day))
 }
 
 pub fn settle(id: Int, seen: Decision, settlement: Settlement) {

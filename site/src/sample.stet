@@ -111,7 +111,7 @@ fn settle(edit ledger: Ledger, id: Int, verdict: Verdict, day: Date) {
 
   ledger.decide(id, bill, advised, choice, "", day)
   decision = ledger.entries[id].decision else panic("it has just been decided")
-  ledger.mark_sent(id, decision, bill.contractor, verdict != :pay)
+  ledger.mark_sent(id, decision, bill.contractor, verdict != :pay, day)
 }
 
 fn Asset.machine(self, today: Date) -> Machine {

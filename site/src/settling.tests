@@ -1,6 +1,6 @@
 // How the disputes on one door end, in cases that were worked out by hand.
 import test_tabs { BrowserTab, css, open_tab }
-import ./rules/examples { disputed_door, settle }
+import ./rules/examples { disputed_door, send, settle }
 import ./rules/ledgers { Ledger, Refusal }
 import ./views/fixture { open_with, save_elsewhere }
 
@@ -152,7 +152,7 @@ test "a tab that hasn't heard of a settlement can't overdraw its dispute, or reo
 
 test "a letter that's settled from the top of the list stays open" {
   var ledger = disputed_door()
-  ledger.mark_sent(3, examples.decision_on(ledger, 3), "Cole", true)
+  send(edit ledger, "Cole", "2027-03-01")
   tab = open_with(ledger, address: "/?show=letters")
   record(tab, [])
   expect tab.is_visible("Dear Bolt,") and tab.texts(css(".ticket strong"))[0] == "Apex"

@@ -28,8 +28,14 @@ pub fn open(dispute: Subject) {
 fn save(dispute: Subject) {
   amount = @draft.amount else fail Problem { message: "Enter the amount." }
   day = @draft.day else fail Problem { message: "Enter the day." }
-  settlement =
-    Settlement { firm: dispute.firm, kind: @draft.kind, day, amount, note: @draft.note.trim() }
+  settlement = Settlement {
+    firm: dispute.firm,
+    kind: @draft.kind,
+    day,
+    amount,
+    note: @draft.note.trim(),
+  }
+
   books.settle(dispute.id, dispute.decision, settlement)
   @subject = none
 }

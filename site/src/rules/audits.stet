@@ -6,9 +6,10 @@ import ./decisions { Decision, is_justified, means_its_verdict, needs_reason }
 import ./guarantees { Cost }
 import ./ledgers {
   Entry, Ledger, follows_installation, has_own_invoice, has_own_name, is_in_order, is_sound,
-  settlements_fit,
+  mailings_fit, settlements_fit,
 }
 import ./letters { asked_of }
+import ./mailings { Mailing }
 import ./names { key_of }
 
 // Ids are counted up from 1, so only a file that was edited by hand could get past this.
@@ -27,6 +28,10 @@ pub table Defect      | phrase: Str {
   no_amount           | "has a settlement that isn't above $0"
   oversettled         | "has settlements for more than its letter asked"
   before_decision     | "has a settlement from before its decision"
+  not_ticked          | "has a day for a letter that isn't marked as sent"
+  sent_early          | "has a letter that was sent before its decision"
+  reminded_early      | "has a reminder from before its letter, or too soon after another"
+  reminded_of_nothing | "has a reminder to a firm that wasn't asked for money"
   second_spelling     | "is spelled in two ways"
   too_high            | "is impossibly high"
 }
@@ -43,9 +48,14 @@ pub spec fn has_no_future(ledger: Ledger, today: Date) -> Bool {
     and every _, entry in ledger.entries {
       entry.bill.reported <= today
         and entry.bill.finished <= today
-        and if entry.decision is some(decision) { decision.day <= today }
-        and every settlement in entry.settlements { settlement.day <= today }
+        and (if entry.decision is some(decision) { decision.day <= today })
+        and (every settlement in entry.settlements { settlement.day <= today })
+        and every _, mailing in entry.mailings { is_past(mailing, today) }
     }
+}
+
+spec fn is_past(mailing: Mailing, today: Date) -> Bool {
+  mailing.sent <= today and every day in mailing.reminders { day <= today }
 }
 
 // Fails with the first flaw that it finds.
@@ -74,6 +84,7 @@ fn check_records(ledger: Ledger, today: Date) {
   for _, entry in ledger.entries {
     if defect_in(entry, ledger, today) is some(defect) { fail flaw_in(entry.bill, defect) }
     if defect_in_settlements(entry, today) is some(defect) { fail flaw_in(entry.bill, defect) }
+    if defect_in_mailings(entry, today) is some(defect) { fail flaw_in(entry.bill, defect) }
   }
 }
 
@@ -168,6 +179,24 @@ fn defect_in_settlements(entry: Entry, today: Date) -> Defect? {
   }
 
   if entry.settlements.any(it => entry.tally(it.firm).open < 0) { :oversettled } else { none }
+}
+
+fn defect_in_mailings(entry: Entry, today: Date) -> Defect? {
+  claim (result is none)
+    == (mailings_fit(entry) and every _, mailing in entry.mailings { is_past(mailing, today) })
+
+  for to, mailing in entry.mailings {
+    decision = entry.decision else return :sent_too_soon
+    if not entry.sent_to.has(to) { return :not_ticked }
+    if mailing.sent < decision.day { return :sent_early }
+    if mailing.sent > today or mailing.reminders.any(day => day > today) { return :in_future }
+    if mailing.has_early_reminder() { return :reminded_early }
+    if not mailing.reminders.is_empty() and asked_of(to, entry.bill, decision) == 0 {
+      return :reminded_of_nothing
+    }
+  }
+
+  none
 }
 
 // The cited work isn't looked up, since a correction may fairly have changed or deleted it.

@@ -1,5 +1,7 @@
 import json
-import ./examples { day, disputed_door, front_door, ledger_of, march_1, settle, visit }
+import ./examples {
+  day, disputed_door, front_door, ledger_of, march_1, remind, send, settle, visit,
+}
 import ./machines { Machine }
 
 // Bolt's first bill is split, with $120 put to Apex. Its second is returned, and Cole's is waiting.
@@ -138,4 +140,29 @@ test "a waiting bill has no settlement" {
   settlement = `{"firm":"Apex","kind":"conceded","day":"2025-01-03","amount":1}`
   expect finding(`"tax":0.00}}`, `"tax":0.00},"settlements":[` + settlement + "]}")
     == "Invoice Cole-2025-01-01 from Cole has a settlement with a firm that wasn't asked for money."
+}
+
+test "a letter's day and its reminders have to be ones that could have been recorded" {
+  var ledger = disputed_door()
+  send(edit ledger, "Apex", "2026-12-31")
+  for on in ["2027-01-30", "2027-03-01"] { remind(edit ledger, "Apex", on) }
+  saved = json.encode(ledger)
+  too_soon = "has a reminder from before its letter, or too soon after another"
+  for (right, wrong, phrase) in [
+    (`["Apex"]`, `["Bolt"]`, "has a day for a letter that isn't marked as sent"),
+    ("2026-12-31", "2026-11-30", "has a letter that was sent before its decision"),
+    ("2026-12-31", "2027-03-02", "has a date in the future"),
+    ("2027-03-01", "2027-03-02", "has a date in the future"),
+    ("2026-12-31", "2027-01-31", too_soon),
+    ("2027-03-01", "2027-02-28", too_soon),
+    (
+      `["Apex"],"mailings":{"Apex"`,
+      `["Cole"],"mailings":{"Cole"`,
+      "has a reminder to a firm that wasn't asked for money",
+    ),
+  ] {
+    expect finding_in(saved, right, wrong, march_1) == "Invoice C-2 from Cole {phrase}."
+  }
+
+  expect finding_in(saved, "2026-12-31", each("2026-12-01", "2027-01-30"), march_1) == "accepted"
 }

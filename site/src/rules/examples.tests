@@ -115,3 +115,11 @@ pub fn settle(
     march_1,
   )
 }
+
+pub fn send(edit ledger: Ledger, to: Str, on: Str, id: Int = 3) {
+  ledger.mark_sent(id, decision_on(ledger, id), to, true, day(on))
+}
+
+pub fn remind(edit ledger: Ledger, to: Str, on: Str) {
+  ledger.mark_reminded(3, decision_on(ledger, 3), to, day(on))
+}

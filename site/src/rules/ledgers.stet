@@ -7,15 +7,18 @@ import ./decisions { Choice, Decision, is_justified }
 import ./history { History }
 import ./letters { asked_of, put_to }
 import ./machines { Machine }
+import ./mailings { Mailing, has_waited, is_in_sequence }
 import ./money { Usd }
 import ./names { contractors, is_same_name, is_second_spelling, key_of, parts }
 import ./settlements { Settlement, Tally, settled_as, settled_with, tally_for, total_of }
 
-// `sent_to` names those whose letters have gone out.
+// `sent_to` names those whose letters have gone out, and `mailings` says when. Old records have
+// only the names.
 pub type Entry {
   pub readonly bill: Bill,
   pub readonly decision: Decision? = none,
   pub readonly sent_to: List<Text> = [],
+  pub readonly mailings: Map<Text, Mailing> = Map(),
   pub readonly settlements: List<Settlement> = [],
 }
   // The paid and disputed amounts add up to the bill exactly.
@@ -93,6 +96,32 @@ pub spec fn open_in(entry: Entry, firm: Text) -> Usd {
   asked_in(entry, firm) - settled_with(firm, entry.settlements)
 }
 
+// Returns none unless this firm's letter has been sent. An old tick counts from the decision's day.
+pub fn Entry.mailing(self, to: Text) -> Mailing? {
+  claim (result is not none) == (@decision is not none and @sent_to.has(to))
+  claim if result is some(found) and @decision is some(decision) {
+    if @mailings.get(to) is some(kept) {
+      found == kept
+    } else {
+      found.sent == decision.day and found.reminders.is_empty()
+    }
+  }
+
+  decision = try @decision
+  if not @sent_to.has(to) { return none }
+  @mailings.get(to) else Mailing { sent: decision.day }
+}
+
+pub fn Entry.is_reminder_due(self, to: Text, today: Date) -> Bool {
+  claim result == needs_reminder(self, to, today)
+
+  @mailing(to) is some(mailing) and mailing.is_overdue(today) and @tally(to).open > 0
+}
+
+pub spec fn needs_reminder(entry: Entry, to: Text, today: Date) -> Bool {
+  entry.mailing(to) is some(mailing) and has_waited(mailing, today) and open_in(entry, to) > 0
+}
+
 pub proof fn paid_and_disputed_add_up(entry: Entry) {
   claim if entry.decision is some(decision) {
     decision.paid() + decision.disputed() == entry.bill.total()
@@ -118,9 +147,15 @@ pub type Ledger {
   claim every _, entry in @entries { @machines.has(entry.bill.machine_id) }
   claim every id, _ in @machines { id < @next_id }
   claim every id, _ in @entries { id < @next_id }
-  claim every method except [reopen, mark_sent, settle, remove_settlement] {
-    keeps_decided_entries(old self, self)
-  }
+  claim every method except [
+    reopen,
+    mark_sent,
+    correct_sent_day,
+    mark_reminded,
+    undo_reminder,
+    settle,
+    remove_settlement,
+  ] { keeps_decided_entries(old self, self) }
   claim every method except [reopen] { keeps_decisions(old self, self) }
   claim every method except [settle, remove_settlement] { keeps_settlements(old self, self) }
   claim every method {
@@ -149,6 +184,9 @@ pub table Refusal     | message: Str {
   over_open           | "That's more than what's open."
   before_decision     | "The day can't be before the bill was decided."
   in_future           | "The day can't be in the future."
+  past_reminder       | "The letter can't have been sent after a reminder of it."
+  has_reminder        | "A letter with a sent reminder can't be unticked. Undo the reminder first."
+  not_due             | "No reminder is due on this letter."
 }
 
 pub Refusal is Shown {
@@ -164,6 +202,7 @@ pub spec fn is_sound(ledger: Ledger) -> Bool {
         and follows_installation(ledger, entry.bill)
         and is_in_order(entry)
         and settlements_fit(entry)
+        and mailings_fit(entry)
     }
 }
 
@@ -200,6 +239,17 @@ pub spec fn settlements_fit(entry: Entry) -> Bool {
       and decision.day <= settlement.day
       and settlement.amount > 0
       and open_in(entry, settlement.firm) >= 0
+  }
+}
+
+// Only a letter that's ticked has a day, and only one that asks for money has reminders.
+pub spec fn mailings_fit(entry: Entry) -> Bool {
+  every to, mailing in entry.mailings {
+    entry.decision is some(decision)
+      and entry.sent_to.has(to)
+      and decision.day <= mailing.sent
+      and is_in_sequence(mailing)
+      and (mailing.reminders.is_empty() or asked_in(entry, to) > 0)
   }
 }
 
@@ -465,9 +515,27 @@ pub fn Ledger.reopen(edit self, id: Int, seen: Entry) {
   @entries[id] = Entry { bill: seen.bill }
 }
 
-pub fn Ledger.mark_sent(edit self, id: Int, seen: Decision, to: Str, is_sent: Bool) {
-  claim succeeds == ((old @entries).get(id)?.decision == seen)
-  claim if fails { identical(self, old self) } else { changes_one_bill(old self, self, id) }
+// A letter that another tab has already ticked keeps its day.
+pub fn Ledger.mark_sent(edit self, id: Int, seen: Decision, to: Text, is_sent: Bool, today: Date) {
+  spec was = mailing_in(old self, id, seen, to)
+  claim succeeds
+    == ((old @entries).get(id)?.decision == seen
+      and if was is some(mailing) {
+        is_sent or mailing.reminders.is_empty()
+      } else {
+        not is_sent or seen.day <= today
+      })
+
+  claim if fails { identical(self, old self) } else { changes_one_mailing(old self, self, id, to) }
+  claim if succeeds and is_sent {
+    @entries[id].mailing(to) is some(now)
+      and if was is some(kept) {
+        now == kept
+      } else {
+        now.sent == today and now.reminders.is_empty()
+      }
+  }
+
   claim if succeeds {
     (before, after) = ((old @entries)[id], @entries[id])
     after.bill == before.bill and after.decision == before.decision and every name: Text {
@@ -477,8 +545,83 @@ pub fn Ledger.mark_sent(edit self, id: Int, seen: Decision, to: Str, is_sent: Bo
 
   edit entry = @entries.get(id) else fail Refusal.changed
   if entry.decision != seen { fail Refusal.changed }
-  entry.sent_to.retain(name => name != to)
-  if is_sent { entry.sent_to.push(to) }
+  if entry.sent_to.has(to) == is_sent { return }
+  if is_sent {
+    check_day(today, seen, today)
+    entry.sent_to.push(to)
+    entry.mailings[to] = Mailing { sent: today }
+  } else {
+    if entry.mailing(to) is some(sent) and not sent.reminders.is_empty() {
+      fail Refusal.has_reminder
+    }
+
+    entry.sent_to.retain(name => name != to)
+    _ = entry.mailings.swap_remove(to)
+  }
+}
+
+pub fn Ledger.correct_sent_day(
+  edit self,
+  id: Int,
+  seen: Decision,
+  to: Text,
+  day: Date,
+  today: Date,
+) {
+  spec was = mailing_in(old self, id, seen, to)
+  claim succeeds
+    == (was is some(mailing)
+      and seen.day <= day <= today
+      and every reminder in mailing.reminders { day <= reminder })
+  claim if fails { identical(self, old self) } else { changes_one_mailing(old self, self, id, to) }
+  claim if succeeds {
+    @entries[id].mailing(to) is some(now) and now.sent == day and now.reminders == was?.reminders
+  }
+
+  edit entry = @entries.get(id) else fail Refusal.changed
+  mailing = entry.checked_mailing(seen, to)
+  check_day(day, seen, today)
+  if mailing.reminders.any(reminder => reminder < day) { fail Refusal.past_reminder }
+  entry.mailings[to] = Mailing { ..mailing, sent: day }
+}
+
+pub fn Ledger.mark_reminded(edit self, id: Int, seen: Decision, to: Text, today: Date) {
+  spec was = mailing_in(old self, id, seen, to)
+  claim succeeds == (was is not none and needs_reminder((old @entries)[id], to, today))
+  claim if fails { identical(self, old self) } else { changes_one_mailing(old self, self, id, to) }
+  claim if succeeds and was is some(before) {
+    @entries[id].mailing(to) is some(now)
+      and now.sent == before.sent
+      and now.reminders == before.reminders + [today]
+  }
+
+  edit entry = @entries.get(id) else fail Refusal.changed
+  var mailing = entry.checked_mailing(seen, to)
+  if not entry.is_reminder_due(to, today) { fail Refusal.not_due }
+  mailing.reminders.push(today)
+  entry.mailings[to] = mailing
+}
+
+// Only a letter's last reminder can be undone, and `day` is when that was sent.
+pub fn Ledger.undo_reminder(edit self, id: Int, seen: Decision, to: Text, day: Date) {
+  spec was = mailing_in(old self, id, seen, to)
+  claim succeeds == (was is some(mailing) and mailing.reminders.last() == day)
+  claim if fails { identical(self, old self) } else { changes_one_mailing(old self, self, id, to) }
+  claim if succeeds and was is some(before) {
+    @entries[id].mailing(to) is some(now)
+      and now.sent == before.sent
+      and now.reminders + [day] == before.reminders
+  }
+
+  edit entry = @entries.get(id) else fail Refusal.changed
+  var mailing = entry.checked_mailing(seen, to)
+  if mailing.reminders.pop() != day { fail Refusal.changed }
+  entry.mailings[to] = mailing
+}
+
+fn Entry.checked_mailing(self, seen: Decision, to: Text) -> Mailing {
+  if @decision != seen { fail Refusal.changed }
+  @mailing(to) else fail Refusal.changed
 }
 
 // It's judged by what's open now, which another tab may have changed.
@@ -553,6 +696,21 @@ spec fn changes_settlements(before: Ledger, after: Ledger, id: Int, now: [Settle
     and entry.bill == was.bill
     and entry.decision == was.decision
     and entry.sent_to == was.sent_to
+    and entry.mailings == was.mailings
+}
+
+// Every other bill and every other letter is as it was.
+spec fn changes_one_mailing(before: Ledger, after: Ledger, id: Int, to: Text) -> Bool {
+  changes_one_bill(before, after, id)
+    and before.entries.get(id) is some(was)
+    and after.entries.get(id) is some(entry)
+    and every other: Text { other == to or entry.mailing(other) == was.mailing(other) }
+}
+
+// Returns none unless the bill still has the decision that was seen, and this letter has been sent.
+spec fn mailing_in(ledger: Ledger, id: Int, seen: Decision, to: Text) -> Mailing? {
+  entry = try ledger.entries.get(id)
+  if entry.decision == seen { entry.mailing(to) } else { none }
 }
 
 spec fn admits_bill(ledger: Ledger, id: Int, bill: Bill) -> Bool {
@@ -577,6 +735,7 @@ spec fn is_undecided(ledger: Ledger, id: Int, bill: Bill) -> Bool {
 spec fn starts_afresh(ledger: Ledger, id: Int, bill: Bill) -> Bool {
   is_undecided(ledger, id, bill)
     and ledger.entries[id].sent_to.is_empty()
+    and ledger.entries[id].mailings.is_empty()
     and ledger.entries[id].settlements.is_empty()
 }
 

@@ -101,7 +101,13 @@ test "a letter that was sent before a bill was reopened doesn't count for the ne
   bill = visit("Apex", "2020-06-01")
   var ledger = ledger_of([bill])
   ledger.decide(2, bill, ledger.advice(bill), :repeat, "", today)
-  ledger.mark_sent(2, copy ledger.entries[2].decision else panic("it's decided"), "Apex", true)
+  ledger.mark_sent(
+    2,
+    copy ledger.entries[2].decision else panic("it's decided"),
+    "Apex",
+    true,
+    today,
+  )
   expect ledger.entries[2].sent_to == ["Apex"]
   ledger.reopen(2, copy ledger.entries[2])
   expect ledger.entries[2].sent_to.is_empty()

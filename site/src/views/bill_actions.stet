@@ -23,7 +23,11 @@ pub view BillActions(id: Int, entry: Entry) {
       if not entry.settlements.is_empty() {
         <small class="muted">{Refusal.has_settlements.message}</small>
       }
-      <button class="ghost" disabled={not entry.settlements.is_empty()} on.click={reopen(id, entry)}>
+      <button
+        class="ghost"
+        disabled={not entry.settlements.is_empty()}
+        on.click={reopen(id, entry)}
+      >
         <Icon name={icons.rotate_ccw}/>"Reopen"
       </button>
     }

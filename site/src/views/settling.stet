@@ -78,7 +78,11 @@ view Settlements(id: Int, entry: Entry, firm: Text? = none) {
           }
           if not settlement.note.is_empty() { <small class="note">{settlement.note}</small> }
         </div>
-        <button class="ghost icon tools" aria-label="Remove {what}" on.click={remove(id, entry, at)}>
+        <button
+          class="ghost icon tools"
+          aria-label="Remove {what}"
+          on.click={remove(id, entry, at)}
+        >
           <Icon name={icons.trash}/>
         </button>
       </li>
@@ -95,5 +99,7 @@ action remove(id: Int, entry: Entry, at: Int) {
     return
   }
 
-  books.remove_settlement(id, entry, at) catch refusal { toasts.show(refusal.message, kind: :error) }
+  books.remove_settlement(id, entry, at) catch refusal {
+    toasts.show(refusal.message, kind: :error)
+  }
 }
