@@ -64,6 +64,9 @@ claim never uses Storage.set except [
   books.decide,
   books.reopen,
   books.mark_sent,
+  books.correct_sent_day,
+  books.mark_reminded,
+  books.undo_reminder,
   books.settle,
   books.remove_settlement,
   books.set_bank,
@@ -115,7 +118,7 @@ view Page() {
     <RecordsNotice/>
     match places.current {
       :top(:queue) | :bill(_) => <QueueScreen/>
-      :top(:letters) | :letter(_, _) => <LettersScreen/>
+      :top(:letters) | :letter(_, _) | :reminder(_, _) => <LettersScreen/>
       :top(:bills) => <BillsScreen/>
       :top(:machines) => <MachinesScreen/>
       :machine(id) => <MachineScreen id={id}/>

@@ -89,6 +89,20 @@ pub fn mark_sent(id: Int, seen: Decision, to: Str, is_sent: Bool) {
   change(it => it.ledger.mark_sent(id, seen, to, is_sent, day))
 }
 
+pub fn correct_sent_day(id: Int, seen: Decision, to: Str, sent: Date) {
+  day = @today
+  change(it => it.ledger.correct_sent_day(id, seen, to, sent, day))
+}
+
+pub fn mark_reminded(id: Int, seen: Decision, to: Str) {
+  day = @today
+  change(it => it.ledger.mark_reminded(id, seen, to, day))
+}
+
+pub fn undo_reminder(id: Int, seen: Decision, to: Str, sent: Date) {
+  change(it => it.ledger.undo_reminder(id, seen, to, sent))
+}
+
 pub fn settle(id: Int, seen: Decision, settlement: Settlement) {
   day = @today
   change(it => it.ledger.settle(id, seen, settlement, day))

@@ -123,3 +123,9 @@ pub fn send(edit ledger: Ledger, to: Str, on: Str, id: Int = 3) {
 pub fn remind(edit ledger: Ledger, to: Str, on: Str) {
   ledger.mark_reminded(3, decision_on(ledger, 3), to, day(on))
 }
+
+// Adds Bolt's B-3 to that door, with the id 4. It was returned, and its letter sent, on December 1.
+pub fn add_returned_bill(edit ledger: Ledger) {
+  add_decided(edit ledger, "B-3", "Bolt", "2026-03-01", [repair("Motor", 80, no_term)], :repeat)
+  send(edit ledger, "Bolt", "2026-12-01", id: 4)
+}

@@ -59,7 +59,9 @@ action reopen(id: Int, entry: Entry) {
 
 fn lost_by_reopening(entry: Entry) -> Text? {
   if not entry.sent_to.is_empty() {
-    return "You've already written to {locale.list(entry.sent_to)}. Reopening discards that letter here."
+    has_reminders = entry.mailings.any((_, mailing) => not mailing.reminders.is_empty())
+    lost = if has_reminders { "that letter and its reminders" } else { "that letter" }
+    return "You've already written to {locale.list(entry.sent_to)}. Reopening discards {lost} here."
   }
 
   reason = (try entry.decision).reason

@@ -1,5 +1,5 @@
 .open-letter { display: grid; grid-template-columns: minmax(0, 48rem) 16rem; align-items: start; gap: 1.5rem }
-.outdated { grid-column: 1 / -1 }
+.outdated, .chase { grid-column: 1 / -1 }
 .tools { display: grid; gap: 0.6rem }
 .tools button { width: 100% }
 .tools hr { width: 100%; margin-block: 0.3rem; border-color: var(--rule) }
@@ -39,6 +39,6 @@
 
 @media print {
   .open-letter { display: block }
-  .tools, .outdated { display: none }
+  .tools, .outdated, .chase { display: none }
   .letter { border: 0; background: none; box-shadow: none }
 }

@@ -2,6 +2,7 @@
 import browser
 import icons { Icon }
 import router
+import time { Date }
 import widgets/toasts
 import ../books
 import ../forms/settlement_form { Subject }
@@ -10,8 +11,10 @@ import ../rules/bills { Bill }
 import ../rules/decisions { Decision }
 import ../rules/ledgers { Ledger, Refusal }
 import ../rules/letters { Letter, letters_for }
+import ../rules/mailings { Mailing }
 import ../rules/money { dollars }
 import ../rules/settlements { Tally }
+import ./chasing { Reminders, SentDay }
 import ./settling { EndingTag, LetterDispute }
 import ./wording { Wording }
 
@@ -22,29 +25,43 @@ data Envelope {
   bill: Bill,
   decision: Decision,
   letter: Letter,
-  is_sent: Bool,
   tally: Tally,
+  mailing: Mailing?,
+  is_reminder_due: Bool,
 }
 
-fn Envelope.is_to_send(self) -> Bool { not @is_sent and @tally.ending() is none }
+fn Envelope.is_to_send(self) -> Bool { @mailing is none and @tally.ending() is none }
 
-live envelopes = all_envelopes(books.ledger)
+// A reminder can be opened while it's due, and on the day that it's ticked off.
+fn Envelope.has_reminder(self, today: Date) -> Bool {
+  @is_reminder_due or (@tally.open > 0 and @mailing?.reminders.last() == today)
+}
+
+live envelopes = all_envelopes(books.ledger, books.today)
 pub live unsent_count = @envelopes.count(envelope => envelope.is_to_send())
 
 live opened = match places.current {
-  :letter(id, number) => @envelopes.first_where(it => it.id == id and it.number == number)
+  :letter(id, number) | :reminder(id, number) =>
+    @envelopes.first_where(it => it.id == id and it.number == number)
   else => @envelopes.first()
 }
 
 // Those that are still to send come first, and then the newest.
-fn all_envelopes(ledger: Ledger) -> List<Envelope> {
+fn all_envelopes(ledger: Ledger, today: Date) -> List<Envelope> {
   var found = List<Envelope>()
   for id, entry in ledger.entries {
     decision = entry.decision else continue
     for number, letter in letters_for(entry.bill, decision) {
-      is_sent = entry.sent_to.has(letter.to)
-      tally = entry.tally(letter.to)
-      found.push(Envelope { id, number, bill: entry.bill, decision, letter, is_sent, tally })
+      found.push(Envelope {
+        id,
+        number,
+        bill: entry.bill,
+        decision,
+        letter,
+        tally: entry.tally(letter.to),
+        mailing: entry.mailing(letter.to),
+        is_reminder_due: entry.is_reminder_due(letter.to, today),
+      })
     }
   }
 
@@ -84,7 +101,9 @@ view Ticket(envelope: Envelope) {
     <small>"{envelope.bill.invoice} · {envelope.bill.fault}"</small>
     if envelope.tally.ending() is some(ending) {
       <EndingTag ending={ending}/>
-    } else if envelope.is_sent {
+    } else if envelope.is_reminder_due {
+      <span class="tag verdict-repeat">"Reminder due"</span>
+    } else if envelope.mailing is not none {
       <span class="tag">"Sent"</span>
     } else {
       <span class="tag verdict-split">"To send"</span>
@@ -101,7 +120,16 @@ view Ticket(envelope: Envelope) {
 
 view OpenLetter(envelope: Envelope) {
   live machine = books.ledger.machines[envelope.bill.machine_id]
-  live words = Wording(envelope.letter, envelope.bill, envelope.decision, @machine)
+  live is_reminder = places.current is :reminder(_, _) and envelope.has_reminder(books.today)
+  live words = if @is_reminder and envelope.mailing is some(mailing) {
+    Wording.reminder(
+      envelope.letter, envelope.bill, @machine, mailing.sent, envelope.tally.open, books.today,
+    )
+  } else {
+    Wording(envelope.letter, envelope.bill, envelope.decision, @machine)
+  }
+
+  live file_name = "{envelope.bill.invoice} {if @is_reminder { "reminder to" } else { "to" }} {envelope.letter.to}.txt"
   live text = @words.plain_text(books.sender.signature())
 
   <div class="open-letter">
@@ -114,23 +142,43 @@ view OpenLetter(envelope: Envelope) {
         </span>
       </p>
     }
+    if @is_reminder {
+      <p class="alert chase">
+        <a href={places.letter_link(envelope.id, envelope.number)}>"Back to the letter"</a>
+      </p>
+    } else if envelope.has_reminder(books.today) {
+      <p class="alert chase" class.warning={envelope.is_reminder_due}>
+        <span>
+          if envelope.is_reminder_due {
+            "A reminder is due. "
+          } else {
+            "You sent a reminder today. "
+          }
+          <a href={places.reminder_link(envelope.id, envelope.number)}>"Open the reminder"</a>
+        </span>
+      </p>
+    }
     <Sheet words={@words}/>
     <div class="tools">
       <button class="primary" on.click={Window.print()}><Icon name={icons.printer}/>"Print"</button>
       <button on.click={await copy_letter(@text)}>
         <Icon name={icons.clipboard}/>"Copy the text"
       </button>
-      <button
-        on.click={Files.download(
-          File([@text], "{envelope.bill.invoice} to {envelope.letter.to}.txt")
-        )}
-      >
+      <button on.click={Files.download(File([@text], @file_name))}>
         <Icon name={icons.download}/>"Download"
       </button>
-      <label>
-        <input type="checkbox" checked={envelope.is_sent} on.change={mark_sent(envelope, checked)}/>
-        "I've sent this letter"
-      </label>
+      if @is_reminder {
+        <label>
+          <input
+            type="checkbox"
+            checked={not envelope.is_reminder_due}
+            on.change={mark_reminded(envelope, checked)}
+          />
+          "I've sent this reminder"
+        </label>
+      } else {
+        <Sending envelope={envelope}/>
+      }
       if envelope.tally.asked > 0 and books.ledger.entries.get(envelope.id) is some(entry) {
         <LetterDispute
           id={envelope.id}
@@ -156,6 +204,23 @@ view OpenLetter(envelope: Envelope) {
       </label>
     </div>
   </div>
+}
+
+view Sending(envelope: Envelope) {
+  (id, decision, to) = (envelope.id, envelope.decision, envelope.letter.to)
+
+  <label>
+    <input
+      type="checkbox"
+      checked={envelope.mailing is not none}
+      on.change={mark_sent(envelope, checked)}
+    />
+    "I've sent this letter"
+  </label>
+  if envelope.mailing is some(mailing) {
+    <SentDay key={mailing.sent} id={id} decision={decision} to={to} sent={mailing.sent}/>
+    <Reminders id={id} decision={decision} to={to} mailing={mailing}/>
+  }
 }
 
 view Sheet(words: Wording) {
@@ -193,6 +258,7 @@ fn copy_letter(text: Text) {
 
 // For a letter that may be about to move in the list, whose own address keeps it open.
 fn keep_open(envelope: Envelope) {
+  if places.current is not :top(_) { return }
   router.replace(places.letter_link(envelope.id, envelope.number))
 }
 
@@ -206,6 +272,15 @@ fn mark_sent(envelope: Envelope, is_sent: Bool) {
   keep_open(envelope)
   books.mark_sent(envelope.id, envelope.decision, envelope.letter.to, is_sent) catch refusal {
     tell(refusal)
+  }
+}
+
+fn mark_reminded(envelope: Envelope, is_sent: Bool) {
+  (id, decision, to) = (envelope.id, envelope.decision, envelope.letter.to)
+  if is_sent {
+    books.mark_reminded(id, decision, to) catch refusal { tell(refusal) }
+  } else {
+    books.undo_reminder(id, decision, to, books.today) catch refusal { tell(refusal) }
   }
 }
 

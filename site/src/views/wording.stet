@@ -6,7 +6,7 @@ import ../rules/bills { Bill }
 import ../rules/decisions { Decision }
 import ../rules/letters { Letter, letters_for }
 import ../rules/machines { Machine }
-import ../rules/money { dollars }
+import ../rules/money { Usd, dollars }
 
 pub data Point { item: Text, amount: Text, grounds: Text }
 
@@ -29,6 +29,35 @@ pub fn Wording.new(letter: Letter, bill: Bill, decision: Decision, machine: Mach
     opening: [background(bill, is_to_biller), position(letter, bill, decision)],
     points: letter.shares.map(point_for),
     closing: requests(letter, bill, decision),
+  }
+}
+
+// Chases what's still `open` on a letter that went out on `sent`.
+pub fn Wording.reminder(
+  letter: Letter,
+  bill: Bill,
+  machine: Machine,
+  sent: Date,
+  open: Usd,
+  today: Date,
+) -> Wording {
+  asked = dollars(letter.asked())
+  about = if letter.to == bill.contractor {
+    "your invoice {bill.invoice}, and asked for a credit note for {asked}"
+  } else {
+    "invoice {bill.invoice} from {bill.contractor}, and asked you to pay them {asked} under your guarantee"
+  }
+
+  Wording {
+    date: long_date(today),
+    to: letter.to,
+    subject: "Reminder about invoice {bill.invoice}: {machine.title()}",
+    opening: [
+      "On {long_date(sent)}, we wrote to you about {about}.",
+      "{dollars(open)} is still open.",
+    ],
+    points: [],
+    closing: [request(open, letter, bill)],
   }
 }
 
@@ -83,13 +112,9 @@ fn grounds(share: Share) -> Text {
 fn requests(letter: Letter, bill: Bill, decision: Decision) -> List<Text> {
   var paragraphs = List<Text>()
   if not decision.reason.is_empty() { paragraphs.push(decision.reason) }
-  asked = dollars(letter.asked()) + (if bill.tax > 0 { ", tax included" } else { "" })
-  if letter.to != bill.contractor {
-    paragraphs.push("Please pay {bill.contractor} {asked}, and tell us when you have.")
-    return paragraphs
-  }
+  if not letter.shares.is_empty() { paragraphs.push(request(letter.asked(), letter, bill)) }
+  if letter.to != bill.contractor { return paragraphs }
 
-  if not letter.shares.is_empty() { paragraphs.push("Please send us a credit note for {asked}.") }
   for other in letters_for(bill, decision) {
     if other.to == letter.to { continue }
     amount = dollars(other.asked())
@@ -97,6 +122,12 @@ fn requests(letter: Letter, bill: Bill, decision: Decision) -> List<Text> {
   }
 
   paragraphs
+}
+
+fn request(amount: Usd, letter: Letter, bill: Bill) -> Text {
+  asked = dollars(amount) + (if bill.tax > 0 { ", tax included" } else { "" })
+  if letter.to == bill.contractor { return "Please send us a credit note for {asked}." }
+  "Please pay {bill.contractor} {asked}, and tell us when you have."
 }
 
 fn long_date(day: Date) -> Text { locale.date(day, :long) }
