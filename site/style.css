@@ -27,6 +27,12 @@
   .shell > header { padding-inline: 1rem }
 }
 
+/* On a tablet, the six links fit the bar only without their icons. */
+@media (48rem < width < 68rem) {
+  .shell > header nav svg { display: none }
+  .brand { font-size: 0.95rem }
+}
+
 h1 { font-size: 1.9rem; line-height: 1.15 }
 h2 { font-family: var(--font-heading); font-size: 1.25rem; line-height: 1.3 }
 h1, h2, h3, p, li { margin-block: 0; overflow-wrap: anywhere }

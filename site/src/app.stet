@@ -17,6 +17,7 @@ import ./views/queue { QueueScreen }
 import ./views/records { RecordsButton, RecordsDialog, RecordsNotice }
 import ./views/register { BillsScreen }
 import ./views/replacing { ReplaceScreen }
+import ./views/standings { DisputesScreen }
 
 // Nothing is erased unless the reviewer has said yes to a question that says what will be lost. The
 // words are written out here, and not shared with the views, so that a slip there breaks a claim.
@@ -109,6 +110,9 @@ view Page() {
       <nav>
         <NavLink section={:queue} count={books.queue.size}><Icon name={icons.inbox}/></NavLink>
         <NavLink section={:letters} count={outbox.unsent_count}><Icon name={icons.mail}/></NavLink>
+        <NavLink section={:disputes} count={outbox.reminder_count}>
+          <Icon name={icons.handshake}/>
+        </NavLink>
         <NavLink section={:bills}><Icon name={icons.receipt_text}/></NavLink>
         <NavLink section={:machines}><Icon name={icons.air_vent}/></NavLink>
         <NavLink section={:replace}><Icon name={icons.scale}/></NavLink>
@@ -119,6 +123,7 @@ view Page() {
     match places.current {
       :top(:queue) | :bill(_) => <QueueScreen/>
       :top(:letters) | :letter(_, _) | :reminder(_, _) => <LettersScreen/>
+      :top(:disputes) => <DisputesScreen/>
       :top(:bills) => <BillsScreen/>
       :top(:machines) => <MachinesScreen/>
       :machine(id) => <MachineScreen id={id}/>

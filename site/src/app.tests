@@ -7,7 +7,10 @@ with test_tabs
 test "every screen fits a phone and a tablet" {
   set_time_limit(120s)
   tab = open_tab("/")
-  for address in ["/?bill=28", "/?machine=4", "/?show=letters", "/?show=bills", "/?show=replace"] {
+  for address in [
+    "/?bill=28", "/?machine=4", "/?show=letters", "/?show=bills", "/?show=replace",
+    "/?show=disputes", "/?bill=12", "/?bill=17&reminder=0",
+  ] {
     tab.visit(address)
     for width in [360, 820] {
       tab.resize(width, 800)
@@ -18,7 +21,7 @@ test "every screen fits a phone and a tablet" {
 
 test "clicking and typing at random breaks nothing" {
   set_time_limit(5m)
-  open_tab(each("/", "/?machine=1", "/?show=letters")).run_random_steps(60)
+  open_tab(each("/", "/?machine=1", "/?show=letters", "/?bill=17&letter=0")).run_random_steps(60)
 }
 
 type Detour = other_bill | machine | other_screen | correction | new_bill

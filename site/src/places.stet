@@ -5,6 +5,7 @@ import router
 pub table Section | label: Str {
   queue           | "Queue"
   letters         | "Letters"
+  disputes        | "Disputes"
   bills           | "Bills"
   machines        | "Machines"
   replace         | "Replace"

@@ -8,6 +8,7 @@ import ./rules/guarantees { Count, Guarantee, days, no_term, years }
 import ./rules/ledgers { Ledger }
 import ./rules/machines { Kind, Machine }
 import ./rules/money { Amount }
+import ./rules/settlements { Settlement }
 
 table Firm | title: Str            | prefix: Str | call_out: Amount {
   keystone | "Keystone Doors"      | "KD"        | 85
@@ -93,14 +94,17 @@ fn build(today: Date) -> Ledger {
   for asset in Asset.all { _ = ledger.add_machine(asset.machine(today)) }
   for (verdict, past) in decided_visits() {
     id = ledger.add_bill(past.bill(today))
-    settle(edit ledger, id, verdict, days_before(today, past.ago - 10))
+    decide(edit ledger, id, verdict, days_before(today, past.ago - 10))
+
+    // The split bill's dispute was won. The returned one's has had no answer, so a reminder is due.
+    if verdict == :split { win(edit ledger, id, days_before(today, past.ago - 31)) }
   }
 
   for waiting in waiting_visits() { _ = ledger.add_bill(waiting.bill(today)) }
   ledger
 }
 
-fn settle(edit ledger: Ledger, id: Int, verdict: Verdict, day: Date) {
+fn decide(edit ledger: Ledger, id: Int, verdict: Verdict, day: Date) {
   bill = ledger.entries[id].bill
   advised = advised_shares(bill, ledger.history(bill.machine_id))
   choice: Choice = match verdict {
@@ -112,6 +116,14 @@ fn settle(edit ledger: Ledger, id: Int, verdict: Verdict, day: Date) {
   ledger.decide(id, bill, advised, choice, "", day)
   decision = ledger.entries[id].decision else panic("it has just been decided")
   ledger.mark_sent(id, decision, bill.contractor, verdict != :pay, day)
+}
+
+fn win(edit ledger: Ledger, id: Int, day: Date) {
+  entry = copy ledger.entries[id]
+  decision = entry.decision else panic("it has just been decided")
+  firm = entry.bill.contractor
+  won = Settlement { firm, kind: :recovered, day, amount: entry.open(), note: "Credit note 2291" }
+  ledger.settle(id, decision, won, day)
 }
 
 fn Asset.machine(self, today: Date) -> Machine {

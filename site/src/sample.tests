@@ -1,4 +1,6 @@
+import ./rules/disputes { disputes_in }
 import ./rules/examples { day }
+import ./rules/settlements { Ending }
 
 test "the sample's queue gets the same advice on any day" {
   ledger = sample_ledger(day(each("2027-01-08", "2028-02-29", "2031-12-31")))
@@ -8,4 +10,10 @@ test "the sample's queue gets the same advice on any day" {
   })
 
   expect verdicts == [:repeat, :split, :repeat, :pay, :split, :split]
+}
+
+test "the sample has one dispute won and one with a reminder due, on any day" {
+  today = day(each("2027-01-08", "2028-02-29", "2031-12-31"))
+  expect disputes_in(sample_ledger(today), today).map(it => (it.tally.ending(), it.is_reminder_due))
+    == [(some(Ending.won), false), (none, true)]
 }

@@ -1,4 +1,5 @@
 // Every letter that asks for money, and what each firm still has open.
+import fields
 import time { Date, days_between }
 import extra/text_order { sort_key }
 import ./ledgers { Entry, Ledger, asked_in, needs_reminder }
@@ -38,6 +39,8 @@ pub data Totals {
 }
 
 pub data Account { firm: Text, totals: Totals }
+
+pub Account is fields.Fields
 
 fn age_of(sent: Date?, today: Date) -> Age {
   claim (result == :unsent) == (sent is none)

@@ -39,6 +39,7 @@ fn Envelope.has_reminder(self, today: Date) -> Bool {
 
 live envelopes = all_envelopes(books.ledger, books.today)
 pub live unsent_count = @envelopes.count(envelope => envelope.is_to_send())
+pub live reminder_count = @envelopes.count(envelope => envelope.is_reminder_due)
 
 live opened = match places.current {
   :letter(id, number) | :reminder(id, number) =>

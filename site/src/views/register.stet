@@ -11,7 +11,7 @@ import ../rules/ledgers { Entry }
 import ../rules/money { Usd, dollars }
 import ../spreadsheets { download_csv }
 import ./visits { Outcome }
-import ./words
+import ./words { dollars_or_dash }
 
 pub data Row {
   id: Int,
@@ -109,10 +109,6 @@ view Totals(rows: [Row]) {
     <div><dt>"Open"</dt><dd>{dollars(rows.sum(row => row.open))}</dd></div>
     <div><dt>"Waiting"</dt><dd>{dollars(@billed - @paid - @disputed)}</dd></div>
   </dl>
-}
-
-fn dollars_or_dash(amount: Usd) -> Text {
-  if amount == 0 { "–" } else { dollars(amount) }
 }
 
 fn download(rows: [Row]) {

@@ -12,13 +12,13 @@ test "the totals and the download cover just the bills that match" {
   tab.type("Search", "polar")
   wait(1s)
   expect tab.texts(css(".stats dd"))
-    == ["$3,860.18", "$300.00", "$96.00", "$0.00", "$96.00", "$3,464.18"]
+    == ["$3,860.18", "$300.00", "$96.00", "$96.00", "$0.00", "$3,464.18"]
   expect tab.texts(css("tbody td"))[14..]
-    == ["Split", "$396.00", "$300.00", "$96.00", "–", "$96.00"]
+    == ["Split", "$396.00", "$300.00", "$96.00", "$96.00", "–"]
   tab.click("Download CSV")
   expect tab.downloads()[0].text().lines()[1..] == [
     `PA-4852,Polar Air,"Rooftop air conditioner, Old Mill",2027-02-13,Waiting,3464.18,0.00,0.00,0.00,0.00`,
-    `PA-3460,Polar Air,"Rooftop air conditioner, Old Mill",2025-11-06,Split,396.00,300.00,96.00,0.00,96.00`,
+    `PA-3460,Polar Air,"Rooftop air conditioner, Old Mill",2025-11-06,Split,396.00,300.00,96.00,96.00,0.00`,
   ]
 }
 

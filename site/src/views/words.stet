@@ -5,7 +5,7 @@ import ../rules/advice { Share, Verdict, advised_verdict }
 import ../rules/bills { Bill, VisitNumber }
 import ../rules/history { History }
 import ../rules/ledgers { Entry }
-import ../rules/money { dollars }
+import ../rules/money { Usd, dollars }
 
 pub table finding(verdict: Verdict) -> Str {
   :pay    => "Not covered"
@@ -28,6 +28,10 @@ pub table outcome(verdict: Verdict) -> Str {
 pub fn outcome_of(entry: Entry) -> Str {
   if entry.decision is some(made) { return outcome(made.verdict) }
   if entry.is_waiting() { "Waiting" } else { "No charge" }
+}
+
+pub fn dollars_or_dash(amount: Usd) -> Text {
+  if amount == 0 { "–" } else { dollars(amount) }
 }
 
 // This goes after a day or a name. Most days have one visit, so the first isn't numbered.
