@@ -1,10 +1,13 @@
 // How the disputes on one door end, in cases that were worked out by hand.
 import test_tabs { BrowserTab, css, open_tab }
-import ./rules/examples { disputed_door, send, settle }
+import ./rules/examples { add_returned_bill, disputed_door, remind, send, settle }
 import ./rules/ledgers { Ledger, Refusal }
-import ./views/fixture { open_with, save_elsewhere }
+import ./views/fixture { choose_file, open_with, save_elsewhere }
 
 with test_tabs
+
+// An earlier version wrote this, with Bolt's letter ticked and no day for it. It stays as it is.
+const ticked_backup: [u8] = embed "golden/ticked_backup.json"
 
 const to_cole = "/?bill=3&letter=0"
 const to_bolt = "/?bill=3&letter=1"
@@ -176,4 +179,66 @@ test "a settlement outlasts a corrected guarantee, and holds its bill shut until
   tab.click("Remove it")
   tab.click("Reopen")
   expect tab.is_visible("1 bill waiting")
+}
+
+test "an old backup's tick counts as sent on the decision's day, and can be chased" {
+  tab = open_with(Ledger())
+  tab.click("Records")
+  choose_file(tab, ticked_backup.utf8_lossy())
+  tab.click("Replace them")
+  expect row_for_c2(tab) == "Split $180.00 – $180.00 – $180.00"
+  tab.click("Disputes")
+  expect tab.texts(css(".firms tbody td"))[8..].join(" ") == "Bolt – – $80.00 – – – $80.00"
+  expect tab.is_visible("Reminder due")
+
+  tab.click("C-2, letter to Bolt")
+  expect tab.value("Sent on") == "2026-12-01"
+  tab.click("Open the reminder")
+  tab.click("I've sent this reminder")
+  tab.click("Back to the letter")
+  expect tab.value("Sent on") == "2026-12-01" and not tab.is_visible("Reminder due")
+}
+
+// Opens Records on a door with letters sent, a reminder and settlements, and downloads a backup.
+fn backed_up() -> BrowserTab {
+  var ledger = with_30_recovered()
+  send(edit ledger, "Apex", "2026-12-31")
+  remind(edit ledger, "Apex", "2027-03-01")
+  add_returned_bill(edit ledger)
+  tab = open_with(ledger, address: "/?bill=4&letter=0")
+  record(tab, [("Kind", "Conceded"), ("Amount ($)", "20"), ("Note", "Agreed by phone")])
+  tab.click("Records")
+  tab.click("Download a backup")
+  tab
+}
+
+test "a backup brings back each settlement, day and reminder" {
+  tab = backed_up()
+  before = tab.stored(:unsent, "books")
+  tab.click("Erase everything")
+  tab.click("Replace them")
+  tab.click("Records")
+  choose_file(tab, tab.downloads()[0].text())
+  tab.click("Replace them")
+  expect tab.stored(:unsent, "books") == before
+  tab.visit(to_apex)
+  expect tab.value("Sent on") == "2026-12-31" and tab.is_visible("Reminder sent Mar 1, 2027")
+  expect tally(tab) == "$100.00 $30.00 $0.00 $70.00"
+  tab.visit("/?bill=4")
+  expect tab.is_visible("Agreed by phone")
+}
+
+test "a backup with an impossible settlement is refused, naming its invoice" {
+  (right, wrong, flaw) = each(
+    (`"amount":30.00`, `"amount":100.01`, "has settlements for more than its letter asked"),
+    (`"firm":"Apex"`, `"firm":"Cole"`, "has a settlement with a firm that wasn't asked for money"),
+    ("2027-01-10", "2027-03-02", "has a date in the future"),
+  )
+  tab = backed_up()
+  before = tab.stored(:unsent, "books")
+  choose_file(tab, tab.downloads()[0].text().replace(right, wrong))
+  expect tab.is_visible(
+    "That backup can't be restored. Invoice C-2 from Cole {flaw}. Nothing has changed."
+  )
+  expect tab.stored(:unsent, "books") == before
 }
