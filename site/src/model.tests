@@ -12,6 +12,7 @@ import ./rules/guarantees { Guarantee, days }
 import ./rules/ledgers { Ledger, Refusal }
 import ./rules/letters { letters_for }
 import ./rules/machines { Machine }
+import ./rules/settlements { Kind, Settlement }
 import ./rules/upkeep { upkeep_of }
 import ./rules/money { Usd }
 
@@ -42,13 +43,15 @@ type Step =
   | pay(Few)
   | dispute(Few)
   | send_back(Few)
+  | settle(Few, Firm, Kind)
   | reopen(Few)
 
 type Calls = List<Call> where it.size <= 8
 type Steps = List<Step> where it.size <= 12
 
-// `debts` has the dollars that each firm was asked for, once the bill is decided.
-data Row { id: Int, call: Call, debts: List<Int>? = none }
+// `debts` has the dollars that each firm was asked for, once the bill is decided. Each
+// settlement is for $50.
+data Row { id: Int, call: Call, debts: List<Int>? = none, settled: List<(Firm, Kind)> = [] }
 data Promise { firm: Firm, last_day: Int }
 
 fn Call.finished(self) -> Int { @reported + @took / 2 }
@@ -190,11 +193,12 @@ fn take_step(step: Step, number: Int, edit ledger: Ledger, edit rows: List<Row>)
       return rows.push(Row { id, call })
     }
     :correct(n, _) | :delete(n) | :pay(n) | :dispute(n) | :send_back(n) | :reopen(n) => n
+    :settle(n, _, _) => n
   }
 
-  Row { id, call, debts } = copy rows.get(at) else return
+  Row { id, call, debts, settled } = copy rows.get(at) else return
   entry = copy ledger.entries[id]
-  if debts is not none and step is not :reopen(_) { return }
+  if debts is not none and step is not :reopen(_) | :settle(_, _, _) { return }
   if call.rate == 0 and step is :pay(_) | :dispute(_) | :send_back(_) {
     choice: Choice = if step is :pay(_) {
       :pay
@@ -232,6 +236,21 @@ fn take_step(step: Step, number: Int, edit ledger: Ledger, edit rows: List<Row>)
       ledger.decide(id, entry.bill, ledger.advice(entry.bill), :repeat, "Poor work.", today)
       rows[at].debts = debts_of(call, call.prices().map(_ => some(call.firm)))
     }
+    :settle(_, firm, kind) => {
+      decision = entry.decision else return
+      letters = letters_for(entry.bill, decision)
+      name = letters.first_where(it => firm_named(it.to) == firm)?.to else firm.name
+      settlement = Settlement { firm: name, kind, day: today, amount: 50 }
+      if debts is some(asked) and asked[Int(firm)] > 50 * settled.count(it => it.0 == firm) {
+        ledger.settle(id, decision, settlement, today)
+        rows[at].settled.push((firm, kind))
+      } else {
+        expect ledger.settle(id, decision, settlement, today) fails Refusal.nothing_open
+      }
+    }
+    :reopen(_) if not settled.is_empty() => {
+      expect ledger.reopen(id, entry) fails Refusal.has_settlements
+    }
     :reopen(_) => {
       ledger.reopen(id, entry)
       rows[at].debts = none
@@ -267,6 +286,7 @@ test "the advice, the letters and the costs agree with a plain model" (calls: Ca
 
     expect asked == row.debts
     held_back = (row.debts else debts_of(row.call, expected)).sum()
+      - 50 * row.settled.count(it => it.1 == :conceded)
     costs[if row.call.is_back_door { 1 } else { 0 }] += row.call.prices().sum() - held_back
   }
 
