@@ -9,6 +9,7 @@ import ./forms/bill_form { BillForm }
 import ./forms/machine_form { MachineForm }
 import ./forms/settlement_form { SettlementForm }
 import ./places { Section }
+import ./rules/ledgers { Entry }
 import ./rules/money { dollars }
 import ./views/deciding
 import ./views/equipment { MachineScreen, MachinesScreen }
@@ -41,10 +42,11 @@ claim before books.remove_machine(_, _) {
 }
 
 claim before books.remove_settlement(_, entry, at) {
-  dialog.confirm(
-    title: "Remove this settlement of {dollars(entry.settlements[at].amount)}?",
-    accept: "Remove it",
-  ) returned true
+  dialog.confirm(title: removal_question(entry, at), accept: "Remove it") returned true
+}
+
+spec fn removal_question(entry: Entry, at: Int) -> Text {
+  "Remove this settlement of {dollars(entry.settlements[at].amount)}?"
 }
 
 // The records are replaced only by a backup that passed its audit, the sample or an empty ledger.

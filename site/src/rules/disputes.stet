@@ -64,8 +64,24 @@ pub fn disputes_in(ledger: Ledger, today: Date) -> List<Dispute> {
     }
   }
 
+  claim every later in 0..result.size {
+    every earlier in 0..later {
+      result[earlier].bill_id != result[later].bill_id or result[earlier].firm != result[later].firm
+    }
+  }
+
   var found = List<Dispute>()
-  for id, entry in ledger.entries { found += disputes_on(id, entry, today) }
+  for id, entry in ledger.entries {
+    invariant every it in found { not _rest.has(it.bill_id) }
+    invariant every later in 0..found.size {
+      every earlier in 0..later {
+        found[earlier].bill_id != found[later].bill_id or found[earlier].firm != found[later].firm
+      }
+    }
+
+    found += disputes_on(id, entry, today)
+  }
+
   found
 }
 
@@ -84,6 +100,10 @@ fn disputes_on(bill_id: Int, entry: Entry, today: Date) -> List<Dispute> {
 
   claim every firm: Text {
     asked_in(entry, firm) == 0 or any it in result { it.firm == firm }
+  }
+
+  claim every later in 0..result.size {
+    every earlier in 0..later { result[earlier].firm != result[later].firm }
   }
 
   decision = entry.decision else return []
@@ -152,13 +172,36 @@ spec fn adds_up(totals: Totals, disputes: [Dispute]) -> Bool {
 // with, so one firm can have several, of which the last entered is shown.
 pub fn accounts_of(disputes: [Dispute]) -> List<Account> {
   claim every at in 1..result.size { result[at - 1].totals.open >= result[at].totals.open }
+  claim every account in result { is_account_in(account, disputes) }
+  claim every dispute in disputes {
+    any account in result { key_of(account.firm) == key_of(dispute.firm) }
+  }
 
   var by_firm = Map<Text, List<Dispute>>()
-  for dispute in disputes {
+  for at, dispute in disputes {
+    invariant every done in disputes[..at] { by_firm.has(key_of(done.firm)) }
+    invariant every name, own in by_firm {
+      own.size > 0 and own == disputes[..at].filter(it => key_of(it.firm) == name)
+    }
+
     by_firm.get_or_insert(key_of(dispute.firm), []).push(dispute)
   }
 
-  by_firm
-    .map((_, own) => Account { firm: own[own.size - 1].firm, totals: totals_of(own) })
-    .sorted_by(it => (-it.totals.open, sort_key(it.firm)))
+  var accounts = List<Account>()
+  for name, own in by_firm {
+    invariant every account in accounts { is_account_in(account, disputes) }
+    invariant every done, _ in by_firm {
+      _rest.has(done) or any account in accounts { key_of(account.firm) == done }
+    }
+
+    firm = own[own.size - 1].firm
+    prove key_of(firm) == name
+    accounts.push(Account { firm, totals: totals_of(own) })
+  }
+
+  accounts.sorted_by(it => (-it.totals.open, sort_key(it.firm)))
+}
+
+spec fn is_account_in(account: Account, disputes: [Dispute]) -> Bool {
+  adds_up(account.totals, disputes.filter(it => key_of(it.firm) == key_of(account.firm)))
 }

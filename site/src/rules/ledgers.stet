@@ -10,7 +10,9 @@ import ./machines { Machine }
 import ./mailings { Mailing, has_waited, is_in_sequence }
 import ./money { Usd }
 import ./names { contractors, is_same_name, is_second_spelling, key_of, parts }
-import ./settlements { Settlement, Tally, settled_as, settled_with, tally_for, total_of }
+import ./settlements {
+  Settlement, Tally, settled_as, settled_with, stay_within_disputed, tally_for, total_of,
+}
 
 // `sent_to` names those whose letters have gone out, and `mailings` says when. Old records have
 // only the names.
@@ -79,6 +81,7 @@ pub spec fn disputed_on(entry: Entry) -> Usd {
 pub fn Entry.tally(self, firm: Text) -> Tally {
   claim result.asked == asked_in(self, firm)
   claim result.open == open_in(self, firm)
+  claim result.conceded == settled_as(:conceded, @settlements.filter(it => it.firm == firm))
   claim result.recovered + result.conceded + result.open == result.asked
   claim if settlements_fit(self) {
     result.recovered >= 0 and result.conceded >= 0 and result.open >= 0
@@ -136,6 +139,10 @@ pub proof fn settled_amounts_add_up(entry: Entry) {
   claim paid_on(entry) + disputed_on(entry) == billed(entry.bill)
   claim if settlements_fit(entry) {
     paid_on(entry) >= 0 and 0 <= settled_as(:recovered, entry.settlements) <= disputed_on(entry)
+  }
+
+  if entry.decision is some(decision) and settlements_fit(entry) {
+    stay_within_disputed(entry.settlements, entry.bill, decision.shares)
   }
 }
 
@@ -262,6 +269,20 @@ spec fn spells_names_once(ledger: Ledger) -> Bool {
         other.bill.machine_id != entry.bill.machine_id or spell_parts_alike(entry.bill, other.bill)
       }
     }
+}
+
+// A change that brings no new bill or machine brings no new spelling.
+proof fn keeps_spellings(before: Ledger, after: Ledger) {
+  require identical(after.machines, before.machines)
+  require every id, entry in after.entries {
+    before.entries.get(id) is some(was) and identical(was.bill, entry.bill)
+  }
+
+  claim if spells_names_once(before) { spells_names_once(after) }
+
+  prove every name: Text {
+    if is_only_spelling(before, name) { is_only_spelling(after, name) }
+  }
 }
 
 spec fn is_only_spelling(ledger: Ledger, contractor: Str) -> Bool {
@@ -453,6 +474,7 @@ pub fn Ledger.remove_bill(edit self, id: Int, seen: Bill) {
 
   @check_undecided(id, seen)
   @entries.retain((other, _) => other != id)
+  proof keeps_spellings(old self, self)
 }
 
 // `shown` is the advice that the reviewer had before them.
@@ -600,6 +622,7 @@ pub fn Ledger.mark_reminded(edit self, id: Int, seen: Decision, to: Text, today:
   if not entry.is_reminder_due(to, today) { fail Refusal.not_due }
   mailing.reminders.push(today)
   entry.mailings[to] = mailing
+  proof keeps_spellings(old self, self)
 }
 
 // Only a letter's last reminder can be undone, and `day` is when that was sent.
@@ -617,6 +640,7 @@ pub fn Ledger.undo_reminder(edit self, id: Int, seen: Decision, to: Text, day: D
   var mailing = entry.checked_mailing(seen, to)
   if mailing.reminders.pop() != day { fail Refusal.changed }
   entry.mailings[to] = mailing
+  proof keeps_spellings(old self, self)
 }
 
 fn Entry.checked_mailing(self, seen: Decision, to: Text) -> Mailing {

@@ -1,5 +1,8 @@
 // What has become of the money that a letter asked for.
 import time { Date }
+import ./advice { Share }
+import ./bills { Bill }
+import ./letters { put_to }
 import ./money { Usd }
 
 // A firm credits what's recovered, or pays it to the biller. The bank gives up what's conceded.
@@ -57,4 +60,21 @@ pub fn Tally.ending(self) -> Ending? {
 
   if @open > 0 or @asked == 0 { return none }
   if @conceded == 0 { :won } else if @recovered == 0 { :lost } else { :settled }
+}
+
+// If no firm has settled more than it was asked for, then nor have they all together.
+pub proof fn stay_within_disputed(settlements: [Settlement], bill: Bill, shares: [Share]) {
+  require every it in settlements {
+    settled_with(it.firm, settlements) <= put_to(it.firm, bill, shares)
+  }
+
+  claim settlements.sum(it => it.amount) <= shares.sum(it => it.disputed)
+
+  firm = settlements.first()?.firm else return
+  others = settlements.filter(it => it.firm != firm)
+  rest = shares.filter(it => it.answerable(bill) != firm)
+  prove settlements.sum(it => it.amount)
+    == settled_with(firm, settlements) + others.sum(it => it.amount)
+  prove shares.sum(it => it.disputed) == put_to(firm, bill, shares) + rest.sum(it => it.disputed)
+  stay_within_disputed(others, bill, rest)
 }
