@@ -178,7 +178,11 @@ fn defect_in_settlements(entry: Entry, today: Date) -> Defect? {
     if settlement.day > today { return :in_future }
   }
 
-  if entry.settlements.any(it => entry.tally(it.firm).open < 0) { :oversettled } else { none }
+  for firm in Set.of(entry.settlements.map(it => it.firm)) {
+    if entry.tally(firm).open < 0 { return :oversettled }
+  }
+
+  none
 }
 
 fn defect_in_mailings(entry: Entry, today: Date) -> Defect? {
