@@ -44,6 +44,11 @@ pub fn letters_for(bill: Bill, decision: Decision) -> List<Letter> {
       .filter(it => it.answerable(bill) == letter.to)
   }
 
+  // What's settled against a firm is measured by just what its letter asks.
+  claim every letter in result {
+    letter.shares.sum(it => it.disputed) == put_to(letter.to, bill, decision.shares)
+  }
+
   // Together, the letters ask for just what was disputed.
   claim result.sum(letter => letter.shares.sum(it => it.disputed))
     == decision.shares.sum(it => it.disputed)
