@@ -23,7 +23,7 @@ pub view SentDay(id: Int, decision: Decision, to: Text, sent: Date) {
 
   <form class="sent-day" on.submit={correct()} on.input={@problem = none}>
     <label>"Sent on" <input type="date" value={edit @day}/></label>
-    if @day != sent { <button class="primary">"Save the day"</button> }
+    if @day != sent { <button class="primary">"Correct the day"</button> }
     if @problem is some(message) { <p class="alert danger" role="alert">{message}</p> }
   </form>
 }

@@ -22,7 +22,7 @@ test "a tick records today, which can be corrected back to the decision's day" {
   expect tab.value("Sent on") == "2027-03-01"
   for (day, is_due) in [("2027-01-31", false), ("2027-01-30", true), ("2026-12-01", true)] {
     tab.type("Sent on", day)
-    tab.click("Save the day")
+    tab.click("Correct the day")
     expect tab.is_visible("Open the reminder") == is_due
     expect tab.texts(css(".ticket .tag"))[2] == if is_due { "Reminder due" } else { "Sent" }
   }
@@ -33,7 +33,7 @@ test "a tick records today, which can be corrected back to the decision's day" {
     ("", "Enter the day."),
   )
   tab.type("Sent on", day)
-  tab.click("Save the day")
+  tab.click("Correct the day")
   expect tab.is_visible(problem)
   tab.reload()
   expect tab.value("Sent on") == "2026-12-01"
