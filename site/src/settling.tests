@@ -1,7 +1,8 @@
 // How the disputes on one door end, in cases that were worked out by hand.
 import test_tabs { BrowserTab, css, open_tab }
-import ./rules/examples { add_returned_bill, disputed_door, remind, send, settle }
+import ./rules/examples { add_returned_bill, disputed_door, remind, send, settle, worn_door }
 import ./rules/ledgers { Ledger, Refusal }
+import ./rules/money { Usd }
 import ./views/fixture { choose_file, open_with, save_elsewhere }
 
 with test_tabs
@@ -97,6 +98,36 @@ test "a notice takes no settlement, and a letter lists only its own" {
   expect tally(tab) == "" and not tab.is_visible("Record a settlement")
   tab.visit(to_bolt)
   expect tab.count(css(".settlements li")) == 0 and tab.is_visible("Record a settlement")
+}
+
+test "a notice isn't needed while every dispute on its bill has ended" {
+  tab = open_with(worn_door(), address: to_cole)
+  notice = tab.texts(css(".letter"))
+  expect tab.is_visible("2 letters to send")
+  tab.visit(to_bolt)
+  record(tab, [("Kind", each("Recovered", "Conceded"))])
+  tab.visit(to_cole)
+  expect tab.is_visible("0 letters to send") and tab.count(css("nav .badge")) == 0
+  expect tab.texts(css(".ticket .tag"))[0] == "Not needed" and tab.texts(css(".letter")) == notice
+
+  for tag in ["Sent", "Not needed"] {
+    tab.click("I've sent this letter")
+    expect tab.texts(css(".ticket .tag"))[0] == tag and tab.is_visible("0 letters to send")
+  }
+
+  tab.visit(to_bolt)
+  tab.click(css(".settlements button"))
+  tab.click("Remove it")
+  expect tab.is_visible("2 letters to send")
+  expect tab.texts(css(".ticket .tag")) == ["To send", "To send", "Settled"]
+}
+
+test "a notice is needed while a cent is open on its own bill, whatever other bills have open" {
+  (amount, tag) = each((Usd.units(7999), "To send"), (Usd.units(8000), "Not needed"))
+  var ledger = worn_door()
+  add_returned_bill(edit ledger)
+  settle(edit ledger, "Bolt", :recovered, amount)
+  expect open_with(ledger, address: to_cole).texts(css(".ticket .tag"))[0] == tag
 }
 
 test "a settlement starts as all that's open, today" {

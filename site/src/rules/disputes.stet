@@ -2,7 +2,7 @@
 import fields
 import time { Date, days_between }
 import extra/text_order { sort_key }
-import ./ledgers { Entry, Ledger, asked_in, needs_reminder }
+import ./ledgers { Entry, Ledger, asked_in, needs_reminder, open_in }
 import ./letters { letters_for }
 import ./money { Usd }
 import ./names { key_of }
@@ -125,6 +125,14 @@ fn disputes_on(bill_id: Int, entry: Entry, today: Date) -> List<Dispute> {
   }
 
   found
+}
+
+// Once a bill's disputes have all ended, what its notice says is out of date.
+pub fn all_have_ended(entry: Entry) -> Bool {
+  claim result == every firm: Text { asked_in(entry, firm) == 0 or open_in(entry, firm) <= 0 }
+
+  decision = entry.decision else return true
+  decision.shares.all(it => it.disputed == 0 or entry.tally(it.answerable(entry.bill)).open <= 0)
 }
 
 // Those that are unsent come first, and then the longest sent. Of those that tie, the most open.

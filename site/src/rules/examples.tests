@@ -72,6 +72,14 @@ pub fn disputed_door() -> Ledger {
   ledger
 }
 
+// Of Apex's $100, $30 is recovered and $70 is conceded. So the door has cost $210.
+pub fn worn_door() -> Ledger {
+  var ledger = disputed_door()
+  settle(edit ledger, "Apex", :recovered, 30)
+  settle(edit ledger, "Apex", :conceded, 70)
+  ledger
+}
+
 fn repair(part: Str, labor: Amount, term: Term) -> Line {
   guarantee = Guarantee { materials: no_term, labor: term }
   Line { part, job: :repaired, materials: 0, labor, guarantee }

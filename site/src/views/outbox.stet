@@ -9,6 +9,7 @@ import ../forms/settlement_form { Subject }
 import ../places
 import ../rules/bills { Bill }
 import ../rules/decisions { Decision }
+import ../rules/disputes { all_have_ended }
 import ../rules/ledgers { Ledger, Refusal }
 import ../rules/letters { Letter, letters_for }
 import ../rules/mailings { Mailing }
@@ -28,9 +29,10 @@ data Envelope {
   tally: Tally,
   mailing: Mailing?,
   is_reminder_due: Bool,
+  is_needed: Bool,
 }
 
-fn Envelope.is_to_send(self) -> Bool { @mailing is none and @tally.ending() is none }
+fn Envelope.is_to_send(self) -> Bool { @mailing is none and @is_needed }
 
 // A reminder can be opened while it's due, and on the day that it's ticked off.
 fn Envelope.has_reminder(self, today: Date) -> Bool {
@@ -53,15 +55,17 @@ fn all_envelopes(ledger: Ledger, today: Date) -> List<Envelope> {
   for id, entry in ledger.entries {
     decision = entry.decision else continue
     for number, letter in letters_for(entry.bill, decision) {
+      tally = entry.tally(letter.to)
       found.push(Envelope {
         id,
         number,
         bill: entry.bill,
         decision,
         letter,
-        tally: entry.tally(letter.to),
+        tally,
         mailing: entry.mailing(letter.to),
         is_reminder_due: entry.is_reminder_due(letter.to, today),
+        is_needed: if tally.asked > 0 { tally.ending() is none } else { not all_have_ended(entry) },
       })
     }
   }
@@ -106,6 +110,8 @@ view Ticket(envelope: Envelope) {
       <span class="tag verdict-repeat">"Reminder due"</span>
     } else if envelope.mailing is not none {
       <span class="tag">"Sent"</span>
+    } else if not envelope.is_needed {
+      <span class="tag">"Not needed"</span>
     } else {
       <span class="tag verdict-split">"To send"</span>
     }
