@@ -9,6 +9,7 @@ import ./ledgers {
   mailings_fit, settlements_fit,
 }
 import ./letters { asked_of }
+import ./machines { Machine }
 import ./mailings { Mailing }
 import ./names { key_of }
 
@@ -19,6 +20,8 @@ pub table Defect      | phrase: Str {
   repeated            | "is on record twice"
   in_future           | "has a date in the future"
   before_installation | "is for a fault from before its machine was installed"
+  replaced_too_soon   | "is marked as replaced before it was installed"
+  replaced_in_use     | "is marked as replaced before its latest reported fault"
   wrong_charges       | "was decided on charges that it doesn't have"
   wrong_verdict       | "has an outcome that doesn't match what's disputed"
   wrong_cover         | "cites a guarantee that didn't cover it"
@@ -45,6 +48,9 @@ pub Flaw is Shown {
 
 pub spec fn has_no_future(ledger: Ledger, today: Date) -> Bool {
   (every _, machine in ledger.machines { machine.installed <= today })
+    and (every _, machine in ledger.machines {
+      if machine.replaced is some(out) { out <= today }
+    })
     and every _, entry in ledger.entries {
       entry.bill.reported <= today
         and entry.bill.finished <= today
@@ -78,11 +84,18 @@ fn check_records(ledger: Ledger, today: Date) {
   check_names(ledger)
   check_invoices(ledger)
   for _, machine in ledger.machines {
-    if machine.installed > today { fail Flaw { subject: machine.title(), defect: :in_future } }
+    if defect_in_machine(machine, today) is some(defect) {
+      fail Flaw { subject: machine.title(), defect }
+    }
   }
 
   for _, entry in ledger.entries {
+    machine = ledger.machines[entry.bill.machine_id]
     if defect_in(entry, ledger, today) is some(defect) { fail flaw_in(entry.bill, defect) }
+    if machine.was_gone_before(entry.bill.reported) {
+      fail Flaw { subject: machine.title(), defect: :replaced_in_use }
+    }
+
     if defect_in_settlements(entry, today) is some(defect) { fail flaw_in(entry.bill, defect) }
     if defect_in_mailings(entry, today) is some(defect) { fail flaw_in(entry.bill, defect) }
   }
@@ -94,15 +107,17 @@ fn check_names(ledger: Ledger) {
   var owners = Map<Text, Int>()
   for id, machine in ledger.machines {
     invariant every done, it in ledger.machines {
-      _rest.has(done) or owners.get(key_of(it.title())) == done
+      _rest.has(done) or it.replaced is not none or owners.get(key_of(it.title())) == done
     }
 
     invariant every taken, owner in owners {
       not _rest.has(owner)
         and ledger.machines.get(owner) is some(it)
+        and it.replaced is none
         and key_of(it.title()) == taken
     }
 
+    if not machine.is_in_service() { continue }
     name = key_of(machine.title())
     if owners.has(name) { fail Flaw { subject: machine.title(), defect: :repeated } }
     owners[name] = id
@@ -132,6 +147,13 @@ fn check_invoices(ledger: Ledger) {
 
 fn flaw_in(bill: Bill, defect: Defect) -> Flaw {
   Flaw { subject: "Invoice {bill.invoice} from {bill.contractor}", defect }
+}
+
+fn defect_in_machine(machine: Machine, today: Date) -> Defect? {
+  if machine.installed > today { return :in_future }
+  out = try machine.replaced
+  if out > today { return :in_future }
+  if out < machine.installed { :replaced_too_soon } else { none }
 }
 
 fn defect_in(entry: Entry, ledger: Ledger, today: Date) -> Defect? {

@@ -1,6 +1,7 @@
 import json
 import ./examples {
-  day, disputed_door, front_door, ledger_of, march_1, remind, send, settle, visit,
+  day, disputed_door, front_door, ledger_of, march_1, new_door, remind, replaced_door, send, settle,
+  visit,
 }
 import ./machines { Machine }
 
@@ -165,4 +166,22 @@ test "a letter's day and its reminders have to be ones that could have been reco
   }
 
   expect finding_in(saved, "2026-12-31", each("2026-12-01", "2027-01-30"), march_1) == "accepted"
+}
+
+test "a replaced machine's day has to be one that could have been recorded" {
+  var ledger = replaced_door()
+  _ = ledger.add_machine(new_door())
+  (saved, mark) = (json.encode(ledger), `"replaced":"2027-02-15"`)
+  for (out, phrase) in [
+    (`"2027-03-02"`, "has a date in the future"),
+    (`"2026-01-31"`, "is marked as replaced before its latest reported fault"),
+    (`"2025-05-31"`, "is marked as replaced before it was installed"),
+    ("null", "is on record twice"),
+  ] {
+    expect finding_in(saved, mark, `"replaced":` + out, march_1)
+      == "Front door, Elm Street {phrase}."
+  }
+
+  expect finding_in(saved, mark, `"replaced":` + each(`"2026-02-01"`, `"2027-03-01"`), march_1)
+    == "accepted"
 }

@@ -80,6 +80,28 @@ pub fn worn_door() -> Ledger {
   ledger
 }
 
+pub fn mark_replaced(edit ledger: Ledger, on: Str, id: Int = 1) {
+  ledger.mark_replaced(id, copy ledger.machines[id], day(on), march_1)
+}
+
+// That door, taken out on February 15, 2027.
+pub fn replaced_door() -> Ledger {
+  var ledger = worn_door()
+  mark_replaced(edit ledger, "2027-02-15")
+  ledger
+}
+
+// It has the old door's name and branch.
+pub fn new_door() -> Machine {
+  Machine {
+    ..front_door(),
+    installed: day("2027-02-15"),
+    installer: "Dane",
+    guarantee: Guarantee { materials: years(1), labor: years(1) },
+    replacement_price: 900,
+  }
+}
+
 fn repair(part: Str, labor: Amount, term: Term) -> Line {
   guarantee = Guarantee { materials: no_term, labor: term }
   Line { part, job: :repaired, materials: 0, labor, guarantee }

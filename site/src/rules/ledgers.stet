@@ -165,6 +165,7 @@ pub type Ledger {
   ] { keeps_decided_entries(old self, self) }
   claim every method except [reopen] { keeps_decisions(old self, self) }
   claim every method except [settle, remove_settlement] { keeps_settlements(old self, self) }
+  claim every method except [mark_replaced, undo_replaced] { keeps_marks(old self, self) }
   claim every method {
     if is_sound(old self) { is_sound(self) }
   }
@@ -183,6 +184,10 @@ pub table Refusal     | message: Str {
   duplicate_machine   | "This branch already has a machine with that name."
   second_spelling     | "Another tab has just spelled one of these names differently. Save again to match it."
   before_installation | "A fault can't be reported before its machine was installed."
+  after_replacement   | "A fault can't be reported after its machine was replaced."
+  replaced_too_soon   | "A machine can't be replaced before it was installed."
+  before_fault        | "The day can't be before this machine's latest reported fault."
+  name_taken          | "Another machine at this branch now has this name. Rename one of them, and then undo the mark."
   unreadable          | "Nothing can be changed while the saved records can't be read."
   has_bills           | "A machine that has bills can't be deleted."
   has_settlements     | "A bill that has settlements can't be reopened. Remove them first."
@@ -204,18 +209,21 @@ pub Refusal is Shown {
 // which would be tested whenever the records are read, and lock someone out over one old mistake.
 pub spec fn is_sound(ledger: Ledger) -> Bool {
   (every id, machine in ledger.machines { has_own_name(ledger, id, machine) })
+    and (every _, machine in ledger.machines { had_not_gone(machine, machine.installed) })
     and every id, entry in ledger.entries {
       has_own_invoice(ledger, id, entry.bill)
         and follows_installation(ledger, entry.bill)
+        and precedes_replacement(ledger, entry.bill)
         and is_in_order(entry)
         and settlements_fit(entry)
         and mailings_fit(entry)
     }
 }
 
+// Only a machine that's in service holds its name.
 pub spec fn has_own_name(ledger: Ledger, id: Int, machine: Machine) -> Bool {
-  every other_id, other in ledger.machines {
-    other_id == id or key_of(other.title()) != key_of(machine.title())
+  machine.replaced is not none or every other_id, other in ledger.machines {
+    other_id == id or other.replaced is not none or key_of(other.title()) != key_of(machine.title())
   }
 }
 
@@ -229,6 +237,15 @@ pub spec fn has_own_invoice(ledger: Ledger, id: Int, bill: Bill) -> Bool {
 
 pub spec fn follows_installation(ledger: Ledger, bill: Bill) -> Bool {
   ledger.machines.get(bill.machine_id) is some(machine) and machine.installed <= bill.reported
+}
+
+pub spec fn precedes_replacement(ledger: Ledger, bill: Bill) -> Bool {
+  ledger.machines.get(bill.machine_id) is some(machine) and had_not_gone(machine, bill.reported)
+}
+
+// A machine was still there on the day that it was taken out.
+pub spec fn had_not_gone(machine: Machine, day: Date) -> Bool {
+  if machine.replaced is some(out) { day <= out }
 }
 
 pub spec fn is_in_order(entry: Entry) -> Bool {
@@ -404,17 +421,62 @@ pub fn Ledger.add_machine(edit self, machine: Machine) -> Int {
 }
 
 // Here and below, `seen` is the record as the reviewer saw it, which another tab may have changed.
+// A correction leaves the machine's mark as it is.
 pub fn Ledger.revise_machine(edit self, id: Int, seen: Machine, revised: Machine) {
-  claim succeeds == ((old @machines).get(id) == seen and admits_machine(old self, id, revised))
+  spec now = Machine { ..revised, replaced: seen.replaced }
+  claim succeeds == ((old @machines).get(id) == seen and admits_machine(old self, id, now))
   claim if fails {
     identical(self, old self)
   } else {
-    (old @machines).get(id) == seen and changes_one_machine(old self, self, id, revised)
+    (old @machines).get(id) == seen and changes_one_machine(old self, self, id, now)
   }
 
   if @machines.get(id) != seen { fail Refusal.changed }
-  @check_machine(id, revised)
-  @machines[id] = revised
+  machine = Machine { ..revised, replaced: seen.replaced }
+  @check_machine(id, machine)
+  @machines[id] = machine
+}
+
+pub fn Ledger.mark_replaced(edit self, id: Int, seen: Machine, day: Date, today: Date) {
+  claim succeeds
+    == ((old @machines).get(id) == seen
+      and seen.installed <= day <= today
+      and every _, entry in old @entries {
+        entry.bill.machine_id != id or entry.bill.reported <= day
+      })
+
+  claim if fails {
+    identical(self, old self)
+  } else {
+    changes_one_machine(old self, self, id, Machine { ..seen, replaced: day })
+  }
+
+  // No bill, letter or settlement is lost.
+  claim identical(@entries, old @entries)
+
+  if @machines.get(id) != seen { fail Refusal.changed }
+  if day > today { fail Refusal.in_future }
+  if day < seen.installed { fail Refusal.replaced_too_soon }
+  if @entries.any((_, entry) => entry.bill.machine_id == id and entry.bill.reported > day) {
+    fail Refusal.before_fault
+  }
+
+  @machines[id] = Machine { ..seen, replaced: day }
+}
+
+// A new machine may have taken the name, and two in service can't share it.
+pub fn Ledger.undo_replaced(edit self, id: Int, seen: Machine) {
+  spec now = Machine { ..seen, replaced: none }
+  claim succeeds == ((old @machines).get(id) == seen and has_own_name(old self, id, now))
+  claim if fails { identical(self, old self) } else { changes_one_machine(old self, self, id, now) }
+
+  // No bill, letter or settlement is lost.
+  claim identical(@entries, old @entries)
+
+  if @machines.get(id) != seen { fail Refusal.changed }
+  machine = Machine { ..seen, replaced: none }
+  if @is_name_taken(id, machine) { fail Refusal.name_taken }
+  @machines[id] = machine
 }
 
 pub fn Ledger.remove_machine(edit self, id: Int, seen: Machine) {
@@ -711,6 +773,12 @@ spec fn keeps_settlements(before: Ledger, after: Ledger) -> Bool {
   }
 }
 
+spec fn keeps_marks(before: Ledger, after: Ledger) -> Bool {
+  every id, machine in before.machines {
+    if after.machines.get(id) is some(now) { now.replaced == machine.replaced }
+  }
+}
+
 // This bill's settlements are `now`, and all else is as it was.
 spec fn changes_settlements(before: Ledger, after: Ledger, id: Int, now: [Settlement]) -> Bool {
   changes_one_bill(before, after, id)
@@ -739,15 +807,18 @@ spec fn mailing_in(ledger: Ledger, id: Int, seen: Decision, to: Text) -> Mailing
 
 spec fn admits_bill(ledger: Ledger, id: Int, bill: Bill) -> Bool {
   follows_installation(ledger, bill)
+    and precedes_replacement(ledger, bill)
     and has_own_invoice(ledger, id, bill)
     and not ledger.is_misspelled(id, bill)
 }
 
 spec fn admits_machine(ledger: Ledger, id: Int, machine: Machine) -> Bool {
   has_own_name(ledger, id, machine)
+    and had_not_gone(machine, machine.installed)
     and not is_second_spelling(machine.installer, contractors(ledger, except_machine: id))
     and every _, entry in ledger.entries {
-      entry.bill.machine_id != id or machine.installed <= entry.bill.reported
+      entry.bill.machine_id != id
+        or (machine.installed <= entry.bill.reported and had_not_gone(machine, entry.bill.reported))
     }
 }
 
@@ -802,6 +873,7 @@ fn Ledger.check_bill(self, id: Int, bill: Bill) {
 
   machine = @machines.get(bill.machine_id) else fail Refusal.no_machine
   if bill.reported < machine.installed { fail Refusal.before_installation }
+  if machine.was_gone_before(bill.reported) { fail Refusal.after_replacement }
   invoice = key_of(bill.invoice)
   for other_id, other in @entries {
     if other_id == id or key_of(other.bill.invoice) != invoice { continue }
@@ -842,17 +914,23 @@ fn Ledger.check_machine(self, id: Int, machine: Machine) {
     }) and every _, entry in @entries { agree(entry.bill.contractor, machine.installer) }
   }
 
-  for other_id, other in @machines {
-    if other_id == id { continue }
-    if is_same_name(other.title(), machine.title()) { fail Refusal.duplicate_machine }
-  }
-
+  if @is_name_taken(id, machine) { fail Refusal.duplicate_machine }
+  if machine.was_gone_before(machine.installed) { fail Refusal.replaced_too_soon }
   for _, entry in @entries {
     if entry.bill.machine_id != id { continue }
     if entry.bill.reported < machine.installed { fail Refusal.before_installation }
+    if machine.was_gone_before(entry.bill.reported) { fail Refusal.after_replacement }
   }
 
   if is_second_spelling(machine.installer, contractors(self, except_machine: id)) {
     fail Refusal.second_spelling
   }
+}
+
+fn Ledger.is_name_taken(self, id: Int, machine: Machine) -> Bool {
+  claim result == not has_own_name(self, id, machine)
+
+  machine.is_in_service() and @machines.any((other_id, other) => {
+    other_id != id and other.is_in_service() and is_same_name(other.title(), machine.title())
+  })
 }

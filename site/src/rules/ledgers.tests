@@ -1,5 +1,7 @@
 import ./bills { Line }
-import ./examples { day, front_door, ledger_of, line_for, visit }
+import ./examples {
+  day, front_door, ledger_of, line_for, mark_replaced, new_door, replaced_door, visit, worn_door,
+}
 
 const today = Date { year: 2026, month: 1, day: 1 }
 
@@ -134,4 +136,47 @@ test "old records that spell a name in two ways still take bills, and can be cor
   var ledger = json.decode<Ledger>(saved.replace("Cole", "BOLT"))
   expect ledger.add_bill(visit("Bolt", "2025-03-01")) succeeds
   expect ledger.revise_bill(3, copy ledger.entries[3].bill, visit("Bolt", "2025-02-01")) succeeds
+}
+
+test "a machine is replaced between its latest reported fault and today" {
+  var ledger = worn_door()
+  expect mark_replaced(edit ledger, "2027-03-02") fails Refusal.in_future
+  expect mark_replaced(edit ledger, "2026-01-31") fails Refusal.before_fault
+  expect ledger == worn_door()
+  expect mark_replaced(edit ledger, each("2026-02-01", "2027-03-01")) succeeds
+}
+
+test "a machine with no bills can be replaced from its installation, whatever others have" {
+  var ledger = worn_door()
+  id = ledger.add_machine(Machine { ..ledger.machines[1], name: "Light" })
+  expect mark_replaced(edit ledger, "2025-05-31", id: id) fails Refusal.replaced_too_soon
+  expect mark_replaced(edit ledger, "2025-06-01", id: id) succeeds
+}
+
+test "a replaced machine takes a fault from its last day, and none from after it" {
+  var ledger = replaced_door()
+  (last, late) = (visit("Cole", "2027-02-15"), visit("Cole", "2027-02-16"))
+  expect ledger.add_bill(late) fails Refusal.after_replacement
+  id = ledger.add_bill(last)
+  expect ledger.revise_bill(id, last, late) fails Refusal.after_replacement
+}
+
+test "a mark is undone only while no machine in service has the name" {
+  var ledger = replaced_door()
+  id = ledger.add_machine(new_door())
+  expect ledger.add_machine(new_door()) fails Refusal.duplicate_machine
+  expect ledger.undo_replaced(1, copy ledger.machines[1]) fails Refusal.name_taken
+  mark_replaced(edit ledger, "2027-02-20", id: id)
+  ledger.undo_replaced(1, copy ledger.machines[1])
+  expect ledger.machines[1] == worn_door().machines[1] and ledger.entries == worn_door().entries
+}
+
+test "a correction keeps the mark, and can't move the installation past it" {
+  var ledger = ledger_of([])
+  mark_replaced(edit ledger, "2027-02-14")
+  _ = ledger.add_machine(new_door())
+  seen = copy ledger.machines[1]
+  expect ledger.revise_machine(1, seen, new_door()) fails Refusal.replaced_too_soon
+  ledger.revise_machine(1, seen, Machine { ..front_door(), replacement_price: 5 })
+  expect ledger.machines[1] == Machine { ..seen, replacement_price: 5 }
 }
