@@ -19,17 +19,18 @@ pub data Lane { part: Text?, is_billed: Bool, rows: List<Row> }
 pub data Timeline { day: Date, days_back: Int, lanes: List<Lane> }
 
 // The parts in `billed` come first, and are traced all the way back to the installation.
-pub fn Timeline.new(history: History, billed: [Text], day: Date) -> Timeline {
+// `gone` is the day that the whole machine was taken out, which took out every part.
+pub fn Timeline.new(history: History, billed: [Text], day: Date, gone: Date? = none) -> Timeline {
   var lanes = List<Lane>()
   for part in Set.of(billed + history.bills.flat_map(bill => bill.parts())) {
     var works = history.work_on(part)
     works.sort_with((work, other) => work.is_before(other))
     is_billed = billed.has(part)
     shown = works.filter(work => is_billed or work.kind != :installed)
-    lanes.push(Lane { part, is_billed, rows: shown.map(work => row_for(work, works, day)) })
+    lanes.push(Lane { part, is_billed, rows: shown.map(work => row_for(work, works, day, gone)) })
   }
 
-  original = row_for(installation(history.machine), [], day)
+  original = row_for(installation(history.machine), [], day, gone)
   lanes.push(Lane { part: none, is_billed: false, rows: [original] })
   Timeline { day, days_back: days_to_show(lanes, day), lanes }
 }
@@ -39,8 +40,17 @@ pub fn Timeline.percent(self, date: Date) -> F64 {
   (80.0 + 76.0 * F64(days_between(@day, date)) / F64(@days_back)).clamp(0.0, 100.0)
 }
 
-fn row_for(work: Work, works: [Work], day: Date) -> Row {
-  taken_out = works.filter(other => work.is_undone_by(other)).map(other => other.finished).min()
+fn row_for(work: Work, works: [Work], day: Date, gone: Date?) -> Row {
+  // No guarantee outlasts its machine.
+  claim if gone is some(out) and out <= day {
+    every it in result.bars {
+      if it.1 is some(bar) { bar.standing != :in_force and bar.last <= out }
+    }
+  }
+
+  var ends = works.filter(other => work.is_undone_by(other)).map(other => other.finished)
+  if gone is some(out) { ends.push(out) }
+  taken_out = ends.min()
   Row { work, bars: Cost.all.map(cost => (cost, bar_for(work.last_day(cost), taken_out, day))) }
 }
 

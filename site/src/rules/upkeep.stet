@@ -53,16 +53,22 @@ spec fn owed_on(entry: Entry, history: History) -> Usd {
   advised_shares(entry.bill, history).sum(it => it.charge.amount - it.disputed)
 }
 
-// Lists the machines with this outlook, starting with the one that's furthest over its price.
+// Lists the machines in service with this outlook, from the one that's furthest over its price.
 pub fn machines_to(outlook: Outlook, ledger: Ledger) -> List<Upkeep> {
-  claim every id, _ in ledger.machines {
-    if upkeep_of(ledger, id) returns upkeep { result.has(upkeep) == (upkeep.outlook() == outlook) }
+  claim every id, machine in ledger.machines {
+    if machine.replaced is none {
+      if upkeep_of(ledger, id) returns upkeep { result.has(upkeep) == (upkeep.outlook() == outlook) }
+    }
   }
 
   claim every listed in result {
     ledger.machines.has(listed.machine_id) and listed == upkeep_of(ledger, listed.machine_id)
   }
 
-  all = ledger.machines.keys().map(id => upkeep_of(ledger, id))
+  // Nobody is told to replace a machine that's already gone.
+  claim every listed in result { ledger.machines[listed.machine_id].replaced is none }
+
+  in_service = ledger.machines.keys().filter(id => ledger.machines[id].is_in_service())
+  all = in_service.map(id => upkeep_of(ledger, id))
   all.filter(upkeep => upkeep.outlook() == outlook).sorted_by(it => it.price - it.cost())
 }

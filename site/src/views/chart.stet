@@ -39,7 +39,8 @@ view Track(timeline: Timeline, first: Date, cost: Cost, bar: Bar?) {
   <div class="track {cost.name}" class.in-force={bar?.standing is some(:in_force)}>
     <span>{cost.label}</span>
     <span class="rail">
-      if bar is some(drawn) {
+      // Work can be finished after its machine was taken out, and then has nothing to draw.
+      if bar is some(drawn) and first <= drawn.last {
         (left, right) = (timeline.percent(first), timeline.percent(drawn.last))
         <span
           class="bar"

@@ -118,7 +118,8 @@ view Details(id: Int, machine: Machine) {
   <div class="side-by-side">
     <section class="paper stack">
       <h2>"Guarantees today"</h2>
-      <Chart timeline={Timeline(books.ledger.history(id), [], books.today)} day_label="Today,"/>
+      timeline = Timeline(books.ledger.history(id), [], books.today, gone: machine.replaced)
+      <Chart timeline={timeline} day_label="Today,"/>
     </section>
     <div class="stack">
       <section class="paper">
