@@ -4,6 +4,7 @@ import ../rules/bills { Bill, Job, Line, VisitNumber, work_total }
 import ../rules/coverage { given_up }
 import ../rules/guarantees { Cost }
 import ../rules/ledgers { Ledger }
+import ../rules/machines { Machine }
 import ../rules/money { Amount, Usd }
 import ../rules/names { is_same_name }
 import ./drafts { GuaranteeDraft, Problem, past_date, required_name }
@@ -17,10 +18,12 @@ pub data LineDraft {
   guarantee: GuaranteeDraft = GuaranteeDraft {},
 }
 
-// A new bill has no id yet. `machine` is the machine's title.
+// A new bill has no id yet. `machine` is the machine's title, and `opened_on` is the one that the
+// form started with.
 pub data BillDraft {
   id: Int? = none,
   machine: Text = "",
+  opened_on: (Int, Machine)? = none,
   fault: Text = "",
   contractor: Text = "",
   invoice: Text = "",
@@ -32,10 +35,19 @@ pub data BillDraft {
   tax: Amount? = none,
 }
 
+pub fn BillDraft.for_machine(machine_id: Int, machine: Machine) -> BillDraft {
+  BillDraft { machine: label_of(machine), opened_on: (machine_id, machine) }
+}
+
+// A replaced machine may share its title with the one that took its place.
+fn label_of(machine: Machine) -> Text {
+  if machine.is_in_service() { machine.title() } else { "{machine.title()} (replaced)" }
+}
+
 pub fn BillDraft.of(id: Int, bill: Bill, ledger: Ledger) -> BillDraft {
   BillDraft {
+    ..BillDraft.for_machine(bill.machine_id, ledger.machines[bill.machine_id]),
     id,
-    machine: ledger.machines[bill.machine_id].title(),
     fault: bill.fault,
     contractor: bill.contractor,
     invoice: bill.invoice,
@@ -62,8 +74,22 @@ pub fn BillDraft.total(self) -> Usd {
   work + (@call_out else 0) + (@tax else 0)
 }
 
+// A bill stays on the machine that its form started with, until the field is changed. A title then
+// means the machine in service, or else the last that was replaced.
 fn BillDraft.machine_id(self, ledger: Ledger) -> Int? {
-  ledger.machines.keys().first_where(id => is_same_name(ledger.machines[id].title(), @machine))
+  if @opened_on is some((id, seen)) and is_same_name(label_of(seen), @machine) {
+    if ledger.machines.get(id)?.title() == seen.title() { return id }
+  }
+
+  var last: (Date, Int)? = none
+  for id, machine in ledger.machines {
+    if not is_same_name(machine.title(), @machine) { continue }
+    out = machine.replaced else return id
+    if last is some((latest, _)) and out < latest { continue }
+    last = (out, id)
+  }
+
+  last?.1
 }
 
 // The parts that the chosen machine's other bills name.
@@ -109,10 +135,11 @@ pub fn BillDraft.finish(self, ledger: Ledger, today: Date) -> Bill {
 pub data LostGuarantee { guarantor: Text, part: Text, cost: Cost }
 
 // Each guarantee that would be given up by saving this. A draft that can't be saved yet gives up
-// nothing.
+// nothing, and nor does work that was finished once its machine had gone.
 pub fn BillDraft.lost_guarantees(self, ledger: Ledger, today: Date) -> List<LostGuarantee> {
   bill = @finish(ledger, today) catch _ { return [] }
   var others = ledger.history(bill.machine_id)
+  if others.machine.was_gone_before(bill.finished) { return [] }
   if @id is some(id) {
     others.bills.retain(other => other != ledger.entries.get(id)?.bill)
   }

@@ -1,4 +1,6 @@
-import ../rules/examples { day, ledger_of, line_for, visit }
+import ../rules/examples {
+  day, front_door, ledger_of, line_for, march_1, mark_replaced, new_door, visit,
+}
 
 fn problem_with(change: fn(edit BillDraft)) -> Text {
   bill = visit("Bolt", "2025-01-01")
@@ -112,4 +114,35 @@ test "a bill that's being corrected is judged by its own lines, and not by what 
     == ["Apex"]
   repair = LineDraft.of(1, line_for("Motor", :repaired))
   expect guarantors_lost("2021-06-01", [], it => it.lines.push(repair)) == ["Apex", "Dell"]
+}
+
+test "a title means the machine in service, or else the last that was replaced" {
+  bill = visit("Bolt", "2027-02-15")
+  var ledger = ledger_of([bill])
+  typed = BillDraft { ..BillDraft.of(2, bill, ledger), opened_on: none }
+  mark_replaced(edit ledger, "2027-02-20")
+  expect typed.finish(ledger, march_1).machine_id == 1
+  id = ledger.add_machine(new_door())
+  expect typed.finish(ledger, march_1).machine_id == id
+
+  (out, expected) = each(("2027-02-19", 1), ("2027-02-21", id))
+  mark_replaced(edit ledger, out, id: id)
+  expect typed.finish(ledger, march_1).machine_id == expected
+}
+
+test "a form doesn't follow its machine's id to another machine" {
+  bill = visit("Bolt", "2025-01-01")
+  var restored = Ledger()
+  _ = restored.add_machine(Machine { ..front_door(), name: "Vault door" })
+  expect BillDraft.of(2, bill, ledger_of([bill])).finish(restored, march_1) fails Problem { .. }
+}
+
+test "no guarantee is given up by work that was finished once its machine had gone" {
+  (out, count) = each(("2021-06-02", 0), ("2021-06-03", 1))
+  bill = visit("Dell", "2021-06-01")
+  var ledger = ledger_of([bill])
+  mark_replaced(edit ledger, out)
+  var draft = BillDraft.of(2, bill, ledger)
+  draft.lines[0].guarantee = GuaranteeDraft {}
+  expect draft.lost_guarantees(ledger, march_1).size == count
 }

@@ -5,6 +5,7 @@ import router
 import ../books
 import ../places
 import ../rules/bills { Bill, Job }
+import ../rules/machines { Machine }
 import ../rules/money { dollars }
 import ../rules/names { is_same_name }
 import ./bill_draft { BillDraft, LineDraft, LostGuarantee }
@@ -18,7 +19,11 @@ var problem: Text? = none
 
 pub live is_changed = @is_open and @draft != @untouched
 
-pub fn open_new(machine_title: Str = "") { begin(BillDraft { machine: machine_title }, none) }
+pub fn open_new() { begin(BillDraft {}, none) }
+
+pub fn open_for(machine_id: Int, machine: Machine) {
+  begin(BillDraft.for_machine(machine_id, machine), none)
+}
 
 pub fn open_existing(id: Int, bill: Bill) {
   begin(BillDraft.of(id, bill, books.ledger), (id, bill))
@@ -77,7 +82,8 @@ pub view BillForm() {
 }
 
 view Particulars() {
-  live titles = books.ledger.machines.map((_, machine) => machine.title())
+  live titles =
+    books.ledger.machines.values().filter(it => it.is_in_service()).map(it => it.title())
   live contractors = names.contractors(books.ledger)
 
   <div class="fields">

@@ -110,7 +110,7 @@ view Details(id: Int, machine: Machine) {
           <Icon name={icons.trash}/>"Delete"
         </button>
       }
-      <button class="primary" on.click={bill_form.open_new(machine_title: machine.title())}>
+      <button class="primary" on.click={bill_form.open_for(id, machine)}>
         <Icon name={icons.plus}/>"New bill"
       </button>
     </div>
