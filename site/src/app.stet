@@ -7,6 +7,7 @@ import widgets/toasts
 import ./books
 import ./forms/bill_form { BillForm }
 import ./forms/machine_form { MachineForm }
+import ./forms/replacement_form { ReplacementForm }
 import ./forms/settlement_form { SettlementForm }
 import ./places { Section }
 import ./rules/ledgers { Entry }
@@ -61,6 +62,8 @@ claim never uses Storage.set except [
   books.add_machine,
   books.revise_machine,
   books.remove_machine,
+  books.mark_replaced,
+  books.undo_replaced,
   books.add_bill,
   books.revise_bill,
   books.remove_bill,
@@ -90,6 +93,7 @@ const config = site.Config { base: "./" }
 live has_unsaved_work = books.is_unsaved
   or bill_form.is_changed
   or machine_form.is_changed
+  or replacement_form.is_changed
   or settlement_form.is_changed
   or deciding.has_drafts
 
@@ -133,6 +137,7 @@ view Page() {
     }
     <BillForm/>
     <MachineForm/>
+    <ReplacementForm/>
     <SettlementForm/>
     <RecordsDialog/>
     <dialog.ConfirmDialog/>

@@ -69,6 +69,13 @@ pub fn revise_machine(id: Int, seen: Machine, revised: Machine) {
 
 pub fn remove_machine(id: Int, seen: Machine) { change(it => it.ledger.remove_machine(id, seen)) }
 
+pub fn mark_replaced(id: Int, seen: Machine, out: Date) {
+  day = @today
+  change(it => it.ledger.mark_replaced(id, seen, out, day))
+}
+
+pub fn undo_replaced(id: Int, seen: Machine) { change(it => it.ledger.undo_replaced(id, seen)) }
+
 pub fn add_bill(bill: Bill) -> Int { change(it => it.ledger.add_bill(bill)) }
 
 pub fn revise_bill(id: Int, seen: Bill, revised: Bill) {

@@ -1,8 +1,10 @@
 // What becomes of one door when it's replaced, in cases that were worked out by hand.
-import test_tabs { BrowserTab, css, role }
+import json
+import test_tabs { BrowserTab, css, open_tab, role }
+import ./books { Books }
 import ./rules/bills { Bill }
 import ./rules/examples { front_door, mark_replaced, new_door, replaced_door, visit, worn_door }
-import ./rules/ledgers { Ledger }
+import ./rules/ledgers { Ledger, Refusal }
 import ./rules/machines { Machine }
 import ./views/fixture { choose_file, open_with, save_elsewhere }
 
@@ -21,6 +23,33 @@ fn restore(tab: BrowserTab, backup: Str) {
   tab.click("Records")
   choose_file(tab, backup)
   tab.click("Replace them")
+}
+
+// With no day, the form keeps its default.
+fn mark(tab: BrowserTab, on: Str? = none) {
+  tab.visit("/?machine=1")
+  tab.click("Mark as replaced")
+  if on is some(typed) { tab.type("Taken out on", typed) }
+  tab.click("Save")
+}
+
+fn add_new_door(tab: BrowserTab) {
+  tab.visit("/?show=machines")
+  tab.click("Add a machine")
+  for (field, typed) in [
+    ("Name", "Front door"),
+    ("Branch", "Elm Street"),
+    ("Installed by", "Dane"),
+    ("Installed on", "2027-02-15"),
+    ("Materials guarantee", "1"),
+    ("Labor guarantee", "1"),
+    ("Labor guarantee unit", "years"),
+    ("Price of a new one ($)", "900"),
+  ] {
+    tab.type(field, typed)
+  }
+
+  tab.click("Save")
 }
 
 // Fills in the open form with Cole's C-5, for $90, and saves it.
@@ -46,6 +75,120 @@ fn enter_c5(tab: BrowserTab, reported: Str) {
 fn bills_and_cost(tab: BrowserTab, id: Int) -> (Int, Text) {
   tab.visit("/?machine={id}")
   (tab.count(css(".visits li")), tab.texts(css(".comparison b"))[0])
+}
+
+test "a replaced door leaves Replace, and keeps its bills, its letters and its cost" {
+  tab = open_with(worn_door(), address: "/?bill=3&letter=1")
+  letters = tab.texts(css(".desk"))
+  tab.visit("/?bill=3")
+  expect tab.is_visible("Cheaper to replace") and on_replace(tab) == ["$10.00 over"]
+
+  mark(tab, on: "2027-02-15")
+  expect tab.texts(css("hgroup .tag")) == ["Replaced Feb 15, 2027"]
+  expect tab.count(css(".in-force")) == 0 and bills_and_cost(tab, 1) == (2, "$210.00")
+  expect on_replace(tab).is_empty() and tab.is_disabled("Download CSV")
+  tab.visit("/?bill=3")
+  expect not tab.is_visible("Cheaper to replace")
+  tab.click("Machines")
+  expect tab.texts(css("tbody td")) == [
+    "Front door Replaced Feb 15, 2027",
+    "Elm Street",
+    "Door",
+    "Jun 1, 2025",
+    "$210.00",
+    "$200.00",
+  ]
+  tab.click("Bills")
+  expect tab.texts(css(".stats dd"))
+    == ["$320.00", "$210.00", "$110.00", "$30.00", "$80.00", "$0.00"]
+  tab.visit("/?bill=3&letter=1")
+  expect tab.texts(css(".desk")) == letters
+}
+
+test "a door that's replaced today is no longer getting close, and has no guarantee running" {
+  tab = open_with(worn_door(), address: "/?machine=1")
+  tab.click("Edit")
+  tab.type("Price of a new one ($)", "260")
+  tab.click("Save")
+  expect on_replace(tab) == ["$50.00 to go"] and tab.is_visible("Getting close")
+  mark(tab)
+  expect tab.is_visible("Replaced Mar 1, 2027") and tab.count(css(".in-force")) == 0
+  expect on_replace(tab).is_empty() and not tab.is_visible("Getting close")
+}
+
+test "a day that's out of range is refused, and changes nothing" {
+  (on, problem) = each(
+    ("2027-03-02", "The day can't be in the future."),
+    ("2026-01-31", "The day can't be before this machine's latest reported fault."),
+    ("2025-05-31", "A machine can't be replaced before it was installed."),
+    ("", "Enter the day."),
+  )
+  tab = open_with(worn_door())
+  before = tab.stored(:unsent, "books")
+  mark(tab, on: on)
+  expect tab.texts(css("form .danger")) == [problem] and tab.stored(:unsent, "books") == before
+  tab.reload()
+  expect tab.browser_messages() == ["Leave site?"]
+}
+
+test "a new door takes the old one's name, and starts with its own guarantee and no bills" {
+  tab = open_with(worn_door())
+  add_new_door(tab)
+  expect tab.has_text(role(:alert), "This branch already has a machine with that name.")
+  tab.click("Cancel")
+  tab.click("Discard")
+  mark(tab, on: "2027-02-15")
+  add_new_door(tab)
+  expect tab.texts(css(".standing")) == ["through Feb 15, 2028", "through Feb 15, 2028"]
+  expect bills_and_cost(tab, 4) == (0, "$0.00")
+
+  tab.click(css("nav a", showing: "Queue"))
+  tab.click("New bill")
+  tab.type("Machine", "Front door, Elm Street")
+  enter_c5(tab, "2027-02-20")
+  expect tab.has_text(css(".banner p"), "$90.00 was under guarantee from Dane")
+  expect bills_and_cost(tab, 4) == (1, "$0.00") and bills_and_cost(tab, 1) == (2, "$210.00")
+  add_new_door(tab)
+  expect tab.has_text(role(:alert), "This branch already has a machine with that name.")
+}
+
+test "undoing the mark puts the door back as it was" {
+  tab = open_with(replaced_door(), address: "/?machine=1")
+  tab.click("Undo the mark")
+  expect tab.texts(css(".in-force .standing")) == ["through Jun 1, 2027", "through Jun 1, 2027"]
+  expect tab.count(css(".replaced")) == 0 and on_replace(tab) == ["$10.00 over"]
+  expect json.decode<Books>(tab.stored(:unsent, "books") else "").ledger == worn_door()
+}
+
+test "the old door has to be renamed before its mark is undone beside a new one" {
+  tab = open_with(replaced_door())
+  add_new_door(tab)
+  tab.visit("/?machine=1")
+  tab.click("Undo the mark")
+  expect tab.is_visible(Refusal.name_taken.message)
+  tab.click("Edit")
+  tab.type("Name", "Old front door")
+  tab.click("Save")
+  expect tab.is_visible("Replaced Feb 15, 2027")
+  tab.click("Undo the mark")
+  expect on_replace(tab) == ["$10.00 over"]
+}
+
+test "of two tabs that mark a door and report a later fault on it, the second is refused" {
+  marking = open_with(worn_door(), address: "/?machine=1")
+  billing = open_tab("/?machine=1")
+  marking.click("Mark as replaced")
+  marking.type("Taken out on", "2027-02-15")
+  billing.click("New bill")
+  if each(true, false) {
+    marking.click("Save")
+    enter_c5(billing, "2027-02-16")
+    expect billing.has_text(role(:alert), Refusal.after_replacement.message)
+  } else {
+    enter_c5(billing, "2027-02-16")
+    marking.click("Save")
+    expect marking.has_text(role(:alert), Refusal.before_fault.message)
+  }
 }
 
 test "a replaced machine leaves the CSV, and the machines in service stay in it" {
@@ -128,6 +271,32 @@ test "a bill stays on its door while another tab replaces that" {
   expect tab.has_text(role(:alert), "A fault can't be reported after its machine was replaced.")
   enter_c5(tab, "2027-02-15")
   expect bills_and_cost(tab, 1).0 == 3
+}
+
+test "a backup keeps the mark, and is refused if its day breaks the rules" {
+  tab = open_with(replaced_door())
+  add_new_door(tab)
+  tab.click("New bill")
+  enter_c5(tab, "2027-02-20")
+  before = tab.stored(:unsent, "books")
+  tab.click("Records")
+  tab.click("Download a backup")
+  backup = tab.downloads()[0].text()
+  for (out, flaw) in [
+    (`"replaced":"2027-03-02"`, "has a date in the future"),
+    (`"replaced":"2026-01-31"`, "is marked as replaced before its latest reported fault"),
+  ] {
+    choose_file(tab, backup.replace(`"replaced":"2027-02-15"`, out))
+    expect tab.is_visible(
+      "That backup can't be restored. Front door, Elm Street {flaw}. Nothing has changed."
+    )
+    expect tab.stored(:unsent, "books") == before
+  }
+
+  tab.click("Erase everything")
+  tab.click("Replace them")
+  restore(tab, backup)
+  expect tab.stored(:unsent, "books") == before and on_replace(tab).is_empty()
 }
 
 test "a backup from before machines could be marked has the door in service" {

@@ -10,6 +10,7 @@ import widgets/toasts
 import ../books
 import ../forms/bill_form
 import ../forms/machine_form
+import ../forms/replacement_form
 import ../places
 import ../rules/machines { Machine }
 import ../rules/money { Usd, dollars }
@@ -27,6 +28,7 @@ pub data Row {
   installed: Date,
   mending: Usd,
   price: Usd,
+  replaced: Date?,
 }
 
 pub Row is fields.Fields
@@ -40,6 +42,7 @@ fn row_for(id: Int, machine: Machine) -> Row {
     installed: machine.installed,
     mending: upkeep_of(books.ledger, id).cost(),
     price: machine.replacement_price,
+    replaced: machine.replaced,
   }
 }
 
@@ -70,7 +73,10 @@ pub view MachinesScreen() {
       <DataTable table={@table} label="Machines" empty="No machines are on record yet.">
         view cell(row, field) {
           match field {
-            "name" => <a class="row-link" href={places.machine_link(row.id)}>{row.name}</a>
+            "name" => {
+              <a class="row-link" href={places.machine_link(row.id)}>{row.name}</a>
+              <ReplacedTag day={row.replaced}/>
+            }
             "installed" => "{locale.date(row.installed)}"
             "mending" => "{dollars(row.mending)}"
             "price" => "{dollars(row.price)}"
@@ -99,12 +105,24 @@ view Details(id: Int, machine: Machine) {
   <header>
     <hgroup>
       <h1>{machine.name}</h1>
-      <p>"{machine.branch} · Installed {locale.date(machine.installed)} by {machine.installer}"</p>
+      <p>
+        "{machine.branch} · Installed {locale.date(machine.installed)} by {machine.installer}"
+        <ReplacedTag day={machine.replaced}/>
+      </p>
     </hgroup>
     <div class="row tools">
       <button class="ghost" on.click={machine_form.open(existing: (id, machine))}>
         <Icon name={icons.pencil}/>"Edit"
       </button>
+      if machine.is_in_service() {
+        <button class="ghost" on.click={replacement_form.open(id, machine)}>
+          <Icon name={icons.archive}/>"Mark as replaced"
+        </button>
+      } else {
+        <button class="ghost" on.click={undo_mark(id, machine)}>
+          <Icon name={icons.rotate_ccw}/>"Undo the mark"
+        </button>
+      }
       if books.ledger.bills_for(id).is_empty() {
         <button class="ghost" on.click={remove(id, machine)}>
           <Icon name={icons.trash}/>"Delete"
@@ -129,6 +147,17 @@ view Details(id: Int, machine: Machine) {
       <Visits machine_id={id}/>
     </div>
   </div>
+}
+
+view ReplacedTag(day: Date?) {
+  out = day else return
+
+  " "
+  <span class="tag replaced">"Replaced {locale.date(out)}"</span>
+}
+
+fn undo_mark(id: Int, machine: Machine) {
+  books.undo_replaced(id, machine) catch refusal { toasts.show(refusal.message, kind: :error) }
 }
 
 action remove(id: Int, machine: Machine) {
