@@ -3,7 +3,7 @@
 import json
 import time { Date }
 import ./rules/audits { audit }
-import ./rules/disputes { accounts_of, disputes_in, still_open }
+import ./rules/disputes { accounts_of, all_have_ended, disputes_in, still_open }
 import ./rules/examples { add_returned_bill, day, decision_on, disputed_door }
 import ./rules/ledgers { Ledger }
 import ./rules/money { Usd }
@@ -125,6 +125,10 @@ fn compare(ledger: Ledger, files: [File], today: Int) {
     found = disputes.filter(it => it.bill_id == file.mail.bill_id and it.firm == file.mail.firm)
     expect found.map(it => it.is_reminder_due)
       == if file.mail == :notice { [] } else { [file.is_due(today)] }
+  }
+
+  for id in [3, 4] {
+    expect all_have_ended(ledger.entries[id]) == open.all(it => it.mail.bill_id != id)
   }
 
   var firms = List<(Text, List<Usd>)>()
