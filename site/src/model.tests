@@ -262,11 +262,21 @@ fn firm_named(name: Str) -> Firm {
   Firm.from_name(name.lower_ascii()) else panic("there's no such firm")
 }
 
-test "the advice, the letters and the costs agree with a plain model" (calls: Calls, steps: Steps) {
+test "the advice, the letters and the costs agree with a plain model" (
+  calls: Calls,
+  steps: Steps,
+  is_marked: Bool,
+) {
   set_time_limit(120s)
   var ledger = two_doors(), rows = List<Row>()
   for number, step in calls.map(call => Step.enter(call)) + steps {
     take_step(step, number, edit ledger, edit rows)
+  }
+
+  // The model knows of no marks, so this one mustn't change any advice, letter or cost.
+  if is_marked {
+    out = rows.filter(row => not row.call.is_back_door).map(row => row.call.reported).max() else 0
+    ledger.mark_replaced(1, copy ledger.machines[1], date_of(out), date_of(7))
   }
 
   var costs = [0, 0]
