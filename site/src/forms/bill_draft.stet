@@ -77,6 +77,11 @@ pub fn BillDraft.total(self) -> Usd {
 // A bill stays on the machine that its form started with, until the field is changed. A title then
 // means the machine in service, or else the last that was replaced.
 fn BillDraft.machine_id(self, ledger: Ledger) -> Int? {
+  // A correction never moves an old machine's bill to the new one of the same name.
+  claim if @opened_on is some((id, seen)) and ledger.machines.get(id) == seen {
+    if @machine == label_of(seen) { result == id }
+  }
+
   if @opened_on is some((id, seen)) and is_same_name(label_of(seen), @machine) {
     if ledger.machines.get(id)?.title() == seen.title() { return id }
   }

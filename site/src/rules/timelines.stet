@@ -21,6 +21,13 @@ pub data Timeline { day: Date, days_back: Int, lanes: List<Lane> }
 // The parts in `billed` come first, and are traced all the way back to the installation.
 // `gone` is the day that the whole machine was taken out, which took out every part.
 pub fn Timeline.new(history: History, billed: [Text], day: Date, gone: Date? = none) -> Timeline {
+  // No guarantee outlasts its machine.
+  claim if gone is some(out) and out <= day {
+    every lane in result.lanes {
+      every row in lane.rows { has_ended_by(row, out) }
+    }
+  }
+
   var lanes = List<Lane>()
   for part in Set.of(billed + history.bills.flat_map(bill => bill.parts())) {
     var works = history.work_on(part)
@@ -35,18 +42,19 @@ pub fn Timeline.new(history: History, billed: [Text], day: Date, gone: Date? = n
   Timeline { day, days_back: days_to_show(lanes, day), lanes }
 }
 
+spec fn has_ended_by(row: Row, out: Date) -> Bool {
+  every it in row.bars {
+    if it.1 is some(bar) { bar.standing != :in_force and bar.last <= out }
+  }
+}
+
 // Where a date falls, from 0 to 100. The timeline's own day is always at 80.
 pub fn Timeline.percent(self, date: Date) -> F64 {
   (80.0 + 76.0 * F64(days_between(@day, date)) / F64(@days_back)).clamp(0.0, 100.0)
 }
 
 fn row_for(work: Work, works: [Work], day: Date, gone: Date?) -> Row {
-  // No guarantee outlasts its machine.
-  claim if gone is some(out) and out <= day {
-    every it in result.bars {
-      if it.1 is some(bar) { bar.standing != :in_force and bar.last <= out }
-    }
-  }
+  claim if gone is some(out) and out <= day { has_ended_by(result, out) }
 
   var ends = works.filter(other => work.is_undone_by(other)).map(other => other.finished)
   if gone is some(out) { ends.push(out) }

@@ -57,7 +57,9 @@ spec fn owed_on(entry: Entry, history: History) -> Usd {
 pub fn machines_to(outlook: Outlook, ledger: Ledger) -> List<Upkeep> {
   claim every id, machine in ledger.machines {
     if machine.replaced is none {
-      if upkeep_of(ledger, id) returns upkeep { result.has(upkeep) == (upkeep.outlook() == outlook) }
+      if upkeep_of(ledger, id) returns upkeep {
+        result.has(upkeep) == (upkeep.outlook() == outlook)
+      }
     }
   }
 
