@@ -5,8 +5,8 @@ import ./bills { Bill }
 import ./decisions { Decision, is_justified, means_its_verdict, needs_reason }
 import ./guarantees { Cost }
 import ./ledgers {
-  Entry, Ledger, follows_installation, has_own_invoice, has_own_name, is_in_order, is_sound,
-  mailings_fit, settlements_fit,
+  Entry, Ledger, follows_installation, had_not_gone, has_own_invoice, has_own_name, is_in_order,
+  is_sound, mailings_fit, precedes_replacement, settlements_fit,
 }
 import ./letters { asked_of }
 import ./machines { Machine }
@@ -47,10 +47,7 @@ pub Flaw is Shown {
 }
 
 pub spec fn has_no_future(ledger: Ledger, today: Date) -> Bool {
-  (every _, machine in ledger.machines { machine.installed <= today })
-    and (every _, machine in ledger.machines {
-      if machine.replaced is some(out) { out <= today }
-    })
+  (every _, machine in ledger.machines { has_past_days(machine, today) })
     and every _, entry in ledger.entries {
       entry.bill.reported <= today
         and entry.bill.finished <= today
@@ -58,6 +55,10 @@ pub spec fn has_no_future(ledger: Ledger, today: Date) -> Bool {
         and (every settlement in entry.settlements { settlement.day <= today })
         and every _, mailing in entry.mailings { is_past(mailing, today) }
     }
+}
+
+spec fn has_past_days(machine: Machine, today: Date) -> Bool {
+  machine.installed <= today and if machine.replaced is some(out) { out <= today }
 }
 
 spec fn is_past(mailing: Mailing, today: Date) -> Bool {
@@ -83,19 +84,9 @@ fn check_records(ledger: Ledger, today: Date) {
 
   check_names(ledger)
   check_invoices(ledger)
-  for _, machine in ledger.machines {
-    if defect_in_machine(machine, today) is some(defect) {
-      fail Flaw { subject: machine.title(), defect }
-    }
-  }
-
+  check_machines(ledger, today)
   for _, entry in ledger.entries {
-    machine = ledger.machines[entry.bill.machine_id]
     if defect_in(entry, ledger, today) is some(defect) { fail flaw_in(entry.bill, defect) }
-    if machine.was_gone_before(entry.bill.reported) {
-      fail Flaw { subject: machine.title(), defect: :replaced_in_use }
-    }
-
     if defect_in_settlements(entry, today) is some(defect) { fail flaw_in(entry.bill, defect) }
     if defect_in_mailings(entry, today) is some(defect) { fail flaw_in(entry.bill, defect) }
   }
@@ -121,6 +112,26 @@ fn check_names(ledger: Ledger) {
     name = key_of(machine.title())
     if owners.has(name) { fail Flaw { subject: machine.title(), defect: :repeated } }
     owners[name] = id
+  }
+}
+
+fn check_machines(ledger: Ledger, today: Date) {
+  claim succeeds
+    == ((every _, machine in ledger.machines {
+      had_not_gone(machine, machine.installed) and has_past_days(machine, today)
+    }) and every _, entry in ledger.entries { precedes_replacement(ledger, entry.bill) })
+
+  for _, machine in ledger.machines {
+    if defect_in_machine(machine, today) is some(defect) {
+      fail Flaw { subject: machine.title(), defect }
+    }
+  }
+
+  for _, entry in ledger.entries {
+    machine = ledger.machines[entry.bill.machine_id]
+    if machine.was_gone_before(entry.bill.reported) {
+      fail Flaw { subject: machine.title(), defect: :replaced_in_use }
+    }
   }
 }
 
