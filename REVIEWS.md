@@ -65,3 +65,72 @@ I saw each of these. They follow the rules as written, or come with a warning, b
 - **A backup can be refused in another time zone.** With a mark made in New York just after midnight,
   it "has a date in the future" in Los Angeles.
 - **A printed letter is headed "Already Under Warranty",** with the page's logo, above the bank's name.
+
+## January 9, 2027, a second review, of 8a2a424
+
+The code is as the review above found it, so its bugs stand. I drove the built page in Chromium, a
+key at a time, with its clock on March 1, 2027. The door is that of TICKET.md's cases, with no bills
+unless they're named. "Bolt's bill" is B-1, reported January 5, 2026: Motor repaired, labor $100,
+call-out $40.
+
+**Tried, with nothing wrong found:** the tables' sorts and filters, with their totals and CSV, for
+firms with commas, quotes and accents; letters and Replace over several printed pages, and in dark
+mode; five locales, in zones from UTC-11 to UTC+14; the largest amounts, terms and visit numbers;
+removing and adding a bill's parts; Back, Escape, a held Enter and bad addresses; storage that's
+blocked or cut short; a decision made under a wrong clock; and downloading, erasing and restoring
+records with a mark, a reminder and settlements. With 550 bills on one machine, or 3,750 letters,
+each screen, decision and tick that I timed took under a second.
+
+### Bugs
+
+1. **A reason that's written to the biller goes in the other firms' letters too.**
+   - *Input:* the door has Apex's 2 years on labor, and none on materials. Bolt's bill also has $200
+     of Motor materials. Keep the advised split, and dispute $50 of the materials as well. The form
+     says that a reason is "Needed for the letter", so type "You overcharged for the motor. Our
+     agreed price is $150." Decide, and open the letter to Apex.
+   - *Right:* only Bolt's letter has those words. They're the grounds for a charge that's put to
+     Bolt alone, and Apex's letter has no charge that needs a reason.
+   - *Seen:* "Dear Apex, … You overcharged for the motor. Our agreed price is $150. Please pay Bolt
+     $140.00". Apex is accused in Bolt's place, and learns a rival's price. The split can't be made
+     without a reason, and the page can't leave it out of one letter.
+2. **A returned bill says "No guarantee" of charges that another firm had guaranteed.**
+   - *Input:* on Bolt's bill, choose Return, give any reason and decide.
+   - *Right:* the bill's page doesn't deny Apex's guarantee, which was in force for both charges.
+     The letter to Bolt rightly leaves it out. But if Bolt won't credit the bill, whoever opens it
+     needs to know that Apex can be asked for the $140.
+   - *Seen:* both charges go from "Guaranteed by Apex through Jun 1, 2027" to "No guarantee", while
+     the chart beside them shows Apex's guarantee running. Nothing is marked Outdated.
+3. **For up to a minute after the date changes, the page records the old day.**
+   - *Input:* restore site/src/golden/settled_backup.json on March 1, and open Bolt's letter. Move
+     the clock on three days, as when a laptop wakes after a weekend, and tick the letter at once.
+     I moved the page's clock, and didn't put a machine to sleep.
+   - *Right:* it's sent on March 4. README.md says that a tick "records today".
+   - *Seen:* it's sent on March 1, which makes its reminder due three days early. A reminder that
+     was opened and ticked then was dated March 1 too. A tick a minute later gave March 4.
+
+### For the owner to decide
+
+- **A private note can end up in the letters.** Under Pay, the reason is "only for your own
+  records". I typed "Bolt pads its hours. Drop them in June.", and then gave the door the labor
+  guarantee that it lacked. The form changed to Split and kept the note, as README.md says. The note
+  hid the hint that it now goes in a letter, and one click put it in Bolt's and in Apex's.
+- **An overcharge on a guaranteed charge can't be put to the biller by a split.** Disputing $30 of
+  the labor on Bolt's bill, for an hour too many, asks Apex to pay Bolt that $30.
+- **An unsent letter asks for money that has already come.** With $50 of Bolt's $80 on C-2
+  recovered, its letter is still to send, and says "Please pay Cole $80.00". Cole's notice likewise
+  says that Apex is being asked for $100, of which the bank has conceded $70.
+- **A call-out with no part is never covered.** Bolt comes back three days after a repair with 90
+  days on labor, and bills only a call-out. The advice is *Pay it*, since "Nothing on this bill was
+  under guarantee".
+- **A name's capitals can't be corrected once two records have it.** Editing "bolt" to "Bolt" on
+  either of two bills saves "bolt" with no message, and the letter begins "Dear bolt". An installer
+  and a branch are the same.
+- **One invoice for two machines can't be entered under its own number.** The second is refused as a
+  repeat, so it needs a made-up number, which its letters would then cite.
+- **Enter in a part's name can save a half-filled bill as a free visit.** With "Dri" typed, to get
+  the known "Drive motor", and no amounts yet, Enter saved a *No charge* visit. Its page opens and it
+  can be edited, but it isn't in the queue.
+- **Searching Bills for an amount as it's shown finds nothing.** "$1,251.50" has no rows, and
+  "1,251.50" has the bill.
+- **The sample's Replace prints a first sheet with only the page's name,** on US Letter. The list is
+  whole on the second, and on A4 it takes one sheet.
