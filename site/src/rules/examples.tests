@@ -45,9 +45,9 @@ pub fn visit(contractor: Str, reported: Str, part: Str = "Motor", job: Job = :re
 }
 
 // The front door has the id 1, and the bills have 2, 3 and so on.
-pub fn ledger_of(bills: [Bill]) -> Ledger {
+pub fn ledger_of(bills: [Bill], door: Machine = front_door()) -> Ledger {
   var ledger = Ledger()
-  _ = ledger.add_machine(front_door())
+  _ = ledger.add_machine(door)
   for bill in bills { _ = ledger.add_bill(bill) }
   ledger
 }
@@ -55,20 +55,28 @@ pub fn ledger_of(bills: [Bill]) -> Ledger {
 // The page tests' clock starts on this day.
 pub const march_1 = Date { year: 2027, month: 3, day: 1 }
 
-// A $200 door that Apex guaranteed. Bolt's B-1, with the id 2, was paid. Cole's C-2, with the id 3,
-// was decided on December 1, 2026: Bolt is asked for $80, Apex for $100, and Cole gets a notice.
-pub fn disputed_door() -> Ledger {
-  var ledger = Ledger()
-  _ = ledger.add_machine(Machine {
+// A $200 door, whose materials and labor Apex guaranteed through June 1, 2027.
+pub fn guaranteed_door() -> Machine {
+  Machine {
     ..front_door(),
     installed: day("2025-06-01"),
     guarantee: Guarantee { materials: years(2), labor: years(2) },
     replacement_price: 200,
-  })
+  }
+}
 
-  add_decided(edit ledger, "B-1", "Bolt", "2026-01-05", [repair("Motor", 100, days(90))], :pay)
+// Bolt's B-1, for $100 of labor on the motor that's guaranteed for 90 days, and a $40 call-out.
+pub fn bolts_repair() -> Bill {
+  repair_bill("B-1", "Bolt", "2026-01-05", [repair("Motor", 100, days(90))])
+}
+
+// Bolt's B-1, with the id 2, was paid. Cole's C-2, with the id 3, was decided on December 1, 2026:
+// Bolt is asked for $80, Apex for $100, and Cole gets a notice.
+pub fn disputed_door() -> Ledger {
+  var ledger = ledger_of([], door: guaranteed_door())
+  add_decided(edit ledger, bolts_repair(), :pay)
   lines = [repair("Motor", 80, no_term), repair("Belt", 60, no_term)]
-  add_decided(edit ledger, "C-2", "Cole", "2026-02-01", lines, :split([80, 60, 40]))
+  add_decided(edit ledger, repair_bill("C-2", "Cole", "2026-02-01", lines), :split([80, 60, 40]))
   ledger
 }
 
@@ -107,22 +115,11 @@ fn repair(part: Str, labor: Amount, term: Term) -> Line {
   Line { part, job: :repaired, materials: 0, labor, guarantee }
 }
 
-fn add_decided(
-  edit ledger: Ledger,
-  invoice: Str,
-  contractor: Str,
-  reported: Str,
-  lines: [Line],
-  choice: Choice,
-) {
-  bill = Bill {
-    ..visit(contractor, reported),
-    invoice,
-    finished: day(reported),
-    lines,
-    call_out: 40,
-  }
+fn repair_bill(invoice: Str, contractor: Str, reported: Str, lines: [Line]) -> Bill {
+  Bill { ..visit(contractor, reported), invoice, finished: day(reported), lines, call_out: 40 }
+}
 
+fn add_decided(edit ledger: Ledger, bill: Bill, choice: Choice) {
   ledger.decide(ledger.add_bill(bill), bill, ledger.advice(bill), choice, "", day("2026-12-01"))
 }
 
@@ -156,6 +153,7 @@ pub fn remind(edit ledger: Ledger, to: Str, on: Str) {
 
 // Adds Bolt's B-3 to that door, with the id 4. It was returned, and its letter sent, on December 1.
 pub fn add_returned_bill(edit ledger: Ledger) {
-  add_decided(edit ledger, "B-3", "Bolt", "2026-03-01", [repair("Motor", 80, no_term)], :repeat)
+  bill = repair_bill("B-3", "Bolt", "2026-03-01", [repair("Motor", 80, no_term)])
+  add_decided(edit ledger, bill, :repeat)
   send(edit ledger, "Bolt", "2026-12-01", id: 4)
 }

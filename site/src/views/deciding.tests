@@ -55,6 +55,21 @@ test "returning more than is covered takes a reason" {
   expect tab.is_visible("Returned on Mar 1, 2027") and tab.is_visible("You came for this in May.")
 }
 
+test "the form says who will read a reason, before it's typed and after" {
+  tab = open_with(ledger_of([visit("Bolt", "2021-06-01")]))
+  for reason in ["", "You overcharged."] {
+    tab.type("Reason", reason)
+    for (verdict, readers) in [
+      ("Split", "This goes to Bolt, and to no other firm."),
+      ("Return", "This goes to Bolt, and to no other firm."),
+      ("Pay", "Nobody else will read this. It's only for your own records."),
+    ] {
+      tab.click(verdict)
+      expect tab.texts(css(".readers")) == [readers]
+    }
+  }
+}
+
 test "what's typed for one bill doesn't follow the reviewer to the next" {
   tab = open_queue()
   tab.type("Reason", "Half a thought")

@@ -1,8 +1,12 @@
 import test_tabs { BrowserTab, css }
-import ../rules/examples { ledger_of, visit }
-import ./fixture { open_with }
+import ../rules/examples { bolts_repair, guaranteed_door, ledger_of, visit }
+import ../rules/guarantees { no_term }
+import ./fixture { choose_file, open_with }
 
 with test_tabs
+
+// An earlier version wrote this, of B-1 split as advised with a reason. It stays as it is.
+const reason_backup: [u8] = embed "../golden/reason_backup.json"
 
 // Splits a bill from Bolt, whose materials Apex had guaranteed, and opens the letter to Apex.
 fn open_letter() -> BrowserTab {
@@ -80,4 +84,54 @@ test "a letter warns when the guarantee that it cites is no longer on record" {
   tab.click("Delete it")
   tab.click(css("nav a", showing: "Letters"))
   expect tab.count(css(".alert.warning"), showing: "history has changed") == 1
+}
+
+// This firm's letter on bill 2, as it's shown, copied and downloaded.
+fn versions_of_letter(tab: BrowserTab, firm: Str) -> List<Text> {
+  tab.visit("/?bill=2")
+  tab.click("Letter to {firm}")
+  tab.click("Copy the text")
+  tab.click("Download")
+  [tab.texts(css(".letter"))[0], tab.copied() else "", tab.downloads().last()?.text() else ""]
+}
+
+test "the reason for disputing Bolt's materials is in Bolt's letter, and not in Apex's" {
+  var door = guaranteed_door(), bill = bolts_repair()
+  door.guarantee.materials = no_term
+  bill.lines[0].materials = 200
+  tab = open_with(ledger_of([bill], door: door))
+  reason = "You overcharged for the motor. Our agreed price is $150."
+  tab.type("Dispute from Motor, materials", "50")
+  tab.type("Reason", reason)
+  tab.click("Pay $150.00 and dispute $190.00")
+
+  for text in versions_of_letter(tab, "Bolt") {
+    expect text.contains(reason) and text.contains("a credit note for $50.00.")
+  }
+
+  for text in versions_of_letter(tab, "Apex") {
+    expect text.contains("Please pay Bolt $140.00")
+    expect not text.contains("overcharged") and not text.contains("$150")
+  }
+}
+
+test "a reason is in the biller's notice alone, on a new decision or one that's restored" {
+  tab = open_with(ledger_of([bolts_repair()], door: guaranteed_door()))
+  if each(false, true) {
+    tab.click("Records")
+    choose_file(tab, reason_backup.utf8_lossy())
+    tab.click("Replace them")
+  } else {
+    tab.type("Reason", "Third call this year.")
+    tab.click("Pay $0.00 and dispute $140.00")
+  }
+
+  for text in versions_of_letter(tab, "Bolt") { expect text.contains("Third call this year.") }
+  for text in versions_of_letter(tab, "Apex") {
+    expect text.contains("Please pay Bolt $140.00") and not text.contains("Third call")
+  }
+
+  tab.click("Records")
+  tab.click("Download a backup")
+  expect tab.downloads().last()?.text() == reason_backup.utf8_lossy().trim()
 }
