@@ -32,6 +32,20 @@ pub fn Wording.new(letter: Letter, bill: Bill, decision: Decision, machine: Mach
   }
 }
 
+// No firm but the biller learns anything of the reason, since its letter is the same with any
+// other.
+pub proof fn reason_is_for_the_biller(
+  letter: Letter,
+  bill: Bill,
+  decision: Decision,
+  machine: Machine,
+  reason: Text,
+) {
+  require letter.to != bill.contractor
+  claim Wording(letter, bill, Decision { ..decision, reason }, machine)
+    == Wording(letter, bill, decision, machine)
+}
+
 // Chases what's still `open` on a letter that went out on `sent`.
 pub fn Wording.reminder(
   letter: Letter,
