@@ -2,6 +2,7 @@
 .decision > * { margin: 0 }
 .decision > button { width: 100%; min-height: 2.6rem }
 .decision textarea { min-height: 2.3rem }
+.decision > .readers { margin-top: -0.5rem }
 
 .verdicts { display: grid; grid-template-columns: repeat(3, 1fr); gap: 0.4rem }
 

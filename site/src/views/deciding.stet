@@ -110,7 +110,12 @@ pub view DecisionForm(id: Int, bill: Bill, history: History) {
     </Charges>
     if @shares is some(divided) {
       <Balance paid={divided.sum(it => it.paid())} disputed={divided.sum(it => it.disputed)}/>
-      <Reason text={edit @draft.reason} verdict={@draft.verdict} is_needed={needs_reason(divided)}/>
+      <Reason
+        text={edit @draft.reason}
+        verdict={@draft.verdict}
+        biller={bill.contractor}
+        is_needed={needs_reason(divided)}
+      />
       if @problem is some(message) { <p class="alert danger" role="alert">{message}</p> }
       <button class="primary">{button_text(@draft.verdict, divided)}</button>
     } else {
@@ -119,16 +124,20 @@ pub view DecisionForm(id: Int, bill: Bill, history: History) {
   </form>
 }
 
-view Reason(edit text: Text, verdict: Verdict, is_needed: Bool) {
-  live hint = if verdict == :pay {
-    "Optional, and only for your own records"
-  } else if is_needed {
-    "Needed for the letter, since no guarantee backs all of this"
-  } else {
-    "Optional, and added to the letter"
-  }
+view Reason(edit text: Text, verdict: Verdict, biller: Str, is_needed: Bool) {
+  live hint = if is_needed { "Needed, since no guarantee backs all of this" } else { "Optional" }
 
-  <label>"Reason" <textarea rows="1" placeholder={@hint} value={edit @text}></textarea></label>
+  <label>
+    "Reason"
+    <textarea rows="1" placeholder={@hint} aria-describedby="readers" value={edit @text}></textarea>
+  </label>
+  <small id="readers" class="readers muted">
+    if verdict == :pay {
+      "Nobody else will read this. It's only for your own records."
+    } else {
+      "This goes to {biller}, and to no other firm."
+    }
+  </small>
 }
 
 // An amount that's left blank disputes nothing.

@@ -1,5 +1,6 @@
 // Puts a dispute letter into words, once for the screen, the printer and the clipboard.
 import locale
+import messages
 import time { Date }
 import ../rules/advice { Share }
 import ../rules/bills { Bill }
@@ -42,8 +43,13 @@ pub proof fn reason_is_for_the_biller(
   reason: Text,
 ) {
   require letter.to != bill.contractor
-  claim Wording(letter, bill, Decision { ..decision, reason }, machine)
-    == Wording(letter, bill, decision, machine)
+  claim in_english(letter, bill, Decision { ..decision, reason }, machine)
+    == in_english(letter, bill, decision, machine)
+}
+
+// A claim can't ask the browser how it writes dates.
+fn in_english(letter: Letter, bill: Bill, decision: Decision, machine: Machine) -> Wording {
+  with Intl = messages.English {} { Wording(letter, bill, decision, machine) }
 }
 
 // Chases what's still `open` on a letter that went out on `sent`.
@@ -125,10 +131,10 @@ fn grounds(share: Share) -> Text {
 
 fn requests(letter: Letter, bill: Bill, decision: Decision) -> List<Text> {
   var paragraphs = List<Text>()
-  if not decision.reason.is_empty() { paragraphs.push(decision.reason) }
   if not letter.shares.is_empty() { paragraphs.push(request(letter.asked(), letter, bill)) }
   if letter.to != bill.contractor { return paragraphs }
 
+  if not decision.reason.is_empty() { paragraphs.insert(0, decision.reason) }
   for other in letters_for(bill, decision) {
     if other.to == letter.to { continue }
     amount = dollars(other.asked())

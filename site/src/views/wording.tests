@@ -68,6 +68,6 @@ test "when three firms share a dispute, each is asked for its own part alone" {
     "We are asking Apex to pay you $400.00 under their guarantee.",
     "We are asking Cole to pay you $250.00 under their guarantee.",
   ]
-  expect letters[1].closing.last() == "Please pay Bolt $400.00, and tell us when you have."
-  expect letters[2].closing.last() == "Please pay Bolt $250.00, and tell us when you have."
+  expect letters[1].closing == ["Please pay Bolt $400.00, and tell us when you have."]
+  expect letters[2].closing == ["Please pay Bolt $250.00, and tell us when you have."]
 }
