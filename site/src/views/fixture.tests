@@ -4,8 +4,8 @@ import test_tabs { BrowserTab, css, open_tab }
 import ../rules/ledgers { Ledger }
 
 // Opens the page with this ledger saved, in place of the sample.
-pub fn open_with(ledger: Ledger, address: Str = "/") -> BrowserTab {
-  tab = open_tab("/")
+pub fn open_with(ledger: Ledger, address: Str = "/", browser: Str = "tab") -> BrowserTab {
+  tab = open_tab("/", browser: browser)
   tab.store(:unsent, "books", saved_form(ledger))
   tab.visit(address)
   tab
