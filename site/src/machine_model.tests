@@ -67,7 +67,7 @@ fn enter_bill(edit ledger: Ledger, start: BillDraft, reported: Day) {
     invoice: "{ledger.next_id}",
     reported: on,
     finished: on,
-    call_out: 50,
+    call_out: :number(50),
   }
 
   _ = ledger.add_bill(draft.finish(ledger, date_of(today)))
@@ -75,7 +75,7 @@ fn enter_bill(edit ledger: Ledger, start: BillDraft, reported: Day) {
 
 fn try_on(edit ledger: Ledger, step: Step) {
   (ids, machines, now) = (ledger.machines.keys(), ledger.machines.values(), date_of(today))
-  plain = MachineDraft { ..MachineDraft.of(0, front_door()), id: none, price: 60 }
+  plain = MachineDraft { ..MachineDraft.of(0, front_door()), id: none, price: :number(60) }
   match step {
     :add(name, installed) => {
       draft = MachineDraft { ..plain, name: name.name, installed: date_of(installed) }

@@ -164,11 +164,11 @@ fn Call.draft(self, invoice: Int) -> BillDraft {
     id,
     part: @typed(tasks[id].part.name),
     job: if tasks[id].is_replaced { :replaced } else { :repaired },
-    materials: in_dollars(300 * @rate),
-    labor: in_dollars(100 * @rate),
+    materials: :number(in_dollars(300 * @rate)),
+    labor: :number(in_dollars(100 * @rate)),
     guarantee: GuaranteeDraft {
-      materials: TermDraft { count: tasks[id].materials, unit: :days },
-      labor: TermDraft { count: tasks[id].labor, unit: :days },
+      materials: TermDraft { count: :number(tasks[id].materials), unit: :days },
+      labor: TermDraft { count: :number(tasks[id].labor), unit: :days },
     },
   })
 
@@ -178,10 +178,10 @@ fn Call.draft(self, invoice: Int) -> BillDraft {
     contractor: @typed(@firm.name),
     invoice: "{invoice}",
     reported: date_of(@reported),
-    visit: @visit,
+    visit: :number(@visit),
     finished: date_of(@finished()),
     lines,
-    call_out: in_dollars(50 * @rate),
+    call_out: :number(in_dollars(50 * @rate)),
   }
 }
 

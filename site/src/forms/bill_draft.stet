@@ -8,13 +8,14 @@ import ../rules/machines { Machine }
 import ../rules/money { Amount, Usd }
 import ../rules/names { is_same_name }
 import ./drafts { GuaranteeDraft, Problem, past_date, required_name }
+import ./numbers { Typed }
 
 pub data LineDraft {
   key id: Int,
   part: Text = "",
   job: Job = :replaced,
-  materials: Amount? = none,
-  labor: Amount? = none,
+  materials: Typed<Amount> = :blank,
+  labor: Typed<Amount> = :blank,
   guarantee: GuaranteeDraft = GuaranteeDraft {},
 }
 
@@ -28,11 +29,11 @@ pub data BillDraft {
   contractor: Text = "",
   invoice: Text = "",
   reported: Date? = none,
-  visit: VisitNumber? = none,
+  visit: Typed<VisitNumber> = :blank,
   finished: Date? = none,
   lines: List<LineDraft> = [LineDraft { id: 0 }],
-  call_out: Amount? = none,
-  tax: Amount? = none,
+  call_out: Typed<Amount> = :blank,
+  tax: Typed<Amount> = :blank,
 }
 
 pub fn BillDraft.for_machine(machine_id: Int, machine: Machine) -> BillDraft {
@@ -52,17 +53,24 @@ pub fn BillDraft.of(id: Int, bill: Bill, ledger: Ledger) -> BillDraft {
     contractor: bill.contractor,
     invoice: bill.invoice,
     reported: bill.reported,
-    visit: bill.visit,
+    visit: :number(bill.visit),
     finished: bill.finished,
     lines: List.filled_by(bill.lines.size, at => LineDraft.of(at, bill.lines[at])),
-    call_out: bill.call_out,
-    tax: bill.tax,
+    call_out: :number(bill.call_out),
+    tax: :number(bill.tax),
   }
 }
 
 fn LineDraft.of(id: Int, line: Line) -> LineDraft {
   Line { part, job, materials, labor, guarantee } = line
-  LineDraft { id, part, job, materials, labor, guarantee: GuaranteeDraft.of(guarantee) }
+  LineDraft {
+    id,
+    part,
+    job,
+    materials: :number(materials),
+    labor: :number(labor),
+    guarantee: GuaranteeDraft.of(guarantee),
+  }
 }
 
 pub fn BillDraft.add_line(edit self) {
@@ -70,8 +78,8 @@ pub fn BillDraft.add_line(edit self) {
 }
 
 pub fn BillDraft.total(self) -> Usd {
-  work = @lines.sum(line => (line.materials else 0) + (line.labor else 0))
-  work + (@call_out else 0) + (@tax else 0)
+  work = @lines.sum(line => (line.materials.so_far() else 0) + (line.labor.so_far() else 0))
+  work + (@call_out.so_far() else 0) + (@tax.so_far() else 0)
 }
 
 // A bill stays on the machine that its form started with, until the field is changed. A title then
@@ -107,7 +115,7 @@ pub fn BillDraft.finish(self, ledger: Ledger, today: Date) -> Bill {
     result.reported == @reported and result.finished == @finished and result.finished <= today
   }
 
-  claim if succeeds { result.visit == (@visit else 1) }
+  claim if succeeds { result.visit == (@visit.so_far() else 1) }
 
   machine_id = @machine_id(ledger)
     else fail Problem { message: "Choose a machine from the list, or add it under Machines first." }
@@ -123,7 +131,7 @@ pub fn BillDraft.finish(self, ledger: Ledger, today: Date) -> Bill {
   }
 
   lines = finish_lines(@lines, @known_parts(ledger))
-  (call_out, tax) = (@call_out else 0, @tax else 0)
+  (call_out, tax) = (@call_out.finish() else 0, @tax.finish() else 0)
   if work_total(lines) + call_out == 0 {
     if lines.is_empty() { fail Problem { message: "Enter at least one charge." } }
     if tax > 0 {
@@ -133,7 +141,7 @@ pub fn BillDraft.finish(self, ledger: Ledger, today: Date) -> Bill {
     }
   }
 
-  visit = @visit else 1
+  visit = @visit.finish() else 1
   Bill { invoice, contractor, machine_id, fault, reported, visit, finished, lines, call_out, tax }
 }
 
@@ -168,7 +176,7 @@ fn finish_lines(drafted: [LineDraft], take known_parts: List<Text>) -> List<Line
     if line == (LineDraft { id: line.id }) { continue }
     part = required_name(line.part, "the name of each part", known: known_parts)
     known_parts.push(part)
-    (materials, labor) = (line.materials else 0, line.labor else 0)
+    (materials, labor) = (line.materials.finish() else 0, line.labor.finish() else 0)
     lines.push(Line { part, job: line.job, materials, labor, guarantee: line.guarantee.finish() })
   }
 

@@ -31,12 +31,13 @@ test "each mistake is named" {
 
 test "a call-out alone is a bill, but tax alone isn't" {
   expect problem_with(it => it.lines = [LineDraft { id: 0 }]) == "none"
-  expect problem_with(it => it = BillDraft { ..it, lines: [], call_out: none, tax: 5 })
+  expect problem_with(it => it = BillDraft { ..it, lines: [], call_out: :blank, tax: :number(5) })
     == "Enter at least one charge."
 }
 
 test "a bill is taken just when it has a charge, or names a part and has no tax" {
-  amounts: List<Amount?> = [none, 0, 0.01]
+  cent: Typed<Amount> = :number(0.01)
+  amounts: List<Typed<Amount>> = [:blank, :number(0), cent]
   (materials, labor, call_out, tax) = (each(amounts), each(amounts), each(amounts), each(amounts))
   has_part = each(false, true)
   lines: List<LineDraft> = if has_part {
@@ -47,8 +48,8 @@ test "a bill is taken just when it has a charge, or names a part and has no tax"
 
   problem = problem_with(it => it = BillDraft { ..it, lines, call_out, tax })
 
-  has_charge = call_out == 0.01 or (has_part and (materials == 0.01 or labor == 0.01))
-  expect (problem == "none") == (has_charge or (has_part and tax != 0.01))
+  has_charge = call_out == cent or (has_part and (materials == cent or labor == cent))
+  expect (problem == "none") == (has_charge or (has_part and tax != cent))
 }
 
 test "a new part that's on two lines gets one spelling" {
@@ -92,7 +93,7 @@ test "nothing is given up by a repair" {
 }
 
 test "a replacement gives up just the running guarantees for the costs that it doesn't guarantee" {
-  counts: List<guarantees.Count?> = [none, 0, 1]
+  counts: List<Typed<guarantees.Count>> = [:blank, :number(0), :number(1)]
   (materials, labor) = (each(counts), each(counts))
 
   // Apex's labor guarantee ran through 2021-01-01, and that on materials a year longer.
@@ -103,8 +104,8 @@ test "a replacement gives up just the running guarantees for the costs that it d
   })
 
   var expected = List<Cost>()
-  if materials != 1 { expected.push(:materials) }
-  if labor != 1 and has_labor { expected.push(:labor) }
+  if materials != :number(1) { expected.push(:materials) }
+  if labor != :number(1) and has_labor { expected.push(:labor) }
   expect lost == expected.map(cost => LostGuarantee { guarantor: "Apex", part: "Motor", cost })
 }
 

@@ -9,7 +9,8 @@ import ../rules/machines { Machine }
 import ../rules/money { dollars }
 import ../rules/names { is_same_name }
 import ./bill_draft { BillDraft, LineDraft, LostGuarantee }
-import ./controls { FormDialog, GuaranteeFields, MoneyField, NameField }
+import ./controls { FormDialog, GuaranteeFields, MoneyField, NameField, NumberField }
+import ./numbers { read_visit }
 
 var is_open = false
 var draft = BillDraft {}
@@ -100,7 +101,13 @@ view Particulars() {
   </div>
   <div class="visit">
     <label>
-      "Visit number" <input inputmode="numeric" placeholder="1" value={edit @draft.visit}/>
+      "Visit number"
+      <NumberField
+        inputmode="numeric"
+        placeholder="1"
+        typed={edit @draft.visit}
+        reader={read_visit}
+      />
     </label>
     <small class="muted">
       "If this machine has several bills that were reported on that day, number them in order."
@@ -135,7 +142,7 @@ view LineFields(number: Int, edit line: LineDraft, known_parts: [Text], lost: [L
     </div>
     for ended in lost key (ended.guarantor, ended.part, ended.cost) {
       if @line.job != :replaced or not is_same_name(ended.part, @line.part) { continue }
-      if @line.guarantee.finish().term(ended.cost).count > 0 { continue }
+      if @line.guarantee.promises(ended.cost) { continue }
       <p class="alert warning" role="status">
         "{ended.guarantor}'s {ended.cost.name} guarantee on the {ended.part} will end, "
         "since this replaces it with no {ended.cost.name} guarantee. "

@@ -1,12 +1,22 @@
 // The dialog and the fields that the forms share.
+import browser
 import text_search
 import widgets/combobox { Combobox }
 import widgets/dialog
 import ../rules/guarantees { Unit }
 import ../rules/money { Amount }
 import ./drafts { GuaranteeDraft, TermDraft }
+import ./numbers { DecimalMark, Typed, read_amount, read_count }
 
 const most_suggestions = 50
+
+var decimal_mark = browsers_mark()
+
+// `locale` goes by the page's language, but people type numbers in their own.
+fn browsers_mark() -> DecimalMark {
+  format = NumberFormat(navigator.language) catch _ { return :point }
+  if format.format(1.5).has(',') { :comma } else { :point }
+}
 
 // It asks before throwing away what has been typed.
 pub view FormDialog(
@@ -60,8 +70,35 @@ pub view NameField(label: Str, edit text: Text, known: [Text]) {
   </label>
 }
 
-pub view MoneyField(label: Str, edit amount: Amount?) {
-  <label>"{label} ($)" <input inputmode="decimal" placeholder="0.00" value={edit @amount}/></label>
+// Use this for every number. A field that's tied straight to one drops any text that it can't read.
+pub view NumberField<T: Copy + Equal + Owned + Shown>(
+  edit typed: Typed<T>,
+  reader: fn(Str, DecimalMark) -> Typed<T>,
+  is_out_of_range: Bool = false,
+  ...input,
+) {
+  // A number keeps the spelling that it was typed in, until something else changes it.
+  var spelling = ""
+  live text = match @typed {
+    _ if reader(@spelling, @decimal_mark) == @typed => @spelling
+    :blank => ""
+    :number(number) => "{number}"
+    :unreadable(kept, _) => kept
+  }
+
+  <input
+    ...
+    value={@text}
+    aria-invalid={is_out_of_range or @typed is :unreadable(_, _)}
+    on.input={(@spelling, @typed) = (value, reader(value, @decimal_mark))}
+  />
+}
+
+pub view MoneyField(label: Str, edit amount: Typed<Amount>) {
+  <label>
+    "{label} ($)"
+    <NumberField inputmode="decimal" placeholder="0.00" typed={edit @amount} reader={read_amount}/>
+  </label>
 }
 
 pub view GuaranteeFields(edit guarantee: GuaranteeDraft) {
@@ -71,7 +108,15 @@ pub view GuaranteeFields(edit guarantee: GuaranteeDraft) {
 
 view TermField(label: Str, edit term: TermDraft) {
   <div class="term">
-    <label>{label} <input inputmode="numeric" placeholder="None" value={edit @term.count}/></label>
+    <label>
+      {label}
+      <NumberField
+        inputmode="numeric"
+        placeholder="None"
+        typed={edit @term.count}
+        reader={read_count}
+      />
+    </label>
     <select aria-label="{label} unit" value={edit @term.unit}>
       for unit in Unit.all { <option value={unit.name}>{unit.name}</option> }
     </select>

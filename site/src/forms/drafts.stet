@@ -1,7 +1,8 @@
 // The checks that the forms share, for what has been typed so far.
 import time { Date }
-import ../rules/guarantees { Count, Guarantee, Term, Unit }
+import ../rules/guarantees { Cost, Count, Guarantee, Term, Unit }
 import ../rules/names { key_of, respell }
+import ./numbers { Typed }
 
 pub data Problem { message: Text }
 
@@ -9,7 +10,7 @@ pub Problem is Shown {
   fn text(self) -> Text { @message }
 }
 
-pub data TermDraft { count: Count? = none, unit: Unit }
+pub data TermDraft { count: Typed<Count> = :blank, unit: Unit }
 
 // Both terms start blank, so that no guarantee is ever recorded by default.
 pub data GuaranteeDraft {
@@ -25,9 +26,14 @@ pub fn GuaranteeDraft.finish(self) -> Guarantee {
   Guarantee { materials: @materials.finish(), labor: @labor.finish() }
 }
 
-fn draft_of(term: Term) -> TermDraft { TermDraft { count: term.count, unit: term.unit } }
+pub fn GuaranteeDraft.promises(self, cost: Cost) -> Bool {
+  term = if cost == :labor { @labor } else { @materials }
+  term.count is :number(count) and count > 0
+}
 
-fn TermDraft.finish(self) -> Term { Term { count: @count else 0, unit: @unit } }
+fn draft_of(term: Term) -> TermDraft { TermDraft { count: :number(term.count), unit: term.unit } }
+
+fn TermDraft.finish(self) -> Term { Term { count: @count.finish() else 0, unit: @unit } }
 
 pub fn required_name(typed: Str, what: Str, known: [Text] = []) -> Text {
   name = respell(typed, known)

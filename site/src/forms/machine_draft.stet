@@ -5,6 +5,7 @@ import ../rules/machines { Kind, Machine }
 import ../rules/money { Amount }
 import ../rules/names
 import ./drafts { GuaranteeDraft, Problem, past_date, required_name }
+import ./numbers { Typed }
 
 // A new machine has no id yet.
 pub data MachineDraft {
@@ -15,7 +16,7 @@ pub data MachineDraft {
   installed: Date? = none,
   installer: Text = "",
   guarantee: GuaranteeDraft = GuaranteeDraft {},
-  price: Amount? = none,
+  price: Typed<Amount> = :blank,
 }
 
 pub fn MachineDraft.of(id: Int, machine: Machine) -> MachineDraft {
@@ -27,7 +28,7 @@ pub fn MachineDraft.of(id: Int, machine: Machine) -> MachineDraft {
     installed: machine.installed,
     installer: machine.installer,
     guarantee: GuaranteeDraft.of(machine.guarantee),
-    price: machine.replacement_price,
+    price: :number(machine.replacement_price),
   }
 }
 
@@ -45,7 +46,7 @@ pub fn MachineDraft.finish(self, ledger: Ledger, today: Date) -> Machine {
     ),
     installed: past_date(@installed, "it was installed", today),
     guarantee: @guarantee.finish(),
-    replacement_price: @price else 0,
+    replacement_price: @price.finish() else 0,
   }
 
   if machine.replacement_price == 0 { fail Problem { message: "Enter the price of a new one." } }

@@ -5,13 +5,19 @@ import ../rules/bills { Bill }
 import ../rules/decisions { Decision }
 import ../rules/money { Usd, dollars }
 import ../rules/settlements { Kind, Settlement }
-import ./controls { FormDialog }
+import ./controls { FormDialog, NumberField }
 import ./drafts { Problem }
+import ./numbers { Typed, read_dollars }
 
 // The dispute as it stood when the form was opened.
 pub data Subject { id: Int, bill: Bill, decision: Decision, firm: Text, open: Usd }
 
-data Draft { kind: Kind = :recovered, amount: Usd? = none, day: Date? = none, note: Text = "" }
+data Draft {
+  kind: Kind = :recovered,
+  amount: Typed<Usd> = :blank,
+  day: Date? = none,
+  note: Text = "",
+}
 
 var subject: Subject? = none
 var draft = Draft {}
@@ -21,12 +27,12 @@ var problem: Text? = none
 pub live is_changed = @subject is not none and @draft != @untouched
 
 pub fn open(dispute: Subject) {
-  start = Draft { amount: dispute.open, day: books.today }
+  start = Draft { amount: :number(dispute.open), day: books.today }
   (@subject, @draft, @untouched, @problem) = (dispute, start, start, none)
 }
 
 fn save(dispute: Subject) {
-  amount = @draft.amount else fail Problem { message: "Enter the amount." }
+  amount = @draft.amount.finish() else fail Problem { message: "Enter the amount." }
   day = @draft.day else fail Problem { message: "Enter the day." }
   settlement = Settlement {
     firm: dispute.firm,
@@ -58,7 +64,10 @@ pub view SettlementForm() {
           for kind in Kind.all { <option value={kind.name}>{kind.label}</option> }
         </select>
       </label>
-      <label>"Amount ($)" <input inputmode="decimal" value={edit @draft.amount}/></label>
+      <label>
+        "Amount ($)"
+        <NumberField inputmode="decimal" typed={edit @draft.amount} reader={read_dollars}/>
+      </label>
       <label>"Day" <input type="date" value={edit @draft.day}/></label>
     </div>
     <p class="muted">

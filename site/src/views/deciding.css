@@ -28,5 +28,4 @@
 }
 
 .dispute { display: flex; align-items: center; gap: 0.3rem; font-size: 0.78rem; white-space: nowrap }
-.dispute input { width: 5.5rem; min-height: 1.9rem; padding: 0 0.4rem; text-align: end }
-.dispute input:invalid { border-color: var(--repeat) }
+.dispute :global(input) { width: 5.5rem; min-height: 1.9rem; padding: 0 0.4rem; text-align: end }

@@ -2,6 +2,9 @@
 import router
 import widgets/toasts
 import ../books
+import ../forms/controls { NumberField }
+import ../forms/drafts { Problem }
+import ../forms/numbers { Typed, read_dollars }
 import ../places
 import ../rules/advice { Share, Verdict, advised_shares, advised_verdict }
 import ../rules/bills { Bill }
@@ -18,7 +21,12 @@ table action_name(verdict: Verdict) -> Str {
 }
 
 // A decision as it stands in its form. `advised` is the advice that it was made from.
-data Draft { advised: (Verdict, List<Share>), verdict: Verdict, amounts: List<Usd?>, reason: Text }
+data Draft {
+  advised: (Verdict, List<Share>),
+  verdict: Verdict,
+  amounts: List<Typed<Usd>>,
+  reason: Text,
+}
 
 // Each draft that has been touched, by its bill's id, so that it outlasts a look at another screen.
 var drafts = Map<Int, Draft>()
@@ -29,7 +37,7 @@ pub fn discard_drafts() { @drafts.clear() }
 
 fn fresh_draft(bill: Bill, advised: List<Share>) -> Draft {
   verdict = advised_verdict(bill, advised)
-  amounts = advised.map(share => some(share.disputed))
+  amounts = advised.map(share => Typed.number(share.disputed))
   Draft { advised: (verdict, advised), verdict, amounts, reason: "" }
 }
 
@@ -45,8 +53,8 @@ pub view DecisionForm(id: Int, bill: Bill, history: History) {
   live fresh = fresh_draft(bill, @advised)
   var draft = resume(@drafts.get(id), @fresh)
   var problem: Text? = none
-  live choice = choice_for(@draft.verdict, @draft.amounts)
-  live shares = divide(bill, history, @choice)
+  live so_far = @draft.amounts.map(amount => amount.so_far() else 0)
+  live shares = divide(bill, history, choice_for(@draft.verdict, @so_far))
 
   task keep_draft {
     restart on @draft
@@ -64,9 +72,10 @@ pub view DecisionForm(id: Int, bill: Bill, history: History) {
   fn submit() {
     // This keeps the bill on the screen, so that a second click can't decide the next one.
     router.replace(places.bill_link(id))
-    books.decide(id, bill, @advised, @choice, @draft.reason) catch refusal {
+    books.decide(id, bill, @advised, @draft.finish(), @draft.reason) catch refusal {
       // Another tab's change redraws this form, so that's told in a toast.
       match refusal {
+        Problem(mistake) => @problem = mistake.message
         Objection(objection) => @problem = objection.message
         Refusal(change) => toasts.show(change.message, kind: :error)
       }
@@ -97,12 +106,14 @@ pub view DecisionForm(id: Int, bill: Bill, history: History) {
         if @draft.verdict == :split {
           <label class="dispute">
             "Dispute $"
-            <input
+            // allow(old-index): A bill's charges never move, and the field writes at once.
+            <NumberField
               inputmode="decimal"
               aria-label="Dispute from {share.charge.item.label()}"
-              aria-invalid={not (0 <= (@draft.amounts[at] else 0) <= share.charge.amount)}
+              is_out_of_range={not (0 <= @so_far[at] <= share.charge.amount)}
               placeholder="0.00"
-              value={edit @draft.amounts[at]}
+              typed={edit @draft.amounts[at]}
+              reader={read_dollars}
             />
           </label>
         }
@@ -140,11 +151,16 @@ view Reason(edit text: Text, verdict: Verdict, biller: Str, is_needed: Bool) {
   </small>
 }
 
-// An amount that's left blank disputes nothing.
-fn choice_for(verdict: Verdict, amounts: [Usd?]) -> Choice {
+// Only a split has amounts, and one that's left blank disputes nothing.
+fn Draft.finish(self) -> Choice {
+  if @verdict != :split { return choice_for(@verdict, []) }
+  :split(@amounts.map(amount => amount.finish() else 0))
+}
+
+fn choice_for(verdict: Verdict, amounts: [Usd]) -> Choice {
   match verdict {
     :pay => :pay
-    :split => :split(amounts.map(amount => amount else 0))
+    :split => :split(amounts)
     :repeat => :repeat
   }
 }
