@@ -7,8 +7,8 @@ import ../rules/ledgers { Ledger }
 import ../rules/machines { Machine }
 import ../rules/money { Amount, Usd }
 import ../rules/names { is_same_name }
-import ./drafts { GuaranteeDraft, Problem, past_date, required_name }
-import ./numbers { Typed }
+import ./drafts { GuaranteeDraft, Problem, keeps_terms, past_date, required_name }
+import ./numbers { Typed, is_saved_as }
 
 pub data LineDraft {
   key id: Int,
@@ -115,7 +115,13 @@ pub fn BillDraft.finish(self, ledger: Ledger, today: Date) -> Bill {
     result.reported == @reported and result.finished == @finished and result.finished <= today
   }
 
-  claim if succeeds { result.visit == (@visit.so_far() else 1) }
+  // Nothing is saved without a number that was typed.
+  claim if succeeds {
+    is_saved_as(@visit, result.visit, 1)
+      and is_saved_as(@call_out, result.call_out, 0)
+      and is_saved_as(@tax, result.tax, 0)
+      and keeps_lines(@lines, result.lines)
+  }
 
   machine_id = @machine_id(ledger)
     else fail Problem { message: "Choose a machine from the list, or add it under Machines first." }
@@ -171,6 +177,8 @@ pub fn BillDraft.lost_guarantees(self, ledger: Ledger, today: Date) -> List<Lost
 
 // A line that hasn't been touched is left out, which suits a bill that's only for a call-out.
 fn finish_lines(drafted: [LineDraft], take known_parts: List<Text>) -> List<Line> {
+  claim if succeeds { keeps_lines(drafted, result) }
+
   var lines = List<Line>()
   for line in drafted {
     if line == (LineDraft { id: line.id }) { continue }
@@ -181,4 +189,14 @@ fn finish_lines(drafted: [LineDraft], take known_parts: List<Text>) -> List<Line
   }
 
   lines
+}
+
+// Each line that has anything in it is saved, in order, with its own charges and guarantees.
+spec fn keeps_lines(drafted: [LineDraft], saved: [Line]) -> Bool {
+  touched = drafted.filter(line => line != (LineDraft { id: line.id }))
+  touched.size == saved.size and every at in 0..saved.size {
+    is_saved_as(touched[at].materials, saved[at].materials, 0)
+      and is_saved_as(touched[at].labor, saved[at].labor, 0)
+      and keeps_terms(touched[at].guarantee, saved[at].guarantee)
+  }
 }

@@ -2,7 +2,7 @@
 import time { Date }
 import ../rules/guarantees { Cost, Count, Guarantee, Term, Unit }
 import ../rules/names { key_of, respell }
-import ./numbers { Typed }
+import ./numbers { Typed, is_saved_as }
 
 pub data Problem { message: Text }
 
@@ -24,6 +24,12 @@ pub fn GuaranteeDraft.of(guarantee: Guarantee) -> GuaranteeDraft {
 
 pub fn GuaranteeDraft.finish(self) -> Guarantee {
   Guarantee { materials: @materials.finish(), labor: @labor.finish() }
+}
+
+pub spec fn keeps_terms(draft: GuaranteeDraft, saved: Guarantee) -> Bool {
+  is_saved_as(draft.materials.count, saved.materials.count, 0)
+    and is_saved_as(draft.labor.count, saved.labor.count, 0)
+    and (saved.materials.unit, saved.labor.unit) == (draft.materials.unit, draft.labor.unit)
 }
 
 pub fn GuaranteeDraft.promises(self, cost: Cost) -> Bool {

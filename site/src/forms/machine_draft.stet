@@ -4,7 +4,7 @@ import ../rules/ledgers { Ledger }
 import ../rules/machines { Kind, Machine }
 import ../rules/money { Amount }
 import ../rules/names
-import ./drafts { GuaranteeDraft, Problem, past_date, required_name }
+import ./drafts { GuaranteeDraft, Problem, keeps_terms, past_date, required_name }
 import ./numbers { Typed }
 
 // A new machine has no id yet.
@@ -34,6 +34,11 @@ pub fn MachineDraft.of(id: Int, machine: Machine) -> MachineDraft {
 
 pub fn MachineDraft.finish(self, ledger: Ledger, today: Date) -> Machine {
   claim if succeeds { result.installed == @installed and result.installed <= today }
+
+  // Nothing is saved without a number that was typed.
+  claim if succeeds {
+    @price == :number(result.replacement_price) and keeps_terms(@guarantee, result.guarantee)
+  }
 
   machine = Machine {
     name: required_name(@name, "the machine's name"),

@@ -22,6 +22,11 @@ pub fn Typed.finish<T: Copy + Equal>(self) -> T? {
   @so_far()
 }
 
+// The field holds this very number, or it was left blank and this is what that means.
+pub spec fn is_saved_as<T: Copy + Equal>(field: Typed<T>, saved: T, if_blank: T) -> Bool {
+  field == :number(saved) or (field is :blank and saved == if_blank)
+}
+
 // This is only for what's shown while a form is being filled in, and never for what's saved.
 pub fn Typed.so_far<T: Copy>(self) -> T? {
   if self is :number(number) { number } else { none }

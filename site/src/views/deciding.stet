@@ -4,7 +4,7 @@ import widgets/toasts
 import ../books
 import ../forms/controls { NumberField }
 import ../forms/drafts { Problem }
-import ../forms/numbers { Typed, read_dollars }
+import ../forms/numbers { Typed, is_saved_as, read_dollars }
 import ../places
 import ../rules/advice { Share, Verdict, advised_shares, advised_verdict }
 import ../rules/bills { Bill }
@@ -153,6 +153,12 @@ view Reason(edit text: Text, verdict: Verdict, biller: Str, is_needed: Bool) {
 
 // Only a split has amounts, and one that's left blank disputes nothing.
 fn Draft.finish(self) -> Choice {
+  claim if succeeds and @verdict == :split {
+    result is :split(disputed)
+      and disputed.size == @amounts.size
+      and every at in 0..disputed.size { is_saved_as(@amounts[at], disputed[at], 0) }
+  }
+
   if @verdict != :split { return choice_for(@verdict, []) }
   :split(@amounts.map(amount => amount.finish() else 0))
 }
