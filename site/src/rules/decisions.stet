@@ -2,8 +2,10 @@
 import time { Date }
 import ./advice { Share, Verdict, advised_shares, cites_fairly }
 import ./bills { Bill }
+import ./coverage { Cover }
 import ./history { History }
 import ./money { Usd }
+import ./names { key_of }
 
 // A split gives the amount to dispute from each charge, in order.
 pub type Choice = pay | split(List<Usd>) | repeat
@@ -122,7 +124,11 @@ pub fn decide(bill: Bill, history: History, choice: Choice, reason: Str, day: Da
 // Whether this bill would now get different cover, since the history or a rule has changed.
 pub fn Decision.is_outdated(self, bill: Bill, history: History) -> Bool {
   spec advised = advised_shares(bill, history)
-  claim result == not keeps_cover(@shares, advised, bill.contractor, @verdict == :repeat)
+  claim result
+    == (@shares.size != advised.size or any at in 0..advised.size {
+      is_counted = @verdict != :repeat or advised[at].cover?.work.contractor == bill.contractor
+      has_changed(@shares[at].cover, if is_counted { advised[at].cover } else { none })
+    })
 
   var current = advised_shares(bill, history)
   if @verdict == :repeat {
@@ -130,6 +136,18 @@ pub fn Decision.is_outdated(self, bill: Bill, history: History) -> Bool {
   }
 
   current.map(share => share.cover) != @shares.map(share => share.cover)
+}
+
+// A charge has gained or lost cover, or has another guarantor, last day or work behind it. Capitals
+// and spacing don't make another firm or invoice.
+spec fn has_changed(before: Cover?, after: Cover?) -> Bool {
+  was = before else return after is not none
+  now = after else return true
+  key_of(was.work.contractor) != key_of(now.work.contractor)
+    or was.last_day != now.last_day
+    or was.work.kind != now.work.kind
+    or was.work.invoice.map(it => key_of(it)) != now.work.invoice.map(it => key_of(it))
+    or was.work.finished != now.work.finished
 }
 
 pub fn needs_reason(shares: [Share]) -> Bool {
