@@ -3,11 +3,26 @@ import time { Date }
 import ./bills { Bill, Line, VisitNumber }
 import ./guarantees { Cost, has_run_out }
 import ./history {
-  History, Work, came_before, installation, only_lengthens, work_in, work_pairs_off,
+  History, Work, WorkKind, came_before, installation, only_lengthens, work_in, work_pairs_off,
 }
+import ./names { key_of }
 
 // The guarantee that came with `work` ran through `last_day`.
 pub data Cover { work: Work, cost: Cost, last_day: Date }
+
+// Who answers for a charge, until when, and for which work. A correction can change the rest of a
+// Cover, such as its work's other term, and make no difference to anyone.
+pub data Gist { firm: Text, last_day: Date, job: WorkKind, invoice: Text?, finished: Date }
+
+pub fn Cover.gist(self) -> Gist {
+  Gist {
+    firm: key_of(@work.contractor),
+    last_day: @last_day,
+    job: @work.kind,
+    invoice: @work.invoice.map(it => key_of(it)),
+    finished: @work.finished,
+  }
+}
 
 // A guarantee lasts for its term, or until the part that it's on is replaced.
 spec fn is_in_force(work: Work, works: [Work], cost: Cost, day: Date) -> Bool {

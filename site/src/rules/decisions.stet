@@ -130,12 +130,21 @@ pub fn Decision.is_outdated(self, bill: Bill, history: History) -> Bool {
       has_changed(@shares[at].cover, if is_counted { advised[at].cover } else { none })
     })
 
-  var current = advised_shares(bill, history)
-  if @verdict == :repeat {
-    current = current.map(share => returned_to(bill.contractor, share))
+  current = advised_shares(bill, history)
+  if current.size != @shares.size { return true }
+  for at, share in current {
+    now = if @verdict == :repeat { returned_to(bill.contractor, share) } else { share }
+    if not is_same_cover(@shares[at].cover, now.cover) { return true }
   }
 
-  current.map(share => share.cover) != @shares.map(share => share.cover)
+  false
+}
+
+// Most covers are untouched, and comparing them whole is quicker than comparing names.
+fn is_same_cover(before: Cover?, after: Cover?) -> Bool {
+  claim result == not has_changed(before, after)
+
+  before == after or before?.gist() == after?.gist()
 }
 
 // A charge has gained or lost cover, or has another guarantor, last day or work behind it. Capitals

@@ -7,7 +7,8 @@ import ../forms/drafts { Problem }
 import ../forms/numbers { Typed, is_saved_as, read_dollars }
 import ../places
 import ../rules/advice { Share, Verdict, advised_shares, advised_verdict }
-import ../rules/bills { Bill }
+import ../rules/bills { Bill, Charge }
+import ../rules/coverage { Gist }
 import ../rules/decisions { Choice, Objection, divide, needs_reason }
 import ../rules/history { History }
 import ../rules/ledgers { Refusal }
@@ -22,7 +23,7 @@ table action_name(verdict: Verdict) -> Str {
 
 // A decision as it stands in its form. `advised` is the advice that it was made from.
 data Draft {
-  advised: (Verdict, List<Share>),
+  advised: (Verdict, List<(Charge, Gist?)>),
   verdict: Verdict,
   amounts: List<Typed<Usd>>,
   reason: Text,
@@ -38,7 +39,8 @@ pub fn discard_drafts() { @drafts.clear() }
 fn fresh_draft(bill: Bill, advised: List<Share>) -> Draft {
   verdict = advised_verdict(bill, advised)
   amounts = advised.map(share => Typed.number(share.disputed))
-  Draft { advised: (verdict, advised), verdict, amounts, reason: "" }
+  covers = advised.map(share => (share.charge, share.cover?.gist()))
+  Draft { advised: (verdict, covers), verdict, amounts, reason: "" }
 }
 
 // If the advice has changed since, only the reason is kept.
