@@ -3,7 +3,9 @@ import json
 import test_tabs { BrowserTab, css, open_tab, role }
 import ./books { Books }
 import ./rules/bills { Bill }
-import ./rules/examples { front_door, mark_replaced, new_door, replaced_door, visit, worn_door }
+import ./rules/examples {
+  day, front_door, mark_replaced, new_door, replaced_door, visit, worn_door,
+}
 import ./rules/ledgers { Ledger, Refusal }
 import ./rules/machines { Machine }
 import ./views/fixture { choose_file, open_with, save_elsewhere }
@@ -259,6 +261,75 @@ test "a late bill for the old door stays on it, until the new one is chosen" {
   tab.click("Save")
   expect tab.has_text(css(".banner p"), "$95.00 was under guarantee from Dane")
   expect bills_and_cost(tab, 1).0 == 2 and bills_and_cost(tab, id).0 == 1
+}
+
+const old_choice = "Installed by Apex on Jun 1, 2025, and taken out on Feb 15, 2027"
+const new_choice = "Installed by Dane on Feb 10, 2027, and still in service"
+
+// Both doors were in place from February 10 through 15. The new one has the id 4.
+fn overlapping_doors(address: Str = "/") -> BrowserTab {
+  var ledger = replaced_door()
+  _ = ledger.add_machine(Machine { ..new_door(), installed: day("2027-02-10") })
+  tab = open_with(ledger, address: address)
+  tab.click("New bill")
+  if address == "/" { tab.type("Machine", "Front door, Elm Street") }
+  tab
+}
+
+test "a fault from when two doors were in place waits for a choice, which Edit can change" {
+  tab = overlapping_doors()
+  before = tab.stored(:unsent, "books")
+  enter_c5(tab, "2027-02-12")
+  expect tab.stored(:unsent, "books") == before
+  expect tab.texts(css("form .danger")) == ["Choose which machine had the fault."]
+  expect tab.texts(css(".namesakes legend")) == [
+    "Another machine with this name and branch was in place on Feb 12, 2027. Which had the fault?",
+  ]
+  expect tab.texts(css(".namesakes label")) == [old_choice, new_choice]
+  expect not tab.is_checked(old_choice) and not tab.is_checked(new_choice)
+  tab.click(new_choice)
+  tab.click("Save")
+  expect tab.has_text(css(".banner p"), "$90.00 was under guarantee from Dane")
+
+  tab.click("Edit")
+  expect tab.is_checked(new_choice)
+  tab.click(old_choice)
+  tab.click("Save")
+  expect tab.has_text(css(".banner p"), "$90.00 was under guarantee from Apex")
+  expect bills_and_cost(tab, 1).0 == 3 and bills_and_cost(tab, 4).0 == 0
+}
+
+test "a fault from before the new door came can be saved from Queue, on the old door alone" {
+  tab = overlapping_doors()
+  enter_c5(tab, "2027-02-01")
+  tab.click(new_choice)
+  tab.click("Save")
+  expect tab.texts(css("form .danger")) == [Refusal.before_installation.message]
+  tab.click(old_choice)
+  tab.click("Save")
+  expect tab.has_text(css(".banner p"), "$90.00 was under guarantee from Apex")
+}
+
+test "a fault from after the old door went goes on the new one, with no question" {
+  tab = overlapping_doors()
+  if each(false, true) {
+    tab.type("Reported on", "2027-02-15")
+    tab.click(old_choice)
+  }
+
+  tab.type("Reported on", "2027-02-16")
+  expect not tab.is_visible(css(".namesakes"))
+  enter_c5(tab, "2027-02-16")
+  expect tab.has_text(css(".banner p"), "$90.00 was under guarantee from Dane")
+}
+
+test "a form that's opened on either door offers the other, and keeps its own" {
+  (id, choice, installer) = each((1, old_choice, "Apex"), (4, new_choice, "Dane"))
+  tab = overlapping_doors(address: "/?machine={id}")
+  tab.type("Reported on", "2027-02-10")
+  expect tab.count(css(".namesakes label")) == 2 and tab.is_checked(choice)
+  enter_c5(tab, "2027-02-10")
+  expect tab.has_text(css(".banner p"), "$90.00 was under guarantee from {installer}")
 }
 
 test "a bill stays on its door while another tab replaces that" {
