@@ -16,14 +16,14 @@ type Pick = Int where 0 <= it <= 2
 type Name = front | back
 
 // A Pick is a door's place in the list. A bill is entered either from a door's own screen, or by
-// typing its name.
+// typing its name, and its form may have a door chosen.
 type Step =
   | add(Name, Day)
   | correct(Pick, Name, Day)
   | mark(Pick, Day)
   | undo(Pick)
-  | bill_on(Pick, Day)
-  | bill_for(Name, Day)
+  | bill_on(Pick, Day, Pick?)
+  | bill_for(Name, Day, Pick?)
 
 type Steps = List<Step> where it.size <= 25
 
@@ -38,6 +38,18 @@ fn is_possible(doors: [Door]) -> Bool {
     })
 }
 
+// The other doors with this one's name that were in place on a day.
+fn others(doors: [Door], own: Int, on: Int) -> List<Int> {
+  var found = List<Int>()
+  for at, door in doors {
+    if at != own and door.name == doors[own].name and door.installed <= on <= (door.out else 99) {
+      found.push(at)
+    }
+  }
+
+  found
+}
+
 // Returns the doors as the step would leave them, whether or not that's possible.
 fn after(step: Step, take doors: List<Door>) -> List<Door>? {
   match step {
@@ -45,10 +57,16 @@ fn after(step: Step, take doors: List<Door>) -> List<Door>? {
     :correct(at, name, installed) => doors[at] = Door { ..doors[at], name, installed }
     :mark(at, out) => doors[at].out = out
     :undo(at) => doors[at].out = none
-    :bill_on(at, reported) => doors[at].faults.push(reported)
-    :bill_for(name, reported) => {
+    :bill_on(own, reported, chosen) => {
+      at = if chosen is some(pick) and others(doors, own, reported).has(pick) { pick } else { own }
+      doors[at].faults.push(reported)
+    }
+    :bill_for(name, reported, chosen) => {
       latest = try doors.filter(it => it.name == name).map(it => it.out else 99).max()
-      at = try doors.find_last_where(it => it.name == name and (it.out else 99) == latest)
+      usual = try doors.find_last_where(it => it.name == name and (it.out else 99) == latest)
+      rest = others(doors, usual, reported)
+      at = if rest.is_empty() { usual } else { try chosen }
+      if at != usual and not rest.has(at) { return none }
       doors[at].faults.push(reported)
     }
   }
@@ -58,10 +76,11 @@ fn after(step: Step, take doors: List<Door>) -> List<Door>? {
 
 fn date_of(number: Int) -> Date { day("2024-02-27").plus_days(number) else panic("too late") }
 
-fn enter_bill(edit ledger: Ledger, start: BillDraft, reported: Day) {
+fn enter_bill(edit ledger: Ledger, start: BillDraft, reported: Day, pick: Pick?) {
   on = date_of(reported)
   draft = BillDraft {
     ..start,
+    chosen: if pick is some(at) { ledger.machines.keys().get(at) } else { none },
     fault: "Stuck",
     contractor: "Bolt",
     invoice: "{ledger.next_id}",
@@ -87,10 +106,10 @@ fn try_on(edit ledger: Ledger, step: Step) {
     }
     :mark(at, out) => ledger.mark_replaced(ids[at], machines[at], date_of(out), now)
     :undo(at) => ledger.undo_replaced(ids[at], machines[at])
-    :bill_on(at, reported) =>
-      enter_bill(edit ledger, BillDraft.for_machine(ids[at], machines[at]), reported)
-    :bill_for(name, reported) =>
-      enter_bill(edit ledger, BillDraft { machine: "{name.name}, Elm Street" }, reported)
+    :bill_on(at, reported, pick) =>
+      enter_bill(edit ledger, BillDraft.for_machine(ids[at], machines[at]), reported, pick)
+    :bill_for(name, reported, pick) =>
+      enter_bill(edit ledger, BillDraft { machine: "{name.name}, Elm Street" }, reported, pick)
   }
 }
 
@@ -111,7 +130,7 @@ test "marks, names and faults agree with a plain model" (steps: Steps) {
   set_time_limit(120s)
   var ledger = Ledger(), doors = List<Door>()
   for step in [Step.add(:front, 0)] + steps {
-    if step is :correct(at, _, _) | :mark(at, _) | :undo(at) | :bill_on(at, _)
+    if step is :correct(at, _, _) | :mark(at, _) | :undo(at) | :bill_on(at, _, _)
         and at >= doors.size {
       continue
     }

@@ -6,7 +6,7 @@ import ../rules/guarantees { Cost }
 import ../rules/ledgers { Ledger }
 import ../rules/machines { Machine }
 import ../rules/money { Amount, Usd }
-import ../rules/names { is_same_name }
+import ../rules/names { is_same_name, key_of }
 import ./drafts { GuaranteeDraft, Problem, keeps_terms, past_date, required_name }
 import ./numbers { Typed, is_saved_as }
 
@@ -20,11 +20,12 @@ pub data LineDraft {
 }
 
 // A new bill has no id yet. `machine` is the machine's title, and `opened_on` is the one that the
-// form started with.
+// form started with. `chosen` is the id of the one that was chosen from several with that title.
 pub data BillDraft {
   id: Int? = none,
   machine: Text = "",
   opened_on: (Int, Machine)? = none,
+  chosen: Int? = none,
   fault: Text = "",
   contractor: Text = "",
   invoice: Text = "",
@@ -115,6 +116,14 @@ pub fn BillDraft.finish(self, ledger: Ledger, today: Date) -> Bill {
     result.reported == @reported and result.finished == @finished and result.finished <= today
   }
 
+  // The form never guesses between machines. If another of that name could have had the fault, the
+  // bill's is the one that was chosen, or the one that the form was opened on and still names.
+  claim if succeeds {
+    result.machine_id == @chosen
+      or (@opened_on is some((id, seen)) and result.machine_id == id and key_of(@machine) == key_of(label_of(seen)))
+      or every id, _ in ledger.machines { not could_be_meant(ledger, id, result.machine_id, result.reported) }
+  }
+
   // Nothing is saved without a number that was typed.
   claim if succeeds {
     is_saved_as(@visit, result.visit, 1)
@@ -149,6 +158,15 @@ pub fn BillDraft.finish(self, ledger: Ledger, today: Date) -> Bill {
 
   visit = @visit.finish() else 1
   Bill { invoice, contractor, machine_id, fault, reported, visit, finished, lines, call_out, tax }
+}
+
+// Machine `id` is another with the name and branch of machine `named`, and was in place on `day`.
+spec fn could_be_meant(ledger: Ledger, id: Int, named: Int, day: Date) -> Bool {
+  id != named
+    and ledger.machines.get(id) is some(other)
+    and ledger.machines.get(named) is some(machine)
+    and key_of(other.title()) == key_of(machine.title())
+    and other.installed <= day <= (other.replaced else day)
 }
 
 pub data LostGuarantee { guarantor: Text, part: Text, cost: Cost }
