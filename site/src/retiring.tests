@@ -259,6 +259,9 @@ test "a late bill for the old door stays on it, until the new one is chosen" {
   tab.type("Machine", "Front")
   tab.click(role(:option, "Front door, Elm Street"))
   tab.click("Save")
+  expect tab.texts(css("form .danger")) == ["Choose which machine had the fault."]
+  tab.click("Installed by Dane on Feb 15, 2027, and still in service")
+  tab.click("Save")
   expect tab.has_text(css(".banner p"), "$95.00 was under guarantee from Dane")
   expect bills_and_cost(tab, 1).0 == 2 and bills_and_cost(tab, id).0 == 1
 }

@@ -83,17 +83,54 @@ pub fn BillDraft.total(self) -> Usd {
   work + (@call_out.so_far() else 0) + (@tax.so_far() else 0)
 }
 
-// A bill stays on the machine that its form started with, until the field is changed. A title then
-// means the machine in service, or else the last that was replaced.
-fn BillDraft.machine_id(self, ledger: Ledger) -> Int? {
-  // A correction never moves an old machine's bill to the new one of the same name.
+// Returns none if the Machine field names no machine, or one still has to be chosen.
+pub fn BillDraft.machine_id(self, ledger: Ledger) -> Int? {
+  // A correction never moves an old machine's bill to the new one of the same name, unasked.
   claim if @opened_on is some((id, seen)) and ledger.machines.get(id) == seen {
-    if @machine == label_of(seen) { result == id }
+    if @machine == label_of(seen) { result == id or (result is not none and result == @chosen) }
   }
 
-  if @opened_on is some((id, seen)) and is_same_name(label_of(seen), @machine) {
-    if ledger.machines.get(id)?.title() == seen.title() { return id }
+  choices = @choices(ledger)
+  if choices.is_empty() { return @named(ledger) }
+  if @chosen is some(id) and choices.has(id) { id } else { @kept(ledger) }
+}
+
+// The machine that the field names, and each other of its name that was in place on the report day,
+// in the order that they were entered. It's empty if there's no other, and so nothing to choose.
+pub fn BillDraft.choices(self, ledger: Ledger) -> List<Int> {
+  claim if @named(ledger) is some(named) and @reported is some(day) {
+    result.is_empty()
+        == (every id, _ in ledger.machines { not could_be_meant(ledger, id, named, day) })
+      and every id: Int {
+        result.has(id)
+          == (not result.is_empty() and (id == named or could_be_meant(ledger, id, named, day)))
+      }
   }
+
+  day = @reported else return []
+  named = @named(ledger) else return []
+  title = key_of(ledger.machines[named].title())
+  found = ledger.machines.keys().filter(id => {
+    id == named
+      or (ledger.machines[id].was_in_place(day) and key_of(ledger.machines[id].title()) == title)
+  })
+
+  if found.any(id => id != named) { found } else { [] }
+}
+
+// The machine that the form started with, until the field is changed.
+fn BillDraft.kept(self, ledger: Ledger) -> Int? {
+  (id, seen) = try @opened_on
+  is_kept =
+    is_same_name(label_of(seen), @machine) and ledger.machines.get(id)?.title() == seen.title()
+  if is_kept { id } else { none }
+}
+
+// A title that's typed means the machine in service, or else the last that was replaced.
+fn BillDraft.named(self, ledger: Ledger) -> Int? {
+  claim if result is some(id) { ledger.machines.has(id) }
+
+  if @kept(ledger) is some(id) { return id }
 
   var last: (Date, Int)? = none
   for id, machine in ledger.machines {
@@ -120,8 +157,12 @@ pub fn BillDraft.finish(self, ledger: Ledger, today: Date) -> Bill {
   // bill's is the one that was chosen, or the one that the form was opened on and still names.
   claim if succeeds {
     result.machine_id == @chosen
-      or (@opened_on is some((id, seen)) and result.machine_id == id and key_of(@machine) == key_of(label_of(seen)))
-      or every id, _ in ledger.machines { not could_be_meant(ledger, id, result.machine_id, result.reported) }
+      or (@opened_on is some((id, seen))
+        and result.machine_id == id
+        and key_of(@machine) == key_of(label_of(seen)))
+      or every id, _ in ledger.machines {
+        not could_be_meant(ledger, id, result.machine_id, result.reported)
+      }
   }
 
   // Nothing is saved without a number that was typed.
@@ -132,8 +173,12 @@ pub fn BillDraft.finish(self, ledger: Ledger, today: Date) -> Bill {
       and keeps_lines(@lines, result.lines)
   }
 
+  if @named(ledger) is none {
+    fail Problem { message: "Choose a machine from the list, or add it under Machines first." }
+  }
+
   machine_id = @machine_id(ledger)
-    else fail Problem { message: "Choose a machine from the list, or add it under Machines first." }
+    else fail Problem { message: "Choose which machine had the fault." }
   fault = required_name(@fault, "the fault that was reported")
   contractor =
     required_name(@contractor, "the contractor", known: names.contractors(ledger, except_bill: @id))

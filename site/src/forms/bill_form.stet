@@ -99,6 +99,7 @@ view Particulars() {
     <label>"Reported on" <input type="date" value={edit @draft.reported}/></label>
     <label>"Finished on" <input type="date" value={edit @draft.finished}/></label>
   </div>
+  <Namesakes/>
   <div class="visit">
     <label>
       "Visit number"
@@ -113,6 +114,29 @@ view Particulars() {
       "If this machine has several bills that were reported on that day, number them in order."
     </small>
   </div>
+}
+
+// Asks which machine is meant, if another of that name was in place on the report day.
+view Namesakes() {
+  live choices = @draft.choices(books.ledger)
+  live meant = @draft.machine_id(books.ledger)
+
+  reported = @draft.reported else return
+  if @choices.is_empty() { return }
+  <fieldset class="namesakes">
+    <legend>
+      "Another machine with this name and branch was in place on {locale.date(reported)}. "
+      "Which had the fault?"
+    </legend>
+    for id in @choices {
+      machine = books.ledger.machines[id]
+      <label>
+        <input type="radio" name="machine" checked={@meant == id} on.change={@draft.chosen = id}/>
+        "Installed by {machine.installer} on {locale.date(machine.installed)}, and "
+        if machine.replaced is some(out) { "taken out on {locale.date(out)}" } else { "still in service" }
+      </label>
+    }
+  </fieldset>
 }
 
 // `lost` has each guarantee that the whole bill gives up.

@@ -31,3 +31,7 @@ pub fn Machine.title(self) -> Text { "{@name}, {@branch}" }
 pub fn Machine.is_in_service(self) -> Bool { @replaced is none }
 
 pub fn Machine.was_gone_before(self, day: Date) -> Bool { @replaced is some(out) and out < day }
+
+pub fn Machine.was_in_place(self, day: Date) -> Bool {
+  @installed <= day and not @was_gone_before(day)
+}
