@@ -2,7 +2,9 @@
 import json
 import test_tabs { BrowserTab, css }
 import ./books { Books }
-import ./rules/examples { bolts_repair, guaranteed_door, ledger_of, worn_door }
+import ./rules/examples {
+  add_returned_bill, bolts_repair, disputed_door, guaranteed_door, ledger_of, worn_door,
+}
 import ./views/fixture { open_with }
 
 with test_tabs
@@ -43,4 +45,38 @@ test "a half-made split keeps its amounts through a correction, unless its cover
   correct_door(tab, cost, count, unit)
   tab.click(css("nav a", showing: "Queue"))
   expect tab.value("Dispute from Motor, labor") == amount
+}
+
+test "a returned bill names another firm's guarantee as it now stands, and asks only the biller" {
+  set_time_limit(120s)
+  tab = open_with(ledger_of([bolts_repair()], door: guaranteed_door()))
+  tab.click("Return")
+  tab.type("Reason", "Not ordered.")
+  tab.click("Return all $140.00")
+  for (count, note) in [
+    ("2", "Guaranteed by Apex through Jun 1, 2027"),
+    ("3", "Guaranteed by Apex through Jun 1, 2028"),
+    ("", "No guarantee"),
+  ] {
+    if count != "2" { correct_door(tab, "Labor", count, "years") }
+    tab.visit("/?bill=2")
+    expect tab.texts(css(".charges .cover")) == [note, note] and tab.count(css(".outdated")) == 0
+
+    tab.click("Letter to Bolt")
+    expect tab.texts(css(".ticket strong")) == ["Bolt"]
+    expect tab.is_visible("Please send us a credit note for $140.00.")
+    expect not tab.has_text(css(".letter"), "Apex")
+    tab.click("Disputes")
+    expect tab.has_text(css("main"), "Bolt") and not tab.has_text(css("main"), "Apex")
+  }
+}
+
+test "a returned charge that the biller and another firm had both guaranteed names the two" {
+  var ledger = disputed_door()
+  add_returned_bill(edit ledger)
+  notes: List<Text> = [
+    "Guaranteed by Bolt through Apr 5, 2026",
+    "Guaranteed by Apex through Jun 1, 2027",
+  ]
+  expect open_with(ledger, address: "/?bill=4").texts(css(".charges .cover")) == notes + notes
 }
