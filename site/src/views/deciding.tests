@@ -1,5 +1,6 @@
 import test_tabs { BrowserTab, css, open_tab, role }
-import ../rules/examples { ledger_of, visit }
+import ../rules/bills { Bill }
+import ../rules/examples { ledger_of, line_for, visit }
 import ./fixture { open_with, save_elsewhere }
 
 with test_tabs
@@ -53,6 +54,29 @@ test "returning more than is covered takes a reason" {
   tab.type("Reason", "You came for this in May.")
   tab.click("Return all $450.00")
   expect tab.is_visible("Returned on Mar 1, 2027") and tab.is_visible("You came for this in May.")
+}
+
+// Apex guaranteed the materials, and in June 2020 the labor too. Cole had repaired the sensor.
+test "no decision hides a guarantee that its bill showed, or shows one where there was none" {
+  set_time_limit(120s)
+  lines = [line_for("Motor", :replaced), line_for("Sensor", :replaced)]
+  bill = Bill { ..visit(each("Apex", "Bolt", "Cole"), each("2020-06-01", "2021-06-01")), lines }
+  tab = open_with(
+    ledger_of([bill, visit("Cole", "2020-05-01", part: "Sensor", job: :repaired)]),
+    address: "/?bill=2",
+  )
+  shown = tab.texts(css(".charges .cover"))
+  tab.click(each("Pay", "Split", "Return"))
+  tab.type("Reason", "Not ordered.")
+  tab.click(css(".decision button"))
+
+  charges = tab.texts(css(".charges li"))
+  expect tab.is_visible("Reopen") and charges.size == 5
+  for at, charge in charges {
+    expect charge.contains(shown[at])
+    expect charge.contains("No guarantee") == (shown[at] == "No guarantee")
+    expect charge.contains("Guaranteed by") == (shown[at] != "No guarantee")
+  }
 }
 
 test "the form says who will read a reason, before it's typed and after" {
