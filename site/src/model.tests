@@ -6,7 +6,7 @@ import time { Date }
 import ./forms/bill_draft { BillDraft, LineDraft }
 import ./forms/drafts { GuaranteeDraft, TermDraft }
 import ./rules/audits { audit }
-import ./rules/decisions { Choice }
+import ./rules/decisions { Choice, decide }
 import ./rules/examples { day, front_door }
 import ./rules/guarantees { Guarantee, days }
 import ./rules/ledgers { Ledger, Refusal }
@@ -113,22 +113,22 @@ fn promisers(call: Call, part: Part, is_labor: Bool, rows: [Row]) -> List<Firm> 
   standing.filter(promise => call.reported <= promise.last_day).map(it => it.firm)
 }
 
-fn Call.choose(self, firms: [Firm]) -> Firm? {
-  if firms.has(@firm) { @firm } else { firms.first() }
+// Who answers for each of the bill's charges, in order.
+fn guarantors(call: Call, rows: [Row]) -> List<Firm?> {
+  all_guarantors(call, rows)
+    .map(firms => if firms.has(call.firm) { some(call.firm) } else { firms.first() })
 }
 
-// Who guaranteed each of the bill's charges, in order.
-fn guarantors(call: Call, rows: [Row]) -> List<Firm?> {
+// Every firm that guaranteed each of the bill's charges, with the newest first.
+fn all_guarantors(call: Call, rows: [Row]) -> List<List<Firm>> {
   if call.rate == 0 { return [] }
-  var found = List<Firm?>()
+  var found = List<List<Firm>>()
   for task in call.tasks() {
-    for is_labor in [false, true] {
-      found.push(call.choose(promisers(call, task.part, is_labor, rows)))
-    }
+    for is_labor in [false, true] { found.push(promisers(call, task.part, is_labor, rows)) }
   }
 
   labor = call.tasks().map(task => promisers(call, task.part, true, rows))
-  found.push(call.choose(labor[0].filter(firm => labor.all(firms => firms.has(firm)))))
+  found.push(labor[0].filter(firm => labor.all(firms => firms.has(firm))))
   found
 }
 
@@ -285,6 +285,13 @@ test "the advice, the letters and the costs agree with a plain model" (
     expected = guarantors(row.call, rows)
     advised = ledger.advice(entry.bill)
     expect advised.map(share => share.cover.map(it => firm_named(it.work.contractor))) == expected
+
+    // If it were returned, its page would name the newest of the other firms.
+    history = ledger.history(entry.bill.machine_id)
+    returned = decide(entry.bill, history, :repeat, "Poor work.", date_of(7))
+    uncited = returned.uncited_covers(entry.bill, history)
+    expect uncited.map(cover => cover.map(it => firm_named(it.work.contractor)))
+      == all_guarantors(row.call, rows).map(firms => firms.first_where(it => it != row.call.firm))
 
     var asked: List<Int>? = none
     if entry.decision is some(decision) {

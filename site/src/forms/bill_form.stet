@@ -122,6 +122,7 @@ view Namesakes() {
   live meant = @draft.machine_id(books.ledger)
 
   reported = @draft.reported else return
+
   if @choices.is_empty() { return }
   <fieldset class="namesakes">
     <legend>
@@ -133,7 +134,11 @@ view Namesakes() {
       <label>
         <input type="radio" name="machine" checked={@meant == id} on.change={@draft.chosen = id}/>
         "Installed by {machine.installer} on {locale.date(machine.installed)}, and "
-        if machine.replaced is some(out) { "taken out on {locale.date(out)}" } else { "still in service" }
+        if machine.replaced is some(out) {
+          "taken out on {locale.date(out)}"
+        } else {
+          "still in service"
+        }
       </label>
     }
   </fieldset>

@@ -1,6 +1,6 @@
 // Finds the guarantee, if any, that covered a part on the day that its fault was reported.
 import time { Date }
-import ./bills { Bill, Line, VisitNumber }
+import ./bills { Bill, Item, Line, VisitNumber }
 import ./guarantees { Cost, has_run_out }
 import ./history {
   History, Work, WorkKind, came_before, installation, only_lengthens, work_in, work_pairs_off,
@@ -128,9 +128,18 @@ pub fn call_out_cover(bill: Bill, history: History) -> Cover? {
     history.as_of(bill.reported, bill.visit).work_on(line.part) returns _
   }
 
+  best_cover(call_out_covers(bill, history), bill.contractor)
+}
+
+// The labor guarantees on the bill's first part, of each firm that had one on every part.
+fn call_out_covers(bill: Bill, history: History) -> List<Cover> {
+  claim every firm: Text {
+    has_firm(result, firm) == (bill.lines.size > 0 and guaranteed_all_labor(firm, bill, history))
+  }
+
   past = history.as_of(bill.reported, bill.visit)
   by_part = bill.lines.map(line => covers_in_force(past.work_on(line.part), :labor, bill.reported))
-  on_first = try by_part.first()
+  on_first = by_part.first() else return []
   prove every at in 0..bill.lines.size {
     every firm: Text {
       has_firm(by_part[at], firm) == guaranteed_labor(firm, bill.lines[at], bill, history)
@@ -141,9 +150,45 @@ pub fn call_out_cover(bill: Bill, history: History) -> Cover? {
     by_part.all(covers => has_firm(covers, firm)) == guaranteed_all_labor(firm, bill, history)
   }
 
-  candidates =
-    on_first.filter(cover => by_part.all(covers => has_firm(covers, cover.work.contractor)))
-  best_cover(candidates, bill.contractor)
+  on_first.filter(cover => by_part.all(covers => has_firm(covers, cover.work.contractor)))
+}
+
+// The newest guarantee on a charge from any firm but the biller, even if the biller has one too.
+pub fn other_cover(item: Item, bill: Bill, history: History) -> Cover? {
+  claim result?.work.contractor != bill.contractor
+
+  // No other firm's guarantee is missed, and the one that's found was in force.
+  claim if item is :work(part, cost) {
+    works = history.as_of(bill.reported, bill.visit).work_on(part)
+    if result is some(cover) {
+      works.has(cover.work)
+        and is_in_force(cover.work, works, cost, bill.reported)
+        and cover.work.last_day(cost) == cover.last_day
+    } else {
+      every work in works {
+        work.contractor == bill.contractor or not is_in_force(work, works, cost, bill.reported)
+      }
+    }
+  }
+
+  claim if item == :call_out {
+    if result is some(cover) {
+      guaranteed_all_labor(cover.work.contractor, bill, history)
+    } else {
+      bill.lines.is_empty() or every firm: Text {
+        firm == bill.contractor or not guaranteed_all_labor(firm, bill, history)
+      }
+    }
+  }
+
+  covers = match item {
+    :work(part, cost) => {
+      covers_in_force(history.as_of(bill.reported, bill.visit).work_on(part), cost, bill.reported)
+    }
+    :call_out => call_out_covers(bill, history)
+  }
+
+  best_cover(covers.filter(cover => cover.work.contractor != bill.contractor), bill.contractor)
 }
 
 fn has_firm(covers: [Cover], firm: Text) -> Bool {

@@ -2,7 +2,7 @@
 import time { Date }
 import ./advice { Share, Verdict, advised_shares, cites_fairly }
 import ./bills { Bill }
-import ./coverage { Cover }
+import ./coverage { Cover, other_cover }
 import ./history { History }
 import ./money { Usd }
 import ./names { key_of }
@@ -157,6 +157,13 @@ spec fn has_changed(before: Cover?, after: Cover?) -> Bool {
     or was.work.kind != now.work.kind
     or was.work.invoice.map(it => key_of(it)) != now.work.invoice.map(it => key_of(it))
     or was.work.finished != now.work.finished
+}
+
+// A returned bill cites nobody but its biller. This gives the guarantee that another firm has on
+// each of its charges as the history now stands, and is empty for any other decision.
+pub fn Decision.uncited_covers(self, bill: Bill, history: History) -> List<Cover?> {
+  if @verdict != :repeat { return [] }
+  @shares.map(share => other_cover(share.charge.item, bill, history))
 }
 
 pub fn needs_reason(shares: [Share]) -> Bool {

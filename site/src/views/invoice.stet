@@ -3,6 +3,7 @@ import icons { Icon }
 import locale
 import ../rules/advice { Share }
 import ../rules/bills { Bill }
+import ../rules/coverage { Cover }
 import ../rules/decisions { Decision }
 import ../rules/money { Usd, dollars, percent_of }
 import ./words
@@ -27,21 +28,22 @@ pub view Invoice(bill: Bill, children: view()) {
   </section>
 }
 
-// `dispute` draws what's disputed from each charge.
-pub view Charges(shares: [Share], dispute: view(Int, Share)) {
+// `uncited` has any more cover to name on each charge, and `dispute` draws what's disputed from it.
+pub view Charges(shares: [Share], uncited: [Cover?] = [], dispute: view(Int, Share)) {
   <ul class="charges">
     for at, share in shares key at {
-      <li class.covered={share.cover is not none}>
+      covers = [share.cover, uncited.get(at) else none].filter_map(cover => cover)
+      <li class.covered={not covers.is_empty()}>
         <span class="item">{share.charge.item.label()}</span>
         <span class="amount number">{dollars(share.charge.amount)}</span>
-        <small class="cover">
-          if share.cover is none {
-            <Icon name={icons.shield_off}/>
-          } else {
-            <Icon name={icons.shield_check}/>
+        <div>
+          if covers.is_empty() {
+            <small class="cover"><Icon name={icons.shield_off}/>"No guarantee"</small>
           }
-          {words.cover_note(share)}
-        </small>
+          for place, cover in covers key place {
+            <small class="cover"><Icon name={icons.shield_check}/>{words.cover_note(cover)}</small>
+          }
+        </div>
         dispute(at, share)
       </li>
     }
@@ -62,8 +64,8 @@ pub view Balance(paid: Usd, disputed: Usd) {
 }
 
 // What was decided, with a rubber stamp on it. Only the balance follows its settlements.
-pub view Stamped(decision: Decision, paid: Usd, disputed: Usd) {
-  <Charges shares={decision.shares}>
+pub view Stamped(decision: Decision, uncited: [Cover?], paid: Usd, disputed: Usd) {
+  <Charges shares={decision.shares} uncited={uncited}>
     view dispute(_, share) {
       if share.disputed > 0 {
         <small class="disputed">"{dollars(share.disputed)} disputed"</small>

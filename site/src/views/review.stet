@@ -50,7 +50,12 @@ pub view Review(id: Int, entry: Entry) {
     <div class="side-by-side">
       <Invoice bill={entry.bill}>
         if entry.decision is some(decision) {
-          <Stamped decision={decision} paid={entry.paid()} disputed={entry.disputed()}/>
+          <Stamped
+            decision={decision}
+            uncited={decision.uncited_covers(entry.bill, @history)}
+            paid={entry.paid()}
+            disputed={entry.disputed()}
+          />
         } else if entry.is_waiting() {
           <DecisionForm
             key={(entry.bill.contractor, advised_shares(entry.bill, @history))}

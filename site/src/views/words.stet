@@ -3,6 +3,7 @@ import locale
 import time { days_between }
 import ../rules/advice { Share, Verdict, advised_verdict }
 import ../rules/bills { Bill, VisitNumber }
+import ../rules/coverage { Cover }
 import ../rules/history { History }
 import ../rules/ledgers { Entry }
 import ../rules/money { Usd, dollars }
@@ -62,8 +63,7 @@ pub fn who_should_pay(bill: Bill, advised: [Share]) -> Text {
   }
 }
 
-pub fn cover_note(share: Share) -> Text {
-  cover = share.cover else return "No guarantee"
+pub fn cover_note(cover: Cover) -> Text {
   "Guaranteed by {cover.work.contractor} through {locale.date(cover.last_day)}"
 }
 
