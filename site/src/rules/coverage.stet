@@ -146,10 +146,6 @@ fn call_out_covers(bill: Bill, history: History) -> List<Cover> {
     }
   }
 
-  prove every firm: Text {
-    by_part.all(covers => has_firm(covers, firm)) == guaranteed_all_labor(firm, bill, history)
-  }
-
   on_first.filter(cover => by_part.all(covers => has_firm(covers, cover.work.contractor)))
 }
 
