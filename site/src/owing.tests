@@ -1,78 +1,44 @@
 // What the page says that the bank owes on one door, in cases that were worked out by hand.
 import test_tabs { BrowserTab, css, role }
 import ./rules/bills { Bill, Line }
-import ./rules/examples { day, front_door }
-import ./rules/guarantees { Guarantee, Term, days, no_term, years }
+import ./rules/examples {
+  bolts_repair, bolts_return_visit, bolts_second_repair, coles_repair, day, front_door,
+  guaranteed_door, ledger_of, plain_door, repair, repair_bill,
+}
 import ./rules/ledgers { Ledger }
 import ./rules/machines { Machine }
 import ./rules/money { Amount }
-import ./views/fixture { choose_file, open_with, rewritten }
+import ./views/fixture { advice_on, choose_file, open_bill, open_with, rewritten }
 
 with test_tabs
 
 // An earlier version wrote this, when it had the bank pay C-2's call-out. It stays as it is.
 const call_out_backup: [u8] = embed "golden/call_out_backup.json"
 
-// Apex installed the door, and guaranteed materials and labor for `term`. The bills' ids start
-// at 2.
-fn door_with(bills: [Bill], term: Term = no_term) -> Ledger {
-  guarantee = Guarantee { materials: term, labor: term }
-  var ledger = Ledger()
-  _ = ledger.add_machine(Machine { ..front_door(), installed: day("2025-06-01"), guarantee })
-  for bill in bills { _ = ledger.add_bill(bill) }
-  ledger
-}
-
-fn repair(part: Str, labor: Amount, term: Term = no_term) -> Line {
-  guarantee = Guarantee { materials: no_term, labor: term }
-  Line { part, job: :repaired, materials: 0, labor, guarantee }
-}
-
-// The work was finished on the day of the report, and the call-out is $40.
-fn bill_of(invoice: Str, contractor: Str, reported: Str, lines: List<Line>) -> Bill {
-  Bill {
-    invoice,
-    contractor,
-    machine_id: 1,
-    fault: "Fault {invoice}",
-    reported: day(reported),
-    finished: day(reported),
-    lines,
-    call_out: 40,
-    tax: 0,
-  }
-}
-
-fn b1() -> Bill {
-  bill_of("B-1", "Bolt", "2026-01-05", [repair("Motor", 100, term: days(90))])
-}
-
-fn b2() -> Bill {
-  bill_of("B-2", "Bolt", "2026-01-05", [repair("Motor", 80, term: days(90))])
-}
-
-fn b3() -> Bill { bill_of("B-3", "Bolt", "2026-02-01", [repair("Motor", 80)]) }
-
-fn c1() -> Bill {
+// Cole's C-1 replaced the motor on the day of B-1, with no guarantee.
+fn coles_motor() -> Bill {
   lines: List<Line> = [Line { ..repair("Motor", 0), job: :replaced, materials: 300 }]
-  Bill { ..bill_of("C-1", "Cole", "2026-01-05", lines), call_out: 0 }
-}
-
-// Opens a waiting bill, and returns the words on the button that follows the advice.
-fn advice_on(tab: BrowserTab, invoice: Str) -> Text {
-  tab.click(css(".ticket", showing: "Fault {invoice}"))
-  tab.texts(css(".decision button")).join(", ")
+  Bill { ..repair_bill("C-1", "Cole", "2026-01-05", lines), call_out: 0 }
 }
 
 fn correct(tab: BrowserTab, invoice: Str, field: Str, typed: Str) {
-  tab.click(css(".ticket", showing: "Fault {invoice}"))
+  open_bill(tab, invoice)
   tab.click("Edit")
   tab.type(field, typed)
   tab.press("enter")
 }
 
 test "a second fault on the same day is a repeat visit, whichever bill is entered first" {
-  tab = open_with(door_with(if each(false, true) { [b1(), b2()] } else { [b2(), b1()] }))
+  tab = open_with(
+    ledger_of(
+      if each(false, true) {
+        [bolts_repair(), bolts_second_repair()]
+      } else {
+        [bolts_second_repair(), bolts_repair()]
+      },
+      door: plain_door(),
+    )
+  )
   expect advice_on(tab, "B-1") == "Pay $140.00" and advice_on(tab, "B-2") == "Pay $120.00"
   correct(tab, "B-2", "Visit number", "2")
   expect advice_on(tab, "B-1") == "Pay $140.00" and advice_on(tab, "B-2") == "Return all $120.00"
@@ -81,7 +47,7 @@ test "a second fault on the same day is a repeat visit, whichever bill is entere
 }
 
 test "a visit number is a whole number from 1, and is 1 if it's blank" {
-  tab = open_with(door_with([b1(), b2()]))
+  tab = open_with(ledger_of([bolts_repair(), bolts_second_repair()], door: plain_door()))
   correct(tab, "B-2", "Visit number", "2")
   correct(tab, "B-2", "Visit number", each("0", "-1", "1.5"))
   expect tab.is_visible("Edit bill")
@@ -91,17 +57,29 @@ test "a visit number is a whole number from 1, and is 1 if it's blank" {
 }
 
 test "a second visit is paid if the first wasn't finished on the day of the report" {
-  tab = open_with(door_with([
-    Bill { ..b1(), finished: day("2026-01-06") },
-    Bill { ..b2(), finished: day("2026-01-09") },
-  ]))
+  tab = open_with(
+    ledger_of(
+      [
+        Bill { ..bolts_repair(), finished: day("2026-01-06") },
+        Bill { ..bolts_second_repair(), finished: day("2026-01-09") },
+      ],
+      door: plain_door(),
+    )
+  )
   correct(tab, "B-2", "Visit number", "2")
   expect advice_on(tab, "B-2") == "Pay $120.00"
 }
 
 test "a replacement ends the guarantee on that day's repair, unless the repair was a later visit" {
   tab = open_with(
-    door_with(if each(false, true) { [b1(), c1(), b3()] } else { [c1(), b1(), b3()] })
+    ledger_of(
+      if each(false, true) {
+        [bolts_repair(), coles_motor(), bolts_return_visit(reported: "2026-02-01")]
+      } else {
+        [coles_motor(), bolts_repair(), bolts_return_visit(reported: "2026-02-01")]
+      },
+      door: plain_door(),
+    )
   )
   expect advice_on(tab, "B-3") == "Pay $120.00"
   correct(tab, "B-1", "Visit number", "2")
@@ -109,12 +87,28 @@ test "a replacement ends the guarantee on that day's repair, unless the repair w
 }
 
 test "a repair came before a replacement on the same bill" {
-  lines = if each(false, true) { b1().lines + c1().lines } else { c1().lines + b1().lines }
-  expect advice_on(open_with(door_with([Bill { ..b1(), lines }, b3()])), "B-3") == "Pay $120.00"
+  lines = if each(false, true) {
+    bolts_repair().lines + coles_motor().lines
+  } else {
+    coles_motor().lines + bolts_repair().lines
+  }
+
+  expect advice_on(
+    open_with(
+      ledger_of(
+        [Bill { ..bolts_repair(), lines }, bolts_return_visit(reported: "2026-02-01")],
+        door: plain_door(),
+      )
+    ),
+    "B-3",
+  ) == "Pay $120.00"
 }
 
 test "a visit number above 1 is shown with its bill, and a day's visits are listed in order" {
-  tab = open_with(door_with([Bill { ..b2(), visit: 2 }, b1()]), address: "/?bill=2")
+  tab = open_with(
+    ledger_of([Bill { ..bolts_second_repair(), visit: 2 }, bolts_repair()], door: plain_door()),
+    address: "/?bill=2",
+  )
   expect tab.texts(css(".ticket small"))
     == ["Front door, Elm Street", "Front door, Elm Street (visit 2)"]
   expect tab.texts(css(".facts dd")) == ["Jan 5, 2026 (visit 2)", "Jan 5, 2026"]
@@ -136,7 +130,7 @@ test "a visit number above 1 is shown with its bill, and a day's visits are list
 
 // The door is guaranteed for 2 years, and the form has Apex's free replacement of its motor.
 fn free_visit_form(bills: [Bill] = []) -> BrowserTab {
-  tab = open_with(door_with(bills, term: years(2)))
+  tab = open_with(ledger_of(bills, door: guaranteed_door()))
   tab.click("New bill")
   for (field, typed) in [
     ("Machine", "Front door, Elm Street"),
@@ -172,8 +166,11 @@ test "a free visit is listed as no charge, and takes no decision" {
 }
 
 test "later bills are judged on the part that a free visit put in" {
-  motor = bill_of("A-1", "Apex", "2026-05-01", [Line { ..repair("Motor", 80), materials: 300 }])
-  tab = free_visit_form(bills: [motor, bill_of("A-2", "Apex", "2026-05-02", [repair("Belt", 60)])])
+  motor = repair_bill("A-1", "Apex", "2026-05-01", [Line { ..repair("Motor", 80), materials: 300 }])
+  tab = free_visit_form(bills: [
+    motor,
+    repair_bill("A-2", "Apex", "2026-05-02", [repair("Belt", 60)]),
+  ])
   tab.click("Save")
   expect advice_on(tab, "A-1") == "Pay $120.00 and dispute $300.00"
   expect tab.texts(css(".charges .cover"))
@@ -211,7 +208,7 @@ test "a free visit waits once it has a charge, and can be deleted while it has n
 }
 
 test "the form says when a replacement with no guarantee ends one, and still saves it" {
-  tab = free_visit_form(bills: [bill_of("A-1", "Apex", "2026-05-01", [repair("Motor", 80)])])
+  tab = free_visit_form(bills: [repair_bill("A-1", "Apex", "2026-05-01", [repair("Motor", 80)])])
   tab.type("Labor ($)", each("", "25"))
   expect tab.count(css("form .warning")) == 0
   tab.type("Materials guarantee", "")
@@ -240,10 +237,6 @@ test "the form names the one cost whose guarantee a replacement ends, and still 
   expect tab.texts(css(".visits small")) == ["May 1, 2026 · Belt replaced · Apex"]
 }
 
-fn c2() -> Bill {
-  bill_of("C-2", "Cole", "2026-02-01", [repair("Motor", 80), repair("Belt", 60)])
-}
-
 // Each letter's addressee, and what it asks for.
 fn letters(tab: BrowserTab) -> List<Text> {
   tab.click("Letters")
@@ -253,13 +246,19 @@ fn letters(tab: BrowserTab) -> List<Text> {
 }
 
 test "the call-out goes to the firm that guaranteed all the labor, whoever else guaranteed some" {
-  tab = open_with(door_with([b1(), c2()], term: years(2)), address: "/?bill=3")
+  tab = open_with(
+    ledger_of([bolts_repair(), coles_repair()], door: guaranteed_door()),
+    address: "/?bill=3",
+  )
   tab.click("Pay $0.00 and dispute $180.00")
   expect letters(tab) == ["Cole: Notice only", "Bolt: $80.00", "Apex: $100.00"]
 }
 
 test "the bank pays the call-out if no firm guaranteed all the labor" {
-  tab = open_with(door_with([b1(), c2()]), address: "/?bill=3")
+  tab = open_with(
+    ledger_of([bolts_repair(), coles_repair()], door: plain_door()),
+    address: "/?bill=3",
+  )
   tab.click("Pay $100.00 and dispute $80.00")
   expect letters(tab) == ["Cole: Notice only", "Bolt: $80.00"]
 }
@@ -286,7 +285,7 @@ fn lookalikes(tab: BrowserTab) -> List<Text> {
 }
 
 test "a paid bill that comes again under other names is saved, with a warning" {
-  tab = open_with(door_with([b1()]))
+  tab = open_with(ledger_of([bolts_repair()], door: plain_door()))
   tab.click("Pay $140.00")
   tab.click("New bill")
   for (field, typed) in [
@@ -312,7 +311,7 @@ test "a paid bill that comes again under other names is saved, with a warning" {
     "may be the same bill, or a second visit that needs its own report day or visit number",
   )
   tab.click("Invoice B-1 from Bolt")
-  expect tab.texts(css("h1")) == ["Fault B-1"] and lookalikes(tab).is_empty()
+  expect tab.texts(css("h1")) == ["Motor stopped"] and lookalikes(tab).is_empty()
 
   expect advice_on(tab, "B 1") == "Pay $140.00"
   tab.click("Pay $140.00")
@@ -322,10 +321,15 @@ test "a paid bill that comes again under other names is saved, with a warning" {
 test "two bills for one part on one day warn of each other, whatever their numbers and finish days" {
   (visit, first_done, second_done) =
     each((1, "2026-01-05", "2026-01-05"), (2, "2026-01-06", "2026-01-09"))
-  tab = open_with(door_with([
-    Bill { ..b1(), finished: day(first_done) },
-    Bill { ..b2(), visit, finished: day(second_done) },
-  ]))
+  tab = open_with(
+    ledger_of(
+      [
+        Bill { ..bolts_repair(), finished: day(first_done) },
+        Bill { ..bolts_second_repair(), visit, finished: day(second_done) },
+      ],
+      door: plain_door(),
+    )
+  )
   second = if visit == 1 { "B-2 from Bolt" } else { "B-2 from Bolt (visit 2)" }
   expect advice_on(tab, "B-1") == "Pay $140.00" and lookalikes(tab) == ["Invoice {second}: Waiting"]
   expect advice_on(tab, "B-2") == "Pay $120.00"
@@ -339,9 +343,9 @@ test "a bill warns of another just when they share a machine, a report day, and 
   labor: Amount = each(100, 99.99, 0)
   lines: List<Line> = [repair("Belt", 0), repair(part, labor)]
   call_out: Amount = if labor == 0 { 0 } else { 40 }
-  var ledger = door_with([b1()])
+  var ledger = ledger_of([bolts_repair()], door: plain_door())
   _ = ledger.add_machine(Machine { ..front_door(), name: "Back door" })
-  _ = ledger.add_bill(Bill { ..bill_of("C-1", "Cole", reported, lines), machine_id, call_out })
+  _ = ledger.add_bill(Bill { ..repair_bill("C-1", "Cole", reported, lines), machine_id, call_out })
 
   is_alike = machine_id == 1 and reported == "2026-01-05" and (part == "Motor" or labor == 100)
   outcome = if labor == 0 { "No charge" } else { "Waiting" }
@@ -351,7 +355,7 @@ test "a bill warns of another just when they share a machine, a report day, and 
 }
 
 test "erasing asks a question that says what will be lost, and a no changes nothing" {
-  tab = open_with(door_with([b1()]))
+  tab = open_with(ledger_of([bolts_repair()], door: plain_door()))
   before = tab.stored(:unsent, "books")
   tab.click("Records")
   tab.click(each("Erase everything", "Load the sample"))
@@ -361,7 +365,7 @@ test "erasing asks a question that says what will be lost, and a no changes noth
 }
 
 test "deleting a bill asks a question that says what will be lost, and a no changes nothing" {
-  tab = open_with(door_with([b1()]))
+  tab = open_with(ledger_of([bolts_repair()], door: plain_door()))
   before = tab.stored(:unsent, "books")
   tab.click("Delete")
   expect tab.is_visible("Delete invoice B-1?")

@@ -65,9 +65,40 @@ pub fn guaranteed_door() -> Machine {
   }
 }
 
+// That door, had Apex guaranteed nothing.
+pub fn plain_door() -> Machine {
+  Machine { ..guaranteed_door(), guarantee: Guarantee { materials: no_term, labor: no_term } }
+}
+
+// Labor alone, which is guaranteed for `term`.
+pub fn repair(part: Str, labor: Amount, term: Term = no_term) -> Line {
+  guarantee = Guarantee { materials: no_term, labor: term }
+  Line { part, job: :repaired, materials: 0, labor, guarantee }
+}
+
+// The work was finished on the day of the report, and the call-out is $40.
+pub fn repair_bill(invoice: Str, contractor: Str, reported: Str, lines: [Line]) -> Bill {
+  Bill { ..visit(contractor, reported), invoice, finished: day(reported), lines, call_out: 40 }
+}
+
 // Bolt's B-1, for $100 of labor on the motor that's guaranteed for 90 days, and a $40 call-out.
 pub fn bolts_repair() -> Bill {
-  repair_bill("B-1", "Bolt", "2026-01-05", [repair("Motor", 100, days(90))])
+  repair_bill("B-1", "Bolt", "2026-01-05", [repair("Motor", 100, term: days(90))])
+}
+
+// Bolt's B-2, which is B-1 over again with $80 of labor.
+pub fn bolts_second_repair() -> Bill {
+  repair_bill("B-2", "Bolt", "2026-01-05", [repair("Motor", 80, term: days(90))])
+}
+
+// Bolt's B-3, for $80 of labor on the motor with no guarantee, and a $40 call-out.
+pub fn bolts_return_visit(reported: Str = "2026-03-01") -> Bill {
+  repair_bill("B-3", "Bolt", reported, [repair("Motor", 80)])
+}
+
+// Cole's C-2, for $80 of labor on the motor and $60 on the belt, and a $40 call-out.
+pub fn coles_repair() -> Bill {
+  repair_bill("C-2", "Cole", "2026-02-01", [repair("Motor", 80), repair("Belt", 60)])
 }
 
 // Bolt's B-1, with the id 2, was paid. Cole's C-2, with the id 3, was decided on December 1, 2026:
@@ -75,8 +106,7 @@ pub fn bolts_repair() -> Bill {
 pub fn disputed_door() -> Ledger {
   var ledger = ledger_of([], door: guaranteed_door())
   add_decided(edit ledger, bolts_repair(), :pay)
-  lines = [repair("Motor", 80, no_term), repair("Belt", 60, no_term)]
-  add_decided(edit ledger, repair_bill("C-2", "Cole", "2026-02-01", lines), :split([80, 60, 40]))
+  add_decided(edit ledger, coles_repair(), :split([80, 60, 40]))
   ledger
 }
 
@@ -108,15 +138,6 @@ pub fn new_door() -> Machine {
     guarantee: Guarantee { materials: years(1), labor: years(1) },
     replacement_price: 900,
   }
-}
-
-fn repair(part: Str, labor: Amount, term: Term) -> Line {
-  guarantee = Guarantee { materials: no_term, labor: term }
-  Line { part, job: :repaired, materials: 0, labor, guarantee }
-}
-
-fn repair_bill(invoice: Str, contractor: Str, reported: Str, lines: [Line]) -> Bill {
-  Bill { ..visit(contractor, reported), invoice, finished: day(reported), lines, call_out: 40 }
 }
 
 fn add_decided(edit ledger: Ledger, bill: Bill, choice: Choice) {
@@ -153,7 +174,6 @@ pub fn remind(edit ledger: Ledger, to: Str, on: Str) {
 
 // Adds Bolt's B-3 to that door, with the id 4. It was returned, and its letter sent, on December 1.
 pub fn add_returned_bill(edit ledger: Ledger) {
-  bill = repair_bill("B-3", "Bolt", "2026-03-01", [repair("Motor", 80, no_term)])
-  add_decided(edit ledger, bill, :repeat)
+  add_decided(edit ledger, bolts_return_visit(), :repeat)
   send(edit ledger, "Bolt", "2026-12-01", id: 4)
 }
