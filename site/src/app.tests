@@ -1,6 +1,6 @@
 import test_tabs { BrowserTab, css, open_tab }
 import ./rules/examples { day, ledger_of, visit }
-import ./views/fixture { open_with }
+import ./views/fixture { fill_in_bill, open_with }
 
 with test_tabs
 
@@ -39,18 +39,10 @@ fn take_detour(tab: BrowserTab, detour: Detour, number: Int) {
     }
     :new_bill => {
       tab.click("New bill")
-      for (field, typed) in [
+      fill_in_bill(tab, "C-{number}", "Cole", "2021-01-01", [
         ("Machine", "Front door, Elm Street"),
-        ("Contractor", "Cole"),
-        ("Fault", "Squeaks"),
-        ("Invoice number", "C-{number}"),
-        ("Reported on", "2021-01-01"),
-        ("Finished on", "2021-01-01"),
         ("Call-out ($)", "50"),
-      ] {
-        tab.type(field, typed)
-      }
-
+      ])
       tab.press("enter")
     }
   }

@@ -1,11 +1,9 @@
 // What a correction does to the decisions on one door, in cases that were worked out by hand.
-import json
 import test_tabs { BrowserTab, css }
-import ./books { Books }
 import ./rules/examples {
   add_returned_bill, bolts_repair, disputed_door, guaranteed_door, ledger_of, worn_door,
 }
-import ./views/fixture { open_with }
+import ./views/fixture { open_with, saved_ledger }
 
 with test_tabs
 
@@ -29,8 +27,7 @@ test "a corrected guarantee marks the decisions just while it gives them other c
   ] {
     correct_door(tab, cost, count, unit)
     expect (cost, count, tab.count(css(".visits .outdated"))) == (cost, count, marked)
-    saved = json.decode<Books>(tab.stored(:unsent, "books") else "")
-    expect saved.ledger.entries == worn_door().entries
+    expect saved_ledger(tab).entries == worn_door().entries
   }
 }
 

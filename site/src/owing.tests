@@ -8,7 +8,9 @@ import ./rules/examples {
 import ./rules/ledgers { Ledger }
 import ./rules/machines { Machine }
 import ./rules/money { Amount }
-import ./views/fixture { advice_on, choose_file, open_bill, open_with, rewritten }
+import ./views/fixture {
+  advice_on, downloaded_backup, fill_in_bill, open_bill, open_with, restore, rewritten, saved_text,
+}
 
 with test_tabs
 
@@ -132,21 +134,13 @@ test "a visit number above 1 is shown with its bill, and a day's visits are list
 fn free_visit_form(bills: [Bill] = []) -> BrowserTab {
   tab = open_with(ledger_of(bills, door: guaranteed_door()))
   tab.click("New bill")
-  for (field, typed) in [
+  fill_in_bill(tab, "J-1", "Apex", "2026-03-01", [
     ("Machine", "Front door, Elm Street"),
-    ("Contractor", "Apex"),
     ("Part 1", "Motor"),
     ("Materials guarantee", "3"),
     ("Materials guarantee unit", "months"),
     ("Labor guarantee", "30"),
-    ("Fault", "Fault J-1"),
-    ("Invoice number", "J-1"),
-    ("Reported on", "2026-03-01"),
-    ("Finished on", "2026-03-01"),
-  ] {
-    tab.type(field, typed)
-  }
-
+  ])
   tab
 }
 
@@ -188,7 +182,7 @@ test "a free visit needs a number, and can't have tax" {
     each(("Invoice number", "", "invoice number"), ("Tax ($)", "5", "Tax alone"))
   tab.type(field, typed)
   tab.click("Save")
-  expect tab.has_text(role(:alert), problem) and tab.value("Fault") == "Fault J-1"
+  expect tab.has_text(role(:alert), problem) and tab.value("Fault") == "Motor hums"
 }
 
 test "a free visit waits once it has a charge, and can be deleted while it has none" {
@@ -265,16 +259,12 @@ test "the bank pays the call-out if no firm guaranteed all the labor" {
 
 test "an old decision that paid such a call-out is restored as it was made, and marked outdated" {
   tab = open_with(Ledger())
-  tab.click("Records")
-  choose_file(tab, call_out_backup.utf8_lossy())
-  tab.click("Replace them")
+  restore(tab, call_out_backup)
   tab.visit("/?bill=3")
   expect tab.texts(css(".banner p")) == ["$40.00 paid and $140.00 disputed."]
   expect tab.texts(css(".visits .tag")) == ["Split", "Outdated", "Waiting"]
   expect letters(tab) == ["Cole: Notice only", "Bolt: $80.00", "Apex: $60.00"]
-  tab.click("Records")
-  tab.click("Download a backup")
-  expect tab.downloads()[0].text() == rewritten(call_out_backup)
+  expect downloaded_backup(tab) == rewritten(call_out_backup)
 }
 
 // The bills that the open one is said to resemble, each with its outcome.
@@ -288,21 +278,13 @@ test "a paid bill that comes again under other names is saved, with a warning" {
   tab = open_with(ledger_of([bolts_repair()], door: plain_door()))
   tab.click("Pay $140.00")
   tab.click("New bill")
-  for (field, typed) in [
+  fill_in_bill(tab, "B 1", "Bolt Ltd", "2026-01-05", [
     ("Machine", "Front door, Elm Street"),
-    ("Contractor", "Bolt Ltd"),
     ("Part 1", "Door motor"),
     ("What was done", "Repaired"),
-    ("Fault", "Fault B 1"),
-    ("Invoice number", "B 1"),
-    ("Reported on", "2026-01-05"),
-    ("Finished on", "2026-01-05"),
     ("Labor ($)", "100"),
     ("Call-out ($)", "40"),
-  ] {
-    tab.type(field, typed)
-  }
-
+  ])
   tab.click("Save")
   expect tab.has_text(css(".ticket"), "Possible duplicate")
   expect lookalikes(tab) == ["Invoice B-1 from Bolt: Paid"]
@@ -356,20 +338,20 @@ test "a bill warns of another just when they share a machine, a report day, and 
 
 test "erasing asks a question that says what will be lost, and a no changes nothing" {
   tab = open_with(ledger_of([bolts_repair()], door: plain_door()))
-  before = tab.stored(:unsent, "books")
+  before = saved_text(tab)
   tab.click("Records")
   tab.click(each("Erase everything", "Load the sample"))
   expect tab.is_visible("Every machine, bill and letter that's here now will be erased.")
   tab.click("Cancel")
-  expect tab.stored(:unsent, "books") == before
+  expect saved_text(tab) == before
 }
 
 test "deleting a bill asks a question that says what will be lost, and a no changes nothing" {
   tab = open_with(ledger_of([bolts_repair()], door: plain_door()))
-  before = tab.stored(:unsent, "books")
+  before = saved_text(tab)
   tab.click("Delete")
   expect tab.is_visible("Delete invoice B-1?")
   expect tab.is_visible("Its work and its guarantees will go from the machine's history too.")
   tab.click("Cancel")
-  expect tab.stored(:unsent, "books") == before and tab.is_visible("1 bill waiting")
+  expect saved_text(tab) == before and tab.is_visible("1 bill waiting")
 }

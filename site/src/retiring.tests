@@ -1,14 +1,15 @@
 // What becomes of one door when it's replaced, in cases that were worked out by hand.
-import json
 import test_tabs { BrowserTab, css, open_tab, role }
-import ./books { Books }
 import ./rules/bills { Bill }
 import ./rules/examples {
   day, front_door, mark_replaced, new_door, replaced_door, visit, worn_door,
 }
 import ./rules/ledgers { Ledger, Refusal }
 import ./rules/machines { Machine }
-import ./views/fixture { choose_file, open_with, save_elsewhere }
+import ./views/fixture {
+  choose_file, downloaded_backup, fill_in, fill_in_bill, open_with, restore, save_elsewhere,
+  saved_ledger, saved_text, to_bolt,
+}
 
 with test_tabs
 
@@ -19,12 +20,6 @@ const settled_backup: [u8] = embed "golden/settled_backup.json"
 fn on_replace(tab: BrowserTab) -> List<Text> {
   tab.visit("/?show=replace")
   tab.texts(css(".gap"))
-}
-
-fn restore(tab: BrowserTab, backup: Str) {
-  tab.click("Records")
-  choose_file(tab, backup)
-  tab.click("Replace them")
 }
 
 // With no day, the form keeps its default.
@@ -38,7 +33,7 @@ fn mark(tab: BrowserTab, on: Str? = none) {
 fn add_new_door(tab: BrowserTab) {
   tab.visit("/?show=machines")
   tab.click("Add a machine")
-  for (field, typed) in [
+  fill_in(tab, [
     ("Name", "Front door"),
     ("Branch", "Elm Street"),
     ("Installed by", "Dane"),
@@ -47,29 +42,18 @@ fn add_new_door(tab: BrowserTab) {
     ("Labor guarantee", "1"),
     ("Labor guarantee unit", "years"),
     ("Price of a new one ($)", "900"),
-  ] {
-    tab.type(field, typed)
-  }
-
+  ])
   tab.click("Save")
 }
 
 // Fills in the open form with Cole's C-5, for $90, and saves it.
 fn enter_c5(tab: BrowserTab, reported: Str) {
-  for (field, typed) in [
-    ("Fault", "Motor hums"),
-    ("Contractor", "Cole"),
-    ("Invoice number", "C-5"),
-    ("Reported on", reported),
-    ("Finished on", reported),
+  fill_in_bill(tab, "C-5", "Cole", reported, [
     ("Part 1", "Motor"),
     ("What was done", "Repaired"),
     ("Labor ($)", "50"),
     ("Call-out ($)", "40"),
-  ] {
-    tab.type(field, typed)
-  }
-
+  ])
   tab.click("Save")
 }
 
@@ -80,7 +64,7 @@ fn bills_and_cost(tab: BrowserTab, id: Int) -> (Int, Text) {
 }
 
 test "a replaced door leaves Replace, and keeps its bills, its letters and its cost" {
-  tab = open_with(worn_door(), address: "/?bill=3&letter=1")
+  tab = open_with(worn_door(), address: to_bolt)
   letters = tab.texts(css(".desk"))
   tab.visit("/?bill=3")
   expect tab.is_visible("Cheaper to replace") and on_replace(tab) == ["$10.00 over"]
@@ -103,7 +87,7 @@ test "a replaced door leaves Replace, and keeps its bills, its letters and its c
   tab.click("Bills")
   expect tab.texts(css(".stats dd"))
     == ["$320.00", "$210.00", "$110.00", "$30.00", "$80.00", "$0.00"]
-  tab.visit("/?bill=3&letter=1")
+  tab.visit(to_bolt)
   expect tab.texts(css(".desk")) == letters
 }
 
@@ -126,9 +110,9 @@ test "a day that's out of range is refused, and changes nothing" {
     ("", "Enter the day."),
   )
   tab = open_with(worn_door())
-  before = tab.stored(:unsent, "books")
+  before = saved_text(tab)
   mark(tab, on: on)
-  expect tab.texts(css("form .danger")) == [problem] and tab.stored(:unsent, "books") == before
+  expect tab.texts(css("form .danger")) == [problem] and saved_text(tab) == before
   tab.reload()
   expect tab.browser_messages() == ["Leave site?"]
 }
@@ -159,7 +143,7 @@ test "undoing the mark puts the door back as it was" {
   tab.click("Undo the mark")
   expect tab.texts(css(".in-force .standing")) == ["through Jun 1, 2027", "through Jun 1, 2027"]
   expect tab.count(css(".replaced")) == 0 and on_replace(tab) == ["$10.00 over"]
-  expect json.decode<Books>(tab.stored(:unsent, "books") else "").ledger == worn_door()
+  expect saved_ledger(tab) == worn_door()
 }
 
 test "the old door has to be renamed before its mark is undone beside a new one" {
@@ -232,14 +216,14 @@ test "the bill form doesn't offer a replaced machine, and saves no fault on it a
   var ledger = replaced_door()
   _ = ledger.add_machine(Machine { ..front_door(), name: "Back door" })
   tab = open_with(ledger)
-  before = tab.stored(:unsent, "books")
+  before = saved_text(tab)
   tab.click("New bill")
   tab.type("Machine", "door")
   expect tab.texts(css("[role=option]")) == ["Back door, Elm Street"]
   tab.type("Machine", "Front door, Elm Street")
   enter_c5(tab, "2027-02-16")
   expect tab.has_text(role(:alert), "A fault can't be reported after its machine was replaced.")
-  expect tab.stored(:unsent, "books") == before
+  expect saved_text(tab) == before
 }
 
 // On February 15 either door could have had the fault, so only the form tells them apart.
@@ -281,9 +265,9 @@ fn overlapping_doors(address: Str = "/") -> BrowserTab {
 
 test "a fault from when two doors were in place waits for a choice, which Edit can change" {
   tab = overlapping_doors()
-  before = tab.stored(:unsent, "books")
+  before = saved_text(tab)
   enter_c5(tab, "2027-02-12")
-  expect tab.stored(:unsent, "books") == before
+  expect saved_text(tab) == before
   expect tab.texts(css("form .danger")) == ["Choose which machine had the fault."]
   expect tab.texts(css(".namesakes legend")) == [
     "Another machine with this name and branch was in place on Feb 12, 2027. Which had the fault?",
@@ -352,10 +336,8 @@ test "a backup keeps the mark, and is refused if its day breaks the rules" {
   add_new_door(tab)
   tab.click("New bill")
   enter_c5(tab, "2027-02-20")
-  before = tab.stored(:unsent, "books")
-  tab.click("Records")
-  tab.click("Download a backup")
-  backup = tab.downloads()[0].text()
+  before = saved_text(tab)
+  backup = downloaded_backup(tab)
   for (out, flaw) in [
     (`"replaced":"2027-03-02"`, "has a date in the future"),
     (`"replaced":"2026-01-31"`, "is marked as replaced before its latest reported fault"),
@@ -364,20 +346,18 @@ test "a backup keeps the mark, and is refused if its day breaks the rules" {
     expect tab.is_visible(
       "That backup can't be restored. Front door, Elm Street {flaw}. Nothing has changed."
     )
-    expect tab.stored(:unsent, "books") == before
+    expect saved_text(tab) == before
   }
 
   tab.click("Erase everything")
   tab.click("Replace them")
   restore(tab, backup)
-  expect tab.stored(:unsent, "books") == before and on_replace(tab).is_empty()
+  expect saved_text(tab) == before and on_replace(tab).is_empty()
 }
 
 test "a backup from before machines could be marked has the door in service" {
   tab = open_with(Ledger())
-  restore(tab, settled_backup.utf8_lossy())
+  restore(tab, settled_backup)
   expect on_replace(tab) == ["$10.00 over"]
-  tab.click("Records")
-  tab.click("Download a backup")
-  expect tab.downloads()[0].text() == settled_backup.utf8_lossy().trim()
+  expect downloaded_backup(tab) == settled_backup.utf8_lossy().trim()
 }

@@ -3,16 +3,15 @@ import test_tabs { BrowserTab, css, open_tab }
 import ./rules/examples { add_returned_bill, disputed_door, remind, send, settle, worn_door }
 import ./rules/ledgers { Ledger, Refusal }
 import ./rules/money { Usd }
-import ./views/fixture { choose_file, open_with, save_elsewhere }
+import ./views/fixture {
+  choose_file, downloaded_backup, fill_in, open_with, restore, save_elsewhere, saved_text, to_apex,
+  to_bolt, to_cole,
+}
 
 with test_tabs
 
 // An earlier version wrote this, with Bolt's letter ticked and no day for it. It stays as it is.
 const ticked_backup: [u8] = embed "golden/ticked_backup.json"
-
-const to_cole = "/?bill=3&letter=0"
-const to_bolt = "/?bill=3&letter=1"
-const to_apex = "/?bill=3&letter=2"
 
 fn with_30_recovered() -> Ledger {
   var ledger = disputed_door()
@@ -23,7 +22,7 @@ fn with_30_recovered() -> Ledger {
 // Each field that isn't given keeps its default.
 fn record(tab: BrowserTab, fields: [(Str, Str)]) {
   tab.click("Record a settlement")
-  for (field, typed) in fields { tab.type(field, typed) }
+  fill_in(tab, fields)
   tab.click("Save")
 }
 
@@ -141,7 +140,7 @@ test "a settlement starts as all that's open, today" {
 
 test "a settlement that's out of range is refused, and changes nothing" {
   tab = open_with(with_30_recovered(), address: to_apex)
-  before = tab.stored(:unsent, "books")
+  before = saved_text(tab)
   tab.click("Record a settlement")
   for (amount, day, problem) in [
     ("70.01", "2027-03-01", "That's more than what's open."),
@@ -155,7 +154,7 @@ test "a settlement that's out of range is refused, and changes nothing" {
     tab.type("Amount ($)", amount)
     tab.type("Day", day)
     tab.click("Save")
-    expect tab.texts(css("form .danger")) == [problem] and tab.stored(:unsent, "books") == before
+    expect tab.texts(css("form .danger")) == [problem] and saved_text(tab) == before
   }
 }
 
@@ -178,10 +177,10 @@ test "a tab that hasn't heard of a settlement can't overdraw its dispute, or reo
   tab = open_with(disputed_door(), address: each(to_apex, "/?bill=3"))
   is_on_letter = tab.is_visible("Record a settlement")
   save_elsewhere(tab, with_30_recovered())
-  before = tab.stored(:unsent, "books")
+  before = saved_text(tab)
   if is_on_letter { record(tab, []) } else { tab.click("Reopen") }
   expect tab.is_visible((if is_on_letter { Refusal.over_open } else { Refusal.changed }).message)
-  expect tab.stored(:unsent, "books") == before
+  expect saved_text(tab) == before
 }
 
 test "a letter that's settled from the top of the list stays open" {
@@ -214,9 +213,7 @@ test "a settlement outlasts a corrected guarantee, and holds its bill shut until
 
 test "an old backup's tick counts as sent on the decision's day, and can be chased" {
   tab = open_with(Ledger())
-  tab.click("Records")
-  choose_file(tab, ticked_backup.utf8_lossy())
-  tab.click("Replace them")
+  restore(tab, ticked_backup)
   expect row_for_c2(tab) == "Split $180.00 – $180.00 – $180.00"
   tab.click("Disputes")
   expect tab.texts(css(".firms tbody td"))[8..].join(" ") == "Bolt – – $80.00 – – – $80.00"
@@ -230,28 +227,25 @@ test "an old backup's tick counts as sent on the decision's day, and can be chas
   expect tab.value("Sent on") == "2026-12-01" and not tab.is_visible("Reminder due")
 }
 
-// Opens Records on a door with letters sent, a reminder and settlements, and downloads a backup.
-fn backed_up() -> BrowserTab {
+// The door has letters sent, a reminder and settlements.
+fn open_busy_door() -> BrowserTab {
   var ledger = with_30_recovered()
   send(edit ledger, "Apex", "2026-12-31")
   remind(edit ledger, "Apex", "2027-03-01")
   add_returned_bill(edit ledger)
   tab = open_with(ledger, address: "/?bill=4&letter=0")
   record(tab, [("Kind", "Conceded"), ("Amount ($)", "20"), ("Note", "Agreed by phone")])
-  tab.click("Records")
-  tab.click("Download a backup")
   tab
 }
 
 test "a backup brings back each settlement, day and reminder" {
-  tab = backed_up()
-  before = tab.stored(:unsent, "books")
+  tab = open_busy_door()
+  backup = downloaded_backup(tab)
+  before = saved_text(tab)
   tab.click("Erase everything")
   tab.click("Replace them")
-  tab.click("Records")
-  choose_file(tab, tab.downloads()[0].text())
-  tab.click("Replace them")
-  expect tab.stored(:unsent, "books") == before
+  restore(tab, backup)
+  expect saved_text(tab) == before
   tab.visit(to_apex)
   expect tab.value("Sent on") == "2026-12-31" and tab.is_visible("Reminder sent Mar 1, 2027")
   expect tally(tab) == "$100.00 $30.00 $0.00 $70.00"
@@ -265,11 +259,12 @@ test "a backup with an impossible settlement is refused, naming its invoice" {
     (`"firm":"Apex"`, `"firm":"Cole"`, "has a settlement with a firm that wasn't asked for money"),
     ("2027-01-10", "2027-03-02", "has a date in the future"),
   )
-  tab = backed_up()
-  before = tab.stored(:unsent, "books")
-  choose_file(tab, tab.downloads()[0].text().replace(right, wrong))
+  tab = open_busy_door()
+  backup = downloaded_backup(tab)
+  before = saved_text(tab)
+  choose_file(tab, backup.replace(right, wrong))
   expect tab.is_visible(
     "That backup can't be restored. Invoice C-2 from Cole {flaw}. Nothing has changed."
   )
-  expect tab.stored(:unsent, "books") == before
+  expect saved_text(tab) == before
 }

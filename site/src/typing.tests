@@ -1,18 +1,12 @@
 // What becomes of the amounts and numbers that are typed in each form.
-import json
 import test_tabs { BrowserTab, css, open_blank_tab }
-import ./books { Books }
 import ./rules/bills { Bill }
 import ./rules/examples { bolts_repair, guaranteed_door, ledger_of, worn_door }
 import ./rules/guarantees { days }
 import ./rules/ledgers { Ledger }
-import ./views/fixture { open_with }
+import ./views/fixture { fill_in_bill, open_with, saved_ledger, to_bolt }
 
 with test_tabs
-
-fn saved(tab: BrowserTab) -> Ledger {
-  json.decode<Books>(tab.stored(:unsent, "books") else "").ledger
-}
 
 fn is_marked(tab: BrowserTab, field: Str) -> Bool { tab.attribute(field, "aria-invalid") == "true" }
 
@@ -20,17 +14,7 @@ fn is_marked(tab: BrowserTab, field: Str) -> Bool { tab.attribute(field, "aria-i
 fn begun_bill() -> BrowserTab {
   tab = open_with(ledger_of([], door: guaranteed_door()), address: "/?machine=1")
   tab.click("New bill")
-  for (field, typed) in [
-    ("Fault", "Motor hums"),
-    ("Contractor", "Bolt"),
-    ("Invoice number", "B-7"),
-    ("Reported on", "2027-02-01"),
-    ("Finished on", "2027-02-01"),
-    ("Part 1", "Motor"),
-  ] {
-    tab.type(field, typed)
-  }
-
+  fill_in_bill(tab, "B-7", "Bolt", "2027-02-01", [("Part 1", "Motor")])
   tab
 }
 
@@ -49,7 +33,7 @@ test "charges that begin with a dollar sign are kept when a part is added" {
   tab.type("Call-out ($)", "40")
   expect tab.texts(css("output")) == ["$1,290.50"]
   tab.click("Save")
-  expect saved(tab).entries[2].bill.total() == 1290.50
+  expect saved_ledger(tab).entries[2].bill.total() == 1290.50
 }
 
 test "a disputed amount may begin with a dollar sign" {
@@ -60,11 +44,11 @@ test "a disputed amount may begin with a dollar sign" {
 }
 
 test "a settlement may begin with a dollar sign" {
-  tab = open_with(worn_door(), address: "/?bill=3&letter=1")
+  tab = open_with(worn_door(), address: to_bolt)
   tab.click("Record a settlement")
   tab.type("Amount ($)", "$30")
   tab.click("Save")
-  expect saved(tab).entries[3].tally("Bolt").open == 50
+  expect saved_ledger(tab).entries[3].tally("Bolt").open == 50
 }
 
 test "a charge and a guarantee that can't be read stay, and stop the save until they're corrected" {
@@ -80,13 +64,14 @@ test "a charge and a guarantee that can't be read stay, and stop the save until 
 
   for (field, corrected) in [(materials, "50"), (term, "90")] {
     tab.click("Save")
-    expect saved(tab).entries.is_empty() and tab.has_text(css("form .danger"), tab.value(field))
+    expect saved_ledger(tab).entries.is_empty()
+      and tab.has_text(css("form .danger"), tab.value(field))
     tab.type(field, corrected)
     expect not is_marked(tab, field)
   }
 
   tab.click("Save")
-  bill = saved(tab).entries[2].bill
+  bill = saved_ledger(tab).entries[2].bill
   expect bill.total() == 150 and bill.lines.map(it => it.guarantee.labor) == [days(90)]
 }
 
@@ -136,12 +121,12 @@ test "in any field, what can't be read stays and is marked, and nothing is saved
   form = each(Form.all)
   field = each(form.fields)
   tab = opened(form)
-  (before, was) = (saved(tab), tab.value(field))
+  (before, was) = (saved_ledger(tab), tab.value(field))
   for typed in ["fifty", "90 days", "$", "1.234", "99999999999999999999"] {
     tab.type(field, typed)
     look_away(tab, form)
     tab.press_in(field, "enter")
-    expect tab.value(field) == typed and is_marked(tab, field) and saved(tab) == before
+    expect tab.value(field) == typed and is_marked(tab, field) and saved_ledger(tab) == before
   }
 
   // A machine needs its price, and a settlement its amount, so those can't be left blank.
@@ -159,10 +144,10 @@ test "in any field, a number is saved, and an amount is the same with a dollar s
   is_amount = field.ends_with("($)") or form == :decision
   results = ["17", "$17"].map(typed => {
     tab = opened(form, browser: typed)
-    before = saved(tab)
+    before = saved_ledger(tab)
     tab.type(field, typed)
     tab.press("enter")
-    (saved(tab), saved(tab) != before)
+    (saved_ledger(tab), saved_ledger(tab) != before)
   })
 
   expect results[0].1 and if is_amount { results[1] == results[0] } else { not results[1].1 }

@@ -1,10 +1,8 @@
-import json
 import test_tabs { BrowserTab, css, open_tab, role }
-import ../books { Books }
 import ../rules/bills { Line }
 import ../rules/examples { day, ledger_of, visit }
 import ../rules/guarantees { Guarantee, days, months }
-import ../views/fixture { open_with, save_elsewhere }
+import ../views/fixture { fill_in_bill, open_with, save_elsewhere, saved_ledger }
 
 with test_tabs
 
@@ -14,14 +12,12 @@ fn filled_form(part: Str = "Motor") -> BrowserTab {
   tab.click("New bill")
   tab.type("Machine", "elm")
   tab.click(role(:option, "Front door, Elm Street"))
-  tab.type("Fault", "Stuck again")
-  tab.type("Contractor", "bolt ")
-  tab.type("Invoice number", "B-2")
-  tab.type("Reported on", "2027-02-10")
-  tab.type("Finished on", "2027-02-12")
-  tab.type("Part 1", "MOTOR")
-  tab.type("Labor ($)", "120.50")
-  tab.type("Call-out ($)", "40")
+  fill_in_bill(tab, "B-2", "bolt ", "2027-02-10", [
+    ("Finished on", "2027-02-12"),
+    ("Part 1", "MOTOR"),
+    ("Labor ($)", "120.50"),
+    ("Call-out ($)", "40"),
+  ])
   tab
 }
 
@@ -29,7 +25,7 @@ test "a new bill is traced to earlier work, however its names are spelled" {
   tab = filled_form()
   expect tab.texts(css("output")) == ["$160.50"]
   tab.click("Save")
-  expect tab.texts(css("h1")) == ["Stuck again"] and tab.is_visible("Return all $160.50")
+  expect tab.texts(css("h1")) == ["Motor hums"] and tab.is_visible("Return all $160.50")
 }
 
 test "each field is saved as what its label says" {
@@ -43,12 +39,11 @@ test "each field is saved as what its label says" {
   tab.click("Save")
 
   guarantee = Guarantee { materials: months(6), labor: days(30) }
-  saved = json.try_decode<Books>(tab.stored(:unsent, "books") else "")
-  expect saved?.ledger.entries[3].bill == Bill {
+  expect saved_ledger(tab).entries[3].bill == Bill {
     invoice: "B-2",
     contractor: "Bolt",
     machine_id: 1,
-    fault: "Stuck again",
+    fault: "Motor hums",
     reported: day("2027-02-10"),
     finished: day("2027-02-12"),
     lines: [Line { part: "Motor", job: :repaired, materials: 75.25, labor: 120.50, guarantee }],
@@ -69,7 +64,7 @@ test "an invoice that's entered twice, or has an unreadable amount, stays in the
   tab = filled_form()
   tab.type("Tax ($)", "1.234")
   tab.click("Save")
-  expect tab.value("Fault") == "Stuck again"
+  expect tab.value("Fault") == "Motor hums"
   tab.type("Tax ($)", "")
   tab.type("Invoice number", "bolt-2027-01-01")
   tab.click("Save")

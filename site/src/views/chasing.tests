@@ -2,11 +2,9 @@ import test_tabs { BrowserTab, css, wait }
 import ../rules/examples { add_returned_bill, disputed_door, remind, send, settle }
 import ../rules/ledgers { Ledger, Refusal }
 import ../rules/machines { Machine }
-import ./fixture { open_with }
+import ./fixture { open_with, to_apex, to_bolt }
 
 with test_tabs
-
-const to_apex = "/?bill=3&letter=2"
 
 // Apex's letter went out on December 31, and $30 of its $100 has been recovered.
 fn chased_door() -> Ledger {
@@ -17,7 +15,7 @@ fn chased_door() -> Ledger {
 }
 
 test "a tick records today, which can be corrected back to the decision's day" {
-  tab = open_with(disputed_door(), address: "/?bill=3&letter=1")
+  tab = open_with(disputed_door(), address: to_bolt)
   tab.click("I've sent this letter")
   expect tab.value("Sent on") == "2027-03-01"
   for (day, is_due) in [("2027-01-31", false), ("2027-01-30", true), ("2026-12-01", true)] {

@@ -1,7 +1,7 @@
 import test_tabs { BrowserTab, css, open_tab, role }
 import ../rules/bills { Bill }
 import ../rules/examples { ledger_of, line_for, visit }
-import ./fixture { open_with, save_elsewhere }
+import ./fixture { open_with, save_elsewhere, saved_text }
 
 with test_tabs
 
@@ -140,7 +140,7 @@ test "two tabs each keep the other's decisions" {
 test "a tab that hasn't heard of a decision can't overwrite it" {
   tab = open_queue()
   tab.click("Pay $150.00 and dispute $300.00")
-  decided = tab.stored(:unsent, "books")
+  decided = saved_text(tab)
   tab.click("Reopen")
   tab.store(:unsent, "books", decided, is_heard: false)
   tab.click("Pay")

@@ -1,7 +1,7 @@
 import test_tabs { BrowserTab, css }
 import ../rules/examples { bolts_repair, guaranteed_door, ledger_of, visit }
 import ../rules/guarantees { no_term }
-import ./fixture { choose_file, open_with }
+import ./fixture { downloaded_backup, open_with, restore }
 
 with test_tabs
 
@@ -118,9 +118,7 @@ test "the reason for disputing Bolt's materials is in Bolt's letter, and not in 
 test "a reason is in the biller's notice alone, on a new decision or one that's restored" {
   tab = open_with(ledger_of([bolts_repair()], door: guaranteed_door()))
   if each(false, true) {
-    tab.click("Records")
-    choose_file(tab, reason_backup.utf8_lossy())
-    tab.click("Replace them")
+    restore(tab, reason_backup)
   } else {
     tab.type("Reason", "Third call this year.")
     tab.click("Pay $0.00 and dispute $140.00")
@@ -131,7 +129,5 @@ test "a reason is in the biller's notice alone, on a new decision or one that's 
     expect text.contains("Please pay Bolt $140.00") and not text.contains("Third call")
   }
 
-  tab.click("Records")
-  tab.click("Download a backup")
-  expect tab.downloads().last()?.text() == reason_backup.utf8_lossy().trim()
+  expect downloaded_backup(tab) == reason_backup.utf8_lossy().trim()
 }

@@ -1,6 +1,6 @@
 import test_tabs { BrowserTab, css, open_tab, role }
 import ../rules/examples { ledger_of, visit }
-import ./fixture { choose_file, open_with, rewritten }
+import ./fixture { choose_file, downloaded_backup, open_with, restore, rewritten, saved_text }
 
 with test_tabs
 
@@ -10,14 +10,13 @@ const first_backup: [u8] = embed "../golden/first_backup.json"
 test "a backup brings back what was erased" {
   tab = open_tab("/")
   tab.click("Return all $1,205.00")
-  tab.click("Records")
-  tab.click("Download a backup")
+  backup = downloaded_backup(tab)
   tab.click("Erase everything")
   tab.click("Replace them")
   expect tab.is_visible("Start with a machine")
 
   tab.click("Records")
-  choose_file(tab, tab.downloads()[0].text())
+  choose_file(tab, backup)
   expect tab.is_visible("Replace your records with a backup of 20 bills?")
   tab.click("Replace them")
   expect tab.is_visible("5 bills waiting")
@@ -25,21 +24,15 @@ test "a backup brings back what was erased" {
 
 test "a backup from the first version is restored, and nothing in it is lost" {
   tab = open_tab("/")
-  tab.click("Records")
-  choose_file(tab, first_backup.utf8_lossy())
-  tab.click("Replace them")
+  restore(tab, first_backup)
   tab.reload()
   expect tab.is_visible("1 bill waiting")
-  tab.click("Records")
-  tab.click("Download a backup")
-  expect tab.downloads()[0].text() == rewritten(first_backup)
+  expect downloaded_backup(tab) == rewritten(first_backup)
 }
 
 test "a backup whose amounts don't add up is refused" {
   tab = open_tab("/")
-  tab.click("Records")
-  tab.click("Download a backup")
-  choose_file(tab, tab.downloads()[0].text().replace(`"call_out":85.00`, `"call_out":86.00`))
+  choose_file(tab, downloaded_backup(tab).replace(`"call_out":85.00`, `"call_out":86.00`))
   expect tab.is_visible("That isn't a backup, or it's damaged. Nothing has changed.")
 }
 
@@ -56,14 +49,12 @@ test "a backup that breaks a rule is refused, with the bill at fault" {
   tab.click("Return")
   tab.type("Reason", "They came last week.")
   tab.click("Return all $450.00")
-  before = tab.stored(:unsent, "books")
-  tab.click("Records")
-  tab.click("Download a backup")
-  choose_file(tab, tab.downloads()[0].text().replace(right, wrong))
+  before = saved_text(tab)
+  choose_file(tab, downloaded_backup(tab).replace(right, wrong))
   expect tab.is_visible(
     "That backup can't be restored. Invoice Bolt-2025-01-01 from Bolt {flaw}. Nothing has changed."
   )
-  expect not tab.is_visible("Replace them") and tab.stored(:unsent, "books") == before
+  expect not tab.is_visible("Replace them") and saved_text(tab) == before
 }
 
 test "a half-made decision doesn't pass to another bill when the records are replaced" {
@@ -93,25 +84,6 @@ test "the sample is left only once that's confirmed, and stays gone" {
   expect tab.is_visible("Start with a machine") and not tab.is_visible("Start your own records")
 }
 
-test "the page says so when its records can't be read" {
-  tab = open_tab("/")
-  tab.store(:unsent, "books", "nonsense")
-  tab.reload()
-  expect tab.has_text(role(:alert), "couldn't be read")
-}
-
-test "when the storage is full, the page keeps saying so, and asks before a reload discards work" {
-  tab = open_with(ledger_of([visit("Bolt", "2025-01-01")]))
-  tab.set_storage_full(true)
-  tab.click("Pay $450.00")
-  expect tab.has_text(css(".strip"), "couldn't be saved")
-  tab.click("Records")
-  tab.click("Download a backup")
-  expect tab.downloads()[0].text().contains(`"verdict":"pay"`)
-  tab.reload()
-  expect tab.browser_messages() == ["Leave site?"]
-}
-
 fn open_unreadable() -> BrowserTab {
   tab = open_tab("/")
   tab.store(:unsent, "books", "nonsense")
@@ -119,10 +91,24 @@ fn open_unreadable() -> BrowserTab {
   tab
 }
 
+test "the page says so when its records can't be read" {
+  expect open_unreadable().has_text(role(:alert), "couldn't be read")
+}
+
+test "when the storage is full, the page keeps saying so, and asks before a reload discards work" {
+  tab = open_with(ledger_of([visit("Bolt", "2025-01-01")]))
+  tab.set_storage_full(true)
+  tab.click("Pay $450.00")
+  expect tab.has_text(css(".strip"), "couldn't be saved")
+  expect downloaded_backup(tab).contains(`"verdict":"pay"`)
+  tab.reload()
+  expect tab.browser_messages() == ["Leave site?"]
+}
+
 test "unreadable records are replaced only after a yes" {
   tab = open_unreadable()
   tab.click("Return all $1,205.00")
-  expect tab.stored(:unsent, "books") == "nonsense"
+  expect saved_text(tab) == "nonsense"
   tab.click("Records")
   tab.click("Erase everything")
   tab.click("Replace them")
@@ -131,16 +117,12 @@ test "unreadable records are replaced only after a yes" {
 
 test "a backup of unreadable records has those records, and not the sample" {
   tab = open_unreadable()
-  tab.click("Records")
-  tab.click("Download a backup")
-  expect tab.downloads()[0].text() == "nonsense"
+  expect downloaded_backup(tab) == "nonsense"
 }
 
 test "a backup that couldn't be restored says so as it's downloaded" {
   tab = open_with(ledger_of([visit("Bolt", "2027-06-01")]))
-  tab.click("Records")
-  tab.click("Download a backup")
-  expect tab.downloads().size == 1
+  _ = downloaded_backup(tab)
   expect tab.screen().contains("Invoice Bolt-2027-06-01 from Bolt has a date in the future.")
 }
 
