@@ -1,5 +1,5 @@
 import test_tabs { BrowserTab, css, open_tab, role }
-import ../rules/examples { ledger_of, visit }
+import ../rules/examples { bolts_repair, ledger_of, plain_door, visit }
 import ./fixture { choose_file, downloaded_backup, open_with, restore, rewritten, saved_text }
 
 with test_tabs
@@ -71,6 +71,16 @@ test "some other program's file isn't taken for an empty backup" {
   tab.click("Records")
   choose_file(tab, `{"name":"something else"}`)
   expect tab.is_visible("That isn't a backup, or it's damaged. Nothing has changed.")
+}
+
+test "erasing asks a question that says what will be lost, and a no changes nothing" {
+  tab = open_with(ledger_of([bolts_repair()], door: plain_door()))
+  before = saved_text(tab)
+  tab.click("Records")
+  tab.click(each("Erase everything", "Load the sample"))
+  expect tab.is_visible("Every machine, bill and letter that's here now will be erased.")
+  tab.click("Cancel")
+  expect saved_text(tab) == before
 }
 
 test "the sample is left only once that's confirmed, and stays gone" {

@@ -1,10 +1,10 @@
 // What becomes of the amounts and numbers that are typed in each form.
 import test_tabs { BrowserTab, css, open_blank_tab }
-import ./rules/bills { Bill }
-import ./rules/examples { bolts_repair, guaranteed_door, ledger_of, worn_door }
-import ./rules/guarantees { days }
-import ./rules/ledgers { Ledger }
-import ./views/fixture { fill_in_bill, open_with, saved_ledger, to_bolt }
+import ../rules/bills { Bill }
+import ../rules/examples { bolts_repair, guaranteed_door, ledger_of, worn_door }
+import ../rules/guarantees { days }
+import ../rules/ledgers { Ledger }
+import ../views/fixture { fill_in_bill, open_with, saved_ledger, to_bolt }
 
 with test_tabs
 

@@ -1,9 +1,9 @@
 // What a correction does to the decisions on one door, in cases that were worked out by hand.
 import test_tabs { BrowserTab, css }
-import ./rules/examples {
+import ../rules/examples {
   add_returned_bill, bolts_repair, disputed_door, guaranteed_door, ledger_of, worn_door,
 }
-import ./views/fixture { open_with, saved_ledger }
+import ../views/fixture { open_with, saved_ledger }
 
 with test_tabs
 

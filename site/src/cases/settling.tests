@@ -1,9 +1,9 @@
 // How the disputes on one door end, in cases that were worked out by hand.
 import test_tabs { BrowserTab, css, open_tab }
-import ./rules/examples { add_returned_bill, disputed_door, remind, send, settle, worn_door }
-import ./rules/ledgers { Ledger, Refusal }
-import ./rules/money { Usd }
-import ./views/fixture {
+import ../rules/examples { add_returned_bill, disputed_door, remind, send, settle, worn_door }
+import ../rules/ledgers { Ledger, Refusal }
+import ../rules/money { Usd }
+import ../views/fixture {
   choose_file, downloaded_backup, fill_in, open_with, restore, save_elsewhere, saved_text, to_apex,
   to_bolt, to_cole,
 }
@@ -11,7 +11,7 @@ import ./views/fixture {
 with test_tabs
 
 // An earlier version wrote this, with Bolt's letter ticked and no day for it. It stays as it is.
-const ticked_backup: [u8] = embed "golden/ticked_backup.json"
+const ticked_backup: [u8] = embed "../golden/ticked_backup.json"
 
 fn with_30_recovered() -> Ledger {
   var ledger = disputed_door()

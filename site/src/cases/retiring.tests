@@ -1,12 +1,12 @@
 // What becomes of one door when it's replaced, in cases that were worked out by hand.
 import test_tabs { BrowserTab, css, open_tab, role }
-import ./rules/bills { Bill }
-import ./rules/examples {
+import ../rules/bills { Bill }
+import ../rules/examples {
   day, front_door, mark_replaced, new_door, replaced_door, visit, worn_door,
 }
-import ./rules/ledgers { Ledger, Refusal }
-import ./rules/machines { Machine }
-import ./views/fixture {
+import ../rules/ledgers { Ledger, Refusal }
+import ../rules/machines { Machine }
+import ../views/fixture {
   choose_file, downloaded_backup, fill_in, fill_in_bill, open_with, restore, save_elsewhere,
   saved_ledger, saved_text, to_bolt,
 }
@@ -14,7 +14,7 @@ import ./views/fixture {
 with test_tabs
 
 // The version before machines could be marked wrote this, of the worn door. It stays as it is.
-const settled_backup: [u8] = embed "golden/settled_backup.json"
+const settled_backup: [u8] = embed "../golden/settled_backup.json"
 
 // How far over or under its price each machine on Replace is.
 fn on_replace(tab: BrowserTab) -> List<Text> {
