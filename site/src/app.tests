@@ -1,5 +1,5 @@
 import test_tabs { BrowserTab, css, open_tab }
-import ./rules/examples { day, ledger_of, visit }
+import ./rules/examples { day, ledger_of, visit, worn_door }
 import ./views/fixture { fill_in_bill, open_with }
 
 with test_tabs
@@ -22,6 +22,11 @@ test "every screen fits a phone and a tablet" {
 test "clicking and typing at random breaks nothing" {
   set_time_limit(5m)
   open_tab(each("/", "/?machine=1", "/?show=letters", "/?bill=17&letter=0")).run_random_steps(60)
+}
+
+test "an address that names no screen opens Queue" {
+  tab = open_with(worn_door(), address: "/?show=nonsense")
+  expect tab.texts(css("nav a[aria-current]")) == ["Queue"] and tab.is_visible("0 bills waiting")
 }
 
 type Detour = other_bill | machine | other_screen | correction | new_bill

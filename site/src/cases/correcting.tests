@@ -1,7 +1,7 @@
 // What a correction does to the decisions on one door, in cases that were worked out by hand.
 import test_tabs { BrowserTab, css }
 import ../rules/examples {
-  add_returned_bill, bolts_repair, disputed_door, guaranteed_door, ledger_of, worn_door,
+  add_returned_bill, bolts_repair, disputed_door, guaranteed_door, ledger_of, plain_door, worn_door,
 }
 import ../views/fixture { open_with, saved_ledger }
 
@@ -42,6 +42,19 @@ test "a half-made split keeps its amounts through a correction, unless its cover
   correct_door(tab, cost, count, unit)
   tab.click(css("nav a", showing: "Queue"))
   expect tab.value("Dispute from Motor, labor") == amount
+}
+
+test "a harmless correction to the open bill clears its refusal, and keeps its half-made split" {
+  tab = open_with(ledger_of([bolts_repair()], door: plain_door()))
+  tab.click("Split")
+  tab.type("Dispute from Motor, labor", "30")
+  tab.click("Pay $110.00 and dispute $30.00")
+  expect tab.has_text(css(".decision .danger"), "Give a reason")
+  tab.click("Edit")
+  tab.type("Contractor", "Cole")
+  tab.click("Save")
+  expect tab.count(css(".decision .danger")) == 0
+  expect tab.value("Dispute from Motor, labor") == "30.00"
 }
 
 test "a returned bill names another firm's guarantee as it now stands, and asks only the biller" {

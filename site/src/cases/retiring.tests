@@ -310,6 +310,15 @@ test "a fault from after the old door went goes on the new one, with no question
   expect tab.has_text(css(".banner p"), "$90.00 was under guarantee from Dane")
 }
 
+test "a replaced door's label names no machine when it's typed in a form from Queue" {
+  tab = overlapping_doors()
+  tab.type("Machine", "Front door, Elm Street (replaced)")
+  enter_c5(tab, "2027-02-12")
+  expect not tab.is_visible(css(".namesakes"))
+  expect tab.texts(css("form .danger"))
+    == ["Choose a machine from the list, or add it under Machines first."]
+}
+
 test "a form that's opened on either door offers the other, and keeps its own" {
   (id, choice, installer) = each((1, old_choice, "Apex"), (4, new_choice, "Dane"))
   tab = overlapping_doors(address: "/?machine={id}")

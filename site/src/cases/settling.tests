@@ -227,6 +227,26 @@ test "an old backup's tick counts as sent on the decision's day, and can be chas
   expect tab.value("Sent on") == "2026-12-01" and not tab.is_visible("Reminder due")
 }
 
+test "an old backup's tick can be given another day, and then be unticked" {
+  tab = open_with(Ledger())
+  restore(tab, ticked_backup)
+  tab.visit(to_bolt)
+  expect tab.value("Sent on") == "2026-12-01"
+  tab.type("Sent on", "2027-02-10")
+  tab.click("Correct the day")
+  tab.reload()
+  expect tab.value("Sent on") == "2027-02-10"
+  tab.click("Disputes")
+  expect tab.texts(css(".firms tbody td"))[8..].join(" ") == "Bolt – – $80.00 – $80.00 – –"
+  expect not tab.is_visible("Reminder due")
+
+  tab.click("C-2, letter to Bolt")
+  tab.click("I've sent this letter")
+  expect tab.is_visible("3 letters to send")
+  tab.click("Disputes")
+  expect tab.texts(css(".stats dd")).join(" ") == "$0.00 $0.00 $180.00 $180.00 $0.00 $0.00 $0.00"
+}
+
 // The door has letters sent, a reminder and settlements.
 fn open_busy_door() -> BrowserTab {
   var ledger = with_30_recovered()

@@ -75,6 +75,20 @@ test "a charge and a guarantee that can't be read stay, and stop the save until 
   expect bill.total() == 150 and bill.lines.map(it => it.guarantee.labor) == [days(90)]
 }
 
+test "a split's amount that can't be read doesn't stop Pay, and is still there for Split" {
+  tab = open_with(ledger_of([bolts_repair()], door: guaranteed_door()))
+  tab.type("Dispute from Motor, labor", "fifty")
+  tab.click("Pay")
+  tab.click("Split")
+  expect tab.value("Dispute from Motor, labor") == "fifty"
+  expect is_marked(tab, "Dispute from Motor, labor")
+  tab.click("Pay")
+  tab.click("Pay $140.00")
+  expect tab.texts(css(".banner p")) == ["$140.00 paid and $0.00 disputed."]
+  entry = saved_ledger(tab).entries[2]
+  expect entry.paid() == 140 and entry.disputed() == 0
+}
+
 // Each form that takes a number: where it is, what opens it, and all such fields.
 table Form   | address: Str        | opener: Str           | fields: [Str] {
   bill       | "/?bill=4"          | "Edit"                | ["Visit number", "Materials ($)", "Labor ($)", "Materials guarantee", "Labor guarantee", "Call-out ($)", "Tax ($)"]

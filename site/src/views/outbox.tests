@@ -1,7 +1,9 @@
 import test_tabs { BrowserTab, css }
-import ../rules/examples { bolts_repair, guaranteed_door, ledger_of, visit }
+import ../rules/examples {
+  bolts_repair, bolts_return_visit, guaranteed_door, ledger_of, visit, worn_door,
+}
 import ../rules/guarantees { no_term }
-import ./fixture { downloaded_backup, open_with, restore }
+import ./fixture { downloaded_backup, open_with, restore, to_bolt }
 
 with test_tabs
 
@@ -55,6 +57,45 @@ test "a letter that's ticked as sent moves down, and stays open" {
   expect tab.is_visible("Dear Bolt,") and tab.is_visible("1 letter to send")
   tab.click("I've sent this letter")
   expect tab.is_visible("2 letters to send")
+}
+
+// Each letter's addressee, and the invoice that it's about.
+fn listed(tab: BrowserTab) -> List<Text> {
+  (names, notes) = (tab.texts(css(".ticket strong")), tab.texts(css(".ticket small")))
+  List.filled_by(names.size, at => "{names[at]} {notes[at].cut(' ').0}")
+}
+
+test "the letters to send are listed first, and then the newest" {
+  var ledger = worn_door()
+  _ = ledger.add_bill(bolts_return_visit())
+  tab = open_with(ledger)
+  tab.click("Return all $120.00")
+  tab.click("Letters")
+  expect listed(tab) == ["Bolt B-3", "Cole C-2", "Bolt C-2", "Apex C-2"]
+  expect tab.is_visible("3 letters to send")
+  tab.click("I've sent this letter")
+  expect listed(tab) == ["Cole C-2", "Bolt C-2", "Bolt B-3", "Apex C-2"]
+  expect tab.is_visible("2 letters to send")
+}
+
+test "renaming a machine changes a sent letter's subject, and nothing else about it" {
+  tab = open_with(worn_door(), address: to_bolt)
+  tab.click("I've sent this letter")
+  tab.visit("/?machine=1")
+  tab.click("Edit")
+  tab.type("Name", "Side door")
+  tab.click("Save")
+  tab.visit(to_bolt)
+  expect tab.texts(css(".letter h1")) == ["Claim under your guarantee: Side door, Elm Street"]
+  expect tab.texts(css(".letter p"))[0] == "December 1, 2026"
+  expect tab.is_visible("Please pay Cole $80.00, and tell us when you have.")
+  expect tab.texts(css(".ticket[aria-current] .tag")) == ["Sent"]
+  expect tab.count(css(".outdated")) == 0
+}
+
+test "the address of a letter that was never written shows none, beside those there are" {
+  tab = open_with(worn_door(), address: each("/?bill=3&letter=9", "/?bill=2&letter=0"))
+  expect tab.is_visible("No letter to show") and tab.is_visible("2 letters to send")
 }
 
 test "reopening a bill withdraws its letters, and asks first if one was sent" {

@@ -130,6 +130,19 @@ test "a backup of unreadable records has those records, and not the sample" {
   expect downloaded_backup(tab) == "nonsense"
 }
 
+test "with unreadable records, a tick is refused and a backup says that it needs mending" {
+  tab = open_unreadable()
+  tab.click("Letters")
+  expect tab.is_visible("Dear Brightline Electric,")
+  tab.click("I've sent this letter")
+  expect tab.is_visible("Nothing can be changed while the saved records can't be read.")
+  expect saved_text(tab) == "nonsense"
+  _ = downloaded_backup(tab)
+  expect tab.is_visible(
+    "That file has the records that couldn't be read, so it needs mending before it's restored."
+  )
+}
+
 test "a backup that couldn't be restored says so as it's downloaded" {
   tab = open_with(ledger_of([visit("Bolt", "2027-06-01")]))
   _ = downloaded_backup(tab)
