@@ -7,9 +7,11 @@ import ./rules/advice { Share }
 import ./rules/audits { audit, has_no_future }
 import ./rules/bills { Bill }
 import ./rules/decisions { Choice, Decision }
-import ./rules/ledgers { Entry, Ledger, Refusal, is_sound }
+import ./rules/ledgers { Entry, Ledger }
 import ./rules/machines { Machine }
+import ./rules/refusals { Refusal }
 import ./rules/settlements { Settlement }
+import ./rules/soundness { is_sound }
 import ./sample { sample_ledger }
 
 const storage_key = "books"

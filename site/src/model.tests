@@ -9,12 +9,13 @@ import ./rules/audits { audit }
 import ./rules/decisions { Choice, decide }
 import ./rules/examples { day, front_door }
 import ./rules/guarantees { Guarantee, days }
-import ./rules/ledgers { Ledger, Refusal }
+import ./rules/ledgers { Ledger }
 import ./rules/letters { letters_for }
 import ./rules/machines { Machine }
+import ./rules/money { Usd }
+import ./rules/refusals { Refusal }
 import ./rules/settlements { Kind, Settlement }
 import ./rules/upkeep { upkeep_of }
-import ./rules/money { Usd }
 
 type Few = Int where 0 <= it <= 5
 type Number = Int where 1 <= it <= 3

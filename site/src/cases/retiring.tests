@@ -4,8 +4,9 @@ import ../rules/bills { Bill }
 import ../rules/examples {
   day, front_door, mark_replaced, new_door, replaced_door, visit, worn_door,
 }
-import ../rules/ledgers { Ledger, Refusal }
+import ../rules/ledgers { Ledger }
 import ../rules/machines { Machine }
+import ../rules/refusals { Refusal }
 import ../views/fixture {
   choose_file, downloaded_backup, fill_in, fill_in_bill, open_with, restore, save_elsewhere,
   saved_ledger, saved_text, to_bolt,

@@ -1,8 +1,9 @@
 // How the disputes on one door end, in cases that were worked out by hand.
 import test_tabs { BrowserTab, css, open_tab }
 import ../rules/examples { add_returned_bill, disputed_door, remind, send, settle, worn_door }
-import ../rules/ledgers { Ledger, Refusal }
+import ../rules/ledgers { Ledger }
 import ../rules/money { Usd }
+import ../rules/refusals { Refusal }
 import ../views/fixture {
   choose_file, downloaded_backup, fill_in, open_with, restore, save_elsewhere, saved_text, to_apex,
   to_bolt, to_cole,

@@ -4,14 +4,15 @@ import ./advice { Share, cites_fairly }
 import ./bills { Bill }
 import ./decisions { Decision, is_justified, means_its_verdict, needs_reason }
 import ./guarantees { Cost }
-import ./ledgers {
-  Entry, Ledger, follows_installation, had_not_gone, has_own_invoice, has_own_name, is_in_order,
-  is_sound, mailings_fit, precedes_replacement, settlements_fit,
-}
+import ./ledgers { Entry, Ledger }
 import ./letters { asked_of }
 import ./machines { Machine }
 import ./mailings { Mailing }
 import ./names { key_of }
+import ./soundness {
+  follows_installation, had_not_gone, has_own_invoice, has_own_name, is_in_order, is_sound,
+  mailings_fit, precedes_replacement, settlements_fit,
+}
 
 // Ids are counted up from 1, so only a file that was edited by hand could get past this.
 const highest_id = Int.max_value() / 2

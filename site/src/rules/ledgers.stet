@@ -3,16 +3,22 @@ import json { Json }
 import time { Date }
 import ./advice { Share, advised_shares }
 import ./bills { Bill, billed }
-import ./decisions { Choice, Decision, is_justified }
+import ./decisions { Choice, Decision }
 import ./history { History }
 import ./letters { asked_of, put_to }
 import ./machines { Machine }
-import ./mailings { Mailing, has_waited, is_in_sequence }
+import ./mailings { Mailing, has_waited }
 import ./money { Usd }
 import ./names { contractors, is_same_name, is_second_spelling, key_of, parts }
+import ./refusals { Refusal }
 import ./settlements {
   Settlement, Tally, settled_as, settled_with, stay_within_disputed, tally_for, total_of,
 }
+import ./soundness {
+  follows_installation, had_not_gone, has_own_invoice, has_own_name, is_sound, precedes_replacement,
+  settlements_fit,
+}
+import ./spellings { agree, keeps_spellings, spell_parts_alike, spells_names_once }
 
 // `sent_to` names those whose letters have gone out, and `mailings` says when. Old records have
 // only the names.
@@ -174,146 +180,6 @@ pub type Ledger {
   }
 
 pub Ledger is Json
-
-pub table Refusal     | message: Str {
-  changed             | "That has been changed or deleted in another tab."
-  decided             | "This bill has already been decided."
-  no_charge           | "A visit with no charge takes no decision."
-  no_machine          | "That machine is no longer on record."
-  duplicate_bill      | "This contractor already has a bill with that invoice number."
-  duplicate_machine   | "This branch already has a machine with that name."
-  second_spelling     | "Another tab has just spelled one of these names differently. Save again to match it."
-  before_installation | "A fault can't be reported before its machine was installed."
-  after_replacement   | "A fault can't be reported after its machine was replaced."
-  replaced_too_soon   | "A machine can't be replaced before it was installed."
-  before_fault        | "The day can't be before this machine's latest reported fault."
-  name_taken          | "Another machine at this branch now has this name. Rename one of them, and then undo the mark."
-  unreadable          | "Nothing can be changed while the saved records can't be read."
-  has_bills           | "A machine that has bills can't be deleted."
-  has_settlements     | "A bill that has settlements can't be reopened. Remove them first."
-  no_amount           | "Enter an amount above $0."
-  nothing_open        | "Nothing is open on this letter."
-  over_open           | "That's more than what's open."
-  before_decision     | "The day can't be before the bill was decided."
-  in_future           | "The day can't be in the future."
-  past_reminder       | "The letter can't have been sent after a reminder of it."
-  has_reminder        | "A letter with a sent reminder can't be unticked. Undo the reminder first."
-  not_due             | "No reminder is due on this letter."
-}
-
-pub Refusal is Shown {
-  fn text(self) -> Text { @message }
-}
-
-// The rules that every change keeps, and that a backup has to meet. They aren't claims of the type,
-// which would be tested whenever the records are read, and lock someone out over one old mistake.
-pub spec fn is_sound(ledger: Ledger) -> Bool {
-  (every id, machine in ledger.machines { has_own_name(ledger, id, machine) })
-    and (every _, machine in ledger.machines { had_not_gone(machine, machine.installed) })
-    and every id, entry in ledger.entries {
-      has_own_invoice(ledger, id, entry.bill)
-        and follows_installation(ledger, entry.bill)
-        and precedes_replacement(ledger, entry.bill)
-        and is_in_order(entry)
-        and settlements_fit(entry)
-        and mailings_fit(entry)
-    }
-}
-
-// Only a machine that's in service holds its name.
-pub spec fn has_own_name(ledger: Ledger, id: Int, machine: Machine) -> Bool {
-  machine.replaced is not none or every other_id, other in ledger.machines {
-    other_id == id or other.replaced is not none or key_of(other.title()) != key_of(machine.title())
-  }
-}
-
-pub spec fn has_own_invoice(ledger: Ledger, id: Int, bill: Bill) -> Bool {
-  every other_id, other in ledger.entries {
-    other_id == id
-      or key_of(other.bill.contractor) != key_of(bill.contractor)
-      or key_of(other.bill.invoice) != key_of(bill.invoice)
-  }
-}
-
-pub spec fn follows_installation(ledger: Ledger, bill: Bill) -> Bool {
-  ledger.machines.get(bill.machine_id) is some(machine) and machine.installed <= bill.reported
-}
-
-pub spec fn precedes_replacement(ledger: Ledger, bill: Bill) -> Bool {
-  ledger.machines.get(bill.machine_id) is some(machine) and had_not_gone(machine, bill.reported)
-}
-
-// A machine was still there on the day that it was taken out.
-pub spec fn had_not_gone(machine: Machine, day: Date) -> Bool {
-  if machine.replaced is some(out) { day <= out }
-}
-
-pub spec fn is_in_order(entry: Entry) -> Bool {
-  if entry.decision is some(decision) {
-    is_justified(decision, entry.bill)
-  } else {
-    entry.sent_to.is_empty()
-  }
-}
-
-// No firm has settled more than it was asked for, so a notice has no settlement.
-pub spec fn settlements_fit(entry: Entry) -> Bool {
-  every settlement in entry.settlements {
-    entry.decision is some(decision)
-      and decision.day <= settlement.day
-      and settlement.amount > 0
-      and open_in(entry, settlement.firm) >= 0
-  }
-}
-
-// Only a letter that's ticked has a day, and only one that asks for money has reminders.
-pub spec fn mailings_fit(entry: Entry) -> Bool {
-  every to, mailing in entry.mailings {
-    entry.decision is some(decision)
-      and entry.sent_to.has(to)
-      and decision.day <= mailing.sent
-      and is_in_sequence(mailing)
-      and (mailing.reminders.is_empty() or asked_in(entry, to) > 0)
-  }
-}
-
-// A trace compares names letter for letter, so a contractor has one spelling, and so has each part
-// of a machine.
-spec fn spells_names_once(ledger: Ledger) -> Bool {
-  (every _, machine in ledger.machines { is_only_spelling(ledger, machine.installer) })
-    and every _, entry in ledger.entries {
-      is_only_spelling(ledger, entry.bill.contractor) and every _, other in ledger.entries {
-        other.bill.machine_id != entry.bill.machine_id or spell_parts_alike(entry.bill, other.bill)
-      }
-    }
-}
-
-// A change that brings no new bill or machine brings no new spelling.
-proof fn keeps_spellings(before: Ledger, after: Ledger) {
-  require identical(after.machines, before.machines)
-  require every id, entry in after.entries {
-    before.entries.get(id) is some(was) and identical(was.bill, entry.bill)
-  }
-
-  claim if spells_names_once(before) { spells_names_once(after) }
-
-  prove every name: Text {
-    if is_only_spelling(before, name) { is_only_spelling(after, name) }
-  }
-}
-
-spec fn is_only_spelling(ledger: Ledger, contractor: Str) -> Bool {
-  (every _, machine in ledger.machines { agree(machine.installer, contractor) })
-    and every _, entry in ledger.entries { agree(entry.bill.contractor, contractor) }
-}
-
-spec fn spell_parts_alike(bill: Bill, other: Bill) -> Bool {
-  every line in bill.lines {
-    every other_line in other.lines { agree(line.part, other_line.part) }
-  }
-}
-
-spec fn agree(name: Str, other: Str) -> Bool { name == other or key_of(name) != key_of(other) }
 
 pub fn Ledger.new() -> Ledger {
   claim is_sound(result) and spells_names_once(result)

@@ -1,5 +1,6 @@
 import ./examples { day, decision_on, disputed_door, march_1, remind, send, settle }
-import ./ledgers { Ledger, Refusal }
+import ./ledgers { Ledger }
+import ./refusals { Refusal }
 
 fn correct(edit ledger: Ledger, to: Str, sent: Str) {
   ledger.correct_sent_day(3, decision_on(ledger, 3), to, day(sent), march_1)

@@ -1,5 +1,5 @@
 import ./examples { decision_on, disputed_door, march_1, settle }
-import ./ledgers { Refusal }
+import ./refusals { Refusal }
 
 test "a dispute ends once nothing is open, by what became of its money" {
   (first, second, ending) = each(

@@ -8,7 +8,8 @@ import ../books
 import ../forms/bill_form
 import ../places { Section }
 import ../rules/bills { Bill }
-import ../rules/ledgers { Entry, Refusal }
+import ../rules/ledgers { Entry }
+import ../rules/refusals { Refusal }
 
 pub view BillActions(id: Int, entry: Entry) {
   <div class="row tools">

@@ -1,7 +1,8 @@
 import test_tabs { BrowserTab, css, wait }
 import ../rules/examples { add_returned_bill, disputed_door, remind, send, settle }
-import ../rules/ledgers { Ledger, Refusal }
+import ../rules/ledgers { Ledger }
 import ../rules/machines { Machine }
+import ../rules/refusals { Refusal }
 import ./fixture { open_with, to_apex, to_bolt }
 
 with test_tabs

@@ -11,8 +11,8 @@ import ../rules/bills { Bill, Charge }
 import ../rules/coverage { Gist }
 import ../rules/decisions { Choice, Objection, divide, needs_reason }
 import ../rules/history { History }
-import ../rules/ledgers { Refusal }
 import ../rules/money { Usd, dollars }
+import ../rules/refusals { Refusal }
 import ./invoice { Balance, Charges }
 
 table action_name(verdict: Verdict) -> Str {

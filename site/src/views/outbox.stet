@@ -10,10 +10,11 @@ import ../places
 import ../rules/bills { Bill }
 import ../rules/decisions { Decision }
 import ../rules/disputes { all_have_ended }
-import ../rules/ledgers { Ledger, Refusal }
+import ../rules/ledgers { Ledger }
 import ../rules/letters { Letter, letters_for }
 import ../rules/mailings { Mailing }
 import ../rules/money { dollars }
+import ../rules/refusals { Refusal }
 import ../rules/settlements { Tally }
 import ./chasing { Reminders, SentDay }
 import ./settling { EndingTag, LetterDispute }
