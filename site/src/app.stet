@@ -10,7 +10,7 @@ import ./forms/machine_form { MachineForm }
 import ./forms/replacement_form { ReplacementForm }
 import ./forms/settlement_form { SettlementForm }
 import ./places { Section }
-import ./rules/ledgers { Entry }
+import ./rules/entries { Entry }
 import ./rules/money { dollars }
 import ./views/deciding
 import ./views/equipment { MachineScreen, MachinesScreen }

@@ -7,7 +7,8 @@ import ./rules/advice { Share }
 import ./rules/audits { audit, has_no_future }
 import ./rules/bills { Bill }
 import ./rules/decisions { Choice, Decision }
-import ./rules/ledgers { Entry, Ledger }
+import ./rules/entries { Entry }
+import ./rules/ledgers { Ledger }
 import ./rules/machines { Machine }
 import ./rules/refusals { Refusal }
 import ./rules/settlements { Settlement }

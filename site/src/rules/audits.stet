@@ -3,8 +3,9 @@ import time { Date }
 import ./advice { Share, cites_fairly }
 import ./bills { Bill }
 import ./decisions { Decision, is_justified, means_its_verdict, needs_reason }
+import ./entries { Entry }
 import ./guarantees { Cost }
-import ./ledgers { Entry, Ledger }
+import ./ledgers { Ledger }
 import ./letters { asked_of }
 import ./machines { Machine }
 import ./mailings { Mailing }

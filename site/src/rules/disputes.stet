@@ -2,7 +2,8 @@
 import fields
 import time { Date, days_between }
 import extra/text_order { sort_key }
-import ./ledgers { Entry, Ledger, asked_in, needs_reminder, open_in }
+import ./entries { Entry, asked_in, needs_reminder, open_in }
+import ./ledgers { Ledger }
 import ./letters { letters_for }
 import ./money { Usd }
 import ./names { key_of }

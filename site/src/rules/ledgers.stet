@@ -4,153 +4,17 @@ import time { Date }
 import ./advice { Share, advised_shares }
 import ./bills { Bill, billed }
 import ./decisions { Choice, Decision }
+import ./entries { Entry, needs_reminder, open_in }
 import ./history { History }
-import ./letters { asked_of, put_to }
 import ./machines { Machine }
-import ./mailings { Mailing, has_waited }
-import ./money { Usd }
+import ./mailings { Mailing }
 import ./names { contractors, is_same_name, is_second_spelling, key_of, parts }
 import ./refusals { Refusal }
-import ./settlements {
-  Settlement, Tally, settled_as, settled_with, stay_within_disputed, tally_for, total_of,
-}
+import ./settlements { Settlement }
 import ./soundness {
   follows_installation, had_not_gone, has_own_invoice, has_own_name, is_sound, precedes_replacement,
-  settlements_fit,
 }
 import ./spellings { agree, keeps_spellings, spell_parts_alike, spells_names_once }
-
-// `sent_to` names those whose letters have gone out, and `mailings` says when. Old records have
-// only the names.
-pub type Entry {
-  pub readonly bill: Bill,
-  pub readonly decision: Decision? = none,
-  pub readonly sent_to: List<Text> = [],
-  pub readonly mailings: Map<Text, Mailing> = Map(),
-  pub readonly settlements: List<Settlement> = [],
-}
-  // The paid and disputed amounts add up to the bill exactly.
-  claim if @decision is some(decision) {
-    decision.shares.sum(it => it.charge.amount)
-      == @bill.lines.sum(line => line.materials + line.labor) + @bill.call_out + @bill.tax
-  }
-  // A free visit takes no decision, and so makes no letter.
-  claim @decision is none
-    or @bill.lines.sum(line => line.materials + line.labor) + @bill.call_out > 0
-
-pub Entry is Json { omits_defaults = true }
-
-pub fn Entry.is_waiting(self) -> Bool {
-  claim result == (@decision is none and billed(@bill) > 0)
-
-  @decision is none and not @bill.is_free()
-}
-
-// What's conceded moves from disputed to paid, and what's recovered stays disputed.
-pub fn Entry.paid(self) -> Usd {
-  claim result == paid_on(self)
-
-  (@decision?.paid() else 0) + total_of(:conceded, @settlements)
-}
-
-pub fn Entry.disputed(self) -> Usd {
-  claim result == disputed_on(self)
-
-  (@decision?.disputed() else 0) - total_of(:conceded, @settlements)
-}
-
-pub fn Entry.recovered(self) -> Usd {
-  claim result == settled_as(:recovered, @settlements)
-
-  total_of(:recovered, @settlements)
-}
-
-pub fn Entry.open(self) -> Usd {
-  claim result == disputed_on(self) - settled_as(:recovered, @settlements)
-
-  @disputed() - @recovered()
-}
-
-pub spec fn paid_on(entry: Entry) -> Usd {
-  conceded = settled_as(:conceded, entry.settlements)
-  made = entry.decision else return conceded
-  made.shares.sum(it => it.charge.amount - it.disputed) + conceded
-}
-
-pub spec fn disputed_on(entry: Entry) -> Usd {
-  conceded = settled_as(:conceded, entry.settlements)
-  made = entry.decision else return -conceded
-  made.shares.sum(it => it.disputed) - conceded
-}
-
-// Where the money that this firm was asked for stands.
-pub fn Entry.tally(self, firm: Text) -> Tally {
-  claim result.asked == asked_in(self, firm)
-  claim result.open == open_in(self, firm)
-  claim result.conceded == settled_as(:conceded, @settlements.filter(it => it.firm == firm))
-  claim result.recovered + result.conceded + result.open == result.asked
-  claim if settlements_fit(self) {
-    result.recovered >= 0 and result.conceded >= 0 and result.open >= 0
-  }
-
-  asked = if @decision is some(decision) { asked_of(firm, @bill, decision) } else { 0 }
-  tally_for(firm, asked, @settlements)
-}
-
-pub spec fn asked_in(entry: Entry, firm: Text) -> Usd {
-  if entry.decision is some(decision) { put_to(firm, entry.bill, decision.shares) } else { 0 }
-}
-
-pub spec fn open_in(entry: Entry, firm: Text) -> Usd {
-  asked_in(entry, firm) - settled_with(firm, entry.settlements)
-}
-
-// Returns none unless this firm's letter has been sent. An old tick counts from the decision's day.
-pub fn Entry.mailing(self, to: Text) -> Mailing? {
-  claim (result is not none) == (@decision is not none and @sent_to.has(to))
-  claim if result is some(found) and @decision is some(decision) {
-    if @mailings.get(to) is some(kept) {
-      found == kept
-    } else {
-      found.sent == decision.day and found.reminders.is_empty()
-    }
-  }
-
-  decision = try @decision
-  if not @sent_to.has(to) { return none }
-  @mailings.get(to) else Mailing { sent: decision.day }
-}
-
-pub fn Entry.is_reminder_due(self, to: Text, today: Date) -> Bool {
-  claim result == needs_reminder(self, to, today)
-
-  @mailing(to) is some(mailing) and mailing.is_overdue(today) and @tally(to).open > 0
-}
-
-pub spec fn needs_reminder(entry: Entry, to: Text, today: Date) -> Bool {
-  entry.mailing(to) is some(mailing) and has_waited(mailing, today) and open_in(entry, to) > 0
-}
-
-pub proof fn paid_and_disputed_add_up(entry: Entry) {
-  claim if entry.decision is some(decision) {
-    decision.paid() + decision.disputed() == entry.bill.total()
-      and decision.paid() >= 0
-      and decision.disputed() >= 0
-  }
-}
-
-// They still do after any settlements, and the bank never gives up or gets back more than it held.
-pub proof fn settled_amounts_add_up(entry: Entry) {
-  require entry.decision is not none
-  claim paid_on(entry) + disputed_on(entry) == billed(entry.bill)
-  claim if settlements_fit(entry) {
-    paid_on(entry) >= 0 and 0 <= settled_as(:recovered, entry.settlements) <= disputed_on(entry)
-  }
-
-  if entry.decision is some(decision) and settlements_fit(entry) {
-    stay_within_disputed(entry.settlements, entry.bill, decision.shares)
-  }
-}
 
 pub type Ledger {
   pub readonly machines: Map<Int, Machine> = Map(),
@@ -373,7 +237,7 @@ pub fn Ledger.add_bill(edit self, bill: Bill) -> Int {
   id = @next_id
   @check_bill(id, bill)
   @next_id += 1
-  @entries[id] = Entry { bill }
+  @entries[id] = Entry(bill)
   id
 }
 
@@ -389,7 +253,7 @@ pub fn Ledger.revise_bill(edit self, id: Int, seen: Bill, revised: Bill) {
 
   @check_undecided(id, seen)
   @check_bill(id, revised)
-  @entries[id] = Entry { bill: revised }
+  @entries[id] = Entry(revised)
 }
 
 pub fn Ledger.remove_bill(edit self, id: Int, seen: Bill) {
@@ -449,7 +313,7 @@ pub fn Ledger.decide(
   if seen.is_free() { fail Refusal.no_charge }
   if @advice(seen) != shown { fail Refusal.changed }
   decision = decisions.decide(seen, @history(seen.machine_id), choice, reason, day)
-  @entries[id] = Entry { bill: seen, decision }
+  @entries[id] = Entry.decided(seen, decision)
 }
 
 pub fn Ledger.reopen(edit self, id: Int, seen: Entry) {
@@ -462,7 +326,7 @@ pub fn Ledger.reopen(edit self, id: Int, seen: Entry) {
 
   if @entries.get(id) != seen { fail Refusal.changed }
   if not seen.settlements.is_empty() { fail Refusal.has_settlements }
-  @entries[id] = Entry { bill: seen.bill }
+  @entries[id] = Entry(seen.bill)
 }
 
 // A letter that another tab has already ticked keeps its day.
@@ -495,18 +359,14 @@ pub fn Ledger.mark_sent(edit self, id: Int, seen: Decision, to: Text, is_sent: B
 
   edit entry = @entries.get(id) else fail Refusal.changed
   if entry.decision != seen { fail Refusal.changed }
-  if entry.sent_to.has(to) == is_sent { return }
-  if is_sent {
-    check_day(today, seen, today)
-    entry.sent_to.push(to)
-    entry.mailings[to] = Mailing { sent: today }
+  mailing = entry.mailing(to)
+  if (mailing is not none) == is_sent { return }
+  if mailing is some(sent) {
+    if not sent.reminders.is_empty() { fail Refusal.has_reminder }
+    entry.clear_mailing(to)
   } else {
-    if entry.mailing(to) is some(sent) and not sent.reminders.is_empty() {
-      fail Refusal.has_reminder
-    }
-
-    entry.sent_to.retain(name => name != to)
-    _ = entry.mailings.swap_remove(to)
+    check_day(today, seen, today)
+    entry.set_mailing(to, Mailing { sent: today })
   }
 }
 
@@ -529,10 +389,10 @@ pub fn Ledger.correct_sent_day(
   }
 
   edit entry = @entries.get(id) else fail Refusal.changed
-  mailing = entry.checked_mailing(seen, to)
+  mailing = checked_mailing(entry, seen, to)
   check_day(day, seen, today)
   if mailing.reminders.any(reminder => reminder < day) { fail Refusal.past_reminder }
-  entry.mailings[to] = Mailing { ..mailing, sent: day }
+  entry.set_mailing(to, Mailing { ..mailing, sent: day })
 }
 
 pub fn Ledger.mark_reminded(edit self, id: Int, seen: Decision, to: Text, today: Date) {
@@ -546,10 +406,10 @@ pub fn Ledger.mark_reminded(edit self, id: Int, seen: Decision, to: Text, today:
   }
 
   edit entry = @entries.get(id) else fail Refusal.changed
-  var mailing = entry.checked_mailing(seen, to)
+  var mailing = checked_mailing(entry, seen, to)
   if not entry.is_reminder_due(to, today) { fail Refusal.not_due }
   mailing.reminders.push(today)
-  entry.mailings[to] = mailing
+  entry.set_mailing(to, mailing)
   proof keeps_spellings(old self, self)
 }
 
@@ -565,15 +425,15 @@ pub fn Ledger.undo_reminder(edit self, id: Int, seen: Decision, to: Text, day: D
   }
 
   edit entry = @entries.get(id) else fail Refusal.changed
-  var mailing = entry.checked_mailing(seen, to)
+  var mailing = checked_mailing(entry, seen, to)
   if mailing.reminders.pop() != day { fail Refusal.changed }
-  entry.mailings[to] = mailing
+  entry.set_mailing(to, mailing)
   proof keeps_spellings(old self, self)
 }
 
-fn Entry.checked_mailing(self, seen: Decision, to: Text) -> Mailing {
-  if @decision != seen { fail Refusal.changed }
-  @mailing(to) else fail Refusal.changed
+fn checked_mailing(entry: Entry, seen: Decision, to: Text) -> Mailing {
+  if entry.decision != seen { fail Refusal.changed }
+  entry.mailing(to) else fail Refusal.changed
 }
 
 // It's judged by what's open now, which another tab may have changed.
@@ -596,7 +456,7 @@ pub fn Ledger.settle(edit self, id: Int, seen: Decision, settlement: Settlement,
   if settlement.amount <= 0 { fail Refusal.no_amount }
   if settlement.amount > open { fail Refusal.over_open }
   check_day(settlement.day, seen, today)
-  entry.settlements.push(settlement)
+  entry.add_settlement(settlement)
 }
 
 // `at` is the settlement's place among all those on its bill.
@@ -611,7 +471,7 @@ pub fn Ledger.remove_settlement(edit self, id: Int, seen: Entry, at: Int) {
 
   edit entry = @entries.get(id) else fail Refusal.changed
   if entry != seen { fail Refusal.changed }
-  _ = entry.settlements.remove(at)
+  entry.remove_settlement(at)
 }
 
 fn check_day(day: Date, decision: Decision, today: Date) {

@@ -3,7 +3,8 @@
 import time { Date }
 import ./bills { Bill }
 import ./decisions { is_justified }
-import ./ledgers { Entry, Ledger, asked_in, open_in }
+import ./entries { Entry, asked_in, open_in }
+import ./ledgers { Ledger }
 import ./machines { Machine }
 import ./mailings { is_in_sequence }
 import ./names { key_of }

@@ -1,7 +1,8 @@
 // What each machine has cost to mend, against the price of a new one.
 import ./advice { advised_shares }
+import ./entries { Entry, disputed_on, paid_on }
 import ./history { History }
-import ./ledgers { Entry, Ledger, disputed_on, paid_on }
+import ./ledgers { Ledger }
 import ./money { Usd }
 
 // `owed` is the bank's share of the waiting bills, if they're decided as advised.

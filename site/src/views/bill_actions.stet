@@ -8,7 +8,7 @@ import ../books
 import ../forms/bill_form
 import ../places { Section }
 import ../rules/bills { Bill }
-import ../rules/ledgers { Entry }
+import ../rules/entries { Entry }
 import ../rules/refusals { Refusal }
 
 pub view BillActions(id: Int, entry: Entry) {
@@ -59,10 +59,10 @@ action reopen(id: Int, entry: Entry) {
 }
 
 fn lost_by_reopening(entry: Entry) -> Text? {
-  if not entry.sent_to.is_empty() {
-    has_reminders = entry.mailings.any((_, mailing) => not mailing.reminders.is_empty())
-    lost = if has_reminders { "that letter and its reminders" } else { "that letter" }
-    return "You've already written to {locale.list(entry.sent_to)}. Reopening discards {lost} here."
+  firms = entry.written_to()
+  if not firms.is_empty() {
+    lost = if entry.has_reminders() { "that letter and its reminders" } else { "that letter" }
+    return "You've already written to {locale.list(firms)}. Reopening discards {lost} here."
   }
 
   reason = (try entry.decision).reason

@@ -7,7 +7,7 @@ import extra/data_table { DataTable, column }
 import ../books
 import ../places
 import ../rules/bills { VisitNumber }
-import ../rules/ledgers { Entry }
+import ../rules/entries { Entry }
 import ../rules/money { Usd, dollars }
 import ../spreadsheets { download_csv }
 import ./visits { Outcome }

@@ -6,8 +6,8 @@ import ../places
 import ../rules/advice { advised_shares, advised_verdict }
 import ../rules/bills { Bill }
 import ../rules/decisions { Decision }
+import ../rules/entries { Entry }
 import ../rules/history { History }
-import ../rules/ledgers { Entry }
 import ../rules/letters { letters_for }
 import ../rules/money { dollars }
 import ../rules/timelines { Timeline }

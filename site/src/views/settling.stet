@@ -5,7 +5,7 @@ import widgets/dialog
 import widgets/toasts
 import ../books
 import ../rules/decisions { Decision }
-import ../rules/ledgers { Entry }
+import ../rules/entries { Entry }
 import ../rules/letters { letters_for }
 import ../rules/money { dollars }
 import ../rules/settlements { Ending, Tally }

@@ -4,8 +4,8 @@ import time { days_between }
 import ../rules/advice { Share, Verdict, advised_verdict }
 import ../rules/bills { Bill, VisitNumber }
 import ../rules/coverage { Cover }
+import ../rules/entries { Entry }
 import ../rules/history { History }
-import ../rules/ledgers { Entry }
 import ../rules/money { Usd, dollars }
 
 pub table finding(verdict: Verdict) -> Str {
