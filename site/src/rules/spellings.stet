@@ -13,7 +13,9 @@ internal spec fn spells_names_once(ledger: Ledger) -> Bool {
     }
 }
 
-// A change that brings no new bill or machine brings no new spelling.
+// A change that brings no new bill or machine brings no new spelling. Every change is proved to
+// keep the spellings, whether or not it calls this. It's only a hint, for those where the prover
+// doesn't find the argument by itself.
 internal proof fn keeps_spellings(before: Ledger, after: Ledger) {
   require identical(after.machines, before.machines)
   require every id, entry in after.entries {
