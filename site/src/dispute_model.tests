@@ -3,7 +3,8 @@
 import json
 import time { Date }
 import ./rules/audits { audit }
-import ./rules/disputes { accounts_of, all_have_ended, disputes_in, still_open }
+import ./rules/disputes { accounts_of, disputes_in, still_open }
+import ./rules/envelopes { all_have_ended }
 import ./rules/examples { add_returned_bill, day, decision_on, disputed_door }
 import ./rules/ledgers { Ledger }
 import ./rules/money { Usd }
@@ -119,10 +120,11 @@ fn try_on(edit ledger: Ledger, step: Step, mail: Mail, today: Int) -> Bool {
 fn compare(ledger: Ledger, files: [File], today: Int) {
   disputes = disputes_in(ledger, date_of(today))
   open = files.filter(it => it.open() > 0).sorted_by(it => (it.sent else -1, -it.open()))
-  expect still_open(disputes).map(it => (it.sent, it.tally.open))
+  expect still_open(disputes).map(it => (it.sent(), it.tally.open))
     == open.map(it => (it.sent.map(date_of), in_dollars(it.open())))
   for file in files {
-    found = disputes.filter(it => it.bill_id == file.mail.bill_id and it.firm == file.mail.firm)
+    found =
+      disputes.filter(it => it.bill_id == file.mail.bill_id and it.letter.to == file.mail.firm)
     expect found.map(it => it.is_reminder_due)
       == if file.mail == :notice { [] } else { [file.is_due(today)] }
   }

@@ -2,76 +2,25 @@
 import browser
 import icons { Icon }
 import router
-import time { Date }
 import widgets/toasts
 import ../books
 import ../forms/settlement_form { Subject }
 import ../places
-import ../rules/bills { Bill }
-import ../rules/decisions { Decision }
-import ../rules/disputes { all_have_ended }
-import ../rules/ledgers { Ledger }
-import ../rules/letters { Letter, letters_for }
-import ../rules/mailings { Mailing }
+import ../rules/envelopes { Envelope, envelopes_in, in_sending_order }
 import ../rules/money { dollars }
 import ../rules/refusals { Refusal }
-import ../rules/settlements { Tally }
 import ./chasing { Reminders, SentDay }
 import ./settling { EndingTag, LetterDispute }
 import ./wording { Wording }
 
-// `number` is the letter's place among those for its bill.
-data Envelope {
-  id: Int,
-  number: Int,
-  bill: Bill,
-  decision: Decision,
-  letter: Letter,
-  tally: Tally,
-  mailing: Mailing?,
-  is_reminder_due: Bool,
-  is_needed: Bool,
-}
-
-fn Envelope.is_to_send(self) -> Bool { @mailing is none and @is_needed }
-
-// A reminder can be opened while it's due, and on the day that it's ticked off.
-fn Envelope.has_reminder(self, today: Date) -> Bool {
-  @is_reminder_due or (@tally.open > 0 and @mailing?.reminders.last() == today)
-}
-
-live envelopes = all_envelopes(books.ledger, books.today)
+live envelopes = in_sending_order(envelopes_in(books.ledger, books.today))
 pub live unsent_count = @envelopes.count(envelope => envelope.is_to_send())
 pub live reminder_count = @envelopes.count(envelope => envelope.is_reminder_due)
 
 live opened = match places.current {
   :letter(id, number) | :reminder(id, number) =>
-    @envelopes.first_where(it => it.id == id and it.number == number)
+    @envelopes.first_where(it => it.bill_id == id and it.number == number)
   else => @envelopes.first()
-}
-
-// Those that are still to send come first, and then the newest.
-fn all_envelopes(ledger: Ledger, today: Date) -> List<Envelope> {
-  var found = List<Envelope>()
-  for id, entry in ledger.entries {
-    decision = entry.decision else continue
-    for number, letter in letters_for(entry.bill, decision) {
-      tally = entry.tally(letter.to)
-      found.push(Envelope {
-        id,
-        number,
-        bill: entry.bill,
-        decision,
-        letter,
-        tally,
-        mailing: entry.mailing(letter.to),
-        is_reminder_due: entry.is_reminder_due(letter.to, today),
-        is_needed: if tally.asked > 0 { tally.ending() is none } else { not all_have_ended(entry) },
-      })
-    }
-  }
-
-  found.sorted_by(it => (not it.is_to_send(), -Int(it.decision.day.day_number())))
 }
 
 pub view LettersScreen() {
@@ -80,13 +29,13 @@ pub view LettersScreen() {
     <aside class="tray" aria-label="Letters">
       <h2>"{@unsent_count.with_noun("letter", "letters")} to send"</h2>
       <ol>
-        for envelope in @envelopes key (envelope.id, envelope.number) {
+        for envelope in @envelopes key (envelope.bill_id, envelope.number) {
           <li><Ticket envelope={envelope}/></li>
         }
       </ol>
     </aside>
     if @opened is some(envelope) {
-      <OpenLetter key={(envelope.id, envelope.number)} envelope={envelope}/>
+      <OpenLetter key={(envelope.bill_id, envelope.number)} envelope={envelope}/>
     } else {
       <div class="empty">
         <Icon name={icons.mail}/>
@@ -100,7 +49,7 @@ pub view LettersScreen() {
 view Ticket(envelope: Envelope) {
   <a
     class="ticket"
-    href={places.letter_link(envelope.id, envelope.number)}
+    href={places.letter_link(envelope.bill_id, envelope.number)}
     aria-current={if @opened == envelope { "true" }}
   >
     <strong>{envelope.letter.to}</strong>
@@ -145,14 +94,14 @@ view OpenLetter(envelope: Envelope) {
       <p class="alert warning outdated">
         <span>
           "A rule or this machine's history has changed since the decision, so this letter may be wrong. "
-          <a href={places.bill_link(envelope.id)}>"Reopen the bill"</a>
+          <a href={places.bill_link(envelope.bill_id)}>"Reopen the bill"</a>
           " to judge it again."
         </span>
       </p>
     }
     if @is_reminder {
       <p class="alert chase">
-        <a href={places.letter_link(envelope.id, envelope.number)}>"Back to the letter"</a>
+        <a href={places.letter_link(envelope.bill_id, envelope.number)}>"Back to the letter"</a>
       </p>
     } else if envelope.has_reminder(books.today) {
       <p class="alert chase" class.warning={envelope.is_reminder_due}>
@@ -162,7 +111,7 @@ view OpenLetter(envelope: Envelope) {
           } else {
             "You sent a reminder today. "
           }
-          <a href={places.reminder_link(envelope.id, envelope.number)}>"Open the reminder"</a>
+          <a href={places.reminder_link(envelope.bill_id, envelope.number)}>"Open the reminder"</a>
         </span>
       </p>
     }
@@ -187,9 +136,9 @@ view OpenLetter(envelope: Envelope) {
       } else {
         <Sending envelope={envelope}/>
       }
-      if envelope.tally.asked > 0 and books.ledger.entries.get(envelope.id) is some(entry) {
+      if envelope.tally.asked > 0 and books.ledger.entries.get(envelope.bill_id) is some(entry) {
         <LetterDispute
-          id={envelope.id}
+          id={envelope.bill_id}
           entry={entry}
           firm={envelope.letter.to}
           on.record={record_settlement(envelope)}
@@ -215,7 +164,7 @@ view OpenLetter(envelope: Envelope) {
 }
 
 view Sending(envelope: Envelope) {
-  (id, decision, to) = (envelope.id, envelope.decision, envelope.letter.to)
+  (id, decision, to) = (envelope.bill_id, envelope.decision, envelope.letter.to)
 
   <label>
     <input
@@ -267,24 +216,24 @@ fn copy_letter(text: Text) {
 // For a letter that may be about to move in the list, whose own address keeps it open.
 fn keep_open(envelope: Envelope) {
   if places.current is not :top(_) { return }
-  router.replace(places.letter_link(envelope.id, envelope.number))
+  router.replace(places.letter_link(envelope.bill_id, envelope.number))
 }
 
 fn record_settlement(envelope: Envelope) {
   keep_open(envelope)
-  Envelope { id, bill, decision, letter, tally, .. } = envelope
-  settlement_form.open(Subject { id, bill, decision, firm: letter.to, open: tally.open })
+  Envelope { bill_id, bill, decision, letter, tally, .. } = envelope
+  settlement_form.open(Subject { id: bill_id, bill, decision, firm: letter.to, open: tally.open })
 }
 
 fn mark_sent(envelope: Envelope, is_sent: Bool) {
   keep_open(envelope)
-  books.mark_sent(envelope.id, envelope.decision, envelope.letter.to, is_sent) catch refusal {
+  books.mark_sent(envelope.bill_id, envelope.decision, envelope.letter.to, is_sent) catch refusal {
     tell(refusal)
   }
 }
 
 fn mark_reminded(envelope: Envelope, is_sent: Bool) {
-  (id, decision, to) = (envelope.id, envelope.decision, envelope.letter.to)
+  (id, decision, to) = (envelope.bill_id, envelope.decision, envelope.letter.to)
   if is_sent {
     books.mark_reminded(id, decision, to) catch refusal { tell(refusal) }
   } else {

@@ -6,9 +6,8 @@ import time { Date }
 import extra/data_table { column }
 import ../books
 import ../places
-import ../rules/disputes {
-  Account, Age, Dispute, Totals, accounts_of, disputes_in, still_open, totals_of,
-}
+import ../rules/disputes { Account, Totals, accounts_of, disputes_in, still_open, totals_of }
+import ../rules/envelopes { Age, Envelope }
 import ../rules/money { Usd, dollars }
 import ../spreadsheets { download_csv }
 import ./words
@@ -27,15 +26,14 @@ pub data Row {
 
 pub Row is fields.Fields
 
-fn row_for(dispute: Dispute) -> Row {
-  bill = books.ledger.entries[dispute.bill_id].bill
+fn row_for(dispute: Envelope) -> Row {
   Row {
     bill_id: dispute.bill_id,
     number: dispute.number,
-    invoice: bill.invoice,
-    firm: dispute.firm,
-    machine: books.ledger.machines[bill.machine_id].title(),
-    sent: dispute.sent,
+    invoice: dispute.bill.invoice,
+    firm: dispute.letter.to,
+    machine: books.ledger.machines[dispute.bill.machine_id].title(),
+    sent: dispute.sent(),
     reminder: if dispute.is_reminder_due { "Due" } else { "" },
     asked: dispute.tally.asked,
     open: dispute.tally.open,
