@@ -3,13 +3,13 @@ import icons { Icon }
 import locale
 import router
 import widgets/dialog
-import widgets/toasts
 import ../books
 import ../forms/bill_form
 import ../places { Section }
 import ../rules/bills { Bill }
 import ../rules/entries { Entry }
 import ../rules/refusals { Refusal }
+import ./refusal_toast { show_refusal }
 
 pub view BillActions(id: Int, entry: Entry) {
   <div class="row tools">
@@ -44,7 +44,7 @@ action remove(id: Int, bill: Bill) {
     return
   }
 
-  books.remove_bill(id, bill) catch refusal { return toasts.show(refusal.message, kind: :error) }
+  books.remove_bill(id, bill) catch refusal { return show_refusal(refusal) }
   router.replace(Section.queue.link())
 }
 
@@ -55,7 +55,7 @@ action reopen(id: Int, entry: Entry) {
     if not await dialog.confirm("Reopen this bill?", detail: detail, accept: "Reopen it") { return }
   }
 
-  books.reopen(id, entry) catch refusal { toasts.show(refusal.message, kind: :error) }
+  books.reopen(id, entry) catch refusal { show_refusal(refusal) }
 }
 
 fn lost_by_reopening(entry: Entry) -> Text? {

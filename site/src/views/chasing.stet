@@ -1,10 +1,10 @@
 // The day that a letter went out, and the reminders that followed it.
 import locale
 import time { Date }
-import widgets/toasts
 import ../books
 import ../rules/decisions { Decision }
 import ../rules/mailings { Mailing }
+import ./refusal_toast { show_refusal }
 
 // It starts from the day that's on record, so give it that as its key.
 pub view SentDay(id: Int, decision: Decision, to: Text, sent: Date) {
@@ -36,7 +36,7 @@ pub view Reminders(id: Int, decision: Decision, to: Text, mailing: Mailing) {
         <button
           class="link"
           on.click={books.undo_reminder(id, decision, to, day) catch refusal {
-            toasts.show(refusal.message, kind: :error)
+            show_refusal(refusal)
           }}
         >
           "Undo"

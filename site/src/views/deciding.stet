@@ -1,6 +1,5 @@
 // The form in which a waiting bill is paid, split or returned.
 import router
-import widgets/toasts
 import ../books
 import ../forms/controls { NumberField }
 import ../forms/drafts { Problem }
@@ -14,6 +13,7 @@ import ../rules/history { History }
 import ../rules/money { Usd, dollars }
 import ../rules/refusals { Refusal }
 import ./invoice { Balance, Charges }
+import ./refusal_toast { show_refusal }
 
 table action_name(verdict: Verdict) -> Str {
   :pay    => "Pay"
@@ -79,7 +79,7 @@ pub view DecisionForm(id: Int, bill: Bill, history: History) {
       match refusal {
         Problem(mistake) => @problem = mistake.message
         Objection(objection) => @problem = objection.message
-        Refusal(change) => toasts.show(change.message, kind: :error)
+        Refusal(change) => show_refusal(change)
       }
 
       return

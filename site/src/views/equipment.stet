@@ -6,7 +6,6 @@ import router
 import time { Date }
 import extra/data_table { DataTable, column }
 import widgets/dialog
-import widgets/toasts
 import ../books
 import ../forms/bill_form
 import ../forms/machine_form
@@ -17,6 +16,7 @@ import ../rules/money { Usd, dollars }
 import ../rules/timelines { Timeline }
 import ../rules/upkeep { upkeep_of }
 import ./chart { Chart }
+import ./refusal_toast { show_refusal }
 import ./replacing { Comparison }
 import ./visits { Visits }
 
@@ -157,7 +157,7 @@ view ReplacedTag(day: Date?) {
 }
 
 fn undo_mark(id: Int, machine: Machine) {
-  books.undo_replaced(id, machine) catch refusal { toasts.show(refusal.message, kind: :error) }
+  books.undo_replaced(id, machine) catch refusal { show_refusal(refusal) }
 }
 
 action remove(id: Int, machine: Machine) {
@@ -167,9 +167,7 @@ action remove(id: Int, machine: Machine) {
     return
   }
 
-  books.remove_machine(id, machine) catch refusal {
-    return toasts.show(refusal.message, kind: :error)
-  }
+  books.remove_machine(id, machine) catch refusal { return show_refusal(refusal) }
 
   router.replace(places.Section.machines.link())
 }

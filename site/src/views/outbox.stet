@@ -8,8 +8,8 @@ import ../forms/settlement_form { Subject }
 import ../places
 import ../rules/envelopes { Envelope, envelopes_in, in_sending_order }
 import ../rules/money { dollars }
-import ../rules/refusals { Refusal }
 import ./chasing { Reminders, SentDay }
+import ./refusal_toast { show_refusal }
 import ./settling { EndingTag, LetterDispute }
 import ./wording { Wording }
 
@@ -149,14 +149,14 @@ view OpenLetter(envelope: Envelope) {
         "Your bank"
         <input
           value={books.sender.bank}
-          on.input={books.set_bank(value) catch refusal { tell(refusal) }}
+          on.input={books.set_bank(value) catch refusal { show_refusal(refusal) }}
         />
       </label>
       <label>
         "Signed by"
         <input
           value={books.sender.name}
-          on.input={books.set_signer(value) catch refusal { tell(refusal) }}
+          on.input={books.set_signer(value) catch refusal { show_refusal(refusal) }}
         />
       </label>
     </div>
@@ -228,17 +228,15 @@ fn record_settlement(envelope: Envelope) {
 fn mark_sent(envelope: Envelope, is_sent: Bool) {
   keep_open(envelope)
   books.mark_sent(envelope.bill_id, envelope.decision, envelope.letter.to, is_sent) catch refusal {
-    tell(refusal)
+    show_refusal(refusal)
   }
 }
 
 fn mark_reminded(envelope: Envelope, is_sent: Bool) {
   (id, decision, to) = (envelope.bill_id, envelope.decision, envelope.letter.to)
   if is_sent {
-    books.mark_reminded(id, decision, to) catch refusal { tell(refusal) }
+    books.mark_reminded(id, decision, to) catch refusal { show_refusal(refusal) }
   } else {
-    books.undo_reminder(id, decision, to, books.today) catch refusal { tell(refusal) }
+    books.undo_reminder(id, decision, to, books.today) catch refusal { show_refusal(refusal) }
   }
 }
-
-fn tell(refusal: Refusal) { toasts.show(refusal.message, kind: :error) }

@@ -2,13 +2,13 @@
 import icons { Icon }
 import locale
 import widgets/dialog
-import widgets/toasts
 import ../books
 import ../rules/decisions { Decision }
 import ../rules/entries { Entry }
 import ../rules/letters { letters_for }
 import ../rules/money { dollars }
 import ../rules/settlements { Ending, Tally }
+import ./refusal_toast { show_refusal }
 
 table tone(ending: Ending) -> Literal {
   :won     => "verdict-pay"
@@ -99,7 +99,5 @@ action remove(id: Int, entry: Entry, at: Int) {
     return
   }
 
-  books.remove_settlement(id, entry, at) catch refusal {
-    toasts.show(refusal.message, kind: :error)
-  }
+  books.remove_settlement(id, entry, at) catch refusal { show_refusal(refusal) }
 }
