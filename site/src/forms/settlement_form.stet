@@ -1,16 +1,12 @@
 // The form that records what was recovered or conceded on one letter.
 import time { Date }
 import ../books
-import ../rules/bills { Bill }
-import ../rules/decisions { Decision }
+import ../rules/envelopes { Envelope }
 import ../rules/money { Usd, dollars }
 import ../rules/settlements { Kind, Settlement }
 import ./controls { FormDialog, NumberField }
 import ./drafts { Problem }
 import ./numbers { Typed, read_dollars }
-
-// The dispute as it stood when the form was opened.
-pub data Subject { id: Int, bill: Bill, decision: Decision, firm: Text, open: Usd }
 
 data Draft {
   kind: Kind = :recovered,
@@ -19,30 +15,31 @@ data Draft {
   note: Text = "",
 }
 
-var subject: Subject? = none
+// The dispute as it stood when the form was opened.
+var subject: Envelope? = none
 var draft = Draft {}
 var untouched = Draft {}
 var problem: Text? = none
 
 pub live is_changed = @subject is not none and @draft != @untouched
 
-pub fn open(dispute: Subject) {
-  start = Draft { amount: :number(dispute.open), day: books.today }
+pub fn open(dispute: Envelope) {
+  start = Draft { amount: :number(dispute.tally.open), day: books.today }
   (@subject, @draft, @untouched, @problem) = (dispute, start, start, none)
 }
 
-fn save(dispute: Subject) {
+fn save(dispute: Envelope) {
   amount = @draft.amount.finish() else fail Problem { message: "Enter the amount." }
   day = @draft.day else fail Problem { message: "Enter the day." }
   settlement = Settlement {
-    firm: dispute.firm,
+    firm: dispute.letter.to,
     kind: @draft.kind,
     day,
     amount,
     note: @draft.note.trim(),
   }
 
-  books.settle(dispute.id, dispute.decision, settlement)
+  books.settle(dispute.bill_id, dispute.decision, settlement)
   @subject = none
 }
 
@@ -50,13 +47,13 @@ pub view SettlementForm() {
   dispute = @subject else return
 
   <FormDialog
-    title="Settlement with {dispute.firm}"
+    title="Settlement with {dispute.letter.to}"
     is_changed={@is_changed}
     problem={@problem}
     on.save={save(dispute) catch refusal { @problem = "{refusal}" }}
     on.close={@subject = none}
   >
-    <p>"{dollars(dispute.open)} is open on invoice {dispute.bill.invoice}."</p>
+    <p>"{dollars(dispute.tally.open)} is open on invoice {dispute.bill.invoice}."</p>
     <div class="fields">
       <label>
         "Kind"
@@ -73,10 +70,10 @@ pub view SettlementForm() {
     <p class="muted">
       if @draft.kind == :conceded {
         "The bank gives this up, and must pay it to {dispute.bill.contractor}."
-      } else if dispute.firm == dispute.bill.contractor {
-        "{dispute.firm} has credited this."
+      } else if dispute.letter.to == dispute.bill.contractor {
+        "{dispute.letter.to} has credited this."
       } else {
-        "{dispute.firm} has credited this, or paid it to {dispute.bill.contractor}."
+        "{dispute.letter.to} has credited this, or paid it to {dispute.bill.contractor}."
       }
     </p>
     <label>"Note" <input placeholder="Optional" value={edit @draft.note}/></label>

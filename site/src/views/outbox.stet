@@ -2,15 +2,18 @@
 import browser
 import icons { Icon }
 import router
+import time { Date }
 import widgets/toasts
 import ../books
-import ../forms/settlement_form { Subject }
+import ../forms/settlement_form
 import ../places
 import ../rules/envelopes { Envelope, envelopes_in, in_sending_order }
+import ../rules/machines { Machine }
 import ../rules/money { dollars }
-import ./chasing { Reminders, SentDay }
+import ./chasing { ReminderTick, Reminders, SentDay }
 import ./refusal_toast { show_refusal }
 import ./settling { EndingTag, LetterDispute }
+import ./signature { SignatureFields }
 import ./wording { Wording }
 
 live envelopes = in_sending_order(envelopes_in(books.ledger, books.today))
@@ -35,7 +38,7 @@ pub view LettersScreen() {
       </ol>
     </aside>
     if @opened is some(envelope) {
-      <OpenLetter key={(envelope.bill_id, envelope.number)} envelope={envelope}/>
+      <OpenEnvelope key={(envelope.bill_id, envelope.number)} envelope={envelope}/>
     } else {
       <div class="empty">
         <Icon name={icons.mail}/>
@@ -75,19 +78,88 @@ view Ticket(envelope: Envelope) {
   </a>
 }
 
-view OpenLetter(envelope: Envelope) {
+view OpenEnvelope(envelope: Envelope) {
   live machine = books.ledger.machines[envelope.bill.machine_id]
   live is_reminder = places.current is :reminder(_, _) and envelope.has_reminder(books.today)
-  live words = if @is_reminder and envelope.mailing is some(mailing) {
-    Wording.reminder(
-      envelope.letter, envelope.bill, @machine, mailing.sent, envelope.tally.open, books.today,
-    )
-  } else {
-    Wording(envelope.letter, envelope.bill, envelope.decision, @machine)
-  }
 
-  live file_name = "{envelope.bill.invoice} {if @is_reminder { "reminder to" } else { "to" }} {envelope.letter.to}.txt"
-  live text = @words.plain_text(books.sender.signature())
+  if @is_reminder and envelope.sent() is some(sent) {
+    <OpenReminder envelope={envelope} machine={@machine} sent={sent}/>
+  } else {
+    <OpenLetter envelope={envelope} machine={@machine}/>
+  }
+}
+
+view OpenLetter(envelope: Envelope, machine: Machine) {
+  live words = Wording(envelope.letter, envelope.bill, envelope.decision, machine)
+
+  <SheetWithTools
+    envelope={envelope}
+    words={@words}
+    file_name="{envelope.bill.invoice} to {envelope.letter.to}.txt"
+  >
+    view above() {
+      if envelope.has_reminder(books.today) {
+        <p class="alert chase" class.warning={envelope.is_reminder_due}>
+          <span>
+            if envelope.is_reminder_due {
+              "A reminder is due. "
+            } else {
+              "You sent a reminder today. "
+            }
+            <a href={places.reminder_link(envelope.bill_id, envelope.number)}>
+              "Open the reminder"
+            </a>
+          </span>
+        </p>
+      }
+    }
+    view tick() {
+      <label>
+        <input
+          type="checkbox"
+          checked={envelope.mailing is not none}
+          on.change={mark_sent(envelope, checked)}
+        />
+        "I've sent this letter"
+      </label>
+      if envelope.mailing is some(mailing) {
+        <SentDay key={mailing.sent} envelope={envelope} sent={mailing.sent}/>
+        <Reminders envelope={envelope} days={mailing.reminders}/>
+      }
+    }
+  </SheetWithTools>
+}
+
+// `sent` is the day that the letter itself went out.
+view OpenReminder(envelope: Envelope, machine: Machine, sent: Date) {
+  live words = Wording.reminder(
+    envelope.letter, envelope.bill, machine, sent, envelope.tally.open, books.today,
+  )
+
+  <SheetWithTools
+    envelope={envelope}
+    words={@words}
+    file_name="{envelope.bill.invoice} reminder to {envelope.letter.to}.txt"
+  >
+    view above() {
+      <p class="alert chase">
+        <a href={places.letter_link(envelope.bill_id, envelope.number)}>"Back to the letter"</a>
+      </p>
+    }
+    view tick() { <ReminderTick envelope={envelope}/> }
+  </SheetWithTools>
+}
+
+// What a letter and its reminder share. `above` links each to the other, and `tick` marks it as
+// sent.
+view SheetWithTools(
+  envelope: Envelope,
+  words: Wording,
+  file_name: Text,
+  above: view(),
+  tick: view(),
+) {
+  live text = words.plain_text(books.sender.signature())
 
   <div class="open-letter">
     if books.ledger.is_outdated(envelope.bill, envelope.decision) {
@@ -99,43 +171,17 @@ view OpenLetter(envelope: Envelope) {
         </span>
       </p>
     }
-    if @is_reminder {
-      <p class="alert chase">
-        <a href={places.letter_link(envelope.bill_id, envelope.number)}>"Back to the letter"</a>
-      </p>
-    } else if envelope.has_reminder(books.today) {
-      <p class="alert chase" class.warning={envelope.is_reminder_due}>
-        <span>
-          if envelope.is_reminder_due {
-            "A reminder is due. "
-          } else {
-            "You sent a reminder today. "
-          }
-          <a href={places.reminder_link(envelope.bill_id, envelope.number)}>"Open the reminder"</a>
-        </span>
-      </p>
-    }
-    <Sheet words={@words}/>
+    above()
+    <Sheet words={words}/>
     <div class="tools">
       <button class="primary" on.click={Window.print()}><Icon name={icons.printer}/>"Print"</button>
       <button on.click={await copy_letter(@text)}>
         <Icon name={icons.clipboard}/>"Copy the text"
       </button>
-      <button on.click={Files.download(File([@text], @file_name))}>
+      <button on.click={Files.download(File([@text], file_name))}>
         <Icon name={icons.download}/>"Download"
       </button>
-      if @is_reminder {
-        <label>
-          <input
-            type="checkbox"
-            checked={not envelope.is_reminder_due}
-            on.change={mark_reminded(envelope, checked)}
-          />
-          "I've sent this reminder"
-        </label>
-      } else {
-        <Sending envelope={envelope}/>
-      }
+      tick()
       if envelope.tally.asked > 0 and books.ledger.entries.get(envelope.bill_id) is some(entry) {
         <LetterDispute
           id={envelope.bill_id}
@@ -145,39 +191,9 @@ view OpenLetter(envelope: Envelope) {
         />
       }
       <hr/>
-      <label>
-        "Your bank"
-        <input
-          value={books.sender.bank}
-          on.input={books.set_bank(value) catch refusal { show_refusal(refusal) }}
-        />
-      </label>
-      <label>
-        "Signed by"
-        <input
-          value={books.sender.name}
-          on.input={books.set_signer(value) catch refusal { show_refusal(refusal) }}
-        />
-      </label>
+      <SignatureFields/>
     </div>
   </div>
-}
-
-view Sending(envelope: Envelope) {
-  (id, decision, to) = (envelope.bill_id, envelope.decision, envelope.letter.to)
-
-  <label>
-    <input
-      type="checkbox"
-      checked={envelope.mailing is not none}
-      on.change={mark_sent(envelope, checked)}
-    />
-    "I've sent this letter"
-  </label>
-  if envelope.mailing is some(mailing) {
-    <SentDay key={mailing.sent} id={id} decision={decision} to={to} sent={mailing.sent}/>
-    <Reminders id={id} decision={decision} to={to} mailing={mailing}/>
-  }
 }
 
 view Sheet(words: Wording) {
@@ -221,22 +237,12 @@ fn keep_open(envelope: Envelope) {
 
 fn record_settlement(envelope: Envelope) {
   keep_open(envelope)
-  Envelope { bill_id, bill, decision, letter, tally, .. } = envelope
-  settlement_form.open(Subject { id: bill_id, bill, decision, firm: letter.to, open: tally.open })
+  settlement_form.open(envelope)
 }
 
 fn mark_sent(envelope: Envelope, is_sent: Bool) {
   keep_open(envelope)
   books.mark_sent(envelope.bill_id, envelope.decision, envelope.letter.to, is_sent) catch refusal {
     show_refusal(refusal)
-  }
-}
-
-fn mark_reminded(envelope: Envelope, is_sent: Bool) {
-  (id, decision, to) = (envelope.bill_id, envelope.decision, envelope.letter.to)
-  if is_sent {
-    books.mark_reminded(id, decision, to) catch refusal { show_refusal(refusal) }
-  } else {
-    books.undo_reminder(id, decision, to, books.today) catch refusal { show_refusal(refusal) }
   }
 }
