@@ -10,74 +10,66 @@ import ../rules/money { dollars }
 import ../rules/names { is_same_name }
 import ./bill_draft { BillDraft, LineDraft, LostGuarantee }
 import ./controls { FormDialog, GuaranteeFields, MoneyField, NameField, NumberField }
+import ./editing { Editing, Record }
 import ./numbers { read_visit }
 
-var is_open = false
-var draft = BillDraft {}
-var untouched = BillDraft {}
-var original: (Int, Bill)? = none
-var problem: Text? = none
+var form: Editing<Record<Bill>, BillDraft> = editing.closed(BillDraft {})
 
-pub live is_changed = @is_open and @draft != @untouched
+pub live is_changed = @form.is_changed()
 
-pub fn open_new() { begin(BillDraft {}, none) }
+pub fn open_new() { @form.open(:new, BillDraft {}) }
 
 pub fn open_for(machine_id: Int, machine: Machine) {
-  begin(BillDraft.for_machine(machine_id, machine), none)
+  @form.open(:new, BillDraft.for_machine(machine_id, machine))
 }
 
 pub fn open_existing(id: Int, bill: Bill) {
-  begin(BillDraft.of(id, bill, books.ledger), (id, bill))
+  @form.open(:existing(id, bill), BillDraft.of(id, bill, books.ledger))
 }
 
-fn begin(start: BillDraft, take existing: (Int, Bill)?) {
-  (@is_open, @draft, @untouched, @original, @problem) = (true, start, start, existing, none)
-}
+fn remove_line(id: Int) { @form.draft.lines.retain(line => line.id != id) }
 
-fn remove_line(id: Int) { @draft.lines.retain(line => line.id != id) }
-
-fn save() {
-  bill = @draft.finish(books.ledger, books.today)
-  id = match @original {
-    some((existing, seen)) => {
+fn save(record: Record<Bill>) {
+  bill = @form.draft.finish(books.ledger, books.today)
+  id = match record {
+    :existing(existing, seen) => {
       books.revise_bill(existing, seen, bill)
       existing
     }
-    none => books.add_bill(bill)
+    :new => books.add_bill(bill)
   }
 
-  @is_open = false
+  @form.close()
   router.push(places.bill_link(id))
 }
 
 pub view BillForm() {
-  if not @is_open { return }
+  record = @form.subject else return
+
   <FormDialog
-    title={if @original is none { "New bill" } else { "Edit bill" }}
-    is_changed={@is_changed}
-    problem={@problem}
-    on.save={save() catch refusal { @problem = "{refusal}" }}
-    on.close={@is_open = false}
+    title={if record is :new { "New bill" } else { "Edit bill" }}
+    form={edit @form}
+    on.save={save(record) catch refusal { @form.refuse("{refusal}") }}
   >
     <Particulars/>
-    known_parts = @draft.known_parts(books.ledger)
-    lost = @draft.lost_guarantees(books.ledger, books.today)
-    for at, line in @draft.lines {
+    known_parts = @form.draft.known_parts(books.ledger)
+    lost = @form.draft.lost_guarantees(books.ledger, books.today)
+    for at, line in @form.draft.lines {
       // allow(old-index): A line moves only at a click on Remove, and its fields write at once.
       <LineFields
         number={at + 1}
-        line={edit @draft.lines[at]}
+        line={edit @form.draft.lines[at]}
         known_parts={known_parts}
         lost={lost}
       />
     }
     <div class="fields">
-      <button type="button" on.click={@draft.add_line()}>
+      <button type="button" on.click={@form.draft.add_line()}>
         <Icon name={icons.plus}/>"Add a part"
       </button>
-      <MoneyField label="Call-out" amount={edit @draft.call_out}/>
-      <MoneyField label="Tax" amount={edit @draft.tax}/>
-      <p class="running-total">"Total" <output>{dollars(@draft.total())}</output></p>
+      <MoneyField label="Call-out" amount={edit @form.draft.call_out}/>
+      <MoneyField label="Tax" amount={edit @form.draft.tax}/>
+      <p class="running-total">"Total" <output>{dollars(@form.draft.total())}</output></p>
     </div>
   </FormDialog>
 }
@@ -88,16 +80,18 @@ view Particulars() {
   live contractors = names.contractors(books.ledger)
 
   <div class="fields">
-    <NameField label="Machine" text={edit @draft.machine} known={@titles}/>
-    <label>"Fault" <input placeholder="What the branch reported" value={edit @draft.fault}/></label>
+    <NameField label="Machine" text={edit @form.draft.machine} known={@titles}/>
+    <label>
+      "Fault" <input placeholder="What the branch reported" value={edit @form.draft.fault}/>
+    </label>
   </div>
   <div class="fields">
-    <NameField label="Contractor" text={edit @draft.contractor} known={@contractors}/>
+    <NameField label="Contractor" text={edit @form.draft.contractor} known={@contractors}/>
     <label>
-      "Invoice number" <input placeholder="Or the job number" value={edit @draft.invoice}/>
+      "Invoice number" <input placeholder="Or the job number" value={edit @form.draft.invoice}/>
     </label>
-    <label>"Reported on" <input type="date" value={edit @draft.reported}/></label>
-    <label>"Finished on" <input type="date" value={edit @draft.finished}/></label>
+    <label>"Reported on" <input type="date" value={edit @form.draft.reported}/></label>
+    <label>"Finished on" <input type="date" value={edit @form.draft.finished}/></label>
   </div>
   <Namesakes/>
   <div class="visit">
@@ -106,7 +100,7 @@ view Particulars() {
       <NumberField
         inputmode="numeric"
         placeholder="1"
-        typed={edit @draft.visit}
+        typed={edit @form.draft.visit}
         reader={read_visit}
       />
     </label>
@@ -118,10 +112,10 @@ view Particulars() {
 
 // Asks which machine is meant, if another of that name was in place on the report day.
 view Namesakes() {
-  live choices = @draft.choices(books.ledger)
-  live meant = @draft.machine_id(books.ledger)
+  live choices = @form.draft.choices(books.ledger)
+  live meant = @form.draft.machine_id(books.ledger)
 
-  reported = @draft.reported else return
+  reported = @form.draft.reported else return
 
   if @choices.is_empty() { return }
   <fieldset class="namesakes">
@@ -132,7 +126,12 @@ view Namesakes() {
     for id in @choices {
       machine = books.ledger.machines[id]
       <label>
-        <input type="radio" name="machine" checked={@meant == id} on.change={@draft.chosen = id}/>
+        <input
+          type="radio"
+          name="machine"
+          checked={@meant == id}
+          on.change={@form.draft.chosen = id}
+        />
         "Installed by {machine.installer} on {locale.date(machine.installed)}, and "
         if machine.replaced is some(out) {
           "taken out on {locale.date(out)}"

@@ -6,6 +6,7 @@ import widgets/dialog
 import ../rules/guarantees { Unit }
 import ../rules/money { Amount }
 import ./drafts { GuaranteeDraft, TermDraft }
+import ./editing { Editing }
 import ./numbers { DecimalMark, Typed, read_amount, read_count }
 
 const most_suggestions = 50
@@ -19,30 +20,28 @@ fn browsers_mark() -> DecimalMark {
 }
 
 // It asks before throwing away what has been typed.
-pub view FormDialog(
+pub view FormDialog<Subject: Copy + Equal + Owned, Draft: Copy + Equal + Owned>(
   title: Str,
-  is_changed: Bool,
-  problem: Text?,
+  edit form: Editing<Subject, Draft>,
   on.save,
-  on.close,
   children: view(),
 ) {
   action leave() {
     skip if running
 
-    if is_changed {
+    if @form.is_changed() {
       question = "Discard what you've entered?"
       if not await dialog.confirm(question, accept: "Discard", decline: "Keep editing") { return }
     }
 
-    await on.close()
+    @form.close()
   }
 
   <dialog.AlertDialog class="editor" aria-label={title} on.close={leave()}>
     <form on.submit={on.save()}>
       <h2>{title}</h2>
       children()
-      if problem is some(message) { <p class="alert danger" role="alert">{message}</p> }
+      if @form.problem is some(message) { <p class="alert danger" role="alert">{message}</p> }
       <footer>
         <button type="button" on.click={leave()}>"Cancel"</button>
         <button class="primary">"Save"</button>

@@ -5,55 +5,47 @@ import ../places
 import ../rules/machines { Kind, Machine }
 import ../rules/names
 import ./controls { FormDialog, GuaranteeFields, MoneyField, NameField }
+import ./editing { Editing, Record }
 import ./machine_draft { MachineDraft }
 
-var is_open = false
-var draft = MachineDraft {}
-var original: (Int, Machine)? = none
-var problem: Text? = none
+var form: Editing<Record<Machine>, MachineDraft> = editing.closed(MachineDraft {})
 
-live untouched = if @original is some((id, seen)) {
-  MachineDraft.of(id, seen)
-} else {
-  MachineDraft {}
+pub live is_changed = @form.is_changed()
+
+pub fn open_new() { @form.open(:new, MachineDraft {}) }
+
+pub fn open_existing(id: Int, machine: Machine) {
+  @form.open(:existing(id, machine), MachineDraft.of(id, machine))
 }
 
-pub live is_changed = @is_open and @draft != @untouched
-
-pub fn open(existing: (Int, Machine)? = none) {
-  @original = existing
-  (@is_open, @draft, @problem) = (true, @untouched, none)
-}
-
-fn save() {
-  machine = @draft.finish(books.ledger, books.today)
-  match @original {
-    some((id, seen)) => books.revise_machine(id, seen, machine)
-    none => router.push(places.machine_link(books.add_machine(machine)))
+fn save(record: Record<Machine>) {
+  machine = @form.draft.finish(books.ledger, books.today)
+  match record {
+    :existing(id, seen) => books.revise_machine(id, seen, machine)
+    :new => router.push(places.machine_link(books.add_machine(machine)))
   }
 
-  @is_open = false
+  @form.close()
 }
 
 pub view MachineForm() {
-  if not @is_open { return }
+  record = @form.subject else return
+
   <FormDialog
-    title={if @original is none { "New machine" } else { "Edit machine" }}
-    is_changed={@is_changed}
-    problem={@problem}
-    on.save={save() catch refusal { @problem = "{refusal}" }}
-    on.close={@is_open = false}
+    title={if record is :new { "New machine" } else { "Edit machine" }}
+    form={edit @form}
+    on.save={save(record) catch refusal { @form.refuse("{refusal}") }}
   >
     <div class="fields">
-      <label>"Name" <input placeholder="Front door" value={edit @draft.name}/></label>
+      <label>"Name" <input placeholder="Front door" value={edit @form.draft.name}/></label>
       <NameField
         label="Branch"
-        text={edit @draft.branch}
+        text={edit @form.draft.branch}
         known={names.branches(books.ledger, none)}
       />
       <label>
         "Kind"
-        <select value={edit @draft.kind}>
+        <select value={edit @form.draft.kind}>
           for kind in Kind.all { <option value={kind.name}>{kind.label}</option> }
         </select>
       </label>
@@ -61,14 +53,14 @@ pub view MachineForm() {
     <div class="fields">
       <NameField
         label="Installed by"
-        text={edit @draft.installer}
+        text={edit @form.draft.installer}
         known={names.contractors(books.ledger)}
       />
-      <label>"Installed on" <input type="date" value={edit @draft.installed}/></label>
+      <label>"Installed on" <input type="date" value={edit @form.draft.installed}/></label>
     </div>
     <div class="fields">
-      <GuaranteeFields guarantee={edit @draft.guarantee}/>
-      <MoneyField label="Price of a new one" amount={edit @draft.price}/>
+      <GuaranteeFields guarantee={edit @form.draft.guarantee}/>
+      <MoneyField label="Price of a new one" amount={edit @form.draft.price}/>
     </div>
   </FormDialog>
 }

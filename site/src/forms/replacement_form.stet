@@ -4,34 +4,29 @@ import ../books
 import ../rules/machines { Machine }
 import ./controls { FormDialog }
 import ./drafts { Problem }
+import ./editing { Editing }
 
-var subject: (Int, Machine)? = none
-var day: Date? = none
-var untouched: Date? = none
-var problem: Text? = none
+// Its draft is the day that the machine was taken out.
+var form: Editing<(Int, Machine), Date?> = editing.closed(none)
 
-pub live is_changed = @subject is not none and @day != @untouched
+pub live is_changed = @form.is_changed()
 
-pub fn open(id: Int, machine: Machine) {
-  (@subject, @day, @untouched, @problem) = ((id, machine), books.today, books.today, none)
-}
+pub fn open(id: Int, machine: Machine) { @form.open((id, machine), books.today) }
 
 fn save(id: Int, seen: Machine) {
-  books.mark_replaced(id, seen, @day else fail Problem { message: "Enter the day." })
-  @subject = none
+  books.mark_replaced(id, seen, @form.draft else fail Problem { message: "Enter the day." })
+  @form.close()
 }
 
 pub view ReplacementForm() {
-  (id, machine) = @subject else return
+  (id, machine) = @form.subject else return
 
   <FormDialog
     title="Mark {machine.name} as replaced"
-    is_changed={@is_changed}
-    problem={@problem}
-    on.save={save(id, machine) catch refusal { @problem = "{refusal}" }}
-    on.close={@subject = none}
+    form={edit @form}
+    on.save={save(id, machine) catch refusal { @form.refuse("{refusal}") }}
   >
     <p>"Its guarantees end with it, and its name is free for a new machine. Its bills are kept."</p>
-    <label>"Taken out on" <input type="date" value={edit @day}/></label>
+    <label>"Taken out on" <input type="date" value={edit @form.draft}/></label>
   </FormDialog>
 }

@@ -6,6 +6,7 @@ import ../rules/money { Usd, dollars }
 import ../rules/settlements { Kind, Settlement }
 import ./controls { FormDialog, NumberField }
 import ./drafts { Problem }
+import ./editing { Editing }
 import ./numbers { Typed, read_dollars }
 
 data Draft {
@@ -15,60 +16,53 @@ data Draft {
   note: Text = "",
 }
 
-// The dispute as it stood when the form was opened.
-var subject: Envelope? = none
-var draft = Draft {}
-var untouched = Draft {}
-var problem: Text? = none
+var form: Editing<Envelope, Draft> = editing.closed(Draft {})
 
-pub live is_changed = @subject is not none and @draft != @untouched
+pub live is_changed = @form.is_changed()
 
 pub fn open(dispute: Envelope) {
-  start = Draft { amount: :number(dispute.tally.open), day: books.today }
-  (@subject, @draft, @untouched, @problem) = (dispute, start, start, none)
+  @form.open(dispute, Draft { amount: :number(dispute.tally.open), day: books.today })
 }
 
 fn save(dispute: Envelope) {
-  amount = @draft.amount.finish() else fail Problem { message: "Enter the amount." }
-  day = @draft.day else fail Problem { message: "Enter the day." }
+  amount = @form.draft.amount.finish() else fail Problem { message: "Enter the amount." }
+  day = @form.draft.day else fail Problem { message: "Enter the day." }
   settlement = Settlement {
     firm: dispute.letter.to,
-    kind: @draft.kind,
+    kind: @form.draft.kind,
     day,
     amount,
-    note: @draft.note.trim(),
+    note: @form.draft.note.trim(),
   }
 
   books.settle(dispute.bill_id, dispute.decision, settlement)
-  @subject = none
+  @form.close()
 }
 
 pub view SettlementForm() {
-  dispute = @subject else return
+  dispute = @form.subject else return
 
   <FormDialog
     title="Settlement with {dispute.letter.to}"
-    is_changed={@is_changed}
-    problem={@problem}
-    on.save={save(dispute) catch refusal { @problem = "{refusal}" }}
-    on.close={@subject = none}
+    form={edit @form}
+    on.save={save(dispute) catch refusal { @form.refuse("{refusal}") }}
   >
     <p>"{dollars(dispute.tally.open)} is open on invoice {dispute.bill.invoice}."</p>
     <div class="fields">
       <label>
         "Kind"
-        <select value={edit @draft.kind}>
+        <select value={edit @form.draft.kind}>
           for kind in Kind.all { <option value={kind.name}>{kind.label}</option> }
         </select>
       </label>
       <label>
         "Amount ($)"
-        <NumberField inputmode="decimal" typed={edit @draft.amount} reader={read_dollars}/>
+        <NumberField inputmode="decimal" typed={edit @form.draft.amount} reader={read_dollars}/>
       </label>
-      <label>"Day" <input type="date" value={edit @draft.day}/></label>
+      <label>"Day" <input type="date" value={edit @form.draft.day}/></label>
     </div>
     <p class="muted">
-      if @draft.kind == :conceded {
+      if @form.draft.kind == :conceded {
         "The bank gives this up, and must pay it to {dispute.bill.contractor}."
       } else if dispute.letter.to == dispute.bill.contractor {
         "{dispute.letter.to} has credited this."
@@ -76,6 +70,6 @@ pub view SettlementForm() {
         "{dispute.letter.to} has credited this, or paid it to {dispute.bill.contractor}."
       }
     </p>
-    <label>"Note" <input placeholder="Optional" value={edit @draft.note}/></label>
+    <label>"Note" <input placeholder="Optional" value={edit @form.draft.note}/></label>
   </FormDialog>
 }

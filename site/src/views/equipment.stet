@@ -65,7 +65,7 @@ pub view MachinesScreen() {
         <h1>"Machines"</h1>
         <p>"Open one before you call a contractor, to see whose guarantee it's under."</p>
       </hgroup>
-      <button class="primary" on.click={machine_form.open()}>
+      <button class="primary" on.click={machine_form.open_new()}>
         <Icon name={icons.plus}/>"Add a machine"
       </button>
     </header>
@@ -111,7 +111,7 @@ view Details(id: Int, machine: Machine) {
       </p>
     </hgroup>
     <div class="row tools">
-      <button class="ghost" on.click={machine_form.open(existing: (id, machine))}>
+      <button class="ghost" on.click={machine_form.open_existing(id, machine)}>
         <Icon name={icons.pencil}/>"Edit"
       </button>
       if machine.is_in_service() {

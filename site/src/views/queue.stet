@@ -28,7 +28,7 @@ pub view QueueScreen() {
         <Icon name={icons.air_vent}/>
         <h1>"Start with a machine"</h1>
         <p>"Add a door, a light or an air conditioner. Then enter its bills, old and new."</p>
-        <button class="primary" on.click={machine_form.open()}>"Add a machine"</button>
+        <button class="primary" on.click={machine_form.open_new()}>"Add a machine"</button>
       </div>
     } else {
       <div class="empty">
