@@ -6,13 +6,13 @@ import widgets/dialog
 import widgets/toasts
 import ./books
 import ./forms/bill_form { BillForm }
+import ./forms/decision_form
 import ./forms/machine_form { MachineForm }
 import ./forms/replacement_form { ReplacementForm }
 import ./forms/settlement_form { SettlementForm }
 import ./places { Section }
 import ./rules/entries { Entry }
 import ./rules/money { dollars }
-import ./views/deciding
 import ./views/equipment { MachineScreen, MachinesScreen }
 import ./views/outbox { LettersScreen }
 import ./views/queue { QueueScreen }
@@ -95,7 +95,7 @@ live has_unsaved_work = books.is_unsaved
   or machine_form.is_changed
   or replacement_form.is_changed
   or settlement_form.is_changed
-  or deciding.has_drafts
+  or decision_form.has_drafts
 
 view Page() {
   // The browser asks before a reload or a close. A move within the page loses nothing, so it goes

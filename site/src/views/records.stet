@@ -6,8 +6,8 @@ import uploads
 import widgets/dialog
 import widgets/toasts
 import ../books { Books }
+import ../forms/decision_form
 import ../places { Section }
-import ./deciding
 
 var is_open = false
 
@@ -108,7 +108,7 @@ fn replace_with(next: Books, what: Text) {
   detail = "Every machine, bill and letter that's here now will be erased."
   if await dialog.confirm(question, detail: detail, accept: "Replace them", is_destructive: true) {
     books.replace_all(next)
-    deciding.discard_drafts()
+    decision_form.discard_drafts()
     @is_open = false
     router.replace(Section.queue.link())
   }

@@ -2,6 +2,7 @@
 import icons { Icon }
 import locale
 import ../books
+import ../forms/decision_form { DecisionForm }
 import ../places
 import ../rules/advice { advised_shares, advised_verdict }
 import ../rules/bills { Bill }
@@ -13,7 +14,6 @@ import ../rules/money { dollars }
 import ../rules/timelines { Timeline }
 import ./bill_actions { BillActions }
 import ./chart { Chart }
-import ./deciding { DecisionForm }
 import ./invoice { Invoice, Stamped }
 import ./replacing
 import ./settling { BillDisputes }
@@ -57,12 +57,7 @@ pub view Review(id: Int, entry: Entry) {
             disputed={entry.disputed()}
           />
         } else if entry.is_waiting() {
-          <DecisionForm
-            key={(entry.bill.contractor, advised_shares(entry.bill, @history))}
-            id={id}
-            bill={entry.bill}
-            history={@history}
-          />
+          <DecisionForm id={id} bill={entry.bill} history={@history}/>
         } else {
           <p>{words.work_done(entry.bill)}</p>
         }

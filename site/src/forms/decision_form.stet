@@ -1,19 +1,19 @@
 // The form in which a waiting bill is paid, split or returned.
 import router
 import ../books
-import ../forms/controls { NumberField }
-import ../forms/drafts { Problem }
-import ../forms/numbers { Typed, is_saved_as, read_dollars }
 import ../places
-import ../rules/advice { Share, Verdict, advised_shares, advised_verdict }
-import ../rules/bills { Bill, Charge }
-import ../rules/coverage { Gist }
-import ../rules/decisions { Choice, Objection, divide, needs_reason }
+import ../rules/advice { Share, Verdict, advised_shares }
+import ../rules/bills { Bill }
+import ../rules/decisions { Objection, divide, needs_reason }
 import ../rules/history { History }
-import ../rules/money { Usd, dollars }
+import ../rules/money { dollars }
 import ../rules/refusals { Refusal }
-import ./invoice { Balance, Charges }
-import ./refusal_toast { show_refusal }
+import ../views/invoice { Balance, Charges }
+import ../views/refusal_toast { show_refusal }
+import ./controls { NumberField }
+import ./decision_draft { DecisionDraft, choice_for }
+import ./drafts { Problem }
+import ./numbers { read_dollars }
 
 table action_name(verdict: Verdict) -> Str {
   :pay    => "Pay"
@@ -21,39 +21,31 @@ table action_name(verdict: Verdict) -> Str {
   :repeat => "Return"
 }
 
-// A decision as it stands in its form. `advised` is the advice that it was made from.
-data Draft {
-  advised: (Verdict, List<(Charge, Gist?)>),
-  verdict: Verdict,
-  amounts: List<Typed<Usd>>,
-  reason: Text,
-}
-
 // Each draft that has been touched, by its bill's id, so that it outlasts a look at another screen.
-var drafts = Map<Int, Draft>()
+var drafts = Map<Int, DecisionDraft>()
 
 pub live has_drafts = @drafts.any((id, _) => books.queue.has(id))
 
 pub fn discard_drafts() { @drafts.clear() }
 
-fn fresh_draft(bill: Bill, advised: List<Share>) -> Draft {
-  verdict = advised_verdict(bill, advised)
-  amounts = advised.map(share => Typed.number(share.disputed))
-  covers = advised.map(share => (share.charge, share.cover?.gist()))
-  Draft { advised: (verdict, covers), verdict, amounts, reason: "" }
-}
-
-// If the advice has changed since, only the reason is kept.
-fn resume(kept: Draft?, fresh: Draft) -> Draft {
-  draft = kept else return fresh
-  if draft.advised == fresh.advised { draft } else { Draft { ..fresh, reason: draft.reason } }
-}
-
-// It starts from the advice, so give it a key that changes whenever that does.
+// The fields start over at any correction to the biller or the advice, even one that leaves the
+// draft good, since a refusal that they show was of the bill as it stood. The draft outlasts them,
+// and DecisionDraft.resume alone says whether it's stale.
 pub view DecisionForm(id: Int, bill: Bill, history: History) {
   live advised = advised_shares(bill, history)
-  live fresh = fresh_draft(bill, @advised)
-  var draft = resume(@drafts.get(id), @fresh)
+
+  <DecisionFields
+    key={(bill.contractor, @advised)}
+    id={id}
+    bill={bill}
+    history={history}
+    advised={@advised}
+  />
+}
+
+view DecisionFields(id: Int, bill: Bill, history: History, advised: List<Share>) {
+  live fresh = DecisionDraft.of(bill, advised)
+  var draft = DecisionDraft.resume(@drafts.get(id), @fresh)
   var problem: Text? = none
   live so_far = @draft.amounts.map(amount => amount.so_far() else 0)
   live shares = divide(bill, history, choice_for(@draft.verdict, @so_far))
@@ -74,7 +66,7 @@ pub view DecisionForm(id: Int, bill: Bill, history: History) {
   fn submit() {
     // This keeps the bill on the screen, so that a second click can't decide the next one.
     router.replace(places.bill_link(id))
-    books.decide(id, bill, @advised, @draft.finish(), @draft.reason) catch refusal {
+    books.decide(id, bill, advised, @draft.finish(), @draft.reason) catch refusal {
       // Another tab's change redraws this form, so that's told in a toast.
       match refusal {
         Problem(mistake) => @problem = mistake.message
@@ -103,7 +95,7 @@ pub view DecisionForm(id: Int, bill: Bill, history: History) {
         </label>
       }
     </div>
-    <Charges shares={@advised}>
+    <Charges shares={advised}>
       view dispute(at, share) {
         if @draft.verdict == :split {
           <label class="dispute">
@@ -151,26 +143,6 @@ view Reason(edit text: Text, verdict: Verdict, biller: Str, is_needed: Bool) {
       "This goes to {biller}, and to no other firm."
     }
   </small>
-}
-
-// Only a split has amounts, and one that's left blank disputes nothing.
-fn Draft.finish(self) -> Choice {
-  claim if succeeds and @verdict == :split {
-    result is :split(disputed)
-      and disputed.size == @amounts.size
-      and every at in 0..disputed.size { is_saved_as(@amounts[at], disputed[at], 0) }
-  }
-
-  if @verdict != :split { return choice_for(@verdict, []) }
-  :split(@amounts.map(amount => amount.finish() else 0))
-}
-
-fn choice_for(verdict: Verdict, amounts: [Usd]) -> Choice {
-  match verdict {
-    :pay => :pay
-    :split => :split(amounts)
-    :repeat => :repeat
-  }
 }
 
 fn button_text(verdict: Verdict, shares: [Share]) -> Text {

@@ -1,7 +1,7 @@
 import test_tabs { BrowserTab, css, open_tab, role }
 import ../rules/bills { Bill }
 import ../rules/examples { ledger_of, line_for, visit }
-import ./fixture { open_with, save_elsewhere, saved_text }
+import ../views/fixture { open_with, save_elsewhere, saved_text }
 
 with test_tabs
 
