@@ -4,6 +4,7 @@ import json
 import time { Date }
 import ./forms/bill_draft { BillDraft }
 import ./forms/machine_draft { MachineDraft }
+import ./forms/machine_field { MachineField }
 import ./rules/audits { audit }
 import ./rules/examples { day, front_door }
 import ./rules/ledgers { Ledger }
@@ -76,11 +77,11 @@ fn after(step: Step, take doors: List<Door>) -> List<Door>? {
 
 fn date_of(number: Int) -> Date { day("2024-02-27").plus_days(number) else panic("too late") }
 
-fn enter_bill(edit ledger: Ledger, start: BillDraft, reported: Day, pick: Pick?) {
+fn enter_bill(edit ledger: Ledger, field: MachineField, reported: Day, pick: Pick?) {
   on = date_of(reported)
+  chosen = if pick is some(at) { ledger.machines.keys().get(at) } else { none }
   draft = BillDraft {
-    ..start,
-    chosen: if pick is some(at) { ledger.machines.keys().get(at) } else { none },
+    machine: MachineField { ..field, chosen },
     fault: "Stuck",
     contractor: "Bolt",
     invoice: "{ledger.next_id}",
@@ -107,9 +108,9 @@ fn try_on(edit ledger: Ledger, step: Step) {
     :mark(at, out) => ledger.mark_replaced(ids[at], machines[at], date_of(out), now)
     :undo(at) => ledger.undo_replaced(ids[at], machines[at])
     :bill_on(at, reported, pick) =>
-      enter_bill(edit ledger, BillDraft.for_machine(ids[at], machines[at]), reported, pick)
+      enter_bill(edit ledger, BillDraft.for_machine(ids[at], machines[at]).machine, reported, pick)
     :bill_for(name, reported, pick) =>
-      enter_bill(edit ledger, BillDraft { machine: "{name.name}, Elm Street" }, reported, pick)
+      enter_bill(edit ledger, MachineField { text: "{name.name}, Elm Street" }, reported, pick)
   }
 }
 

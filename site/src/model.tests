@@ -5,6 +5,7 @@ import json
 import time { Date }
 import ./forms/bill_draft { BillDraft, LineDraft }
 import ./forms/drafts { GuaranteeDraft, TermDraft }
+import ./forms/machine_field { MachineField }
 import ./rules/audits { audit }
 import ./rules/decisions { Choice, decide }
 import ./rules/examples { day, front_door }
@@ -174,7 +175,9 @@ fn Call.draft(self, invoice: Int) -> BillDraft {
   })
 
   BillDraft {
-    machine: @typed(if @is_back_door { "back door, elm street" } else { "front door, elm street" }),
+    machine: MachineField {
+      text: @typed(if @is_back_door { "back door, elm street" } else { "front door, elm street" }),
+    },
     fault: "Stuck",
     contractor: @typed(@firm.name),
     invoice: "{invoice}",

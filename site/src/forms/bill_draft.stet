@@ -6,8 +6,9 @@ import ../rules/guarantees { Cost }
 import ../rules/ledgers { Ledger }
 import ../rules/machines { Machine }
 import ../rules/money { Amount, Usd }
-import ../rules/names { is_same_name, key_of }
+import ../rules/names
 import ./drafts { GuaranteeDraft, Problem, keeps_terms, past_date, required_name }
+import ./machine_field { MachineField, is_no_guess }
 import ./numbers { Typed, is_saved_as }
 
 pub data LineDraft {
@@ -19,13 +20,10 @@ pub data LineDraft {
   guarantee: GuaranteeDraft = GuaranteeDraft {},
 }
 
-// A new bill has no id yet. `machine` is the machine's title, and `opened_on` is the one that the
-// form started with. `chosen` is the id of the one that was chosen from several with that title.
+// A new bill has no id yet.
 pub data BillDraft {
   id: Int? = none,
-  machine: Text = "",
-  opened_on: (Int, Machine)? = none,
-  chosen: Int? = none,
+  machine: MachineField = MachineField {},
   fault: Text = "",
   contractor: Text = "",
   invoice: Text = "",
@@ -38,12 +36,7 @@ pub data BillDraft {
 }
 
 pub fn BillDraft.for_machine(machine_id: Int, machine: Machine) -> BillDraft {
-  BillDraft { machine: label_of(machine), opened_on: (machine_id, machine) }
-}
-
-// A replaced machine may share its title with the one that took its place.
-fn label_of(machine: Machine) -> Text {
-  if machine.is_in_service() { machine.title() } else { "{machine.title()} (replaced)" }
+  BillDraft { machine: MachineField.of(machine_id, machine) }
 }
 
 pub fn BillDraft.of(id: Int, bill: Bill, ledger: Ledger) -> BillDraft {
@@ -83,69 +76,9 @@ pub fn BillDraft.total(self) -> Usd {
   work + (@call_out.so_far() else 0) + (@tax.so_far() else 0)
 }
 
-// Returns none if the Machine field names no machine, or one still has to be chosen.
-pub fn BillDraft.machine_id(self, ledger: Ledger) -> Int? {
-  // A correction never moves an old machine's bill to the new one of the same name, unasked.
-  claim if @opened_on is some((id, seen)) and ledger.machines.get(id) == seen {
-    if @machine == label_of(seen) { result == id or (result is not none and result == @chosen) }
-  }
-
-  choices = @choices(ledger)
-  if choices.is_empty() { return @named(ledger) }
-  if @chosen is some(id) and choices.has(id) { id } else { @kept(ledger) }
-}
-
-// The machine that the field names, and each other of its name that was in place on the report day,
-// in the order that they were entered. It's empty if there's no other, and so nothing to choose.
-pub fn BillDraft.choices(self, ledger: Ledger) -> List<Int> {
-  claim if @named(ledger) is some(named) and @reported is some(day) {
-    result.is_empty()
-        == (every id, _ in ledger.machines { not could_be_meant(ledger, id, named, day) })
-      and every id: Int {
-        result.has(id)
-          == (not result.is_empty() and (id == named or could_be_meant(ledger, id, named, day)))
-      }
-  }
-
-  day = @reported else return []
-  named = @named(ledger) else return []
-  title = key_of(ledger.machines[named].title())
-  found = ledger.machines.keys().filter(id => {
-    id == named
-      or (ledger.machines[id].was_in_place(day) and key_of(ledger.machines[id].title()) == title)
-  })
-
-  if found.any(id => id != named) { found } else { [] }
-}
-
-// The machine that the form started with, until the field is changed.
-fn BillDraft.kept(self, ledger: Ledger) -> Int? {
-  (id, seen) = try @opened_on
-  is_kept =
-    is_same_name(label_of(seen), @machine) and ledger.machines.get(id)?.title() == seen.title()
-  if is_kept { id } else { none }
-}
-
-// A title that's typed means the machine in service, or else the last that was replaced.
-fn BillDraft.named(self, ledger: Ledger) -> Int? {
-  claim if result is some(id) { ledger.machines.has(id) }
-
-  if @kept(ledger) is some(id) { return id }
-
-  var last: (Date, Int)? = none
-  for id, machine in ledger.machines {
-    if not is_same_name(machine.title(), @machine) { continue }
-    out = machine.replaced else return id
-    if last is some((latest, _)) and out < latest { continue }
-    last = (out, id)
-  }
-
-  last?.1
-}
-
 // The parts that the chosen machine's other bills name.
 pub fn BillDraft.known_parts(self, ledger: Ledger) -> List<Text> {
-  names.parts(ledger, @machine_id(ledger) else return [], @id)
+  names.parts(ledger, @machine.meant(ledger, @reported) else return [], @id)
 }
 
 pub fn BillDraft.finish(self, ledger: Ledger, today: Date) -> Bill {
@@ -153,16 +86,9 @@ pub fn BillDraft.finish(self, ledger: Ledger, today: Date) -> Bill {
     result.reported == @reported and result.finished == @finished and result.finished <= today
   }
 
-  // The form never guesses between machines. If another of that name could have had the fault, the
-  // bill's is the one that was chosen, or the one that the form was opened on and still names.
+  // The form never guesses between machines.
   claim if succeeds {
-    result.machine_id == @chosen
-      or (@opened_on is some((id, seen))
-        and result.machine_id == id
-        and key_of(@machine) == key_of(label_of(seen)))
-      or every id, _ in ledger.machines {
-        not could_be_meant(ledger, id, result.machine_id, result.reported)
-      }
+    is_no_guess(@machine, result.machine_id, result.reported, ledger)
   }
 
   // Nothing is saved without a number that was typed.
@@ -173,12 +99,7 @@ pub fn BillDraft.finish(self, ledger: Ledger, today: Date) -> Bill {
       and keeps_lines(@lines, result.lines)
   }
 
-  if @named(ledger) is none {
-    fail Problem { message: "Choose a machine from the list, or add it under Machines first." }
-  }
-
-  machine_id = @machine_id(ledger)
-    else fail Problem { message: "Choose which machine had the fault." }
+  machine_id = @machine.finish(ledger, @reported)
   fault = required_name(@fault, "the fault that was reported")
   contractor =
     required_name(@contractor, "the contractor", known: names.contractors(ledger, except_bill: @id))
@@ -203,15 +124,6 @@ pub fn BillDraft.finish(self, ledger: Ledger, today: Date) -> Bill {
 
   visit = @visit.finish() else 1
   Bill { invoice, contractor, machine_id, fault, reported, visit, finished, lines, call_out, tax }
-}
-
-// Machine `id` is another with the name and branch of machine `named`, and was in place on `day`.
-spec fn could_be_meant(ledger: Ledger, id: Int, named: Int, day: Date) -> Bool {
-  id != named
-    and ledger.machines.get(id) is some(other)
-    and ledger.machines.get(named) is some(machine)
-    and key_of(other.title()) == key_of(machine.title())
-    and other.installed <= day <= (other.replaced else day)
 }
 
 pub data LostGuarantee { guarantor: Text, part: Text, cost: Cost }

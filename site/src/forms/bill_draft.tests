@@ -19,7 +19,7 @@ test "a bill comes back from its form unchanged" {
 }
 
 test "each mistake is named" {
-  expect problem_with(it => it.machine = "Front door").starts_with("Choose a machine")
+  expect problem_with(it => it.machine.text = "Front door").starts_with("Choose a machine")
   expect problem_with(it => it.invoice = " ") == "Enter the invoice number."
   expect problem_with(it => it.invoice = "\u{200b}") == "Enter the invoice number."
   expect problem_with(it => it.reported = none) == "Enter the day that the fault was reported."
@@ -120,7 +120,8 @@ test "a bill that's being corrected is judged by its own lines, and not by what 
 test "a title means the machine in service, or else the last that was replaced" {
   bill = visit("Bolt", "2027-02-22")
   var ledger = ledger_of([])
-  typed = BillDraft { ..BillDraft.of(2, bill, ledger), opened_on: none }
+  var typed = BillDraft.of(2, bill, ledger)
+  typed.machine.opened_on = none
   mark_replaced(edit ledger, "2027-02-20")
   expect typed.finish(ledger, march_1).machine_id == 1
   id = ledger.add_machine(new_door())
@@ -129,25 +130,6 @@ test "a title means the machine in service, or else the last that was replaced" 
   (out, expected) = each(("2027-02-19", 1), ("2027-02-21", id))
   mark_replaced(edit ledger, out, id: id)
   expect typed.finish(ledger, march_1).machine_id == expected
-}
-
-test "the choices are the named machine, and each other of its name that was in place that day" {
-  var ledger = ledger_of([])
-  mark_replaced(edit ledger, "2027-02-15")
-  mark_replaced(edit ledger, "2027-02-20", id: ledger.add_machine(new_door()))
-  _ = ledger.add_machine(Machine { ..new_door(), name: "FRONT DOOR", installed: day("2027-02-25") })
-  _ = ledger.add_machine(Machine { ..front_door(), branch: "Oak Street" })
-  cases: List<(Str, List<Int>)> = [
-    ("2019-12-31", []),
-    ("2020-01-01", [1, 3]),
-    ("2027-02-15", [1, 2, 3]),
-    ("2027-02-20", [2, 3]),
-    ("2027-02-21", []),
-  ]
-  for (reported, choices) in cases {
-    draft = BillDraft { machine: "front door, elm street", reported: day(reported) }
-    expect draft.choices(ledger) == choices
-  }
 }
 
 test "a form doesn't follow its machine's id to another machine" {

@@ -80,7 +80,7 @@ view Particulars() {
   live contractors = names.contractors(books.ledger)
 
   <div class="fields">
-    <NameField label="Machine" text={edit @form.draft.machine} known={@titles}/>
+    <NameField label="Machine" text={edit @form.draft.machine.text} known={@titles}/>
     <label>
       "Fault" <input placeholder="What the branch reported" value={edit @form.draft.fault}/>
     </label>
@@ -112,8 +112,8 @@ view Particulars() {
 
 // Asks which machine is meant, if another of that name was in place on the report day.
 view Namesakes() {
-  live choices = @form.draft.choices(books.ledger)
-  live meant = @form.draft.machine_id(books.ledger)
+  live choices = @form.draft.machine.choices(books.ledger, @form.draft.reported)
+  live meant = @form.draft.machine.meant(books.ledger, @form.draft.reported)
 
   reported = @form.draft.reported else return
 
@@ -130,7 +130,7 @@ view Namesakes() {
           type="radio"
           name="machine"
           checked={@meant == id}
-          on.change={@form.draft.chosen = id}
+          on.change={@form.draft.machine.chosen = id}
         />
         "Installed by {machine.installer} on {locale.date(machine.installed)}, and "
         if machine.replaced is some(out) {
