@@ -1,8 +1,8 @@
 // Reads the amounts and numbers that are typed in a form.
 import unicode
-import ../rules/bills { VisitNumber }
-import ../rules/guarantees { Count }
-import ../rules/money { Amount, Usd }
+import ../rules/bills { VisitNumber, visit_advice }
+import ../rules/guarantees { Count, count_advice }
+import ../rules/money { Amount, Usd, amount_advice }
 import ./drafts { Problem }
 
 // What a field holds. Text that can't be read is kept, so that it's never taken for a blank.
@@ -37,7 +37,7 @@ pub type DecimalMark = point | comma
 
 pub fn read_amount(text: Str, mark: DecimalMark) -> Typed<Amount> {
   amount = if dollars_in(text, mark) is some(number) { Amount.of(number) } else { none }
-  typed(text, amount, "Enter an amount from 0 to 999,999,999.99.")
+  typed(text, amount, amount_advice)
 }
 
 // For an amount whose range is left to the rules.
@@ -47,12 +47,12 @@ pub fn read_dollars(text: Str, mark: DecimalMark) -> Typed<Usd> {
 
 pub fn read_count(text: Str, mark: DecimalMark) -> Typed<Count> {
   count = if whole_number_in(text, mark) is some(number) { Count.of(number) } else { none }
-  typed(text, count, "Enter a whole number from 0 to 9999.")
+  typed(text, count, count_advice)
 }
 
 pub fn read_visit(text: Str, mark: DecimalMark) -> Typed<VisitNumber> {
   visit = if whole_number_in(text, mark) is some(number) { VisitNumber.of(number) } else { none }
-  typed(text, visit, "Enter a whole number from 1.")
+  typed(text, visit, visit_advice)
 }
 
 fn typed<T: Copy>(text: Str, found: T?, advice: Str) -> Typed<T> {
@@ -62,7 +62,7 @@ fn typed<T: Copy>(text: Str, found: T?, advice: Str) -> Typed<T> {
 
 fn dollars_in(text: Str, mark: DecimalMark) -> Usd? {
   plain = plainly(text)
-  digits = try without_commas((plain.strip_prefix("$") else plain).trim(), mark)
+  digits = try normalized((plain.strip_prefix("$") else plain).trim(), mark)
 
   // Even zeros can't follow the cents, since 1.200 may be meant as 1,200.
   if digits.cut('.').1 is some(decimals) and decimals.skip(0, digit) > 2 { return none }
@@ -70,7 +70,7 @@ fn dollars_in(text: Str, mark: DecimalMark) -> Usd? {
 }
 
 fn whole_number_in(text: Str, mark: DecimalMark) -> Int? {
-  (try without_commas(plainly(text), mark)).to_int()
+  (try normalized(plainly(text), mark)).to_int()
 }
 
 const digit = ascii_set("0123456789")
@@ -94,10 +94,17 @@ fn plainly(text: Str) -> Text {
   unicode.trim(plain)
 }
 
+// Writes a number as it's parsed, with a point before any decimals and no commas.
+fn normalized(plain: Str, mark: DecimalMark) -> Text? {
+  match mark {
+    :comma => plain.replace(",", ".")
+    :point => without_thousands_commas(plain)
+  }
+}
+
 // Where a comma isn't the decimal mark, it can only set off thousands, as in 1,200,000 or India's
 // 12,00,000. So a slip such as 1,20 isn't taken for 120.
-fn without_commas(plain: Str, mark: DecimalMark) -> Text? {
-  if mark == :comma { return plain.replace(",", ".") }
+fn without_thousands_commas(plain: Str) -> Text? {
   if not plain.has(',') { return plain }
 
   unsigned = plain.strip_prefix("+") else plain.strip_prefix("-") else plain

@@ -38,3 +38,9 @@ test "a number that's out of range or oddly grouped isn't read" {
   expect read_amount("1,23,456,789", :point) == :number(123_456_789)
   expect read_count("1,200", :point) == :number(1200) and read_count(" ", :point) == :blank
 }
+
+test "a number that's out of range is told what the range is" {
+  expect read_amount("-1", :point) == :unreadable("-1", "Enter an amount from 0 to 999,999,999.99.")
+  expect read_count("-1", :point) == :unreadable("-1", "Enter a whole number from 0 to 9999.")
+  expect read_visit("0", :point) == :unreadable("0", "Enter a whole number from 1.")
+}

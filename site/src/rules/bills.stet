@@ -13,7 +13,8 @@ pub table Job | label: Str {
 pub data Line { part: Text, job: Job, materials: Amount, labor: Amount, guarantee: Guarantee }
 
 // A bill's place among those for its machine that were reported on the same day.
-pub type VisitNumber = Int where it >= 1, "Enter a whole number from 1."
+pub type VisitNumber = Int where it >= 1
+pub const visit_advice = "Enter a whole number from 1."
 
 // A bill with no charge is for a free visit, which names a part and has no tax.
 pub data Bill {

@@ -13,7 +13,8 @@ pub table Unit | singular: Str {
   years        | "year"
 }
 
-pub type Count = Int where 0 <= it <= 9999, "Enter a whole number from 0 to 9999."
+pub type Count = Int where 0 <= it <= 9999
+pub const count_advice = "Enter a whole number from 0 to 9999."
 
 // A count of zero means that nothing was promised.
 pub data Term { count: Count, unit: Unit }

@@ -3,7 +3,8 @@
 pub type Usd = Decimal(2)
 
 // What someone can enter. The upper limit keeps every total far from overflowing.
-pub type Amount = Usd where 0 <= it < 1_000_000_000, "Enter an amount from 0 to 999,999,999.99."
+pub type Amount = Usd where 0 <= it < 1_000_000_000
+pub const amount_advice = "Enter an amount from 0 to 999,999,999.99."
 
 pub fn dollars(amount: Usd) -> Text { "${amount.text().with_commas()}" }
 
