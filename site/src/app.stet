@@ -8,18 +8,18 @@ import ./books
 import ./forms/bill_form { BillForm }
 import ./forms/decision_form
 import ./forms/machine_form { MachineForm }
-import ./forms/replacement_form { ReplacementForm }
+import ./forms/mark_replaced_form { MarkReplacedForm }
 import ./forms/settlement_form { SettlementForm }
 import ./places { Section }
 import ./rules/entries { Entry }
 import ./rules/money { dollars }
-import ./views/equipment { MachineScreen, MachinesScreen }
-import ./views/outbox { LettersScreen }
-import ./views/queue { QueueScreen }
+import ./views/bills_screen { BillsScreen }
+import ./views/disputes_screen { DisputesScreen }
+import ./views/letters_screen { LettersScreen }
+import ./views/machines_screen { MachineScreen, MachinesScreen }
+import ./views/queue_screen { QueueScreen }
 import ./views/records { RecordsButton, RecordsDialog, RecordsNotice }
-import ./views/register { BillsScreen }
-import ./views/replacing { ReplaceScreen }
-import ./views/standings { DisputesScreen }
+import ./views/replace_screen { ReplaceScreen }
 
 // Nothing is erased unless the reviewer has said yes to a question that says what will be lost. The
 // words are written out here, and not shared with the views, so that a slip there breaks a claim.
@@ -93,7 +93,7 @@ const config = site.Config { base: "./" }
 live has_unsaved_work = books.is_unsaved
   or bill_form.is_changed
   or machine_form.is_changed
-  or replacement_form.is_changed
+  or mark_replaced_form.is_changed
   or settlement_form.is_changed
   or decision_form.has_drafts
 
@@ -115,8 +115,10 @@ view Page() {
       </a>
       <nav>
         <NavLink section={:queue} count={books.queue.size}><Icon name={icons.inbox}/></NavLink>
-        <NavLink section={:letters} count={outbox.unsent_count}><Icon name={icons.mail}/></NavLink>
-        <NavLink section={:disputes} count={outbox.reminder_count}>
+        <NavLink section={:letters} count={letters_screen.unsent_count}>
+          <Icon name={icons.mail}/>
+        </NavLink>
+        <NavLink section={:disputes} count={letters_screen.reminder_count}>
           <Icon name={icons.handshake}/>
         </NavLink>
         <NavLink section={:bills}><Icon name={icons.receipt_text}/></NavLink>
@@ -137,7 +139,7 @@ view Page() {
     }
     <BillForm/>
     <MachineForm/>
-    <ReplacementForm/>
+    <MarkReplacedForm/>
     <SettlementForm/>
     <RecordsDialog/>
     <dialog.ConfirmDialog/>

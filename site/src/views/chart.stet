@@ -3,7 +3,7 @@ import locale
 import time { Date }
 import ../rules/guarantees { Cost }
 import ../rules/timelines { Bar, Lane, Timeline }
-import ./words
+import ./phrases
 
 pub view Chart(timeline: Timeline, day_label: Str) {
   <div class="chart">
@@ -26,7 +26,7 @@ view PartLane(timeline: Timeline, lane: Lane) {
     for at, row in lane.rows key at {
       <p class="work">
         <b>{row.work.kind.label}</b>
-        " {locale.date(row.work.finished)} by {row.work.contractor}{words.visit_note(row.work.visit)}"
+        " {locale.date(row.work.finished)} by {row.work.contractor}{phrases.visit_note(row.work.visit)}"
       </p>
       for (cost, bar) in row.bars key cost {
         <Track timeline={timeline} first={row.work.finished} cost={cost} bar={bar}/>

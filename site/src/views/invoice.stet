@@ -6,7 +6,7 @@ import ../rules/bills { Bill }
 import ../rules/coverage { Cover }
 import ../rules/decisions { Decision }
 import ../rules/money { Usd, dollars, percent_of }
-import ./words
+import ./phrases
 
 pub view Invoice(bill: Bill, children: view()) {
   <section class="invoice paper" aria-label="The bill">
@@ -18,7 +18,7 @@ pub view Invoice(bill: Bill, children: view()) {
       <p class="total">{dollars(bill.total())}</p>
     </header>
     <dl class="facts">
-      <div><dt>"Fault reported"</dt><dd>{words.report_day(bill)}</dd></div>
+      <div><dt>"Fault reported"</dt><dd>{phrases.report_day(bill)}</dd></div>
       <div><dt>"Work finished"</dt><dd>{locale.date(bill.finished)}</dd></div>
       if bill.tax > 0 {
         <div><dt>"Tax, spread below"</dt><dd>{dollars(bill.tax)}</dd></div>
@@ -41,7 +41,9 @@ pub view Charges(shares: [Share], uncited: [Cover?] = [], dispute: view(Int, Sha
             <small class="cover"><Icon name={icons.shield_off}/>"No guarantee"</small>
           }
           for place, cover in covers key place {
-            <small class="cover"><Icon name={icons.shield_check}/>{words.cover_note(cover)}</small>
+            <small class="cover">
+              <Icon name={icons.shield_check}/>{phrases.cover_note(cover)}
+            </small>
           }
         </div>
         dispute(at, share)
@@ -75,7 +77,7 @@ pub view Stamped(decision: Decision, uncited: [Cover?], paid: Usd, disputed: Usd
   <Balance paid={paid} disputed={disputed}/>
   if not decision.reason.is_empty() { <p class="reason">{decision.reason}</p> }
   <p class="stamp verdict-{decision.verdict.name}">
-    {words.outcome(decision.verdict)}
+    {phrases.outcome(decision.verdict)}
     <small>{locale.date(decision.day)}</small>
   </p>
 }

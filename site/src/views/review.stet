@@ -15,10 +15,10 @@ import ../rules/timelines { Timeline }
 import ./bill_actions { BillActions }
 import ./chart { Chart }
 import ./invoice { Invoice, Stamped }
-import ./replacing
+import ./phrases
+import ./replace_screen
 import ./settling { BillDisputes }
 import ./visits { Outcome, Visits }
-import ./words
 
 pub view Review(id: Int, entry: Entry) {
   live history = books.ledger.history(entry.bill.machine_id)
@@ -29,7 +29,7 @@ pub view Review(id: Int, entry: Entry) {
         <h1>{entry.bill.fault}</h1>
         <p>
           <a href={places.machine_link(entry.bill.machine_id)}>{@history.machine.title()}</a>
-          if replacing.worn_out.any(upkeep => upkeep.machine_id == entry.bill.machine_id) {
+          if replace_screen.worn_out.any(upkeep => upkeep.machine_id == entry.bill.machine_id) {
             " "
             <a class="tag verdict-repeat" href={places.Section.replace.link()}>
               "Cheaper to replace"
@@ -59,7 +59,7 @@ pub view Review(id: Int, entry: Entry) {
         } else if entry.is_waiting() {
           <DecisionForm id={id} bill={entry.bill} history={@history}/>
         } else {
-          <p>{words.work_done(entry.bill)}</p>
+          <p>{phrases.work_done(entry.bill)}</p>
         }
       </Invoice>
       <div class="stack">
@@ -84,8 +84,8 @@ view Advice(bill: Bill, history: History) {
       :repeat => <Icon name={icons.undo_2}/>
     }
     <div>
-      <h2>{words.recommendation(@verdict)}</h2>
-      <p>{words.who_should_pay(bill, @advised)}</p>
+      <h2>{phrases.recommendation(@verdict)}</h2>
+      <p>{phrases.who_should_pay(bill, @advised)}</p>
     </div>
     <Recurrences bill={bill} history={history}/>
   </div>
@@ -108,7 +108,7 @@ view Lookalikes(id: Int) {
         bill = books.ledger.entries[other].bill
         <li>
           <a href={places.bill_link(other)}>
-            "Invoice {bill.invoice} from {bill.contractor}{words.visit_note(bill.visit)}"
+            "Invoice {bill.invoice} from {bill.contractor}{phrases.visit_note(bill.visit)}"
           </a>
           " "
           <Outcome id={other}/>
@@ -131,7 +131,7 @@ view NoCharge(bill: Bill, history: History) {
 
 view Recurrences(bill: Bill, history: History) {
   <ul class="recurrences">
-    for note in words.recurrences(bill, history) { <li class="tag">{note}</li> }
+    for note in phrases.recurrences(bill, history) { <li class="tag">{note}</li> }
   </ul>
 }
 
@@ -139,7 +139,7 @@ view Decided(id: Int, entry: Entry, decision: Decision, history: History) {
   <div class="banner verdict-{decision.verdict.name}" role="status">
     <Icon name={icons.stamp}/>
     <div>
-      <h2>"{words.outcome(decision.verdict)} on {locale.date(decision.day)}"</h2>
+      <h2>"{phrases.outcome(decision.verdict)} on {locale.date(decision.day)}"</h2>
       <p>"{dollars(entry.paid())} paid and {dollars(entry.disputed())} disputed."</p>
     </div>
     for number, letter in letters_for(entry.bill, decision) key number {

@@ -1,7 +1,7 @@
 .disputes { display: grid; gap: 0.9rem; padding: 1rem }
 
-.standing { display: grid; grid-template-columns: 1fr auto; align-items: center; gap: 0.4rem }
-.standing h2 { font-size: 1.1rem }
+.dispute-tally { display: grid; grid-template-columns: 1fr auto; align-items: center; gap: 0.4rem }
+.dispute-tally h2 { font-size: 1.1rem }
 
 .tally { display: grid; grid-column: 1 / -1; grid-template-columns: repeat(auto-fit, minmax(5.5rem, 1fr)); gap: 0.4rem; margin: 0 }
 .tally dt { font-size: 0.75rem; color: var(--muted-foreground) }

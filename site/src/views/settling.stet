@@ -25,7 +25,7 @@ pub view LetterDispute(id: Int, entry: Entry, firm: Text, on.record) {
   live tally = entry.tally(firm)
 
   <section class="disputes paper" aria-label="The dispute">
-    <Standing title="Dispute" tally={@tally}/>
+    <DisputeTally title="Dispute" tally={@tally}/>
     <Settlements id={id} entry={entry} firm={firm}/>
     if @tally.open > 0 {
       <button on.click={on.record()}><Icon name={icons.handshake}/>"Record a settlement"</button>
@@ -40,14 +40,14 @@ pub view BillDisputes(id: Int, entry: Entry, decision: Decision) {
   <section class="disputes paper" aria-label="Disputes on this bill">
     for letter in letters_for(entry.bill, decision) key letter.to {
       if letter.asked() == 0 { continue }
-      <Standing title="Dispute with {letter.to}" tally={entry.tally(letter.to)}/>
+      <DisputeTally title="Dispute with {letter.to}" tally={entry.tally(letter.to)}/>
     }
     <Settlements id={id} entry={entry}/>
   </section>
 }
 
-view Standing(title: Str, tally: Tally) {
-  <div class="standing">
+view DisputeTally(title: Str, tally: Tally) {
+  <div class="dispute-tally">
     <h2>{title}</h2>
     if tally.ending() is some(ending) { <EndingTag ending={ending}/> }
     <dl class="tally">

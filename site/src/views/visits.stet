@@ -2,7 +2,7 @@
 import ../books
 import ../places
 import ../rules/money { dollars }
-import ./words
+import ./phrases
 
 pub view Visits(machine_id: Int, open_id: Int? = none) {
   live ids = books.ledger.bills_for(machine_id)
@@ -17,7 +17,7 @@ pub view Visits(machine_id: Int, open_id: Int? = none) {
             {entry.bill.fault}
           </a>
           <small>
-            "{words.report_day(entry.bill)} · {words.work_done(entry.bill)} · {entry.bill.contractor}"
+            "{phrases.report_day(entry.bill)} · {phrases.work_done(entry.bill)} · {entry.bill.contractor}"
           </small>
           <Outcome id={id}/>
           <span class="number">{dollars(entry.bill.total())}</span>
@@ -32,12 +32,12 @@ pub view Outcome(id: Int) {
 
   <span class="outcome">
     if entry.decision is some(made) {
-      <span class="tag verdict-{made.verdict.name}">{words.outcome(made.verdict)}</span>
+      <span class="tag verdict-{made.verdict.name}">{phrases.outcome(made.verdict)}</span>
       if books.ledger.is_outdated(entry.bill, made) {
         <span class="tag verdict-repeat outdated">"Outdated"</span>
       }
     } else {
-      <span class="tag">{words.outcome_of(entry)}</span>
+      <span class="tag">{phrases.outcome_of(entry)}</span>
     }
   </span>
 }

@@ -9,7 +9,7 @@ import widgets/dialog
 import ../books
 import ../forms/bill_form
 import ../forms/machine_form
-import ../forms/replacement_form
+import ../forms/mark_replaced_form
 import ../places
 import ../rules/machines { Machine }
 import ../rules/money { Usd, dollars }
@@ -17,7 +17,7 @@ import ../rules/timelines { Timeline }
 import ../rules/upkeep { upkeep_of }
 import ./chart { Chart }
 import ./refusal_toast { show_refusal }
-import ./replacing { Comparison }
+import ./replace_screen { Comparison }
 import ./visits { Visits }
 
 pub data Row {
@@ -115,7 +115,7 @@ view Details(id: Int, machine: Machine) {
         <Icon name={icons.pencil}/>"Edit"
       </button>
       if machine.is_in_service() {
-        <button class="ghost" on.click={replacement_form.open(id, machine)}>
+        <button class="ghost" on.click={mark_replaced_form.open(id, machine)}>
           <Icon name={icons.archive}/>"Mark as replaced"
         </button>
       } else {

@@ -10,8 +10,8 @@ import ../rules/bills { VisitNumber }
 import ../rules/entries { Entry }
 import ../rules/money { Usd, dollars }
 import ../spreadsheets { download_csv }
+import ./phrases { dollars_or_dash }
 import ./visits { Outcome }
-import ./words { dollars_or_dash }
 
 pub data Row {
   id: Int,
@@ -38,7 +38,7 @@ fn row_for(id: Int, entry: Entry) -> Row {
     machine: books.ledger.machines[entry.bill.machine_id].title(),
     reported: entry.bill.reported,
     visit: entry.bill.visit,
-    outcome: words.outcome_of(entry),
+    outcome: phrases.outcome_of(entry),
     billed: entry.bill.total(),
     paid: entry.paid(),
     disputed: entry.disputed(),
@@ -81,7 +81,7 @@ pub view BillsScreen() {
         view cell(row, field) {
           match field {
             "invoice" => <a class="row-link" href={places.bill_link(row.id)}>{row.invoice}</a>
-            "reported" => "{locale.date(row.reported)}{words.visit_note(row.visit)}"
+            "reported" => "{locale.date(row.reported)}{phrases.visit_note(row.visit)}"
             "outcome" => <Outcome id={row.id}/>
             "billed" => "{dollars(row.billed)}"
             "paid" => "{dollars_or_dash(row.paid)}"

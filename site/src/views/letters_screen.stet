@@ -11,10 +11,10 @@ import ../rules/envelopes { Envelope, envelopes_in, in_sending_order }
 import ../rules/machines { Machine }
 import ../rules/money { dollars }
 import ./chasing { ReminderTick, Reminders, SentDay }
+import ./letter_wording { Wording }
 import ./refusal_toast { show_refusal }
 import ./settling { EndingTag, LetterDispute }
 import ./signature { SignatureFields }
-import ./wording { Wording }
 
 live envelopes = in_sending_order(envelopes_in(books.ledger, books.today))
 pub live unsent_count = @envelopes.count(envelope => envelope.is_to_send())

@@ -18,7 +18,7 @@ fn save(id: Int, seen: Machine) {
   @form.close()
 }
 
-pub view ReplacementForm() {
+pub view MarkReplacedForm() {
   (id, machine) = @form.subject else return
 
   <FormDialog

@@ -6,8 +6,8 @@ import ../forms/machine_form
 import ../places
 import ../rules/advice { advised_verdict }
 import ../rules/money { dollars }
+import ./phrases
 import ./review { Review }
-import ./words
 
 pub live open_id = if places.current is :bill(id) { some(id) } else { books.queue.first() }
 
@@ -73,8 +73,10 @@ view Ticket(id: Int) {
 
   <a class="ticket" href={places.bill_link(id)} aria-current={if @open_id == id { "true" }}>
     <strong>{bill.fault}</strong>
-    <small>"{books.ledger.machines[bill.machine_id].title()}{words.visit_note(bill.visit)}"</small>
-    <span class="tag verdict-{verdict.name}">{words.finding(verdict)}</span>
+    <small>
+      "{books.ledger.machines[bill.machine_id].title()}{phrases.visit_note(bill.visit)}"
+    </small>
+    <span class="tag verdict-{verdict.name}">{phrases.finding(verdict)}</span>
     <span class="number">{dollars(bill.total())}</span>
     if not books.ledger.lookalikes(id).is_empty() {
       <span class="duplicate"><Icon name={icons.triangle_alert}/>"Possible duplicate"</span>

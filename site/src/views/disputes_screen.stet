@@ -1,4 +1,4 @@
-// The Disputes screen: where each firm stands, and which letters are still unanswered.
+// The Disputes screen: what each firm has open, and which letters are still unanswered.
 import fields
 import icons { Icon }
 import locale
@@ -10,7 +10,7 @@ import ../rules/disputes { Account, Totals, accounts_of, disputes_in, still_open
 import ../rules/envelopes { Age, Envelope }
 import ../rules/money { Usd, dollars }
 import ../spreadsheets { download_csv }
-import ./words
+import ./phrases
 
 pub data Row {
   bill_id: Int,
@@ -92,7 +92,7 @@ view Firms(accounts: List<Account>, total: Totals) {
     <data_table.Table table={@table} label="Firms">
       view cell(account, field) {
         match figures(account.totals).first_where(it => it.0 == field) {
-          some((_, _, amount)) => "{words.dollars_or_dash(amount)}"
+          some((_, _, amount)) => "{phrases.dollars_or_dash(amount)}"
           none => <b>{account.firm}</b>
         }
       }
