@@ -49,10 +49,10 @@ main :is(button, .button):not(.primary, .ghost, .paper *):hover { border-color: 
 .stats > div { padding-top: 0; border: 0 }
 .row-link { font-weight: 600; color: var(--pay) }
 
-/* Each verdict has one color, wherever it shows. */
-.verdict-pay { --tone: var(--pay) }
-.verdict-split { --tone: var(--split) }
-.verdict-repeat { --tone: var(--repeat) }
+/* Each verdict has one color, wherever it shows. What isn't a verdict borrows them by a tone. */
+.verdict-pay, .tone-good { --tone: var(--pay) }
+.verdict-split, .tone-caution { --tone: var(--split) }
+.verdict-repeat, .tone-bad { --tone: var(--repeat) }
 
 .tag {
   padding: 0.1rem 0.5rem;

@@ -135,7 +135,7 @@ view OpenDisputes(rows: List<Row>) {
           "reminder" => if row.reminder.is_empty() {
             "–"
           } else {
-            <span class="tag verdict-repeat">"Reminder due"</span>
+            <span class="tag tone-bad">"Reminder due"</span>
           }
           "asked" => "{dollars(row.asked)}"
           "open" => "{dollars(row.open)}"

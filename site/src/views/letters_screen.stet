@@ -60,13 +60,13 @@ view Ticket(envelope: Envelope) {
     if envelope.tally.ending() is some(ending) {
       <EndingTag ending={ending}/>
     } else if envelope.is_reminder_due {
-      <span class="tag verdict-repeat">"Reminder due"</span>
+      <span class="tag tone-bad">"Reminder due"</span>
     } else if envelope.mailing is not none {
       <span class="tag">"Sent"</span>
     } else if not envelope.is_needed {
       <span class="tag">"Not needed"</span>
     } else {
-      <span class="tag verdict-split">"To send"</span>
+      <span class="tag tone-caution">"To send"</span>
     }
     <span class="number">
       if envelope.letter.shares.is_empty() {

@@ -31,7 +31,7 @@ pub view Review(id: Int, entry: Entry) {
           <a href={places.machine_link(entry.bill.machine_id)}>{@history.machine.title()}</a>
           if replace_screen.worn_out.any(upkeep => upkeep.machine_id == entry.bill.machine_id) {
             " "
-            <a class="tag verdict-repeat" href={places.Section.replace.link()}>
+            <a class="tag tone-bad" href={places.Section.replace.link()}>
               "Cheaper to replace"
             </a>
           }
@@ -119,7 +119,7 @@ view Lookalikes(id: Int) {
 }
 
 view NoCharge(bill: Bill, history: History) {
-  <div class="banner verdict-pay">
+  <div class="banner tone-good">
     <Icon name={icons.wrench}/>
     <div>
       <h2>"No charge"</h2>

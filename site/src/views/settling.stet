@@ -11,9 +11,9 @@ import ../rules/settlements { Ending, Tally }
 import ./refusal_toast { show_refusal }
 
 table tone(ending: Ending) -> Literal {
-  :won     => "verdict-pay"
-  :settled => "verdict-split"
-  :lost    => "verdict-repeat"
+  :won     => "tone-good"
+  :settled => "tone-caution"
+  :lost    => "tone-bad"
 }
 
 pub view EndingTag(ending: Ending) {

@@ -34,7 +34,7 @@ pub view Outcome(id: Int) {
     if entry.decision is some(made) {
       <span class="tag verdict-{made.verdict.name}">{phrases.outcome(made.verdict)}</span>
       if books.ledger.is_outdated(entry.bill, made) {
-        <span class="tag verdict-repeat outdated">"Outdated"</span>
+        <span class="tag tone-bad outdated">"Outdated"</span>
       }
     } else {
       <span class="tag">{phrases.outcome_of(entry)}</span>
