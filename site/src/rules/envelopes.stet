@@ -51,7 +51,8 @@ pub fn envelopes_in(ledger: Ledger, today: Date) -> List<Envelope> {
 
   claim every id, entry in ledger.entries {
     every firm: Text {
-      asked_in(entry, firm) == 0 or any it in result { it.bill_id == id and it.letter.to == firm }
+      asked_in(entry, firm) == 0
+        or any it in result { it.bill_id == id and asks_money_of(it, firm) }
     }
   }
 
@@ -86,13 +87,17 @@ internal spec fn describes(envelope: Envelope, entry: Entry, today: Date) -> Boo
     and envelope.is_reminder_due == needs_reminder(entry, firm, today)
 }
 
+spec fn asks_money_of(envelope: Envelope, firm: Text) -> Bool {
+  envelope.letter.to == firm and envelope.tally.asked > 0
+}
+
 fn envelopes_on(bill_id: Int, entry: Entry, today: Date) -> List<Envelope> {
   claim every envelope in result {
     envelope.bill_id == bill_id and describes(envelope, entry, today)
   }
 
   claim every firm: Text {
-    asked_in(entry, firm) == 0 or any it in result { it.letter.to == firm }
+    asked_in(entry, firm) == 0 or any it in result { asks_money_of(it, firm) }
   }
 
   claim every later in 0..result.size {
@@ -100,8 +105,17 @@ fn envelopes_on(bill_id: Int, entry: Entry, today: Date) -> List<Envelope> {
   }
 
   decision = entry.decision else return []
+  letters = letters_for(entry.bill, decision)
+  prove every firm: Text {
+    asked_in(entry, firm) == 0 or any it in letters { it.to == firm }
+  }
+
   var found = List<Envelope>()
-  for number, letter in letters_for(entry.bill, decision) {
+  for number, letter in letters {
+    invariant every done in letters[..number] {
+      asked_in(entry, done.to) == 0 or any it in found { asks_money_of(it, done.to) }
+    }
+
     (tally, mailing) = (entry.tally(letter.to), entry.mailing(letter.to))
     found.push(Envelope {
       bill_id,

@@ -31,9 +31,7 @@ pub view Review(id: Int, entry: Entry) {
           <a href={places.machine_link(entry.bill.machine_id)}>{@history.machine.title()}</a>
           if replace_screen.worn_out.any(upkeep => upkeep.machine_id == entry.bill.machine_id) {
             " "
-            <a class="tag tone-bad" href={places.Section.replace.link()}>
-              "Cheaper to replace"
-            </a>
+            <a class="tag tone-bad" href={places.Section.replace.link()}>"Cheaper to replace"</a>
           }
         </p>
       </hgroup>
