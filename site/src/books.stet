@@ -8,6 +8,7 @@ import ./rules/audits { audit, has_no_future }
 import ./rules/bills { Bill }
 import ./rules/decisions { Choice, Decision }
 import ./rules/entries { Entry }
+import ./rules/envelopes { envelopes_in }
 import ./rules/ledgers { Ledger }
 import ./rules/machines { Machine }
 import ./rules/refusals { Refusal }
@@ -36,6 +37,7 @@ pub live is_sample = @store.value.is_sample
 pub live is_unreadable = @store.is_unreadable
 pub live is_unsaved = @store.has_failed
 pub live queue = @ledger.queue()
+pub live envelopes = envelopes_in(@ledger, @today)
 
 task follow_the_calendar {
   loop {

@@ -3,8 +3,8 @@
 import json
 import time { Date }
 import ./rules/audits { audit }
-import ./rules/disputes { accounts_of, disputes_in, still_open }
-import ./rules/envelopes { all_have_ended }
+import ./rules/disputes { accounts_of, disputes_among, still_open }
+import ./rules/envelopes { all_have_ended, envelopes_in }
 import ./rules/examples { add_returned_bill, day, decision_on, disputed_door }
 import ./rules/ledgers { Ledger }
 import ./rules/money { Usd }
@@ -118,7 +118,7 @@ fn try_on(edit ledger: Ledger, step: Step, mail: Mail, today: Int) -> Bool {
 }
 
 fn compare(ledger: Ledger, files: [File], today: Int) {
-  disputes = disputes_in(ledger, date_of(today))
+  disputes = disputes_among(envelopes_in(ledger, date_of(today)))
   open = files.filter(it => it.open() > 0).sorted_by(it => (it.sent else -1, -it.open()))
   expect still_open(disputes).map(it => (it.sent(), it.tally.open))
     == open.map(it => (it.sent.map(date_of), in_dollars(it.open())))

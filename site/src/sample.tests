@@ -1,4 +1,5 @@
-import ./rules/disputes { disputes_in }
+import ./rules/disputes { disputes_among }
+import ./rules/envelopes { envelopes_in }
 import ./rules/examples { day }
 import ./rules/settlements { Ending }
 
@@ -14,6 +15,7 @@ test "the sample's queue gets the same advice on any day" {
 
 test "the sample has one dispute won and one with a reminder due, on any day" {
   today = day(each("2027-01-08", "2028-02-29", "2031-12-31"))
-  expect disputes_in(sample_ledger(today), today).map(it => (it.tally.ending(), it.is_reminder_due))
+  disputes = disputes_among(envelopes_in(sample_ledger(today), today))
+  expect disputes.map(it => (it.tally.ending(), it.is_reminder_due))
     == [(some(Ending.won), false), (none, true)]
 }

@@ -23,8 +23,14 @@ pub data Account { firm: Text, totals: Totals }
 
 pub Account is fields.Fields
 
-pub fn disputes_in(ledger: Ledger, today: Date) -> List<Envelope> {
-  claim every dispute in result {
+pub fn disputes_among(envelopes: [Envelope]) -> List<Envelope> {
+  envelopes.filter(it => it.tally.asked > 0)
+}
+
+// Each letter that asks for money is listed once, as it stands, and no notice is.
+pub proof fn lists_each_dispute_once(ledger: Ledger, today: Date) {
+  spec listed = disputes_among(envelopes_in(ledger, today))
+  claim every dispute in listed {
     dispute.tally.asked > 0
       and ledger.entries.get(dispute.bill_id) is some(entry)
       and describes(dispute, entry, today)
@@ -32,18 +38,16 @@ pub fn disputes_in(ledger: Ledger, today: Date) -> List<Envelope> {
 
   claim every id, entry in ledger.entries {
     every firm: Text {
-      asked_in(entry, firm) == 0 or any it in result { it.bill_id == id and it.letter.to == firm }
+      asked_in(entry, firm) == 0 or any it in listed { it.bill_id == id and it.letter.to == firm }
     }
   }
 
-  claim every later in 0..result.size {
+  claim every later in 0..listed.size {
     every earlier in 0..later {
-      result[earlier].bill_id != result[later].bill_id
-        or result[earlier].letter.to != result[later].letter.to
+      listed[earlier].bill_id != listed[later].bill_id
+        or listed[earlier].letter.to != listed[later].letter.to
     }
   }
-
-  envelopes_in(ledger, today).filter(it => it.tally.asked > 0)
 }
 
 // Those that are unsent come first, and then the longest sent. Of those that tie, the most open.

@@ -1,8 +1,10 @@
 import ./examples { add_returned_bill, day, disputed_door, march_1, remind, send, settle, visit }
 import ./machines { Machine }
 
+fn disputes_of(ledger: Ledger) -> List<Envelope> { disputes_among(envelopes_in(ledger, march_1)) }
+
 fn firms(ledger: Ledger) -> List<Text> {
-  accounts_of(disputes_in(ledger, march_1)).map(it => "{it.firm} {it.totals.open}")
+  accounts_of(disputes_of(ledger)).map(it => "{it.firm} {it.totals.open}")
 }
 
 test "a firm stays listed once it has had a dispute, with the most open first and ties by name" {
@@ -37,13 +39,13 @@ test "what's open is divided by the days since its letter, whatever reminders fo
   var ledger = disputed_door()
   send(edit ledger, "Bolt", sent)
   if expected[1] == 0 { remind(edit ledger, "Bolt", "2027-03-01") }
-  totals = totals_of(disputes_in(ledger, march_1))
+  totals = totals_of(disputes_of(ledger))
   expect [totals.unsent, totals.under_30, totals.under_60, totals.older].map(it => it.units / 100)
     == expected
 }
 
 fn open_amounts(ledger: Ledger) -> Text {
-  still_open(disputes_in(ledger, march_1)).map(it => it.tally.open.text()).join(" ")
+  still_open(disputes_of(ledger)).map(it => it.tally.open.text()).join(" ")
 }
 
 test "the open disputes have the unsent first, and then the longest sent" {

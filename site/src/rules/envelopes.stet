@@ -44,6 +44,7 @@ pub fn in_sending_order(envelopes: [Envelope]) -> List<Envelope> {
   envelopes.sorted_by(it => (not it.is_to_send(), -Int(it.decision.day.day_number())))
 }
 
+// Lists every letter once, in the order that their bills were entered.
 pub fn envelopes_in(ledger: Ledger, today: Date) -> List<Envelope> {
   claim every envelope in result {
     ledger.entries.get(envelope.bill_id) is some(entry) and describes(envelope, entry, today)

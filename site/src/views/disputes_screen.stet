@@ -6,7 +6,7 @@ import time { Date }
 import extra/data_table { column }
 import ../books
 import ../places
-import ../rules/disputes { Account, Totals, accounts_of, disputes_in, still_open, totals_of }
+import ../rules/disputes { Account, Totals, accounts_of, disputes_among, still_open, totals_of }
 import ../rules/envelopes { Age, Envelope }
 import ../rules/money { Usd, dollars }
 import ../spreadsheets { download_csv }
@@ -54,7 +54,7 @@ fn figures(totals: Totals) -> List<(Text, Text, Usd)> {
 }
 
 pub view DisputesScreen() {
-  live all = disputes_in(books.ledger, books.today)
+  live all = disputes_among(books.envelopes)
 
   <title>"Disputes · Already Under Warranty"</title>
   <main class="report">

@@ -7,7 +7,7 @@ import widgets/toasts
 import ../books
 import ../forms/settlement_form
 import ../places
-import ../rules/envelopes { Envelope, envelopes_in, in_sending_order }
+import ../rules/envelopes { Envelope, in_sending_order }
 import ../rules/machines { Machine }
 import ../rules/money { dollars }
 import ./chasing { ReminderTick, Reminders, SentDay }
@@ -16,9 +16,9 @@ import ./refusal_toast { show_refusal }
 import ./settling { EndingTag, LetterDispute }
 import ./signature { SignatureFields }
 
-live envelopes = in_sending_order(envelopes_in(books.ledger, books.today))
-pub live unsent_count = @envelopes.count(envelope => envelope.is_to_send())
-pub live reminder_count = @envelopes.count(envelope => envelope.is_reminder_due)
+live envelopes = in_sending_order(books.envelopes)
+pub live unsent_count = books.envelopes.count(envelope => envelope.is_to_send())
+pub live reminder_count = books.envelopes.count(envelope => envelope.is_reminder_due)
 
 live opened = match places.current {
   :letter(id, number) | :reminder(id, number) =>
