@@ -2,7 +2,7 @@
 import test_tabs { BrowserTab, css }
 import ../rules/examples { bolts_repair, coles_repair, guaranteed_door, ledger_of, plain_door }
 import ../rules/ledgers { Ledger }
-import ../views/fixture { downloaded_backup, open_with, restore, rewritten }
+import ../views/fixture { downloaded_backup, open_with, paired_texts, restore, rewritten }
 
 with test_tabs
 
@@ -12,9 +12,7 @@ const call_out_backup: [u8] = embed "../golden/call_out_backup.json"
 // Each letter's addressee, and what it asks for.
 fn letters(tab: BrowserTab) -> List<Text> {
   tab.click("Letters")
-  amounts = tab.texts(css(".ticket .number"))
-  names = tab.texts(css(".ticket strong"))
-  List.filled_by(names.size, at => "{names[at]}: {amounts[at]}")
+  paired_texts(tab, ".ticket strong", ".ticket .number")
 }
 
 test "the call-out goes to the firm that guaranteed all the labor, whoever else guaranteed some" {

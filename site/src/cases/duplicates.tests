@@ -6,15 +6,13 @@ import ../rules/examples {
 }
 import ../rules/machines { Machine }
 import ../rules/money { Amount }
-import ../views/fixture { advice_on, fill_in_bill, open_with }
+import ../views/fixture { advice_on, fill_in_bill, open_with, paired_texts }
 
 with test_tabs
 
 // The bills that the open one is said to resemble, each with its outcome.
 fn lookalikes(tab: BrowserTab) -> List<Text> {
-  outcomes = tab.texts(css(".lookalikes .outcome"))
-  names = tab.texts(css(".lookalikes a"))
-  List.filled_by(names.size, at => "{names[at]}: {outcomes[at]}")
+  paired_texts(tab, ".lookalikes a", ".lookalikes .outcome")
 }
 
 test "a paid bill that comes again under other names is saved, with a warning" {

@@ -15,6 +15,10 @@ fn coles_motor() -> Bill {
   Bill { ..repair_bill("C-1", "Cole", "2026-01-05", lines), call_out: 0 }
 }
 
+fn open_door(bills: [Bill], address: Str = "/") -> BrowserTab {
+  open_with(ledger_of(bills, door: plain_door()), address: address)
+}
+
 fn correct(tab: BrowserTab, invoice: Str, field: Str, typed: Str) {
   open_bill(tab, invoice)
   tab.click("Edit")
@@ -23,16 +27,8 @@ fn correct(tab: BrowserTab, invoice: Str, field: Str, typed: Str) {
 }
 
 test "a second fault on the same day is a repeat visit, whichever bill is entered first" {
-  tab = open_with(
-    ledger_of(
-      if each(false, true) {
-        [bolts_repair(), bolts_second_repair()]
-      } else {
-        [bolts_second_repair(), bolts_repair()]
-      },
-      door: plain_door(),
-    )
-  )
+  (b1, b2) = (bolts_repair(), bolts_second_repair())
+  tab = open_door(if each(false, true) { [b1, b2] } else { [b2, b1] })
   expect advice_on(tab, "B-1") == "Pay $140.00" and advice_on(tab, "B-2") == "Pay $120.00"
   correct(tab, "B-2", "Visit number", "2")
   expect advice_on(tab, "B-1") == "Pay $140.00" and advice_on(tab, "B-2") == "Return all $120.00"
@@ -41,7 +37,7 @@ test "a second fault on the same day is a repeat visit, whichever bill is entere
 }
 
 test "a visit number is a whole number from 1, and is 1 if it's blank" {
-  tab = open_with(ledger_of([bolts_repair(), bolts_second_repair()], door: plain_door()))
+  tab = open_door([bolts_repair(), bolts_second_repair()])
   correct(tab, "B-2", "Visit number", "2")
   correct(tab, "B-2", "Visit number", each("0", "-1", "1.5"))
   expect tab.is_visible("Edit bill")
@@ -51,58 +47,30 @@ test "a visit number is a whole number from 1, and is 1 if it's blank" {
 }
 
 test "a second visit is paid if the first wasn't finished on the day of the report" {
-  tab = open_with(
-    ledger_of(
-      [
-        Bill { ..bolts_repair(), finished: day("2026-01-06") },
-        Bill { ..bolts_second_repair(), finished: day("2026-01-09") },
-      ],
-      door: plain_door(),
-    )
-  )
+  tab = open_door([
+    Bill { ..bolts_repair(), finished: day("2026-01-06") },
+    Bill { ..bolts_second_repair(), finished: day("2026-01-09") },
+  ])
   correct(tab, "B-2", "Visit number", "2")
   expect advice_on(tab, "B-2") == "Pay $120.00"
 }
 
 test "a replacement ends the guarantee on that day's repair, unless the repair was a later visit" {
-  tab = open_with(
-    ledger_of(
-      if each(false, true) {
-        [bolts_repair(), coles_motor(), bolts_return_visit(reported: "2026-02-01")]
-      } else {
-        [coles_motor(), bolts_repair(), bolts_return_visit(reported: "2026-02-01")]
-      },
-      door: plain_door(),
-    )
-  )
+  (b1, c1, b3) = (bolts_repair(), coles_motor(), bolts_return_visit(reported: "2026-02-01"))
+  tab = open_door(if each(false, true) { [b1, c1, b3] } else { [c1, b1, b3] })
   expect advice_on(tab, "B-3") == "Pay $120.00"
   correct(tab, "B-1", "Visit number", "2")
   expect advice_on(tab, "B-3") == "Return all $120.00"
 }
 
 test "a repair came before a replacement on the same bill" {
-  lines = if each(false, true) {
-    bolts_repair().lines + coles_motor().lines
-  } else {
-    coles_motor().lines + bolts_repair().lines
-  }
-
-  expect advice_on(
-    open_with(
-      ledger_of(
-        [Bill { ..bolts_repair(), lines }, bolts_return_visit(reported: "2026-02-01")],
-        door: plain_door(),
-      )
-    ),
-    "B-3",
-  ) == "Pay $120.00"
+  (b1, c1, b3) = (bolts_repair(), coles_motor(), bolts_return_visit(reported: "2026-02-01"))
+  lines = if each(false, true) { b1.lines + c1.lines } else { c1.lines + b1.lines }
+  expect advice_on(open_door([Bill { ..b1, lines }, b3]), "B-3") == "Pay $120.00"
 }
 
 test "a visit number above 1 is shown with its bill, and a day's visits are listed in order" {
-  tab = open_with(
-    ledger_of([Bill { ..bolts_second_repair(), visit: 2 }, bolts_repair()], door: plain_door()),
-    address: "/?bill=2",
-  )
+  tab = open_door([Bill { ..bolts_second_repair(), visit: 2 }, bolts_repair()], address: "/?bill=2")
   expect tab.texts(css(".ticket small"))
     == ["Front door, Elm Street", "Front door, Elm Street (visit 2)"]
   expect tab.texts(css(".facts dd")) == ["Jan 5, 2026 (visit 2)", "Jan 5, 2026"]

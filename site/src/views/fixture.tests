@@ -29,6 +29,12 @@ pub fn saved_ledger(tab: BrowserTab) -> Ledger {
   json.decode<Books>(saved_text(tab) else "").ledger
 }
 
+// Reads two columns of a list, and gives each row as "first: second".
+pub fn paired_texts(tab: BrowserTab, first: Str, second: Str) -> List<Text> {
+  (firsts, seconds) = (tab.texts(css(first)), tab.texts(css(second)))
+  List.filled_by(firsts.size, at => "{firsts[at]}: {seconds[at]}")
+}
+
 // Types in each field, by its label.
 pub fn fill_in(tab: BrowserTab, fields: [(Str, Str)]) {
   for (field, typed) in fields { tab.type(field, typed) }

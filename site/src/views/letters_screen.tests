@@ -3,7 +3,7 @@ import ../rules/examples {
   bolts_repair, bolts_return_visit, guaranteed_door, ledger_of, visit, worn_door,
 }
 import ../rules/guarantees { no_term }
-import ./fixture { downloaded_backup, open_with, restore, to_bolt }
+import ./fixture { downloaded_backup, open_with, paired_texts, restore, to_bolt }
 
 with test_tabs
 
@@ -61,8 +61,7 @@ test "a letter that's ticked as sent moves down, and stays open" {
 
 // Each letter's addressee, and the invoice that it's about.
 fn listed(tab: BrowserTab) -> List<Text> {
-  (names, notes) = (tab.texts(css(".ticket strong")), tab.texts(css(".ticket small")))
-  List.filled_by(names.size, at => "{names[at]} {notes[at].cut(' ').0}")
+  paired_texts(tab, ".ticket strong", ".ticket small").map(it => it.replace(" · Motor stopped", ""))
 }
 
 test "the letters to send are listed first, and then the newest" {
@@ -71,10 +70,10 @@ test "the letters to send are listed first, and then the newest" {
   tab = open_with(ledger)
   tab.click("Return all $120.00")
   tab.click("Letters")
-  expect listed(tab) == ["Bolt B-3", "Cole C-2", "Bolt C-2", "Apex C-2"]
+  expect listed(tab) == ["Bolt: B-3", "Cole: C-2", "Bolt: C-2", "Apex: C-2"]
   expect tab.is_visible("3 letters to send")
   tab.click("I've sent this letter")
-  expect listed(tab) == ["Cole C-2", "Bolt C-2", "Bolt B-3", "Apex C-2"]
+  expect listed(tab) == ["Cole: C-2", "Bolt: C-2", "Bolt: B-3", "Apex: C-2"]
   expect tab.is_visible("2 letters to send")
 }
 
